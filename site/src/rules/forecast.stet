@@ -1,0 +1,88 @@
+// What the diary has shown about each hour of the week.
+import ./attempts { Attempt }
+import ./week { HourOfWeek, Minute, hour_of_week, hours_a_week }
+
+// An hour that's been timed for less than this may just have been lucky.
+pub const trusted_minutes = 20
+
+pub data Evidence {
+  attempts: Int = 0,
+  minutes: Int = 0,
+  drops: Int = 0,
+  // These two leave out the attempts whose progress nobody saw.
+  timed_minutes: Int = 0,
+  kilobytes: Int = 0,
+}
+
+pub fn Evidence.is_tried(self) -> Bool { @attempts > 0 }
+
+pub fn Evidence.is_thin(self) -> Bool { @timed_minutes < trusted_minutes }
+
+// The average speed in kilobytes a minute, or none if it's unknown.
+pub fn Evidence.speed(self) -> Int? {
+  if @timed_minutes > 0 { @kilobytes / @timed_minutes } else { none }
+}
+
+// The speed that a plan may count on. Some days are slower than the average, so this is four fifths
+// of it, and less while the evidence is thin.
+pub fn Evidence.safe_speed(self) -> Int {
+  claim if @kilobytes >= 0 { 0 <= result <= (@speed() else 0) }
+
+  if @timed_minutes <= 0 { return 0 }
+  @kilobytes / max(@timed_minutes, trusted_minutes) * 4 / 5
+}
+
+// How many drops to expect in this many minutes. Each hour starts out with half a drop in half an
+// hour against it, so that it has to earn a good name.
+pub fn Evidence.expected_drops(self, minutes: Int) -> F64 {
+  F64(minutes) * (F64(@drops) + 0.5) / (F64(@minutes) + 30.0)
+}
+
+// The chance of at least one drop in a whole hour, or none if nobody has tried it.
+pub fn Evidence.drop_chance(self) -> F64? {
+  if @is_tried() { 1.0 - (-@expected_drops(60)).exp() } else { none }
+}
+
+// An attempt's kilobytes are shared among its hours by the time that it spent in each.
+fn evidence_for(attempts: [Attempt], hour: HourOfWeek) -> Evidence {
+  // Every attempt counts, however it ended, and every broken one counts as a drop.
+  claim result.minutes == attempts.sum(it => it.minutes_in(hour))
+  claim result.kilobytes
+    == attempts.sum(it => (it.received() else 0) * it.minutes_in(hour) / it.minutes)
+  claim result.timed_minutes
+    == attempts.sum(it => if it.received() is none { 0 } else { it.minutes_in(hour) })
+  claim result.drops == attempts.count(it => it.outcome == :broken and it.last_hour() == hour)
+  claim result.is_tried() == any attempt in attempts { attempt.ran_during(hour) }
+  claim result.is_tried() or result.timed_minutes == 0
+
+  var evidence = Evidence {}
+  for attempt in attempts {
+    minutes = attempt.minutes_in(hour)
+    evidence.minutes += minutes
+    if minutes > 0 { evidence.attempts += 1 }
+    if attempt.outcome == :broken and attempt.last_hour() == hour { evidence.drops += 1 }
+    if attempt.received() is some(received) {
+      evidence.timed_minutes += minutes
+      evidence.kilobytes += received * minutes / attempt.minutes
+    }
+  }
+
+  evidence
+}
+
+pub type Forecast { pub readonly hours: List<Evidence> } where hours.size == hours_a_week
+
+pub fn learn(attempts: [Attempt]) -> Forecast {
+  claim every hour in 0..hours_a_week { result.hours[hour] == evidence_for(attempts, hour) }
+
+  // An hour that nobody has tried has no speed, whatever the hours around it were like.
+  claim every hour in 0..hours_a_week {
+    if not (any attempt in attempts { attempt.ran_during(hour) }) {
+      result.hours[hour].speed() is none and result.hours[hour].safe_speed() == 0
+    }
+  }
+
+  Forecast { hours: List.filled_by(hours_a_week, hour => evidence_for(attempts, hour)) }
+}
+
+pub fn Forecast.at(self, minute: Minute) -> Evidence { @hours[hour_of_week(minute)] }

@@ -1,0 +1,28 @@
+// Short ways to write the values that tests need.
+import time { Date, TimeOfDay }
+import ./attempts { Attempt }
+import ./week { Minute }
+
+// Day 0 is Monday, March 1, 2027. A page test's clock starts at 09:00 on that day.
+pub fn at(day: Int, clock: Str) -> Minute {
+  date = Date { year: 2027, month: 3, day: 1 }.plus_days(day) else panic("not a day")
+  week.minute_at(date, TimeOfDay.parse(clock) else panic("not a time")) else panic("out of range")
+}
+
+pub fn finished(start: Minute, minutes: Int, megabytes: Int) -> Attempt {
+  Attempt {
+    id: "{start}",
+    name: "Test",
+    start,
+    minutes,
+    size: megabytes * 1000,
+    outcome: :finished,
+  }
+}
+
+// An attempt at a file of 1,000 MB, which broke after this many of them.
+pub fn broken(start: Minute, minutes: Int, megabytes: Int?) -> Attempt {
+  var attempt = Attempt { ..finished(start, minutes, 1000), outcome: :broken }
+  if megabytes is some(count) { attempt.reached = count * 1000 }
+  attempt
+}

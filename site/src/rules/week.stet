@@ -1,0 +1,52 @@
+// Time as the school's wall clock shows it. A connection's habits and a generator's hours both
+// follow that clock, so the rules know nothing of time zones.
+import json { Json }
+import time { Date, TimeOfDay }
+
+pub const minutes_a_day = 24 * 60
+pub const minutes_a_week = 7 * minutes_a_day
+pub const hours_a_week = 7 * 24
+
+const first_monday = Date { year: 2000, month: 1, day: 3 }
+
+// Minutes since the first Monday of the year 2000 began. The limit is a thousand years later.
+pub type Minute = Int where 0 <= it <= 365_000 * minutes_a_day
+pub type MinuteOfDay = Int where 0 <= it < minutes_a_day
+
+// Both of these count from 0, at the start of Monday.
+pub type Weekday = Int where 0 <= it < 7
+pub type HourOfWeek = Int where 0 <= it < hours_a_week
+
+// A stretch of time, which includes `from` and stops just before `to`.
+pub data Span is Json { from: Minute, to: Minute } where from < to
+
+pub fn Span.minutes(self) -> Int { @to - @from }
+
+pub fn Span.has(self, minute: Int) -> Bool { @from <= minute < @to }
+
+pub fn Span.overlaps(self, other: Span) -> Bool {
+  claim result == any minute in @from..@to { other.has(minute) }
+
+  @from < other.to and other.from < @to
+}
+
+pub fn weekday(minute: Minute) -> Weekday { minute / minutes_a_day % 7 }
+
+pub fn hour_of_week(minute: Int) -> HourOfWeek { minute.floor_mod(minutes_a_week) / 60 }
+
+pub fn start_of_day(minute: Minute) -> Minute { minute - minute % minutes_a_day }
+
+pub fn minute_of_day(clock: TimeOfDay) -> MinuteOfDay { clock.hour * 60 + clock.minute }
+
+// Returns none for a date that a Minute can't hold, such as one whose year is half typed.
+pub fn minute_at(date: Date, clock: TimeOfDay) -> Minute? {
+  Minute.of(time.days_between(first_monday, date) * minutes_a_day + minute_of_day(clock))
+}
+
+pub fn date_of(minute: Minute) -> Date {
+  first_monday.plus_days(minute / minutes_a_day) else panic("every Minute has a date")
+}
+
+pub fn clock_of(minute: Minute) -> TimeOfDay {
+  TimeOfDay.from_ms_since_midnight(minute % minutes_a_day * 60_000)
+}
