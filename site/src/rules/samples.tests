@@ -1,7 +1,8 @@
 // Short ways to write the values that tests need.
 import time { Date, TimeOfDay }
 import ./attempts { Attempt }
-import ./week { Minute }
+import ./power { Period }
+import ./week { Minute, Span, Weekday, minutes_a_day }
 
 // Day 0 is Monday, March 1, 2027. A page test's clock starts at 09:00 on that day.
 pub fn at(day: Int, clock: Str) -> Minute {
@@ -25,4 +26,10 @@ pub fn broken(start: Minute, minutes: Int, megabytes: Int?) -> Attempt {
   var attempt = Attempt { ..finished(start, minutes, 1000), outcome: :broken }
   if megabytes is some(count) { attempt.reached = count * 1000 }
   attempt
+}
+
+pub fn span(day: Int, from: Str, to: Str) -> Span { Span { from: at(day, from), to: at(day, to) } }
+
+pub fn period(days: List<Weekday>, from: Str, to: Str) -> Period {
+  Period { days, from: at(0, from) % minutes_a_day, to: at(0, to) % minutes_a_day }
 }

@@ -1,0 +1,41 @@
+// When the school has electricity.
+import json { Json }
+import ./week { Minute, MinuteOfDay, Span, Weekday, minutes_a_day, weekday }
+
+// The power comes on at `from` on each of these days. If `to` isn't later than that, it stays on
+// until `to` on the next day.
+pub data Period is Json { days: List<Weekday>, from: MinuteOfDay, to: MinuteOfDay }
+
+fn Period.covers(self, minute: Minute) -> Bool {
+  (today, clock) = (weekday(minute), minute % minutes_a_day)
+  if @from < @to { return @days.has(today) and @from <= clock < @to }
+
+  yesterday = (today + 6) % 7
+  (@days.has(today) and clock >= @from) or (@days.has(yesterday) and clock < @to)
+}
+
+// `cuts` are the one-off exceptions, such as announced repairs or a holiday.
+pub data Power is Json { periods: List<Period> = [], cuts: List<Span> = [] }
+
+pub fn Power.is_usually_on(self, minute: Minute) -> Bool {
+  @periods.any(period => period.covers(minute))
+}
+
+pub fn Power.is_on(self, minute: Minute) -> Bool {
+  claim if @periods.is_empty() { not result }
+  claim every cut in @cuts {
+    if cut.from <= minute < cut.to { not result }
+  }
+
+  @is_usually_on(minute) and not @cuts.any(cut => cut.has(minute))
+}
+
+pub fn Power.lasts_through(self, span: Span) -> Bool {
+  claim result == every minute in span.from..span.to { @is_on(minute) }
+
+  for minute in span.from..span.to {
+    if not @is_on(minute) { return false }
+  }
+
+  true
+}

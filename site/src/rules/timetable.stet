@@ -1,0 +1,60 @@
+// The planned downloads. The planner may propose what it likes, but nothing gets onto a Timetable
+// unless it keeps the school's rules, and the page shows only what's on one.
+import ./forecast { Forecast }
+import ./power { Power }
+import ./week { Minute, Span }
+
+// One sitting of one file's download. `due` is when its lesson starts.
+pub data Booking { file_id: Text, span: Span, due: Minute }
+
+// The facts that a plan has to respect. Nothing may start before `opens`.
+pub data Conditions { power: Power, forecast: Forecast, opens: Minute }
+
+pub fn Conditions.allow(self, span: Span) -> Bool {
+  claim result == (@opens <= span.from and @are_good_through(span))
+
+  for minute in span.from..span.to {
+    if @forecast.at(minute).speed() is none { return false }
+  }
+
+  @opens <= span.from and @power.lasts_through(span)
+}
+
+// Every minute has power, and falls in an hour whose speed is known.
+pub spec fn Conditions.are_good_through(self, span: Span) -> Bool {
+  every minute in span.from..span.to {
+    @power.is_on(minute) and @forecast.at(minute).speed() is not none
+  }
+}
+
+pub type Timetable { pub readonly conditions: Conditions, pub readonly bookings: List<Booking> }
+  // No two downloads overlap.
+  claim every later in 0..@bookings.size {
+    every earlier in 0..later { not @bookings[earlier].span.overlaps(@bookings[later].span) }
+  }
+  // None runs without power, or in an unknown hour.
+  claim every booking in @bookings { @conditions.are_good_through(booking.span) }
+  // None starts in the past, or ends after its lesson has begun.
+  claim every booking in @bookings {
+    @conditions.opens <= booking.span.from and booking.span.to <= booking.due
+  }
+
+pub fn Timetable.new(conditions: Conditions) -> Timetable { Timetable { conditions, bookings: [] } }
+
+// Returns false, and books nothing, if that would break a rule.
+pub fn Timetable.book(edit self, booking: Booking) -> Bool {
+  spec is_free = every other in old @bookings { not other.span.overlaps(booking.span) }
+  claim result == (is_free and booking.span.to <= booking.due and @conditions.allow(booking.span))
+  claim @bookings == if result { old @bookings + [booking] } else { old @bookings }
+  claim identical(@conditions, old @conditions)
+
+  if booking.span.to > booking.due or not @conditions.allow(booking.span) { return false }
+  if @bookings.any(other => other.span.overlaps(booking.span)) { return false }
+  @bookings.push(booking)
+  true
+}
+
+// A file's sittings, from first to last.
+pub fn Timetable.sittings_of(self, file_id: Str) -> List<Span> {
+  @bookings.filter(it => it.file_id == file_id).map(it => it.span).sorted_by(span => span.from)
+}
