@@ -1,6 +1,7 @@
 // Short ways to write the values that tests need.
 import time { Date, TimeOfDay }
 import ./attempts { Attempt }
+import ./lessons { LessonFile, Need }
 import ./power { Period }
 import ./week { Minute, Span, Weekday, minutes_a_day }
 
@@ -32,4 +33,17 @@ pub fn span(day: Int, from: Str, to: Str) -> Span { Span { from: at(day, from), 
 
 pub fn period(days: List<Weekday>, from: Str, to: Str) -> Period {
   Period { days, from: at(0, from) % minutes_a_day, to: at(0, to) % minutes_a_day }
+}
+
+// Ten weeks in which this span never dropped, and plans may count on four fifths of this speed.
+pub fn steady_weeks(hours: Span, megabytes_a_minute: Int) -> List<Attempt> {
+  List.filled_by(10, weeks => {
+    start = hours.from - (weeks + 1) * week.minutes_a_week
+    finished(start, hours.minutes(), hours.minutes() * megabytes_a_minute)
+  })
+}
+
+pub fn need(name: Str, megabytes: Int, due: Minute, can_resume: Bool = false) -> Need {
+  file = LessonFile { id: name, name, size: megabytes * 1000, can_resume }
+  Need { file, lesson: "Test", due, remaining: file.size }
 }

@@ -1,0 +1,24 @@
+import ./samples { at, broken, finished }
+
+fn remaining(attempts: [Attempt], can_resume: Bool, now: Minute = at(0, "09:00")) -> List<Int> {
+  file = LessonFile { id: "film", name: "Film", size: 1_000_000, can_resume }
+  lesson = Lesson { id: "a", title: "History", start: at(2, "10:00"), files: [file] }
+  linked = attempts.map(attempt => Attempt { ..attempt, file_id: "film" })
+  needs([lesson], linked + [finished(at(-1, "08:00"), 9, 9)], now).map(need => Int(need.remaining))
+}
+
+test "a file that resumes keeps what its latest watched attempt reached" {
+  attempts = [
+    broken(at(-2, "08:00"), 60, 300),
+    broken(at(-3, "08:00"), 60, 900),
+    broken(at(-1, "08:00"), 60, none),
+  ]
+
+  expect remaining(attempts, true) == [700_000]
+  expect remaining(attempts, false) == [1_000_000]
+}
+
+test "nothing is needed once the file has come, or the lesson has begun" {
+  expect remaining([finished(at(-1, "08:00"), 60, 1000)], true) == []
+  expect remaining([], true, now: at(2, "10:00")) == []
+}

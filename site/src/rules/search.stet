@@ -1,0 +1,126 @@
+// Looks for the least time on the connection that gets one file through.
+import ./lessons { Need }
+import ./odds { Odds, Slot, slot_in, slot_minutes }
+import ./timetable { Conditions }
+import ./week { Minute, Span, minutes_a_day }
+
+pub const days_planned = 14
+pub const most_sittings = 5
+
+// Short sittings can keep to the best hours, and long ones need fewer visits, so each of these
+// limits is tried.
+const sitting_limits = [8 * 60, 4 * 60, 2 * 60, 60]
+
+// Having to come back for another sitting counts as this many minutes on the connection.
+const cost_of_sitting = 30
+
+// A file's own sittings are at least this far apart, or they might as well be one.
+const rest_minutes = 30
+
+// The connection's slots from `opens` on. One that's taken, dark or unknown is none.
+pub type Line { opens: Minute, slots: List<Slot?> }
+
+pub fn Line.new(conditions: Conditions) -> Line {
+  slots = List.filled_by(days_planned * minutes_a_day / slot_minutes, index => {
+    usable_slot(conditions, conditions.opens + index * slot_minutes)
+  })
+
+  Line { opens: conditions.opens, slots }
+}
+
+fn usable_slot(conditions: Conditions, from: Minute) -> Slot? {
+  if not conditions.allow(Span { from, to: from + slot_minutes }) { return none }
+  slot_in(conditions.forecast.at(from))
+}
+
+pub fn Line.closes(self) -> Minute { @start_of(@slots.size) }
+
+fn Line.start_of(self, index: Int) -> Minute { @opens + index * slot_minutes }
+
+fn Line.slots_before(self, minute: Int) -> Size {
+  ((minute - @opens) / slot_minutes).clamp(0, @slots.size)
+}
+
+pub fn Line.has_time_before(self, minute: Minute) -> Bool {
+  @slots[..@slots_before(minute)].any(slot => slot is not none)
+}
+
+pub fn Line.reserve(edit self, from: Int, to: Int) {
+  for index in @slots_before(from)..@slots_before(to) { @slots[index] = none }
+}
+
+// A sitting starts on a quarter of an hour, or as soon as the line comes free.
+fn Line.is_good_start(self, index: Size) -> Bool {
+  @slots[index] is not none
+    and (index == 0 or @slots[index - 1] is none or @start_of(index) % 15 == 0)
+}
+
+pub data Proposal { sittings: List<Span>, odds: Odds }
+
+// However steady the connection has been, a plan leaves room for at least one retry.
+pub fn is_enough(odds: Odds, target: F64) -> Bool {
+  (odds.retries() else 0) >= 1 and odds.chance() >= target
+}
+
+// Each day of waiting costs a slot, since an early start leaves time to make another plan.
+fn Line.cost(self, sittings: [Span]) -> Int {
+  sittings.sum(span => {
+    span.minutes() + cost_of_sitting + (span.from - @opens) / minutes_a_day * slot_minutes
+  })
+}
+
+// Returns the cheapest proposal found that's enough, or else the likeliest of those that aren't.
+pub fn Line.propose(self, need: Need, target: F64) -> Proposal {
+  var proposals = List<Proposal>()
+  for limit in sitting_limits {
+    // A limit changes nothing unless it cuts one of the last proposal's sittings short.
+    if proposals.last() is some(last) and last.sittings.all(it => it.minutes() <= limit) {
+      continue
+    }
+
+    proposals.push(@gather_sittings(need, target, limit))
+  }
+
+  enough = proposals.filter(proposal => is_enough(proposal.odds, target))
+  if enough.min_by(proposal => @cost(proposal.sittings)) is some(cheapest) { return cheapest }
+  proposals.max_by(proposal => proposal.odds.chance()) else panic("the first limit is always tried")
+}
+
+fn Line.gather_sittings(self, need: Need, target: F64, limit: Int) -> Proposal {
+  var free = copy self
+  var proposal = Proposal { sittings: [], odds: Odds(need.remaining, need.file.can_resume) }
+  while proposal.sittings.size < most_sittings and not is_enough(proposal.odds, target) {
+    span = free.best_sitting(proposal.odds, need.due, target, limit) else break
+    for slot in @slots[@slots_before(span.from)..@slots_before(span.to)] {
+      proposal.odds.add(slot else panic("a sitting has only free slots"))
+    }
+
+    proposal.odds.end_sitting()
+    proposal.sittings.push(span)
+    free.reserve(span.from - rest_minutes, span.to + rest_minutes)
+  }
+
+  proposal
+}
+
+// The cheapest sitting that would make the odds enough, or else the one that helps them most.
+fn Line.best_sitting(self, so_far: Odds, due: Minute, target: F64, limit: Int) -> Span? {
+  var cheapest: Span? = none, lowest_cost = Int.max_value()
+  var most_helpful: Span? = none, most_headway = so_far.headway()
+  end = @slots_before(due)
+  for first in 0..end {
+    if not @is_good_start(first) { continue }
+    var odds = copy so_far
+    for last in first..min(end, first + limit / slot_minutes) {
+      odds.add(@slots[last] else break)
+      span = Span { from: @start_of(first), to: @start_of(last + 1) }
+      if odds.headway() > most_headway { (most_helpful, most_headway) = (span, odds.headway()) }
+      if is_enough(odds, target) {
+        if @cost([span]) < lowest_cost { (cheapest, lowest_cost) = (span, @cost([span])) }
+        break
+      }
+    }
+  }
+
+  cheapest else most_helpful
+}
