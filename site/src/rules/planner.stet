@@ -1,0 +1,125 @@
+// Shares the connection among the files of the coming lessons, and says which to bring on a stick.
+import ./diary { Diary }
+import ./forecast { learn }
+import ./lessons { Need, needs }
+import ./odds { slot_minutes }
+import ./outlook { Outlook, percent_of }
+import ./search { Line, is_enough }
+import ./timetable { Booking, Conditions, Timetable }
+import ./week { Minute, hour_of_week }
+
+// Why a file is better brought on a memory stick.
+pub type Reason =
+  | no_hours  // No hour before the lesson has both power and a known speed.
+  | too_big   // It wouldn't finish even if nothing broke.
+  | no_retry  // It would only finish if nothing broke.
+  | too_risky(percent: Int)
+  | crowded_out  // It would fit if other files didn't need the same hours.
+
+// A file is left for `later` if it doesn't fit yet, and its lesson is beyond the days planned.
+pub type Verdict = download(Outlook) | stick(Reason) | later | running
+
+pub data Advice { need: Need, verdict: Verdict }
+pub data Plan { timetable: Timetable, advice: List<Advice> }
+
+pub fn make_plan(diary: Diary, now: Minute) -> Plan {
+  spec bookings = result.timetable.bookings
+
+  // No minute is given to two downloads.
+  claim every later in 0..bookings.size {
+    every earlier in 0..later {
+      bookings[earlier].span.to <= bookings[later].span.from
+        or bookings[later].span.to <= bookings[earlier].span.from
+    }
+  }
+
+  // Every planned minute is still to come, has power, and is in an hour that someone has tried.
+  claim every booking in bookings {
+    every minute in booking.span.from..booking.span.to {
+      now <= minute
+        and diary.power.is_on(minute)
+        and any attempt in diary.attempts { attempt.ran_during(hour_of_week(minute)) }
+    }
+  }
+
+  // Nothing is planned in the time that's held for the download that's running.
+  claim if diary.timer is some(timer) {
+    every booking in bookings { timer.until <= booking.span.from }
+  }
+
+  opens = max(now, diary.timer?.until else now).ceil_div(slot_minutes) * slot_minutes
+  conditions = Conditions { power: diary.power, forecast: learn(diary.attempts), opens }
+  wanted = needs(diary.lessons, diary.attempts, now)
+  goal = Goal { chance: F64(diary.caution.percent) / 100.0, running_file: diary.timer?.file_id }
+
+  urgent_first = plan_in_order(wanted.sorted_by(it => (it.due, it.remaining)), conditions, goal)
+  if not urgent_first.advice.any(it => it.verdict is :stick(:crowded_out)) { return urgent_first }
+
+  // Files that resume can make do with the gaps, so more may fit if the awkward ones choose first.
+  awkward = wanted.sorted_by(it => (it.file.can_resume, -it.remaining))
+  awkward_first = plan_in_order(awkward, conditions, goal)
+  if awkward_first.sticks().size < urgent_first.sticks().size {
+    awkward_first
+  } else {
+    urgent_first
+  }
+}
+
+type Goal { chance: F64, running_file: Text? }
+
+fn plan_in_order(wanted: [Need], conditions: Conditions, goal: Goal) -> Plan {
+  claim identical(result.timetable.conditions, conditions)
+
+  whole_line = Line(conditions)
+  var line = copy whole_line, timetable = Timetable(conditions), advice = List<Advice>()
+  for need in wanted {
+    verdict: Verdict = if goal.running_file == need.file.id {
+      :running
+    } else if book(edit timetable, edit line, need, goal) {
+      :download(Outlook(need, timetable.sittings_of(need.file.id), conditions.forecast))
+    } else if need.due > line.closes() {
+      :later
+    } else {
+      :stick(why_not(need, whole_line, goal))
+    }
+
+    advice.push(Advice { need, verdict })
+  }
+
+  Plan { timetable, advice: advice.sorted_by(it => it.need.due) }
+}
+
+// Returns false, and books nothing, if no sittings can be found that are enough.
+fn book(edit timetable: Timetable, edit line: Line, need: Need, goal: Goal) -> Bool {
+  claim identical(timetable.conditions, old timetable.conditions)
+
+  proposal = line.propose(need, goal.chance)
+  if not is_enough(proposal.odds, goal.chance) { return false }
+  for span in proposal.sittings {
+    if not timetable.book(Booking { file_id: need.file.id, span, due: need.due }) {
+      panic("the search proposed a sitting that breaks a rule")
+    }
+
+    line.reserve(span.from, span.to)
+  }
+
+  true
+}
+
+// Finds out what would happen if the file had the connection to itself.
+fn why_not(need: Need, whole_line: Line, goal: Goal) -> Reason {
+  if not whole_line.has_time_before(need.due) { return :no_hours }
+  odds = whole_line.propose(need, goal.chance).odds
+  if is_enough(odds, goal.chance) { return :crowded_out }
+  match odds.retries() {
+    none => :too_big
+    some(0) => :no_retry
+    some(_) => :too_risky(percent_of(odds.chance()))
+  }
+}
+
+pub fn Plan.sticks(self) -> List<Advice> { @advice.filter(it => it.verdict is :stick(_)) }
+
+pub fn Plan.advice_for(self, file_id: Str) -> Advice? {
+  @advice.first_where(it => it.need.file.id == file_id)
+}

@@ -1,0 +1,116 @@
+import ./attempts { Attempt }
+import ./diary { Caution, Timer }
+import ./lessons { Lesson }
+import ./power { Period, Power }
+import ./samples { at, broken, finished, need, period, span, steady_weeks }
+import ./week { MinuteOfDay, Span }
+
+fn school(attempts: [Attempt], wanted: [Need]) -> Diary {
+  Diary {
+    attempts,
+    lessons: wanted.map(it => Lesson {
+      id: it.file.id,
+      title: "Test",
+      start: it.due,
+      files: [it.file],
+    }),
+    power: Power { periods: [period([0, 1, 2, 3, 4], "08:00", "16:00")] },
+  }
+}
+
+fn verdicts(diary: Diary) -> List<Verdict> {
+  make_plan(diary, at(0, "07:00")).advice.map(it => it.verdict)
+}
+
+// Two hours, in which a plan can count on 480 MB.
+fn monday() -> List<Attempt> { steady_weeks(span(0, "08:00", "10:00"), 5) }
+
+test "each kind of file that can't be planned gets its own reason" {
+  due = at(2, "09:00")
+  expect verdicts(school([], [need("a", 1, due)])) == [:stick(:no_hours)]
+  expect verdicts(school(monday(), [need("a", 481, due)])) == [:stick(:too_big)]
+  expect verdicts(school(monday(), [need("a", 480, due)])) == [:stick(:no_retry)]
+  expect verdicts(school(monday(), [need("a", 481, at(20, "09:00"))])) == [:later]
+  expect verdicts(school(monday(), [need("a", 200, due), need("b", 200, due)]))
+    is [:download(_), :stick(:crowded_out)]
+}
+
+test "known hours are no use without power" {
+  evening = steady_weeks(span(0, "16:00", "20:00"), 5)
+  expect verdicts(school(evening, [need("a", 1, at(2, "09:00"))])) == [:stick(:no_hours)]
+}
+
+test "on a line that keeps dropping, only the file that resumes is worth trying" {
+  attempts = List.filled_by(16, i => broken(at(-7, "08:00") + i * 15, 15, 75))
+  due = at(2, "09:00")
+  expect verdicts(school(attempts, [need("a", 240, due)])) is [:stick(:too_risky(_))]
+  expect verdicts(school(attempts, [need("a", 240, due, can_resume: true)])) is [:download(_)]
+}
+
+test "an urgent file gives up the one long stretch if it can manage without it" {
+  attempts = monday() + steady_weeks(span(0, "14:00", "15:00"), 4)
+  wanted = [
+    need("urgent", 100, at(1, "09:00"), can_resume: true),
+    need("whole", 200, at(2, "09:00")),
+  ]
+  expect verdicts(school(attempts, wanted)) is [:download(_), :download(_)]
+}
+
+test "the plan waits for the download that's running" {
+  var diary = school(monday(), [need("a", 20, at(2, "09:00")), need("b", 20, at(3, "09:00"))])
+  diary.timer = Timer { file_id: "a", start: at(0, "08:00"), until: at(0, "08:31") }
+  plan = make_plan(diary, at(0, "08:10"))
+  expect plan.advice[0].verdict == :running
+  expect plan.timetable.bookings.map(it => it.span) == [span(0, "08:35", "08:50")]
+}
+
+type Small = Int where 0 <= it <= 47
+
+test "every file gets advice, and a planned one has the time and the odds that were asked for" (
+  tried: [(Small, Small, Bool); 6],
+  files: [(Small, Small, Bool); 4],
+  hours: (MinuteOfDay, MinuteOfDay),
+  cut: Small,
+  now: Small,
+  caution: Caution,
+) {
+  midnight = at(0, "00:00")
+  attempts = tried.map(((hour, speed, broke)) => {
+    start = at(-7, "00:00") + hour * 60
+    if broke { broken(start, 400, speed * 20) } else { finished(start, 400, 400 + speed * 90) }
+  })
+
+  wanted = List.filled_by(files.size, i => {
+    (size, hour, can_resume) = files[i]
+    need("{i}", 1 + size * 4, midnight + 600 + hour * 61, can_resume: can_resume)
+  })
+
+  power = Power {
+    periods: [Period { days: [0, 1], from: hours.0, to: hours.1 }],
+    cuts: [Span { from: midnight + cut * 31, to: midnight + cut * 31 + 2 }],
+  }
+
+  plan = make_plan(Diary { ..school(attempts, wanted), power, caution }, midnight + now * 7)
+  expect plan.advice.size == files.size
+  for wish in wanted {
+    sittings = plan.timetable.sittings_of(wish.file.id)
+    if plan.advice_for(wish.file.id)?.verdict is some(:download(outlook)) {
+      expect outlook.percent() >= caution.percent and outlook.retries >= 1
+      expect sittings.all(it => it.to <= wish.due) and sittings.size <= 5
+      carried = sittings.map(it => kilobytes_in(it, plan))
+      usable = if wish.file.can_resume { carried.sum() } else { carried.min() else 0 }
+      expect usable >= wish.remaining
+    } else {
+      expect sittings.is_empty()
+    }
+  }
+}
+
+fn kilobytes_in(sitting: Span, plan: Plan) -> Int {
+  var total = 0
+  for minute in sitting.from..sitting.to {
+    total += plan.timetable.conditions.forecast.at(minute).safe_speed()
+  }
+
+  total
+}
