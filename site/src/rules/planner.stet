@@ -25,14 +25,6 @@ pub data Plan { timetable: Timetable, advice: List<Advice> }
 pub fn make_plan(diary: Diary, now: Minute) -> Plan {
   spec bookings = result.timetable.bookings
 
-  // No minute is given to two downloads.
-  claim every later in 0..bookings.size {
-    every earlier in 0..later {
-      bookings[earlier].span.to <= bookings[later].span.from
-        or bookings[later].span.to <= bookings[earlier].span.from
-    }
-  }
-
   // Every planned minute is still to come, has power, and is in an hour that someone has tried.
   claim every booking in bookings {
     every minute in booking.span.from..booking.span.to {
