@@ -39,3 +39,12 @@ pub fn Power.lasts_through(self, span: Span) -> Bool {
 
   true
 }
+
+// Whether any part of this hour has power in an ordinary week.
+pub fn Power.is_usually_on_in(self, hour: week.HourOfWeek) -> Bool {
+  for minute in hour * 60..hour * 60 + 60 {
+    if @is_usually_on(minute) { return true }
+  }
+
+  false
+}
