@@ -111,3 +111,12 @@ h3 { font-size: 1.12rem }
   i { display: block; width: 1rem; height: 1rem; border-radius: 3px }
   .ramp { display: flex; gap: 1px }
 }
+
+.screen { display: grid; grid-template-columns: minmax(0, 1fr); gap: 1.25rem; padding: 0 }
+
+button.gold { color: var(--night); background: var(--gold); font-weight: 600 }
+button.gold:hover { background: #ffcb66 }
+.banner button { background: var(--card) }
+
+.fields { display: grid; grid-template-columns: repeat(2, minmax(0, 1fr)); gap: 0.8rem; align-items: start }
+.wide-choice { display: flex; width: 100%; > button { flex: 1 } }

@@ -1,37 +1,85 @@
 // A diary of a school's downloads, which learns when the connection holds up and plans around it.
 import icons { Icon }
 import messages
+import page
+import widgets/tabs
+import widgets/toasts
+import ./forms/attempt_form { AttemptForm }
+import ./rules/attempt_draft { AttemptDraft }
 import ./rules/diary { Diary }
+import ./rules/week { date_of }
 import ./school
 import ./screens/connection { ConnectionScreen }
+import ./screens/log { LogScreen }
+import ./words
+
+table Screen | title: Say {
+  connection | :connection
+  log        | :log
+}
+
+var screen = Screen.connection
 
 view Page() {
+  <Masthead/>
+  <main>
+    if school.is_example { <ExampleBanner/> }
+    <tabs.Tabs
+      id="screens"
+      aria-label={say(:screens)}
+      items={Screen.all}
+      selected={@screen}
+      on.select={@screen = value}
+    >
+      view label(item) { {say(item.title)} }
+    </tabs.Tabs>
+    <tabs.Panel id="screens" class="screen">
+      match @screen {
+        :connection => <ConnectionScreen/>
+        :log => <LogScreen/>
+      }
+    </tabs.Panel>
+  </main>
+  <toasts.ToastList/>
+}
+
+view Masthead() {
+  var draft: AttemptDraft? = none
+
   <header class="masthead">
     <div class="masthead-row">
       <hgroup>
         <h1><Icon name={icons.mountain_snow}/>{say(:title)}</h1>
-        <p>{say(:tagline)}</p>
+        <p class="wide-only">{say(:tagline)}</p>
       </hgroup>
+      <div class="row">
+        <button
+          class="gold"
+          on.click={@draft = AttemptDraft { id: page.uuid(), date: date_of(school.now) }}
+        >
+          <Icon name={icons.notebook_pen}/>{say(:log_attempt)}
+        </button>
+      </div>
     </div>
   </header>
-  <main>
-    if school.is_example { <ExampleBanner/> }
-    <ConnectionScreen/>
-  </main>
+  if @draft is some(draft) { <AttemptForm initial={draft} on.close={@draft = none}/> }
 }
 
 view ExampleBanner() {
   <div class="banner">
-    <p>{say(:example)}</p>
+    <p>{words.example_warning()}</p>
     <button on.click={school.replace_diary(Diary {})}>{say(:begin)}</button>
   </div>
 }
 
-table Say | text: Literal? {
-  title   | `School Download Diary`
-  tagline | `Learn when the connection holds up, and have the files in time for class.`
-  example | `This is a made-up school to try things on. Nothing you change here is saved.`
-  begin   | `Start our own diary`
+table Say     | text: Literal? {
+  title       | `School Download Diary`
+  tagline     | `Learn when the connection holds up, and have the files in time for class.`
+  begin       | `Start our own diary`
+  log_attempt | `Log an attempt`
+  screens     | `Screens`
+  connection  | `Connection`
+  log         | `Diary`
 }
 
 Say is translated

@@ -2,14 +2,16 @@
 import locale
 import storage
 import time
-import ./rules/diary { Diary }
+import widgets/toasts
+import ./rules/diary { Diary, Entry }
+import ./words
 import ./rules/example { example_diary }
 import ./rules/survey { Survey }
 import ./rules/planner { make_plan }
 import ./rules/week { Minute, minute_at }
 
 // The power may go at any moment, and `:unsent` is the area that outlasts a crash.
-live saved = storage.slot("diary", Diary {}, area: :unsent)
+live saved = storage.slot("diary", Diary {}, area: :unsent, on.outside_change: remove.stop())
 
 pub var now: Minute = wall_clock()
 
@@ -39,4 +41,15 @@ pub fn change(make_change: pure fn(edit Diary)) {
   if @is_example { make_change(edit @sample) } else { @saved.change(make_change) }
 }
 
-pub fn replace_diary(next: Diary) { @saved.set(next) }
+pub action remove(entry: Entry, notice: Text) {
+  overlap if running
+
+  change(diary => diary.remove(entry))
+  if await toasts.show_with_button(notice, words.undo()) { change(diary => diary.put(entry)) }
+}
+
+pub fn replace_diary(next: Diary) {
+  // An Undo that's still on offer would put the old diary's entry into this one.
+  remove.stop()
+  @saved.set(next)
+}

@@ -1,6 +1,7 @@
 // How sizes, speeds and times are written, the same on every screen.
 import locale
 import messages
+import ./rules/attempts { Outcome }
 import ./rules/week { HourOfWeek, Minute, Span, Weekday, date_of, minutes_a_day }
 
 pub fn size(kilobytes: Int) -> Text {
@@ -50,9 +51,26 @@ pub fn day(minute: Minute, now: Minute) -> Text {
 
 pub fn moment(minute: Minute) -> Text { "{date(minute)}, {clock(minute)}" }
 
+pub fn outcome(ending: Outcome) -> Text {
+  match ending {
+    :finished => say(:finished)
+    :broken => say(:broken)
+    :stopped => say(:stopped)
+  }
+}
+
+pub fn example_warning() -> Text { say(:example) }
+
+pub fn undo() -> Text { say(:undo) }
+
 table Say  | text: Literal? {
   today    | `Today`
   tomorrow | `Tomorrow`
+  finished | `Finished`
+  broken   | `Broke`
+  stopped  | `Paused`
+  undo     | `Undo`
+  example  | `This is a made-up school to try things on. Nothing you change here is saved.`
 }
 
 Say is translated

@@ -1,4 +1,5 @@
 // One line of the diary: somebody started a download, and it finished or it didn't.
+import fields
 import json { Json }
 import ./week { HourOfWeek, Minute, hour_of_week, minutes_a_day, minutes_a_week }
 
@@ -25,6 +26,8 @@ pub data Attempt is Json {
   reached: Kilobytes? = none,  // How far an unfinished one got, if anybody saw.
 } where resumed_from < size and resumed_from <= (reached else size) <= size
 
+pub Attempt is fields.Fields
+
 // How much came down the line during this attempt, or none if nobody saw.
 pub fn Attempt.received(self) -> Kilobytes? {
   claim if @outcome == :finished { result == @size - @resumed_from }
@@ -33,6 +36,9 @@ pub fn Attempt.received(self) -> Kilobytes? {
   reached = if @outcome == :finished { @size } else { try @reached }
   reached - @resumed_from
 }
+
+// Its average, in kilobytes a minute.
+pub fn Attempt.speed(self) -> Int? { (try @received()) / @minutes }
 
 // The hour of its last minute, which is when a broken attempt's connection dropped.
 pub fn Attempt.last_hour(self) -> HourOfWeek { hour_of_week(@start + @minutes - 1) }

@@ -2,8 +2,8 @@
 import json { Json }
 import ./attempts { Attempt }
 import ./lessons { Lesson, LessonFile }
-import ./power { Power }
-import ./week { Minute }
+import ./power { Period, Power }
+import ./week { Minute, Span }
 
 // How likely a download has to be to arrive before it's worth planning.
 pub table Caution | percent: Int {
@@ -25,17 +25,26 @@ pub data Diary is Json {
   timer: Timer? = none,
 }
 
-pub fn Diary.put_attempt(edit self, attempt: Attempt) {
-  match @attempts.find_where(it => it.id == attempt.id) {
-    some(index) => @attempts[index] = attempt
-    none => @attempts.push(attempt)
+// Anything that the diary has a list of.
+pub type Entry = attempt(Attempt) | lesson(Lesson) | period(Period) | cut(Span)
+
+pub fn Diary.remove(edit self, entry: Entry) {
+  match entry {
+    :attempt(attempt) => @attempts.retain(other => other.id != attempt.id)
+    :lesson(lesson) => @lessons.retain(other => other.id != lesson.id)
+    :period(period) => @power.periods.retain(other => other != period)
+    :cut(cut) => @power.cuts.retain(other => other != cut)
   }
 }
 
-pub fn Diary.put_lesson(edit self, lesson: Lesson) {
-  match @lessons.find_where(it => it.id == lesson.id) {
-    some(index) => @lessons[index] = lesson
-    none => @lessons.push(lesson)
+// An entry takes the place of its earlier version, so putting it twice does no harm.
+pub fn Diary.put(edit self, entry: Entry) {
+  @remove(entry)
+  match entry {
+    :attempt(attempt) => @attempts.push(attempt)
+    :lesson(lesson) => @lessons.push(lesson)
+    :period(period) => @power.periods.push(period)
+    :cut(cut) => @power.cuts.push(cut)
   }
 }
 

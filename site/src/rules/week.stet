@@ -50,3 +50,6 @@ pub fn date_of(minute: Minute) -> Date {
 pub fn clock_of(minute: Minute) -> TimeOfDay {
   TimeOfDay.from_ms_since_midnight(minute % minutes_a_day * 60_000)
 }
+
+// For a form's two fields, either of which may be blank.
+pub fn read_minute(date: Date?, clock: TimeOfDay?) -> Minute? { minute_at(try date, try clock) }

@@ -14,7 +14,9 @@ fn open_connection() -> BrowserTab {
     finished(at(-2, "20:00"), 60, 900),
   ]
 
-  open_with(Diary { attempts, power: weekday_mornings() })
+  tab = open_with(Diary { attempts, power: weekday_mornings() })
+  tab.click("Connection")
+  tab
 }
 
 test "only the hours that were timed have a speed" {

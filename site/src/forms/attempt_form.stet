@@ -1,0 +1,160 @@
+// The form for logging an attempt, or correcting one.
+import messages
+import widgets/dialog
+import widgets/toasts
+import ../rules/attempt_draft { AttemptDraft, Problem }
+import ../rules/attempts { Outcome }
+import ../rules/megabytes { Megabytes }
+import ../school
+import ../words
+
+pub view AttemptForm(initial: AttemptDraft, on.saved, on.close) {
+  var draft = initial
+  var problem: Problem? = none
+
+  fn save() {
+    attempt = @draft.to_attempt(school.now) catch found {
+      @problem = found
+      return
+    }
+
+    school.change(diary => diary.put(:attempt(attempt)))
+    toasts.show(say(if attempt.outcome == :broken { :saved_break } else { :saved }), kind: :success)
+    on.saved()
+    on.close()
+  }
+
+  <dialog.AlertDialog aria-label={say(:title)} on.close={on.close()}>
+    <form on.submit={save()} on.input={@problem = none}>
+      <h2>{say(:title)}</h2>
+      <FileFields draft={edit @draft}/>
+      <TimeFields draft={edit @draft}/>
+      <OutcomeFields draft={edit @draft}/>
+      if @problem is some(problem) {
+        <p class="alert danger" role="alert">{say(explain(problem))}</p>
+      }
+      if school.is_example { <p class="muted">{words.example_warning()}</p> }
+      <footer>
+        <button type="button" on.click={on.close()}>{say(:cancel)}</button>
+        <button class="primary">{say(:save)}</button>
+      </footer>
+    </form>
+  </dialog.AlertDialog>
+}
+
+view FileFields(edit draft: AttemptDraft) {
+  live wanted = school.plan.advice.map(advice => advice.need)
+
+  fn fill_in_file() {
+    file = school.current.file(@draft.file_id else "") else return
+    @draft.choose_file(file, school.current.attempts)
+  }
+
+  if not @wanted.is_empty() or @draft.file_id is not none {
+    <label>
+      {say(:lesson_file)}
+      <select value={edit @draft.file_id} on.change={fill_in_file()}>
+        <option value="">{say(:other_file)}</option>
+        for need in @wanted key need.file.id {
+          <option value={need.file.id}>"{need.file.name} ({need.lesson})"</option>
+        }
+        if @draft.file_id is some(id) and school.plan.advice_for(id) is none {
+          <option value={id}>{@draft.name}</option>
+        }
+      </select>
+    </label>
+  }
+  if @draft.file_id is none {
+    <label>{say(:name)}<input value={edit @draft.name}/></label>
+  }
+  <div class="fields">
+    <MegabytesField label={say(:size)} hint={say(:size_hint)} amount={edit @draft.size}/>
+    <MegabytesField
+      label={say(:resumed_from)}
+      hint={say(:resumed_hint)}
+      amount={edit @draft.resumed_from}
+    />
+  </div>
+}
+
+view TimeFields(edit draft: AttemptDraft) {
+  <div class="fields">
+    <label>{say(:date)}<input type="date" value={edit @draft.date}/></label>
+    <label>{say(:clock)}<input type="time" value={edit @draft.clock}/></label>
+    <label>
+      {say(:hours)}<input inputmode="numeric" placeholder="0" value={edit @draft.hours}/>
+    </label>
+    <label>
+      {say(:minutes)}<input inputmode="numeric" placeholder="0" value={edit @draft.minutes}/>
+    </label>
+  </div>
+}
+
+view OutcomeFields(edit draft: AttemptDraft) {
+  <div class="segmented wide-choice" role="group" aria-label={say(:outcome)}>
+    for outcome in Outcome.all {
+      <button
+        type="button"
+        aria-pressed={@draft.outcome == outcome}
+        on.click={@draft.outcome = outcome}
+      >
+        {words.outcome(outcome)}
+      </button>
+    }
+  </div>
+  if @draft.outcome != :finished {
+    <MegabytesField
+      label={say(:reached)}
+      hint={say(if @draft.outcome == :broken { :broken_hint } else { :stopped_hint })}
+      amount={edit @draft.reached}
+    />
+  }
+}
+
+view MegabytesField(label: Str, hint: Str, edit amount: Megabytes?) {
+  <label>
+    {label}
+    <input inputmode="decimal" aria-label={label} aria-description={hint} value={edit @amount}/>
+    <small>{hint}</small>
+  </label>
+}
+
+table explain(problem: Problem) -> Say {
+  :no_size          => :no_size
+  :no_start         => :no_start
+  :bad_length       => :bad_length
+  :in_future        => :in_future
+  :bad_resumed_from => :bad_resumed_from
+  :bad_reached      => :bad_reached
+}
+
+table Say          | text: Literal? {
+  title            | `How did the download go?`
+  lesson_file      | `Which file?`
+  other_file       | `One that isn’t in a lesson`
+  name             | `Name (optional)`
+  size             | `Whole size in MB`
+  size_hint        | `1 GB is 1000 MB.`
+  resumed_from     | `MB already there`
+  resumed_hint     | `Only if it was resumed.`
+  date             | `Day`
+  clock            | `Started at`
+  hours            | `Hours it ran`
+  minutes          | `and minutes`
+  outcome          | `How it ended`
+  reached          | `MB it had reached`
+  broken_hint      | `Leave this blank if nobody saw. The drop still counts.`
+  stopped_hint     | `A pause or a power cut isn’t counted as a drop.`
+  cancel           | `Cancel`
+  save             | `Save attempt`
+  saved            | `It’s in the diary.`
+  saved_break      | `It’s in the diary. A broken attempt is evidence too.`
+  no_size          | `Give the file’s size, from 0.01 MB to a million.`
+  no_start         | `Give the day and the time when it started.`
+  bad_length       | `Say how long it ran, from a minute to three days.`
+  in_future        | `That would end in the future. Check the start and how long it ran.`
+  bad_resumed_from | `What was already there has to be from 0 to less than the whole size.`
+  bad_reached      | `What it reached has to be between what was already there and the whole size.`
+}
+
+Say is translated

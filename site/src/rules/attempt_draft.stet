@@ -1,0 +1,66 @@
+// An attempt as it stands in its form, where anything may still be missing or wrong.
+import time { Date, TimeOfDay }
+import ./attempts { Attempt, FileSize, Kilobytes, Length, Outcome }
+import ./lessons { LessonFile }
+import ./megabytes { Megabytes, in_kilobytes, in_megabytes, read_size }
+import ./week { Minute, clock_of, date_of, read_minute }
+
+// The clock on the wall may be a little ahead of the computer's.
+const clock_slack_minutes = 5
+
+pub data AttemptDraft {
+  id: Text,
+  name: Text = "",
+  file_id: Text? = none,
+  date: Date? = none,
+  clock: TimeOfDay? = none,
+  hours: u16? = none,
+  minutes: u16? = none,
+  size: Megabytes? = none,
+  outcome: Outcome = :finished,
+  resumed_from: Megabytes? = none,
+  reached: Megabytes? = none,
+}
+
+pub type Problem = no_size | no_start | bad_length | in_future | bad_resumed_from | bad_reached
+
+pub fn AttemptDraft.from(attempt: Attempt) -> AttemptDraft {
+  AttemptDraft {
+    id: attempt.id,
+    name: attempt.name,
+    file_id: attempt.file_id,
+    date: date_of(attempt.start),
+    clock: clock_of(attempt.start),
+    hours: u16(attempt.minutes / 60),
+    minutes: u16(attempt.minutes % 60),
+    size: in_megabytes(attempt.size),
+    outcome: attempt.outcome,
+    resumed_from: in_megabytes(attempt.resumed_from),
+    reached: attempt.reached.map(in_megabytes),
+  }
+}
+
+pub fn AttemptDraft.choose_file(edit self, file: LessonFile, attempts: [Attempt]) {
+  (@file_id, @name, @size) = (file.id, file.name, in_megabytes(file.size))
+  @resumed_from = in_megabytes(file.kept(attempts.filter(other => other.id != @id)))
+}
+
+pub fn AttemptDraft.to_attempt(self, now: Minute) -> Attempt {
+  size = read_size(@size) else fail Problem.no_size
+  start = read_minute(@date, @clock) else fail Problem.no_start
+  minutes = Length.of(Int(@hours else 0) * 60 + (@minutes else 0)) else fail Problem.bad_length
+  if start + minutes > now + clock_slack_minutes { fail Problem.in_future }
+
+  resumed_from = in_kilobytes(@resumed_from else 0) else fail Problem.bad_resumed_from
+  if resumed_from >= size { fail Problem.bad_resumed_from }
+
+  var reached: Kilobytes? = none
+  if @outcome != :finished and @reached is some(typed) {
+    kilobytes = in_kilobytes(typed) else fail Problem.bad_reached
+    if kilobytes < resumed_from or kilobytes > size { fail Problem.bad_reached }
+    reached = kilobytes
+  }
+
+  (id, name, file_id, outcome) = (@id, @name.trim(), @file_id, @outcome)
+  Attempt { id, name, file_id, start, minutes, size, outcome, resumed_from, reached }
+}
