@@ -120,3 +120,13 @@ button.gold:hover { background: #ffcb66 }
 
 .fields { display: grid; grid-template-columns: repeat(2, minmax(0, 1fr)); gap: 0.8rem; align-items: start }
 .wide-choice { display: flex; width: 100%; > button { flex: 1 } }
+
+/* Each row has a title over its details, and then its badges and buttons. */
+.rows {
+  padding: 0;
+
+  > li { display: flex; flex-wrap: wrap; gap: 0.5rem 0.9rem; align-items: center; margin: 0 }
+  > li + li { margin-top: 0.7rem; padding-top: 0.7rem; border-top: 1px solid var(--border) }
+  > li > div { display: grid; flex: 1 1 13rem; min-width: 0; overflow-wrap: anywhere }
+  small { color: var(--muted-foreground) }
+}

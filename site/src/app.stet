@@ -10,10 +10,12 @@ import ./rules/diary { Diary }
 import ./rules/week { date_of }
 import ./school
 import ./screens/connection { ConnectionScreen }
+import ./screens/lesson_list { LessonsScreen }
 import ./screens/log { LogScreen }
 import ./words
 
 table Screen | title: Say {
+  lessons    | :lessons
   connection | :connection
   log        | :log
 }
@@ -36,6 +38,7 @@ view Page() {
     <tabs.Panel id="screens" class="screen">
       match @screen {
         :connection => <ConnectionScreen/>
+        :lessons => <LessonsScreen/>
         :log => <LogScreen/>
       }
     </tabs.Panel>
@@ -78,6 +81,7 @@ table Say     | text: Literal? {
   begin       | `Start our own diary`
   log_attempt | `Log an attempt`
   screens     | `Screens`
+  lessons     | `Lessons`
   connection  | `Connection`
   log         | `Diary`
 }

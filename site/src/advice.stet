@@ -1,0 +1,54 @@
+// The planner's advice about a file, in words.
+import messages
+import ./rules/lessons { LessonFile }
+import ./rules/planner { Reason }
+import ./rules/search { most_sittings }
+import ./school
+import ./words
+
+// As in "380 MB · can resume · 90 MB already here".
+pub fn describe(file: LessonFile) -> Text {
+  attempts = school.current.attempts
+  summary = "{words.size(file.size)} · {say(if file.can_resume { :resumes } else { :starts_over })}"
+  kept = file.kept(attempts)
+  if kept == 0 or file.is_here(attempts) { return summary }
+  "{summary} · {say(:kept(words.size(kept)))}"
+}
+
+pub fn explain(reason: Reason, file: LessonFile) -> Text {
+  match reason {
+    :no_hours => say(:no_hours)
+    :too_big if file.can_resume => say(:too_big(most_sittings))
+    :too_big => say(:too_long)
+    :no_retry => say(:no_retry)
+    :too_risky(percent) => say(:too_risky(percent, school.current.caution.percent))
+    :crowded_out => say(:crowded_out)
+  }
+}
+
+pub view StickButton(file: LessonFile) {
+  fn toggle() {
+    (id, is_on_stick) = (copy file.id, not file.is_on_stick)
+    school.change(diary => diary.set_on_stick(id, is_on_stick))
+  }
+
+  label = say(if file.is_on_stick { :not_brought } else { :brought })
+
+  <button class="small" aria-label="{label}: {file.name}" on.click={toggle()}>{label}</button>
+}
+
+table Say                              | text: Literal? {
+  resumes                              | `can resume`
+  starts_over                          | `starts over after a drop`
+  kept(size: Text)                     | `{size} already here`
+  brought                              | `Got it on a stick`
+  not_brought                          | `Still need it`
+  no_hours                             | `No free hour before the lesson has both power and a known speed.`
+  too_big(sittings: Int)               | `It’s too big to fetch before the lesson, even in up to {sittings} sittings.`
+  too_long                             | `It has to come in one go, and no sitting before the lesson is long enough.`
+  no_retry                             | `It would fit only if nothing broke, with no room for a retry.`
+  too_risky(percent: Int, wanted: Int) | `The best times found give it a {percent}% chance, and you asked for {wanted}%.`
+  crowded_out                          | `It would fit by itself, but other files need the same hours.`
+}
+
+Say is translated
