@@ -12,12 +12,14 @@ import ./school
 import ./screens/connection { ConnectionScreen }
 import ./screens/lesson_list { LessonsScreen }
 import ./screens/log { LogScreen }
+import ./screens/power_hours { PowerScreen }
 import ./words
 
 table Screen | title: Say {
   lessons    | :lessons
   connection | :connection
   log        | :log
+  power      | :power
 }
 
 var screen = Screen.connection
@@ -40,6 +42,7 @@ view Page() {
         :connection => <ConnectionScreen/>
         :lessons => <LessonsScreen/>
         :log => <LogScreen/>
+        :power => <PowerScreen/>
       }
     </tabs.Panel>
   </main>
@@ -84,6 +87,7 @@ table Say     | text: Literal? {
   lessons     | `Lessons`
   connection  | `Connection`
   log         | `Diary`
+  power       | `Power`
 }
 
 Say is translated

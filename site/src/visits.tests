@@ -3,7 +3,9 @@ import json
 import test_tabs { BrowserTab, open_tab }
 import ./rules/diary { Diary }
 import ./rules/power { Power }
-import ./rules/samples { period }
+import ./rules/lessons { Lesson }
+import ./rules/samples { need, period }
+import ./rules/week { Minute }
 
 pub fn open_with(diary: Diary) -> BrowserTab {
   tab = open_tab("/")
@@ -13,4 +15,10 @@ pub fn open_with(diary: Diary) -> BrowserTab {
 
 pub fn weekday_mornings() -> Power {
   Power { periods: [period([0, 1, 2, 3, 4], "08:00", "12:00")] }
+}
+
+// A lesson with one file, whose name is also its id.
+pub fn lesson(name: Str, megabytes: Int, start: Minute, can_resume: Bool = false) -> Lesson {
+  file = need(name, megabytes, start, can_resume: can_resume).file
+  Lesson { id: name, title: "{name} class", start, files: [file] }
 }
