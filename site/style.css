@@ -8,6 +8,7 @@
   --font-heading: "Iowan Old Style", "Palatino Linotype", Georgia, serif;
   --paper: light-dark(#f7f2e8, #161412);
   --night: #1d2142;
+  --booked: light-dark(#3b3591, #6259d6);
   --gold: #f4b63f;
   --magenta: light-dark(#b81f5c, #ff7eae);
   --no-power: light-dark(#e9e5de, #0c0b0a);
@@ -129,4 +130,10 @@ button.gold:hover { background: #ffcb66 }
   > li + li { margin-top: 0.7rem; padding-top: 0.7rem; border-top: 1px solid var(--border) }
   > li > div { display: grid; flex: 1 1 13rem; min-width: 0; overflow-wrap: anywhere }
   small { color: var(--muted-foreground) }
+}
+
+@media print {
+  body { background: none; print-color-adjust: exact }
+  .masthead, [role="tablist"], button:not(.square) { display: none }
+  .rows > li { break-inside: avoid }
 }

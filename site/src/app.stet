@@ -13,16 +13,31 @@ import ./screens/connection { ConnectionScreen }
 import ./screens/lesson_list { LessonsScreen }
 import ./screens/log { LogScreen }
 import ./screens/power_hours { PowerScreen }
+import ./screens/plan { PlanScreen, Step }
 import ./words
 
 table Screen | title: Say {
+  plan       | :plan
   lessons    | :lessons
   connection | :connection
   log        | :log
   power      | :power
 }
 
-var screen = Screen.connection
+var screen = Screen.plan
+var draft: AttemptDraft? = none
+
+fn log_attempt() {
+  @draft = AttemptDraft { id: page.uuid(), date: date_of(school.now) }
+}
+
+fn take_step(step: Step) {
+  match step {
+    :power => @screen = :power
+    :attempts => log_attempt()
+    :lessons => @screen = :lessons
+  }
+}
 
 view Page() {
   <Masthead/>
@@ -39,6 +54,7 @@ view Page() {
     </tabs.Tabs>
     <tabs.Panel id="screens" class="screen">
       match @screen {
+        :plan => <PlanScreen on.step={take_step(value)}/>
         :connection => <ConnectionScreen/>
         :lessons => <LessonsScreen/>
         :log => <LogScreen/>
@@ -50,8 +66,6 @@ view Page() {
 }
 
 view Masthead() {
-  var draft: AttemptDraft? = none
-
   <header class="masthead">
     <div class="masthead-row">
       <hgroup>
@@ -59,10 +73,7 @@ view Masthead() {
         <p class="wide-only">{say(:tagline)}</p>
       </hgroup>
       <div class="row">
-        <button
-          class="gold"
-          on.click={@draft = AttemptDraft { id: page.uuid(), date: date_of(school.now) }}
-        >
+        <button class="gold" on.click={log_attempt()}>
           <Icon name={icons.notebook_pen}/>{say(:log_attempt)}
         </button>
       </div>
@@ -84,6 +95,7 @@ table Say     | text: Literal? {
   begin       | `Start our own diary`
   log_attempt | `Log an attempt`
   screens     | `Screens`
+  plan        | `Plan`
   lessons     | `Lessons`
   connection  | `Connection`
   log         | `Diary`

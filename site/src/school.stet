@@ -3,6 +3,7 @@ import locale
 import storage
 import time
 import widgets/toasts
+import ./rules/agenda { sittings_in }
 import ./rules/diary { Diary, Entry }
 import ./words
 import ./rules/example { example_diary }
@@ -22,6 +23,7 @@ pub live is_example = @saved.found is none
 pub live current = if @is_example { @sample } else { @saved.value }
 pub live survey = Survey(@current.attempts, @current.power)
 pub live plan = make_plan(@current, @now)
+pub live sittings = sittings_in(@plan)
 
 task follow_clock {
   loop {

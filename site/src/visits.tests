@@ -4,7 +4,7 @@ import test_tabs { BrowserTab, open_tab }
 import ./rules/diary { Diary }
 import ./rules/power { Power }
 import ./rules/lessons { Lesson }
-import ./rules/samples { need, period }
+import ./rules/samples { need, period, span, steady_weeks }
 import ./rules/week { Minute }
 
 pub fn open_with(diary: Diary) -> BrowserTab {
@@ -21,4 +21,11 @@ pub fn weekday_mornings() -> Power {
 pub fn lesson(name: Str, megabytes: Int, start: Minute, can_resume: Bool = false) -> Lesson {
   file = need(name, megabytes, start, can_resume: can_resume).file
   Lesson { id: name, title: "{name} class", start, files: [file] }
+}
+
+// A school that knows only Tuesdays and Wednesdays from 08:00 to 10:00, when a plan can count on
+// 4 MB a minute.
+pub fn open_school(lessons: List<Lesson>) -> BrowserTab {
+  attempts = [1, 2].flat_map(day => steady_weeks(span(day, "08:00", "10:00"), 5))
+  open_with(Diary { attempts, lessons, power: weekday_mornings() })
 }

@@ -1,0 +1,40 @@
+// A plan as someone follows it: one sitting after another.
+import ./lessons { Need }
+import ./outlook { Outlook }
+import ./planner { Plan }
+import ./week { Minute, Span }
+
+// `number` counts from 1, among the file's `count` sittings.
+pub data Sitting { span: Span, need: Need, outlook: Outlook, number: Int, count: Int }
+
+// If nothing breaks, a sitting fetches a part of its file, finishes it, or isn't needed.
+pub type Purpose = part | finish(by: Minute) | spare
+
+pub fn Sitting.purpose(self) -> Purpose {
+  finish = @outlook.unbroken_finish else return :part
+  if finish <= @span.from { :spare } else if finish <= @span.to { :finish(finish) } else { :part }
+}
+
+// From this minute on, the sitting is room for retries.
+pub fn Sitting.spare_from(self) -> Minute {
+  (@outlook.unbroken_finish else @span.to).clamp(@span.from, @span.to)
+}
+
+pub fn sittings_in(plan: Plan) -> List<Sitting> {
+  var sittings = List<Sitting>()
+  for advice in plan.advice {
+    :download(outlook) = advice.verdict else continue
+    spans = plan.timetable.sittings_of(advice.need.file.id)
+    for index, span in spans {
+      sittings.push(Sitting {
+        span,
+        need: advice.need,
+        outlook,
+        number: index + 1,
+        count: spans.size,
+      })
+    }
+  }
+
+  sittings.sorted_by(sitting => sitting.span.from)
+}

@@ -1,0 +1,77 @@
+import test_tabs { css }
+import ../rules/diary { Diary }
+import ../rules/samples { at }
+import ../visits { lesson, open_school, open_with }
+
+with test_tabs
+
+// A slot of 5 minutes carries 20 MB, and has 5 × 0.5 / 630 drops. So the film's six slots go
+// unbroken 97.6% of the time.
+test "a file's start, finish and odds are shown" {
+  tab = open_school([lesson("Film", 120, at(3, "09:00"))])
+  expect tab.texts(css(".when > *")) == ["Tomorrow", "08:00", "until 09:05"]
+  expect tab.texts(css(".what > *")) == [
+    "Film",
+    "120 MB · starts over after a drop",
+    "Film class · Thu, Mar 4, 09:00",
+    "Should be here by 08:30 if nothing breaks.",
+  ]
+  expect tab.texts(css("figcaption > *")) == ["99% in time", "room for 1 retry"]
+  expect tab.count(css(".chance rect")) == 13 and tab.count(css(".chance rect[height='0']")) == 5
+  expect tab.count(css(".chance rect:nth-child(6)[height^='97.6']")) == 1
+}
+
+test "a file that resumes is spread over two mornings" {
+  tab = open_school([lesson("Course", 600, at(3, "09:00"), can_resume: true)])
+  expect tab.texts(css(".when > *"))
+    == ["Tomorrow", "08:00", "until 10:00", "Wed, Mar 3", "08:00", "until 08:40"]
+  expect tab.texts(css(".instruction")) == [
+    "Pause it at 10:00, and resume at its next sitting.",
+    "Should be here by 08:30 if nothing breaks.",
+  ]
+}
+
+test "a file that starts over has its retry on another morning" {
+  tab = open_school([lesson("Film", 400, at(3, "09:00"))])
+  expect tab.texts(css(".sitting .badge")) == ["sitting 1 of 2", "sitting 2 of 2"]
+  expect tab.texts(css(".instruction")) == [
+    "Should be here by 09:40 if nothing breaks.",
+    "A second chance, only needed if it hasn’t arrived.",
+  ]
+}
+
+test "the stick's list has reasons and a total, and can be copied and ticked off" {
+  tab = open_school([lesson("Film", 1200, at(3, "09:00")), lesson("Map", 30, at(0, "11:00"))])
+  expect tab.texts(css(".summary")) == ["Nothing to download, and 2 to bring on a memory stick."]
+  expect tab.texts(css(".reason")) == [
+    "No free hour before the lesson has both power and a known speed.",
+    "It has to come in one go, and no sitting before the lesson is long enough.",
+  ]
+  expect tab.is_visible("1.23 GB in all")
+  tab.click("Got it on a stick: Map")
+  tab.click("Copy the list")
+  expect tab.copied() == "Bring on a memory stick:\n- Film (1.2 GB), by Thu, Mar 4, 09:00"
+}
+
+// Each hour has 0.5 drops in 90 minutes, so it goes unbroken 71.7% of the time, and at least one of
+// the two does 91.96% of the time.
+test "asking for a higher chance sends a borderline file to the stick" {
+  attempts = [
+    samples.finished(at(-6, "08:00"), 60, 300),
+    samples.finished(at(-5, "08:00"), 60, 300),
+  ]
+  lessons = [lesson("Film", 240, at(3, "09:00"))]
+  tab = open_with(Diary { attempts, lessons, power: visits.weekday_mornings() })
+  expect tab.is_visible("91% in time")
+  tab.click("95%")
+  expect tab.texts(css(".reason"))
+    == ["The best times found give it a 91% chance, and you asked for 95%."]
+}
+
+test "a new diary says where to begin" {
+  tab = open_with(Diary {})
+  tab.click("Log a first attempt")
+  tab.click("Cancel")
+  tab.click("Set the power hours")
+  expect tab.is_visible("Add these hours")
+}

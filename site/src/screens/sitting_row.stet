@@ -1,0 +1,66 @@
+// One sitting in the plan's list of starting times.
+import messages
+import ../advice { describe }
+import ../rules/agenda { Sitting }
+import ../rules/outlook { Outlook }
+import ../school
+import ../words
+
+pub view SittingRow(sitting: Sitting) {
+  need = sitting.need
+
+  <li class="sitting" class.spare={sitting.purpose() == :spare}>
+    <p class="when">
+      <small>{words.day(sitting.span.from, school.now)}</small>
+      <b>{words.clock(sitting.span.from)}</b>
+      <small>{say(:until(words.clock(sitting.span.to)))}</small>
+    </p>
+    <div class="what">
+      <p>
+        <b>{need.file.name}</b>
+        if sitting.count > 1 {
+          " " <span class="badge">{say(:part(sitting.number, sitting.count))}</span>
+        }
+      </p>
+      <small>{describe(need.file)}</small>
+      <small class="lesson">"{need.lesson} · {words.moment(need.due)}"</small>
+      <p class="instruction">{instruction(sitting)}</p>
+    </div>
+    if sitting.number == 1 { <Chance outlook={sitting.outlook}/> }
+  </li>
+}
+
+fn instruction(sitting: Sitting) -> Text {
+  match sitting.purpose() {
+    :part => say(:pause(words.clock(sitting.span.to)))
+    :finish(by) => say(:finish(words.clock(by)))
+    :spare => say(:spare)
+  }
+}
+
+// The curve shows the chance of having the file, as it climbs through all of its sittings.
+view Chance(outlook: Outlook) {
+  <figure class="chance">
+    <svg viewBox="0 0 {outlook.chances.size} 100" preserveAspectRatio="none" aria-hidden="true">
+      for index, chance in outlook.chances key index {
+        <rect x={index} y={100.0 - chance * 100.0} width="1" height={chance * 100.0}/>
+      }
+    </svg>
+    <figcaption>
+      <b>{say(:chance(outlook.percent()))}</b>
+      <small>{say(:retries(outlook.retries))}</small>
+    </figcaption>
+  </figure>
+}
+
+table Say                       | text: Literal? {
+  until(clock: Text)            | `until {clock}`
+  part(number: Int, count: Int) | `sitting {number} of {count}`
+  pause(clock: Text)            | `Pause it at {clock}, and resume at its next sitting.`
+  finish(clock: Text)           | `Should be here by {clock} if nothing breaks.`
+  spare                         | `A second chance, only needed if it hasn’t arrived.`
+  chance(percent: Int)          | `{percent}% in time`
+  retries(count: Int)           | `room for {count, plural, one {# retry} other {# retries}}`
+}
+
+Say is translated
