@@ -5,7 +5,7 @@ import ./odds { Odds, slot_in, slot_minutes }
 import ./week { Minute, Span }
 
 pub data Outlook {
-  chances: List<F64>,  // The chance of having the file after each slot.
+  percent: Int,  // The chance that it arrives in time.
   retries: Int,
   unbroken_finish: Minute?,  // When it arrives if nothing breaks.
 }
@@ -13,11 +13,11 @@ pub data Outlook {
 // The sittings have to be in order.
 pub fn Outlook.new(need: Need, sittings: [Span], forecast: Forecast) -> Outlook {
   var odds = Odds(need.remaining, need.file.can_resume)
-  var outlook = Outlook { chances: [], retries: 0, unbroken_finish: none }
+  var outlook = Outlook { percent: 0, retries: 0, unbroken_finish: none }
   for sitting in sittings {
     for minute in sitting.from..sitting.to by slot_minutes {
       odds.add(slot_in(forecast.at(minute)))
-      outlook.chances.push(odds.chance())
+      outlook.percent = percent_of(odds.chance())
       outlook.retries = odds.retries() else continue
       if outlook.unbroken_finish is none { outlook.unbroken_finish = minute + slot_minutes }
     }
@@ -27,8 +27,6 @@ pub fn Outlook.new(need: Need, sittings: [Span], forecast: Forecast) -> Outlook 
 
   outlook
 }
-
-pub fn Outlook.percent(self) -> Int { percent_of(@chances.last() else 0.0) }
 
 // This rounds down, and never promises a certainty.
 pub fn percent_of(chance: F64) -> Int { (chance * 100.0).floor().to_int_clamped(0, 99) }

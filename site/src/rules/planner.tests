@@ -95,7 +95,7 @@ test "every file gets advice, and a planned one has the time and the odds that w
   for wish in wanted {
     sittings = plan.timetable.sittings_of(wish.file.id)
     if plan.advice_for(wish.file.id)?.verdict is some(:download(outlook)) {
-      expect outlook.percent() >= caution.percent and outlook.retries >= 1
+      expect outlook.percent >= caution.percent and outlook.retries >= 1
       expect sittings.all(it => it.to <= wish.due) and sittings.size <= 5
       carried = sittings.map(it => kilobytes_in(it, plan))
       usable = if wish.file.can_resume { carried.sum() } else { carried.min() else 0 }

@@ -6,7 +6,7 @@ import ../visits { lesson, open_school, open_with }
 with test_tabs
 
 // A slot of 5 minutes carries 20 MB, and has 5 × 0.5 / 630 drops. So the film's six slots go
-// unbroken 97.6% of the time.
+// unbroken 97.6% of the time, and a second try covers nearly all of the rest.
 test "a file's start, finish and odds are shown" {
   tab = open_school([lesson("Film", 120, at(3, "09:00"))])
   expect tab.texts(css(".when > *")) == ["Tomorrow", "08:00", "until 09:05"]
@@ -17,8 +17,6 @@ test "a file's start, finish and odds are shown" {
     "Should be here by 08:30 if nothing breaks.",
   ]
   expect tab.texts(css("figcaption > *")) == ["99% in time", "room for 1 retry"]
-  expect tab.count(css(".chance rect")) == 13 and tab.count(css(".chance rect[height='0']")) == 5
-  expect tab.count(css(".chance rect:nth-child(6)[height^='97.6']")) == 1
 }
 
 test "a file that resumes is spread over two mornings" {
@@ -63,6 +61,7 @@ test "asking for a higher chance sends a borderline file to the stick" {
   lessons = [lesson("Film", 240, at(3, "09:00"))]
   tab = open_with(Diary { attempts, lessons, power: visits.weekday_mornings() })
   expect tab.is_visible("91% in time")
+  expect tab.attribute(css(".arc"), "stroke-dasharray") == "91 100"
   tab.click("95%")
   expect tab.texts(css(".reason"))
     == ["The best times found give it a 91% chance, and you asked for 95%."]

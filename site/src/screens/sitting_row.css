@@ -19,6 +19,7 @@
 .what .lesson { color: var(--magenta) }
 .instruction { margin-top: 0.15rem; font-size: 0.92rem }
 
-.chance { display: grid; gap: 0.2rem; width: 8.5rem; line-height: 1.25 }
+.chance { display: flex; gap: 0.5rem; align-items: center; min-width: 10.5rem; line-height: 1.25 }
 .chance figcaption { display: grid; margin: 0; color: var(--foreground) }
-.chance svg { width: 100%; height: 1.9rem; border-radius: 4px; background: var(--paper); fill: #12998f; shape-rendering: crispEdges }
+.chance svg { width: 2.4rem; rotate: -90deg; fill: none; stroke: #ee6c2b; stroke-width: 6 }
+.chance .arc { stroke: #12998f }

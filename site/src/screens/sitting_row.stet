@@ -38,16 +38,21 @@ fn instruction(sitting: Sitting) -> Text {
   }
 }
 
-// The curve shows the chance of having the file, as it climbs through all of its sittings.
 view Chance(outlook: Outlook) {
   <figure class="chance">
-    <svg viewBox="0 0 {outlook.chances.size} 100" preserveAspectRatio="none" aria-hidden="true">
-      for index, chance in outlook.chances key index {
-        <rect x={index} y={100.0 - chance * 100.0} width="1" height={chance * 100.0}/>
-      }
+    <svg viewBox="0 0 40 40" aria-hidden="true">
+      <circle cx="20" cy="20" r="16"/>
+      <circle
+        class="arc"
+        cx="20"
+        cy="20"
+        r="16"
+        pathLength="100"
+        stroke-dasharray="{outlook.percent} 100"
+      />
     </svg>
     <figcaption>
-      <b>{say(:chance(outlook.percent()))}</b>
+      <b>{say(:chance(outlook.percent))}</b>
       <small>{say(:retries(outlook.retries))}</small>
     </figcaption>
   </figure>
