@@ -4,6 +4,7 @@ import messages
 import page
 import widgets/tabs
 import widgets/toasts
+import widgets/tooltips
 import ./forms/attempt_form { AttemptForm }
 import ./rules/attempt_draft { AttemptDraft }
 import ./rules/diary { Diary }
@@ -63,6 +64,7 @@ view Page() {
     </tabs.Panel>
   </main>
   <toasts.ToastList/>
+  <tooltips.Tooltips/>
 }
 
 view Masthead() {

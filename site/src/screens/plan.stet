@@ -6,6 +6,7 @@ import ../rules/diary { Caution }
 import ../school
 import ./sitting_row { SittingRow }
 import ./stick_list { StickList }
+import ./timeline { Timeline }
 
 // What a new diary needs before there can be a plan.
 pub type Step = power | attempts | lessons
@@ -24,6 +25,7 @@ pub view PlanScreen(on.step: Step) {
     </div>
   </header>
   if not school.plan.advice.is_empty() {
+    <Timeline/>
     <div class="with-aside">
       <section class="panel">
         <h3>{say(:starts)}</h3>

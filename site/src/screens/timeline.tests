@@ -1,0 +1,29 @@
+import test_tabs { BrowserTab, css }
+import ../rules/samples { at }
+import ../visits { lesson, open_school }
+
+with test_tabs
+
+fn style_of(tab: BrowserTab, target: Str) -> Text {
+  (tab.attribute(target, "style") else "").replace(" ", "").replace(";", " ").trim()
+}
+
+// The days are drawn from 08:00 to 12:00, so an hour is a quarter of the width.
+test "a download and its lesson are drawn where they fall" {
+  tab = open_school([lesson("Film", 200, at(2, "11:00"), can_resume: true)])
+  expect tab.texts(css(".day-name")) == ["Today", "Tomorrow", "Wed, Mar 3"]
+  expect tab.texts(css(".axis span")) == ["8", "9", "10", "11"]
+  expect tab.count(css(".track:nth-of-type(3) .bar")) == 1 and tab.count(css(".bar")) == 1
+  expect style_of(tab, css("[aria-label='Film, 08:00–09:00']")) == "left:0% width:25%"
+  expect style_of(tab, css(".bar i")).starts_with("width:83.3")
+  expect style_of(tab, css(".track:last-child .flag")) == "left:75%"
+  expect style_of(tab, css(".gone")) == "left:0% width:25%"
+}
+
+test "untried hours are drawn as unknown, and the weekend as without power" {
+  tab = open_school([lesson("Film", 20, at(5, "11:00"))])
+  expect style_of(tab, css(".track:nth-of-type(2) .unknown")) == "left:0% width:100%"
+  expect style_of(tab, css(".track:nth-of-type(3) .unknown")) == "left:50% width:50%"
+  expect style_of(tab, css(".track .unpowered")) == "left:0% width:100%"
+  expect tab.count(css(".track [data-shade='4']")) == 2
+}
