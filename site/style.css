@@ -117,6 +117,13 @@ h3 { font-size: 1.12rem }
 
 button.gold { color: var(--night); background: var(--gold); font-weight: 600 }
 button.gold:hover { background: #ffcb66 }
+.masthead button:not(.gold), .running button:not(.gold) {
+  color: white;
+  background: rgb(255 255 255 / 14%);
+
+  &:hover { background: rgb(255 255 255 / 24%) }
+}
+
 .banner button { background: var(--card) }
 
 .fields { display: grid; grid-template-columns: repeat(2, minmax(0, 1fr)); gap: 0.8rem; align-items: start }

@@ -15,6 +15,7 @@ import ./screens/lesson_list { LessonsScreen }
 import ./screens/log { LogScreen }
 import ./screens/power_hours { PowerScreen }
 import ./screens/plan { PlanScreen, Step }
+import ./stopwatch { RunningDownload, StartButton }
 import ./words
 
 table Screen | title: Say {
@@ -44,6 +45,7 @@ view Page() {
   <Masthead/>
   <main>
     if school.is_example { <ExampleBanner/> }
+    if school.current.timer is some(timer) { <RunningDownload timer={timer}/> }
     <tabs.Tabs
       id="screens"
       aria-label={say(:screens)}
@@ -75,6 +77,7 @@ view Masthead() {
         <p class="wide-only">{say(:tagline)}</p>
       </hgroup>
       <div class="row">
+        <StartButton/>
         <button class="gold" on.click={log_attempt()}>
           <Icon name={icons.notebook_pen}/>{say(:log_attempt)}
         </button>

@@ -56,6 +56,8 @@ pub fn Diary.file(self, id: Str) -> LessonFile? {
   none
 }
 
+pub fn Diary.timed_file(self) -> LessonFile? { @file(try @timer?.file_id) }
+
 pub fn Diary.set_on_stick(edit self, file_id: Str, is_on_stick: Bool) {
   for edit lesson in @lessons {
     for edit file in lesson.files {

@@ -4,6 +4,7 @@ import ../advice { describe }
 import ../rules/agenda { Sitting }
 import ../rules/outlook { Outlook }
 import ../school
+import ../stopwatch { StartButton }
 import ../words
 
 pub view SittingRow(sitting: Sitting) {
@@ -26,7 +27,10 @@ pub view SittingRow(sitting: Sitting) {
       <small class="lesson">"{need.lesson} · {words.moment(need.due)}"</small>
       <p class="instruction">{instruction(sitting)}</p>
     </div>
-    if sitting.number == 1 { <Chance outlook={sitting.outlook}/> }
+    if sitting.number == 1 {
+      <Chance outlook={sitting.outlook}/>
+      <StartButton sitting={sitting}/>
+    }
   </li>
 }
 

@@ -1,0 +1,89 @@
+// Times a download while it runs, so that logging it takes a click or two. The start is saved in
+// the diary, and so outlasts a closed tab or a power cut.
+import icons { Icon }
+import messages
+import page
+import ./forms/attempt_form { AttemptForm }
+import ./rules/agenda { Sitting }
+import ./rules/attempt_draft { AttemptDraft }
+import ./rules/attempts { Outcome, longest_attempt }
+import ./rules/diary { Timer }
+import ./rules/week { clock_of, date_of }
+import ./school
+import ./words
+
+// Without a sitting, it times a download that isn't in the plan.
+pub view StartButton(sitting: read Sitting? = none) {
+  if school.current.timer is not none { return }
+  if sitting is some(planned) {
+    file = planned.need.file
+    <button
+      class="small"
+      aria-label="{say(:start)}: {file.name}"
+      on.click={start(file.id, planned.span.minutes())}
+    >
+      <Icon name={icons.timer}/>{say(:start)}
+    </button>
+  } else {
+    <button on.click={start(none, 0)}><Icon name={icons.timer}/>{say(:start_other)}</button>
+  }
+}
+
+fn start(file_id: Text?, minutes_held: Int) {
+  timer = Timer { file_id, start: school.now, until: school.now + minutes_held }
+  school.change(diary => diary.timer = copy timer)
+}
+
+fn clear() { school.change(diary => diary.timer = none) }
+
+fn draft_for(timer: Timer, outcome: Outcome) -> AttemptDraft {
+  minutes = (school.now - timer.start).clamp(1, longest_attempt)
+  var draft = AttemptDraft {
+    id: page.uuid(),
+    date: date_of(timer.start),
+    clock: clock_of(timer.start),
+    hours: u16(minutes / 60),
+    minutes: u16(minutes % 60),
+    outcome,
+  }
+
+  if school.current.timed_file() is some(file) { draft.choose_file(file, school.current.attempts) }
+  draft
+}
+
+pub view RunningDownload(timer: Timer) {
+  var draft: AttemptDraft? = none
+  live elapsed = words.length(max(0, school.now - timer.start))
+
+  <section class="running">
+    <Icon name={icons.download}/>
+    <p>
+      <b>{school.current.timed_file()?.name else say(:unnamed)}</b>
+      <span>{say(:since(words.clock(timer.start), @elapsed))}</span>
+      if timer.until > school.now { <span>{say(:held(words.clock(timer.until)))}</span> }
+    </p>
+    <div class="row">
+      <button class="gold" on.click={@draft = draft_for(timer, :finished)}>{say(:finished)}</button>
+      <button on.click={@draft = draft_for(timer, :broken)}>{say(:broke)}</button>
+      <button on.click={@draft = draft_for(timer, :stopped)}>{say(:paused)}</button>
+      <button on.click={clear()}>{say(:discard)}</button>
+    </div>
+  </section>
+  if @draft is some(draft) {
+    <AttemptForm initial={draft} on.saved={clear()} on.close={@draft = none}/>
+  }
+}
+
+table Say                          | text: Literal? {
+  start                            | `Time it`
+  start_other                      | `Time a download`
+  unnamed                          | `A download is running`
+  since(clock: Text, length: Text) | `Started at {clock}, {length} ago.`
+  held(clock: Text)                | `The plan keeps the line free until {clock}.`
+  finished                         | `It finished`
+  broke                            | `It broke`
+  paused                           | `We paused it`
+  discard                          | `Discard`
+}
+
+Say is translated
