@@ -12,7 +12,7 @@ fn blank_draft() -> LessonDraft {
   LessonDraft { id: page.uuid(), files: [FileDraft { id: page.uuid() }] }
 }
 
-pub view LessonForm(editing: Lesson? = none, on.close) {
+pub view LessonForm(editing: read Lesson? = none, on.close) {
   var draft = if editing is some(lesson) { LessonDraft.from(lesson) } else { blank_draft() }
   var problem: Problem? = none
 

@@ -81,7 +81,7 @@ view PeriodForm() {
   <form class="inset" on.submit={add()}>
     <div class="day-choice" role="group" aria-label={say(:days)}>
       for day in 0..7 {
-        <button type="button" aria-pressed={@days.has(day)} on.click={toggle(day)}>
+        <button type="button" aria-pressed={@days.has(Weekday(day))} on.click={toggle(day)}>
           {words.weekday(day)}
         </button>
       }
