@@ -14,6 +14,10 @@ const sitting_limits = [8 * 60, 4 * 60, 2 * 60, 60]
 // Having to come back for another sitting counts as this many minutes on the connection.
 const cost_of_sitting = 30
 
+// A sitting that ends this close to its lesson leaves no time for another plan, so it costs more.
+const close_call_minutes = 3 * 60
+const cost_of_close_call = 30
+
 // A file's own sittings are at least this far apart, or they might as well be one.
 const rest_minutes = 30
 
@@ -63,9 +67,11 @@ pub fn is_enough(odds: Odds, target: F64) -> Bool {
 }
 
 // Each day of waiting costs a slot, since an early start leaves time to make another plan.
-fn Line.cost(self, sittings: [Span]) -> Int {
+fn Line.cost(self, sittings: [Span], due: Minute) -> Int {
   sittings.sum(span => {
-    span.minutes() + cost_of_sitting + (span.from - @opens) / minutes_a_day * slot_minutes
+    waiting = (span.from - @opens) / minutes_a_day * slot_minutes
+    close_call = if due - span.to < close_call_minutes { cost_of_close_call } else { 0 }
+    span.minutes() + cost_of_sitting + waiting + close_call
   })
 }
 
@@ -82,7 +88,10 @@ pub fn Line.propose(self, need: Need, target: F64) -> Proposal {
   }
 
   enough = proposals.filter(proposal => is_enough(proposal.odds, target))
-  if enough.min_by(proposal => @cost(proposal.sittings)) is some(cheapest) { return cheapest }
+  if enough.min_by(proposal => @cost(proposal.sittings, need.due)) is some(cheapest) {
+    return cheapest
+  }
+
   proposals.max_by(proposal => proposal.odds.chance()) else panic("the first limit is always tried")
 }
 
@@ -116,7 +125,8 @@ fn Line.best_sitting(self, so_far: Odds, due: Minute, target: F64, limit: Int) -
       span = Span { from: @start_of(first), to: @start_of(last + 1) }
       if odds.headway() > most_headway { (most_helpful, most_headway) = (span, odds.headway()) }
       if is_enough(odds, target) {
-        if @cost([span]) < lowest_cost { (cheapest, lowest_cost) = (span, @cost([span])) }
+        cost = @cost([span], due)
+        if cost < lowest_cost { (cheapest, lowest_cost) = (span, cost) }
         break
       }
     }

@@ -47,3 +47,9 @@ test "a sitting can run past midnight" {
   expect sittings_for(need("a", 120, at(4, "09:00")), attempts)
     == some([Span { from: at(0, "23:00"), to: at(1, "00:05") }])
 }
+
+test "a little more speed isn't worth waiting for the lesson's own morning" {
+  attempts = steady_weeks(span(0, "08:00", "10:00"), 5) + steady_weeks(span(1, "08:00", "10:00"), 6)
+  expect sittings_for(need("a", 120, at(2, "09:00")), attempts) == some([span(1, "08:00", "08:55")])
+  expect sittings_for(need("a", 120, at(1, "09:00")), attempts) == some([span(0, "08:00", "09:05")])
+}
