@@ -30,7 +30,8 @@ pub view StartButton(sitting: read Sitting? = none) {
 }
 
 fn start(file_id: Text?, minutes_held: Int) {
-  timer = Timer { file_id, start: school.now, until: school.now + minutes_held }
+  until = school.current.power.lasts_until(school.now, school.now + minutes_held)
+  timer = Timer { file_id, start: school.now, until }
   school.change(diary => diary.timer = copy timer)
 }
 

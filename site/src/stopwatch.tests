@@ -49,3 +49,10 @@ test "a download can be matched with its lesson's file afterward" {
   tab.click("Lessons")
   expect tab.texts(css(".badge")) == ["Downloaded"]
 }
+
+test "the line isn't held past the end of the power" {
+  tab = open_school([lesson("Course", 400, at(3, "09:00"), can_resume: true)])
+  wait(2h + 20s)
+  tab.click("Time it: Course")
+  expect tab.is_visible("The plan keeps the line free until 12:00.")
+}

@@ -48,3 +48,12 @@ pub fn Power.is_usually_on_in(self, hour: week.HourOfWeek) -> Bool {
 
   false
 }
+
+// The first minute from `from` on that has no power, or `limit` if that comes sooner.
+pub fn Power.lasts_until(self, from: Minute, limit: Minute) -> Minute {
+  for minute in from..limit {
+    if not @is_on(minute) { return minute }
+  }
+
+  limit
+}
