@@ -6,6 +6,7 @@ import widgets/tabs
 import widgets/toasts
 import widgets/tooltips
 import ./forms/attempt_form { AttemptForm }
+import ./keeping { Keeping }
 import ./rules/attempt_draft { AttemptDraft }
 import ./rules/diary { Diary }
 import ./rules/week { date_of }
@@ -44,6 +45,9 @@ fn take_step(step: Step) {
 view Page() {
   <Masthead/>
   <main>
+    if school.is_unreadable {
+      <p class="alert danger" role="alert">{say(:unreadable)}</p>
+    }
     if school.is_example { <ExampleBanner/> }
     if school.current.timer is some(timer) { <RunningDownload timer={timer}/> }
     <tabs.Tabs
@@ -64,6 +68,7 @@ view Page() {
         :power => <PowerScreen/>
       }
     </tabs.Panel>
+    <Keeping/>
   </main>
   <toasts.ToastList/>
   <tooltips.Tooltips/>
@@ -100,6 +105,7 @@ table Say     | text: Literal? {
   begin       | `Start our own diary`
   log_attempt | `Log an attempt`
   screens     | `Screens`
+  unreadable  | `The diary in this browser couldn’t be read. If you saved a copy, open it at the foot of the page.`
   plan        | `Plan`
   lessons     | `Lessons`
   connection  | `Connection`

@@ -20,6 +20,7 @@ pub var now: Minute = wall_clock()
 var sample = example_diary(wall_clock())
 
 pub live is_example = @saved.found is none
+pub live is_unreadable = @saved.is_unreadable
 pub live current = if @is_example { @sample } else { @saved.value }
 pub live survey = Survey(@current.attempts, @current.power)
 pub live plan = make_plan(@current, @now)

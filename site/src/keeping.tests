@@ -1,0 +1,36 @@
+import test_tabs { BrowserTab, css }
+import ./rules/samples { at }
+import ./visits { lesson, open_school }
+
+with test_tabs
+
+fn choose(tab: BrowserTab, contents: [u8]) {
+  tab.add_file("copy.json", "application/json", contents)
+  tab.type(css("input[type=file]"), "copy.json")
+}
+
+test "a saved copy brings back a diary that was erased" {
+  tab = open_school([lesson("Film", 120, at(3, "09:00"))])
+  tab.click("Save a copy")
+  tab.click("Erase the diary")
+  tab.click("Cancel")
+  expect tab.is_visible("until 09:05")
+  tab.click("Erase the diary")
+  tab.click("Erase it all")
+  expect not tab.is_visible("until 09:05")
+
+  choose(tab, tab.downloads()[0].body)
+  expect tab.is_visible("The copy has 20 attempts and 1 lesson.")
+  tab.click("Replace")
+  expect tab.is_visible("until 09:05")
+}
+
+test "a file that isn't a sound diary changes nothing" {
+  film = lesson("Film", 120, at(3, "09:00"))
+  tab = open_school([film])
+  repeated = write_backup(Diary { lessons: [film, film] })
+  negative = write_backup(Diary { lessons: [film] }).replace("120000", "-1")
+  texts: List<Text> = ["", `{}`, repeated, negative]
+  choose(tab, texts[each(0..4)])
+  expect tab.has_text(css(".toast"), "Nothing was changed.") and tab.is_visible("until 09:05")
+}
