@@ -1,6 +1,6 @@
-import test_tabs { css, wait }
+import test_tabs { BrowserTab, css, wait }
 import ./rules/samples { at }
-import ./visits { lesson, open_school }
+import ./visits { lesson, listed, open_on_tuesday, open_school, wait_minutes }
 
 with test_tabs
 
@@ -55,4 +55,27 @@ test "the line isn't held past the end of the power" {
   wait(2h + 20s)
   tab.click("Time it: Course")
   expect tab.is_visible("The plan keeps the line free until 12:00.")
+}
+
+fn two_small_files() -> BrowserTab {
+  open_on_tuesday([lesson("A", 60, at(1, "11:00")), lesson("B", 60, at(1, "11:30"))])
+}
+
+test "a download with no time held puts the plan off by a quarter of an hour" {
+  tab = two_small_files()
+  tab.click("Time a download")
+  expect listed(tab) == ["A: Today 08:15 until 08:50", "B: Today 08:50 until 09:25"]
+  tab.click("Discard")
+  expect listed(tab) == ["A: Today 08:00 until 08:35", "B: Today 08:35 until 09:10"]
+}
+
+test "a download that outruns its held time puts the plan off by a quarter of an hour" {
+  tab = two_small_files()
+  tab.click("Time it: A")
+  wait_minutes(30)
+  expect listed(tab) == ["B: Today 08:35 until 09:10"]
+  wait_minutes(5)
+  expect listed(tab) == ["B: Today 08:50 until 09:25"]
+  wait_minutes(15)
+  expect listed(tab) == ["B: Today 09:05 until 09:40"]
 }

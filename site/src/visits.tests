@@ -1,6 +1,6 @@
 // Helpers for the page tests.
 import json
-import test_tabs { BrowserTab, open_tab }
+import test_tabs { BrowserTab, css, open_blank_tab, open_tab, wait }
 import ./rules/diary { Diary }
 import ./rules/power { Power }
 import ./rules/lessons { Lesson }
@@ -28,4 +28,22 @@ pub fn lesson(name: Str, megabytes: Int, start: Minute, can_resume: Bool = false
 pub fn open_school(lessons: List<Lesson>) -> BrowserTab {
   attempts = [1, 2].flat_map(day => steady_weeks(span(day, "08:00", "10:00"), 5))
   open_with(Diary { attempts, lessons, power: weekday_mornings() })
+}
+
+// The same school at 08:00 on Tuesday, March 2, which is the first hour that it can plan.
+pub fn open_on_tuesday(lessons: List<Lesson>) -> BrowserTab {
+  // With no tab open, the page's clock would move twice as far.
+  blank = open_blank_tab()
+  wait(23h)
+  blank.close()
+  open_school(lessons)
+}
+
+// The page looks at the clock every ten seconds, so this waits a little longer than it's asked to.
+pub fn wait_minutes(minutes: Int) { wait(1m * minutes + 10s) }
+
+// The plan's sittings, each as in "Film: Today 08:00 until 09:05".
+pub fn listed(tab: BrowserTab) -> List<Text> {
+  (names, times) = (tab.texts(css(".sitting .what b")), tab.texts(css(".when > *")))
+  List.filled_by(names.size, i => "{names[i]}: {times[i * 3..i * 3 + 3].join(" ")}")
 }
