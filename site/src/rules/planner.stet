@@ -39,6 +39,16 @@ pub fn make_plan(diary: Diary, now: Minute) -> Plan {
     every booking in bookings { timer.until <= booking.span.from }
   }
 
+  // While the stopwatch runs, nobody is told to start a download this minute.
+  claim if diary.timer is not none {
+    every booking in bookings { now < booking.span.from }
+  }
+
+  // With no time held, or none of it left, the next quarter of an hour stays clear.
+  claim if diary.timer is some(timer) and (timer.until <= timer.start or timer.until <= now) {
+    every booking in bookings { now + 15 <= booking.span.from }
+  }
+
   opens = max(now, diary.timer?.until else now).ceil_div(slot_minutes) * slot_minutes
   conditions = Conditions { power: diary.power, forecast: learn(diary.attempts), opens }
   wanted = needs(diary.lessons, diary.attempts, now)
