@@ -11,7 +11,7 @@ A first visit shows a made-up school, which is never saved. Press **Start our ow
 1. Under **Power**, give the hours with electricity, and any cuts that have been announced.
 2. **Log an attempt** after each download, or press **Time a download** as it starts. **Diary** lists the attempts, and **Connection** shows what they've taught.
 3. Under **Lessons**, add each lesson's files, and tick those that can resume.
-4. Follow the **Plan**. It's worked out afresh as time passes, so press **Time it** when you start a file, and nothing else is planned over it.
+4. Follow the **Plan**. It's worked out afresh as time passes, so press **Time it** when you start a file, and nothing else is planned in the time that it holds.
 
 The page downloads nothing itself. **Save a copy**, at its foot, writes the diary to a file.
 
@@ -20,11 +20,18 @@ The page downloads nothing itself. **Save a copy**, at its foot, writes the diar
     stet prove          # proves its claims
     stet release        # writes the site to site/dist
 
+## While the stopwatch runs
+
+**Time it** holds the line for as long as the sitting was planned to last, or until the power goes. **Time a download** holds no time. While held time remains, the next sitting may start as that ends.
+
+With no time held, or once it has run out, no sitting starts sooner than 15 minutes from now. That's a margin and not a forecast: the page can't know when the download will end, and it may well take longer. So the sittings keep moving later until the attempt is saved or discarded, and a file whose lesson is close can end up on the stick list.
+
 ## Its rules
 
 | Rule | Proved | Only tested |
 |-|-|-|
 | Planned downloads never overlap | No two sittings on a timetable share a minute, and none is in the time held for a running download | How long that time is held |
+| Nothing starts on top of a running download | While the stopwatch runs, no sitting starts this minute. With no time held, or none left, none starts within 15 minutes | That the next sitting does start as soon as it may |
 | They never run without power | Every planned minute is one that the diary counts as having power, and no minute of a cut counts | Which minutes a weekly period covers, as across midnight |
 | Untried hours are unknown, and never assumed to be fast | An hour that no attempt ran in has no speed, and no minute of it is planned. The speed that a plan may count on is never above the hour's average | That such hours are drawn as unknown, and which hour of the week a date and time are in |
 | Broken attempts are evidence | An hour's time adds up every attempt, and its speed every attempt whose progress is known, however they ended. Each broken one is a drop in its last hour | Turning drops into a chance |

@@ -61,7 +61,7 @@ pub view RunningDownload(timer: Timer) {
     <p>
       <b>{school.current.timed_file()?.name else say(:unnamed)}</b>
       <span>{say(:since(words.clock(timer.start), @elapsed))}</span>
-      if timer.until > school.now { <span>{say(:held(words.clock(timer.until)))}</span> }
+      if timer.has_time_held(school.now) { <span>{say(:held(words.clock(timer.until)))}</span> }
     </p>
     <div class="row">
       <button class="gold" on.click={@draft = draft_for(timer, :finished)}>{say(:finished)}</button>

@@ -14,8 +14,18 @@ pub table Caution | percent: Int {
 
 pub Caution is Json
 
+// Nobody knows when a download with no time held will end, so the plan keeps this far ahead of it.
+const clear_minutes = 15
+
 // A download that's running now. It has the connection to itself at least `until` then.
 pub data Timer is Json { file_id: Text?, start: Minute, until: Minute }
+
+pub fn Timer.has_time_held(self, now: Minute) -> Bool { max(@start, now) < @until }
+
+// The soonest that a sitting may start.
+pub fn Timer.frees_line_at(self, now: Minute) -> Int {
+  if @has_time_held(now) { @until } else { max(@until, now + clear_minutes) }
+}
 
 pub data Diary is Json {
   attempts: List<Attempt> = [],

@@ -49,7 +49,8 @@ pub fn make_plan(diary: Diary, now: Minute) -> Plan {
     every booking in bookings { now + 15 <= booking.span.from }
   }
 
-  opens = max(now, diary.timer?.until else now).ceil_div(slot_minutes) * slot_minutes
+  free_from = diary.timer.map(timer => timer.frees_line_at(now)) else now
+  opens = free_from.ceil_div(slot_minutes) * slot_minutes
   conditions = Conditions { power: diary.power, forecast: learn(diary.attempts), opens }
   wanted = needs(diary.lessons, diary.attempts, now)
   goal = Goal { chance: F64(diary.caution.percent) / 100.0, running_file: diary.timer?.file_id }

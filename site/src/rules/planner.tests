@@ -64,6 +64,13 @@ test "the plan waits for the download that's running" {
   expect plan.timetable.bookings.map(it => it.span) == [span(0, "08:35", "08:50")]
 }
 
+test "the quarter of an hour is never rounded down, even if the clock has been put back" {
+  var diary = school(monday(), [need("a", 20, at(2, "09:00"))])
+  start = at(0, each("08:00", "08:05"))
+  diary.timer = Timer { file_id: none, start, until: start }
+  expect make_plan(diary, at(0, "08:01")).timetable.sittings_of("a") == [span(0, "08:20", "08:35")]
+}
+
 type Small = Int where 0 <= it <= 47
 
 test "every file gets advice, and a planned one has the time and the odds that were asked for" (
