@@ -1,4 +1,4 @@
-import test_tabs { BrowserTab, css, wait }
+import test_tabs { BrowserTab, css, open_tab, wait }
 import ./rules/samples { at }
 import ./visits { lesson, listed, open_on_tuesday, open_school, wait_minutes }
 
@@ -78,4 +78,105 @@ test "a download that outruns its held time puts the plan off by a quarter of an
   expect listed(tab) == ["B: Today 08:50 until 09:25"]
   wait_minutes(15)
   expect listed(tab) == ["B: Today 09:05 until 09:40"]
+}
+
+fn on_stick_list(tab: BrowserTab) -> List<Text> { tab.texts(css(".sticks li b")) }
+
+// Film would fit in Wednesday's two hours, if Course didn't need forty minutes of them.
+fn time_course() -> BrowserTab {
+  tab = open_on_tuesday([
+    lesson("Course", 600, at(3, "09:00"), can_resume: true),
+    lesson("Film", 200, at(3, "10:00")),
+  ])
+
+  expect listed(tab) == ["Course: Today 08:00 until 10:00", "Course: Tomorrow 08:00 until 08:40"]
+  expect on_stick_list(tab) == ["Film"]
+  tab.click("Time it: Course")
+  tab
+}
+
+test "a running file keeps its later sitting, and the stick list stays as it was" {
+  tab = time_course()
+  if each(false, true) { tab.reload() }
+  expect listed(tab) == ["Course: Tomorrow 08:00 until 08:40"] and on_stick_list(tab) == ["Film"]
+  expect tab.is_visible("sitting 2 of 2")
+  expect tab.is_visible("Should be here by 08:30 if nothing breaks.")
+  expect tab.count(css(".bar[aria-label='Course, 08:00–08:40']")) == 1
+  expect tab.is_visible("It would fit by itself, but other files need the same hours.")
+
+  wait_minutes(120)
+  tab.click("We paused it")
+  tab.type("MB it had reached", "480")
+  tab.click("Save attempt")
+  expect listed(tab) == ["Course: Tomorrow 08:00 until 08:40"] and on_stick_list(tab) == ["Film"]
+  expect tab.is_visible("Time it: Course")
+}
+
+test "a second chance is kept until its file has arrived" {
+  tab = open_on_tuesday([lesson("Film", 400, at(3, "09:00")), lesson("Map", 100, at(3, "10:00"))])
+  expect listed(tab) == ["Film: Today 08:00 until 10:00", "Film: Tomorrow 08:00 until 09:40"]
+  tab.click("Time it: Film")
+  expect listed(tab) == ["Film: Tomorrow 08:00 until 09:40"] and on_stick_list(tab) == ["Map"]
+  expect tab.is_visible("A second chance, only needed if it hasn’t arrived.")
+
+  wait_minutes(100)
+  tab.click("It finished")
+  tab.click("Save attempt")
+  expect listed(tab) == ["Map: Tomorrow 08:00 until 08:55"]
+  expect tab.is_visible("Nothing needs a trip to town.")
+}
+
+fn add_cut(tab: BrowserTab, date: Str, from: Str, to: Str) {
+  tab.click("Power")
+  tab.type("Cut on", date)
+  tab.type("Cut at", from)
+  tab.type("Back on", date)
+  tab.type("Back at", to)
+  tab.click("Add this cut")
+  tab.click("Plan")
+}
+
+// After the short cut Film would fit, but only until Course's attempt was saved.
+test "a kept sitting that a new cut rules out isn't shown, and isn't given away" {
+  tab = time_course()
+  add_cut(tab, "2027-03-03", "08:00", each("12:00", "08:10"))
+  expect listed(tab).is_empty() and on_stick_list(tab) == ["Film"]
+}
+
+test "a kept sitting that would end after its lesson starts isn't shown" {
+  (clock, expected) = each(
+    ("08:40", "Course: Tomorrow 08:00 until 08:40"),
+    ("08:12", "Film: Tomorrow 08:15 until 10:00"),
+    ("07:00", "Film: Tomorrow 08:00 until 09:45"),
+  )
+
+  tab = time_course()
+  tab.click("Lessons")
+  tab.click("Change Course class")
+  tab.type("Day", "2027-03-03")
+  tab.type("Starts at", clock)
+  tab.click("Save lesson")
+  tab.click("Plan")
+  expect listed(tab) == [expected]
+}
+
+test "kept sittings are freed if the file is deleted or arrives on a stick" {
+  (free, take_back) =
+    each(("Delete Course class", "Undo"), ("Got it on a stick: Course", "Still need it: Course"))
+  tab = time_course()
+  tab.click("Lessons")
+  tab.click(free)
+  tab.click("Plan")
+  expect listed(tab) == ["Film: Tomorrow 08:00 until 09:45"]
+  tab.click("Lessons")
+  tab.click(take_back)
+  tab.click("Plan")
+  expect listed(tab) == ["Course: Tomorrow 08:00 until 08:40"]
+}
+
+test "a kept sitting gives way to the quarter of an hour if the stopwatch runs on into it" {
+  time_course().close()
+  wait(24h)
+  tab = open_tab("/")
+  expect listed(tab) == ["Course: Today 08:15 until 08:40"]
 }
