@@ -20,18 +20,16 @@ pub view StartButton(sitting: read Sitting? = none) {
     <button
       class="small"
       aria-label="{say(:start)}: {file.name}"
-      on.click={start(file.id, planned.span.minutes())}
+      on.click={start(planned.start(school.plan, school.now))}
     >
       <Icon name={icons.timer}/>{say(:start)}
     </button>
   } else {
-    <button on.click={start(none, 0)}><Icon name={icons.timer}/>{say(:start_other)}</button>
+    <button on.click={start(Timer { file_id: none, start: school.now, until: school.now })}><Icon name={icons.timer}/>{say(:start_other)}</button>
   }
 }
 
-fn start(file_id: Text?, minutes_held: Int) {
-  until = school.current.power.lasts_until(school.now, school.now + minutes_held)
-  timer = Timer { file_id, start: school.now, until }
+fn start(timer: Timer) {
   school.change(diary => diary.timer = copy timer)
 }
 

@@ -1,4 +1,5 @@
 // A plan as someone follows it: one sitting after another.
+import ./diary { Timer }
 import ./lessons { Need }
 import ./outlook { Outlook }
 import ./planner { Plan }
@@ -18,6 +19,16 @@ pub fn Sitting.purpose(self) -> Purpose {
 // From this minute on, the sitting is room for retries.
 pub fn Sitting.spare_from(self) -> Minute {
   (@outlook.unbroken_finish else @span.to).clamp(@span.from, @span.to)
+}
+
+// The timer for a file's first sitting, which may be started sooner than the plan says.
+pub fn Sitting.start(self, plan: Plan, now: Minute) -> Timer {
+  Timer {
+    file_id: @need.file.id,
+    start: now,
+    until: plan.timetable.conditions.power.lasts_until(now, now + @span.minutes()),
+    later: plan.timetable.sittings_of(@need.file.id).filter(span => span.from >= @span.to),
+  }
 }
 
 pub fn sittings_in(plan: Plan) -> List<Sitting> {

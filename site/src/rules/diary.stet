@@ -18,7 +18,12 @@ pub Caution is Json
 const clear_minutes = 15
 
 // A download that's running now. It has the connection to itself at least `until` then.
-pub data Timer is Json { file_id: Text?, start: Minute, until: Minute }
+pub data Timer is Json {
+  file_id: Text?,
+  start: Minute,
+  until: Minute,
+  later: List<Span> = [],  // The other sittings that its file had when it was started.
+}
 
 pub fn Timer.has_time_held(self, now: Minute) -> Bool { max(@start, now) < @until }
 

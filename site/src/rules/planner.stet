@@ -6,7 +6,7 @@ import ./odds { slot_minutes }
 import ./outlook { Outlook, percent_of }
 import ./search { Line, is_enough }
 import ./timetable { Booking, Conditions, Timetable }
-import ./week { Minute, hour_of_week }
+import ./week { Minute, Span, hour_of_week }
 
 // Why a file is better brought on a memory stick.
 pub type Reason =
@@ -39,6 +39,17 @@ pub fn make_plan(diary: Diary, now: Minute) -> Plan {
     every booking in bookings { timer.until <= booking.span.from }
   }
 
+  // No other file is planned in the running file's later sittings, while it could still use them.
+  claim if diary.timer is some(timer) {
+    every lesson in diary.lessons {
+      every file in lesson.files {
+        if timer.file_id == file.id and not file.is_here(diary.attempts) {
+          every span in timer.later { is_left_to(file.id, span, lesson.start, bookings) }
+        }
+      }
+    }
+  }
+
   // While the stopwatch runs, nobody is told to start a download this minute.
   claim if diary.timer is not none {
     every booking in bookings { now < booking.span.from }
@@ -65,6 +76,15 @@ pub fn make_plan(diary: Diary, now: Minute) -> Plan {
     awkward_first
   } else {
     urgent_first
+  }
+}
+
+// No other file has a minute of the span that comes before the lesson starts.
+spec fn is_left_to(file_id: Str, span: Span, lesson_start: Minute, bookings: [Booking]) -> Bool {
+  every booking in bookings {
+    every minute in booking.span.from..booking.span.to {
+      if span.has(minute) and minute < lesson_start { booking.file_id == file_id }
+    }
   }
 }
 

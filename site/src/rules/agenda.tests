@@ -1,0 +1,58 @@
+import ./diary { Diary }
+import ./lessons { Lesson }
+import ./planner { make_plan }
+import ./power { Power }
+import ./samples { at, need, period, span, steady_weeks }
+
+type Small = Int where 0 <= it <= 47
+
+// Each weekday has one known hour, which carries 240 MB, so most files need several sittings.
+fn crowded_school(files: [(Small, Bool)]) -> Diary {
+  lessons = List.filled_by(files.size, i => {
+    (size, can_resume) = files[i]
+    megabytes = if can_resume { 250 + size * 9 } else { 50 + size * 4 }
+    wanted = need("{i}", megabytes, at(4, "09:00") + i * 60, can_resume: can_resume)
+    Lesson { id: "{i}", title: "Test", start: wanted.due, files: [wanted.file] }
+  })
+
+  Diary {
+    attempts: [0, 1, 2, 3, 4].flat_map(day => steady_weeks(span(day, "08:00", "09:00"), 5)),
+    lessons,
+    power: Power { periods: [period([0, 1, 2, 3, 4], "08:00", "12:00")] },
+  }
+}
+
+test "whichever file is started, and however long it runs, its later sittings stay its own" (
+  files: [(Small, Bool); 3],
+  choice: Small,
+  waited: (Small, Small),
+  cut: (Small, Small),
+) {
+  var diary = crowded_school(files)
+  pressed = at(0, "08:00")
+  before = make_plan(diary, pressed)
+  firsts = sittings_in(before).filter(it => it.number == 1)
+  started = firsts[choice % firsts.size]
+  id = started.need.file.id
+  later = sittings_in(before).filter(it => it.need.file.id == id and it.number > 1)
+
+  diary.timer = started.start(before, pressed)
+  cut_from = at(cut.0 % 5, "08:00") + cut.1 * 2
+  diary.power.cuts.push(Span { from: cut_from, to: cut_from + 3 })
+  now = at(waited.0 % 3, "08:00") + waited.1
+  shown = sittings_in(make_plan(diary, now))
+
+  // What's left of each sitting, from the first five-minute mark that's a quarter of an hour off.
+  var expected = List<Span>()
+  for sitting in later {
+    var from = sitting.span.from
+    while from < now + 15 { from += 5 }
+    if from >= sitting.span.to or from - 3 < cut_from < sitting.span.to { continue }
+    expected.push(Span { from, to: sitting.span.to })
+  }
+
+  expect shown.filter(it => it.need.file.id == id).map(it => it.span) == expected
+  for other in shown.filter(it => it.need.file.id != id) {
+    expect not later.any(it => it.span.overlaps(other.span))
+  }
+}
