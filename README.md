@@ -26,18 +26,24 @@ The page downloads nothing itself. **Save a copy**, at its foot, writes the diar
 
 With no time held, or once it has run out, no sitting starts sooner than 15 minutes from now. That's a margin and not a forecast: the page can't know when the download will end, and it may well take longer. So the sittings keep moving later until the attempt is saved or discarded, and a file whose lesson is close can end up on the stick list.
 
+The file's later sittings, second chances included, stay its own until the attempt is saved or discarded, and then the plan is worked out afresh. They're freed if the file is deleted or arrives. Its first sitting is the one that's being timed, even if **Time it** was pressed a day early, so that one's planned time isn't kept.
+
+- A later sitting isn't shown if any of it loses its power or its known speed, or would end after the lesson starts. Whatever part of it comes before the lesson still goes to no other file, since this one is likely to want it back.
+- If the stopwatch runs on toward a later sitting, the 15 minutes apply to that too, and it's shown with a later start and the same end.
+
 ## Its rules
 
 | Rule | Proved | Only tested |
 |-|-|-|
 | Planned downloads never overlap | No two sittings on a timetable share a minute, and none is in the time held for a running download | How long that time is held |
 | Nothing starts on top of a running download | While the stopwatch runs, no sitting starts this minute. With no time held, or none left, none starts within 15 minutes | That the next sitting does start as soon as it may |
+| A running file keeps its later sittings | No other file has a minute of the sittings saved with the stopwatch, up to the lesson's start, unless the file is gone or has arrived | That Time it saves the right ones, that they're still listed, and that they're freed |
 | They never run without power | Every planned minute is one that the diary counts as having power, and no minute of a cut counts | Which minutes a weekly period covers, as across midnight |
 | Untried hours are unknown, and never assumed to be fast | An hour that no attempt ran in has no speed, and no minute of it is planned. The speed that a plan may count on is never above the hour's average | That such hours are drawn as unknown, and which hour of the week a date and time are in |
 | Broken attempts are evidence | An hour's time adds up every attempt, and its speed every attempt whose progress is known, however they ended. Each broken one is a drop in its last hour | Turning drops into a chance |
 | Downloads fit between now and the lesson | No sitting starts in the past, or ends after the deadline that it's booked with | That this deadline is its lesson's start |
 | Files that resume differ from those that start over | A file that can't resume gets no credit for earlier progress | The odds of each kind, against playing out every pattern of drops in short sittings |
-| A planned file has room for a retry, and the chance that was asked for | | All of it, on generated diaries, and the reasons given for a stick |
+| A planned file has room for a retry, and the chance that was asked for | | All of it, on generated diaries, and the reasons given for a stick. A running file's sittings are kept whatever its chance has become |
 
 The search for sittings isn't proved. Each sitting that it proposes is checked, on every call, by a proved timetable, and the planner panics if one is refused. That it finds sittings when there are some is only tested. It's greedy, so it can flag a file that a perfect planner would fit. The forms, the saving and all that's drawn are only tested.
 

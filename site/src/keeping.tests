@@ -1,6 +1,6 @@
 import test_tabs { BrowserTab, css }
 import ./rules/samples { at }
-import ./visits { lesson, open_school }
+import ./visits { lesson, listed, open_on_tuesday, open_school }
 
 with test_tabs
 
@@ -23,6 +23,22 @@ test "a saved copy brings back a diary that was erased" {
   expect tab.is_visible("The copy has 20 attempts and 1 lesson.")
   tab.click("Replace")
   expect tab.is_visible("until 09:05")
+}
+
+test "a diary or a copy whose stopwatch has no record of later sittings still opens" {
+  tab = open_on_tuesday([lesson("A", 60, at(1, "11:00")), lesson("B", 60, at(1, "11:30"))])
+  timer = `"timer":{"file_id":"A","start":14285280,"until":14285315}`
+  diary = (tab.stored(:unsent, "diary") else "").replace(`"caution"`, timer + `,"caution"`)
+  if each(false, true) {
+    choose(tab, `{"school_download_diary":` + diary + "}")
+    tab.click("Replace")
+  } else {
+    tab.store(:unsent, "diary", diary)
+    tab.reload()
+  }
+
+  expect tab.is_visible("The plan keeps the line free until 08:35.")
+  expect listed(tab) == ["B: Today 08:35 until 09:10"]
 }
 
 test "a file that isn't a sound diary changes nothing" {

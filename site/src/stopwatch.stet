@@ -25,13 +25,13 @@ pub view StartButton(sitting: read Sitting? = none) {
       <Icon name={icons.timer}/>{say(:start)}
     </button>
   } else {
-    <button on.click={start(Timer { file_id: none, start: school.now, until: school.now })}><Icon name={icons.timer}/>{say(:start_other)}</button>
+    <button on.click={start(Timer { file_id: none, start: school.now, until: school.now })}>
+      <Icon name={icons.timer}/>{say(:start_other)}
+    </button>
   }
 }
 
-fn start(timer: Timer) {
-  school.change(diary => diary.timer = copy timer)
-}
+fn start(timer: Timer) { school.change(diary => diary.timer = copy timer) }
 
 fn clear() { school.change(diary => diary.timer = none) }
 

@@ -179,4 +179,7 @@ test "a kept sitting gives way to the quarter of an hour if the stopwatch runs o
   wait(24h)
   tab = open_tab("/")
   expect listed(tab) == ["Course: Today 08:15 until 08:40"]
+  expect tab.is_visible(
+    "Stop it at 08:40. The time that it has left may not be enough to finish it."
+  )
 }

@@ -5,7 +5,7 @@ import ./outlook { Outlook }
 import ./planner { Plan }
 import ./week { Minute, Span }
 
-// `number` counts from 1, among the file's `count` sittings.
+// `number` counts from 1, among the file's `count` sittings, which include one that's running.
 pub data Sitting { span: Span, need: Need, outlook: Outlook, number: Int, count: Int }
 
 // If nothing breaks, a sitting fetches a part of its file, finishes it, or isn't needed.
@@ -34,15 +34,22 @@ pub fn Sitting.start(self, plan: Plan, now: Minute) -> Timer {
 pub fn sittings_in(plan: Plan) -> List<Sitting> {
   var sittings = List<Sitting>()
   for advice in plan.advice {
-    :download(outlook) = advice.verdict else continue
     spans = plan.timetable.sittings_of(advice.need.file.id)
+    (outlook, begun) = match advice.verdict {
+      :download(planned) => (planned, 0)
+      :running if not spans.is_empty() => {
+        (Outlook(advice.need, plan.held_time() + spans, plan.timetable.conditions.forecast), 1)
+      }
+      else => continue
+    }
+
     for index, span in spans {
       sittings.push(Sitting {
         span,
         need: advice.need,
         outlook,
-        number: index + 1,
-        count: spans.size,
+        number: begun + index + 1,
+        count: begun + spans.size,
       })
     }
   }

@@ -1,5 +1,5 @@
 // Shares the connection among the files of the coming lessons, and says which to bring on a stick.
-import ./diary { Diary }
+import ./diary { Diary, Timer }
 import ./forecast { learn }
 import ./lessons { Need, needs }
 import ./odds { slot_minutes }
@@ -20,7 +20,7 @@ pub type Reason =
 pub type Verdict = download(Outlook) | stick(Reason) | later | running
 
 pub data Advice { need: Need, verdict: Verdict }
-pub data Plan { timetable: Timetable, advice: List<Advice> }
+pub data Plan { timetable: Timetable, advice: List<Advice>, timer: Timer? }
 
 pub fn make_plan(diary: Diary, now: Minute) -> Plan {
   spec bookings = result.timetable.bookings
@@ -62,9 +62,10 @@ pub fn make_plan(diary: Diary, now: Minute) -> Plan {
 
   free_from = diary.timer.map(timer => timer.frees_line_at(now)) else now
   opens = free_from.ceil_div(slot_minutes) * slot_minutes
-  conditions = Conditions { power: diary.power, forecast: learn(diary.attempts), opens }
+  kept = kept_sittings(diary)
+  conditions = Conditions { power: diary.power, forecast: learn(diary.attempts), opens, kept }
   wanted = needs(diary.lessons, diary.attempts, now)
-  goal = Goal { chance: F64(diary.caution.percent) / 100.0, running_file: diary.timer?.file_id }
+  goal = Goal { chance: F64(diary.caution.percent) / 100.0, timer: diary.timer }
 
   urgent_first = plan_in_order(wanted.sorted_by(it => (it.due, it.remaining)), conditions, goal)
   if not urgent_first.advice.any(it => it.verdict is :stick(:crowded_out)) { return urgent_first }
@@ -88,15 +89,52 @@ spec fn is_left_to(file_id: Str, span: Span, lesson_start: Minute, bookings: [Bo
   }
 }
 
-type Goal { chance: F64, running_file: Text? }
+// The later sittings of the running file, unless it has been deleted or is here.
+fn kept_sittings(diary: Diary) -> List<Booking> {
+  claim if diary.timer is some(running) {
+    every lesson in diary.lessons {
+      every file in lesson.files {
+        if running.file_id == file.id and not file.is_here(diary.attempts) {
+          every span in running.later {
+            result.has(Booking { file_id: file.id, span, due: lesson.start })
+          }
+        }
+      }
+    }
+  }
+
+  timer = diary.timer else return []
+  var kept = List<Booking>()
+  for lesson in diary.lessons {
+    for file in lesson.files {
+      if timer.file_id != file.id or file.is_here(diary.attempts) { continue }
+      for span in timer.later {
+        kept.push(Booking { file_id: file.id, span, due: lesson.start })
+      }
+    }
+  }
+
+  kept
+}
+
+type Goal { chance: F64, timer: Timer? }
 
 fn plan_in_order(wanted: [Need], conditions: Conditions, goal: Goal) -> Plan {
   claim identical(result.timetable.conditions, conditions)
 
   whole_line = Line(conditions)
   var line = copy whole_line, timetable = Timetable(conditions), advice = List<Advice>()
+  for kept in conditions.kept {
+    line.reserve(kept.span.from, kept.kept_until())
+
+    // What's left of it is booked, unless a new cut or a changed lesson rules that out.
+    from = max(kept.span.from, conditions.opens)
+    if from >= kept.span.to { continue }
+    _ = timetable.book(Booking { ..kept, span: Span { from, to: kept.span.to } })
+  }
+
   for need in wanted {
-    verdict: Verdict = if goal.running_file == need.file.id {
+    verdict: Verdict = if goal.timer?.file_id == need.file.id {
       :running
     } else if book(edit timetable, edit line, need, goal) {
       :download(Outlook(need, timetable.sittings_of(need.file.id), conditions.forecast))
@@ -109,7 +147,7 @@ fn plan_in_order(wanted: [Need], conditions: Conditions, goal: Goal) -> Plan {
     advice.push(Advice { need, verdict })
   }
 
-  Plan { timetable, advice: advice.sorted_by(it => it.need.due) }
+  Plan { timetable, advice: advice.sorted_by(it => it.need.due), timer: goal.timer }
 }
 
 // Returns false, and books nothing, if no sittings can be found that are enough.
@@ -139,6 +177,12 @@ fn why_not(need: Need, whole_line: Line, goal: Goal) -> Reason {
     some(0) => :no_retry
     some(_) => :too_risky(percent_of(odds.chance()))
   }
+}
+
+// The time that the running download was given, less any that has since lost its power.
+pub fn Plan.held_time(self) -> List<Span> {
+  timer = @timer else return []
+  @timetable.conditions.power.stretches_in(timer.start, timer.until)
 }
 
 pub fn Plan.sticks(self) -> List<Advice> { @advice.filter(it => it.verdict is :stick(_)) }

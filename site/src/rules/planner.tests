@@ -71,6 +71,14 @@ test "the quarter of an hour is never rounded down, even if the clock has been p
   expect make_plan(diary, at(0, "08:01")).timetable.sittings_of("a") == [span(0, "08:20", "08:35")]
 }
 
+test "kept sittings that were edited by hand to overlap, and to end mid-slot, break no rule" {
+  var diary = school(monday(), [need("a", 20, at(2, "09:00")), need("b", 20, at(3, "09:00"))])
+  later = [span(0, "08:00", "08:31"), span(0, "08:20", "08:42")]
+  diary.timer = Timer { file_id: "a", start: at(0, "07:00"), until: at(0, "07:30"), later }
+  expect make_plan(diary, at(0, "07:10")).timetable.bookings.map(it => it.span)
+    == [span(0, "08:00", "08:31"), span(0, "08:45", "09:00")]
+}
+
 type Small = Int where 0 <= it <= 47
 
 test "every file gets advice, and a planned one has the time and the odds that were asked for" (

@@ -57,3 +57,15 @@ pub fn Power.lasts_until(self, from: Minute, limit: Minute) -> Minute {
 
   limit
 }
+
+// The unbroken stretches of power between these two times.
+pub fn Power.stretches_in(self, from: Minute, to: Minute) -> List<Span> {
+  var stretches = List<Span>(), start = from
+  while start < to {
+    end = @lasts_until(start, to)
+    if start < end { stretches.push(Span { from: start, to: end }) }
+    start = min(end + 1, to)
+  }
+
+  stretches
+}

@@ -49,8 +49,9 @@ pub fn Line.has_time_before(self, minute: Minute) -> Bool {
   @slots[..@slots_before(minute)].any(slot => slot is not none)
 }
 
+// A slot that's only partly in this time is taken too.
 pub fn Line.reserve(edit self, from: Int, to: Int) {
-  for index in @slots_before(from)..@slots_before(to) { @slots[index] = none }
+  for index in @slots_before(from)..@slots_before(to + slot_minutes - 1) { @slots[index] = none }
 }
 
 // A sitting starts on a quarter of an hour, or as soon as the line comes free.

@@ -7,8 +7,16 @@ import ./week { Minute, Span }
 // One sitting of one file's download. `due` is when its lesson starts.
 pub data Booking { file_id: Text, span: Span, due: Minute }
 
-// The facts that a plan has to respect. Nothing may start before `opens`.
-pub data Conditions { power: Power, forecast: Forecast, opens: Minute }
+// A sitting that's kept for its file is no use to it once the lesson has started.
+pub fn Booking.kept_until(self) -> Minute { min(@span.to, @due) }
+
+pub fn Booking.shuts_out(self, other: Booking) -> Bool {
+  other.file_id != @file_id and max(@span.from, other.span.from) < min(@kept_until(), other.span.to)
+}
+
+// The facts that a plan has to respect. Nothing may start before `opens`, and the sittings that are
+// `kept` go to no other file, whether or not they can be booked themselves.
+pub data Conditions { power: Power, forecast: Forecast, opens: Minute, kept: List<Booking> = [] }
 
 pub fn Conditions.allow(self, span: Span) -> Bool {
   claim result == (@opens <= span.from and @are_good_through(span))
@@ -38,18 +46,24 @@ pub type Timetable { pub readonly conditions: Conditions, pub readonly bookings:
   claim every booking in @bookings {
     @conditions.opens <= booking.span.from and booking.span.to <= booking.due
   }
+  // None takes time that's kept for another file.
+  claim every booking in @bookings {
+    every kept in @conditions.kept { not kept.shuts_out(booking) }
+  }
 
 pub fn Timetable.new(conditions: Conditions) -> Timetable { Timetable { conditions, bookings: [] } }
 
 // Returns false, and books nothing, if that would break a rule.
 pub fn Timetable.book(edit self, booking: Booking) -> Bool {
-  spec is_free = every other in old @bookings { not other.span.overlaps(booking.span) }
+  spec is_free = (every other in old @bookings { not other.span.overlaps(booking.span) })
+    and (every kept in (old @conditions).kept { not kept.shuts_out(booking) })
   claim result == (is_free and booking.span.to <= booking.due and @conditions.allow(booking.span))
   claim @bookings == if result { old @bookings + [booking] } else { old @bookings }
   claim identical(@conditions, old @conditions)
 
   if booking.span.to > booking.due or not @conditions.allow(booking.span) { return false }
   if @bookings.any(other => other.span.overlaps(booking.span)) { return false }
+  if @conditions.kept.any(kept => kept.shuts_out(booking)) { return false }
   @bookings.push(booking)
   true
 }
