@@ -101,7 +101,7 @@ test "a running file keeps its later sitting, and the stick list stays as it was
   expect listed(tab) == ["Course: Tomorrow 08:00 until 08:40"] and on_stick_list(tab) == ["Film"]
   expect tab.is_visible("sitting 2 of 2")
   expect tab.is_visible("Should be here by 08:30 if nothing breaks.")
-  expect tab.count(css(".bar[aria-label='Course, 08:00–08:40']")) == 1
+  expect bars(tab, "Course, 08:00–08:40") == 1
   expect tab.is_visible("It would fit by itself, but other files need the same hours.")
 
   wait_minutes(120)
@@ -110,6 +110,18 @@ test "a running file keeps its later sitting, and the stick list stays as it was
   tab.click("Save attempt")
   expect listed(tab) == ["Course: Tomorrow 08:00 until 08:40"] and on_stick_list(tab) == ["Film"]
   expect tab.is_visible("Time it: Course")
+}
+
+fn bars(tab: BrowserTab, label: Str) -> Int { tab.count(css(".bar[aria-label='{label}']")) }
+
+test "the running sitting stays on the timeline, and the page says when to pause it" {
+  tab = time_course()
+  if each(false, true) { tab.reload() }
+  expect bars(tab, "Course, 08:00–10:00") == 1 and tab.texts(css(".bar")) == ["Course", "Course"]
+  expect tab.is_visible("Pause it at 10:00, and resume at its next sitting.")
+  tab.click("Lessons")
+  wait_minutes(120)
+  expect tab.is_visible("Pause it at 10:00, and resume at its next sitting.")
 }
 
 test "a second chance is kept until its file has arrived" {
