@@ -195,3 +195,22 @@ test "a kept sitting gives way to the quarter of an hour if the stopwatch runs o
     "Stop it at 08:40. The time that it has left may not be enough to finish it."
   )
 }
+
+type Megabytes = Int where 1 <= it <= 900
+
+test "starting any file as planned takes nothing off the timeline, and keeps its pause" (
+  size: Megabytes,
+) {
+  // A small size is added to a large one too, since few that are generated need two sittings.
+  (megabytes, can_resume) = each((size, false), (size, true), (481 + size % 400, true))
+  tab = open_on_tuesday([lesson("File", megabytes, at(3, "09:00"), can_resume: can_resume)])
+  times = tab.texts(css(".when > *"))
+  if times.is_empty() { return }
+  labels = times.chunks(3).map(it => "File, {it[1]}–{it[2].replace("until ", "")}")
+  instruction = tab.texts(css(".instruction"))[0]
+
+  tab.click("Time it: File")
+  expect tab.count(css(".bar")) == labels.size and labels.all(label => bars(tab, label) == 1)
+  expect tab.has_text(css(".running"), "Pause it") == instruction.starts_with("Pause it")
+  if instruction.starts_with("Pause it") { expect tab.is_visible(instruction) }
+}
