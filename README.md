@@ -24,6 +24,8 @@ The page downloads nothing itself. **Save a copy**, at its foot, writes the diar
 
 **Time it** holds the line for as long as the sitting was planned to last, or until the power goes. **Time a download** holds no time. While held time remains, the next sitting may start as that ends.
 
+Until it runs out, the held time is drawn in gold on the timeline, wherever it has power. It shows what the line is really doing, so unlike a planned sitting it can be in an untried hour, or run past a lesson that was moved. If the sitting was to end in a pause, the stopwatch says when, and goes on saying so until the attempt is saved or discarded, or the file is no longer wanted.
+
 With no time held, or once it has run out, no sitting starts sooner than 15 minutes from now. That's a margin and not a forecast: the page can't know when the download will end, and it may well take longer. So the sittings keep moving later until the attempt is saved or discarded, and a file whose lesson is close can end up on the stick list.
 
 The file's later sittings, second chances included, stay its own until the attempt is saved or discarded, and then the plan is worked out afresh. They're freed if the file is deleted or arrives. Its first sitting is the one that's being timed, even if **Time it** was pressed a day early, so that one's planned time isn't kept.

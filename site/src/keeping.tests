@@ -39,6 +39,7 @@ test "a diary or a copy whose stopwatch has no record of later sittings still op
 
   expect tab.is_visible("The plan keeps the line free until 08:35.")
   expect listed(tab) == ["B: Today 08:35 until 09:10"]
+  expect tab.attribute(css(".held"), "aria-label") == "A, 08:00–08:35"
 }
 
 test "a file that isn't a sound diary changes nothing" {

@@ -12,3 +12,4 @@
 .running > :global(svg) { width: 1.8rem; height: 1.8rem; color: var(--gold) }
 p { display: flex; flex: 1 1 14rem; flex-wrap: wrap; column-gap: 0.3em; min-width: 0 }
 b { width: 100%; font-size: 1.1rem; overflow-wrap: anywhere }
+strong { width: 100% }

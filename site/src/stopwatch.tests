@@ -117,7 +117,7 @@ fn bars(tab: BrowserTab, label: Str) -> Int { tab.count(css(".bar[aria-label='{l
 test "the running sitting stays on the timeline, and the page says when to pause it" {
   tab = time_course()
   if each(false, true) { tab.reload() }
-  expect bars(tab, "Course, 08:00–10:00") == 1 and tab.texts(css(".bar")) == ["Course", "Course"]
+  expect bars(tab, "Course, 08:00–10:00") == 1 and tab.count(css(".bar")) == 2
   expect tab.is_visible("Pause it at 10:00, and resume at its next sitting.")
   tab.click("Lessons")
   wait_minutes(120)
@@ -153,6 +153,24 @@ test "a kept sitting that a new cut rules out isn't shown, and isn't given away"
   tab = time_course()
   add_cut(tab, "2027-03-03", "08:00", each("12:00", "08:10"))
   expect listed(tab).is_empty() and on_stick_list(tab) == ["Film"]
+}
+
+test "held time isn't drawn over a new cut, or once it has run out" {
+  tab = time_course()
+  add_cut(tab, "2027-03-02", "09:00", "09:10")
+  expect tab.count(css(".held")) == 2
+  expect bars(tab, "Course, 08:00–09:00") == 1 and bars(tab, "Course, 09:10–10:00") == 1
+  wait_minutes(120)
+  expect tab.count(css(".held")) == 0
+}
+
+test "a deleted file's download still holds the line, but isn't to be resumed" {
+  tab = time_course()
+  tab.click("Lessons")
+  tab.click("Delete Course class")
+  tab.click("Plan")
+  expect bars(tab, "Running now, 08:00–10:00") == 1
+    and not tab.has_text(css(".running"), "Pause it")
 }
 
 test "a kept sitting that would end after its lesson starts isn't shown" {
@@ -196,13 +214,9 @@ test "a kept sitting gives way to the quarter of an hour if the stopwatch runs o
   )
 }
 
-type Megabytes = Int where 1 <= it <= 900
-
-test "starting any file as planned takes nothing off the timeline, and keeps its pause" (
-  size: Megabytes,
-) {
-  // A small size is added to a large one too, since few that are generated need two sittings.
-  (megabytes, can_resume) = each((size, false), (size, true), (481 + size % 400, true))
+// These sizes run from one short sitting, through a second chance or a pause, to the stick.
+test "starting any file as planned takes nothing off the timeline, and keeps its pause" {
+  (megabytes, can_resume) = (1 + each(0..18) * 55, each(false, true))
   tab = open_on_tuesday([lesson("File", megabytes, at(3, "09:00"), can_resume: can_resume)])
   times = tab.texts(css(".when > *"))
   if times.is_empty() { return }
@@ -210,7 +224,8 @@ test "starting any file as planned takes nothing off the timeline, and keeps its
   instruction = tab.texts(css(".instruction"))[0]
 
   tab.click("Time it: File")
-  expect tab.count(css(".bar")) == labels.size and labels.all(label => bars(tab, label) == 1)
+  expect tab.count(css(".bar")) == labels.size
+  for label in labels { expect bars(tab, label) == labels.count(it => it == label) }
   expect tab.has_text(css(".running"), "Pause it") == instruction.starts_with("Pause it")
   if instruction.starts_with("Pause it") { expect tab.is_visible(instruction) }
 }

@@ -59,18 +59,21 @@ pub fn outcome(ending: Outcome) -> Text {
   }
 }
 
+pub fn pause_at(minute: Minute) -> Text { say(:pause(clock(minute))) }
+
 pub fn example_warning() -> Text { say(:example) }
 
 pub fn undo() -> Text { say(:undo) }
 
-table Say  | text: Literal? {
-  today    | `Today`
-  tomorrow | `Tomorrow`
-  finished | `Finished`
-  broken   | `Broke`
-  stopped  | `Paused`
-  undo     | `Undo`
-  example  | `This is a made-up school to try things on. Nothing you change here is saved.`
+table Say            | text: Literal? {
+  today              | `Today`
+  tomorrow           | `Tomorrow`
+  finished           | `Finished`
+  broken             | `Broke`
+  stopped            | `Paused`
+  undo               | `Undo`
+  pause(clock: Text) | `Pause it at {clock}, and resume at its next sitting.`
+  example            | `This is a made-up school to try things on. Nothing you change here is saved.`
 }
 
 Say is translated

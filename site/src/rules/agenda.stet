@@ -28,6 +28,7 @@ pub fn Sitting.start(self, plan: Plan, now: Minute) -> Timer {
     start: now,
     until: plan.timetable.conditions.power.lasts_until(now, now + @span.minutes()),
     later: plan.timetable.sittings_of(@need.file.id).filter(span => span.from >= @span.to),
+    should_pause: @purpose() == :part,
   }
 }
 

@@ -22,7 +22,8 @@ pub data Timer is Json {
   file_id: Text?,
   start: Minute,
   until: Minute,
-  later: List<Span> = [],  // The other sittings that its file had when it was started.
+  later: List<Span> = [],      // The other sittings that its file had when it was started.
+  should_pause: Bool = false,  // Whether this sitting was planned to fetch only a part of the file.
 }
 
 pub fn Timer.has_time_held(self, now: Minute) -> Bool { max(@start, now) < @until }

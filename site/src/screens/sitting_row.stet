@@ -38,7 +38,7 @@ fn instruction(sitting: Sitting) -> Text {
   match sitting.purpose() {
     // A running file's sittings aren't planned afresh, so what's left of them may fall short.
     :part if sitting.outlook.unbroken_finish is none => say(:short(words.clock(sitting.span.to)))
-    :part => say(:pause(words.clock(sitting.span.to)))
+    :part => words.pause_at(sitting.span.to)
     :finish(by) => say(:finish(words.clock(by)))
     :spare => say(:spare)
   }
@@ -67,7 +67,6 @@ view Chance(outlook: Outlook) {
 table Say                       | text: Literal? {
   until(clock: Text)            | `until {clock}`
   part(number: Int, count: Int) | `sitting {number} of {count}`
-  pause(clock: Text)            | `Pause it at {clock}, and resume at its next sitting.`
   short(clock: Text)            | `Stop it at {clock}. The time that it has left may not be enough to finish it.`
   finish(clock: Text)           | `Should be here by {clock} if nothing breaks.`
   spare                         | `A second chance, only needed if it hasn’t arrived.`

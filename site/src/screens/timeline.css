@@ -22,6 +22,8 @@
 }
 
 .bar i { position: absolute; inset: 0 auto 0 0; background: var(--booked) }
+.track > .held { color: var(--night) }
+.held i, .key-held { background: var(--gold) }
 
 .bar span {
   position: relative;

@@ -1,12 +1,17 @@
 // The coming days, with each download drawn over the connection that it can expect.
 import icons { Icon }
 import messages
-import ../rules/agenda { Sitting }
 import ../rules/bands { Band, bands_in }
 import ../rules/search { days_planned }
-import ../rules/week { Span, minutes_a_day, start_of_day }
+import ../rules/week { Minute, Span, minutes_a_day, start_of_day }
 import ../school
 import ../words
+
+live held = if school.current.timer?.has_time_held(school.now) == true {
+  school.plan.held_time()
+} else {
+  []
+}
 
 pub view Timeline() {
   live hours = school.survey.hours_of_day()
@@ -57,8 +62,17 @@ view Day(shown: Span) {
     if shown.from < school.now {
       <Stretch span={Span { from: shown.from, to: school.now }} within={shown} class="gone"/>
     }
+    for span in @held.filter(it => it.overlaps(shown)) key span.from {
+      name = school.current.timed_file()?.name else say(:running)
+      <Bar name={name} span={span} spare_from={span.to} shown={shown} is_running/>
+    }
     for sitting in school.sittings.filter(it => it.span.overlaps(shown)) key sitting.span.from {
-      <Bar sitting={sitting} shown={shown}/>
+      <Bar
+        name={sitting.need.file.name}
+        span={sitting.span}
+        spare_from={sitting.spare_from()}
+        shown={shown}
+      />
     }
     for lesson in school.current.lessons if start_of_day(lesson.start) == start_of_day(shown.from) {
       label = "{lesson.title}, {words.clock(lesson.start)}"
@@ -76,13 +90,21 @@ view Day(shown: Span) {
 }
 
 // A sitting that runs past midnight has a bar on each of its days.
-view Bar(sitting: Sitting, shown: Span) {
-  part = Span { from: max(sitting.span.from, shown.from), to: min(sitting.span.to, shown.to) }
-  label = "{sitting.need.file.name}, {words.clocks(sitting.span)}"
+view Bar(name: Str, span: Span, spare_from: Minute, shown: Span, is_running: Bool = false) {
+  part = Span { from: max(span.from, shown.from), to: min(span.to, shown.to) }
+  label = "{name}, {words.clocks(span)}"
 
-  <Stretch span={part} within={shown} class="bar" role="img" aria-label={label} data-tip={label}>
-    <i style.width="{along(part, sitting.spare_from())}%"></i>
-    <span>{sitting.need.file.name}</span>
+  <Stretch
+    span={part}
+    within={shown}
+    class="bar"
+    class.held={is_running}
+    role="img"
+    aria-label={label}
+    data-tip={label}
+  >
+    <i style.width="{along(part, spare_from)}%"></i>
+    <span>{name}</span>
   </Stretch>
 }
 
@@ -92,6 +114,7 @@ fn shade(band: Band) -> Int? {
 
 view Legend() {
   <ul class="legend">
+    if not @held.is_empty() { <li><i class="key-held"></i>{say(:running)}</li> }
     <li><i class="key-download"></i>{say(:download)}</li>
     <li><i class="key-retries"></i>{say(:retries)}</li>
     <li><i class="key-lesson"></i>{say(:lesson)}</li>
@@ -108,6 +131,7 @@ view Legend() {
 
 table Say  | text: Literal? {
   title    | `The coming days`
+  running  | `Running now`
   download | `Download`
   retries  | `Room for retries`
   lesson   | `Lesson starts`

@@ -1,6 +1,6 @@
 import test_tabs { BrowserTab, css }
 import ../rules/samples { at }
-import ../visits { lesson, open_school }
+import ../visits { lesson, open_on_tuesday, open_school }
 
 with test_tabs
 
@@ -18,6 +18,13 @@ test "a download and its lesson are drawn where they fall" {
   expect style_of(tab, css(".bar i")).starts_with("width:83.3")
   expect style_of(tab, css(".track:last-child .flag")) == "left:75%"
   expect style_of(tab, css(".gone")) == "left:0% width:25%"
+}
+
+test "the time that a running download holds is drawn on today's row, with its name" {
+  tab = open_on_tuesday([lesson("Course", 600, at(3, "09:00"), can_resume: true)])
+  tab.click("Time it: Course")
+  expect style_of(tab, css(".track:nth-of-type(2) .held")) == "left:0% width:50%"
+  expect tab.texts(css(".held")) == ["Course"] and tab.is_visible("Running now")
 }
 
 test "untried hours are drawn as unknown, and the weekend as without power" {
