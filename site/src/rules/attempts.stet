@@ -41,7 +41,14 @@ pub fn Attempt.received(self) -> Kilobytes? {
 pub fn Attempt.speed(self) -> Int? { (try @received()) / @minutes }
 
 // The hour of its last minute, which is when a broken attempt's connection dropped.
-pub fn Attempt.last_hour(self) -> HourOfWeek { hour_of_week(@start + @minutes - 1) }
+pub fn Attempt.last_hour(self) -> HourOfWeek {
+  // One that ends on the stroke of an hour isn't blamed on the hour that's just beginning.
+  spec hours_touched = (@start % 60 + @minutes).ceil_div(60)
+  claim result == (hour_of_week(@start) + hours_touched - 1) % 168
+  claim @ran_during(result)
+
+  hour_of_week(@start + @minutes - 1)
+}
 
 pub spec fn Attempt.ran_during(self, hour: HourOfWeek) -> Bool {
   any minute in @start..@start + @minutes { hour_of_week(minute) == hour }

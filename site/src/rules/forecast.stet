@@ -5,13 +5,15 @@ import ./week { HourOfWeek, Minute, hour_of_week, hours_a_week }
 // An hour that's been timed for less than this may just have been lucky.
 pub const trusted_minutes = 20
 
+type Total = Int where it >= 0
+
 pub data Evidence {
-  attempts: Int = 0,
-  minutes: Int = 0,
-  drops: Int = 0,
+  attempts: Total = 0,
+  minutes: Total = 0,
+  drops: Total = 0,
   // These two leave out the attempts whose progress nobody saw.
-  timed_minutes: Int = 0,
-  kilobytes: Int = 0,
+  timed_minutes: Total = 0,
+  kilobytes: Total = 0,
 }
 
 pub fn Evidence.is_tried(self) -> Bool { @attempts > 0 }
@@ -20,13 +22,20 @@ pub fn Evidence.is_thin(self) -> Bool { @timed_minutes < trusted_minutes }
 
 // The average speed in kilobytes a minute, or none if it's unknown.
 pub fn Evidence.speed(self) -> Int? {
+  claim (result is none) == (@timed_minutes == 0)
+  claim if result is some(speed) {
+    speed * @timed_minutes <= @kilobytes < (speed + 1) * @timed_minutes
+  }
+
   if @timed_minutes > 0 { @kilobytes / @timed_minutes } else { none }
 }
 
 // The speed that a plan may count on. Some days are slower than the average, so this is four fifths
 // of it, and less while the evidence is thin.
 pub fn Evidence.safe_speed(self) -> Int {
-  claim if @kilobytes >= 0 { 0 <= result <= (@speed() else 0) }
+  claim 0 <= result * 5 <= (@speed() else 0) * 4
+  claim result * 20 * 5 <= @kilobytes * 4
+  claim if @timed_minutes >= 20 { result == (@speed() else 0) * 4 / 5 }
 
   if @timed_minutes <= 0 { return 0 }
   @kilobytes / max(@timed_minutes, trusted_minutes) * 4 / 5
@@ -43,6 +52,11 @@ pub fn Evidence.drop_chance(self) -> F64? {
   if @is_tried() { 1.0 - (-@expected_drops(60)).exp() } else { none }
 }
 
+// Somebody ran a download in this hour, and saw how far it got.
+pub spec fn is_timed(attempts: [Attempt], hour: HourOfWeek) -> Bool {
+  any attempt in attempts { attempt.ran_during(hour) and attempt.received() is not none }
+}
+
 // An attempt's kilobytes are shared among its hours by the time that it spent in each.
 fn evidence_for(attempts: [Attempt], hour: HourOfWeek) -> Evidence {
   // Every attempt counts, however it ended, and every broken one counts as a drop.
@@ -54,6 +68,7 @@ fn evidence_for(attempts: [Attempt], hour: HourOfWeek) -> Evidence {
   claim result.drops == attempts.count(it => it.outcome == :broken and it.last_hour() == hour)
   claim result.is_tried() == any attempt in attempts { attempt.ran_during(hour) }
   claim result.is_tried() or result.timed_minutes == 0
+  claim (result.timed_minutes > 0) == is_timed(attempts, hour)
 
   var evidence = Evidence {}
   for attempt in attempts {
@@ -80,6 +95,11 @@ pub fn learn(attempts: [Attempt]) -> Forecast {
     if not (any attempt in attempts { attempt.ran_during(hour) }) {
       result.hours[hour].speed() is none and result.hours[hour].safe_speed() == 0
     }
+  }
+
+  // An hour has a speed just when somebody saw the progress of a download that ran in it.
+  claim every hour in 0..hours_a_week {
+    (result.hours[hour].speed() is not none) == is_timed(attempts, hour)
   }
 
   Forecast { hours: List.filled_by(hours_a_week, hour => evidence_for(attempts, hour)) }

@@ -1,12 +1,20 @@
 // When the school has electricity.
 import json { Json }
-import ./week { Minute, MinuteOfDay, Span, Weekday, minutes_a_day, weekday }
+import ./week { Minute, MinuteOfDay, Span, Weekday, minutes_a_day, minutes_a_week, weekday }
 
 // The power comes on at `from` on each of these days. If `to` isn't later than that, it stays on
 // until `to` on the next day.
 pub data Period is Json { days: List<Weekday>, from: MinuteOfDay, to: MinuteOfDay }
 
+// How many minutes the power stays on, from one to a whole day.
+spec fn Period.length(self) -> Int { (@to - @from - 1).floor_mod(minutes_a_day) + 1 }
+
 fn Period.covers(self, minute: Minute) -> Bool {
+  // The power came on, on one of its days, less than its length ago.
+  claim result == any day in @days {
+    (minute - (day * minutes_a_day + @from)).floor_mod(minutes_a_week) < @length()
+  }
+
   (today, clock) = (weekday(minute), minute % minutes_a_day)
   if @from < @to { return @days.has(today) and @from <= clock < @to }
 
@@ -22,6 +30,8 @@ pub fn Power.is_usually_on(self, minute: Minute) -> Bool {
 }
 
 pub fn Power.is_on(self, minute: Minute) -> Bool {
+  spec is_cut = any cut in @cuts { cut.from <= minute < cut.to }
+  claim result == (not is_cut and any period in @periods { period.covers(minute) })
   claim if @periods.is_empty() { not result }
   claim every cut in @cuts {
     if cut.from <= minute < cut.to { not result }

@@ -32,7 +32,12 @@ pub fn Span.overlaps(self, other: Span) -> Bool {
 
 pub fn weekday(minute: Minute) -> Weekday { minute / minutes_a_day % 7 }
 
-pub fn hour_of_week(minute: Int) -> HourOfWeek { minute.floor_mod(minutes_a_week) / 60 }
+pub fn hour_of_week(minute: Int) -> HourOfWeek {
+  // The hours are counted off from the first Monday, and start again after each 168.
+  claim result == minute.floor_div(60).floor_mod(168)
+
+  minute.floor_mod(minutes_a_week) / 60
+}
 
 pub fn start_of_day(minute: Minute) -> Minute { minute - minute % minutes_a_day }
 
@@ -40,6 +45,15 @@ pub fn minute_of_day(clock: TimeOfDay) -> MinuteOfDay { clock.hour * 60 + clock.
 
 // Returns none for a date that a Minute can't hold, such as one whose year is half typed.
 pub fn minute_at(date: Date, clock: TimeOfDay) -> Minute? {
+  // The rules' days and hours are those of the calendar and the clock.
+  claim if result is some(minute) {
+    weekday(minute) == date.weekday() - 1
+      and minute % minutes_a_day == clock.hour * 60 + clock.minute
+      and hour_of_week(minute) == (date.weekday() - 1) * 24 + clock.hour
+  }
+
+  claim if 2001 <= date.year <= 2998 { result is not none }
+
   Minute.of(time.days_between(first_monday, date) * minutes_a_day + minute_of_day(clock))
 }
 
