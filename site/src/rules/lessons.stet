@@ -19,13 +19,43 @@ pub fn LessonFile.is_downloaded(self, attempts: [Attempt]) -> Bool {
 }
 
 pub fn LessonFile.is_here(self, attempts: [Attempt]) -> Bool {
+  // Neither a break, a pause nor another file's download brings it.
+  spec is_missing = not @is_on_stick and every attempt in attempts {
+    if attempt.file_id == @id { attempt.outcome is :broken | :stopped }
+  }
+
+  claim result == not is_missing
+
   @is_on_stick or @is_downloaded(attempts)
+}
+
+// It was an attempt at this file, and somebody saw how far it got.
+spec fn LessonFile.was_seen_in(self, attempt: Attempt) -> Bool {
+  attempt.file_id == @id and attempt.reached is not none
+}
+
+// Of two that started in the same minute, the later is the one that resumed from further on.
+spec fn LessonFile.was_last_seen_in(self, last: Attempt, attempts: [Attempt]) -> Bool {
+  @was_seen_in(last) and every other in attempts {
+    if @was_seen_in(other) {
+      other.start < last.start
+        or (other.start == last.start and other.resumed_from <= last.resumed_from)
+    }
+  }
 }
 
 // How much of an unfinished file its latest attempt left to resume from.
 pub fn LessonFile.kept(self, attempts: [Attempt]) -> Kilobytes {
   claim result < @size
   claim @can_resume or result == 0
+  claim if not (any attempt in attempts { @was_seen_in(attempt) }) { result == 0 }
+  claim if @can_resume and any attempt in attempts { @was_seen_in(attempt) } {
+    any last in attempts {
+      @was_last_seen_in(last, attempts)
+        and last.reached is some(reached)
+        and result == if reached < @size { reached } else { 0 }
+    }
+  }
 
   if not @can_resume { return 0 }
   watched = attempts.filter(it => it.file_id == @id and it.reached is not none)
@@ -39,14 +69,65 @@ pub fn LessonFile.kept(self, attempts: [Attempt]) -> Kilobytes {
 // A file that's wanted for a lesson, and isn't here yet.
 pub data Need { file: LessonFile, lesson: Text, due: Minute, remaining: FileSize }
 
+pub spec fn Lesson.wants(self, file: LessonFile, attempts: [Attempt], now: Minute) -> Bool {
+  now < @start and not file.is_here(attempts)
+}
+
+// The need has this lesson's title and start, and all of the file that isn't here to resume from.
+pub spec fn Need.is_for(self, lesson: Lesson, file: LessonFile, attempts: [Attempt]) -> Bool {
+  @file == file
+    and @lesson == lesson.title
+    and @due == lesson.start
+    and @remaining + file.kept(attempts) == file.size
+}
+
+pub spec fn files_of(lessons: [Lesson]) -> [LessonFile] { lessons.flat_map(lesson => lesson.files) }
+
+spec fn are_among(found: [Need], files: [LessonFile]) -> Bool {
+  every need in found { files.has(need.file) }
+}
+
+// The page gives each file a random id, and won't open a copy that repeats one.
+pub spec fn have_distinct_files(lessons: [Lesson]) -> Bool {
+  files_of(lessons).all_distinct(file => file.id)
+}
+
 pub fn needs(lessons: [Lesson], attempts: [Attempt], now: Minute) -> List<Need> {
+  // There's a need for each file that's wanted, and for nothing else.
+  claim every lesson in lessons {
+    every file in lesson.files {
+      if lesson.wants(file, attempts, now) {
+        any need in result { need.is_for(lesson, file, attempts) }
+      }
+    }
+  }
+
+  claim every need in result {
+    any lesson in lessons {
+      any file in lesson.files {
+        lesson.wants(file, attempts, now) and need.is_for(lesson, file, attempts)
+      }
+    }
+  }
+
+  claim if have_distinct_files(lessons) { result.all_distinct(need => need.file.id) }
+
   // A file that can't resume is always planned in full.
   claim every need in result { need.file.can_resume or need.remaining == need.file.size }
 
   var found = List<Need>()
-  for lesson in lessons {
+  for done, lesson in lessons {
+    invariant are_among(found, files_of(lessons[..done]))
+    invariant if have_distinct_files(lessons) { found.all_distinct(need => need.file.id) }
+
+    prove files_of(lessons)
+      == files_of(lessons[..done]) + lesson.files + files_of(lessons[done + 1..])
     if lesson.start <= now { continue }
-    for file in lesson.files {
+    for index, file in lesson.files {
+      invariant are_among(found, files_of(lessons[..done]) + lesson.files[..index])
+      invariant if have_distinct_files(lessons) { found.all_distinct(need => need.file.id) }
+
+      prove files_of(lessons)[files_of(lessons[..done]).size + index] == file
       if file.is_here(attempts) { continue }
       remaining = file.size - file.kept(attempts)
       found.push(Need { file, lesson: lesson.title, due: lesson.start, remaining })

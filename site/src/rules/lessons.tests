@@ -22,3 +22,15 @@ test "nothing is needed once the file has come, or the lesson has begun" {
   expect remaining([finished(at(-1, "08:00"), 60, 1000)], true) == []
   expect remaining([], true, now: at(2, "10:00")) == []
 }
+
+test "of two attempts in one minute, the one that resumed from further on is the later" {
+  first = broken(at(-1, "08:00"), 1, 300)
+  second = Attempt { ..broken(at(-1, "08:00"), 1, 400), resumed_from: 300_000 }
+  expect remaining([first, second], true) == [600_000]
+  expect remaining([second, first], true) == [600_000]
+}
+
+test "an attempt that reached the whole size and didn't finish leaves nothing to resume from" {
+  attempts = [broken(at(-2, "08:00"), 60, 300), broken(at(-1, "08:00"), 60, 1000)]
+  expect remaining(attempts, true) == [1_000_000]
+}
