@@ -1,7 +1,7 @@
 // Shares the connection among the files of the coming lessons, and says which to bring on a stick.
 import ./diary { Diary, Timer }
-import ./forecast { learn }
-import ./lessons { Need, needs }
+import ./forecast { is_timed, learn }
+import ./lessons { Need, have_distinct_files, needs }
 import ./odds { slot_minutes }
 import ./outlook { Outlook, percent_of }
 import ./search { Line, is_enough }
@@ -20,7 +20,31 @@ pub type Reason =
 pub type Verdict = download(Outlook) | stick(Reason) | later | running
 
 pub data Advice { need: Need, verdict: Verdict }
-pub data Plan { timetable: Timetable, advice: List<Advice>, timer: Timer? }
+
+// The booking is for this advice's file, with its lesson's start as the deadline, and that file
+// isn't one for the stick or for later.
+pub spec fn Advice.accounts_for(self, booking: Booking) -> Bool {
+  @need.file.id == booking.file_id
+    and @need.due == booking.due
+    and @verdict is :download(_) | :running
+}
+
+pub type Plan {
+  pub readonly timetable: Timetable,
+  pub readonly advice: List<Advice>,
+  pub readonly timer: Timer?,
+}
+  claim every booking in @timetable.bookings {
+    any item in @advice { item.accounts_for(booking) }
+  }
+  // A file is called running just when it's the one on the stopwatch.
+  claim every item in @advice {
+    (item.verdict is :running) == (@timer?.file_id == item.need.file.id)
+  }
+  // A file is only left for later if its lesson is over two weeks off.
+  claim every item in @advice {
+    if item.verdict is :later { item.need.due > @timetable.conditions.opens + 14 * 24 * 60 }
+  }
 
 pub fn make_plan(diary: Diary, now: Minute) -> Plan {
   spec bookings = result.timetable.bookings
@@ -33,6 +57,34 @@ pub fn make_plan(diary: Diary, now: Minute) -> Plan {
         and any attempt in diary.attempts { attempt.ran_during(hour_of_week(minute)) }
     }
   }
+
+  // Somebody saw the progress of a download in that hour, too.
+  claim every booking in bookings {
+    every minute in booking.span.from..booking.span.to {
+      is_timed(diary.attempts, hour_of_week(minute))
+    }
+  }
+
+  // Every sitting is for a file that's still wanted, and ends by the start of that file's lesson.
+  claim every booking in bookings {
+    any lesson in diary.lessons {
+      any file in lesson.files {
+        file.id == booking.file_id
+          and lesson.wants(file, diary.attempts, now)
+          and booking.due == lesson.start
+          and booking.span.to <= lesson.start
+      }
+    }
+  }
+
+  // Each file that's wanted gets one verdict, and nothing else gets any.
+  claim is_permutation(result.advice.map(it => it.need), needs(diary.lessons, diary.attempts, now))
+  claim if have_distinct_files(diary.lessons) { result.advice.all_distinct(it => it.need.file.id) }
+
+  // The plan is made from this diary, and no other.
+  claim result.timer == diary.timer and result.timetable.conditions.power == diary.power
+  claim result.timetable.conditions.forecast == learn(diary.attempts)
+  claim now <= result.timetable.conditions.opens
 
   // Nothing is planned in the time that's held for the download that's running.
   claim if diary.timer is some(timer) {
@@ -103,6 +155,16 @@ fn kept_sittings(diary: Diary) -> List<Booking> {
     }
   }
 
+  claim every booking in result {
+    diary.timer?.file_id == booking.file_id and any lesson in diary.lessons {
+      any file in lesson.files {
+        file.id == booking.file_id
+          and not file.is_here(diary.attempts)
+          and booking.due == lesson.start
+      }
+    }
+  }
+
   timer = diary.timer else return []
   var kept = List<Booking>()
   for lesson in diary.lessons {
@@ -120,25 +182,33 @@ fn kept_sittings(diary: Diary) -> List<Booking> {
 type Goal { chance: F64, timer: Timer? }
 
 fn plan_in_order(wanted: [Need], conditions: Conditions, goal: Goal) -> Plan {
-  claim identical(result.timetable.conditions, conditions)
-
-  whole_line = Line(conditions)
-  var line = copy whole_line, timetable = Timetable(conditions), advice = List<Advice>()
-  for kept in conditions.kept {
-    line.reserve(kept.span.from, kept.kept_until())
-
-    // What's left of it is booked, unless a new cut or a changed lesson rules that out.
-    from = max(kept.span.from, conditions.opens)
-    if from >= kept.span.to { continue }
-    _ = timetable.book(Booking { ..kept, span: Span { from, to: kept.span.to } })
+  proved require every kept in conditions.kept {
+    goal.timer?.file_id == kept.file_id
+      and (kept.due <= conditions.opens
+        or any need in wanted { need.file.id == kept.file_id and need.due == kept.due })
   }
 
-  for need in wanted {
+  claim identical(result.timetable.conditions, conditions) and result.timer == goal.timer
+  claim is_permutation(result.advice.map(it => it.need), wanted)
+
+  whole_line = Line(conditions)
+  var line = copy whole_line, timetable = book_kept(conditions), advice = List<Advice>()
+  for kept in conditions.kept { line.reserve(kept.span.from, kept.kept_until()) }
+
+  for done, need in wanted {
+    invariant advice.map(it => it.need) == wanted[..done]
+    invariant every booking in timetable.bookings {
+      (any item in advice { item.accounts_for(booking) })
+        or (goal.timer?.file_id == booking.file_id and any rest in wanted[done..] {
+          rest.file.id == booking.file_id and rest.due == booking.due
+        })
+    }
+
     verdict: Verdict = if goal.timer?.file_id == need.file.id {
       :running
     } else if book(edit timetable, edit line, need, goal) {
       :download(Outlook(need, timetable.sittings_of(need.file.id), conditions.forecast))
-    } else if need.due > line.closes() {
+    } else if need.due > whole_line.closes() {
       :later
     } else {
       :stick(why_not(need, whole_line, goal))
@@ -150,9 +220,31 @@ fn plan_in_order(wanted: [Need], conditions: Conditions, goal: Goal) -> Plan {
   Plan { timetable, advice: advice.sorted_by(it => it.need.due), timer: goal.timer }
 }
 
+// Books what's left of each kept sitting, unless a new cut or a changed lesson rules that out.
+fn book_kept(conditions: Conditions) -> Timetable {
+  claim identical(result.conditions, conditions)
+  claim every booking in result.bookings {
+    any kept in conditions.kept { booking.is_rest_of(kept, conditions.opens) }
+  }
+
+  var timetable = Timetable(conditions)
+  for kept in conditions.kept {
+    from = max(kept.span.from, conditions.opens)
+    if from >= kept.span.to { continue }
+    _ = timetable.book(Booking { ..kept, span: Span { from, to: kept.span.to } })
+  }
+
+  timetable
+}
+
 // Returns false, and books nothing, if no sittings can be found that are enough.
 fn book(edit timetable: Timetable, edit line: Line, need: Need, goal: Goal) -> Bool {
   claim identical(timetable.conditions, old timetable.conditions)
+  claim result or timetable.bookings == old timetable.bookings
+  claim every booking in timetable.bookings {
+    (old timetable.bookings).has(booking)
+      or (booking.file_id == need.file.id and booking.due == need.due)
+  }
 
   proposal = line.propose(need, goal.chance)
   if not is_enough(proposal.odds, goal.chance) { return false }

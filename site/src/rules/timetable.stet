@@ -14,6 +14,14 @@ pub fn Booking.shuts_out(self, other: Booking) -> Bool {
   other.file_id != @file_id and max(@span.from, other.span.from) < min(@kept_until(), other.span.to)
 }
 
+// It's the part of the kept sitting that's left at `opens`.
+pub spec fn Booking.is_rest_of(self, kept: Booking, opens: Int) -> Bool {
+  @file_id == kept.file_id
+    and @due == kept.due
+    and @span.from == max(kept.span.from, opens)
+    and @span.to == kept.span.to
+}
+
 // The facts that a plan has to respect. Nothing may start before `opens`, and the sittings that are
 // `kept` go to no other file, whether or not they can be booked themselves.
 pub data Conditions { power: Power, forecast: Forecast, opens: Minute, kept: List<Booking> = [] }
