@@ -21,12 +21,11 @@ pub type Verdict = download(Outlook) | stick(Reason) | later | running
 
 pub data Advice { need: Need, verdict: Verdict }
 
-// The booking is for this advice's file, with its lesson's start as the deadline, and that file
-// isn't one for the stick or for later.
+pub spec fn Advice.is_planned(self) -> Bool { @verdict is :download(_) | :running }
+
+// The booking is for this planned file, with its lesson's start as the deadline.
 pub spec fn Advice.accounts_for(self, booking: Booking) -> Bool {
-  @need.file.id == booking.file_id
-    and @need.due == booking.due
-    and @verdict is :download(_) | :running
+  @need.file.id == booking.file_id and @need.due == booking.due and @is_planned()
 }
 
 pub type Plan {
@@ -45,6 +44,8 @@ pub type Plan {
   claim every item in @advice {
     if item.verdict is :later { item.need.due > @timetable.conditions.opens + 14 * 24 * 60 }
   }
+
+pub spec fn Plan.has_distinct_files(self) -> Bool { @advice.all_distinct(it => it.need.file.id) }
 
 pub fn make_plan(diary: Diary, now: Minute) -> Plan {
   spec bookings = result.timetable.bookings
@@ -79,7 +80,7 @@ pub fn make_plan(diary: Diary, now: Minute) -> Plan {
 
   // Each file that's wanted gets one verdict, and nothing else gets any.
   claim is_permutation(result.advice.map(it => it.need), needs(diary.lessons, diary.attempts, now))
-  claim if have_distinct_files(diary.lessons) { result.advice.all_distinct(it => it.need.file.id) }
+  claim if have_distinct_files(diary.lessons) { result.has_distinct_files() }
 
   // The plan is made from this diary, and no other.
   claim result.timer == diary.timer and result.timetable.conditions.power == diary.power

@@ -76,7 +76,24 @@ pub fn Timetable.book(edit self, booking: Booking) -> Bool {
   true
 }
 
+// Each is over before the next begins.
+pub spec fn are_in_turn(spans: [Span]) -> Bool {
+  every later in 0..spans.size {
+    every earlier in 0..later { spans[earlier].to <= spans[later].from }
+  }
+}
+
 // A file's sittings, from first to last.
 pub fn Timetable.sittings_of(self, file_id: Str) -> List<Span> {
+  claim every span in result {
+    any booking in @bookings { booking.file_id == file_id and booking.span == span }
+  }
+
+  claim every booking in @bookings {
+    if booking.file_id == file_id { result.has(booking.span) }
+  }
+
+  claim are_in_turn(result)
+
   @bookings.filter(it => it.file_id == file_id).map(it => it.span).sorted_by(span => span.from)
 }
