@@ -229,3 +229,33 @@ test "starting any file as planned takes nothing off the timeline, and keeps its
   expect tab.has_text(css(".running"), "Pause it") == instruction.starts_with("Pause it")
   if instruction.starts_with("Pause it") { expect tab.is_visible(instruction) }
 }
+
+test "two tabs share one stopwatch, and neither loses what the other saves" {
+  first = time_course()
+  second = open_tab("/")
+  expect listed(second) == ["Course: Tomorrow 08:00 until 08:40"]
+  expect not second.is_visible("Time a download")
+
+  wait_minutes(120)
+  first.click("We paused it")
+  first.type("MB it had reached", "480")
+  second.click("Got it on a stick: Film")
+  first.click("Save attempt")
+  for tab in [first, second] {
+    expect tab.is_visible("600 MB · can resume · 480 MB already here")
+    expect tab.is_visible("Time it: Course") and on_stick_list(tab).is_empty()
+  }
+}
+
+test "a form that's open in one tab closes once another has logged that download" {
+  first = two_small_files()
+  first.click("Time it: A")
+  second = open_tab("/")
+  wait_minutes(15)
+  first.click("It finished")
+  second.click("It finished")
+  second.click("Save attempt")
+  second.click("Time it: B")
+  expect not first.is_visible("Save attempt")
+  expect first.texts(css(".running b")) == ["B"]
+}

@@ -1,9 +1,9 @@
 // A plan as someone follows it: one sitting after another.
-import ./diary { Timer }
+import ./diary { Diary, Timer }
 import ./lessons { Need }
 import ./outlook { Outlook }
-import ./planner { Advice, Plan }
-import ./timetable { Booking }
+import ./planner { Advice, Plan, is_left_to, make_plan }
+import ./timetable { Booking, are_in_turn }
 import ./week { Minute, Span }
 
 // `number` counts from 1, among the file's `count` sittings, which include one that's running.
@@ -22,8 +22,46 @@ pub fn Sitting.spare_from(self) -> Minute {
   (@outlook.unbroken_finish else @span.to).clamp(@span.from, @span.to)
 }
 
+// Its file has no other sitting until this one is over.
+pub spec fn Sitting.is_first_in(self, plan: Plan) -> Bool {
+  every booking in plan.timetable.bookings {
+    if booking.file_id == @need.file.id { booking.span == @span or @span.to <= booking.span.from }
+  }
+}
+
 // The timer for a file's first sitting, which may be started sooner than the plan says.
 pub fn Sitting.start(self, plan: Plan, now: Minute) -> Timer {
+  spec power = plan.timetable.conditions.power
+  spec planned_end = now + @span.to - @span.from
+  claim result.file_id == @need.file.id and result.start == now
+
+  // The line is held for as long as the sitting was planned to last, or until the power goes.
+  claim now <= result.until <= planned_end
+  claim every minute in now..result.until { power.is_on(minute) }
+  claim result.until == planned_end or not power.is_on(result.until)
+
+  // All of the file's other sittings are saved, in order, and nothing else is.
+  claim if @is_first_in(plan) {
+    every booking in plan.timetable.bookings {
+      if booking.file_id == @need.file.id and booking.span != @span {
+        result.later.has(booking.span)
+      }
+    }
+  }
+
+  claim every span in result.later {
+    span != @span and any booking in plan.timetable.bookings {
+      booking.file_id == @need.file.id and booking.span == span
+    }
+  }
+
+  claim are_in_turn(result.later)
+
+  // The held time can't run into them, however early it's started.
+  claim if now <= @span.from {
+    every span in result.later { result.until <= span.from }
+  }
+
   Timer {
     file_id: @need.file.id,
     start: now,
@@ -54,6 +92,13 @@ pub fn sittings_in(plan: Plan) -> List<Sitting> {
   claim if plan.has_distinct_files() {
     every later in 0..result.size {
       every earlier in 0..later { result[earlier].span.to <= result[later].span.from }
+    }
+  }
+
+  // Number 1, which has the button that starts the stopwatch, is its file's first.
+  claim every sitting in result {
+    if sitting.number == 1 {
+      sitting.is_first_in(plan) and plan.timer?.file_id != sitting.need.file.id
     }
   }
 
@@ -103,6 +148,11 @@ fn sittings_for(advice: Advice, plan: Plan) -> List<Sitting> {
     sitting.span == booked[index] and sitting.need == advice.need
   }
 
+  claim every index, sitting in result {
+    sitting.number == index + (if advice.verdict is :running { 2 } else { 1 })
+      and sitting.count == result[result.size - 1].number
+  }
+
   spans = plan.timetable.sittings_of(advice.need.file.id)
   (outlook, begun) = match advice.verdict {
     :download(planned) => (planned, 0)
@@ -119,4 +169,31 @@ fn sittings_for(advice: Advice, plan: Plan) -> List<Sitting> {
     number: begun + index + 1,
     count: begun + spans.size,
   })
+}
+
+// Time it was pressed on `started`, and the plan has been made again, at any time and whatever else
+// has changed in the diary. While the file is missing, no other has a minute that it was promised.
+pub proof fn timing_gives_nothing_away(
+  before: Plan,
+  started: Sitting,
+  pressed: Minute,
+  diary: Diary,
+  now: Minute,
+) {
+  require sittings_in(before).has(started), started.number == 1
+  require diary.timer == started.start(before, pressed)
+
+  claim if make_plan(diary, now) returns plan {
+    every lesson in diary.lessons {
+      every file in lesson.files {
+        if file.id == started.need.file.id and not file.is_here(diary.attempts) {
+          every promised in before.timetable.bookings {
+            if promised.file_id == file.id and promised.span != started.span {
+              is_left_to(file.id, promised.span, lesson.start, plan.timetable.bookings)
+            }
+          }
+        }
+      }
+    }
+  }
 }

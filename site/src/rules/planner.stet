@@ -5,7 +5,7 @@ import ./lessons { Need, have_distinct_files, needs }
 import ./odds { slot_minutes }
 import ./outlook { Outlook, percent_of }
 import ./search { Line, is_enough }
-import ./timetable { Booking, Conditions, Timetable }
+import ./timetable { Booking, Conditions, Timetable, are_in_turn }
 import ./week { Minute, Span, hour_of_week }
 
 // Why a file is better brought on a memory stick.
@@ -103,6 +103,22 @@ pub fn make_plan(diary: Diary, now: Minute) -> Plan {
     }
   }
 
+  // What's left of each is still booked, if it keeps the rules and the saved ones don't overlap.
+  claim if diary.timer is some(timer) and are_in_turn(timer.later) {
+    every lesson in diary.lessons {
+      every file in lesson.files {
+        if timer.file_id == file.id and not file.is_here(diary.attempts) {
+          every span in timer.later {
+            result.timetable.honors(Booking { file_id: file.id, span, due: lesson.start })
+          }
+        }
+      }
+    }
+  }
+
+  // No time is kept but those sittings, and only while their file is in a lesson and isn't here.
+  claim every kept in result.timetable.conditions.kept { is_owed(kept, diary) }
+
   // While the stopwatch runs, nobody is told to start a download this minute.
   claim if diary.timer is not none {
     every booking in bookings { now < booking.span.from }
@@ -134,10 +150,36 @@ pub fn make_plan(diary: Diary, now: Minute) -> Plan {
 }
 
 // No other file has a minute of the span that comes before the lesson starts.
-spec fn is_left_to(file_id: Str, span: Span, lesson_start: Minute, bookings: [Booking]) -> Bool {
+pub spec fn is_left_to(
+  file_id: Str,
+  span: Span,
+  lesson_start: Minute,
+  bookings: [Booking],
+) -> Bool {
   every booking in bookings {
     every minute in booking.span.from..booking.span.to {
       if span.has(minute) and minute < lesson_start { booking.file_id == file_id }
+    }
+  }
+}
+
+// It was saved with the stopwatch, for a file that's still in a lesson and isn't here.
+spec fn is_owed(kept: Booking, diary: Diary) -> Bool {
+  diary.timer is some(timer)
+    and timer.file_id == kept.file_id
+    and timer.later.has(kept.span)
+    and any lesson in diary.lessons {
+      any file in lesson.files {
+        file.id == kept.file_id and not file.is_here(diary.attempts) and kept.due == lesson.start
+      }
+    }
+}
+
+// They're all for one file, and no two different ones overlap.
+spec fn can_all_be_kept(kept: [Booking]) -> Bool {
+  every one in kept {
+    every other in kept {
+      one.file_id == other.file_id and (one.span == other.span or not one.span.overlaps(other.span))
     }
   }
 }
@@ -156,15 +198,7 @@ fn kept_sittings(diary: Diary) -> List<Booking> {
     }
   }
 
-  claim every booking in result {
-    diary.timer?.file_id == booking.file_id and any lesson in diary.lessons {
-      any file in lesson.files {
-        file.id == booking.file_id
-          and not file.is_here(diary.attempts)
-          and booking.due == lesson.start
-      }
-    }
-  }
+  claim every booking in result { is_owed(booking, diary) }
 
   timer = diary.timer else return []
   var kept = List<Booking>()
@@ -191,6 +225,9 @@ fn plan_in_order(wanted: [Need], conditions: Conditions, goal: Goal) -> Plan {
 
   claim identical(result.timetable.conditions, conditions) and result.timer == goal.timer
   claim is_permutation(result.advice.map(it => it.need), wanted)
+  claim if can_all_be_kept(conditions.kept) {
+    every kept in conditions.kept { result.timetable.honors(kept) }
+  }
 
   whole_line = Line(conditions)
   var line = copy whole_line, timetable = book_kept(conditions), advice = List<Advice>()
@@ -228,6 +265,10 @@ fn book_kept(conditions: Conditions) -> Timetable {
     any kept in conditions.kept { booking.is_rest_of(kept, conditions.opens) }
   }
 
+  claim if can_all_be_kept(conditions.kept) {
+    every kept in conditions.kept { result.honors(kept) }
+  }
+
   var timetable = Timetable(conditions)
   for kept in conditions.kept {
     from = max(kept.span.from, conditions.opens)
@@ -242,6 +283,7 @@ fn book_kept(conditions: Conditions) -> Timetable {
 fn book(edit timetable: Timetable, edit line: Line, need: Need, goal: Goal) -> Bool {
   claim identical(timetable.conditions, old timetable.conditions)
   claim result or timetable.bookings == old timetable.bookings
+  claim every booking in old timetable.bookings { timetable.bookings.has(booking) }
   claim every booking in timetable.bookings {
     (old timetable.bookings).has(booking)
       or (booking.file_id == need.file.id and booking.due == need.due)
@@ -274,6 +316,13 @@ fn why_not(need: Need, whole_line: Line, goal: Goal) -> Reason {
 
 // The time that the running download was given, less any that has since lost its power.
 pub fn Plan.held_time(self) -> List<Span> {
+  claim every minute: Minute {
+    (any span in result { span.has(minute) })
+      == (@timer is some(running)
+        and running.start <= minute < running.until
+        and @timetable.conditions.power.is_on(minute))
+  }
+
   timer = @timer else return []
   @timetable.conditions.power.stretches_in(timer.start, timer.until)
 }

@@ -61,6 +61,10 @@ pub fn Power.is_usually_on_in(self, hour: week.HourOfWeek) -> Bool {
 
 // The first minute from `from` on that has no power, or `limit` if that comes sooner.
 pub fn Power.lasts_until(self, from: Minute, limit: Minute) -> Minute {
+  claim min(from, limit) <= result <= limit
+  claim every minute in from..result { @is_on(minute) }
+  claim result == limit or not @is_on(result)
+
   for minute in from..limit {
     if not @is_on(minute) { return minute }
   }
@@ -70,6 +74,16 @@ pub fn Power.lasts_until(self, from: Minute, limit: Minute) -> Minute {
 
 // The unbroken stretches of power between these two times.
 pub fn Power.stretches_in(self, from: Minute, to: Minute) -> List<Span> {
+  claim every span in result {
+    from <= span.from and span.to <= to and every minute in span.from..span.to { @is_on(minute) }
+  }
+
+  claim every minute in from..to {
+    if @is_on(minute) {
+      any span in result { span.has(minute) }
+    }
+  }
+
   var stretches = List<Span>(), start = from
   while start < to {
     end = @lasts_until(start, to)

@@ -76,6 +76,15 @@ pub fn Timetable.book(edit self, booking: Booking) -> Bool {
   true
 }
 
+// What's left of the kept sitting is booked for its file, unless that would break a rule.
+pub spec fn Timetable.honors(self, kept: Booking) -> Bool {
+  from = max(kept.span.from, @conditions.opens)
+  if from >= kept.span.to or kept.span.to > kept.due { return true }
+  rest = Span { from, to: kept.span.to }
+  not @conditions.are_good_through(rest)
+    or any booking in @bookings { booking.file_id == kept.file_id and booking.span == rest }
+}
+
 // Each is over before the next begins.
 pub spec fn are_in_turn(spans: [Span]) -> Bool {
   every later in 0..spans.size {
