@@ -1,7 +1,13 @@
 // The chance that a file arrives, as its download is given more and more time. Time comes in slots.
 // A drop wastes the slot that it falls in, and the next one goes on noticing and starting again.
 import ./attempts { FileSize }
-import ./forecast { Evidence }
+import ./forecast { Evidence, Forecast }
+import ./lessons { Need }
+import ./room {
+  carried, carried_by_all, fits_once, fits_twice, has_room_for_retry, has_two_runs, is_on_marks,
+  is_top_slot, speed_at,
+}
+import ./week { Minute, Span }
 
 pub const slot_minutes = 5
 
@@ -78,6 +84,126 @@ pub fn Odds.end_sitting(edit self) {
   @whole_tries = WholeTries { count: @whole_tries.count }
 }
 
+// The odds' whole numbers are true of this file and these sittings, the last of which has ended.
+pub spec fn Odds.are_of(self, need: Need, sittings: [Span], forecast: Forecast) -> Bool {
+  @size == need.remaining
+    and @can_resume == need.file.can_resume
+    and @total.kilobytes == carried_by_all(forecast, sittings)
+    and @fastest_slot >= 0
+    and is_top_slot(@fastest_slot, sittings, forecast)
+    and @whole_tries.count >= 0
+    and @whole_tries.kilobytes == 0
+    and not @whole_tries.is_restarting
+    and (@whole_tries.count >= 1)
+      == (any sitting in sittings { fits_once(@size, sitting, forecast) })
+    and (@whole_tries.count < 2 or has_two_runs(@size, sittings, forecast))
+}
+
+// Adds all of a sitting. Returns the first time in it by which the file could have come.
+pub fn Odds.add_sitting(edit self, sitting: Span, forecast: Forecast) -> Minute? {
+  spec is_sound = is_on_marks(sitting)
+    and (old @whole_tries).kilobytes == 0
+    and not (old @whole_tries).is_restarting
+    and (old @whole_tries).count >= 0
+  spec earlier = (old @whole_tries).count
+  claim @size == old @size and @can_resume == old @can_resume and @fastest_slot >= old @fastest_slot
+  claim @whole_tries.kilobytes == 0
+    and not @whole_tries.is_restarting
+    and @whole_tries.count >= earlier
+  claim if is_sound {
+    @total.kilobytes == (old @total).kilobytes + carried(forecast, sitting.from, sitting.to)
+      and (every minute in sitting.from..sitting.to {
+        5 * speed_at(forecast, minute) <= @fastest_slot
+      })
+      and (@whole_tries.count > earlier) == fits_once(@size, sitting, forecast)
+      and (@whole_tries.count < earlier + 2 or fits_twice(@size, sitting, forecast))
+  }
+
+  claim if is_on_marks(sitting) and result is some(finish) { sitting.from < finish <= sitting.to }
+  claim (result is none) == not @can_finish()
+
+  var finish: Minute? = none, minute: Int = sitting.from
+  spec var first_end = sitting.from
+  while minute < sitting.to {
+    invariant sitting.from <= minute
+      and (minute - sitting.from) % 5 == 0
+      and minute < sitting.to + 5
+    invariant @size == old @size
+      and @can_resume == old @can_resume
+      and @fastest_slot >= old @fastest_slot
+    invariant @whole_tries.count >= earlier
+    invariant if finish is some(time) { sitting.from < time <= minute }
+    invariant (finish is none) == (minute == sitting.from or not @can_finish())
+    invariant if is_sound {
+      @total.kilobytes == (old @total).kilobytes + carried(forecast, sitting.from, minute)
+        and (every past in sitting.from..minute { 5 * speed_at(forecast, past) <= @fastest_slot })
+    }
+
+    invariant if is_sound {
+      @whole_tries.have_got_to(minute, earlier, first_end, @size, sitting.from, forecast)
+    }
+
+    spec had = @whole_tries.count
+    slot = slot_in(forecast.at(minute))
+    prove slot.kilobytes == 5 * speed_at(forecast, minute)
+    prove if is_sound {
+      carried(forecast, minute, minute + 5) == slot.kilobytes and every next in minute..minute + 5 {
+        speed_at(forecast, next) == speed_at(forecast, minute)
+      }
+    } by {
+      room.slot_is_even(forecast, minute)
+    }
+
+    proof room.carried_adds_up(forecast, sitting.from, minute, minute + 5)
+    prove if first_end + 5 <= minute {
+      carried(forecast, first_end + 5, minute + 5)
+        == carried(forecast, first_end + 5, minute) + carried(forecast, minute, minute + 5)
+    } by {
+      room.carried_adds_up(forecast, first_end + 5, minute, minute + 5)
+    }
+
+    @add(slot)
+    minute += slot_minutes
+    spec first_end = if had == earlier { minute } else { first_end }
+    if finish is none and @retries() is not none { finish = minute }
+  }
+
+  @end_sitting()
+  finish
+}
+
+spec fn Odds.can_finish(self) -> Bool {
+  if @can_resume { @total.kilobytes >= @size } else { @whole_tries.count >= 1 }
+}
+
+// The sitting began at `from` with `before` tries counted, and its first one ended at `first_end`.
+spec fn WholeTries.have_got_to(
+  self,
+  minute: Int,
+  before: Int,
+  first_end: Int,
+  size: Int,
+  from: Int,
+  forecast: Forecast,
+) -> Bool {
+  if @count == before {
+    return not @is_restarting
+      and @kilobytes == carried(forecast, from, minute)
+      and @kilobytes < size
+  }
+
+  from < first_end <= minute
+    and first_end % 5 == 0
+    and carried(forecast, from, first_end) >= size
+    and carried(forecast, from, minute) >= size
+    and if @count == before + 1 {
+      @is_restarting == (first_end == minute)
+        and @kilobytes == carried(forecast, first_end + 5, minute)
+    } else {
+      carried(forecast, first_end + 5, minute) >= size
+    }
+}
+
 // How many drops a resumed download could bear if they all came at its fastest, or none if it
 // couldn't finish even without any.
 fn Odds.spare_drops(self) -> Int? {
@@ -114,4 +240,17 @@ fn chance_of_at_most(drops: Int, expected: F64) -> F64 {
   }
 
   sum
+}
+
+// The retries that the odds count are really there.
+pub proof fn retries_are_room(odds: Odds, need: Need, sittings: [Span], forecast: Forecast) {
+  require odds.are_of(need, sittings, forecast), sittings.all(is_on_marks)
+  claim if odds.retries() returns some(count) {
+    count < 1 or has_room_for_retry(need, sittings, forecast)
+  }
+
+  if odds.whole_tries.count >= 2 { room.two_runs_are_room(need, sittings, forecast) }
+  if odds.can_resume and odds.total.kilobytes - 2 * odds.fastest_slot >= odds.size {
+    room.spare_time_is_room(need, sittings, forecast, odds.fastest_slot)
+  }
 }

@@ -1,7 +1,9 @@
 // What to tell a teacher about the sittings that a file has been given.
 import ./forecast { Forecast }
 import ./lessons { Need }
-import ./odds { Odds, slot_in, slot_minutes }
+import ./odds { Odds, retries_are_room }
+import ./room { fits_once, has_room_for_retry, is_on_marks }
+import ./timetable { are_in_turn }
 import ./week { Minute, Span }
 
 pub data Outlook {
@@ -12,20 +14,44 @@ pub data Outlook {
 
 // The sittings have to be in order.
 pub fn Outlook.new(need: Need, sittings: [Span], forecast: Forecast) -> Outlook {
-  var odds = Odds(need.remaining, need.file.can_resume)
-  var outlook = Outlook { percent: 0, retries: 0, unbroken_finish: none }
-  for sitting in sittings {
-    for minute in sitting.from..sitting.to by slot_minutes {
-      odds.add(slot_in(forecast.at(minute)))
-      outlook.percent = percent_of(odds.chance())
-      outlook.retries = odds.retries() else continue
-      if outlook.unbroken_finish is none { outlook.unbroken_finish = minute + slot_minutes }
+  claim if sittings.all(is_on_marks) { result.is_true_of(need, sittings, forecast) }
+
+  var odds = Odds(need.remaining, need.file.can_resume), unbroken_finish: Minute? = none
+  for done, sitting in sittings {
+    invariant if sittings.all(is_on_marks) { odds.are_of(need, sittings[..done], forecast) }
+    invariant if done == 0 { unbroken_finish is none }
+    invariant if done > 0 and sittings.all(is_on_marks) and are_in_turn(sittings) {
+      finishes_in(sittings[0], unbroken_finish) == fits_once(need.remaining, sittings[0], forecast)
     }
 
-    odds.end_sitting()
+    finish = odds.add_sitting(sitting, forecast)
+    if unbroken_finish is none { unbroken_finish = finish }
   }
 
-  outlook
+  prove if sittings.all(is_on_marks) { odds.are_of(need, sittings, forecast) }
+  retries = odds.retries() else 0
+  prove if sittings.all(is_on_marks) and retries >= 1 {
+    has_room_for_retry(need, sittings, forecast)
+  } by {
+    retries_are_room(odds, need, sittings, forecast)
+  }
+
+  Outlook { percent: percent_of(odds.chance()), retries, unbroken_finish }
+}
+
+pub spec fn finishes_in(sitting: Span, finish: Minute?) -> Bool {
+  finish is some(time) and time <= sitting.to
+}
+
+// A retry that it counts is really there, and it has the file finish in the first sitting just if
+// that carries enough.
+pub spec fn Outlook.is_true_of(self, need: Need, sittings: [Span], forecast: Forecast) -> Bool {
+  (@retries < 1 or has_room_for_retry(need, sittings, forecast))
+    and if sittings.first() is some(first) and are_in_turn(sittings) {
+      finishes_in(first, @unbroken_finish) == fits_once(need.remaining, first, forecast)
+    } else {
+      true
+    }
 }
 
 // This rounds down, and never promises a certainty.

@@ -4,6 +4,7 @@ import ./forecast { is_timed, learn }
 import ./lessons { Need, have_distinct_files, needs }
 import ./odds { slot_minutes }
 import ./outlook { Outlook, percent_of }
+import ./room { has_room_for_retry, is_on_marks }
 import ./search { Line, is_enough }
 import ./timetable { Booking, Conditions, Timetable, are_in_turn }
 import ./week { Minute, Span, hour_of_week }
@@ -28,6 +29,20 @@ pub spec fn Advice.accounts_for(self, booking: Booking) -> Bool {
   @need.file.id == booking.file_id and @need.due == booking.due and @is_planned()
 }
 
+pub spec fn Advice.reaches(self, percent: Int) -> Bool {
+  :download(outlook) = @verdict else return true
+  outlook.percent >= percent and outlook.retries >= 1
+}
+
+// If it's to be downloaded, the file's sittings leave room for a retry, and its outlook is theirs.
+pub spec fn Advice.is_backed_by(self, timetable: Timetable) -> Bool {
+  :download(outlook) = @verdict else return true
+  sittings = timetable.spans_of(@need.file.id)
+  are_in_turn(sittings)
+    and has_room_for_retry(@need, sittings, timetable.conditions.forecast)
+    and outlook.is_true_of(@need, sittings, timetable.conditions.forecast)
+}
+
 pub type Plan {
   pub readonly timetable: Timetable,
   pub readonly advice: List<Advice>,
@@ -35,6 +50,9 @@ pub type Plan {
 }
   claim every booking in @timetable.bookings {
     any item in @advice { item.accounts_for(booking) }
+  }
+  claim if @advice.all_distinct(it => it.need.file.id) {
+    every item in @advice { item.is_backed_by(@timetable) }
   }
   // A file is called running just when it's the one on the stopwatch.
   claim every item in @advice {
@@ -81,6 +99,9 @@ pub fn make_plan(diary: Diary, now: Minute) -> Plan {
   // Each file that's wanted gets one verdict, and nothing else gets any.
   claim is_permutation(result.advice.map(it => it.need), needs(diary.lessons, diary.attempts, now))
   claim if have_distinct_files(diary.lessons) { result.has_distinct_files() }
+
+  // No file is planned with less than the chance that was asked for, or with no retry.
+  claim every item in result.advice { item.reaches(diary.caution.percent) }
 
   // The plan is made from this diary, and no other.
   claim result.timer == diary.timer and result.timetable.conditions.power == diary.power
@@ -134,7 +155,7 @@ pub fn make_plan(diary: Diary, now: Minute) -> Plan {
   kept = kept_sittings(diary)
   conditions = Conditions { power: diary.power, forecast: learn(diary.attempts), opens, kept }
   wanted = needs(diary.lessons, diary.attempts, now)
-  goal = Goal { chance: F64(diary.caution.percent) / 100.0, timer: diary.timer }
+  goal = Goal { percent: diary.caution.percent, timer: diary.timer }
 
   urgent_first = plan_in_order(wanted.sorted_by(it => (it.due, it.remaining)), conditions, goal)
   if not urgent_first.advice.any(it => it.verdict is :stick(:crowded_out)) { return urgent_first }
@@ -214,9 +235,12 @@ fn kept_sittings(diary: Diary) -> List<Booking> {
   kept
 }
 
-type Goal { chance: F64, timer: Timer? }
+type Goal { percent: Int, timer: Timer? }
+
+fn Goal.chance(self) -> F64 { F64(@percent) / 100.0 }
 
 fn plan_in_order(wanted: [Need], conditions: Conditions, goal: Goal) -> Plan {
+  proved require conditions.opens % 5 == 0
   proved require every kept in conditions.kept {
     goal.timer?.file_id == kept.file_id
       and (kept.due <= conditions.opens
@@ -225,6 +249,7 @@ fn plan_in_order(wanted: [Need], conditions: Conditions, goal: Goal) -> Plan {
 
   claim identical(result.timetable.conditions, conditions) and result.timer == goal.timer
   claim is_permutation(result.advice.map(it => it.need), wanted)
+  claim every item in result.advice { item.reaches(goal.percent) }
   claim if can_all_be_kept(conditions.kept) {
     every kept in conditions.kept { result.timetable.honors(kept) }
   }
@@ -235,6 +260,10 @@ fn plan_in_order(wanted: [Need], conditions: Conditions, goal: Goal) -> Plan {
 
   for done, need in wanted {
     invariant advice.map(it => it.need) == wanted[..done]
+    invariant if wanted.all_distinct(it => it.file.id) {
+      every item in advice { item.is_backed_by(timetable) }
+    }
+
     invariant every booking in timetable.bookings {
       (any item in advice { item.accounts_for(booking) })
         or (goal.timer?.file_id == booking.file_id and any rest in wanted[done..] {
@@ -244,8 +273,8 @@ fn plan_in_order(wanted: [Need], conditions: Conditions, goal: Goal) -> Plan {
 
     verdict: Verdict = if goal.timer?.file_id == need.file.id {
       :running
-    } else if book(edit timetable, edit line, need, goal) {
-      :download(Outlook(need, timetable.sittings_of(need.file.id), conditions.forecast))
+    } else if book(edit timetable, edit line, need, goal) is some(outlook) {
+      :download(outlook)
     } else if need.due > whole_line.closes() {
       :later
     } else {
@@ -279,19 +308,45 @@ fn book_kept(conditions: Conditions) -> Timetable {
   timetable
 }
 
-// Returns false, and books nothing, if no sittings can be found that are enough.
-fn book(edit timetable: Timetable, edit line: Line, need: Need, goal: Goal) -> Bool {
+// Returns none, and books nothing, if no sittings can be found that are enough.
+fn book(edit timetable: Timetable, edit line: Line, need: Need, goal: Goal) -> Outlook? {
   claim identical(timetable.conditions, old timetable.conditions)
-  claim result or timetable.bookings == old timetable.bookings
+  claim result is not none or timetable.bookings == old timetable.bookings
   claim every booking in old timetable.bookings { timetable.bookings.has(booking) }
   claim every booking in timetable.bookings {
     (old timetable.bookings).has(booking)
       or (booking.file_id == need.file.id and booking.due == need.due)
   }
 
-  proposal = line.propose(need, goal.chance)
-  if not is_enough(proposal.odds, goal.chance) { return false }
-  for span in proposal.sittings {
+  claim every id: Text {
+    id == need.file.id or timetable.spans_of(id) == (old timetable).spans_of(id)
+  }
+
+  claim if result is some(outlook) { outlook.percent >= goal.percent and outlook.retries >= 1 }
+  claim if result is some(outlook) and (old timetable).spans_of(need.file.id).size == 0 {
+    Advice { need, verdict: :download(outlook) }.is_backed_by(timetable)
+  }
+
+  proposal = line.propose(need, goal.chance())
+  if not is_enough(proposal.odds, goal.chance()) { return none }
+
+  // The search found its sittings in another order. It's the figures that are shown that decide.
+  sittings = proposal.sittings.sorted_by(span => span.from)
+  outlook = Outlook(need, sittings, timetable.conditions.forecast)
+  if outlook.percent < goal.percent or outlook.retries < 1 { return none }
+
+  for done, span in sittings {
+    invariant timetable.bookings
+      == old timetable.bookings
+        + sittings[..done].map(it => Booking { file_id: need.file.id, span: it, due: need.due })
+    invariant every id: Text {
+      id == need.file.id or timetable.spans_of(id) == (old timetable).spans_of(id)
+    }
+
+    invariant timetable.spans_of(need.file.id)
+      == (old timetable).spans_of(need.file.id) + sittings[..done]
+    invariant are_in_turn(sittings[..done])
+
     if not timetable.book(Booking { file_id: need.file.id, span, due: need.due }) {
       panic("the search proposed a sitting that breaks a rule")
     }
@@ -299,14 +354,14 @@ fn book(edit timetable: Timetable, edit line: Line, need: Need, goal: Goal) -> B
     line.reserve(span.from, span.to)
   }
 
-  true
+  outlook
 }
 
 // Finds out what would happen if the file had the connection to itself.
 fn why_not(need: Need, whole_line: Line, goal: Goal) -> Reason {
   if not whole_line.has_time_before(need.due) { return :no_hours }
-  odds = whole_line.propose(need, goal.chance).odds
-  if is_enough(odds, goal.chance) { return :crowded_out }
+  odds = whole_line.propose(need, goal.chance()).odds
+  if is_enough(odds, goal.chance()) { return :crowded_out }
   match odds.retries() {
     none => :too_big
     some(0) => :no_retry

@@ -1,6 +1,7 @@
 // Looks for the least time on the connection that gets one file through.
 import ./lessons { Need }
 import ./odds { Odds, Slot, slot_in, slot_minutes }
+import ./room { is_on_marks }
 import ./timetable { Conditions }
 import ./week { Minute, Span, minutes_a_day }
 
@@ -23,8 +24,11 @@ const rest_minutes = 30
 
 // The connection's slots from `opens` on. One that's taken, dark or unknown is none.
 pub type Line { opens: Minute, slots: List<Slot?> }
+  claim @opens % 5 == 0
 
 pub fn Line.new(conditions: Conditions) -> Line {
+  proved require conditions.opens % 5 == 0
+
   slots = List.filled_by(days_planned * minutes_a_day / slot_minutes, index => {
     usable_slot(conditions, conditions.opens + index * slot_minutes)
   })
@@ -78,6 +82,8 @@ fn Line.cost(self, sittings: [Span], due: Minute) -> Int {
 
 // Returns the cheapest proposal found that's enough, or else the likeliest of those that aren't.
 pub fn Line.propose(self, need: Need, target: F64) -> Proposal {
+  claim result.sittings.all(is_on_marks)
+
   var proposals = List<Proposal>()
   for limit in sitting_limits {
     // A limit changes nothing unless it cuts one of the last proposal's sittings short.
@@ -97,6 +103,8 @@ pub fn Line.propose(self, need: Need, target: F64) -> Proposal {
 }
 
 fn Line.gather_sittings(self, need: Need, target: F64, limit: Int) -> Proposal {
+  claim result.sittings.all(is_on_marks)
+
   var free = copy self
   var proposal = Proposal { sittings: [], odds: Odds(need.remaining, need.file.can_resume) }
   while proposal.sittings.size < most_sittings and not is_enough(proposal.odds, target) {
@@ -115,6 +123,8 @@ fn Line.gather_sittings(self, need: Need, target: F64, limit: Int) -> Proposal {
 
 // The cheapest sitting that would make the odds enough, or else the one that helps them most.
 fn Line.best_sitting(self, so_far: Odds, due: Minute, target: F64, limit: Int) -> Span? {
+  claim if result is some(span) { is_on_marks(span) }
+
   var cheapest: Span? = none, lowest_cost = Int.max_value()
   var most_helpful: Span? = none, most_headway = so_far.headway()
   end = @slots_before(due)

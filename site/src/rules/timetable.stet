@@ -92,6 +92,11 @@ pub spec fn are_in_turn(spans: [Span]) -> Bool {
   }
 }
 
+// A file's sittings, in the order that they were booked.
+pub spec fn Timetable.spans_of(self, file_id: Str) -> [Span] {
+  @bookings.filter(it => it.file_id == file_id).map(it => it.span)
+}
+
 // A file's sittings, from first to last.
 pub fn Timetable.sittings_of(self, file_id: Str) -> List<Span> {
   claim every span in result {
@@ -103,6 +108,7 @@ pub fn Timetable.sittings_of(self, file_id: Str) -> List<Span> {
   }
 
   claim are_in_turn(result)
+  claim if are_in_turn(@spans_of(file_id)) { result == @spans_of(file_id) }
 
   @bookings.filter(it => it.file_id == file_id).map(it => it.span).sorted_by(span => span.from)
 }
