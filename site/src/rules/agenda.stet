@@ -1,7 +1,8 @@
 // A plan as someone follows it: one sitting after another.
 import ./diary { Diary, Timer }
-import ./lessons { Need }
+import ./lessons { LessonFile, Need, have_distinct_files }
 import ./outlook { Outlook }
+import ./room { fits_once }
 import ./planner { Advice, Plan, is_left_to, make_plan }
 import ./timetable { Booking, are_in_turn }
 import ./week { Minute, Span }
@@ -102,6 +103,22 @@ pub fn sittings_in(plan: Plan) -> List<Sitting> {
     }
   }
 
+  // A file's chance and retries are shown as the plan has them.
+  claim every sitting in result {
+    if sitting.number == 1 {
+      plan.advice.has(Advice { need: sitting.need, verdict: :download(sitting.outlook) })
+    }
+  }
+
+  // Each file that's to be downloaded is listed.
+  claim if plan.has_distinct_files() {
+    every item in plan.advice {
+      if item.verdict is :download(_) {
+        any sitting in result { sitting.need == item.need and sitting.number == 1 }
+      }
+    }
+  }
+
   // No file that's for the stick, or for later, is listed.
   claim every sitting in result {
     any item in plan.advice { item.need == sitting.need and item.is_planned() }
@@ -128,6 +145,13 @@ pub fn sittings_in(plan: Plan) -> List<Sitting> {
     }
 
     invariant if plan.has_distinct_files() { are_apart(sittings) }
+    invariant if plan.has_distinct_files() {
+      every item in plan.advice[..done] {
+        if item.verdict is :download(_) {
+          any sitting in sittings { sitting.need == item.need and sitting.number == 1 }
+        }
+      }
+    }
 
     sittings.append(sittings_for(advice, plan))
   }
@@ -151,6 +175,10 @@ fn sittings_for(advice: Advice, plan: Plan) -> List<Sitting> {
   claim every index, sitting in result {
     sitting.number == index + (if advice.verdict is :running { 2 } else { 1 })
       and sitting.count == result[result.size - 1].number
+  }
+
+  claim if advice.verdict is :download(planned) {
+    every sitting in result { sitting.outlook == planned }
   }
 
   spans = plan.timetable.sittings_of(advice.need.file.id)
@@ -195,5 +223,46 @@ pub proof fn timing_gives_nothing_away(
         }
       }
     }
+  }
+}
+
+// The stopwatch says to pause just when the first sitting can't carry all that's left of the file.
+pub proof fn pauses_only_if_unfinished(plan: Plan, started: Sitting, pressed: Minute) {
+  require plan.has_distinct_files(), sittings_in(plan).has(started), started.number == 1
+
+  claim if started.start(plan, pressed) returns timer {
+    timer.should_pause
+      == not fits_once(started.need.remaining, started.span, plan.timetable.conditions.forecast)
+  }
+}
+
+// How many of these the file is: running or listed to be started, on the stick list, left for
+// later.
+spec fn places_of(file: LessonFile, plan: Plan, listed: [Sitting]) -> Int {
+  Int(plan.timer?.file_id == file.id or any sitting in listed { sitting.need.file == file })
+    + Int(any item in plan.sticks() { item.need.file == file })
+    + Int(any item in plan.left_for_later() { item.need.file == file })
+}
+
+// No file that's wanted can drop out of the plan's lists, or be in two of them.
+pub proof fn no_file_drops_out(diary: Diary, now: Minute) {
+  require have_distinct_files(diary.lessons)
+
+  claim if make_plan(diary, now) returns plan and sittings_in(plan) returns listed {
+    every lesson in diary.lessons {
+      every file in lesson.files {
+        if lesson.wants(file, diary.attempts, now) { places_of(file, plan, listed) == 1 }
+      }
+    }
+  }
+
+  if make_plan(diary, now) returns plan { advice_has_one_place(plan) }
+}
+
+proof fn advice_has_one_place(plan: Plan) {
+  require plan.has_distinct_files()
+
+  claim if sittings_in(plan) returns listed {
+    every item in plan.advice { places_of(item.need.file, plan, listed) == 1 }
   }
 }

@@ -98,6 +98,14 @@ pub fn make_plan(diary: Diary, now: Minute) -> Plan {
 
   // Each file that's wanted gets one verdict, and nothing else gets any.
   claim is_permutation(result.advice.map(it => it.need), needs(diary.lessons, diary.attempts, now))
+  claim every lesson in diary.lessons {
+    every file in lesson.files {
+      if lesson.wants(file, diary.attempts, now) {
+        any item in result.advice { item.need.is_for(lesson, file, diary.attempts) }
+      }
+    }
+  }
+
   claim if have_distinct_files(diary.lessons) { result.has_distinct_files() }
 
   // No file is planned with less than the chance that was asked for, or with no retry.
@@ -106,7 +114,15 @@ pub fn make_plan(diary: Diary, now: Minute) -> Plan {
   // The plan is made from this diary, and no other.
   claim result.timer == diary.timer and result.timetable.conditions.power == diary.power
   claim result.timetable.conditions.forecast == learn(diary.attempts)
-  claim now <= result.timetable.conditions.opens
+
+  // Sittings may start from the first five-minute mark at which the line is free.
+  spec free = match diary.timer {
+    none => now
+    some(held) if held.start < held.until and now < held.until => held.until
+    some(spent) => max(spent.until, now + 15)
+  }
+
+  claim free <= result.timetable.conditions.opens < free + 5
 
   // Nothing is planned in the time that's held for the download that's running.
   claim if diary.timer is some(timer) {
@@ -382,7 +398,20 @@ pub fn Plan.held_time(self) -> List<Span> {
   @timetable.conditions.power.stretches_in(timer.start, timer.until)
 }
 
-pub fn Plan.sticks(self) -> List<Advice> { @advice.filter(it => it.verdict is :stick(_)) }
+pub fn Plan.sticks(self) -> List<Advice> {
+  claim every item in @advice { result.has(item) == (item.verdict is :stick(_)) }
+  claim every item in result { @advice.has(item) }
+  claim result.size == @advice.count(it => it.verdict is :stick(_))
+
+  @advice.filter(it => it.verdict is :stick(_))
+}
+
+pub fn Plan.left_for_later(self) -> List<Advice> {
+  claim every item in @advice { result.has(item) == (item.verdict is :later) }
+  claim every item in result { @advice.has(item) }
+
+  @advice.filter(it => it.verdict is :later)
+}
 
 pub fn Plan.advice_for(self, file_id: Str) -> Advice? {
   @advice.first_where(it => it.need.file.id == file_id)

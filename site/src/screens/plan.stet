@@ -12,7 +12,7 @@ import ./timeline { Timeline }
 pub type Step = power | attempts | lessons
 
 pub view PlanScreen(on.step: Step) {
-  live later = school.plan.advice.filter(it => it.verdict == :later).map(it => it.need.file.name)
+  live later = school.plan.left_for_later().map(it => it.need.file.name)
 
   if not Step.all.all(step => is_done(step)) { <FirstSteps on.step={on.step(value)}/> }
   <header class="screen-head">
