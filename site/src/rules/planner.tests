@@ -1,8 +1,9 @@
 import ./attempts { Attempt }
 import ./diary { Caution, Timer }
 import ./lessons { Lesson }
+import ./model { hours_from, play_out, usable_times }
 import ./power { Period, Power }
-import ./samples { at, broken, finished, need, period, span, steady_weeks }
+import ./samples { at, broken, finished, made_up_school, need, period, span, steady_weeks }
 import ./week { MinuteOfDay, Span }
 
 fn school(attempts: [Attempt], wanted: [Need]) -> Diary {
@@ -128,4 +129,68 @@ fn kilobytes_in(sitting: Span, plan: Plan) -> Int {
   }
 
   total
+}
+
+const rounding = 0.000001
+
+// Returns the plan's verdicts, once they've been checked.
+fn check_against_model(diary: Diary) -> List<Verdict> {
+  (now, hours) = (at(0, "00:00"), hours_from(diary.attempts))
+  (plan, asked) = (make_plan(diary, now), F64(diary.caution.percent) / 100.0)
+  for Advice { need: wish, verdict } in plan.advice {
+    usable = usable_times(diary.power, hours, now, wish.due)
+    sittings = plan.timetable.sittings_of(wish.file.id)
+    expect (verdict == :stick(:no_hours)) == usable.is_empty()
+    match verdict {
+      :download(outlook) => {
+        expect sittings.all(it => usable.any(run => run.from <= it.from and it.to <= run.to))
+        check_outlook(
+          outlook,
+          wish,
+          play_out(wish.remaining, wish.file.can_resume, sittings, hours),
+          asked,
+        )
+      }
+      :stick(reason) => {
+        for run in usable {
+          check_reason(reason, play_out(wish.remaining, false, [run], hours), asked)
+        }
+      }
+      else => panic("no lesson is far off, and nothing is running")
+    }
+  }
+
+  plan.advice.map(it => it.verdict)
+}
+
+// The figures are exact for a file that starts over, and may be low for one that resumes.
+fn check_outlook(outlook: Outlook, wish: Need, fate: model.Fate, asked: F64) {
+  expect fate.chance >= asked - rounding and fate.retries >= 1
+  expect F64(outlook.percent) <= fate.chance * 100.0 + rounding and outlook.retries <= fate.retries
+  expect outlook.unbroken_finish == fate.unbroken_finish
+  if not wish.file.can_resume {
+    expect F64(outlook.percent + 1) > fate.chance * 100.0 - rounding
+    expect outlook.retries == fate.retries
+  }
+}
+
+// `alone` is the file's fate in one stretch of time, with the line to itself and no resuming.
+fn check_reason(reason: Reason, alone: model.Fate, asked: F64) {
+  if alone.retries >= 0 { expect reason != :too_big }
+  if alone.retries >= 1 and alone.chance >= asked + rounding { expect reason == :crowded_out }
+  if reason is :too_risky(percent) { expect F64(percent) < asked * 100.0 }
+}
+
+test "a plan's chances, retries and reasons agree with playing its downloads out" (seed: u32) {
+  _ = check_against_model(made_up_school(seed))
+}
+
+test "the made-up schools that the model checks have every verdict" {
+  seen =
+    List.filled_by(60, seed => seed).flat_map(seed => check_against_model(made_up_school(seed)))
+  expect seen.count(it => it is :download(_)) * 3 > seen.size
+  expect seen.any(it => it is :stick(:too_risky(_)))
+  for reason in [Reason.no_hours, :too_big, :no_retry, :crowded_out] {
+    expect seen.has(:stick(reason))
+  }
 }

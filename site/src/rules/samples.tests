@@ -1,8 +1,10 @@
 // Short ways to write the values that tests need.
+import random
 import time { Date, TimeOfDay }
 import ./attempts { Attempt }
-import ./lessons { LessonFile, Need }
-import ./power { Period }
+import ./diary { Caution, Diary }
+import ./lessons { Lesson, LessonFile, Need }
+import ./power { Period, Power }
 import ./week { Minute, Span, Weekday, minutes_a_day }
 
 // Day 0 is Monday, March 1, 2027. A page test's clock starts at 09:00 on that day.
@@ -46,4 +48,41 @@ pub fn steady_weeks(hours: Span, megabytes_a_minute: Int) -> List<Attempt> {
 pub fn need(name: Str, megabytes: Int, due: Minute, can_resume: Bool = false) -> Need {
   file = LessonFile { id: name, name, size: megabytes * 1000, can_resume }
   Need { file, lesson: "Test", due, remaining: file.size }
+}
+
+// A school that has tried a few hours on three days, with every kind of attempt. Its power may run
+// past midnight, and one of its files may be partly here.
+pub fn made_up_school(seed: Int) -> Diary {
+  var rng = random.new(seed), attempts = List<Attempt>(), lessons = List<Lesson>()
+  usual = at(0, "00:00") + [8, 13, 22][rng.below(3)] * 60
+  for day in 0..3 {
+    (speed, risk) = (rng.between(2, 6), rng.below(4))
+    for weeks in 1..=rng.between(1, 6) {
+      start = usual + (day - weeks * 7) * 1440 + rng.below(2) * 60
+      minutes = rng.between(1, 2) * 60
+      attempts.push(match rng.below(10) {
+        0 => broken(start, minutes, none)
+        1 => Attempt { ..broken(start, minutes, minutes * speed), outcome: :stopped }
+        roll if roll < 2 + risk => broken(start, minutes, minutes * speed)
+        else => finished(start, minutes, minutes * speed)
+      })
+    }
+  }
+
+  for index in 0..rng.between(1, 4) {
+    can_resume = rng.chance(0.5)
+    megabytes = rng.between(5, if can_resume { 600 } else { 250 })
+    start = usual + [0, 1, 2, 2, 3, 3][rng.below(6)] * 1440 + rng.between(-60, 240)
+    file = need("{index}", megabytes, start, can_resume: can_resume).file
+    lessons.push(Lesson { id: file.id, title: "Test", start, files: [file] })
+  }
+
+  attempts.push(Attempt { ..broken(usual - 7 * 1440, 20, rng.below(80)), file_id: "0" })
+  (on, cut) = (usual - 30 + rng.below(60), usual + rng.below(3) * 1440 + rng.below(180))
+  power = Power {
+    periods: [Period { days: [0, 1, 2], from: on % 1440, to: (on + rng.between(90, 240)) % 1440 }],
+    cuts: [Span { from: cut, to: cut + rng.between(1, 20) }],
+  }
+
+  Diary { attempts, lessons, power, caution: Caution.all[rng.below(3)] }
 }

@@ -1,0 +1,103 @@
+// A slow, plain model of a download, written from README.md. It uses none of the forecast, the odds
+// or the power's code, so that a slip there isn't repeated here.
+import ./attempts { Attempt }
+import ./power { Power }
+import ./week { Minute, Span }
+
+// `speed` is the kilobytes a minute that a plan may count on, and `drops` is the drops a minute.
+pub data Hour { speed: Int?, drops: F64 }
+
+pub fn hours_from(attempts: [Attempt]) -> List<Hour> {
+  var minutes = List.filled(168, 0), timed = List.filled(168, 0)
+  var kilobytes = List.filled(168, 0), drops = List.filled(168, 0)
+  for attempt in attempts {
+    end = attempt.start + attempt.minutes
+    var spent = Map<Int, Int>()
+    for minute in attempt.start..end { spent.get_or_insert(minute / 60 % 168, 0) += 1 }
+    if attempt.outcome == :broken { drops[(end - 1) / 60 % 168] += 1 }
+    for hour, count in spent {
+      minutes[hour] += count
+      reached = if attempt.outcome == :finished { attempt.size } else { attempt.reached else continue }
+      timed[hour] += count
+      kilobytes[hour] += (reached - attempt.resumed_from) * count / attempt.minutes
+    }
+  }
+
+  List.filled_by(168, hour => Hour {
+    speed: if timed[hour] == 0 { none } else { kilobytes[hour] / max(timed[hour], 20) * 4 / 5 },
+    drops: (F64(drops[hour]) + 0.5) / F64(minutes[hour] + 30),
+  })
+}
+
+fn has_power(power: Power, minute: Int) -> Bool {
+  if power.cuts.any(cut => cut.from <= minute < cut.to) { return false }
+  today = minute / 1440
+  power.periods.any(period => [today - 1, today].any(day => {
+    off = (if period.to > period.from { day } else { day + 1 }) * 1440 + period.to
+    period.days.has(day % 7) and day * 1440 + period.from <= minute < off
+  }))
+}
+
+// The unbroken runs of whole five minutes that have power and a known speed.
+pub fn usable_times(power: Power, hours: [Hour], from: Minute, to: Minute) -> List<Span> {
+  var runs = List<Span>()
+  for mark in from.ceil_div(5) * 5..to - 4 by 5 {
+    if hours[mark / 60 % 168].speed is none { continue }
+    if not [0, 1, 2, 3, 4].all(offset => has_power(power, mark + offset)) { continue }
+    if runs.last()?.to == mark {
+      runs[runs.size - 1].to += 5
+    } else {
+      runs.push(Span { from: mark, to: mark + 5 })
+    }
+  }
+
+  runs
+}
+
+// What becomes of a download. `retries` is -1 if it fails even when nothing breaks.
+pub data Fate { chance: F64, retries: Int, unbroken_finish: Int? }
+
+// Where an unfinished download may stand, and the chance and the fewest drops that lead there.
+data Standing { kilobytes: Int, is_restarting: Bool }
+data Ways { chance: F64, drops: Int }
+
+fn note(edit all: Map<Standing, Ways>, standing: Standing, chance: F64, drops: Int) {
+  edit ways = all.get_or_insert(standing, Ways { chance: 0.0, drops })
+  ways = Ways { chance: ways.chance + chance, drops: min(ways.drops, drops) }
+}
+
+// Follows every way that the download can go, five minutes at a time.
+pub fn play_out(size: Int, can_resume: Bool, sittings: [Span], hours: [Hour]) -> Fate {
+  var open = Map<Standing, Ways>(), arrived = 0.0, unbroken_finish: Int? = none
+  note(edit open, Standing { kilobytes: 0, is_restarting: false }, 1.0, 0)
+  for sitting in sittings {
+    for mark in sitting.from..sitting.to by 5 {
+      hour = hours[mark / 60 % 168]
+      holds = (-5.0 * hour.drops).exp()
+      is_first = mark == sitting.from
+      var next = Map<Standing, Ways>()
+      for standing, ways in open {
+        kept = if can_resume { standing.kilobytes } else { 0 }
+        if standing.is_restarting and not is_first {
+          note(edit next, Standing { kilobytes: kept, is_restarting: false }, ways.chance, ways.drops)
+          continue
+        }
+
+        dropped = Standing { kilobytes: kept, is_restarting: true }
+        note(edit next, dropped, ways.chance * (1.0 - holds), ways.drops + 1)
+        kilobytes = (if is_first { kept } else { standing.kilobytes }) + 5 * (hour.speed else 0)
+        if kilobytes < size {
+          note(edit next, Standing { kilobytes, is_restarting: false }, ways.chance * holds, ways.drops)
+        } else {
+          arrived += ways.chance * holds
+          if ways.drops == 0 { unbroken_finish = mark + 5 }
+        }
+      }
+
+      open = next
+    }
+  }
+
+  fewest_fatal = open.values().map(ways => ways.drops).min() else 0
+  Fate { chance: arrived, retries: fewest_fatal - 1, unbroken_finish }
+}
