@@ -54,17 +54,13 @@ pub view RunningDownload(timer: Timer) {
   var draft: AttemptDraft? = none
   live elapsed = words.length(max(0, school.now - timer.start))
 
-  // The instruction outlasts the held time, since a download that's overrun still has to be paused.
-  live is_wanted = school.plan.advice.any(it => it.verdict == :running)
-  live is_to_be_paused = timer.should_pause and timer.start < timer.until and @is_wanted
-
   <section class="running">
     <Icon name={icons.download}/>
     <p>
       <b>{school.current.timed_file()?.name else say(:unnamed)}</b>
       <span>{say(:since(words.clock(timer.start), @elapsed))}</span>
       if timer.has_time_held(school.now) { <span>{say(:held(words.clock(timer.until)))}</span> }
-      if @is_to_be_paused { <strong>{words.pause_at(timer.until)}</strong> }
+      if school.plan.pause_at() is some(minute) { <strong>{words.pause_at(minute)}</strong> }
     </p>
     <div class="row">
       <button class="gold" on.click={@draft = draft_for(timer, :finished)}>{say(:finished)}</button>

@@ -1,6 +1,9 @@
 import test_tabs { BrowserTab, css, open_tab, wait }
-import ./rules/samples { at }
-import ./visits { lesson, listed, open_on_tuesday, open_school, wait_minutes }
+import ./rules/diary { Diary }
+import ./rules/samples { at, finished }
+import ./visits {
+  lesson, listed, open_on_tuesday, open_school, open_with, wait_minutes, weekday_mornings,
+}
 
 with test_tabs
 
@@ -258,4 +261,30 @@ test "a form that's open in one tab closes once another has logged that download
   second.click("Time it: B")
   expect not first.is_visible("Save attempt")
   expect first.texts(css(".running b")) == ["B"]
+}
+
+// Each of three mornings has one known hour, and the film needs all three to reach 95%.
+test "a file that starts over isn't told to pause in a sitting that's been cut short" {
+  attempts = [-6, -5, -4].map(day => finished(at(day, "08:00"), 60, 300))
+  lessons = [lesson("Film", 240, at(4, "09:00"))]
+  monday = open_with(Diary { attempts, lessons, power: weekday_mornings(), caution: :strict })
+  monday.click("Time it: Film")
+  monday.close()
+  wait(47h)
+  tab = open_tab("/")
+  expect listed(tab) == ["Film: Today 08:15 until 09:00", "Film: Tomorrow 08:00 until 09:00"]
+  expect tab.texts(css(".instruction")) == [
+    "Stop it at 09:00. The time that it has left may not be enough to finish it.",
+    "Should be here by 09:00 if nothing breaks.",
+  ]
+}
+
+test "the stopwatch stops saying to pause once the file is known not to resume" {
+  tab = time_course()
+  tab.click("Lessons")
+  tab.click("Change Course class")
+  tab.click("File 1 can resume after a drop")
+  tab.click("Save lesson")
+  expect tab.is_visible("600 MB · starts over after a drop")
+  expect not tab.has_text(css(".running"), "Pause it")
 }

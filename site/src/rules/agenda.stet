@@ -10,12 +10,18 @@ import ./week { Minute, Span }
 // `number` counts from 1, among the file's `count` sittings, which include one that's running.
 pub data Sitting { span: Span, need: Need, outlook: Outlook, number: Int, count: Int }
 
-// If nothing breaks, a sitting fetches a part of its file, finishes it, or isn't needed.
-pub type Purpose = part | finish(by: Minute) | spare
+// If nothing breaks, a sitting fetches a part of its file, finishes it, or isn't needed. A running
+// file's sittings aren't planned afresh, so what's left of one may also fall short.
+pub type Purpose = part | finish(by: Minute) | spare | short
 
 pub fn Sitting.purpose(self) -> Purpose {
-  finish = @outlook.unbroken_finish else return :part
-  if finish <= @span.from { :spare } else if finish <= @span.to { :finish(finish) } else { :part }
+  // Nobody is told to pause a file that would then have to start over.
+  claim if result is :part { @need.file.can_resume }
+
+  finish = @outlook.unbroken_finish else return :short
+  if finish <= @span.from { return :spare }
+  if finish <= @span.to { return :finish(finish) }
+  if @need.file.can_resume { :part } else { :short }
 }
 
 // From this minute on, the sitting is room for retries.
@@ -226,13 +232,14 @@ pub proof fn timing_gives_nothing_away(
   }
 }
 
-// The stopwatch says to pause just when the first sitting can't carry all that's left of the file.
+// The stopwatch says to pause just when the file resumes, and its first sitting can't carry it all.
 pub proof fn pauses_only_if_unfinished(plan: Plan, started: Sitting, pressed: Minute) {
   require plan.has_distinct_files(), sittings_in(plan).has(started), started.number == 1
 
   claim if started.start(plan, pressed) returns timer {
     timer.should_pause
-      == not fits_once(started.need.remaining, started.span, plan.timetable.conditions.forecast)
+      == (started.need.file.can_resume
+        and not fits_once(started.need.remaining, started.span, plan.timetable.conditions.forecast))
   }
 }
 

@@ -17,7 +17,12 @@ pub fn hours_from(attempts: [Attempt]) -> List<Hour> {
     if attempt.outcome == :broken { drops[(end - 1) / 60 % 168] += 1 }
     for hour, count in spent {
       minutes[hour] += count
-      reached = if attempt.outcome == :finished { attempt.size } else { attempt.reached else continue }
+      reached = if attempt.outcome == :finished {
+        attempt.size
+      } else {
+        attempt.reached else continue
+      }
+
       timed[hour] += count
       kilobytes[hour] += (reached - attempt.resumed_from) * count / attempt.minutes
     }
@@ -79,7 +84,12 @@ pub fn play_out(size: Int, can_resume: Bool, sittings: [Span], hours: [Hour]) ->
       for standing, ways in open {
         kept = if can_resume { standing.kilobytes } else { 0 }
         if standing.is_restarting and not is_first {
-          note(edit next, Standing { kilobytes: kept, is_restarting: false }, ways.chance, ways.drops)
+          note(
+            edit next,
+            Standing { kilobytes: kept, is_restarting: false },
+            ways.chance,
+            ways.drops,
+          )
           continue
         }
 
@@ -87,7 +97,12 @@ pub fn play_out(size: Int, can_resume: Bool, sittings: [Span], hours: [Hour]) ->
         note(edit next, dropped, ways.chance * (1.0 - holds), ways.drops + 1)
         kilobytes = (if is_first { kept } else { standing.kilobytes }) + 5 * (hour.speed else 0)
         if kilobytes < size {
-          note(edit next, Standing { kilobytes, is_restarting: false }, ways.chance * holds, ways.drops)
+          note(
+            edit next,
+            Standing { kilobytes, is_restarting: false },
+            ways.chance * holds,
+            ways.drops,
+          )
         } else {
           arrived += ways.chance * holds
           if ways.drops == 0 { unbroken_finish = mark + 5 }

@@ -172,7 +172,7 @@ pub fn Odds.add_sitting(edit self, sitting: Span, forecast: Forecast) -> Minute?
   finish
 }
 
-spec fn Odds.can_finish(self) -> Bool {
+pub spec fn Odds.can_finish(self) -> Bool {
   if @can_resume { @total.kilobytes >= @size } else { @whole_tries.count >= 1 }
 }
 

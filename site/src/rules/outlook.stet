@@ -19,6 +19,7 @@ pub fn Outlook.new(need: Need, sittings: [Span], forecast: Forecast) -> Outlook 
   var odds = Odds(need.remaining, need.file.can_resume), unbroken_finish: Minute? = none
   for done, sitting in sittings {
     invariant if sittings.all(is_on_marks) { odds.are_of(need, sittings[..done], forecast) }
+    invariant unbroken_finish is not none or not odds.can_finish()
     invariant if done == 0 { unbroken_finish is none }
     invariant if done > 0 and sittings.all(is_on_marks) and are_in_turn(sittings) {
       finishes_in(sittings[0], unbroken_finish) == fits_once(need.remaining, sittings[0], forecast)
@@ -46,7 +47,7 @@ pub spec fn finishes_in(sitting: Span, finish: Minute?) -> Bool {
 // A retry that it counts is really there, and it has the file finish in the first sitting just if
 // that carries enough.
 pub spec fn Outlook.is_true_of(self, need: Need, sittings: [Span], forecast: Forecast) -> Bool {
-  (@retries < 1 or has_room_for_retry(need, sittings, forecast))
+  (@retries < 1 or (@unbroken_finish is not none and has_room_for_retry(need, sittings, forecast)))
     and if sittings.first() is some(first) and are_in_turn(sittings) {
       finishes_in(first, @unbroken_finish) == fits_once(need.remaining, first, forecast)
     } else {

@@ -38,7 +38,8 @@ pub spec fn Advice.reaches(self, percent: Int) -> Bool {
 pub spec fn Advice.is_backed_by(self, timetable: Timetable) -> Bool {
   :download(outlook) = @verdict else return true
   sittings = timetable.spans_of(@need.file.id)
-  are_in_turn(sittings)
+  outlook.retries >= 1
+    and are_in_turn(sittings)
     and has_room_for_retry(@need, sittings, timetable.conditions.forecast)
     and outlook.is_true_of(@need, sittings, timetable.conditions.forecast)
 }
@@ -396,6 +397,21 @@ pub fn Plan.held_time(self) -> List<Span> {
 
   timer = @timer else return []
   @timetable.conditions.power.stretches_in(timer.start, timer.until)
+}
+
+// When to pause the running download. That outlasts the held time, since one that has overrun still
+// has to be paused.
+pub fn Plan.pause_at(self) -> Minute? {
+  // Nobody is told to pause a file that would then have to start over.
+  claim if result is not none {
+    any item in @advice {
+      @timer?.file_id == item.need.file.id and item.need.file.can_resume
+    }
+  }
+
+  timer = try @timer
+  can_resume = @advice.any(it => it.verdict == :running and it.need.file.can_resume)
+  if timer.should_pause and timer.start < timer.until and can_resume { timer.until } else { none }
 }
 
 pub fn Plan.sticks(self) -> List<Advice> {

@@ -36,8 +36,7 @@ pub view SittingRow(sitting: Sitting) {
 
 fn instruction(sitting: Sitting) -> Text {
   match sitting.purpose() {
-    // A running file's sittings aren't planned afresh, so what's left of them may fall short.
-    :part if sitting.outlook.unbroken_finish is none => say(:short(words.clock(sitting.span.to)))
+    :short => say(:short(words.clock(sitting.span.to)))
     :part => words.pause_at(sitting.span.to)
     :finish(by) => say(:finish(words.clock(by)))
     :spare => say(:spare)
