@@ -1,4 +1,6 @@
 import test_tabs { BrowserTab, css }
+import ./rules/diary { Timer }
+import ./rules/lessons { Lesson }
 import ./rules/samples { at }
 import ./visits { lesson, listed, open_on_tuesday, open_school }
 
@@ -47,7 +49,9 @@ test "a file that isn't a sound diary changes nothing" {
   tab = open_school([film])
   repeated = write_backup(Diary { lessons: [film, film] })
   negative = write_backup(Diary { lessons: [film] }).replace("120000", "-1")
-  texts: List<Text> = ["", `{}`, repeated, negative]
-  choose(tab, texts[each(0..4)])
+  same_file = write_backup(Diary { lessons: [film, Lesson { ..film, id: "another" }] })
+  timer = Timer { file_id: none, start: at(0, "08:00"), until: at(100_000, "08:00") }
+  texts: List<Text> = ["", `{}`, repeated, negative, same_file, write_backup(Diary { timer })]
+  choose(tab, texts[each(0..6)])
   expect tab.has_text(css(".toast"), "Nothing was changed.") and tab.is_visible("until 09:05")
 }

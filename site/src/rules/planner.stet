@@ -7,7 +7,7 @@ import ./outlook { Outlook, percent_of }
 import ./room { has_room_for_retry, is_on_marks }
 import ./search { Line, is_enough }
 import ./timetable { Booking, Conditions, Timetable, are_in_turn }
-import ./week { Minute, Span, hour_of_week }
+import ./week { Minute, Span, hour_of_week, last_minute }
 
 // Why a file is better brought on a memory stick.
 pub type Reason =
@@ -123,7 +123,7 @@ pub fn make_plan(diary: Diary, now: Minute) -> Plan {
     some(spent) => max(spent.until, now + 15)
   }
 
-  claim free <= result.timetable.conditions.opens < free + 5
+  claim min(free, last_minute) <= result.timetable.conditions.opens < free + 5
 
   // Nothing is planned in the time that's held for the download that's running.
   claim if diary.timer is some(timer) {
@@ -168,7 +168,7 @@ pub fn make_plan(diary: Diary, now: Minute) -> Plan {
   }
 
   free_from = diary.timer.map(timer => timer.frees_line_at(now)) else now
-  opens = free_from.ceil_div(slot_minutes) * slot_minutes
+  opens = min(free_from.ceil_div(slot_minutes) * slot_minutes, last_minute)
   kept = kept_sittings(diary)
   conditions = Conditions { power: diary.power, forecast: learn(diary.attempts), opens, kept }
   wanted = needs(diary.lessons, diary.attempts, now)

@@ -194,3 +194,12 @@ test "the made-up schools that the model checks have every verdict" {
     expect seen.has(:stick(reason))
   }
 }
+
+// A copy may have been edited by hand, and a computer's clock may be set to anything.
+test "the plan stops where the calendar does" {
+  var diary = school(monday(), [need("a", 20, week.last_minute)])
+  edge = week.last_minute - each(1, 3, 20)
+  diary.timer = Timer { file_id: none, start: edge, until: edge }
+  plan = make_plan(diary, each(at(0, "07:00"), edge))
+  expect plan.advice.map(it => it.verdict) == [:stick(:no_hours)]
+}

@@ -3,7 +3,7 @@ import ./lessons { Need }
 import ./odds { Odds, Slot, slot_in, slot_minutes }
 import ./room { is_on_marks }
 import ./timetable { Conditions }
-import ./week { Minute, Span, minutes_a_day }
+import ./week { Minute, Span, last_minute, minutes_a_day }
 
 pub const days_planned = 14
 pub const most_sittings = 5
@@ -29,7 +29,8 @@ pub type Line { opens: Minute, slots: List<Slot?> }
 pub fn Line.new(conditions: Conditions) -> Line {
   proved require conditions.opens % 5 == 0
 
-  slots = List.filled_by(days_planned * minutes_a_day / slot_minutes, index => {
+  minutes = min(days_planned * minutes_a_day, last_minute - conditions.opens)
+  slots = List.filled_by(minutes / slot_minutes, index => {
     usable_slot(conditions, conditions.opens + index * slot_minutes)
   })
 

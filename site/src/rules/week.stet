@@ -9,8 +9,10 @@ pub const hours_a_week = 7 * 24
 
 const first_monday = Date { year: 2000, month: 1, day: 3 }
 
+pub const last_minute = 365_000 * minutes_a_day
+
 // Minutes since the first Monday of the year 2000 began. The limit is a thousand years later.
-pub type Minute = Int where 0 <= it <= 365_000 * minutes_a_day
+pub type Minute = Int where 0 <= it <= last_minute
 pub type MinuteOfDay = Int where 0 <= it < minutes_a_day
 
 // Both of these count from 0, at the start of Monday.
