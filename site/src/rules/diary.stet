@@ -44,7 +44,30 @@ pub data Diary is Json {
 // Anything that the diary has a list of.
 pub type Entry = attempt(Attempt) | lesson(Lesson) | period(Period) | cut(Span)
 
+spec fn Entry.is_version_of(self, entry: Entry) -> Bool {
+  match (self, entry) {
+    (:attempt(one), :attempt(other)) => one.id == other.id
+    (:lesson(one), :lesson(other)) => one.id == other.id
+    else => self == entry
+  }
+}
+
+spec fn Diary.has(self, entry: Entry) -> Bool {
+  match entry {
+    :attempt(attempt) => @attempts.has(attempt)
+    :lesson(lesson) => @lessons.has(lesson)
+    :period(period) => @power.periods.has(period)
+    :cut(cut) => @power.cuts.has(cut)
+  }
+}
+
 pub fn Diary.remove(edit self, entry: Entry) {
+  claim every other: Entry {
+    @has(other) == ((old self).has(other) and not other.is_version_of(entry))
+  }
+
+  claim @timer == old @timer and @caution == old @caution
+
   match entry {
     :attempt(attempt) => @attempts.retain(other => other.id != attempt.id)
     :lesson(lesson) => @lessons.retain(other => other.id != lesson.id)
@@ -55,6 +78,13 @@ pub fn Diary.remove(edit self, entry: Entry) {
 
 // An entry takes the place of its earlier version, so putting it twice does no harm.
 pub fn Diary.put(edit self, entry: Entry) {
+  claim every other: Entry {
+    @has(other) == (other == entry or ((old self).has(other) and not other.is_version_of(entry)))
+  }
+
+  claim if entry is :attempt(saved) { @attempts.count(it => it.id == saved.id) == 1 }
+  claim @timer == old @timer and @caution == old @caution
+
   @remove(entry)
   match entry {
     :attempt(attempt) => @attempts.push(attempt)
