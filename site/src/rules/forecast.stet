@@ -57,6 +57,12 @@ pub spec fn is_timed(attempts: [Attempt], hour: HourOfWeek) -> Bool {
   any attempt in attempts { attempt.ran_during(hour) and attempt.received() is not none }
 }
 
+// If it was timed in this hour, it averaged no more than `top` kilobytes a minute.
+spec fn is_no_faster(attempt: Attempt, hour: HourOfWeek, top: Int) -> Bool {
+  received = attempt.received() else return true
+  not attempt.ran_during(hour) or received <= top * attempt.minutes
+}
+
 // An attempt's kilobytes are shared among its hours by the time that it spent in each.
 fn evidence_for(attempts: [Attempt], hour: HourOfWeek) -> Evidence {
   // Every attempt counts, however it ended, and every broken one counts as a drop.
@@ -69,6 +75,13 @@ fn evidence_for(attempts: [Attempt], hour: HourOfWeek) -> Evidence {
   claim result.is_tried() == any attempt in attempts { attempt.ran_during(hour) }
   claim result.is_tried() or result.timed_minutes == 0
   claim (result.timed_minutes > 0) == is_timed(attempts, hour)
+
+  // No hour is taken to be faster than the fastest download that ran in it.
+  claim every top: Int {
+    if every attempt in attempts { is_no_faster(attempt, hour, top) } {
+      result.kilobytes <= top * result.timed_minutes
+    }
+  }
 
   var evidence = Evidence {}
   for attempt in attempts {
