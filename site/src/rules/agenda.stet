@@ -2,10 +2,12 @@
 import ./diary { Diary, Timer }
 import ./lessons { LessonFile, Need, have_distinct_files }
 import ./outlook { Outlook }
-import ./room { fits_once }
 import ./planner { Advice, Plan, is_left_to, make_plan }
+import ./room { fits_once }
 import ./timetable { Booking, are_in_turn }
 import ./week { Minute, Span }
+
+part proofs/agenda
 
 // `number` counts from 1, among the file's `count` sittings, which include one that's running.
 pub data Sitting { span: Span, need: Need, outlook: Outlook, number: Int, count: Int }
@@ -165,12 +167,6 @@ pub fn sittings_in(plan: Plan) -> List<Sitting> {
   sittings.sorted_by(sitting => sitting.span.from)
 }
 
-spec fn are_apart(sittings: [Sitting]) -> Bool {
-  every later in 0..sittings.size {
-    every earlier in 0..later { not sittings[earlier].span.overlaps(sittings[later].span) }
-  }
-}
-
 fn sittings_for(advice: Advice, plan: Plan) -> List<Sitting> {
   spec booked = plan.timetable.sittings_of(advice.need.file.id)
   claim result.size == if advice.is_planned() { booked.size } else { 0 }
@@ -264,12 +260,4 @@ pub proof fn no_file_drops_out(diary: Diary, now: Minute) {
   }
 
   if make_plan(diary, now) returns plan { advice_has_one_place(plan) }
-}
-
-proof fn advice_has_one_place(plan: Plan) {
-  require plan.has_distinct_files()
-
-  claim if sittings_in(plan) returns listed {
-    every item in plan.advice { places_of(item.need.file, plan, listed) == 1 }
-  }
 }

@@ -2,7 +2,7 @@
 import json { Json }
 import ./attempts { longest_attempt }
 import ./diary { Diary }
-import ./lessons { files_of, have_distinct_files }
+import ./lessons { have_distinct_files }
 
 // The field's name tells a backup from any other JSON, which might pass for an empty diary.
 data Backup is Json { school_download_diary: Diary }
@@ -33,7 +33,6 @@ fn has_repeats(diary: Diary) -> Bool {
     diary.power.cuts.map(cut => json.encode(cut)),
   ]
 
-  prove lists[2] == files_of(diary.lessons).map(file => file.id)
   lists.any(keys => Set.of(keys).size < keys.size)
 }
 

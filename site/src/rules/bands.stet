@@ -1,7 +1,7 @@
 // The backdrop of one day on the plan's timeline.
 import ./odds { slot_minutes }
 import ./timetable { Conditions }
-import ./week { Span, hour_of_week }
+import ./week { Span }
 
 pub type Ground = unpowered | unknown | known(speed: Int)
 pub data Band { span: Span, ground: Ground }
@@ -43,10 +43,6 @@ pub fn bands_in(whole: Span, conditions: Conditions) -> List<Band> {
 fn ground_of(slot: Span, conditions: Conditions) -> Ground {
   claim if slot.from % 5 == 0 and slot.to == slot.from + 5 {
     Band { span: slot, ground: result }.is_true_of(conditions)
-  }
-
-  prove if slot.from % 5 == 0 {
-    every minute in slot.from..slot.from + 5 { hour_of_week(minute) == hour_of_week(slot.from) }
   }
 
   if not conditions.power.lasts_through(slot) { return :unpowered }

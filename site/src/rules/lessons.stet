@@ -117,17 +117,11 @@ pub fn needs(lessons: [Lesson], attempts: [Attempt], now: Minute) -> List<Need> 
 
   var found = List<Need>()
   for done, lesson in lessons {
-    invariant are_among(found, files_of(lessons[..done]))
-    invariant if have_distinct_files(lessons) { found.all_distinct(need => need.file.id) }
-
-    prove files_of(lessons)
-      == files_of(lessons[..done]) + lesson.files + files_of(lessons[done + 1..])
     if lesson.start <= now { continue }
     for index, file in lesson.files {
+      // Each need comes from an earlier file, so this one's id can't be among them.
       invariant are_among(found, files_of(lessons[..done]) + lesson.files[..index])
-      invariant if have_distinct_files(lessons) { found.all_distinct(need => need.file.id) }
 
-      prove files_of(lessons)[files_of(lessons[..done]).size + index] == file
       if file.is_here(attempts) { continue }
       remaining = file.size - file.kept(attempts)
       found.push(Need { file, lesson: lesson.title, due: lesson.start, remaining })

@@ -9,6 +9,8 @@ import ./room {
 }
 import ./week { Minute, Span }
 
+part proofs/odds
+
 pub const slot_minutes = 5
 
 // What a slot should carry if the connection holds, and how many drops to expect in it.
@@ -84,34 +86,17 @@ pub fn Odds.end_sitting(edit self) {
   @whole_tries = WholeTries { count: @whole_tries.count }
 }
 
-// The odds' whole numbers are true of this file and these sittings, the last of which has ended.
-pub spec fn Odds.are_of(self, need: Need, sittings: [Span], forecast: Forecast) -> Bool {
-  @size == need.remaining
-    and @can_resume == need.file.can_resume
-    and @total.kilobytes == carried_by_all(forecast, sittings)
-    and @fastest_slot >= 0
-    and is_top_slot(@fastest_slot, sittings, forecast)
-    and @whole_tries.count >= 0
-    and @whole_tries.kilobytes == 0
-    and not @whole_tries.is_restarting
-    and (@whole_tries.count >= 1)
-      == (any sitting in sittings { fits_once(@size, sitting, forecast) })
-    and (@whole_tries.count < 2 or has_two_runs(@size, sittings, forecast))
-}
-
 // Adds all of a sitting. Returns the first time in it by which the file could have come.
 pub fn Odds.add_sitting(edit self, sitting: Span, forecast: Forecast) -> Minute? {
-  spec is_sound = is_on_marks(sitting)
-    and (old @whole_tries).kilobytes == 0
-    and not (old @whole_tries).is_restarting
-    and (old @whole_tries).count >= 0
+  spec is_sound = is_on_marks(sitting) and (old @whole_tries).are_between_sittings()
   spec earlier = (old @whole_tries).count
   claim @size == old @size and @can_resume == old @can_resume and @fastest_slot >= old @fastest_slot
-  claim @whole_tries.kilobytes == 0
-    and not @whole_tries.is_restarting
-    and @whole_tries.count >= earlier
+  claim @whole_tries.count >= earlier
+
+  // The totals grow by what the sitting carries, and a try is only counted if it fits.
   claim if is_sound {
-    @total.kilobytes == (old @total).kilobytes + carried(forecast, sitting.from, sitting.to)
+    @whole_tries.are_between_sittings()
+      and @total.kilobytes == (old @total).kilobytes + carried(forecast, sitting.from, sitting.to)
       and (every minute in sitting.from..sitting.to {
         5 * speed_at(forecast, minute) <= @fastest_slot
       })
@@ -128,11 +113,6 @@ pub fn Odds.add_sitting(edit self, sitting: Span, forecast: Forecast) -> Minute?
     invariant sitting.from <= minute
       and (minute - sitting.from) % 5 == 0
       and minute < sitting.to + 5
-    invariant @size == old @size
-      and @can_resume == old @can_resume
-      and @fastest_slot >= old @fastest_slot
-    invariant @whole_tries.count >= earlier
-    invariant if finish is some(time) { sitting.from < time <= minute }
     invariant (finish is none) == (minute == sitting.from or not @can_finish())
     invariant if is_sound {
       @total.kilobytes == (old @total).kilobytes + carried(forecast, sitting.from, minute)
@@ -145,7 +125,8 @@ pub fn Odds.add_sitting(edit self, sitting: Span, forecast: Forecast) -> Minute?
 
     spec had = @whole_tries.count
     slot = slot_in(forecast.at(minute))
-    prove slot.kilobytes == 5 * speed_at(forecast, minute)
+
+    // The slot carries what its five minutes do.
     prove if is_sound {
       carried(forecast, minute, minute + 5) == slot.kilobytes and every next in minute..minute + 5 {
         speed_at(forecast, next) == speed_at(forecast, minute)
@@ -158,8 +139,6 @@ pub fn Odds.add_sitting(edit self, sitting: Span, forecast: Forecast) -> Minute?
     prove if first_end + 5 <= minute {
       carried(forecast, first_end + 5, minute + 5)
         == carried(forecast, first_end + 5, minute) + carried(forecast, minute, minute + 5)
-    } by {
-      room.carried_adds_up(forecast, first_end + 5, minute, minute + 5)
     }
 
     @add(slot)
@@ -170,38 +149,6 @@ pub fn Odds.add_sitting(edit self, sitting: Span, forecast: Forecast) -> Minute?
 
   @end_sitting()
   finish
-}
-
-pub spec fn Odds.can_finish(self) -> Bool {
-  if @can_resume { @total.kilobytes >= @size } else { @whole_tries.count >= 1 }
-}
-
-// The sitting began at `from` with `before` tries counted, and its first one ended at `first_end`.
-spec fn WholeTries.have_got_to(
-  self,
-  minute: Int,
-  before: Int,
-  first_end: Int,
-  size: Int,
-  from: Int,
-  forecast: Forecast,
-) -> Bool {
-  if @count == before {
-    return not @is_restarting
-      and @kilobytes == carried(forecast, from, minute)
-      and @kilobytes < size
-  }
-
-  from < first_end <= minute
-    and first_end % 5 == 0
-    and carried(forecast, from, first_end) >= size
-    and carried(forecast, from, minute) >= size
-    and if @count == before + 1 {
-      @is_restarting == (first_end == minute)
-        and @kilobytes == carried(forecast, first_end + 5, minute)
-    } else {
-      carried(forecast, first_end + 5, minute) >= size
-    }
 }
 
 // How many drops a resumed download could bear if they all came at its fastest, or none if it
@@ -240,17 +187,4 @@ fn chance_of_at_most(drops: Int, expected: F64) -> F64 {
   }
 
   sum
-}
-
-// The retries that the odds count are really there.
-pub proof fn retries_are_room(odds: Odds, need: Need, sittings: [Span], forecast: Forecast) {
-  require odds.are_of(need, sittings, forecast), sittings.all(is_on_marks)
-  claim if odds.retries() returns some(count) {
-    count < 1 or has_room_for_retry(need, sittings, forecast)
-  }
-
-  if odds.whole_tries.count >= 2 { room.two_runs_are_room(need, sittings, forecast) }
-  if odds.can_resume and odds.total.kilobytes - 2 * odds.fastest_slot >= odds.size {
-    room.spare_time_is_room(need, sittings, forecast, odds.fastest_slot)
-  }
 }

@@ -29,7 +29,6 @@ pub fn Outlook.new(need: Need, sittings: [Span], forecast: Forecast) -> Outlook 
     if unbroken_finish is none { unbroken_finish = finish }
   }
 
-  prove if sittings.all(is_on_marks) { odds.are_of(need, sittings, forecast) }
   retries = odds.retries() else 0
   prove if sittings.all(is_on_marks) and retries >= 1 {
     has_room_for_retry(need, sittings, forecast)

@@ -4,7 +4,7 @@ import ./forecast { is_timed, learn }
 import ./lessons { Need, have_distinct_files, needs }
 import ./odds { slot_minutes }
 import ./outlook { Outlook, percent_of }
-import ./room { has_room_for_retry, is_on_marks }
+import ./room { has_room_for_retry }
 import ./search { Line, is_enough }
 import ./timetable { Booking, Conditions, Timetable, are_in_turn }
 import ./week { Minute, Span, hour_of_week, last_minute }
@@ -49,9 +49,11 @@ pub type Plan {
   pub readonly advice: List<Advice>,
   pub readonly timer: Timer?,
 }
+  // No file that's for the stick, or for later, has a sitting.
   claim every booking in @timetable.bookings {
     any item in @advice { item.accounts_for(booking) }
   }
+  // Each file that's to be downloaded has sittings, with room for a retry.
   claim if @advice.all_distinct(it => it.need.file.id) {
     every item in @advice { item.is_backed_by(@timetable) }
   }
@@ -266,6 +268,7 @@ fn plan_in_order(wanted: [Need], conditions: Conditions, goal: Goal) -> Plan {
 
   claim identical(result.timetable.conditions, conditions) and result.timer == goal.timer
   claim is_permutation(result.advice.map(it => it.need), wanted)
+  claim if wanted.all_distinct(it => it.file.id) { result.has_distinct_files() }
   claim every item in result.advice { item.reaches(goal.percent) }
   claim if can_all_be_kept(conditions.kept) {
     every kept in conditions.kept { result.timetable.honors(kept) }
@@ -281,6 +284,7 @@ fn plan_in_order(wanted: [Need], conditions: Conditions, goal: Goal) -> Plan {
       every item in advice { item.is_backed_by(timetable) }
     }
 
+    // A kept sitting is booked before its file's turn has come.
     invariant every booking in timetable.bookings {
       (any item in advice { item.accounts_for(booking) })
         or (goal.timer?.file_id == booking.file_id and any rest in wanted[done..] {
@@ -356,9 +360,6 @@ fn book(edit timetable: Timetable, edit line: Line, need: Need, goal: Goal) -> O
     invariant timetable.bookings
       == old timetable.bookings
         + sittings[..done].map(it => Booking { file_id: need.file.id, span: it, due: need.due })
-    invariant every id: Text {
-      id == need.file.id or timetable.spans_of(id) == (old timetable).spans_of(id)
-    }
 
     invariant timetable.spans_of(need.file.id)
       == (old timetable).spans_of(need.file.id) + sittings[..done]
@@ -402,6 +403,10 @@ pub fn Plan.held_time(self) -> List<Span> {
 // When to pause the running download. That outlasts the held time, since one that has overrun still
 // has to be paused.
 pub fn Plan.pause_at(self) -> Minute? {
+  claim if result is some(minute) {
+    @timer is some(running) and running.should_pause and running.until == minute
+  }
+
   // Nobody is told to pause a file that would then have to start over.
   claim if result is not none {
     any item in @advice {

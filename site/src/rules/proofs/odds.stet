@@ -1,0 +1,64 @@
+// Ties the odds' count of retries to what room.stet says that a retry is.
+part of odds
+
+// The odds' whole numbers are true of this file and these sittings, the last of which has ended.
+pub spec fn Odds.are_of(self, need: Need, sittings: [Span], forecast: Forecast) -> Bool {
+  @size == need.remaining
+    and @can_resume == need.file.can_resume
+    and @total.kilobytes == carried_by_all(forecast, sittings)
+    and @fastest_slot >= 0
+    and is_top_slot(@fastest_slot, sittings, forecast)
+    and @whole_tries.are_between_sittings()
+    and (@whole_tries.count >= 1)
+      == (any sitting in sittings { fits_once(@size, sitting, forecast) })
+    and (@whole_tries.count < 2 or has_two_runs(@size, sittings, forecast))
+}
+
+spec fn WholeTries.are_between_sittings(self) -> Bool {
+  @count >= 0 and @kilobytes == 0 and not @is_restarting
+}
+
+pub spec fn Odds.can_finish(self) -> Bool {
+  if @can_resume { @total.kilobytes >= @size } else { @whole_tries.count >= 1 }
+}
+
+// The sitting began at `from` with `before` tries counted, and its first one ended at `first_end`.
+spec fn WholeTries.have_got_to(
+  self,
+  minute: Int,
+  before: Int,
+  first_end: Int,
+  size: Int,
+  from: Int,
+  forecast: Forecast,
+) -> Bool {
+  if @count == before {
+    return not @is_restarting
+      and @kilobytes == carried(forecast, from, minute)
+      and @kilobytes < size
+  }
+
+  from < first_end <= minute
+    and first_end % 5 == 0
+    and carried(forecast, from, first_end) >= size
+    and carried(forecast, from, minute) >= size
+    and if @count == before + 1 {
+      @is_restarting == (first_end == minute)
+        and @kilobytes == carried(forecast, first_end + 5, minute)
+    } else {
+      carried(forecast, first_end + 5, minute) >= size
+    }
+}
+
+// The retries that the odds count are really there.
+pub proof fn retries_are_room(odds: Odds, need: Need, sittings: [Span], forecast: Forecast) {
+  require odds.are_of(need, sittings, forecast), sittings.all(is_on_marks)
+  claim if odds.retries() returns some(count) {
+    count < 1 or has_room_for_retry(need, sittings, forecast)
+  }
+
+  if odds.whole_tries.count >= 2 { room.two_runs_are_room(need, sittings, forecast) }
+  if odds.can_resume and odds.total.kilobytes - 2 * odds.fastest_slot >= odds.size {
+    room.spare_time_is_room(need, sittings, forecast, odds.fastest_slot)
+  }
+}
