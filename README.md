@@ -24,41 +24,55 @@ The page downloads nothing itself. **Save a copy**, at its foot, writes the diar
 
 **Time it** holds the line for as long as the sitting was planned to last, or until the power goes. **Time a download** holds no time. While held time remains, the next sitting may start as that ends.
 
-Until it runs out, the held time is drawn in gold on the timeline, wherever it has power. It shows what the line is really doing, so unlike a planned sitting it can be in an untried hour, or run past a lesson that was moved. If the sitting was to end in a pause, the stopwatch says when, and goes on saying so until the attempt is saved or discarded, or the file is no longer wanted.
+Until it runs out, the held time is drawn in gold on the timeline, wherever it has power. It shows what the line is really doing, so unlike a planned sitting it can be in an untried hour, or run past a lesson that was moved. If the sitting was to end in a pause, the stopwatch says when, and goes on saying so until the attempt is saved or discarded, or the file is no longer wanted or is changed to one that can't resume.
 
 With no time held, or once it has run out, no sitting starts sooner than 15 minutes from now. That's a margin and not a forecast: the page can't know when the download will end, and it may well take longer. So the sittings keep moving later until the attempt is saved or discarded, and a file whose lesson is close can end up on the stick list.
 
 The file's later sittings, second chances included, stay its own until the attempt is saved or discarded, and then the plan is worked out afresh. They're freed if the file is deleted or arrives. Its first sitting is the one that's being timed, even if **Time it** was pressed a day early, so that one's planned time isn't kept.
 
 - A later sitting isn't shown if any of it loses its power or its known speed, or would end after the lesson starts. Whatever part of it comes before the lesson still goes to no other file, since this one is likely to want it back.
-- If the stopwatch runs on toward a later sitting, the 15 minutes apply to that too, and it's shown with a later start and the same end.
+- If the stopwatch runs on toward a later sitting, the 15 minutes apply to that too, and it's shown with a later start and the same end. If that's too short for a file that can't resume, its row says to stop it, and not to pause.
 
 ## Its rules
 
+A file is *wanted* if its lesson hasn't begun, it isn't on a stick, and no attempt at it has finished.
+
 | Rule | Proved | Only tested |
 |-|-|-|
-| Planned downloads never overlap | No two sittings on a timetable share a minute, and none is in the time held for a running download | How long that time is held |
+| Planned downloads never overlap | No two sittings share a minute, and none is in the time held for a running download | |
+| They never run without power | Every planned minute is in one of the weekly periods, which may cross midnight, and in no cut | |
+| They fit between now and the lesson | Every sitting is for a wanted file, doesn't start in the past, and ends by the start of that file's lesson | |
+| The list of starting times is the plan's | It has all of the plan's sittings and no others, each once and in order | |
+| No file is forgotten | Each wanted file is in just one place: running or listed to be started, on the stick list, or left for later. It's only left for later if its lesson is over 14 days off | The reasons given for a stick |
+| Untried hours are unknown, and never assumed to be fast | An hour has a speed just when somebody saw the progress of an attempt in it, and no other hour is planned, or given a speed on the timeline. That speed is never above its fastest attempt's, and a plan counts on four fifths of it at most. A date and time fall in the calendar's hour of the week | The week's squares |
+| Broken attempts are evidence | An hour's time adds up every attempt, and its speed every attempt whose progress is known, however they ended. Each broken one is a drop in the hour of its last minute | Turning drops into a chance |
+| Files that resume differ from those that start over | A file that resumes has its size left to fetch, less what its latest watched attempt reached. One that can't is planned in full, and nobody is told to pause it | The odds of each kind |
+| A planned file has room for a retry | Whichever minute of its sittings the connection drops in, it still arrives, at the speeds that the plan counts on. That's stated without the planner's odds | That there's room for more than one, where the page says so, and the time by which it should be here |
+| It has the chance that was asked for | The percentage that's shown is never lower. That's checked on every call, and a file that falls short isn't planned | That the percentage is right, or low for a file that resumes |
+| Time it holds the right time | It holds the line for the sitting's length or until the power goes, and saves all of the file's other sittings and nothing else. It says to pause just when the file resumes and that sitting can't carry it all | That the stopwatch goes on saying so |
 | Nothing starts on top of a running download | While the stopwatch runs, no sitting starts this minute. With no time held, or none left, none starts within 15 minutes | That the next sitting does start as soon as it may |
-| A running file keeps its later sittings | No other file has a minute of the sittings saved with the stopwatch, up to the lesson's start, unless the file is gone or has arrived | That Time it saves the right ones, that they're still listed, and that they're freed |
-| They never run without power | Every planned minute is one that the diary counts as having power, and no minute of a cut counts | Which minutes a weekly period covers, as across midnight |
-| Untried hours are unknown, and never assumed to be fast | An hour that no attempt ran in has no speed, and no minute of it is planned. The speed that a plan may count on is never above the hour's average | That such hours are drawn as unknown, and which hour of the week a date and time are in |
-| Broken attempts are evidence | An hour's time adds up every attempt, and its speed every attempt whose progress is known, however they ended. Each broken one is a drop in its last hour | Turning drops into a chance |
-| Downloads fit between now and the lesson | No sitting starts in the past, or ends after the deadline that it's booked with | That this deadline is its lesson's start |
-| Files that resume differ from those that start over | A file that can't resume gets no credit for earlier progress | The odds of each kind, against playing out every pattern of drops in short sittings |
-| A planned file has room for a retry, and the chance that was asked for | | All of it, on generated diaries, and the reasons given for a stick. A running file's sittings are kept whatever its chance has become |
+| A running file keeps its later sittings | Until it's deleted or arrives, no other file has a minute of them before the lesson, and what's left of each stays listed if it keeps the rules above. After that, they aren't kept | That other files then take them |
+| The diary loses nothing | Saving or deleting an entry touches no other. A copy opens as the very diary that was saved, unless it repeats an entry or holds the line for over three days | That it's still there after a reload, and with two tabs open |
 
-The search for sittings isn't proved. Each sitting that it proposes is checked, on every call, by a proved timetable, and the planner panics if one is refused. That it finds sittings when there are some is only tested. It's greedy, so it can flag a file that a perfect planner would fit. The forms, the saving and all that's drawn are only tested.
+### Where the proofs stop
+
+- **At the page.** They cover site/src/rules/. That the forms and buttons pass it the right things, the saving, the computer's clock and all that's drawn are only tested.
+- **At the search.** Each sitting that it proposes is checked, on every call, by a proved timetable, and the planner panics if one is refused. The proofs say nothing of a call that panics, and a planner that put every file on a stick would pass them. That it finds sittings when there are some is only tested. It's greedy, so it can flag a file that a perfect planner would fit.
+- **At the chances.** They're tested on generated diaries, against a plain model that plays out every pattern of drops, and shares no code with the planner.
+- **At a running file.** Its sittings are kept whatever its chance and its room for a retry have become.
+- **At the files' ids.** The rules about the list, the one place, the retry and when to pause suppose that no two files share an id. The page gives out random ones, and it's proved that a copy with a repeat won't open. The browser's own storage isn't checked for that, or for kept sittings that were edited to overlap.
 
 ## What it assumes
 
 - An attempt's megabytes are spread evenly over its minutes. A break whose progress nobody saw is a drop, and gives no speed. A pause or a power cut isn't a drop. Old attempts count as much as new ones.
+- A file that resumes goes on from where its latest watched attempt got to, even if a later one broke unseen. If that one reached the whole size without finishing, the file is fetched afresh.
 - A plan counts on four fifths of an hour's average speed, and on less if it has been timed for under 20 minutes. Each hour starts with half a drop in half an hour against it.
-- Drops come independently, and each costs ten minutes, so somebody has to be near enough to restart the download. A long outage isn't allowed for, and the percentages are estimates.
+- Drops come independently, and each costs ten minutes from the last five-minute mark, so somebody has to be near enough to restart the download. A long outage isn't allowed for, and the percentages are estimates.
 - A file gets up to five sittings of up to eight hours, in the next 14 days. The plan looks for the least time on the connection, and leans toward fewer sittings and earlier ones.
 - Times are those of the computer's wall clock, with no allowance for daylight saving, which Bolivia doesn't have.
 
 ## The code
 
-site/src/rules/ has the rules, with no vars or views: start at forecast, odds, search, timetable and planner. site/src/school.stet has the state, and screens/ and forms/ have most of the views.
+site/src/rules/ has the rules, with no vars or views: start at forecast, odds, search, timetable and planner. room says what room for a retry means, model.tests has the plain model, and proofs/ has the lemmas. site/src/school.stet has the state, and screens/ and forms/ have most of the views.
 
 It uses Stet's look, data table, tabs, dialogs, toasts, tooltips, icons and file button. It leaves three parts that might have fitted. The combobox is more than a short list of files needs. The range slider can't give power hours that cross midnight. The data table isn't used for the week's squares, which are a picture with nothing to sort or filter.
