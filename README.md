@@ -47,12 +47,12 @@ A file is *wanted* if its lesson hasn't begun, it isn't on a stick, and no attem
 | Untried hours are unknown, and never assumed to be fast | An hour has a speed just when somebody saw the progress of an attempt in it, and no other hour is planned, or given a speed on the timeline. That speed is never above its fastest attempt's, and a plan counts on four fifths of it at most. A date and time fall in the calendar's hour of the week | The week's squares |
 | Broken attempts are evidence | An hour's time adds up every attempt, and its speed every attempt whose progress is known, however they ended. Each broken one is a drop in the hour of its last minute | Turning drops into a chance |
 | Files that resume differ from those that start over | A file that resumes has its size left to fetch, less what its latest watched attempt reached. One that can't is planned in full, and nobody is told to pause it | The odds of each kind |
-| A planned file has room for a retry | Whichever minute of its sittings the connection drops in, it still arrives, at the speeds that the plan counts on. That's stated without the planner's odds | That there's room for more than one, where the page says so, and the time by which it should be here |
+| A planned file has room for a retry | Whichever minute of its sittings the connection drops in, it still arrives, at the speeds that the plan counts on. The planner counts its retries on every call, and doesn't plan a file that has none. It's proved, in plain minutes and kilobytes, that the first one counted is really there | That there's room for more than one, where the page says so, and the time by which it should be here |
 | It has the chance that was asked for | The percentage that's shown is never lower. That's checked on every call, and a file that falls short isn't planned | That the percentage is right, or low for a file that resumes |
 | Time it holds the right time | It holds the line for the sitting's length or until the power goes, and saves all of the file's other sittings and nothing else. It says to pause just when the file resumes and that sitting can't carry it all | That the stopwatch goes on saying so |
 | Nothing starts on top of a running download | While the stopwatch runs, no sitting starts this minute. With no time held, or none left, none starts within 15 minutes | That the next sitting does start as soon as it may |
 | A running file keeps its later sittings | Until it's deleted or arrives, no other file has a minute of them before the lesson, and what's left of each stays listed if it keeps the rules above. After that, they aren't kept | That other files then take them |
-| The diary loses nothing | Saving or deleting an entry touches no other. A copy opens as the very diary that was saved, unless it repeats an entry or holds the line for over three days | That it's still there after a reload, and with two tabs open |
+| The diary loses nothing | Saving or deleting an entry touches no other. A copy that opens is the very diary that was saved | That it's still there after a reload, and with two tabs open. That a sound copy opens, and one that repeats an entry or holds the line for over three days doesn't |
 
 ### Where the proofs stop
 
