@@ -34,3 +34,8 @@ test "an attempt that reached the whole size and didn't finish leaves nothing to
   attempts = [broken(at(-2, "08:00"), 60, 300), broken(at(-1, "08:00"), 60, 1000)]
   expect remaining(attempts, true) == [1_000_000]
 }
+
+test "a file that started over, and then broke unseen, has nothing to resume from" {
+  attempts = [broken(at(-2, "08:00"), 60, 900), broken(at(-1, "08:00"), 5, none)]
+  expect remaining(attempts, true) == [1_000_000]
+}
