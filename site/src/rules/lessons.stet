@@ -29,31 +29,29 @@ pub fn LessonFile.is_here(self, attempts: [Attempt]) -> Bool {
   @is_on_stick or @is_downloaded(attempts)
 }
 
-// It was an attempt at this file, and somebody saw how far it got.
-spec fn LessonFile.was_seen_in(self, attempt: Attempt) -> Bool {
-  attempt.file_id == @id and attempt.reached is not none
-}
-
 // Of two that started in the same minute, the later is the one that resumed from further on.
-spec fn LessonFile.was_last_seen_in(self, last: Attempt, attempts: [Attempt]) -> Bool {
-  @was_seen_in(last) and every other in attempts {
-    if @was_seen_in(other) {
+spec fn LessonFile.was_last_tried_in(self, last: Attempt, attempts: [Attempt]) -> Bool {
+  last.file_id == @id and every other in attempts {
+    if other.file_id == @id {
       other.start < last.start
         or (other.start == last.start and other.resumed_from <= last.resumed_from)
     }
   }
 }
 
-// How much of an unfinished file its latest attempt left to resume from.
+// How much of an unfinished file its latest attempt is known to have left to resume from.
 pub fn LessonFile.kept(self, attempts: [Attempt]) -> Kilobytes {
+  spec was_tried = any attempt in attempts { attempt.file_id == @id }
   claim result < @size
-  claim @can_resume or result == 0
-  claim if not (any attempt in attempts { @was_seen_in(attempt) }) { result == 0 }
-  claim if @can_resume and any attempt in attempts { @was_seen_in(attempt) } {
+  claim (@can_resume and was_tried) or result == 0
+
+  // Only the latest attempt counts, since it may have thrown away what the earlier ones fetched.
+  claim if @can_resume and was_tried {
     any last in attempts {
-      @was_last_seen_in(last, attempts)
-        and last.reached is some(reached)
-        and result == if reached < @size { reached } else { 0 }
+      @was_last_tried_in(last, attempts) and match last.reached {
+        some(reached) => result == if reached < @size { reached } else { 0 }
+        none => result == if last.resumed_from < @size { last.resumed_from } else { 0 }
+      }
     }
   }
 
