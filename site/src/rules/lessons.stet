@@ -56,9 +56,9 @@ pub fn LessonFile.kept(self, attempts: [Attempt]) -> Kilobytes {
   }
 
   if not @can_resume { return 0 }
-  watched = attempts.filter(it => it.file_id == @id and it.reached is not none)
-  latest = watched.max_by(it => (it.start, it.resumed_from)) else return 0
-  reached = latest.reached else 0
+  tried = attempts.filter(it => it.file_id == @id)
+  latest = tried.max_by(it => (it.start, it.resumed_from)) else return 0
+  reached = latest.reached else latest.resumed_from
 
   // One that got this far and still didn't finish must be of some other size.
   if reached < @size { reached } else { 0 }

@@ -7,14 +7,14 @@ fn remaining(attempts: [Attempt], can_resume: Bool, now: Minute = at(0, "09:00")
   needs([lesson], linked + [finished(at(-1, "08:00"), 9, 9)], now).map(need => Int(need.remaining))
 }
 
-test "a file that resumes keeps what its latest watched attempt reached" {
+test "a file that resumes keeps what it had when its latest attempt began, if that broke unseen" {
   attempts = [
     broken(at(-2, "08:00"), 60, 300),
     broken(at(-3, "08:00"), 60, 900),
-    broken(at(-1, "08:00"), 60, none),
+    Attempt { ..broken(at(-1, "08:00"), 60, none), resumed_from: 300_000 },
   ]
 
-  expect remaining(attempts, true) == [700_000]
+  expect remaining(attempts, true) == [700_000] and remaining(attempts[..2], true) == [700_000]
   expect remaining(attempts, false) == [1_000_000]
 }
 
