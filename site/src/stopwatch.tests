@@ -288,3 +288,18 @@ test "the stopwatch stops saying to pause once the file is known not to resume" 
   expect tab.is_visible("600 MB · starts over after a drop")
   expect not tab.has_text(css(".running"), "Pause it")
 }
+
+// The pause left 480 MB that nobody wrote down, so the last 25 minutes didn't carry all 600.
+test "resuming from where nobody saw teaches no speed" {
+  tab = time_course()
+  wait_minutes(120)
+  tab.click("We paused it")
+  tab.click("Save attempt")
+  tab.click("Time a download")
+  wait_minutes(25)
+  tab.click("It finished")
+  tab.type("Which file?", "Course (Course class)")
+  tab.click("Save attempt")
+  tab.click("Connection")
+  expect tab.is_visible("Tuesday 10:00: Unknown")
+}
