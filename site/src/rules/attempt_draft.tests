@@ -1,0 +1,44 @@
+import ./lessons { LessonFile }
+import ./samples { at }
+
+type Few = Int where 1 <= it <= 30
+
+// One go at the file: its minutes, whether it's paused or breaks, and whether anyone sees how far.
+type Go { minutes: Few, is_paused: Bool, is_watched: Bool }
+
+const course = LessonFile { id: "course", name: "Course", size: 400_000, can_resume: true }
+const true_speed = 5000
+
+fn draft_on(day: Int, minutes: Int) -> AttemptDraft {
+  start = at(day, "08:00")
+  AttemptDraft { id: "{day}", date: date_of(start), clock: clock_of(start), minutes: u16(minutes) }
+}
+
+// The teacher leaves whatever the form filled in, and types only what she saw.
+test "however a file is fetched in pieces, each gives the line's true speed or none" (
+  goes: [Go; 6],
+) {
+  var attempts = List<Attempt>(), fetched = 0, was_watched = true
+  for day, go in goes {
+    minutes = min(go.minutes, (course.size - fetched) / true_speed)
+    fetched += minutes * true_speed
+    is_finished = fetched == course.size
+
+    var draft = draft_on(day, minutes)
+    draft.choose_file(course, attempts)
+    if not is_finished {
+      draft.outcome = if go.is_paused { :stopped } else { :broken }
+      if go.is_watched { draft.reached = in_megabytes(fetched) }
+    }
+
+    attempt = draft.to_attempt(at(9, "08:00"))
+    are_both_ends_known = was_watched and (go.is_watched or is_finished)
+    expect attempt.speed() == if are_both_ends_known { some(true_speed) } else { none }
+    if is_finished { return }
+
+    attempts.push(attempt)
+    was_watched = go.is_watched
+    expect course.kept(attempts) <= fetched
+    if was_watched { expect course.kept(attempts) == fetched }
+  }
+}
