@@ -64,7 +64,7 @@ A file is *wanted* if its lesson hasn't begun, it isn't on a stick, and no attem
 
 ## What it assumes
 
-- An attempt's megabytes are spread evenly over its minutes. A break whose progress nobody saw is a drop, and gives no speed. A pause or a power cut isn't a drop. Old attempts count as much as new ones.
+- An attempt's megabytes are spread evenly over its minutes. A break whose progress nobody saw is a drop, and gives no speed. Nor does an attempt that was resumed from where nobody saw. The form ticks that for the attempt after an unwatched one, until the amount is typed in. A pause or a power cut isn't a drop. Old attempts count as much as new ones.
 - A file that resumes goes on from where its latest attempt got to, or from where that began if nobody saw. If it reached the whole size without finishing, the file is fetched afresh.
 - A plan counts on four fifths of an hour's average speed, and on less if it has been timed for under 20 minutes. Each hour starts with half a drop in half an hour against it.
 - Drops come independently, and each costs ten minutes from the last five-minute mark, so somebody has to be near enough to restart the download. A long outage isn't allowed for, and the percentages are estimates.

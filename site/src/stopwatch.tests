@@ -290,7 +290,7 @@ test "the stopwatch stops saying to pause once the file is known not to resume" 
 }
 
 // The pause left 480 MB that nobody wrote down, so the last 25 minutes didn't carry all 600.
-test "resuming from where nobody saw teaches no speed" {
+test "resuming from where nobody saw teaches no speed, until someone says where that was" {
   tab = time_course()
   wait_minutes(120)
   tab.click("We paused it")
@@ -302,4 +302,13 @@ test "resuming from where nobody saw teaches no speed" {
   tab.click("Save attempt")
   tab.click("Connection")
   expect tab.is_visible("Tuesday 10:00: Unknown")
+
+  tab.reload()
+  tab.click("Diary")
+  tab.click("Correct the attempt of Tue, Mar 2, 10:00")
+  expect tab.is_checked("It was resumed, and nobody saw from where")
+  tab.type("MB already there", "475")
+  tab.click("Save attempt")
+  tab.click("Connection")
+  expect tab.is_visible("Tuesday 10:00: 300 MB/h")
 }

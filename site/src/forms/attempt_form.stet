@@ -73,8 +73,12 @@ view FileFields(edit draft: AttemptDraft) {
       label={say(:resumed_from)}
       hint={say(:resumed_hint)}
       amount={edit @draft.resumed_from}
+      on.input={@draft.is_resumed_unseen = false}
     />
   </div>
+  <label>
+    <input type="checkbox" checked={edit @draft.is_resumed_unseen}/>{say(:resumed_unseen)}
+  </label>
 }
 
 view TimeFields(edit draft: AttemptDraft) {
@@ -111,10 +115,10 @@ view OutcomeFields(edit draft: AttemptDraft) {
   }
 }
 
-view MegabytesField(label: Str, hint: Str, edit amount: Megabytes?) {
+view MegabytesField(label: Str, hint: Str, edit amount: Megabytes?, ...input) {
   <label>
     {label}
-    <input inputmode="decimal" aria-label={label} aria-description={hint} value={edit @amount}/>
+    <input inputmode="decimal" aria-label={label} aria-description={hint} value={edit @amount} .../>
     <small>{hint}</small>
   </label>
 }
@@ -137,6 +141,7 @@ table Say          | text: Literal? {
   size_hint        | `1 GB is 1000 MB.`
   resumed_from     | `MB already there`
   resumed_hint     | `Only if it was resumed.`
+  resumed_unseen   | `It was resumed, and nobody saw from where`
   date             | `Day`
   clock            | `Started at`
   hours            | `Hours it ran`

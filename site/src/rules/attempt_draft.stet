@@ -19,6 +19,7 @@ pub data AttemptDraft {
   size: Megabytes? = none,
   outcome: Outcome = :finished,
   resumed_from: Megabytes? = none,
+  is_resumed_unseen: Bool = false,
   reached: Megabytes? = none,
 }
 
@@ -36,13 +37,16 @@ pub fn AttemptDraft.from(attempt: Attempt) -> AttemptDraft {
     size: in_megabytes(attempt.size),
     outcome: attempt.outcome,
     resumed_from: in_megabytes(attempt.resumed_from),
+    is_resumed_unseen: attempt.is_resumed_unseen,
     reached: attempt.reached.map(in_megabytes),
   }
 }
 
 pub fn AttemptDraft.choose_file(edit self, file: LessonFile, attempts: [Attempt]) {
   (@file_id, @name, @size) = (file.id, file.name, in_megabytes(file.size))
-  @resumed_from = in_megabytes(file.kept(attempts.filter(other => other.id != @id)))
+  others = attempts.filter(other => other.id != @id)
+  @resumed_from = in_megabytes(file.kept(others))
+  @is_resumed_unseen = file.may_have_kept_more(others)
 }
 
 pub fn AttemptDraft.to_attempt(self, now: Minute) -> Attempt {
@@ -61,6 +65,16 @@ pub fn AttemptDraft.to_attempt(self, now: Minute) -> Attempt {
     reached = kilobytes
   }
 
-  (id, name, file_id, outcome) = (@id, @name.trim(), @file_id, @outcome)
-  Attempt { id, name, file_id, start, minutes, size, outcome, resumed_from, reached }
+  Attempt {
+    id: @id,
+    name: @name.trim(),
+    file_id: @file_id,
+    start,
+    minutes,
+    size,
+    outcome: @outcome,
+    resumed_from,
+    reached,
+    is_resumed_unseen: @is_resumed_unseen,
+  }
 }

@@ -1,10 +1,10 @@
 import ./lessons { LessonFile }
-import ./samples { at }
+import ./samples { at, broken }
 
 type Few = Int where 1 <= it <= 30
 
 // One go at the file: its minutes, whether it's paused or breaks, and whether anyone sees how far.
-type Go { minutes: Few, is_paused: Bool, is_watched: Bool }
+data Go { minutes: Few, is_paused: Bool, is_watched: Bool }
 
 const course = LessonFile { id: "course", name: "Course", size: 400_000, can_resume: true }
 const true_speed = 5000
@@ -41,4 +41,12 @@ test "however a file is fetched in pieces, each gives the line's true speed or n
     expect course.kept(attempts) <= fetched
     if was_watched { expect course.kept(attempts) == fetched }
   }
+}
+
+test "a break at the very end leaves it unknown where the file resumes, if it can" {
+  can_resume = each(true, false)
+  at_the_end = Attempt { ..broken(at(0, "08:00"), 80, 400), file_id: course.id }
+  var draft = draft_on(1, 5)
+  draft.choose_file(LessonFile { ..course, can_resume }, [at_the_end])
+  expect draft.is_resumed_unseen == can_resume
 }

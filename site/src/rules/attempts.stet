@@ -23,16 +23,24 @@ pub data Attempt is Json {
   size: FileSize,
   outcome: Outcome,
   resumed_from: Kilobytes = 0,
-  reached: Kilobytes? = none,  // How far an unfinished one got, if anybody saw.
+  reached: Kilobytes? = none,       // How far an unfinished one got, if anybody saw.
+  is_resumed_unseen: Bool = false,  // If so, `resumed_from` is only the least that was there.
 } where resumed_from < size and resumed_from <= (reached else size) <= size
 
 pub Attempt is fields.Fields
 
-// How much came down the line during this attempt, or none if nobody saw.
+// How much came down the line during this attempt, or none unless somebody saw both its ends.
 pub fn Attempt.received(self) -> Kilobytes? {
-  claim if @outcome == :finished { result == @size - @resumed_from }
-  claim if @outcome != :finished { result == @reached.map(reached => reached - @resumed_from) }
+  claim result
+    == if @is_resumed_unseen {
+      none
+    } else if @outcome == :finished {
+      some(@size - @resumed_from)
+    } else {
+      @reached.map(reached => reached - @resumed_from)
+    }
 
+  if @is_resumed_unseen { return none }
   reached = if @outcome == :finished { @size } else { try @reached }
   reached - @resumed_from
 }

@@ -39,6 +39,10 @@ spec fn LessonFile.was_last_tried_in(self, last: Attempt, attempts: [Attempt]) -
   }
 }
 
+fn LessonFile.latest_in(self, attempts: [Attempt]) -> Attempt? {
+  attempts.filter(it => it.file_id == @id).max_by(it => (it.start, it.resumed_from))
+}
+
 // How much of an unfinished file its latest attempt is known to have left to resume from.
 pub fn LessonFile.kept(self, attempts: [Attempt]) -> Kilobytes {
   spec was_tried = any attempt in attempts { attempt.file_id == @id }
@@ -56,12 +60,17 @@ pub fn LessonFile.kept(self, attempts: [Attempt]) -> Kilobytes {
   }
 
   if not @can_resume { return 0 }
-  tried = attempts.filter(it => it.file_id == @id)
-  latest = tried.max_by(it => (it.start, it.resumed_from)) else return 0
+  latest = @latest_in(attempts) else return 0
   reached = latest.reached else latest.resumed_from
 
   // One that got this far and still didn't finish must be of some other size.
   if reached < @size { reached } else { 0 }
+}
+
+// Whether there may be more to resume from than `kept` knows of.
+pub fn LessonFile.may_have_kept_more(self, attempts: [Attempt]) -> Bool {
+  latest = @latest_in(attempts) else return false
+  @can_resume and latest.reached != @kept(attempts)
 }
 
 // A file that's wanted for a lesson, and isn't here yet.

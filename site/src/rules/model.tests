@@ -17,6 +17,7 @@ pub fn hours_from(attempts: [Attempt]) -> List<Hour> {
     if attempt.outcome == :broken { drops[(end - 1) / 60 % 168] += 1 }
     for hour, count in spent {
       minutes[hour] += count
+      if attempt.is_resumed_unseen { continue }
       reached = if attempt.outcome == :finished {
         attempt.size
       } else {
