@@ -1,7 +1,8 @@
 import test_tabs { BrowserTab, css, open_tab, role }
+import ../rules/attempts { Attempt }
 import ../rules/diary { Diary }
 import ../rules/samples { at, broken, finished }
-import ../visits { open_with }
+import ../visits { lesson, open_with }
 
 with test_tabs
 
@@ -83,4 +84,16 @@ test "the date field itself holds back a half-typed year" {
   tab.type("Day", "0202-02-26")
   tab.click("Save attempt")
   expect tab.count(css("input[type=date]:invalid")) == 1 and tab.is_visible("Save attempt")
+}
+
+test "an old attempt that's matched with its file doesn't take a later one's progress" {
+  later = Attempt { ..broken(at(-6, "08:00"), 60, 300), file_id: "Course" }
+  lessons = [lesson("Course", 1000, at(3, "09:00"), can_resume: true)]
+  tab = open_with(Diary { attempts: [broken(at(-7, "08:00"), 60, 360), later], lessons })
+  tab.click("Diary")
+  tab.click("Correct the attempt of Mon, Feb 22, 08:00")
+  tab.type("Which file?", "Course (Course class)")
+  tab.click("Save attempt")
+  tab.click("Connection")
+  expect tab.is_visible("Monday 08:00: 360 MB/h")
 }
