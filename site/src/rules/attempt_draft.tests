@@ -50,3 +50,18 @@ test "a break at the very end leaves it unknown where the file resumes, if it ca
   draft.choose_file(LessonFile { ..course, can_resume }, [at_the_end])
   expect draft.is_resumed_unseen == can_resume
 }
+
+test "what the form fills in doesn't depend on what happened afterward" (
+  logged: [(Few, Few?); 5],
+  day: Few,
+) {
+  attempts = logged.map(((its_day, reached)) => Attempt {
+    ..broken(at(its_day, "09:00"), 10, reached.map(it => Int(it))),
+    file_id: course.id,
+  })
+
+  var then = draft_on(day, 10), afterward = draft_on(day, 10)
+  then.choose_file(course, attempts.filter(it => it.start < at(day, "08:00")))
+  afterward.choose_file(course, attempts)
+  expect afterward == then
+}
