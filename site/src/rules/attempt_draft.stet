@@ -3,7 +3,7 @@ import time { Date, TimeOfDay }
 import ./attempts { Attempt, FileSize, Kilobytes, Length, Outcome }
 import ./lessons { LessonFile }
 import ./megabytes { Megabytes, in_kilobytes, in_megabytes, read_size }
-import ./week { Minute, clock_of, date_of, read_minute }
+import ./week { Minute, clock_of, date_of, last_minute, read_minute }
 
 // The clock on the wall may be a little ahead of the computer's.
 const clock_slack_minutes = 5
@@ -44,9 +44,12 @@ pub fn AttemptDraft.from(attempt: Attempt) -> AttemptDraft {
 
 pub fn AttemptDraft.choose_file(edit self, file: LessonFile, attempts: [Attempt]) {
   (@file_id, @name, @size) = (file.id, file.name, in_megabytes(file.size))
-  others = attempts.filter(other => other.id != @id)
-  @resumed_from = in_megabytes(file.kept(others))
-  @is_resumed_unseen = file.may_have_kept_more(others)
+
+  // Until it's given a start, an attempt is taken to be the latest.
+  start = read_minute(@date, @clock) else last_minute
+  earlier = attempts.filter(other => other.id != @id and other.start <= start)
+  @resumed_from = in_megabytes(file.kept(earlier))
+  @is_resumed_unseen = file.may_have_kept_more(earlier)
 }
 
 pub fn AttemptDraft.to_attempt(self, now: Minute) -> Attempt {
