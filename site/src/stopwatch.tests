@@ -312,3 +312,15 @@ test "resuming from where nobody saw teaches no speed, until someone says where 
   tab.click("Connection")
   expect tab.is_visible("Tuesday 10:00: 300 MB/h")
 }
+
+// What's left of it carries 340 MB.
+test "a second chance that's been cut too short isn't offered as one" {
+  tuesday = open_on_tuesday([lesson("Film", 400, at(3, "09:00"))])
+  tuesday.click("Time it: Film")
+  tuesday.close()
+  wait(24h)
+  tab = open_tab("/")
+  expect listed(tab) == ["Film: Today 08:15 until 09:40"]
+  expect tab.texts(css(".instruction"))
+    == ["Stop it at 09:40. The time that it has left may not be enough to finish it."]
+}
