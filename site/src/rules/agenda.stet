@@ -3,7 +3,7 @@ import ./diary { Diary, Timer }
 import ./lessons { LessonFile, Need, have_distinct_files }
 import ./outlook { Outlook }
 import ./planner { Advice, Plan, is_left_to, make_plan }
-import ./room { fits_once }
+import ./room { fits_once, is_on_marks }
 import ./timetable { Booking, are_in_turn }
 import ./week { Minute, Span }
 
@@ -236,6 +236,15 @@ pub proof fn pauses_only_if_unfinished(plan: Plan, started: Sitting, pressed: Mi
     timer.should_pause
       == (started.need.file.can_resume
         and not fits_once(started.need.remaining, started.span, plan.timetable.conditions.forecast))
+  }
+}
+
+// A file that starts over is only sent to a sitting that can carry all of it, or else is warned.
+pub proof fn no_false_chances(plan: Plan, sitting: Sitting) {
+  require sittings_in(plan).has(sitting), is_on_marks(sitting.span)
+
+  claim if not sitting.need.file.can_resume and sitting.purpose() != :short {
+    fits_once(sitting.need.remaining, sitting.span, plan.timetable.conditions.forecast)
   }
 }
 
