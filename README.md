@@ -46,7 +46,7 @@ A file is *wanted* if its lesson hasn't begun, it isn't on a stick, and no attem
 | No file is forgotten | Each wanted file is in just one place: running or listed to be started, on the stick list, or left for later. It's only left for later if its lesson is over 14 days off | The reasons given for a stick |
 | Untried hours are unknown, and never assumed to be fast | An hour has a speed just when somebody saw the progress of an attempt in it, and no other hour is planned, or given a speed on the timeline. That speed is never above its fastest attempt's, and a plan counts on four fifths of it at most. A date and time fall in the calendar's hour of the week | The week's squares |
 | Broken attempts are evidence | An hour's time adds up every attempt, and its speed every attempt whose progress is known, however they ended. Each broken one is a drop in the hour of its last minute | Turning drops into a chance |
-| Files that resume differ from those that start over | A file that resumes has its size left to fetch, less what its latest attempt reached, or began with if nobody saw. One that can't is planned in full, and nobody is told to pause it | The odds of each kind |
+| Files that resume differ from those that start over | A file that resumes has its size left to fetch, less what its latest attempt reached, or began with if nobody saw. One that can't is planned in full, and nobody is told to pause it. Any sitting of its that's too short for all of it is marked as such | The odds of each kind |
 | A planned file has room for a retry | Whichever minute of its sittings the connection drops in, it still arrives, at the speeds that the plan counts on. The planner counts its retries on every call, and doesn't plan a file that has none. It's proved, in plain minutes and kilobytes, that the first one counted is really there | That there's room for more than one, where the page says so, and the time by which it should be here |
 | It has the chance that was asked for | The percentage that's shown is never lower. That's checked on every call, and a file that falls short isn't planned | That the percentage is right, or low for a file that resumes |
 | Time it holds the right time | It holds the line for the sitting's length or until the power goes, and saves all of the file's other sittings and nothing else. It says to pause just when the file resumes and that sitting can't carry it all | That the stopwatch goes on saying so |

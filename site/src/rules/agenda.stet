@@ -1,7 +1,7 @@
 // A plan as someone follows it: one sitting after another.
 import ./diary { Diary, Timer }
 import ./lessons { LessonFile, Need, have_distinct_files }
-import ./outlook { Outlook }
+import ./outlook { Outlook, carries_it_all }
 import ./planner { Advice, Plan, is_left_to, make_plan }
 import ./room { fits_once, is_on_marks }
 import ./timetable { Booking, are_in_turn }
@@ -10,7 +10,19 @@ import ./week { Minute, Span }
 part proofs/agenda
 
 // `number` counts from 1, among the file's `count` sittings, which include one that's running.
-pub data Sitting { span: Span, need: Need, outlook: Outlook, number: Int, count: Int }
+pub data Sitting {
+  span: Span,
+  need: Need,
+  outlook: Outlook,
+  number: Int,
+  count: Int,
+  carries_it_all: Bool,  // Whether the file would finish in this sitting alone.
+}
+
+spec fn Sitting.is_measured_by(self, plan: Plan) -> Bool {
+  not is_on_marks(@span)
+    or @carries_it_all == fits_once(@need.remaining, @span, plan.timetable.conditions.forecast)
+}
 
 // If nothing breaks, a sitting fetches a part of its file, finishes it, or isn't needed. A running
 // file's sittings aren't planned afresh, so what's left of one may also fall short.
@@ -20,6 +32,7 @@ pub fn Sitting.purpose(self) -> Purpose {
   // Nobody is told to pause a file that would then have to start over.
   claim if result is :part { @need.file.can_resume }
 
+  if not (@need.file.can_resume or @carries_it_all) { return :short }
   finish = @outlook.unbroken_finish else return :short
   if finish <= @span.from { return :spare }
   if finish <= @span.to { return :finish(finish) }
@@ -132,6 +145,8 @@ pub fn sittings_in(plan: Plan) -> List<Sitting> {
     any item in plan.advice { item.need == sitting.need and item.is_planned() }
   }
 
+  claim every sitting in result { sitting.is_measured_by(plan) }
+
   var sittings = List<Sitting>()
   for done, advice in plan.advice {
     invariant every sitting in sittings {
@@ -183,12 +198,14 @@ fn sittings_for(advice: Advice, plan: Plan) -> List<Sitting> {
     every sitting in result { sitting.outlook == planned }
   }
 
+  claim every sitting in result { sitting.is_measured_by(plan) }
+
+  forecast = plan.timetable.conditions.forecast
   spans = plan.timetable.sittings_of(advice.need.file.id)
   (outlook, begun) = match advice.verdict {
     :download(planned) => (planned, 0)
-    :running if not spans.is_empty() => {
-      (Outlook(advice.need, plan.held_time() + spans, plan.timetable.conditions.forecast), 1)
-    }
+    :running if not spans.is_empty() =>
+      (Outlook(advice.need, plan.held_time() + spans, forecast), 1)
     else => return []
   }
 
@@ -198,6 +215,7 @@ fn sittings_for(advice: Advice, plan: Plan) -> List<Sitting> {
     outlook,
     number: begun + index + 1,
     count: begun + spans.size,
+    carries_it_all: carries_it_all(advice.need, spans[index], forecast),
   })
 }
 

@@ -39,6 +39,12 @@ pub fn Outlook.new(need: Need, sittings: [Span], forecast: Forecast) -> Outlook 
   Outlook { percent: percent_of(odds.chance()), retries, unbroken_finish }
 }
 
+pub fn carries_it_all(need: Need, sitting: Span, forecast: Forecast) -> Bool {
+  claim if is_on_marks(sitting) { result == fits_once(need.remaining, sitting, forecast) }
+
+  Outlook(need, [sitting], forecast).unbroken_finish is some(finish) and finish <= sitting.to
+}
+
 pub spec fn finishes_in(sitting: Span, finish: Minute?) -> Bool {
   finish is some(time) and time <= sitting.to
 }
