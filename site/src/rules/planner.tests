@@ -48,13 +48,24 @@ test "on a line that keeps dropping, only the file that resumes is worth trying"
   expect verdicts(school(attempts, [need("a", 240, due, can_resume: true)])) is [:download(_)]
 }
 
+fn long_and_short() -> List<Attempt> { monday() + steady_weeks(span(0, "14:00", "15:00"), 4) }
+
 test "an urgent file gives up the one long stretch if it can manage without it" {
-  attempts = monday() + steady_weeks(span(0, "14:00", "15:00"), 4)
   wanted = [
     need("urgent", 100, at(1, "09:00"), can_resume: true),
     need("whole", 200, at(2, "09:00")),
   ]
-  expect verdicts(school(attempts, wanted)) is [:download(_), :download(_)]
+  expect verdicts(school(long_and_short(), wanted)) is [:download(_), :download(_)]
+}
+
+test "a lesson that's months away doesn't send this week's file to the stick" {
+  wanted = [
+    need("urgent", 100, at(1, "09:00"), can_resume: true),
+    need("whole", 200, at(2, "09:00")),
+    need("far", 220, at(60, "09:00")),
+  ]
+
+  expect verdicts(school(long_and_short(), wanted))[..2] is [:download(_), :download(_)]
 }
 
 test "the plan waits for the download that's running" {
