@@ -142,6 +142,21 @@ fn kilobytes_in(sitting: Span, plan: Plan) -> Int {
   total
 }
 
+test "a lesson beyond the days planned changes nothing for those within them" (
+  files: [(Small, Small, Bool); 3],
+) {
+  wanted = List.filled_by(files.size, i => {
+    (size, wait, can_resume) = files[i]
+    day = if i == 0 { 15 + wait } else { 1 + wait % 3 }
+    need("{i}", 20 + size * 5, at(day, "09:00"), can_resume: can_resume)
+  })
+
+  with_it = make_plan(school(long_and_short(), wanted), at(0, "07:00"))
+  without = make_plan(school(long_and_short(), wanted[1..]), at(0, "07:00"))
+  expect with_it.advice[..2] == without.advice
+  expect with_it.timetable.bookings.filter(it => it.file_id != "0") == without.timetable.bookings
+}
+
 const rounding = 0.000001
 
 // Returns the plan's verdicts, once they've been checked.
