@@ -43,7 +43,7 @@ A file is *wanted* if its lesson hasn't begun, it isn't on a stick, and no attem
 | They never run without power | Every planned minute is in one of the weekly periods, which may cross midnight, and in no cut | |
 | They fit between now and the lesson | Every sitting is for a wanted file, doesn't start in the past, and ends by the start of that file's lesson | |
 | The list of starting times is the plan's | It has all of the plan's sittings and no others, each once and in order | |
-| No file is forgotten | Each wanted file is in just one place: running or listed to be started, on the stick list, or left for later. It's only left for later if its lesson is over 14 days off | The reasons given for a stick |
+| No file is forgotten | Each wanted file is in just one place: running or listed to be started, on the stick list, or left for later. It's only left for later if its lesson is over 14 days off | The reasons given for a stick, and that such a far lesson takes no time from a nearer one |
 | Untried hours are unknown, and never assumed to be fast | An hour has a speed just when somebody saw the progress of an attempt in it, and no other hour is planned, or given a speed on the timeline. That speed is never above its fastest attempt's, and a plan counts on four fifths of it at most. A date and time fall in the calendar's hour of the week | The week's squares |
 | Broken attempts are evidence | An hour's time adds up every attempt, and its speed every attempt whose progress is known, however they ended. Each broken one is a drop in the hour of its last minute | Turning drops into a chance |
 | Files that resume differ from those that start over | A file that resumes has its size left to fetch, less what its latest attempt reached, or began with if nobody saw. One that can't is planned in full, and nobody is told to pause it. Any sitting of its that's too short for all of it is marked as such | The odds of each kind |

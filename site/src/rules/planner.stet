@@ -5,9 +5,9 @@ import ./lessons { Need, have_distinct_files, needs }
 import ./odds { slot_minutes }
 import ./outlook { Outlook, percent_of }
 import ./room { has_room_for_retry }
-import ./search { Line, is_enough }
+import ./search { Line, days_planned, is_enough }
 import ./timetable { Booking, Conditions, Timetable, are_in_turn }
-import ./week { Minute, Span, hour_of_week, last_minute }
+import ./week { Minute, Span, hour_of_week, last_minute, minutes_a_day }
 
 // Why a file is better brought on a memory stick.
 pub type Reason =
@@ -180,7 +180,9 @@ pub fn make_plan(diary: Diary, now: Minute) -> Plan {
   if not urgent_first.advice.any(it => it.verdict is :stick(:crowded_out)) { return urgent_first }
 
   // Files that resume can make do with the gaps, so more may fit if the awkward ones choose first.
-  awkward = wanted.sorted_by(it => (it.file.can_resume, -it.remaining))
+  // Those that can wait for a later plan still choose last.
+  closes = opens + days_planned * minutes_a_day
+  awkward = wanted.sorted_by(it => (it.due > closes, it.file.can_resume, -it.remaining))
   awkward_first = plan_in_order(awkward, conditions, goal)
   if awkward_first.sticks().size < urgent_first.sticks().size {
     awkward_first
