@@ -68,6 +68,14 @@ test "a lesson that's months away doesn't send this week's file to the stick" {
   expect verdicts(school(long_and_short(), wanted))[..2] is [:download(_), :download(_)]
 }
 
+// The two hours still carry 460 MB.
+test "a short cut costs a file only its own minutes" {
+  var diary = school(monday(), [need("a", 400, at(2, "09:00"), can_resume: true)])
+  diary.power.cuts.push(span(0, "09:00", "09:05"))
+  expect make_plan(diary, at(0, "07:00")).timetable.sittings_of("a")
+    == [span(0, "08:00", "09:00"), span(0, "09:05", "09:55")]
+}
+
 test "the plan waits for the download that's running" {
   var diary = school(monday(), [need("a", 20, at(2, "09:00")), need("b", 20, at(3, "09:00"))])
   diary.timer = Timer { file_id: "a", start: at(0, "08:00"), until: at(0, "08:31") }
