@@ -189,6 +189,13 @@ fn check_against_model(diary: Diary) -> List<Verdict> {
         for run in usable {
           check_reason(reason, play_out(wish.remaining, false, [run], hours), asked)
         }
+
+        // With no more stretches than a file may have sittings, it could have had them all.
+        if usable.size <= 5 {
+          check_reason(reason, play_out(wish.remaining, false, usable, hours), asked)
+          best = play_out(wish.remaining, wish.file.can_resume, usable, hours)
+          if best.retries >= 0 { expect reason != :too_big }
+        }
       }
       else => panic("no lesson is far off, and nothing is running")
     }
@@ -208,7 +215,7 @@ fn check_outlook(outlook: Outlook, wish: Need, fate: model.Fate, asked: F64) {
   }
 }
 
-// `alone` is the file's fate in one stretch of time, with the line to itself and no resuming.
+// `alone` is the file's fate in some stretches of time, with the line to itself and no resuming.
 fn check_reason(reason: Reason, alone: model.Fate, asked: F64) {
   if alone.retries >= 0 { expect reason != :too_big }
   if alone.retries >= 1 and alone.chance >= asked + rounding { expect reason == :crowded_out }
@@ -217,6 +224,21 @@ fn check_reason(reason: Reason, alone: model.Fate, asked: F64) {
 
 test "a plan's chances, retries and reasons agree with playing its downloads out" (seed: u32) {
   _ = check_against_model(made_up_school(seed))
+}
+
+test "however cuts break up a morning, a file's verdict agrees with playing it out" (
+  cuts: [(Small, Small); 3],
+  size: Small,
+  can_resume: Bool,
+) {
+  megabytes = if can_resume { 240 + size * 5 } else { 20 + size * 4 }
+  var diary = school(monday(), [need("a", megabytes, at(2, "09:00"), can_resume: can_resume)])
+  for (when, length) in cuts {
+    from = at(0, "08:00") + when * 5 / 2
+    diary.power.cuts.push(Span { from, to: from + 1 + length / 4 })
+  }
+
+  _ = check_against_model(diary)
 }
 
 test "the made-up schools that the model checks have every verdict" {
