@@ -19,7 +19,7 @@ const cost_of_sitting = 30
 const close_call_minutes = 3 * 60
 const cost_of_close_call = 30
 
-// A file's own sittings are at least this far apart, or they might as well be one.
+// A file's sittings in one free stretch are at least this far apart, or they might as well be one.
 const rest_minutes = 30
 
 // The connection's slots from `opens` on. One that's taken, dark or unknown is none.
@@ -57,6 +57,18 @@ pub fn Line.has_time_before(self, minute: Minute) -> Bool {
 // A slot that's only partly in this time is taken too.
 pub fn Line.reserve(edit self, from: Int, to: Int) {
   for index in @slots_before(from)..@slots_before(to + slot_minutes - 1) { @slots[index] = none }
+}
+
+// Takes a sitting and a rest on each side, which stops at the edges of the sitting's free stretch.
+fn Line.reserve_with_rests(edit self, sitting: Span) {
+  var from: Int = sitting.from, to: Int = sitting.to
+  while sitting.from - from < rest_minutes and @is_free_at(from - 1) { from -= slot_minutes }
+  while to - sitting.to < rest_minutes and @is_free_at(to) { to += slot_minutes }
+  @reserve(from, to)
+}
+
+fn Line.is_free_at(self, minute: Int) -> Bool {
+  @opens <= minute < @closes() and @slots[@slots_before(minute)] is not none
 }
 
 // A sitting starts on a quarter of an hour, or as soon as the line comes free.
@@ -116,7 +128,7 @@ fn Line.gather_sittings(self, need: Need, target: F64, limit: Int) -> Proposal {
 
     proposal.odds.end_sitting()
     proposal.sittings.push(span)
-    free.reserve(span.from - rest_minutes, span.to + rest_minutes)
+    free.reserve_with_rests(span)
   }
 
   proposal
