@@ -1,7 +1,7 @@
 import test_tabs { BrowserTab, css, role, wait }
 import ../rules/diary { Diary }
-import ../rules/samples { span, steady_weeks }
-import ../visits { open_with, weekday_mornings }
+import ../rules/samples { at, span, steady_weeks }
+import ../visits { lesson, open_school, open_with, wait_minutes, weekday_mornings }
 
 with test_tabs
 
@@ -71,4 +71,14 @@ test "a lesson joins the past ones when its time comes" {
   wait(61m)
   tab.click("1 past lesson")
   expect tab.texts(css(".badge")) == ["Never arrived"]
+}
+
+test "a lesson can be put off even if its time comes while it's being changed" {
+  tab = open_school([lesson("Film", 120, at(0, "09:02"))])
+  tab.click("Lessons")
+  tab.click("Change Film class")
+  tab.type("Day", "2027-03-05")
+  wait_minutes(2)
+  tab.click("Save lesson")
+  expect tab.texts(css("article hgroup p")) == ["Fri, Mar 5, 09:02"]
 }
