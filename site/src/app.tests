@@ -1,4 +1,8 @@
 import test_tabs { css, open_tab }
+import ./rules/diary { Timer }
+import ./rules/power { Power }
+import ./rules/samples { at, finished, span }
+import ./visits { lesson, open_with, wait_minutes, weekday_mornings }
 
 with test_tabs
 
@@ -17,4 +21,30 @@ test "a saved diary that can't be read is owned up to" {
   tab = open_tab("/")
   tab.store(:unsent, "diary", `{"attempts": 7}`)
   expect tab.has_text(css(".alert"), "couldn’t be read")
+}
+
+// In these three minutes a lesson starts, a cut ends, and the stopwatch's held time runs out.
+test "no form loses what's been typed as time passes" {
+  (title, opener, field, typed) = each(
+    ("Plan", "Log an attempt", "Whole size in MB", "77"),
+    ("Plan", "It broke", "MB it had reached", "77"),
+    ("Diary", "Correct the attempt of Mon, Feb 22, 08:00", "Name (optional)", "Atlas"),
+    ("Lessons", "Add a lesson", "Lesson", "Rivers"),
+    ("Lessons", "Change Film class", "Lesson", "Rivers"),
+    ("Power", "Sat", "On at", "07:00"),
+    ("Power", "Sat", "Cut at", "07:00"),
+  )
+
+  tab = open_with(Diary {
+    attempts: [finished(at(-7, "08:00"), 120, 600)],
+    lessons: [lesson("Film", 120, at(0, "09:02"))],
+    power: Power { ..weekday_mornings(), cuts: [span(0, "09:01", "09:02")] },
+    timer: Timer { file_id: "Film", start: at(0, "08:30"), until: at(0, "09:01") },
+  })
+
+  tab.click(title)
+  tab.click(opener)
+  tab.type(field, typed)
+  wait_minutes(3)
+  expect tab.value(field) == typed
 }
