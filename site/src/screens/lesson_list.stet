@@ -9,6 +9,7 @@ import ../words
 
 pub view LessonsScreen() {
   var is_adding = false
+  var editing: Lesson? = none  // It's kept here since a card is replaced when its lesson starts.
   live lessons = school.current.lessons.sorted_by(lesson => lesson.start)
   live coming = @lessons.filter(lesson => lesson.start > school.now)
   live past = @lessons.filter(lesson => lesson.start <= school.now).reversed()
@@ -21,30 +22,31 @@ pub view LessonsScreen() {
   </header>
   if @coming.is_empty() { <p class="empty">{say(:empty)}</p> }
   <div class="lessons">
-    for lesson in @coming { <LessonCard lesson={lesson}/> }
+    for lesson in @coming {
+      <LessonCard lesson={lesson} on.edit={@editing = lesson}/>
+    }
   </div>
   if not @past.is_empty() {
     <details>
       <summary>{say(:past(@past.size))}</summary>
       <div class="lessons">
-        for lesson in @past { <LessonCard lesson={lesson}/> }
+        for lesson in @past {
+          <LessonCard lesson={lesson} on.edit={@editing = lesson}/>
+        }
       </div>
     </details>
   }
   if @is_adding { <LessonForm on.close={@is_adding = false}/> }
+  if @editing is some(lesson) {
+    <LessonForm key={lesson.id} editing={lesson} on.close={@editing = none}/>
+  }
 }
 
-view LessonCard(lesson: Lesson) {
-  var is_editing = false
-
+view LessonCard(lesson: Lesson, on.edit) {
   <article class="panel">
     <header>
       <hgroup><h3>{lesson.title}</h3><p>{words.moment(lesson.start)}</p></hgroup>
-      <button
-        class="ghost icon"
-        aria-label={say(:change(lesson.title))}
-        on.click={@is_editing = true}
-      >
+      <button class="ghost icon" aria-label={say(:change(lesson.title))} on.click={on.edit()}>
         <Icon name={icons.pencil}/>
       </button>
       <button
@@ -65,9 +67,6 @@ view LessonCard(lesson: Lesson) {
       }
     </ul>
   </article>
-  if @is_editing {
-    <LessonForm editing={lesson} on.close={@is_editing = false}/>
-  }
 }
 
 view Standing(file: LessonFile) {
