@@ -1,4 +1,4 @@
-import test_tabs { BrowserTab, css, role, wait }
+import test_tabs { BrowserTab, css, open_tab, role, wait }
 import ../rules/diary { Diary }
 import ../rules/samples { at, span, steady_weeks }
 import ../visits { lesson, open_school, open_with, wait_minutes, weekday_mornings }
@@ -81,4 +81,15 @@ test "a lesson can be put off even if its time comes while it's being changed" {
   wait_minutes(2)
   tab.click("Save lesson")
   expect tab.texts(css("article hgroup p")) == ["Fri, Mar 5, 09:02"]
+}
+
+test "saving a lesson doesn't forget a stick that another tab has ticked off" {
+  tab = open_school([lesson("Film", 120, at(3, "09:00"))])
+  tab.click("Lessons")
+  tab.click("Change Film class")
+  other = open_tab("/")
+  other.click("Lessons")
+  other.click("Got it on a stick: Film")
+  tab.click("Save lesson")
+  expect tab.texts(css(".badge")) == ["Here on a stick"]
 }
