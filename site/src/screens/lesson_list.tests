@@ -1,3 +1,4 @@
+import json
 import test_tabs { BrowserTab, css, open_tab, role, wait }
 import ../rules/diary { Diary }
 import ../rules/samples { at, span, steady_weeks }
@@ -92,4 +93,36 @@ test "saving a lesson doesn't forget a stick that another tab has ticked off" {
   other.click("Got it on a stick: Film")
   tab.click("Save lesson")
   expect tab.texts(css(".badge")) == ["Here on a stick"]
+}
+
+// Returns the saved diary, after one tab has renamed the lesson and another has pressed `button`.
+fn rename_around(title: Str, button: Str, is_form_open: Bool) -> Diary? {
+  var film = lesson("Film", 120, at(3, "09:00"))
+  film.files.push(LessonFile { ..film.files[0], id: "Map", name: "Map", is_on_stick: true })
+  tab = open_school([film, lesson("Song", 5, at(3, "10:00"))])
+  tab.click("Lessons")
+  if is_form_open { tab.click("Change Film class") }
+
+  other = open_tab("/")
+  other.click(title)
+  other.click(button)
+  if not is_form_open { tab.click("Change Film class") }
+  tab.type("Lesson", "Rivers")
+  tab.click("Save lesson")
+  json.try_decode<Diary>(try tab.stored(:unsent, "diary"))
+}
+
+test "whatever another tab does outside a lesson's form, it's as if the form was opened later" {
+  (title, button) = each(
+    ("Lessons", "Got it on a stick: Film"),
+    ("Lessons", "Still need it: Map"),
+    ("Lessons", "Got it on a stick: Song"),
+    ("Lessons", "Delete Song class"),
+    ("Diary", "Delete the attempt of Tue, Feb 23, 08:00"),
+    ("Plan", "Time it: Film"),
+    ("Plan", "95%"),
+  )
+
+  in_turn = rename_around(title, button, false)
+  expect in_turn is not none and rename_around(title, button, true) == in_turn
 }
