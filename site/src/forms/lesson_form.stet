@@ -22,7 +22,7 @@ pub view LessonForm(editing: read Lesson? = none, on.close) {
       return
     }
 
-    school.change(diary => diary.put(:lesson(lesson)))
+    school.change(diary => diary.put_from_form(copy lesson))
     on.close()
   }
 

@@ -102,6 +102,15 @@ pub fn Diary.file(self, id: Str) -> LessonFile? {
   none
 }
 
+// A lesson's form doesn't show which files are on a stick, so it has no say in that.
+pub fn Diary.put_from_form(edit self, take lesson: Lesson) {
+  for edit file in lesson.files {
+    if @file(file.id) is some(saved) { file.is_on_stick = saved.is_on_stick }
+  }
+
+  @put(:lesson(lesson))
+}
+
 pub fn Diary.timed_file(self) -> LessonFile? { @file(try @timer?.file_id) }
 
 pub fn Diary.set_on_stick(edit self, file_id: Str, is_on_stick: Bool) {
