@@ -1,8 +1,9 @@
 import test_tabs { css, open_tab }
 import ./rules/diary { Timer }
+import ./rules/lessons { Lesson }
 import ./rules/power { Power }
 import ./rules/samples { at, finished, span }
-import ./visits { lesson, open_with, wait_minutes, weekday_mornings }
+import ./visits { lesson, listed, open_school, open_with, wait_minutes, weekday_mornings }
 
 with test_tabs
 
@@ -20,6 +21,13 @@ test "a school's own diary has none of the example's evidence" {
 test "a saved diary that can't be read is owned up to" {
   tab = open_tab("/")
   tab.store(:unsent, "diary", `{"attempts": 7}`)
+  expect tab.has_text(css(".alert"), "couldn’t be read")
+}
+
+test "a saved diary that repeats a file isn't planned from" {
+  film = lesson("Film", 60, at(3, "09:00"))
+  tab = open_school([film, Lesson { ..film, id: "another" }])
+  expect not listed(tab).any(it => it.starts_with("Film"))
   expect tab.has_text(css(".alert"), "couldn’t be read")
 }
 
