@@ -1,8 +1,8 @@
 import test_tabs { BrowserTab, css }
 import ./rules/diary { Timer }
 import ./rules/lessons { Lesson }
-import ./rules/samples { at }
-import ./visits { lesson, listed, open_on_tuesday, open_school }
+import ./rules/samples { at, made_up_school }
+import ./visits { lesson, listed, open_on_tuesday, open_school, open_with }
 
 with test_tabs
 
@@ -42,6 +42,24 @@ test "a diary or a copy whose stopwatch has no record of later sittings still op
   expect tab.is_visible("The plan keeps the line free until 08:35.")
   expect listed(tab) == ["B: Today 08:35 until 09:10"]
   expect tab.attribute(css(".held"), "aria-label") == "A, 08:00–08:35"
+}
+
+test "the browser's storage is refused whenever a copy of it would be" {
+  var diary = made_up_school(1)
+  flaw = each(0..7)
+  match flaw {
+    0 => diary.attempts.push(copy diary.attempts[0])
+    1 => diary.lessons.push(Lesson { ..diary.lessons[0], files: [] })
+    2 => diary.lessons.push(Lesson { ..diary.lessons[0], id: "another" })
+    3 => diary.power.periods.push(copy diary.power.periods[0])
+    4 => diary.power.cuts.push(diary.power.cuts[0])
+    5 => diary.timer = Timer { file_id: none, start: at(0, "08:00"), until: at(3, "08:01") }
+    else => {}
+  }
+
+  is_sound = flaw == 6
+  expect (read_backup(write_backup(diary)) is not none) == is_sound
+  expect open_with(diary).has_text(css("main"), "couldn’t be read") == not is_sound
 }
 
 test "a file that isn't a sound diary changes nothing" {
