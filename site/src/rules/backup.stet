@@ -1,4 +1,4 @@
-// The diary as a file, to keep safe or to carry to another computer.
+// The diary as a file, to keep safe or to carry to another computer, and the checks on reading one.
 import json { Json }
 import ./attempts { longest_attempt }
 import ./diary { Diary }
@@ -12,7 +12,16 @@ pub fn write_backup(diary: Diary) -> Text { json.encode(Backup { school_download
 pub fn read_backup(text: Str) -> Diary? {
   claim if result is some(opened) { have_distinct_files(opened.lessons) }
 
-  diary = (try json.try_decode<Backup>(text)).school_download_diary
+  if_sound((try json.try_decode<Backup>(text)).school_download_diary)
+}
+
+pub fn read_stored(text: Str) -> Diary? {
+  claim if result is some(opened) { have_distinct_files(opened.lessons) }
+
+  if_sound(try json.try_decode<Diary>(text))
+}
+
+fn if_sound(take diary: Diary) -> Diary? {
   if has_repeats(diary) or holds_too_long(diary) { none } else { diary }
 }
 
@@ -21,7 +30,7 @@ fn holds_too_long(diary: Diary) -> Bool {
   diary.timer is some(timer) and timer.until - timer.start > longest_attempt
 }
 
-// The page never writes an entry twice, but a file may have been edited by hand.
+// The page never writes an entry twice, but what it wrote may have been edited by hand.
 fn has_repeats(diary: Diary) -> Bool {
   claim result or have_distinct_files(diary.lessons)
 
