@@ -74,3 +74,11 @@ test "a new diary says where to begin" {
   tab.click("Set the power hours")
   expect tab.is_visible("Add these hours")
 }
+
+test "a printed plan says which day its “Today” was" {
+  tab = open_school([lesson("Film", 120, at(3, "09:00"))])
+  tab.set_printing(true)
+  expect tab.is_visible("Printed on Mon, Mar 1, 09:00. “Today” means that day.")
+  tab.set_printing(false)
+  expect not tab.is_visible("Printed on Mon, Mar 1, 09:00. “Today” means that day.")
+}
