@@ -56,3 +56,11 @@ test "no form loses what's been typed as time passes" {
   wait_minutes(3)
   expect tab.value(field) == typed
 }
+
+test "on paper, any screen that speaks of today or tomorrow gives today's date" {
+  tab = open_school([lesson("Film", 120, at(3, "09:00"))])
+  tab.click(each("Plan", "Lessons", "Connection", "Diary", "Power"))
+  tab.set_printing(true)
+  paper = tab.screen()
+  expect paper.contains("Mon, Mar 1") or not (paper.contains("Today") or paper.contains("Tomorrow"))
+}
