@@ -15,3 +15,4 @@
 .done .step-number { color: var(--success); background: var(--success-soft) }
 
 @media print { .controls { display: none } }
+@media screen { .printed { display: none } }

@@ -4,6 +4,7 @@ import locale
 import messages
 import ../rules/diary { Caution }
 import ../school
+import ../words
 import ./sitting_row { SittingRow }
 import ./stick_list { StickList }
 import ./timeline { Timeline }
@@ -17,6 +18,7 @@ pub view PlanScreen(on.step: Step) {
   if not Step.all.all(step => is_done(step)) { <FirstSteps on.step={on.step(value)}/> }
   <header class="screen-head">
     <hgroup><h2>{say(:title)}</h2><p class="summary">{summary()}</p></hgroup>
+    <p class="printed">{say(:printed(words.moment(school.now)))}</p>
     <div class="row controls">
       <CautionChoice/>
       <button class="ghost wide-only" on.click={Window.print()}>
@@ -98,6 +100,7 @@ table Say                              | text: Literal? {
   nothing_wanted                       | `No coming lesson is waiting for a file.`
   caution                              | `Lowest chance we accept`
   print                                | `Print`
+  printed(when: Text)                  | `Printed on {when}. “Today” means that day.`
   starts                               | `When to start`
   no_starts                            | `There is nothing to start.`
   later(names: Text)                   | `No room in the next two weeks, but there’s still time after that: {names}.`
