@@ -13,7 +13,13 @@ import ./rules/planner { make_plan }
 import ./rules/week { Minute, minute_at }
 
 // The power may go at any moment, and `:unsent` is the area that outlasts a crash.
-live saved = storage.slot("diary", Diary {}, from_text: read_stored, area: :unsent, on.outside_change: remove.stop())
+live saved = storage.slot(
+  "diary",
+  Diary {},
+  from_text: read_stored,
+  area: :unsent,
+  on.outside_change: remove.stop(),
+)
 
 pub var now: Minute = wall_clock()
 

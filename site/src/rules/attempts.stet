@@ -31,14 +31,10 @@ pub Attempt is fields.Fields
 
 // How much came down the line during this attempt, or none unless somebody saw both its ends.
 pub fn Attempt.received(self) -> Kilobytes? {
-  claim result
-    == if @is_resumed_unseen {
-      none
-    } else if @outcome == :finished {
-      some(@size - @resumed_from)
-    } else {
-      @reached.map(reached => reached - @resumed_from)
-    }
+  claim (result is none) == (@is_resumed_unseen or (@outcome != :finished and @reached is none))
+  claim if result is some(received) {
+    @resumed_from + received == if @outcome == :finished { @size } else { @reached else 0 }
+  }
 
   if @is_resumed_unseen { return none }
   reached = if @outcome == :finished { @size } else { try @reached }

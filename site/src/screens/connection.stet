@@ -161,7 +161,7 @@ table Say                        | text: Literal? {
   average                        | `Average speed`
   counted_on                     | `Plans count on`
   evidence(attempts: Int, length: Text, drops: Int) | `{attempts, plural, one {# attempt} other {# attempts}} spent {length} in this hour, with {drops, plural, =0 {no drops} one {# drop} other {# drops}}.`
-  unwatched_note                 | `Nobody saw how far they got, so the speed is unknown and nothing is planned here.`
+  unwatched_note                 | `Nobody saw how much they fetched, so the speed is unknown and nothing is planned here.`
   thin_note                      | `That is little to go on, so plans are extra wary of this hour.`
   untried_note                   | `Nobody has tried this hour. It could be fast or hopeless, so nothing is planned in it.`
   no_power_note                  | `The school has no power at this hour.`
