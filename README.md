@@ -4,6 +4,16 @@ A page for a school whose connection is weak. Teachers log each download, finish
 
 It's written in Stet, whose pages are experimental. It has only been tried in Chromium, and on made-up data.
 
+## Questions for the owner
+
+The spec doesn't settle these, and each can mislead a teacher. They should be answered before a release.
+
+1. **Should a retry survive the break that it was planned for?** Once a break is logged, the plan is worked out afresh, and wants room for a retry all over again. So a file that was "99% in time" with a second chance tomorrow can go to the stick list, and lose that sitting. The alternative is to keep the sitting, and flag the file as well.
+2. **Should a running file be flagged when it can no longer arrive?** If **Time it** is pressed a day early, five minutes before the power goes, the page says that nothing needs a stick until the attempt is saved. The alternative is a warning on the stopwatch.
+3. **Should a break that nobody watched make its earlier hours look safer?** It's taken to have run unbroken until the time that's logged, which may only be when it was found. One such attempt can take an hour's chance of a drop from 39% to 22%. The alternative is to count the drop, and none of the time.
+4. **Should a hopeless file be flagged over 14 days ahead?** Whatever its size, the page says that there's still time. The alternative is to flag one that no fortnight could carry.
+5. **Should the page refuse to plan when the clock is plainly wrong?** A computer that wakes in 1970 is taken to be at Monday, January 3, 2000, and is given that day's sittings as today's. The alternative is an alert whenever the clock is behind the diary's latest attempt.
+
 ## Using it
 
 A first visit shows a made-up school, which is never saved. Press **Start our own diary**, and then:
@@ -52,11 +62,12 @@ A file is *wanted* if its lesson hasn't begun, it isn't on a stick, and no attem
 | Time it holds the right time | It holds the line for the sitting's length or until the power goes, and saves all of the file's other sittings and nothing else. It says to pause just when the file resumes and that sitting can't carry it all | That the stopwatch goes on saying so |
 | Nothing starts on top of a running download | While the stopwatch runs, no sitting starts this minute. With no time held, or none left, none starts within 15 minutes | That the next sitting does start as soon as it may |
 | A running file keeps its later sittings | Until it's deleted or arrives, no other file has a minute of them before the lesson, and what's left of each stays listed if it keeps the rules above. After that, they aren't kept | That other files then take them |
-| The diary loses nothing | Saving or deleting an entry touches no other. A copy that opens is the very diary that was saved | That it's still there after a reload, and with two tabs open. That a sound copy opens, and one that repeats an entry or holds the line for over three days doesn't |
+| The diary loses nothing | Saving or deleting an entry touches no other. A copy that opens is the very diary that was saved | That it's still there after a reload, and with two tabs open, though if both correct one entry the later save wins. That an open form keeps what's typed as time passes. That a sound diary opens, from a copy or from storage, and one that repeats an entry or holds the line for over three days doesn't |
 
 ### Where the proofs stop
 
 - **At the page.** They cover site/src/rules/. That the forms and buttons pass it the right things, the saving, the computer's clock and all that's drawn are only tested.
+- **At an attempt's figures.** The speeds are proved from what's logged. What the form fills in for a resumed file is only tested, against a line whose speed is known.
 - **At the search.** Each sitting that it proposes is checked, on every call, by a proved timetable, and the planner panics if one is refused. The proofs say nothing of a call that panics, and a planner that put every file on a stick would pass them. That it finds sittings when there are some is only tested. It's greedy, so it can flag a file that a perfect planner would fit.
 - **At the chances.** They're tested on generated diaries, against a plain model that plays out every pattern of drops, and shares no code with the planner.
 - **At a running file.** Its sittings are kept whatever its chance and its room for a retry have become.
@@ -65,11 +76,12 @@ A file is *wanted* if its lesson hasn't begun, it isn't on a stick, and no attem
 
 ## What it assumes
 
-- An attempt's megabytes are spread evenly over its minutes. A break whose progress nobody saw is a drop, and gives no speed. Nor does an attempt that was resumed from where nobody saw. The form ticks that for the attempt after an unwatched one, until the amount is typed in. A pause or a power cut isn't a drop. Old attempts count as much as new ones.
+- An attempt's megabytes are spread evenly over its minutes. A break whose progress nobody saw is a drop, and gives no speed. A pause or a power cut isn't a drop. Old attempts count as much as new ones.
+- An attempt that was resumed from where nobody saw gives no speed either. The form ticks that box if the file can resume and its last attempt left its progress unknown. Typing what was already there unticks it.
 - A file that resumes goes on from where its latest attempt got to, or from where that began if nobody saw. If it reached the whole size without finishing, the file is fetched afresh.
 - A plan counts on four fifths of an hour's average speed, and on less if it has been timed for under 20 minutes. Each hour starts with half a drop in half an hour against it.
 - Drops come independently, and each costs ten minutes from the last five-minute mark, so somebody has to be near enough to restart the download. A long outage isn't allowed for, and the percentages are estimates.
-- A file gets up to five sittings of up to eight hours, in the next 14 days. The plan looks for the least time on the connection, and leans toward fewer sittings and earlier ones.
+- A file gets up to five sittings of up to eight hours, in the next 14 days. The plan looks for the least time on the connection, and leans toward fewer sittings and earlier ones. Two sittings of one file are half an hour apart, unless a cut or another file comes between them.
 - Times are those of the computer's wall clock, with no allowance for daylight saving, which Bolivia doesn't have.
 
 ## The code
