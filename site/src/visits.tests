@@ -4,7 +4,7 @@ import test_tabs { BrowserTab, css, open_blank_tab, open_tab, wait }
 import ./rules/diary { Diary }
 import ./rules/power { Power }
 import ./rules/lessons { Lesson }
-import ./rules/samples { need, period, span, steady_weeks }
+import ./rules/samples { at, need, period, span, steady_weeks }
 import ./rules/week { Minute }
 
 pub fn open_with(diary: Diary) -> BrowserTab {
@@ -30,12 +30,17 @@ pub fn open_school(lessons: List<Lesson>) -> BrowserTab {
   open_with(Diary { attempts, lessons, power: weekday_mornings() })
 }
 
-// The same school at 08:00 on Tuesday, March 2, which is the first hour that it can plan.
-pub fn open_on_tuesday(lessons: List<Lesson>) -> BrowserTab {
+// Moves the clock on from the start of a test, before the page is opened.
+pub fn skip_to(minute: Minute) {
   // With no tab open, the page's clock would move twice as far.
   blank = open_blank_tab()
-  wait(23h)
+  wait(1m * (minute - at(0, "09:00")))
   blank.close()
+}
+
+// The same school at 08:00 on Tuesday, March 2, which is the first hour that it can plan.
+pub fn open_on_tuesday(lessons: List<Lesson>) -> BrowserTab {
+  skip_to(at(1, "08:00"))
   open_school(lessons)
 }
 

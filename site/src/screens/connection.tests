@@ -1,7 +1,7 @@
 import test_tabs { BrowserTab, css }
 import ../rules/diary { Diary }
 import ../rules/samples { at, broken, finished }
-import ../visits { open_with, weekday_mornings }
+import ../visits { open_with, skip_to, weekday_mornings }
 
 with test_tabs
 
@@ -44,4 +44,23 @@ test "an hour explains its evidence, or its lack of any" {
   expect tab.has_text(css(".hour-detail"), "Nobody has tried this hour.")
   tab.click("Tuesday 10:00: Unknown")
   expect tab.texts(css(".hour-detail dd")) == ["Unknown", "0 MB/h", "78%"]
+}
+
+test "a break that nobody watched is a drop in its last hour, and says nothing of the others" {
+  skip_to(at(1, "12:00"))
+  attempts = [finished(at(-6, "08:00"), 30, 150)]
+  tab = open_with(Diary { attempts, power: weekday_mornings() })
+  tab.click("Connection")
+  tab.click("Drops")
+  expect tab.is_visible("Tuesday 08:00: 39%")
+
+  tab.click("Log an attempt")
+  tab.type("Whole size in MB", "900")
+  tab.type("Started at", "08:00")
+  tab.type("Hours it ran", "3")
+  tab.click("Broke")
+  tab.click("Save attempt")
+  expect tab.is_visible("Tuesday 08:00: 39%") and tab.is_visible("Tuesday 09:00: Unknown")
+  tab.click("Tuesday 10:00: 95%")
+  expect tab.texts(css(".hour-detail dd")) == ["Unknown", "0 MB/h", "95%"]
 }
