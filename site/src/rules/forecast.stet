@@ -119,3 +119,19 @@ pub fn learn(attempts: [Attempt]) -> Forecast {
 }
 
 pub fn Forecast.at(self, minute: Minute) -> Evidence { @hours[hour_of_week(minute)] }
+
+// Logging a break that nobody watched never lowers an hour's chance of a drop, which rises with its
+// drops and falls with its minutes.
+pub proof fn unwatched_breaks_never_reassure(
+  attempts: [Attempt],
+  logged: Attempt,
+  hour: HourOfWeek,
+) {
+  require logged.outcome == :broken, logged.reached is none
+
+  claim if learn(attempts) returns before and learn(attempts + [logged]) returns after {
+    after.hours[hour].drops >= before.hours[hour].drops
+      and after.hours[hour].minutes == before.hours[hour].minutes
+      and (after.hours[hour].is_tried() or not before.hours[hour].is_tried())
+  }
+}

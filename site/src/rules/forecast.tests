@@ -1,4 +1,4 @@
-import ./samples { at, broken, finished }
+import ./samples { at, broken, finished, made_up_school }
 
 test "an attempt is shared among its hours, and says nothing of the others" {
   hours = learn([finished(at(0, "08:40"), 80, 160)]).hours
@@ -43,4 +43,18 @@ test "each hour gets the minutes that a count of them gives" (attempt: Attempt) 
   var counted = List.filled(hours_a_week, 0)
   for minute in attempt.start..attempt.start + attempt.minutes { counted[minute / 60 % 168] += 1 }
   expect learn([attempt]).hours.map(hour => hour.minutes) == counted
+}
+
+test "logging a break that nobody watched never lowers any hour's chance of a drop" (
+  seed: u32,
+  start: week.MinuteOfDay,
+  minutes: attempts.Length,
+) {
+  logged = made_up_school(seed).attempts
+  before = learn(logged).hours
+  after = learn(logged + [broken(at(0, "00:00") + start, minutes, none)]).hours
+  for hour, evidence in before {
+    chance = evidence.drop_chance() else continue
+    expect after[hour].drop_chance() is some(now) and now >= chance
+  }
 }
