@@ -10,9 +10,8 @@ The spec doesn't settle these, and each can mislead a teacher. They should be an
 
 1. **Should a retry survive the break that it was planned for?** Once a break is logged, the plan is worked out afresh, and wants room for a retry all over again. So a file that was "99% in time" with a second chance tomorrow can go to the stick list, and lose that sitting. The alternative is to keep the sitting, and flag the file as well.
 2. **Should a running file be flagged when it can no longer arrive?** If **Time it** is pressed a day early, five minutes before the power goes, the page says that nothing needs a stick until the attempt is saved. The alternative is a warning on the stopwatch.
-3. **Should a break that nobody watched make its earlier hours look safer?** It's taken to have run unbroken until the time that's logged, which may only be when it was found. One such attempt can take an hour's chance of a drop from 39% to 22%. The alternative is to count the drop, and none of the time.
-4. **Should a hopeless file be flagged over 14 days ahead?** Whatever its size, the page says that there's still time. The alternative is to flag one that no fortnight could carry.
-5. **Should the page refuse to plan when the clock is plainly wrong?** A computer that wakes in 1970 is taken to be at Monday, January 3, 2000, and is given that day's sittings as today's. The alternative is an alert whenever the clock is behind the diary's latest attempt.
+3. **Should a hopeless file be flagged over 14 days ahead?** Whatever its size, the page says that there's still time. The alternative is to flag one that no fortnight could carry.
+4. **Should the page refuse to plan when the clock is plainly wrong?** A computer that wakes in 1970 is taken to be at Monday, January 3, 2000, and is given that day's sittings as today's. The alternative is an alert whenever the clock is behind the diary's latest attempt.
 
 ## Using it
 
@@ -55,7 +54,8 @@ A file is *wanted* if its lesson hasn't begun, it isn't on a stick, and no attem
 | The list of starting times is the plan's | It has all of the plan's sittings and no others, each once and in order | |
 | No file is forgotten | Each wanted file is in just one place: running or listed to be started, on the stick list, or left for later. It's only left for later if its lesson is over 14 days off | The reasons given for a stick, and that such a far lesson takes no time from a nearer one |
 | Untried hours are unknown, and never assumed to be fast | An hour has a speed just when somebody saw the progress of an attempt in it, and no other hour is planned, or given a speed on the timeline. That speed is never above its fastest attempt's, and a plan counts on four fifths of it at most. A date and time fall in the calendar's hour of the week | The week's squares |
-| Broken attempts are evidence | An hour's time adds up every attempt, and its speed every attempt whose progress is known, however they ended. Each broken one is a drop in the hour of its last minute | Turning drops into a chance |
+| Broken attempts are evidence | An hour's time adds up every attempt but the breaks that nobody watched, and its speed every attempt whose progress is known, however they ended. Each broken one is a drop in the hour of its last minute | Turning drops into a chance |
+| A break that nobody watched makes no hour look safer | Logging one adds no time to any hour, and takes no drop away. An hour with no other evidence stays unknown, unless it has that drop | That no hour's percentage falls |
 | Files that resume differ from those that start over | A file that resumes has its size left to fetch, less what its latest attempt reached, or began with if nobody saw. One that can't is planned in full, and nobody is told to pause it. Any sitting of its that's too short for all of it is marked as such | The odds of each kind |
 | A planned file has room for a retry | Whichever minute of its sittings the connection drops in, it still arrives, at the speeds that the plan counts on. The planner counts its retries on every call, and doesn't plan a file that has none. It's proved, in plain minutes and kilobytes, that the first one counted is really there | That there's room for more than one, where the page says so, and the time by which it should be here |
 | It has the chance that was asked for | The percentage that's shown is never lower. That's checked on every call, and a file that falls short isn't planned | That the percentage is right, or low for a file that resumes |
@@ -76,7 +76,7 @@ A file is *wanted* if its lesson hasn't begun, it isn't on a stick, and no attem
 
 ## What it assumes
 
-- An attempt's megabytes are spread evenly over its minutes. A break whose progress nobody saw is a drop, and gives no speed. A pause or a power cut isn't a drop. Old attempts count as much as new ones.
+- An attempt's megabytes are spread evenly over its minutes. A break with no "MB it had reached" is a drop in the hour of its last minute, and gives no speed and no time, since its logged end may only be when it was found. A pause or a power cut isn't a drop. Old attempts count as much as new ones.
 - An attempt that was resumed from where nobody saw gives no speed either. The form ticks that box if the file can resume and its last attempt left its progress unknown. Typing what was already there unticks it.
 - A file that resumes goes on from where its latest attempt got to, or from where that began if nobody saw. If it reached the whole size without finishing, the file is fetched afresh.
 - A plan counts on four fifths of an hour's average speed, and on less if it has been timed for under 20 minutes. Each hour starts with half a drop in half an hour against it.

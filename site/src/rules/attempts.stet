@@ -41,6 +41,13 @@ pub fn Attempt.received(self) -> Kilobytes? {
   reached - @resumed_from
 }
 
+// A break whose progress nobody saw may have come long before the end that was logged.
+pub fn Attempt.is_unwatched_break(self) -> Bool {
+  claim result == (@outcome is :broken and @reached is none)
+
+  @outcome == :broken and @reached is none
+}
+
 // Its average, in kilobytes a minute.
 pub fn Attempt.speed(self) -> Int? { (try @received()) / @minutes }
 

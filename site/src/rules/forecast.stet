@@ -9,7 +9,7 @@ type Total = Int where it >= 0
 
 pub data Evidence {
   attempts: Total = 0,
-  minutes: Total = 0,
+  minutes: Total = 0,  // A break that nobody watched adds none.
   drops: Total = 0,
   // These two leave out the attempts whose progress nobody saw.
   timed_minutes: Total = 0,
@@ -57,6 +57,11 @@ pub spec fn is_timed(attempts: [Attempt], hour: HourOfWeek) -> Bool {
   any attempt in attempts { attempt.ran_during(hour) and attempt.received() is not none }
 }
 
+// A break that nobody watched says nothing of any hour but its last.
+spec fn is_evidence(attempt: Attempt, hour: HourOfWeek) -> Bool {
+  if attempt.is_unwatched_break() { attempt.last_hour() == hour } else { attempt.ran_during(hour) }
+}
+
 // If it was timed in this hour, it averaged no more than `top` kilobytes a minute.
 spec fn is_no_faster(attempt: Attempt, hour: HourOfWeek, top: Int) -> Bool {
   received = attempt.received() else return true
@@ -65,14 +70,15 @@ spec fn is_no_faster(attempt: Attempt, hour: HourOfWeek, top: Int) -> Bool {
 
 // An attempt's kilobytes are shared among its hours by the time that it spent in each.
 fn evidence_for(attempts: [Attempt], hour: HourOfWeek) -> Evidence {
-  // Every attempt counts, however it ended, and every broken one counts as a drop.
-  claim result.minutes == attempts.sum(it => it.minutes_in(hour))
+  // Every broken attempt counts as a drop, and every attempt's time counts unless it broke unseen.
+  claim result.minutes
+    == attempts.sum(it => if it.is_unwatched_break() { 0 } else { it.minutes_in(hour) })
   claim result.kilobytes
     == attempts.sum(it => (it.received() else 0) * it.minutes_in(hour) / it.minutes)
   claim result.timed_minutes
     == attempts.sum(it => if it.received() is none { 0 } else { it.minutes_in(hour) })
   claim result.drops == attempts.count(it => it.outcome == :broken and it.last_hour() == hour)
-  claim result.is_tried() == any attempt in attempts { attempt.ran_during(hour) }
+  claim result.is_tried() == any attempt in attempts { is_evidence(attempt, hour) }
   claim result.is_tried() or result.timed_minutes == 0
   claim (result.timed_minutes > 0) == is_timed(attempts, hour)
 
@@ -85,10 +91,11 @@ fn evidence_for(attempts: [Attempt], hour: HourOfWeek) -> Evidence {
 
   var evidence = Evidence {}
   for attempt in attempts {
-    minutes = attempt.minutes_in(hour)
+    minutes = if attempt.is_unwatched_break() { 0 } else { attempt.minutes_in(hour) }
+    has_dropped = attempt.outcome == :broken and attempt.last_hour() == hour
     evidence.minutes += minutes
-    if minutes > 0 { evidence.attempts += 1 }
-    if attempt.outcome == :broken and attempt.last_hour() == hour { evidence.drops += 1 }
+    if minutes > 0 or has_dropped { evidence.attempts += 1 }
+    if has_dropped { evidence.drops += 1 }
     if attempt.received() is some(received) {
       evidence.timed_minutes += minutes
       evidence.kilobytes += received * minutes / attempt.minutes
@@ -127,7 +134,7 @@ pub proof fn unwatched_breaks_never_reassure(
   logged: Attempt,
   hour: HourOfWeek,
 ) {
-  require logged.outcome == :broken, logged.reached is none
+  require logged.outcome == :broken, logged.reached is none, attempts.size < Size.max_items()
 
   claim if learn(attempts) returns before and learn(attempts + [logged]) returns after {
     after.hours[hour].drops >= before.hours[hour].drops

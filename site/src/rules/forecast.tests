@@ -22,9 +22,9 @@ test "a drop belongs to the hour of the last minute, even in the next week" {
   expect [hours[167].minutes, hours[0].minutes, hours[1].minutes] == [30, 60, 0]
 }
 
-test "a break that nobody watched is a drop, and gives no speed" {
+test "a break that nobody watched is a drop, and gives no speed and no time" {
   hour = learn([broken(at(0, "08:00"), 30, none)]).hours[8]
-  expect hour.is_tried() and hour.drops == 1
+  expect hour.is_tried() and hour.drops == 1 and hour.minutes == 0
   expect hour.speed() is none and hour.safe_speed() == 0
 }
 
@@ -42,6 +42,7 @@ test "two lucky minutes aren't taken for a fast hour" {
 test "each hour gets the minutes that a count of them gives" (attempt: Attempt) {
   var counted = List.filled(hours_a_week, 0)
   for minute in attempt.start..attempt.start + attempt.minutes { counted[minute / 60 % 168] += 1 }
+  if attempt.outcome == :broken and attempt.reached is none { counted.fill(0) }
   expect learn([attempt]).hours.map(hour => hour.minutes) == counted
 }
 

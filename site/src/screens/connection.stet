@@ -115,7 +115,7 @@ view HourDetail(hour: HourOfWeek) {
         <dt>{say(:counted_on)}</dt><dd>{words.speed(@evidence.safe_speed())}</dd>
         <dt>{say(:drop_chance)}</dt><dd>{locale.percent(chance)}</dd>
       </dl>
-      <p>{say(:evidence(@evidence.attempts, words.length(@evidence.minutes), @evidence.drops))}</p>
+      <p>{describe(@evidence)}</p>
       if @evidence.speed() is none {
         <p>{say(:unwatched_note)}</p>
       } else if @evidence.is_thin() {
@@ -126,6 +126,11 @@ view HourDetail(hour: HourOfWeek) {
     }
     if not school.survey.is_powered[hour] { <p>{say(:no_power_note)}</p> }
   </section>
+}
+
+fn describe(evidence: Evidence) -> Text {
+  if evidence.minutes == 0 { return say(:found_broken(evidence.drops)) }
+  say(:evidence(evidence.attempts, words.length(evidence.minutes), evidence.drops))
 }
 
 view Highlights() {
@@ -161,6 +166,7 @@ table Say                        | text: Literal? {
   average                        | `Average speed`
   counted_on                     | `Plans count on`
   evidence(attempts: Int, length: Text, drops: Int) | `{attempts, plural, one {# attempt} other {# attempts}} spent {length} in this hour, with {drops, plural, =0 {no drops} one {# drop} other {# drops}}.`
+  found_broken(count: Int)       | `{count, plural, one {# attempt was} other {# attempts were}} found broken in this hour.`
   unwatched_note                 | `Nobody saw how much they fetched, so the speed is unknown and nothing is planned here.`
   thin_note                      | `That is little to go on, so plans are extra wary of this hour.`
   untried_note                   | `Nobody has tried this hour. It could be fast or hopeless, so nothing is planned in it.`

@@ -29,11 +29,11 @@ test "only the hours that were timed have a speed" {
   expect tab.texts(css(".highlights dd")) == ["Monday 08:00", "Tuesday 10:00", "2 of 20"]
 }
 
-// The rates are 1.5 drops in 120 minutes, 1.5 in 60, and 0.5 in 90.
+// The rates are 1.5 drops in 120 minutes, 1.5 in 30, and 0.5 in 90.
 test "every hour that was tried has a chance of a drop" {
   tab = open_connection()
   tab.click("Drops")
-  expect tab.texts(css(".square[data-shade]")) == ["53%", "78%", "28%"]
+  expect tab.texts(css(".square[data-shade]")) == ["53%", "95%", "28%"]
 }
 
 test "an hour explains its evidence, or its lack of any" {
@@ -43,7 +43,7 @@ test "an hour explains its evidence, or its lack of any" {
   tab.click("Monday 09:00: Unknown")
   expect tab.has_text(css(".hour-detail"), "Nobody has tried this hour.")
   tab.click("Tuesday 10:00: Unknown")
-  expect tab.texts(css(".hour-detail dd")) == ["Unknown", "0 MB/h", "78%"]
+  expect tab.texts(css(".hour-detail dd")) == ["Unknown", "0 MB/h", "95%"]
 }
 
 test "a break that nobody watched is a drop in its last hour, and says nothing of the others" {
@@ -63,4 +63,5 @@ test "a break that nobody watched is a drop in its last hour, and says nothing o
   expect tab.is_visible("Tuesday 08:00: 39%") and tab.is_visible("Tuesday 09:00: Unknown")
   tab.click("Tuesday 10:00: 95%")
   expect tab.texts(css(".hour-detail dd")) == ["Unknown", "0 MB/h", "95%"]
+  expect tab.is_visible("1 attempt was found broken in this hour.")
 }
