@@ -1,8 +1,9 @@
 import test_tabs { BrowserTab, css, open_tab, wait }
 import ./rules/diary { Diary }
+import ./rules/lessons { Lesson }
 import ./rules/samples { at, finished }
 import ./visits {
-  lesson, listed, open_on_tuesday, open_school, open_with, wait_minutes, weekday_mornings,
+  lesson, listed, open_on_tuesday, open_school, open_with, skip_to, wait_minutes, weekday_mornings,
 }
 
 with test_tabs
@@ -86,12 +87,12 @@ test "a download that outruns its held time puts the plan off by a quarter of an
 fn on_stick_list(tab: BrowserTab) -> List<Text> { tab.texts(css(".sticks li b")) }
 
 // Film would fit in Wednesday's two hours, if Course didn't need forty minutes of them.
-fn time_course() -> BrowserTab {
-  tab = open_on_tuesday([
-    lesson("Course", 600, at(3, "09:00"), can_resume: true),
-    lesson("Film", 200, at(3, "10:00")),
-  ])
+fn course_and_film() -> List<Lesson> {
+  [lesson("Course", 600, at(3, "09:00"), can_resume: true), lesson("Film", 200, at(3, "10:00"))]
+}
 
+fn time_course() -> BrowserTab {
+  tab = open_on_tuesday(course_and_film())
   expect listed(tab) == ["Course: Today 08:00 until 10:00", "Course: Tomorrow 08:00 until 08:40"]
   expect on_stick_list(tab) == ["Film"]
   tab.click("Time it: Course")
@@ -113,6 +114,27 @@ test "a running file keeps its later sitting, and the stick list stays as it was
   tab.click("Save attempt")
   expect listed(tab) == ["Course: Tomorrow 08:00 until 08:40"] and on_stick_list(tab) == ["Film"]
   expect tab.is_visible("Time it: Course")
+}
+
+test "pressing Time it five minutes before the power goes keeps tomorrow's sitting" {
+  skip_to(at(0, "11:55"))
+  tab = open_school(course_and_film())
+  planned: List<Text> = [
+    "Course: Tomorrow 08:00 until 10:00",
+    "Course: Wed, Mar 3 08:00 until 08:40",
+  ]
+  expect listed(tab) == planned and on_stick_list(tab) == ["Film"]
+  tab.click("Time it: Course")
+  if each(false, true) { tab.reload() }
+  expect listed(tab) == planned and on_stick_list(tab) == ["Film"]
+}
+
+test "pressing Time it before the power comes on keeps what's left of the first sitting" {
+  skip_to(at(1, "07:50"))
+  tab = open_school(course_and_film())
+  tab.click("Time it: Course")
+  expect listed(tab) == ["Course: Today 08:05 until 10:00", "Course: Tomorrow 08:00 until 08:40"]
+  expect on_stick_list(tab) == ["Film"]
 }
 
 fn bars(tab: BrowserTab, label: Str) -> Int { tab.count(css(".bar[aria-label='{label}']")) }
