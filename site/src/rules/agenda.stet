@@ -220,7 +220,8 @@ fn sittings_for(advice: Advice, plan: Plan) -> List<Sitting> {
 }
 
 // Time it was pressed on `started`, and the plan has been made again, at any time and whatever else
-// has changed in the diary. While the file is missing, no other has a minute that it was promised.
+// has changed in the diary. While the file is missing, no other has a minute that it was promised,
+// except in a first sitting that the held time has run into.
 pub proof fn timing_gives_nothing_away(
   before: Plan,
   started: Sitting,
@@ -231,12 +232,13 @@ pub proof fn timing_gives_nothing_away(
   require sittings_in(before).has(started), started.number == 1
   require diary.timer == started.start(before, pressed)
 
-  claim if make_plan(diary, now) returns plan {
+  claim if diary.timer is some(timer) and make_plan(diary, now) returns plan {
     every lesson in diary.lessons {
       every file in lesson.files {
         if file.id == started.need.file.id and not file.is_here(diary.attempts) {
           every promised in before.timetable.bookings {
-            if promised.file_id == file.id and promised.span != started.span {
+            if promised.file_id == file.id
+                and (promised.span != started.span or timer.until <= promised.span.from) {
               is_left_to(file.id, promised.span, lesson.start, plan.timetable.bookings)
             }
           }
