@@ -37,7 +37,7 @@ Until it runs out, the held time is drawn in gold on the timeline, wherever it h
 
 With no time held, or once it has run out, no sitting starts sooner than 15 minutes from now. That's a margin and not a forecast: the page can't know when the download will end, and it may well take longer. So the sittings keep moving later until the attempt is saved or discarded, and a file whose lesson is close can end up on the stick list.
 
-The file's later sittings, second chances included, stay its own until the attempt is saved or discarded, and then the plan is worked out afresh. They're freed if the file is deleted or arrives. Its first sitting is the one that's being timed, even if **Time it** was pressed a day early, so that one's planned time isn't kept.
+The file's later sittings, second chances included, stay its own until the attempt is saved or discarded, and then the plan is worked out afresh. They're freed if the file is deleted or arrives. If **Time it** was pressed so early that the held time, even an empty one, ends by the first sitting's planned start, that sitting is kept too, as one of the later ones. Otherwise it's the one that's being timed, and its planned time isn't kept.
 
 - A later sitting isn't shown if any of it loses its power or its known speed, or would end after the lesson starts. Whatever part of it comes before the lesson still goes to no other file, since this one is likely to want it back.
 - If the stopwatch runs on toward a later sitting, the 15 minutes apply to that too, and it's shown with a later start and the same end. If that's too short for a file that can't resume, its row says to stop it, and not to pause.
@@ -59,7 +59,7 @@ A file is *wanted* if its lesson hasn't begun, it isn't on a stick, and no attem
 | Files that resume differ from those that start over | A file that resumes has its size left to fetch, less what its latest attempt reached, or began with if nobody saw. One that can't is planned in full, and nobody is told to pause it. Any sitting of its that's too short for all of it is marked as such | The odds of each kind |
 | A planned file has room for a retry | Whichever minute of its sittings the connection drops in, it still arrives, at the speeds that the plan counts on. The planner counts its retries on every call, and doesn't plan a file that has none. It's proved, in plain minutes and kilobytes, that the first one counted is really there | That there's room for more than one, where the page says so, and the time by which it should be here |
 | It has the chance that was asked for | The percentage that's shown is never lower. That's checked on every call, and a file that falls short isn't planned | That the percentage is right, or low for a file that resumes |
-| Time it holds the right time | It holds the line for the sitting's length or until the power goes, and saves all of the file's other sittings and nothing else. It says to pause just when the file resumes and that sitting can't carry it all | That the stopwatch goes on saying so |
+| Time it holds the right time | It holds the line for the sitting's length or until the power goes, and saves all of the file's other sittings, the first too if the held time ends by its start, and nothing else. It says to pause just when the file resumes and that sitting can't carry it all | That the stopwatch goes on saying so |
 | Nothing starts on top of a running download | While the stopwatch runs, no sitting starts this minute. With no time held, or none left, none starts within 15 minutes | That the next sitting does start as soon as it may |
 | A running file keeps its later sittings | Until it's deleted or arrives, no other file has a minute of them before the lesson, and what's left of each stays listed if it keeps the rules above. After that, they aren't kept | That other files then take them |
 | The diary loses nothing | Saving or deleting an entry touches no other. A copy that opens is the very diary that was saved | That it's still there after a reload, and with two tabs open, though if both correct one entry the later save wins. That an open form keeps what's typed as time passes. That a sound diary opens, from a copy or from storage, and one that repeats an entry or holds the line for over three days doesn't |

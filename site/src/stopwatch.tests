@@ -12,7 +12,7 @@ test "a timed download that breaks is resumed from where it got to" {
   tab = open_school([lesson("Course", 400, at(3, "09:00"), can_resume: true)])
   tab.click("Time it: Course")
   expect tab.is_visible("The plan keeps the line free until 10:50.")
-    and tab.count(css(".sitting")) == 0
+  expect listed(tab) == ["Course: Tomorrow 08:00 until 09:50"]
   wait(65m + 20s)
   tab.reload()
   expect tab.is_visible("Started at 09:00, 1 h 5 min ago.")

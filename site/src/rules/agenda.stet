@@ -62,17 +62,19 @@ pub fn Sitting.start(self, plan: Plan, now: Minute) -> Timer {
   claim every minute in now..result.until { power.is_on(minute) }
   claim result.until == planned_end or not power.is_on(result.until)
 
-  // All of the file's other sittings are saved, in order, and nothing else is.
+  // All of the file's other sittings are saved, in order, and so is this one if the held time
+  // doesn't reach it. Nothing else is.
+  spec is_ahead = result.until <= @span.from
   claim if @is_first_in(plan) {
     every booking in plan.timetable.bookings {
-      if booking.file_id == @need.file.id and booking.span != @span {
+      if booking.file_id == @need.file.id and (booking.span != @span or is_ahead) {
         result.later.has(booking.span)
       }
     }
   }
 
   claim every span in result.later {
-    span != @span and any booking in plan.timetable.bookings {
+    (span != @span or is_ahead) and any booking in plan.timetable.bookings {
       booking.file_id == @need.file.id and booking.span == span
     }
   }
@@ -84,11 +86,13 @@ pub fn Sitting.start(self, plan: Plan, now: Minute) -> Timer {
     every span in result.later { result.until <= span.from }
   }
 
+  until = plan.timetable.conditions.power.lasts_until(now, now + @span.minutes())
+  kept_from = if until <= @span.from { @span.from } else { @span.to }
   Timer {
     file_id: @need.file.id,
     start: now,
-    until: plan.timetable.conditions.power.lasts_until(now, now + @span.minutes()),
-    later: plan.timetable.sittings_of(@need.file.id).filter(span => span.from >= @span.to),
+    until,
+    later: plan.timetable.sittings_of(@need.file.id).filter(span => span.from >= kept_from),
     should_pause: @purpose() == :part,
   }
 }

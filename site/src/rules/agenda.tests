@@ -34,7 +34,10 @@ test "whichever file is started, and however long it runs, its later sittings st
   firsts = sittings_in(before).filter(it => it.number == 1)
   started = firsts[choice % firsts.size]
   id = started.need.file.id
-  later = sittings_in(before).filter(it => it.need.file.id == id and it.number > 1)
+
+  // There's power all morning, so the line is held for the whole length of the first sitting.
+  is_early = pressed + started.span.minutes() <= started.span.from
+  later = sittings_in(before).filter(it => it.need.file.id == id and (it.number > 1 or is_early))
 
   diary.timer = started.start(before, pressed)
   cut_from = at(cut.0 % 5, "08:00") + cut.1 * 2

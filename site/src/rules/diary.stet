@@ -22,7 +22,7 @@ pub data Timer is Json {
   file_id: Text?,
   start: Minute,
   until: Minute,
-  later: List<Span> = [],      // The other sittings that its file had when it was started.
+  later: List<Span> = [],      // Its file's sittings then, but for one that the held time reaches.
   should_pause: Bool = false,  // Whether this sitting was planned to fetch only a part of the file.
 }
 
