@@ -3,7 +3,7 @@ import ./rules/diary { Diary }
 import ./rules/lessons { Lesson }
 import ./rules/samples { at, finished }
 import ./visits {
-  lesson, listed, open_on_tuesday, open_school, open_with, skip_to, wait_minutes, weekday_mornings,
+  add_cut, lesson, listed, on_stick_list, open_on_tuesday, open_school, open_with, skip_to, wait_minutes, weekday_mornings,
 }
 
 with test_tabs
@@ -84,8 +84,6 @@ test "a download that outruns its held time puts the plan off by a quarter of an
   expect listed(tab) == ["B: Today 09:05 until 09:40"]
 }
 
-fn on_stick_list(tab: BrowserTab) -> List<Text> { tab.texts(css(".sticks li b")) }
-
 // Film would fit in Wednesday's two hours, if Course didn't need forty minutes of them.
 fn course_and_film() -> List<Lesson> {
   [lesson("Course", 600, at(3, "09:00"), can_resume: true), lesson("Film", 200, at(3, "10:00"))]
@@ -161,16 +159,6 @@ test "a second chance is kept until its file has arrived" {
   tab.click("Save attempt")
   expect listed(tab) == ["Map: Tomorrow 08:00 until 08:55"]
   expect tab.is_visible("Nothing needs a trip to town.")
-}
-
-fn add_cut(tab: BrowserTab, date: Str, from: Str, to: Str) {
-  tab.click("Power")
-  tab.type("Cut on", date)
-  tab.type("Cut at", from)
-  tab.type("Back on", date)
-  tab.type("Back at", to)
-  tab.click("Add this cut")
-  tab.click("Plan")
 }
 
 // After the short cut Film would fit, but only until Course's attempt was saved.

@@ -52,3 +52,15 @@ pub fn listed(tab: BrowserTab) -> List<Text> {
   (names, times) = (tab.texts(css(".sitting .what b")), tab.texts(css(".when > *")))
   List.filled_by(names.size, i => "{names[i]}: {times[i * 3..i * 3 + 3].join(" ")}")
 }
+
+pub fn on_stick_list(tab: BrowserTab) -> List<Text> { tab.texts(css(".sticks li b")) }
+
+pub fn add_cut(tab: BrowserTab, date: Str, from: Str, to: Str, back_on: Str? = none) {
+  tab.click("Power")
+  tab.type("Cut on", date)
+  tab.type("Cut at", from)
+  tab.type("Back on", back_on else date)
+  tab.type("Back at", to)
+  tab.click("Add this cut")
+  tab.click("Plan")
+}

@@ -1,7 +1,7 @@
 import test_tabs { css }
 import ../rules/diary { Diary }
 import ../rules/samples { at }
-import ../visits { lesson, open_school, open_with }
+import ../visits { add_cut, lesson, listed, on_stick_list, open_on_tuesday, open_school, open_with }
 
 with test_tabs
 
@@ -65,6 +65,25 @@ test "asking for a higher chance sends a borderline file to the stick" {
   tab.click("95%")
   expect tab.texts(css(".reason"))
     == ["The best times found give it a 91% chance, and you asked for 95%."]
+}
+
+test "a far lesson's file is only told that there's still time if a fortnight could carry it" {
+  due = at(30, "09:00")
+  tab = open_on_tuesday([
+    lesson("Archive", 900_000, due, can_resume: true),
+    lesson("Film", 600, due),
+    lesson("Song", 100, due),
+  ])
+
+  expect listed(tab) == ["Song: Today 08:00 until 08:55"]
+  expect on_stick_list(tab) == ["Film", "Archive"]
+  add_cut(tab, "2027-03-02", "00:00", "00:00", back_on: "2027-03-17")
+  expect tab.is_visible("No room in the next two weeks, but there’s still time after that: Song.")
+  expect listed(tab).is_empty() and on_stick_list(tab) == ["Film", "Archive"]
+  expect tab.texts(css(".reason")) == [
+    "It has to come in one go, and no sitting before the lesson is long enough.",
+    "It’s too big to fetch before the lesson, even in up to 5 sittings.",
+  ]
 }
 
 test "a new diary says where to begin" {
