@@ -165,6 +165,30 @@ test "a lesson beyond the days planned changes nothing for those within them" (
   expect with_it.timetable.bookings.filter(it => it.file_id != "0") == without.timetable.bookings
 }
 
+// These schools have no power as Monday begins, so a fortnight from then splits none of their
+// hours.
+test "a far file that isn't planned fares as it would in a fortnight with no cuts or other files" (
+  seed: u32,
+  now: MinuteOfDay,
+  days_cut: Small,
+) {
+  var diary = made_up_school(seed)
+  monday = at(0, "00:00")
+  alone = Diary {
+    ..diary,
+    lessons: [Lesson { ..diary.lessons[0], start: at(14, "00:00") }],
+    power: Power { periods: diary.power.periods },
+  }
+
+  diary.lessons[0].start = at(40, "09:00")
+  diary.power.cuts.push(Span { from: monday, to: monday + 1 + days_cut * 500 })
+  verdict = make_plan(diary, monday + now).advice_for("0")?.verdict
+  match make_plan(alone, monday).advice[0].verdict {
+    :stick(reason) => expect verdict == some(:stick(reason))
+    else => expect verdict is some(:download(_) | :later)
+  }
+}
+
 const rounding = 0.000001
 
 // Returns the plan's verdicts, once they've been checked.
