@@ -10,8 +10,7 @@ The spec doesn't settle these, and each can mislead a teacher. They should be an
 
 1. **Should a retry survive the break that it was planned for?** Once a break is logged, the plan is worked out afresh, and wants room for a retry all over again. So a file that was "99% in time" with a second chance tomorrow can go to the stick list, and lose that sitting. The alternative is to keep the sitting, and flag the file as well.
 2. **Should a running file be flagged when it can no longer arrive?** If **Time it** is pressed a day early, five minutes before the power goes, the page says that nothing needs a stick until the attempt is saved. The alternative is a warning on the stopwatch.
-3. **Should a hopeless file be flagged over 14 days ahead?** Whatever its size, the page says that there's still time. The alternative is to flag one that no fortnight could carry.
-4. **Should the page refuse to plan when the clock is plainly wrong?** A computer that wakes in 1970 is taken to be at Monday, January 3, 2000, and is given that day's sittings as today's. The alternative is an alert whenever the clock is behind the diary's latest attempt.
+3. **Should the page refuse to plan when the clock is plainly wrong?** A computer that wakes in 1970 is taken to be at Monday, January 3, 2000, and is given that day's sittings as today's. The alternative is an alert whenever the clock is behind the diary's latest attempt.
 
 ## Using it
 
@@ -52,7 +51,7 @@ A file is *wanted* if its lesson hasn't begun, it isn't on a stick, and no attem
 | They never run without power | Every planned minute is in one of the weekly periods, which may cross midnight, and in no cut | |
 | They fit between now and the lesson | Every sitting is for a wanted file, doesn't start in the past, and ends by the start of that file's lesson | |
 | The list of starting times is the plan's | It has all of the plan's sittings and no others, each once and in order | |
-| No file is forgotten | Each wanted file is in just one place: running or listed to be started, on the stick list, or left for later. It's only left for later if its lesson is over 14 days off | The reasons given for a stick, and that such a far lesson takes no time from a nearer one |
+| No file is forgotten | Each wanted file is in just one place: running or listed to be started, on the stick list, or left for later. It's only left for later if its lesson is over 14 days off | The reasons given for a stick. That a far lesson takes no time from a nearer one. That its file is only left for later if it could be planned in a fortnight with no cuts and no other files, and otherwise gets that fortnight's reason now |
 | Untried hours are unknown, and never assumed to be fast | An hour has a speed just when somebody saw the progress of an attempt in it, and no other hour is planned, or given a speed on the timeline. That speed is never above its fastest attempt's, and a plan counts on four fifths of it at most. A date and time fall in the calendar's hour of the week | The week's squares |
 | Broken attempts are evidence | An hour's time adds up every attempt but the breaks that nobody watched, and its speed every attempt whose progress is known, however they ended. Each broken one is a drop in the hour of its last minute | Turning drops into a chance |
 | A break that nobody watched makes no hour look safer | Logging one adds no time to any hour, and takes no drop away. An hour with no other evidence stays unknown, unless it has that drop | That no hour's percentage falls |

@@ -17,7 +17,8 @@ pub type Reason =
   | too_risky(percent: Int)
   | crowded_out  // It would fit if other files didn't need the same hours.
 
-// A file is left for `later` if it doesn't fit yet, and its lesson is beyond the days planned.
+// A file is left for `later` if its lesson is beyond the days planned, and it doesn't fit in them
+// but would in a usual fortnight.
 pub type Verdict = download(Outlook) | stick(Reason) | later | running
 
 pub data Advice { need: Need, verdict: Verdict }
@@ -299,7 +300,8 @@ fn plan_in_order(wanted: [Need], conditions: Conditions, goal: Goal) -> Plan {
     } else if book(edit timetable, edit line, need, goal) is some(outlook) {
       :download(outlook)
     } else if need.due > whole_line.closes() {
-      :later
+      reason = why_not(Need { ..need, due: last_minute }, Line.usual(conditions), goal)
+      if reason == :crowded_out { :later } else { :stick(reason) }
     } else {
       :stick(why_not(need, whole_line, goal))
     }

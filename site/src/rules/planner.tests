@@ -31,9 +31,15 @@ test "each kind of file that can't be planned gets its own reason" {
   expect verdicts(school([], [need("a", 1, due)])) == [:stick(:no_hours)]
   expect verdicts(school(monday(), [need("a", 481, due)])) == [:stick(:too_big)]
   expect verdicts(school(monday(), [need("a", 480, due)])) == [:stick(:no_retry)]
-  expect verdicts(school(monday(), [need("a", 481, at(20, "09:00"))])) == [:later]
+  expect verdicts(school(monday(), [need("a", 481, at(20, "09:00"))])) == [:stick(:too_big)]
   expect verdicts(school(monday(), [need("a", 200, due), need("b", 200, due)]))
     is [:download(_), :stick(:crowded_out)]
+}
+
+// It needs two whole mornings, and the fortnight that starts at 09:00 has only one.
+test "a far file isn't given up on because the days planned start in the middle of its hours" {
+  diary = school(monday(), [need("a", 400, at(40, "09:00"))])
+  expect make_plan(diary, at(0, "09:00")).advice[0].verdict == :later
 }
 
 test "known hours are no use without power" {

@@ -1,6 +1,7 @@
 // Looks for the least time on the connection that gets one file through.
 import ./lessons { Need }
 import ./odds { Odds, Slot, slot_in, slot_minutes }
+import ./power { Power }
 import ./room { is_on_marks }
 import ./timetable { Conditions }
 import ./week { Minute, Span, last_minute, minutes_a_day }
@@ -35,6 +36,14 @@ pub fn Line.new(conditions: Conditions) -> Line {
   })
 
   Line { opens: conditions.opens, slots }
+}
+
+// Any fortnight with no cuts. It begins in a gap, if there is one, so as to split no free stretch.
+pub fn Line.usual(conditions: Conditions) -> Line {
+  power = Power { periods: conditions.power.periods }
+  slots = Line(Conditions { power, forecast: conditions.forecast, opens: 0 }).slots
+  gap = slots.find_where(slot => slot is none) else 0
+  Line { opens: gap * slot_minutes, slots: slots[gap..] + slots[..gap] }
 }
 
 fn usable_slot(conditions: Conditions, from: Minute) -> Slot? {
