@@ -85,6 +85,6 @@ A file is *wanted* if its lesson hasn't begun, it isn't on a stick, and no attem
 
 ## The code
 
-site/src/rules/ has the rules, with no vars or views: start at forecast, odds, search, timetable and planner. room says what room for a retry means, model.tests has the plain model, and proofs/ has the lemmas. site/src/school.stet has the state, and screens/ and forms/ have most of the views.
+site/src/rules/ has the rules, with no vars or views: start at forecast, odds, search, sharing, timetable and planner. room says what room for a retry means, model.tests has the plain model, and proofs/ has the lemmas. site/src/school.stet has the state, and screens/ and forms/ have most of the views.
 
 It uses Stet's look, data table, tabs, dialogs, toasts, tooltips, icons and file button. It leaves three parts that might have fitted. The combobox is more than a short list of files needs. The range slider can't give power hours that cross midnight. The data table isn't used for the week's squares, which are a picture with nothing to sort or filter.

@@ -1,8 +1,8 @@
 // The planner's advice about a file, in words.
 import messages
 import ./rules/lessons { LessonFile }
-import ./rules/planner { Reason }
 import ./rules/search { most_sittings }
+import ./rules/verdicts { Reason }
 import ./school
 import ./words
 

@@ -2,9 +2,10 @@
 import ./diary { Diary, Timer }
 import ./lessons { LessonFile, Need, have_distinct_files }
 import ./outlook { Outlook, carries_it_all }
-import ./planner { Advice, Plan, is_left_to, make_plan }
+import ./planner { Plan, is_left_to, make_plan }
 import ./room { fits_once, is_on_marks }
 import ./timetable { Booking, are_in_turn }
+import ./verdicts { Advice }
 import ./week { Minute, Span }
 
 part proofs/agenda

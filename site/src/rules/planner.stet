@@ -1,49 +1,13 @@
-// Shares the connection among the files of the coming lessons, and says which to bring on a stick.
+// Makes the plan: it has the connection shared among the coming lessons' files, and books each
+// share.
 import ./diary { Diary, Timer }
 import ./forecast { is_timed, learn }
 import ./lessons { Need, have_distinct_files, needs }
 import ./odds { slot_minutes }
-import ./outlook { Outlook, percent_of }
-import ./room { has_room_for_retry }
-import ./search { Line, days_planned, is_enough }
+import ./sharing { Goal, Share, are_in_order, share_out }
 import ./timetable { Booking, Conditions, Timetable, are_in_turn }
-import ./week { Minute, Span, hour_of_week, last_minute, minutes_a_day }
-
-// Why a file is better brought on a memory stick.
-pub type Reason =
-  | no_hours  // No hour before the lesson has both power and a known speed.
-  | too_big   // It wouldn't finish even if nothing broke.
-  | no_retry  // It would only finish if nothing broke.
-  | too_risky(percent: Int)
-  | crowded_out  // It would fit if other files didn't need the same hours.
-
-// A file is left for `later` if its lesson is beyond the days planned, and it doesn't fit in them
-// but would in a usual fortnight.
-pub type Verdict = download(Outlook) | stick(Reason) | later | running
-
-pub data Advice { need: Need, verdict: Verdict }
-
-pub spec fn Advice.is_planned(self) -> Bool { @verdict is :download(_) | :running }
-
-// The booking is for this planned file, with its lesson's start as the deadline.
-pub spec fn Advice.accounts_for(self, booking: Booking) -> Bool {
-  @need.file.id == booking.file_id and @need.due == booking.due and @is_planned()
-}
-
-pub spec fn Advice.reaches(self, percent: Int) -> Bool {
-  :download(outlook) = @verdict else return true
-  outlook.percent >= percent and outlook.retries >= 1
-}
-
-// If it's to be downloaded, the file's sittings leave room for a retry, and its outlook is theirs.
-pub spec fn Advice.is_backed_by(self, timetable: Timetable) -> Bool {
-  :download(outlook) = @verdict else return true
-  sittings = timetable.spans_of(@need.file.id)
-  outlook.retries >= 1
-    and are_in_turn(sittings)
-    and has_room_for_retry(@need, sittings, timetable.conditions.forecast)
-    and outlook.is_true_of(@need, sittings, timetable.conditions.forecast)
-}
+import ./verdicts { Advice }
+import ./week { Minute, Span, hour_of_week, last_minute }
 
 pub type Plan {
   pub readonly timetable: Timetable,
@@ -175,21 +139,8 @@ pub fn make_plan(diary: Diary, now: Minute) -> Plan {
   kept = kept_sittings(diary)
   conditions = Conditions { power: diary.power, forecast: learn(diary.attempts), opens, kept }
   wanted = needs(diary.lessons, diary.attempts, now)
-  goal = Goal { percent: diary.caution.percent, timer: diary.timer }
-
-  urgent_first = plan_in_order(wanted.sorted_by(it => (it.due, it.remaining)), conditions, goal)
-  if not urgent_first.advice.any(it => it.verdict is :stick(:crowded_out)) { return urgent_first }
-
-  // Files that resume can make do with the gaps, so more may fit if the awkward ones choose first.
-  // Those that can wait for a later plan still choose last.
-  closes = opens + days_planned * minutes_a_day
-  awkward = wanted.sorted_by(it => (it.due > closes, it.file.can_resume, -it.remaining))
-  awkward_first = plan_in_order(awkward, conditions, goal)
-  if awkward_first.sticks().size < urgent_first.sticks().size {
-    awkward_first
-  } else {
-    urgent_first
-  }
+  goal = Goal(conditions, diary.caution.percent, diary.timer)
+  book_shares(share_out(wanted, goal), goal)
 }
 
 // No other file has a minute of the span that comes before the lesson starts.
@@ -257,59 +208,37 @@ fn kept_sittings(diary: Diary) -> List<Booking> {
   kept
 }
 
-type Goal { percent: Int, timer: Timer? }
-
-fn Goal.chance(self) -> F64 { F64(@percent) / 100.0 }
-
-fn plan_in_order(wanted: [Need], conditions: Conditions, goal: Goal) -> Plan {
-  proved require conditions.opens % 5 == 0
-  proved require every kept in conditions.kept {
+fn book_shares(shares: [Share], goal: Goal) -> Plan {
+  proved require every share in shares { share.meets(goal) }
+  proved require every kept in goal.conditions.kept {
     goal.timer?.file_id == kept.file_id
-      and (kept.due <= conditions.opens
-        or any need in wanted { need.file.id == kept.file_id and need.due == kept.due })
+      and (kept.due <= goal.conditions.opens or any share in shares { share.is_for(kept) })
   }
 
-  claim identical(result.timetable.conditions, conditions) and result.timer == goal.timer
-  claim is_permutation(result.advice.map(it => it.need), wanted)
-  claim if wanted.all_distinct(it => it.file.id) { result.has_distinct_files() }
-  claim every item in result.advice { item.reaches(goal.percent) }
-  claim if can_all_be_kept(conditions.kept) {
-    every kept in conditions.kept { result.timetable.honors(kept) }
+  claim identical(result.timetable.conditions, goal.conditions) and result.timer == goal.timer
+  claim result.advice == shares.map(it => it.advice)
+  claim if can_all_be_kept(goal.conditions.kept) {
+    every kept in goal.conditions.kept { result.timetable.honors(kept) }
   }
 
-  whole_line = Line(conditions)
-  var line = copy whole_line, timetable = book_kept(conditions), advice = List<Advice>()
-  for kept in conditions.kept { line.reserve(kept.span.from, kept.kept_until()) }
-
-  for done, need in wanted {
-    invariant advice.map(it => it.need) == wanted[..done]
-    invariant if wanted.all_distinct(it => it.file.id) {
-      every item in advice { item.is_backed_by(timetable) }
-    }
-
-    // A kept sitting is booked before its file's turn has come.
+  var timetable = book_kept(goal.conditions)
+  advice = shares.map(it => it.advice)
+  for done, share in shares {
     invariant every booking in timetable.bookings {
-      (any item in advice { item.accounts_for(booking) })
-        or (goal.timer?.file_id == booking.file_id and any rest in wanted[done..] {
-          rest.file.id == booking.file_id and rest.due == booking.due
-        })
+      any item in advice { item.accounts_for(booking) }
     }
 
-    verdict: Verdict = if goal.timer?.file_id == need.file.id {
-      :running
-    } else if book(edit timetable, edit line, need, goal) is some(outlook) {
-      :download(outlook)
-    } else if need.due > whole_line.closes() {
-      reason = why_not(Need { ..need, due: last_minute }, Line.usual(conditions), goal)
-      if reason == :crowded_out { :later } else { :stick(reason) }
-    } else {
-      :stick(why_not(need, whole_line, goal))
+    invariant if advice.all_distinct(it => it.need.file.id) {
+      (every item in advice[..done] { item.is_backed_by(timetable) })
+        and every item in advice[done..] {
+          item.verdict is :running or timetable.spans_of(item.need.file.id).size == 0
+        }
     }
 
-    advice.push(Advice { need, verdict })
+    book(edit timetable, share.advice.need, share.sittings)
   }
 
-  Plan { timetable, advice: advice.sorted_by(it => it.need.due), timer: goal.timer }
+  Plan { timetable, advice, timer: goal.timer }
 }
 
 // Books what's left of each kept sitting, unless a new cut or a changed lesson rules that out.
@@ -333,32 +262,18 @@ fn book_kept(conditions: Conditions) -> Timetable {
   timetable
 }
 
-// Returns none, and books nothing, if no sittings can be found that are enough.
-fn book(edit timetable: Timetable, edit line: Line, need: Need, goal: Goal) -> Outlook? {
+fn book(edit timetable: Timetable, need: Need, sittings: [Span]) {
   claim identical(timetable.conditions, old timetable.conditions)
-  claim result is not none or timetable.bookings == old timetable.bookings
-  claim every booking in old timetable.bookings { timetable.bookings.has(booking) }
-  claim every booking in timetable.bookings {
-    (old timetable.bookings).has(booking)
-      or (booking.file_id == need.file.id and booking.due == need.due)
-  }
+  claim timetable.bookings
+    == old timetable.bookings
+      + sittings.map(it => Booking { file_id: need.file.id, span: it, due: need.due })
 
   claim every id: Text {
     id == need.file.id or timetable.spans_of(id) == (old timetable).spans_of(id)
   }
 
-  claim if result is some(outlook) { outlook.percent >= goal.percent and outlook.retries >= 1 }
-  claim if result is some(outlook) and (old timetable).spans_of(need.file.id).size == 0 {
-    Advice { need, verdict: :download(outlook) }.is_backed_by(timetable)
-  }
-
-  proposal = line.propose(need, goal.chance())
-  if not is_enough(proposal.odds, goal.chance()) { return none }
-
-  // The search found its sittings in another order. It's the figures that are shown that decide.
-  sittings = proposal.sittings.sorted_by(span => span.from)
-  outlook = Outlook(need, sittings, timetable.conditions.forecast)
-  if outlook.percent < goal.percent or outlook.retries < 1 { return none }
+  claim timetable.spans_of(need.file.id) == (old timetable).spans_of(need.file.id) + sittings
+  claim if are_in_order(sittings) { are_in_turn(sittings) }
 
   for done, span in sittings {
     invariant timetable.bookings
@@ -367,27 +282,11 @@ fn book(edit timetable: Timetable, edit line: Line, need: Need, goal: Goal) -> O
 
     invariant timetable.spans_of(need.file.id)
       == (old timetable).spans_of(need.file.id) + sittings[..done]
-    invariant are_in_turn(sittings[..done])
+    invariant if are_in_order(sittings) { are_in_turn(sittings[..done]) }
 
     if not timetable.book(Booking { file_id: need.file.id, span, due: need.due }) {
       panic("the search proposed a sitting that breaks a rule")
     }
-
-    line.reserve(span.from, span.to)
-  }
-
-  outlook
-}
-
-// Finds out what would happen if the file had the connection to itself.
-fn why_not(need: Need, whole_line: Line, goal: Goal) -> Reason {
-  if not whole_line.has_time_before(need.due) { return :no_hours }
-  odds = whole_line.propose(need, goal.chance()).odds
-  if is_enough(odds, goal.chance()) { return :crowded_out }
-  match odds.retries() {
-    none => :too_big
-    some(0) => :no_retry
-    some(_) => :too_risky(percent_of(odds.chance()))
   }
 }
 

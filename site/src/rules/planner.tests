@@ -2,8 +2,10 @@ import ./attempts { Attempt }
 import ./diary { Caution, Timer }
 import ./lessons { Lesson }
 import ./model { hours_from, play_out, usable_times }
+import ./outlook { Outlook }
 import ./power { Period, Power }
 import ./samples { at, broken, finished, made_up_school, need, period, span, steady_weeks }
+import ./verdicts { Reason, Verdict }
 import ./week { MinuteOfDay, Span }
 
 fn school(attempts: [Attempt], wanted: [Need]) -> Diary {
