@@ -3,7 +3,8 @@ import ./rules/diary { Diary }
 import ./rules/lessons { Lesson }
 import ./rules/samples { at, finished }
 import ./visits {
-  add_cut, lesson, listed, on_stick_list, open_on_tuesday, open_school, open_with, skip_to, wait_minutes, weekday_mornings,
+  add_cut, lesson, listed, on_stick_list, open_on_tuesday, open_school, open_with, skip_to,
+  wait_minutes, weekday_mornings,
 }
 
 with test_tabs
@@ -159,6 +160,25 @@ test "a second chance is kept until its file has arrived" {
   tab.click("Save attempt")
   expect listed(tab) == ["Map: Tomorrow 08:00 until 08:55"]
   expect tab.is_visible("Nothing needs a trip to town.")
+}
+
+fn break_film() -> BrowserTab {
+  tab = open_on_tuesday([lesson("Film", 400, at(3, "09:00")), lesson("Map", 100, at(3, "10:00"))])
+  tab.click("Time it: Film")
+  wait_minutes(95)
+  tab.click("It broke")
+  tab.type("MB it had reached", "380")
+  tab.click("Save attempt")
+  tab
+}
+
+test "a break leaves its file the second chance that was planned, as a last try" {
+  tab = break_film()
+  expect listed(tab) == ["Film: Tomorrow 08:00 until 09:40"]
+  expect tab.texts(css(".instruction")) == ["Should be here by 09:40 if nothing breaks."]
+  expect tab.is_visible("92% in time") and tab.is_visible("Time it: Film")
+  expect on_stick_list(tab) == ["Film", "Map"]
+  expect tab.texts(css(".summary")) == ["Nothing to download, and 2 to bring on a memory stick."]
 }
 
 // After the short cut Film would fit, but only until Course's attempt was saved.

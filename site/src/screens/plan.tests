@@ -1,7 +1,9 @@
 import test_tabs { css }
 import ../rules/diary { Diary }
 import ../rules/samples { at }
-import ../visits { add_cut, lesson, listed, on_stick_list, open_on_tuesday, open_school, open_with }
+import ../visits {
+  add_cut, lesson, listed, on_stick_list, open_on_tuesday, open_school, open_with, skip_to,
+}
 
 with test_tabs
 
@@ -84,6 +86,28 @@ test "a far lesson's file is only told that there's still time if a fortnight co
     "It has to come in one go, and no sitting before the lesson is long enough.",
     "It’s too big to fetch before the lesson, even in up to 5 sittings.",
   ]
+}
+
+// Wednesday's two hours carry 480 MB.
+test "a broken file that resumes has a last try only if the time that's left could finish it" {
+  skip_to(at(1, "10:00"))
+  tab = open_school([lesson("Course", 600, at(3, "09:00"), can_resume: true)])
+  tab.click("Log an attempt")
+  tab.type("Which file?", "Course (Course class)")
+  tab.type("Started at", "08:00")
+  tab.type("Hours it ran", "2")
+  tab.click("Broke")
+  tab.type("MB it had reached", "140")
+  tab.click("Save attempt")
+  expect listed(tab) == ["Course: Tomorrow 08:00 until 09:55"] and on_stick_list(tab) == ["Course"]
+  expect tab.texts(css(".instruction")) == ["Should be here by 09:55 if nothing breaks."]
+
+  tab.click("Diary")
+  tab.click("Correct the attempt of Tue, Mar 2, 08:00")
+  tab.type("MB it had reached", "100")
+  tab.click("Save attempt")
+  tab.click("Plan")
+  expect listed(tab).is_empty() and on_stick_list(tab) == ["Course"]
 }
 
 test "a new diary says where to begin" {
