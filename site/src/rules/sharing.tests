@@ -1,0 +1,82 @@
+import ./attempts { Attempt }
+import ./diary { Diary }
+import ./model { hours_from, play_out, usable_times }
+import ./planner { Plan, make_plan }
+import ./power { Power }
+import ./samples { at, broken, made_up_school }
+
+// A pause on a Sunday, which has no power, so all that it changes is that the file has been tried.
+fn false_start(file_id: Str) -> Attempt {
+  Attempt { ..broken(at(-1, "15:00"), 1, 0), id: file_id, file_id, outcome: :stopped }
+}
+
+fn school_that_tried(seed: Int, is_tried: [Bool]) -> Diary {
+  var diary = made_up_school(seed)
+  for index, lesson in copy diary.lessons {
+    if index > 0 and is_tried[index] { diary.attempts.push(false_start(lesson.files[0].id)) }
+  }
+
+  diary
+}
+
+// The usable time before the lesson, less what other files have whose lessons are no later.
+fn left_for(need: Need, diary: Diary, plan: Plan) -> List<Span> {
+  others = plan.timetable.bookings.filter(it => it.due <= need.due and it.file_id != need.file.id)
+  power = Power { ..diary.power, cuts: diary.power.cuts + others.map(it => it.span) }
+  usable_times(power, hours_from(diary.attempts), at(0, "00:00"), need.due)
+}
+
+const rounding = 0.000001
+
+// Returns how many last tries there were, once they've been checked.
+fn check_last_tries(diary: Diary) -> Int {
+  (plan, hours) = (make_plan(diary, at(0, "00:00")), hours_from(diary.attempts))
+  var count = 0
+  for Advice { need, .. } in plan.sticks() {
+    sittings = plan.timetable.sittings_of(need.file.id)
+    if not diary.attempts.any(it => it.file_id == need.file.id) {
+      expect sittings.is_empty()
+    } else if sittings.is_empty() {
+      left = left_for(need, diary, plan)
+      for run in left {
+        expect play_out(need.remaining, false, [run], hours).chance < 0.5 + rounding
+      }
+
+      if left.size <= 5 {
+        expect play_out(need.remaining, false, left, hours).chance < 0.5 + rounding
+      }
+    } else {
+      expect play_out(need.remaining, need.file.can_resume, sittings, hours).chance > 0.5 - rounding
+      count += 1
+    }
+  }
+
+  count
+}
+
+test "a file for the stick has sittings if it was tried, and earlier lessons leave it even odds" (
+  seed: u32,
+  is_tried: [Bool; 4],
+) {
+  _ = check_last_tries(school_that_tried(seed, is_tried))
+}
+
+test "the made-up schools have last tries to check" {
+  expect List.filled_by(60, seed => check_last_tries(school_that_tried(seed, [true; 4]))).sum() > 10
+}
+
+test "that a file has been tried changes nothing for earlier lessons" (
+  seed: u32,
+  is_tried: [Bool; 4],
+) {
+  var diary = school_that_tried(seed, is_tried)
+  before = make_plan(diary, at(0, "00:00"))
+  lesson = copy diary.lessons[diary.lessons.size - 1]
+  diary.attempts.push(false_start(lesson.files[0].id))
+  after = make_plan(diary, at(0, "00:00"))
+  for item in before.advice.filter(it => it.need.due < lesson.start) {
+    id = item.need.file.id
+    expect after.advice_for(id) == item
+    expect after.timetable.sittings_of(id) == before.timetable.sittings_of(id)
+  }
+}
