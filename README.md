@@ -8,9 +8,8 @@ It's written in Stet, whose pages are experimental. It has only been tried in Ch
 
 The spec doesn't settle these, and each can mislead a teacher. They should be answered before a release.
 
-1. **Should a retry survive the break that it was planned for?** Once a break is logged, the plan is worked out afresh, and wants room for a retry all over again. So a file that was "99% in time" with a second chance tomorrow can go to the stick list, and lose that sitting. The alternative is to keep the sitting, and flag the file as well.
-2. **Should a running file be flagged when it can no longer arrive?** If **Time it** is pressed a day early, five minutes before the power goes, the page says that nothing needs a stick until the attempt is saved. The alternative is a warning on the stopwatch.
-3. **Should the page refuse to plan when the clock is plainly wrong?** A computer that wakes in 1970 is taken to be at Monday, January 3, 2000, and is given that day's sittings as today's. The alternative is an alert whenever the clock is behind the diary's latest attempt.
+1. **Should a running file be flagged when it can no longer arrive?** If **Time it** is pressed a day early, five minutes before the power goes, the page says that nothing needs a stick until the attempt is saved. The alternative is a warning on the stopwatch.
+2. **Should the page refuse to plan when the clock is plainly wrong?** A computer that wakes in 1970 is taken to be at Monday, January 3, 2000, and is given that day's sittings as today's. The alternative is an alert whenever the clock is behind the diary's latest attempt.
 
 ## Using it
 
@@ -27,6 +26,12 @@ The page downloads nothing itself. **Save a copy**, at its foot, writes the diar
     stet test           # checks the code and runs its tests
     stet prove          # proves its claims
     stet release        # writes the site to site/dist
+
+## Last tries
+
+A file that goes to the stick list, and has a broken or paused attempt, still gets sittings if they give it at least a 50% chance. They're marked as last tries, and keep every rule of a sitting but room for a retry and the chance that was asked for. The file stays on the stick list, and the summary counts it there.
+
+A last try takes the least time found that has the chance that was asked for, or else the likeliest times found. It chooses after the files for earlier lessons, which keep what they had, and before those for later ones, which are planned again if it needs their time. If it does, and the file would fit in full in its turn, it's planned in full and leaves the stick list.
 
 ## While the stopwatch runs
 
@@ -51,13 +56,15 @@ A file is *wanted* if its lesson hasn't begun, it isn't on a stick, and no attem
 | They never run without power | Every planned minute is in one of the weekly periods, which may cross midnight, and in no cut | |
 | They fit between now and the lesson | Every sitting is for a wanted file, doesn't start in the past, and ends by the start of that file's lesson | |
 | The list of starting times is the plan's | It has all of the plan's sittings and no others, each once and in order | |
-| No file is forgotten | Each wanted file is in just one place: running or listed to be started, on the stick list, or left for later. It's only left for later if its lesson is over 14 days off | The reasons given for a stick. That a far lesson takes no time from a nearer one. That its file is only left for later if it could be planned in a fortnight with no cuts and no other files, and otherwise gets that fortnight's reason now |
+| No file is forgotten | Each wanted file is in just one place: running or listed to be started, on the stick list with or without a last try, or left for later. It's only left for later if its lesson is over 14 days off | The reasons given for a stick. That a far lesson takes no time from a nearer one. That its file is only left for later if it could be planned in a fortnight with no cuts and no other files, and otherwise gets that fortnight's reason now |
 | Untried hours are unknown, and never assumed to be fast | An hour has a speed just when somebody saw the progress of an attempt in it, and no other hour is planned, or given a speed on the timeline. That speed is never above its fastest attempt's, and a plan counts on four fifths of it at most. A date and time fall in the calendar's hour of the week | The week's squares |
 | Broken attempts are evidence | An hour's time adds up every attempt but the breaks that nobody watched, and its speed every attempt whose progress is known, however they ended. Each broken one is a drop in the hour of its last minute | Turning drops into a chance |
 | A break that nobody watched makes no hour look safer | Logging one adds no time to any hour, and takes no drop away. An hour with no other evidence stays unknown, unless it has that drop | That no hour's percentage falls |
 | Files that resume differ from those that start over | A file that resumes has its size left to fetch, less what its latest attempt reached, or began with if nobody saw. One that can't is planned in full, and nobody is told to pause it. Any sitting of its that's too short for all of it is marked as such | The odds of each kind |
-| A planned file has room for a retry | Whichever minute of its sittings the connection drops in, it still arrives, at the speeds that the plan counts on. The planner counts its retries on every call, and doesn't plan a file that has none. It's proved, in plain minutes and kilobytes, that the first one counted is really there | That there's room for more than one, where the page says so, and the time by which it should be here |
-| It has the chance that was asked for | The percentage that's shown is never lower. That's checked on every call, and a file that falls short isn't planned | That the percentage is right, or low for a file that resumes |
+| A planned file has room for a retry | Whichever minute of its sittings the connection drops in, it still arrives, at the speeds that the plan counts on. The planner counts its retries on every call, and a file that has none gets a last try at most. It's proved, in plain minutes and kilobytes, that the first one counted is really there | That there's room for more than one, where the page says so, and the time by which it should be here |
+| It has the chance that was asked for | The percentage that's shown is never lower. That's checked on every call, and a file that falls short gets a last try at most | That the percentage is right, or low for a file that resumes |
+| No risk goes unflagged | A file that isn't running, and lacks room for a retry or the chance that was asked for, is never offered a sitting without being on the stick list | |
+| A break doesn't take away the retry | A last try is only for a file that has been tried, and is listed as one. Its percentage is at least 50, which is checked on every call | That a file gets one when it can, and in its turn |
 | Time it holds the right time | It holds the line for the sitting's length or until the power goes, and saves all of the file's other sittings, the first too if the held time ends by its start, and nothing else. It says to pause just when the file resumes and that sitting can't carry it all | That the stopwatch goes on saying so |
 | Nothing starts on top of a running download | While the stopwatch runs, no sitting starts this minute. With no time held, or none left, none starts within 15 minutes | That the next sitting does start as soon as it may |
 | A running file keeps its later sittings | Until it's deleted or arrives, no other file has a minute of them before the lesson, and what's left of each stays listed if it keeps the rules above. After that, they aren't kept | That other files then take them |

@@ -2,7 +2,7 @@
 import messages
 import ./rules/lessons { LessonFile }
 import ./rules/search { most_sittings }
-import ./rules/verdicts { Reason }
+import ./rules/verdicts { Advice, Reason }
 import ./school
 import ./words
 
@@ -15,13 +15,17 @@ pub fn describe(file: LessonFile) -> Text {
   "{summary} · {say(:kept(words.size(kept)))}"
 }
 
-pub fn explain(reason: Reason, file: LessonFile) -> Text {
+pub fn explain(reason: Reason, item: Advice) -> Text {
+  asked = school.current.caution.percent
   match reason {
     :no_hours => say(:no_hours)
-    :too_big if file.can_resume => say(:too_big(most_sittings))
+    :too_big if item.need.file.can_resume => say(:too_big(most_sittings))
     :too_big => say(:too_long)
     :no_retry => say(:no_retry)
-    :too_risky(percent) => say(:too_risky(percent, school.current.caution.percent))
+    // The search for a last try asks for less, and so may come upon better times.
+    :too_risky(percent) if item.outlook() is some(last) and last.percent > percent =>
+      say(:not_enough(asked))
+    :too_risky(percent) => say(:too_risky(percent, asked))
     :crowded_out => say(:crowded_out)
   }
 }
@@ -48,6 +52,7 @@ table Say                              | text: Literal? {
   too_long                             | `It has to come in one go, and no sitting before the lesson is long enough.`
   no_retry                             | `It would fit only if nothing broke, with no room for a retry.`
   too_risky(percent: Int, wanted: Int) | `The best times found give it a {percent}% chance, and you asked for {wanted}%.`
+  not_enough(wanted: Int)              | `No times were found with both room for a retry and the {wanted}% that you asked for.`
   crowded_out                          | `It would fit by itself, but other files need the same hours.`
 }
 

@@ -63,6 +63,8 @@ pub fn pause_at(minute: Minute) -> Text { say(:pause(clock(minute))) }
 
 pub fn example_warning() -> Text { say(:example) }
 
+pub fn last_try() -> Text { say(:last_try) }
+
 pub fn undo() -> Text { say(:undo) }
 
 table Say            | text: Literal? {
@@ -71,6 +73,7 @@ table Say            | text: Literal? {
   finished           | `Finished`
   broken             | `Broke`
   stopped            | `Paused`
+  last_try           | `Last try`
   undo               | `Undo`
   pause(clock: Text) | `Pause it at {clock}, and resume at its next sitting.`
   example            | `This is a made-up school to try things on. Nothing you change here is saved.`

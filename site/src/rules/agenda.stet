@@ -3,7 +3,7 @@ import ./diary { Diary, Timer }
 import ./lessons { LessonFile, Need, have_distinct_files }
 import ./outlook { Outlook, carries_it_all }
 import ./planner { Plan, is_left_to, make_plan }
-import ./room { fits_once, is_on_marks }
+import ./room { fits_once, has_room_for_retry, is_on_marks }
 import ./timetable { Booking, are_in_turn }
 import ./verdicts { Advice }
 import ./week { Minute, Span }
@@ -18,6 +18,7 @@ pub data Sitting {
   number: Int,
   count: Int,
   carries_it_all: Bool,  // Whether the file would finish in this sitting alone.
+  is_last_try: Bool,
 }
 
 spec fn Sitting.is_measured_by(self, plan: Plan) -> Bool {
@@ -102,6 +103,12 @@ pub spec fn Sitting.shows(self, booking: Booking) -> Bool {
   @need.file.id == booking.file_id and @span == booking.span and @need.due == booking.due
 }
 
+pub spec fn Sitting.is_offer_of(self, advice: Advice) -> Bool {
+  @need == advice.need
+    and advice.outlook() == @outlook
+    and @is_last_try == (advice.verdict is :last_try(_, _))
+}
+
 pub fn sittings_in(plan: Plan) -> List<Sitting> {
   spec bookings = plan.timetable.bookings
 
@@ -129,23 +136,23 @@ pub fn sittings_in(plan: Plan) -> List<Sitting> {
     }
   }
 
-  // A file's chance and retries are shown as the plan has them.
+  // A file's chance and retries, and whether it's a last try, are shown as the plan has them.
   claim every sitting in result {
-    if sitting.number == 1 {
-      plan.advice.has(Advice { need: sitting.need, verdict: :download(sitting.outlook) })
+    if plan.timer?.file_id != sitting.need.file.id {
+      any item in plan.advice { sitting.is_offer_of(item) }
     }
   }
 
-  // Each file that's to be downloaded is listed.
+  // Each file that's to be downloaded, or has a last try, is listed.
   claim if plan.has_distinct_files() {
     every item in plan.advice {
-      if item.verdict is :download(_) {
+      if item.outlook() is not none {
         any sitting in result { sitting.need == item.need and sitting.number == 1 }
       }
     }
   }
 
-  // No file that's for the stick, or for later, is listed.
+  // No other file is listed, unless it's running.
   claim every sitting in result {
     any item in plan.advice { item.need == sitting.need and item.is_planned() }
   }
@@ -175,7 +182,7 @@ pub fn sittings_in(plan: Plan) -> List<Sitting> {
     invariant if plan.has_distinct_files() { are_apart(sittings) }
     invariant if plan.has_distinct_files() {
       every item in plan.advice[..done] {
-        if item.verdict is :download(_) {
+        if item.outlook() is not none {
           any sitting in sittings { sitting.need == item.need and sitting.number == 1 }
         }
       }
@@ -199,8 +206,8 @@ fn sittings_for(advice: Advice, plan: Plan) -> List<Sitting> {
       and sitting.count == result[result.size - 1].number
   }
 
-  claim if advice.verdict is :download(planned) {
-    every sitting in result { sitting.outlook == planned }
+  claim if advice.outlook() is not none {
+    every sitting in result { sitting.is_offer_of(advice) }
   }
 
   claim every sitting in result { sitting.is_measured_by(plan) }
@@ -208,7 +215,7 @@ fn sittings_for(advice: Advice, plan: Plan) -> List<Sitting> {
   forecast = plan.timetable.conditions.forecast
   spans = plan.timetable.sittings_of(advice.need.file.id)
   (outlook, begun) = match advice.verdict {
-    :download(planned) => (planned, 0)
+    :download(planned) | :last_try(_, planned) => (planned, 0)
     :running if not spans.is_empty() =>
       (Outlook(advice.need, plan.held_time() + spans, forecast), 1)
     else => return []
@@ -221,6 +228,7 @@ fn sittings_for(advice: Advice, plan: Plan) -> List<Sitting> {
     number: begun + index + 1,
     count: begun + spans.size,
     carries_it_all: carries_it_all(advice.need, spans[index], forecast),
+    is_last_try: advice.verdict is :last_try(_, _),
   })
 }
 
@@ -273,10 +281,30 @@ pub proof fn no_false_chances(plan: Plan, sitting: Sitting) {
   }
 }
 
-// How many of these the file is: running or listed to be started, on the stick list, left for
-// later.
+// Nobody is offered a sitting that's short of a retry, or of the chance that was asked for, unless
+// its file is running or on the stick list.
+pub proof fn no_risk_goes_unflagged(diary: Diary, now: Minute) {
+  require have_distinct_files(diary.lessons)
+
+  claim if make_plan(diary, now) returns plan and sittings_in(plan) returns listed {
+    every sitting in listed {
+      plan.timer?.file_id == sitting.need.file.id
+        or (any item in plan.sticks() { item.need == sitting.need })
+        or (sitting.outlook.percent >= diary.caution.percent
+          and has_room_for_retry(
+            sitting.need,
+            plan.timetable.spans_of(sitting.need.file.id),
+            plan.timetable.conditions.forecast,
+          ))
+    }
+  }
+}
+
+// How many of these the file is: running or listed for more than a last try, on the stick list,
+// left for later.
 spec fn places_of(file: LessonFile, plan: Plan, listed: [Sitting]) -> Int {
-  Int(plan.timer?.file_id == file.id or any sitting in listed { sitting.need.file == file })
+  is_listed = any sitting in listed { sitting.need.file == file and not sitting.is_last_try }
+  Int(plan.timer?.file_id == file.id or is_listed)
     + Int(any item in plan.sticks() { item.need.file == file })
     + Int(any item in plan.left_for_later() { item.need.file == file })
 }

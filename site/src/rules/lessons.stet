@@ -73,8 +73,14 @@ pub fn LessonFile.may_have_kept_more(self, attempts: [Attempt]) -> Bool {
   @can_resume and latest.reached != @kept(attempts)
 }
 
-// A file that's wanted for a lesson, and isn't here yet.
-pub data Need { file: LessonFile, lesson: Text, due: Minute, remaining: FileSize }
+// A file that's wanted for a lesson, and isn't here yet. If it was tried, that didn't finish.
+pub data Need {
+  file: LessonFile,
+  lesson: Text,
+  due: Minute,
+  remaining: FileSize,
+  was_tried: Bool = false,
+}
 
 pub spec fn Lesson.wants(self, file: LessonFile, attempts: [Attempt], now: Minute) -> Bool {
   now < @start and not file.is_here(attempts)
@@ -86,6 +92,7 @@ pub spec fn Need.is_for(self, lesson: Lesson, file: LessonFile, attempts: [Attem
     and @lesson == lesson.title
     and @due == lesson.start
     and @remaining + file.kept(attempts) == file.size
+    and @was_tried == any attempt in attempts { attempt.file_id == file.id }
 }
 
 pub spec fn files_of(lessons: [Lesson]) -> [LessonFile] { lessons.flat_map(lesson => lesson.files) }
@@ -131,7 +138,8 @@ pub fn needs(lessons: [Lesson], attempts: [Attempt], now: Minute) -> List<Need> 
 
       if file.is_here(attempts) { continue }
       remaining = file.size - file.kept(attempts)
-      found.push(Need { file, lesson: lesson.title, due: lesson.start, remaining })
+      was_tried = attempts.any(it => it.file_id == file.id)
+      found.push(Need { file, lesson: lesson.title, due: lesson.start, remaining, was_tried })
     }
   }
 

@@ -50,13 +50,13 @@ pub spec fn finishes_in(sitting: Span, finish: Minute?) -> Bool {
 }
 
 // A retry that it counts is really there, and it has the file finish in the first sitting just if
-// that carries enough.
+// that carries enough. It never has the file finish with no sittings.
 pub spec fn Outlook.is_true_of(self, need: Need, sittings: [Span], forecast: Forecast) -> Bool {
   (@retries < 1 or (@unbroken_finish is not none and has_room_for_retry(need, sittings, forecast)))
     and if sittings.first() is some(first) and are_in_turn(sittings) {
       finishes_in(first, @unbroken_finish) == fits_once(need.remaining, first, forecast)
     } else {
-      true
+      sittings.size > 0 or @unbroken_finish is none
     }
 }
 

@@ -14,11 +14,11 @@ pub type Plan {
   pub readonly advice: List<Advice>,
   pub readonly timer: Timer?,
 }
-  // No file that's for the stick, or for later, has a sitting.
+  // No file that's for the stick, or for later, has a sitting, unless that's a last try.
   claim every booking in @timetable.bookings {
     any item in @advice { item.accounts_for(booking) }
   }
-  // Each file that's to be downloaded has sittings, with room for a retry.
+  // Each file that's to be started has sittings, with room for a retry unless they're a last try.
   claim if @advice.all_distinct(it => it.need.file.id) {
     every item in @advice { item.is_backed_by(@timetable) }
   }
@@ -76,7 +76,8 @@ pub fn make_plan(diary: Diary, now: Minute) -> Plan {
 
   claim if have_distinct_files(diary.lessons) { result.has_distinct_files() }
 
-  // No file is planned with less than the chance that was asked for, or with no retry.
+  // Only a last try has no retry, or less than the chance that was asked for. It has even odds, and
+  // is for a file that has been tried.
   claim every item in result.advice { item.reaches(diary.caution.percent) }
 
   // The plan is made from this diary, and no other.
@@ -323,11 +324,11 @@ pub fn Plan.pause_at(self) -> Minute? {
 }
 
 pub fn Plan.sticks(self) -> List<Advice> {
-  claim every item in @advice { result.has(item) == (item.verdict is :stick(_)) }
+  claim every item in @advice { result.has(item) == (item.stick_reason() is not none) }
   claim every item in result { @advice.has(item) }
-  claim result.size == @advice.count(it => it.verdict is :stick(_))
+  claim result.size == @advice.count(it => it.stick_reason() is not none)
 
-  @advice.filter(it => it.verdict is :stick(_))
+  @advice.filter(it => it.stick_reason() is not none)
 }
 
 pub fn Plan.left_for_later(self) -> List<Advice> {

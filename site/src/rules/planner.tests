@@ -8,7 +8,7 @@ import ./samples { at, broken, finished, made_up_school, need, period, span, ste
 import ./verdicts { Reason, Verdict }
 import ./week { MinuteOfDay, Span }
 
-fn school(attempts: [Attempt], wanted: [Need]) -> Diary {
+pub fn school(attempts: [Attempt], wanted: [Need]) -> Diary {
   Diary {
     attempts,
     lessons: wanted.map(it => Lesson {
@@ -21,12 +21,12 @@ fn school(attempts: [Attempt], wanted: [Need]) -> Diary {
   }
 }
 
-fn verdicts(diary: Diary) -> List<Verdict> {
+pub fn verdicts(diary: Diary) -> List<Verdict> {
   make_plan(diary, at(0, "07:00")).advice.map(it => it.verdict)
 }
 
 // Two hours, in which a plan can count on 480 MB.
-fn monday() -> List<Attempt> { steady_weeks(span(0, "08:00", "10:00"), 5) }
+pub fn monday() -> List<Attempt> { steady_weeks(span(0, "08:00", "10:00"), 5) }
 
 test "each kind of file that can't be planned gets its own reason" {
   due = at(2, "09:00")
@@ -190,11 +190,8 @@ test "a far file that isn't planned fares as it would in a fortnight with no cut
 
   diary.lessons[0].start = at(40, "09:00")
   diary.power.cuts.push(Span { from: monday, to: monday + 1 + days_cut * 500 })
-  verdict = make_plan(diary, monday + now).advice_for("0")?.verdict
-  match make_plan(alone, monday).advice[0].verdict {
-    :stick(reason) => expect verdict == some(:stick(reason))
-    else => expect verdict is some(:download(_) | :later)
-  }
+  far = make_plan(diary, monday + now).advice_for("0") else panic("it's wanted")
+  expect far.stick_reason() == make_plan(alone, monday).advice[0].stick_reason()
 }
 
 const rounding = 0.000001
@@ -206,18 +203,16 @@ fn check_against_model(diary: Diary) -> List<Verdict> {
   for Advice { need: wish, verdict } in plan.advice {
     usable = usable_times(diary.power, hours, now, wish.due)
     sittings = plan.timetable.sittings_of(wish.file.id)
+    fate = play_out(wish.remaining, wish.file.can_resume, sittings, hours)
     expect (verdict == :stick(:no_hours)) == usable.is_empty()
+    expect sittings.all(it => usable.any(run => run.from <= it.from and it.to <= run.to))
+    if verdict is :last_try(_, outlook) { check_outlook(outlook, wish, fate) }
     match verdict {
       :download(outlook) => {
-        expect sittings.all(it => usable.any(run => run.from <= it.from and it.to <= run.to))
-        check_outlook(
-          outlook,
-          wish,
-          play_out(wish.remaining, wish.file.can_resume, sittings, hours),
-          asked,
-        )
+        expect fate.chance >= asked - rounding and fate.retries >= 1
+        check_outlook(outlook, wish, fate)
       }
-      :stick(reason) => {
+      :stick(reason) | :last_try(reason, _) => {
         for run in usable {
           check_reason(reason, play_out(wish.remaining, false, [run], hours), asked)
         }
@@ -237,8 +232,7 @@ fn check_against_model(diary: Diary) -> List<Verdict> {
 }
 
 // The figures are exact for a file that starts over, and may be low for one that resumes.
-fn check_outlook(outlook: Outlook, wish: Need, fate: model.Fate, asked: F64) {
-  expect fate.chance >= asked - rounding and fate.retries >= 1
+fn check_outlook(outlook: Outlook, wish: Need, fate: model.Fate) {
   expect F64(outlook.percent) <= fate.chance * 100.0 + rounding and outlook.retries <= fate.retries
   expect outlook.unbroken_finish == fate.unbroken_finish
   if not wish.file.can_resume {
@@ -277,7 +271,7 @@ test "the made-up schools that the model checks have every verdict" {
   seen =
     List.filled_by(60, seed => seed).flat_map(seed => check_against_model(made_up_school(seed)))
   expect seen.count(it => it is :download(_)) * 3 > seen.size
-  expect seen.any(it => it is :stick(:too_risky(_)))
+  expect seen.any(it => it is :stick(:too_risky(_))) and seen.any(it => it is :last_try(_, _))
   for reason in [Reason.no_hours, :too_big, :no_retry, :crowded_out] {
     expect seen.has(:stick(reason))
   }

@@ -88,9 +88,11 @@ fn Line.is_good_start(self, index: Size) -> Bool {
 
 pub data Proposal { sittings: List<Span>, odds: Odds }
 
-// However steady the connection has been, a plan leaves room for at least one retry.
-pub fn is_enough(odds: Odds, target: F64) -> Bool {
-  (odds.retries() else 0) >= 1 and odds.chance() >= target
+// However steady the connection has been, only a last try goes without room for a retry.
+pub data Target { chance: F64, retries: Int = 1 }
+
+pub fn is_enough(odds: Odds, target: Target) -> Bool {
+  odds.retries() is some(retries) and retries >= target.retries and odds.chance() >= target.chance
 }
 
 // Each day of waiting costs a slot, since an early start leaves time to make another plan.
@@ -103,7 +105,7 @@ fn Line.cost(self, sittings: [Span], due: Minute) -> Int {
 }
 
 // Returns the cheapest proposal found that's enough, or else the likeliest of those that aren't.
-pub fn Line.propose(self, need: Need, target: F64) -> Proposal {
+pub fn Line.propose(self, need: Need, target: Target) -> Proposal {
   claim result.sittings.all(is_on_marks)
 
   var proposals = List<Proposal>()
@@ -124,7 +126,7 @@ pub fn Line.propose(self, need: Need, target: F64) -> Proposal {
   proposals.max_by(proposal => proposal.odds.chance()) else panic("the first limit is always tried")
 }
 
-fn Line.gather_sittings(self, need: Need, target: F64, limit: Int) -> Proposal {
+fn Line.gather_sittings(self, need: Need, target: Target, limit: Int) -> Proposal {
   claim result.sittings.all(is_on_marks)
 
   var free = copy self
@@ -144,7 +146,7 @@ fn Line.gather_sittings(self, need: Need, target: F64, limit: Int) -> Proposal {
 }
 
 // The cheapest sitting that would make the odds enough, or else the one that helps them most.
-fn Line.best_sitting(self, so_far: Odds, due: Minute, target: F64, limit: Int) -> Span? {
+fn Line.best_sitting(self, so_far: Odds, due: Minute, target: Target, limit: Int) -> Span? {
   claim if result is some(span) { is_on_marks(span) }
 
   var cheapest: Span? = none, lowest_cost = Int.max_value()

@@ -3,7 +3,8 @@ import ./forecast
 import ./power { Power }
 import ./samples { at, broken, need, period, span, steady_weeks }
 
-fn sittings_for(wanted: Need, attempts: [Attempt], target: F64 = 0.9) -> List<Span>? {
+fn sittings_for(wanted: Need, attempts: [Attempt]) -> List<Span>? {
+  target = Target { chance: 0.9 }
   power = Power { periods: [period([0, 1, 2, 3, 4, 5, 6], "00:00", "00:00")] }
   line = Line(Conditions { power, forecast: forecast.learn(attempts), opens: at(0, "00:00") })
   proposal = line.propose(wanted, target)

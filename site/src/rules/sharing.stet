@@ -2,10 +2,12 @@
 import ./diary { Timer }
 import ./lessons { Need }
 import ./outlook { Outlook, percent_of }
-import ./search { Line, days_planned, is_enough }
+import ./search { Line, Target, days_planned, is_enough }
 import ./timetable { Booking, Conditions }
 import ./verdicts { Advice, Reason, Verdict }
 import ./week { Span, last_minute, minutes_a_day }
+
+const least_last_try_percent = 50
 
 pub type Goal {
   pub readonly conditions: Conditions,
@@ -20,7 +22,7 @@ pub fn Goal.new(conditions: Conditions, percent: Int, timer: Timer?) -> Goal {
   Goal { conditions, percent, timer, whole_line: Line(conditions) }
 }
 
-fn Goal.chance(self) -> F64 { F64(@percent) / 100.0 }
+fn Goal.target(self) -> Target { Target { chance: F64(@percent) / 100.0 } }
 
 fn Goal.is_far_off(self, need: Need) -> Bool {
   need.due > @conditions.opens + days_planned * minutes_a_day
@@ -28,6 +30,14 @@ fn Goal.is_far_off(self, need: Need) -> Bool {
 
 // A file's verdict, and the sittings that it's to be booked. A running file has its own already.
 pub data Share { advice: Advice, sittings: List<Span> = [] }
+
+fn Share.clashes_with(self, other: Share) -> Bool {
+  @sittings.any(mine => other.sittings.any(theirs => mine.overlaps(theirs)))
+}
+
+fn Share.reserve_on(self, edit line: Line) {
+  for span in @sittings { line.reserve(span.from, span.to) }
+}
 
 pub spec fn Share.is_for(self, booking: Booking) -> Bool {
   @advice.need.file.id == booking.file_id and @advice.need.due == booking.due
@@ -46,7 +56,8 @@ pub spec fn Share.meets(self, goal: Goal) -> Bool {
     and @advice.reaches(goal.percent)
     and are_in_order(@sittings)
     and match verdict {
-      :download(outlook) => outlook.is_true_of(need, @sittings, goal.conditions.forecast)
+      :download(outlook) | :last_try(_, outlook) => outlook.unbroken_finish is not none
+        and outlook.is_true_of(need, @sittings, goal.conditions.forecast)
       :later => @sittings.is_empty() and goal.is_far_off(need)
       :stick(_) | :running => @sittings.is_empty()
     }
@@ -64,7 +75,31 @@ pub fn share_out(wanted: [Need], goal: Goal) -> List<Share> {
 
   var free = copy goal.whole_line
   for kept in goal.conditions.kept { free.reserve(kept.span.from, kept.kept_until()) }
-  in_best_order(wanted, free, goal).sorted_by(it => it.advice.need.due)
+  var shares = in_best_order(wanted, free, goal)
+
+  // Whichever order the files chose in, a last try comes after earlier lessons and before later
+  // ones.
+  for turn in 0..wanted.size {
+    invariant are_shares_of(wanted, shares, goal)
+
+    var is_in_the_way = false
+    if last_try(shares[turn].advice, free, goal) is some(share) {
+      // If later files have to choose again anyway, it's planned in full where it can be.
+      is_in_the_way = shares[turn + 1..].any(other => other.clashes_with(share))
+      in_full = if is_in_the_way { download(share.advice.need, free, goal) } else { none }
+      shares[turn] = in_full else share
+    }
+
+    prove are_shares_of(wanted, shares, goal)
+    shares[turn].reserve_on(edit free)
+    if is_in_the_way {
+      rest = shares[turn + 1..].map(it => it.advice.need)
+      prove shares.map(it => it.advice.need) == shares[..turn + 1].map(it => it.advice.need) + rest
+      shares = shares[..turn + 1] + in_best_order(rest, free, goal)
+    }
+  }
+
+  shares
 }
 
 fn in_best_order(wanted: [Need], free: Line, goal: Goal) -> List<Share> {
@@ -78,7 +113,8 @@ fn in_best_order(wanted: [Need], free: Line, goal: Goal) -> List<Share> {
   // Those that can wait for a later plan still choose last.
   awkward = wanted.sorted_by(it => (goal.is_far_off(it), it.file.can_resume, -it.remaining))
   awkward_first = in_order(awkward, free, goal)
-  if sticks_in(awkward_first) < sticks_in(urgent_first) { awkward_first } else { urgent_first }
+  if sticks_in(awkward_first) >= sticks_in(urgent_first) { return urgent_first }
+  awkward_first.sorted_by(it => it.advice.need.due)
 }
 
 fn sticks_in(shares: [Share]) -> Int { shares.count(it => it.advice.verdict is :stick(_)) }
@@ -90,7 +126,7 @@ fn in_order(wanted: [Need], take free: Line, goal: Goal) -> List<Share> {
   var shares = List<Share>()
   for need in wanted {
     share = share_for(need, free, goal)
-    for span in share.sittings { free.reserve(span.from, span.to) }
+    share.reserve_on(edit free)
     shares.push(share)
   }
 
@@ -119,8 +155,8 @@ fn download(need: Need, free: Line, goal: Goal) -> Share? {
   proved require goal.timer?.file_id != need.file.id
   claim if result is some(share) { share.advice.need == need and share.meets(goal) }
 
-  proposal = free.propose(need, goal.chance())
-  if not is_enough(proposal.odds, goal.chance()) { return none }
+  proposal = free.propose(need, goal.target())
+  if not is_enough(proposal.odds, goal.target()) { return none }
 
   // The search found its sittings in another order. It's the figures that are shown that decide.
   sittings = proposal.sittings.sorted_by(span => span.from)
@@ -129,11 +165,33 @@ fn download(need: Need, free: Line, goal: Goal) -> Share? {
   Share { advice: Advice { need, verdict: :download(outlook) }, sittings }
 }
 
+// Returns none unless the file is for the stick, has been tried, and could still have even odds.
+fn last_try(advice: Advice, free: Line, goal: Goal) -> Share? {
+  proved require (advice.verdict is :running) == (goal.timer?.file_id == advice.need.file.id)
+  claim if result is some(share) { share.advice.need == advice.need and share.meets(goal) }
+
+  Advice { need, verdict: :stick(reason) } = advice else return none
+  if not need.was_tried { return none }
+
+  // Reaching for the chance that was asked for can add such shaky hours that the odds fall.
+  for percent in [goal.percent, least_last_try_percent] {
+    target = Target { chance: F64(percent) / 100.0, retries: 0 }
+    sittings = free.propose(need, target).sittings.sorted_by(span => span.from)
+    outlook = Outlook(need, sittings, goal.conditions.forecast)
+    if outlook.unbroken_finish is none { break }
+    if outlook.percent >= least_last_try_percent {
+      return Share { advice: Advice { need, verdict: :last_try(reason, outlook) }, sittings }
+    }
+  }
+
+  none
+}
+
 // Finds out what would happen if the file had the connection to itself.
 fn why_not(need: Need, whole_line: Line, goal: Goal) -> Reason {
   if not whole_line.has_time_before(need.due) { return :no_hours }
-  odds = whole_line.propose(need, goal.chance()).odds
-  if is_enough(odds, goal.chance()) { return :crowded_out }
+  odds = whole_line.propose(need, goal.target()).odds
+  if is_enough(odds, goal.target()) { return :crowded_out }
   match odds.retries() {
     none => :too_big
     some(0) => :no_retry

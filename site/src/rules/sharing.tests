@@ -1,9 +1,9 @@
 import ./attempts { Attempt }
 import ./diary { Diary }
 import ./model { hours_from, play_out, usable_times }
-import ./planner { Plan, make_plan }
+import ./planner { Plan, make_plan, monday, school, verdicts }
 import ./power { Power }
-import ./samples { at, broken, made_up_school }
+import ./samples { at, broken, made_up_school, need, span }
 
 // A pause on a Sunday, which has no power, so all that it changes is that the file has been tried.
 fn false_start(file_id: Str) -> Attempt {
@@ -79,4 +79,36 @@ test "that a file has been tried changes nothing for earlier lessons" (
     expect after.advice_for(id) == item
     expect after.timetable.sittings_of(id) == before.timetable.sittings_of(id)
   }
+}
+
+fn tried_on_monday(attempts: [Attempt], wanted: [Need]) -> Plan {
+  diary = school(attempts + [false_start("tried")], wanted)
+  make_plan(diary, at(0, "07:00"))
+}
+
+// An hour with two drops in its 30 minutes, and 240 MB an hour to count on.
+test "a last try needs a chance of 50%" {
+  attempts = [broken(at(-7, "08:00"), 15, 75), broken(at(-7, "08:15"), 15, 75)]
+  due = at(0, "08:20")
+  expect tried_on_monday(attempts, [need("tried", 60, due)]).advice[0].outlook()?.percent == 53
+  expect tried_on_monday(attempts, [need("tried", 61, due)]).advice[0].verdict is :stick(_)
+}
+
+// Both later files would fit if they chose first, and one file on the stick would beat two.
+test "a tried file that later lessons would crowd out keeps its time" {
+  wanted = [
+    need("tried", 420, at(1, "09:00"), can_resume: true),
+    need("a", 100, at(2, "09:00")),
+    need("b", 100, at(2, "10:00")),
+  ]
+
+  expect verdicts(school(monday(), wanted)) is [:stick(:crowded_out), :download(_), :download(_)]
+  expect tried_on_monday(monday(), wanted).advice.map(it => it.verdict)
+    is [:download(_), :stick(:crowded_out), :stick(:crowded_out)]
+}
+
+test "a file that's left for later has no last try" {
+  var diary = school(monday() + [false_start("tried")], [need("tried", 400, at(40, "09:00"))])
+  diary.power.cuts.push(span(7, "08:00", "10:00"))
+  expect verdicts(diary) == [:later]
 }

@@ -13,12 +13,30 @@ pub type Reason =
   | crowded_out  // It would fit if other files didn't need the same hours.
 
 // A file is left for `later` if its lesson is beyond the days planned, and it doesn't fit in them
-// but would in a usual fortnight.
-pub type Verdict = download(Outlook) | stick(Reason) | later | running
+// but would in a usual fortnight. One that has a `last_try` is for the stick all the same.
+pub type Verdict = download(Outlook) | stick(Reason) | last_try(Reason, Outlook) | later | running
 
 pub data Advice { need: Need, verdict: Verdict }
 
-pub spec fn Advice.is_planned(self) -> Bool { @verdict is :download(_) | :running }
+// Why the file is on the stick list, or none if it isn't.
+pub fn Advice.stick_reason(self) -> Reason? {
+  match @verdict {
+    :stick(reason) | :last_try(reason, _) => reason
+    :download(_) | :later | :running => none
+  }
+}
+
+// The outlook of the sittings that somebody is to start, or none if there aren't any.
+pub fn Advice.outlook(self) -> Outlook? {
+  match @verdict {
+    :download(outlook) | :last_try(_, outlook) => outlook
+    :stick(_) | :later | :running => none
+  }
+}
+
+pub spec fn Advice.is_planned(self) -> Bool {
+  @verdict is :download(_) | :last_try(_, _) | :running
+}
 
 // The booking is for this planned file, with its lesson's start as the deadline.
 pub spec fn Advice.accounts_for(self, booking: Booking) -> Bool {
@@ -26,16 +44,21 @@ pub spec fn Advice.accounts_for(self, booking: Booking) -> Bool {
 }
 
 pub spec fn Advice.reaches(self, percent: Int) -> Bool {
-  :download(outlook) = @verdict else return true
-  outlook.percent >= percent and outlook.retries >= 1
+  match @verdict {
+    :download(outlook) => outlook.percent >= percent and outlook.retries >= 1
+    :last_try(_, outlook) => outlook.percent >= 50 and @need.was_tried
+    else => true
+  }
 }
 
-// If it's to be downloaded, the file's sittings leave room for a retry, and its outlook is theirs.
+// If it's to be started, the file has sittings, and its outlook is theirs. Unless they're a last
+// try, they leave room for a retry.
 pub spec fn Advice.is_backed_by(self, timetable: Timetable) -> Bool {
-  :download(outlook) = @verdict else return true
-  sittings = timetable.spans_of(@need.file.id)
-  outlook.retries >= 1
+  outlook = @outlook() else return true
+  (sittings, forecast) = (timetable.spans_of(@need.file.id), timetable.conditions.forecast)
+  outlook.unbroken_finish is not none
     and are_in_turn(sittings)
-    and has_room_for_retry(@need, sittings, timetable.conditions.forecast)
-    and outlook.is_true_of(@need, sittings, timetable.conditions.forecast)
+    and outlook.is_true_of(@need, sittings, forecast)
+    and (@verdict is :last_try(_, _)
+      or (outlook.retries >= 1 and has_room_for_retry(@need, sittings, forecast)))
 }

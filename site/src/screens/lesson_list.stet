@@ -77,7 +77,7 @@ view Standing(file: LessonFile) {
   } else {
     match school.plan.advice_for(file.id)?.verdict {
       some(:download(_)) => <span class="badge primary">{first_start(file)}</span>
-      some(:stick(_)) => <span class="badge warning">{say(:bring)}</span>
+      some(:stick(_) | :last_try(_, _)) => <span class="badge warning">{say(:bring)}</span>
       some(:running) => <span class="badge primary">{say(:running)}</span>
       some(:later) => <span class="badge">{say(:later)}</span>
       none => <span class="badge">{say(:missed)}</span>

@@ -19,6 +19,7 @@ pub view SittingRow(sitting: Sitting) {
     <div class="what">
       <p>
         <b>{need.file.name}</b>
+        if sitting.is_last_try { " " <span class="badge warning">{words.last_try()}</span> }
         if sitting.count > 1 {
           " " <span class="badge">{say(:part(sitting.number, sitting.count))}</span>
         }
@@ -70,7 +71,7 @@ table Say                       | text: Literal? {
   finish(clock: Text)           | `Should be here by {clock} if nothing breaks.`
   spare                         | `A second chance, only needed if it hasn’t arrived.`
   chance(percent: Int)          | `{percent}% in time`
-  retries(count: Int)           | `room for {count, plural, one {# retry} other {# retries}}`
+  retries(count: Int)           | `{count, plural, =0 {no room for a retry} one {room for # retry} other {room for # retries}}`
 }
 
 Say is translated

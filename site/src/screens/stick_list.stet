@@ -17,13 +17,17 @@ pub view StickList() {
     } else {
       <ul class="rows">
         for item in @sticks key item.need.file.id {
-          :stick(reason) = item.verdict else continue
+          reason = item.stick_reason() else continue
           <li>
             <div>
               <b>{item.need.file.name}</b>
               <small>{describe(item.need.file)}</small>
               <small class="lesson">"{item.need.lesson} · {words.moment(item.need.due)}"</small>
-              <p class="reason">{explain(reason, item.need.file)}</p>
+              <p class="reason">{explain(reason, item)}</p>
+              if item.outlook() is some(outlook) {
+                first = school.plan.timetable.sittings_of(item.need.file.id)[0]
+                <p class="try">{say(:last_try(words.moment(first.from), outlook.percent))}</p>
+              }
             </div>
             <StickButton file={item.need.file}/>
           </li>
@@ -53,6 +57,7 @@ action copy_list(wanted: List<Need>) {
 table Say                                 | text: Literal? {
   title                                   | `Bring on a memory stick`
   empty                                   | `Nothing needs a trip to town.`
+  last_try(when: Text, percent: Int)      | `It has a last try on {when}, with a {percent}% chance.`
   total(size: Text)                       | `{size} in all`
   copy_list                               | `Copy the list`
   line(name: Text, size: Text, due: Text) | `- {name} ({size}), by {due}`

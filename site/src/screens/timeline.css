@@ -24,6 +24,7 @@
 .bar i { position: absolute; inset: 0 auto 0 0; background: var(--booked) }
 .track > .held { color: var(--night) }
 .held i, .key-held { background: var(--gold) }
+.last-try i, .key-last-try { background: repeating-linear-gradient(135deg, #b4470f 0 6px, #8a3408 6px 12px) }
 
 .bar span {
   position: relative;

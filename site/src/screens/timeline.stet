@@ -72,6 +72,7 @@ view Day(shown: Span) {
         span={sitting.span}
         spare_from={sitting.spare_from()}
         shown={shown}
+        is_last_try={sitting.is_last_try}
       />
     }
     for lesson in school.current.lessons if start_of_day(lesson.start) == start_of_day(shown.from) {
@@ -90,15 +91,24 @@ view Day(shown: Span) {
 }
 
 // A sitting that runs past midnight has a bar on each of its days.
-view Bar(name: Str, span: Span, spare_from: Minute, shown: Span, is_running: Bool = false) {
+view Bar(
+  name: Str,
+  span: Span,
+  spare_from: Minute,
+  shown: Span,
+  is_running: Bool = false,
+  is_last_try: Bool = false,
+) {
   part = Span { from: max(span.from, shown.from), to: min(span.to, shown.to) }
-  label = "{name}, {words.clocks(span)}"
+  times = "{name}, {words.clocks(span)}"
+  label = if is_last_try { "{times} · {words.last_try()}" } else { times }
 
   <Stretch
     span={part}
     within={shown}
     class="bar"
     class.held={is_running}
+    class.last-try={is_last_try}
     role="img"
     aria-label={label}
     data-tip={label}
@@ -116,6 +126,9 @@ view Legend() {
   <ul class="legend">
     if not @held.is_empty() { <li><i class="key-held"></i>{say(:running)}</li> }
     <li><i class="key-download"></i>{say(:download)}</li>
+    if school.sittings.any(it => it.is_last_try) {
+      <li><i class="key-last-try"></i>{words.last_try()}</li>
+    }
     <li><i class="key-retries"></i>{say(:retries)}</li>
     <li><i class="key-lesson"></i>{say(:lesson)}</li>
     <li>
