@@ -186,6 +186,38 @@ test "a break leaves its file the second chance that was planned, as a last try"
   expect tab.texts(css(".badge")) == ["Bring on a stick", "Bring on a stick"]
 }
 
+test "a last try stays on the stick list while it's timed, and leaves it by arriving" {
+  break_film().close()
+  wait(22h + 25m - 10s)
+  tab = open_tab("/")
+  tab.click("Time it: Film")
+  if each(false, true) { tab.reload() }
+  expect tab.is_visible("Started at 08:00, 0 min ago.") and on_stick_list(tab) == ["Film", "Map"]
+  expect tab.texts(css(".summary")) == ["Nothing to download, and 2 to bring on a memory stick."]
+  expect not is_warning(tab)
+
+  wait_minutes(100)
+  tab.click("It finished")
+  tab.click("Save attempt")
+  expect listed(tab).is_empty() and on_stick_list(tab) == ["Map"]
+}
+
+fn is_warning(tab: BrowserTab) -> Bool { tab.has_text(css(".running"), "memory stick") }
+
+test "a running file is flagged for as long as the time that it has couldn't finish it" {
+  tab = time_course()
+  expect on_stick_list(tab) == ["Film"] and not is_warning(tab)
+  add_cut(tab, "2027-03-03", "08:00", "12:00")
+  expect on_stick_list(tab) == ["Course", "Film"] and is_warning(tab)
+  expect tab.texts(css(".summary")) == ["Nothing to download, and 2 to bring on a memory stick."]
+
+  tab.click("Power")
+  tab.click("Remove Wed, Mar 3, 08:00 – Wed, Mar 3, 12:00")
+  tab.click("Plan")
+  expect on_stick_list(tab) == ["Film"] and not is_warning(tab)
+  expect listed(tab) == ["Course: Tomorrow 08:00 until 08:40"]
+}
+
 // After the short cut Film would fit, but only until Course's attempt was saved.
 test "a kept sitting that a new cut rules out isn't shown, and isn't given away" {
   tab = time_course()
