@@ -1,8 +1,9 @@
 import ./diary { Diary }
 import ./lessons { Lesson }
+import ./model { hours_from, most_fetched }
 import ./planner { make_plan }
 import ./power { Power }
-import ./samples { at, need, period, span, steady_weeks }
+import ./samples { at, made_up_school, need, period, span, steady_weeks }
 
 type Small = Int where 0 <= it <= 47
 
@@ -58,4 +59,34 @@ test "whichever file is started, and however long it runs, its later sittings st
   for other in shown.filter(it => it.need.file.id != id) {
     expect not later.any(it => it.span.overlaps(other.span))
   }
+}
+
+test "a running file is on the stick list just if it was there, or its time couldn't finish it" (
+  seed: u32,
+  choice: Small,
+  early: Small,
+  waited: Small,
+  cut: (Small, Small),
+  brought_forward: Small,
+) {
+  var diary = made_up_school(seed)
+  before = make_plan(diary, at(0, "00:00"))
+  firsts = sittings_in(before).filter(it => it.number == 1)
+  if firsts.is_empty() { return }
+  started = firsts[choice % firsts.size]
+  id = started.need.file.id
+  timer = started.start(before, started.span.from - early * early / 8)
+  var times = copy timer.later
+  if timer.start < timer.until { times.push(Span { from: timer.start, to: timer.until }) }
+
+  diary.timer = copy timer
+  cut_from = times[cut.0 % times.size].from + cut.0
+  diary.power.cuts.push(Span { from: cut_from, to: cut_from + 1 + cut.1 })
+  for edit lesson in diary.lessons { lesson.start -= brought_forward * 7 }
+  plan = make_plan(diary, timer.start + waited * 40)
+  Advice { need: wanted, .. } = plan.advice_for(id) else return
+  falls_short =
+    most_fetched(times, wanted, diary.power, hours_from(diary.attempts)) < wanted.remaining
+  was_listed = before.sticks().any(it => it.need.file.id == id)
+  expect plan.sticks().any(it => it.need.file.id == id) == (was_listed or falls_short)
 }

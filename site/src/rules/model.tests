@@ -1,6 +1,7 @@
 // A slow, plain model of a download, written from README.md. It uses none of the forecast, the odds
 // or the power's code, so that a slip there isn't repeated here.
 import ./attempts { Attempt }
+import ./lessons { Need }
 import ./power { Power }
 import ./week { Minute, Span }
 
@@ -59,6 +60,19 @@ pub fn usable_times(power: Power, hours: [Hour], from: Minute, to: Minute) -> Li
   }
 
   runs
+}
+
+// The most of a file that these times could fetch before its lesson, if nothing broke.
+pub fn most_fetched(times: [Span], need: Need, power: Power, hours: [Hour]) -> Int {
+  minutes = times.flat_map(span => List.filled_by(span.minutes(), index => span.from + index))
+  usable = minutes.filter(minute => minute < need.due and has_power(power, minute)).sorted()
+  var runs = List<Int>()
+  for index, minute in usable {
+    if index == 0 or usable[index - 1] + 1 < minute { runs.push(0) }
+    runs[runs.size - 1] += hours[minute / 60 % 168].speed else 0
+  }
+
+  if need.file.can_resume { runs.sum() } else { runs.max() else 0 }
 }
 
 // What becomes of a download. `retries` is -1 if it fails even when nothing breaks.
