@@ -8,8 +8,7 @@ It's written in Stet, whose pages are experimental. It has only been tried in Ch
 
 The spec doesn't settle these, and each can mislead a teacher. They should be answered before a release.
 
-1. **Should a running file be flagged when it can no longer arrive?** If **Time it** is pressed a day early, five minutes before the power goes, the page says that nothing needs a stick until the attempt is saved. The alternative is a warning on the stopwatch.
-2. **Should the page refuse to plan when the clock is plainly wrong?** A computer that wakes in 1970 is taken to be at Monday, January 3, 2000, and is given that day's sittings as today's. The alternative is an alert whenever the clock is behind the diary's latest attempt.
+1. **Should the page refuse to plan when the clock is plainly wrong?** A computer that wakes in 1970 is taken to be at Monday, January 3, 2000, and is given that day's sittings as today's. The alternative is an alert whenever the clock is behind the diary's latest attempt.
 
 ## Using it
 
@@ -43,6 +42,7 @@ With no time held, or once it has run out, no sitting starts sooner than 15 minu
 
 The file's later sittings, second chances included, stay its own until the attempt is saved or discarded, and then the plan is worked out afresh. They're freed if the file is deleted or arrives. If **Time it** was pressed so early that the held time, even an empty one, ends by the first sitting's planned start, that sitting is kept too, as one of the later ones. Otherwise it's the one that's being timed, and its planned time isn't kept.
 
+- A file that was on the stick list when **Time it** was pressed stays there. Any running file is on it, with a warning on the stopwatch, while its held time and kept sittings couldn't finish it even if nothing broke. They're counted at the speeds that the plan counts on, past minutes included, wherever they have power and come before the lesson, and a file that can't resume needs one unbroken stretch of them. It keeps its sittings either way.
 - A later sitting isn't shown if any of it loses its power or its known speed, or would end after the lesson starts. Whatever part of it comes before the lesson still goes to no other file, since this one is likely to want it back.
 - If the stopwatch runs on toward a later sitting, the 15 minutes apply to that too, and it's shown with a later start and the same end. If that's too short for a file that can't resume, its row says to stop it, and not to pause.
 
@@ -56,7 +56,7 @@ A file is *wanted* if its lesson hasn't begun, it isn't on a stick, and no attem
 | They never run without power | Every planned minute is in one of the weekly periods, which may cross midnight, and in no cut | |
 | They fit between now and the lesson | Every sitting is for a wanted file, doesn't start in the past, and ends by the start of that file's lesson | |
 | The list of starting times is the plan's | It has all of the plan's sittings and no others, each once and in order | |
-| No file is forgotten | Each wanted file is in just one place: running or listed to be started, on the stick list with or without a last try, or left for later. It's only left for later if its lesson is over 14 days off | The reasons given for a stick. That a far lesson takes no time from a nearer one. That its file is only left for later if it could be planned in a fortnight with no cuts and no other files, and otherwise gets that fortnight's reason now |
+| No file is forgotten | Each wanted file is in just one place: running or listed to be started, on the stick list with or without a last try, or left for later. A running file may be on the stick list too. It's only left for later if its lesson is over 14 days off | The reasons given for a stick. That a far lesson takes no time from a nearer one. That its file is only left for later if it could be planned in a fortnight with no cuts and no other files, and otherwise gets that fortnight's reason now |
 | Untried hours are unknown, and never assumed to be fast | An hour has a speed just when somebody saw the progress of an attempt in it, and no other hour is planned, or given a speed on the timeline. That speed is never above its fastest attempt's, and a plan counts on four fifths of it at most. A date and time fall in the calendar's hour of the week | The week's squares |
 | Broken attempts are evidence | An hour's time adds up every attempt but the breaks that nobody watched, and its speed every attempt whose progress is known, however they ended. Each broken one is a drop in the hour of its last minute | Turning drops into a chance |
 | A break that nobody watched makes no hour look safer | Logging one adds no time to any hour, and takes no drop away. An hour with no other evidence stays unknown, unless it has that drop | That no hour's percentage falls |
@@ -68,6 +68,7 @@ A file is *wanted* if its lesson hasn't begun, it isn't on a stick, and no attem
 | Time it holds the right time | It holds the line for the sitting's length or until the power goes, and saves all of the file's other sittings, the first too if the held time ends by its start, and nothing else. It says to pause just when the file resumes and that sitting can't carry it all | That the stopwatch goes on saying so |
 | Nothing starts on top of a running download | While the stopwatch runs, no sitting starts this minute. With no time held, or none left, none starts within 15 minutes | That the next sitting does start as soon as it may |
 | A running file keeps its later sittings | Until it's deleted or arrives, no other file has a minute of them before the lesson, and what's left of each stays listed if it keeps the rules above. After that, they aren't kept | That other files then take them |
+| A running file is flagged | One that was on the stick list when Time it was pressed stays there | That it's flagged, and the stopwatch warns, just while its time couldn't finish it |
 | The diary loses nothing | Saving or deleting an entry touches no other. A copy that opens is the very diary that was saved | That it's still there after a reload, and with two tabs open, though if both correct one entry the later save wins. That an open form keeps what's typed as time passes. That a sound diary opens, from a copy or from storage, and one that repeats an entry or holds the line for over three days doesn't |
 
 ### Where the proofs stop

@@ -27,6 +27,8 @@ pub fn explain(reason: Reason, item: Advice) -> Text {
       say(:not_enough(asked))
     :too_risky(percent) => say(:too_risky(percent, asked))
     :crowded_out => say(:crowded_out)
+    :being_tried => say(:being_tried)
+    :falls_short => say(:falls_short)
   }
 }
 
@@ -54,6 +56,8 @@ table Say                              | text: Literal? {
   too_risky(percent: Int, wanted: Int) | `The best times found give it a {percent}% chance, and you asked for {wanted}%.`
   not_enough(wanted: Int)              | `No times were found with both room for a retry and the {wanted}% that you asked for.`
   crowded_out                          | `It would fit by itself, but other files need the same hours.`
+  being_tried                          | `Its last try is running now, and may not be enough.`
+  falls_short                          | `It’s running, but its time couldn’t finish it even if nothing broke.`
 }
 
 Say is translated

@@ -13,3 +13,4 @@
 p { display: flex; flex: 1 1 14rem; flex-wrap: wrap; column-gap: 0.3em; min-width: 0 }
 b { width: 100%; font-size: 1.1rem; overflow-wrap: anywhere }
 strong { width: 100% }
+.short { color: var(--gold) }

@@ -61,6 +61,9 @@ pub view RunningDownload(timer: Timer) {
       <span>{say(:since(words.clock(timer.start), @elapsed))}</span>
       if timer.has_time_held(school.now) { <span>{say(:held(words.clock(timer.until)))}</span> }
       if school.plan.pause_at() is some(minute) { <strong>{words.pause_at(minute)}</strong> }
+      if school.plan.is_falling_short() {
+        <strong class="short" role="alert">{say(:falls_short)}</strong>
+      }
     </p>
     <div class="row">
       <button class="gold" on.click={@draft = draft_for(timer, :finished)}>{say(:finished)}</button>
@@ -80,6 +83,7 @@ table Say                          | text: Literal? {
   unnamed                          | `A download is running`
   since(clock: Text, length: Text) | `Started at {clock}, {length} ago.`
   held(clock: Text)                | `The plan keeps the line free until {clock}.`
+  falls_short                      | `Its time can’t finish it, even if nothing breaks. Bring it on a memory stick.`
   finished                         | `It finished`
   broke                            | `It broke`
   paused                           | `We paused it`

@@ -211,6 +211,8 @@ test "a running file is flagged for as long as the time that it has couldn't fin
   expect on_stick_list(tab) == ["Course", "Film"] and is_warning(tab)
   expect tab.texts(css(".summary")) == ["Nothing to download, and 2 to bring on a memory stick."]
 
+  tab.click("Lessons")
+  expect tab.texts(css(".badge")) == ["Downloading now", "Bring on a stick", "Bring on a stick"]
   tab.click("Power")
   tab.click("Remove Wed, Mar 3, 08:00 – Wed, Mar 3, 12:00")
   tab.click("Plan")
@@ -218,11 +220,13 @@ test "a running file is flagged for as long as the time that it has couldn't fin
   expect listed(tab) == ["Course: Tomorrow 08:00 until 08:40"]
 }
 
-// After the short cut Film would fit, but only until Course's attempt was saved.
+// After the shortest cut Film would fit, but only until Course's attempt was saved. That cut leaves
+// Course exactly its 600 MB.
 test "a kept sitting that a new cut rules out isn't shown, and isn't given away" {
   tab = time_course()
-  add_cut(tab, "2027-03-03", "08:00", each("12:00", "08:10"))
-  expect listed(tab).is_empty() and on_stick_list(tab) == ["Film"]
+  (back_at, flagged) = each(("12:00", "Course Film"), ("08:15", "Course Film"), ("08:10", "Film"))
+  add_cut(tab, "2027-03-03", "08:00", back_at)
+  expect listed(tab).is_empty() and on_stick_list(tab).join(" ") == flagged
 }
 
 test "held time isn't drawn over a new cut, or once it has run out" {

@@ -96,6 +96,7 @@ pub fn Sitting.start(self, plan: Plan, now: Minute) -> Timer {
     until,
     later: plan.timetable.sittings_of(@need.file.id).filter(span => span.from >= kept_from),
     should_pause: @purpose() == :part,
+    is_last_try: @is_last_try,
   }
 }
 
@@ -202,7 +203,7 @@ fn sittings_for(advice: Advice, plan: Plan) -> List<Sitting> {
   }
 
   claim every index, sitting in result {
-    sitting.number == index + (if advice.verdict is :running { 2 } else { 1 })
+    sitting.number == index + (if advice.verdict is :running(_) { 2 } else { 1 })
       and sitting.count == result[result.size - 1].number
   }
 
@@ -214,10 +215,11 @@ fn sittings_for(advice: Advice, plan: Plan) -> List<Sitting> {
 
   forecast = plan.timetable.conditions.forecast
   spans = plan.timetable.sittings_of(advice.need.file.id)
-  (outlook, begun) = match advice.verdict {
-    :download(planned) | :last_try(_, planned) => (planned, 0)
-    :running if not spans.is_empty() =>
-      (Outlook(advice.need, plan.held_time() + spans, forecast), 1)
+  (outlook, begun, is_last_try) = match advice.verdict {
+    :download(planned) => (planned, 0, false)
+    :last_try(_, planned) => (planned, 0, true)
+    :running(_) if not spans.is_empty() =>
+      (Outlook(advice.need, plan.held_time() + spans, forecast), 1, plan.timer?.is_last_try == true)
     else => return []
   }
 
@@ -228,7 +230,7 @@ fn sittings_for(advice: Advice, plan: Plan) -> List<Sitting> {
     number: begun + index + 1,
     count: begun + spans.size,
     carries_it_all: carries_it_all(advice.need, spans[index], forecast),
-    is_last_try: advice.verdict is :last_try(_, _),
+    is_last_try,
   })
 }
 
@@ -257,6 +259,25 @@ pub proof fn timing_gives_nothing_away(
           }
         }
       }
+    }
+  }
+}
+
+// A file that was on the stick list when Time it was pressed is still there, whatever has changed.
+pub proof fn timing_clears_no_flag(
+  before: Plan,
+  started: Sitting,
+  pressed: Minute,
+  diary: Diary,
+  now: Minute,
+) {
+  require before.has_distinct_files(), sittings_in(before).has(started), started.number == 1
+  require any item in before.sticks() { item.need.file.id == started.need.file.id }
+  require diary.timer == started.start(before, pressed)
+
+  claim if make_plan(diary, now) returns plan {
+    every item in plan.advice {
+      if item.need.file.id == started.need.file.id { plan.sticks().has(item) }
     }
   }
 }
@@ -300,12 +321,12 @@ pub proof fn no_risk_goes_unflagged(diary: Diary, now: Minute) {
   }
 }
 
-// How many of these the file is: running or listed for more than a last try, on the stick list,
-// left for later.
+// How many of these the file is: running or listed for more than a last try, on the stick list and
+// not running, left for later.
 spec fn places_of(file: LessonFile, plan: Plan, listed: [Sitting]) -> Int {
-  is_listed = any sitting in listed { sitting.need.file == file and not sitting.is_last_try }
-  Int(plan.timer?.file_id == file.id or is_listed)
-    + Int(any item in plan.sticks() { item.need.file == file })
+  is_running = plan.timer?.file_id == file.id
+  Int(is_running or any sitting in listed { sitting.need.file == file and not sitting.is_last_try })
+    + Int(not is_running and any item in plan.sticks() { item.need.file == file })
     + Int(any item in plan.left_for_later() { item.need.file == file })
 }
 

@@ -89,4 +89,5 @@ test "a running file is on the stick list just if it was there, or its time coul
     most_fetched(times, wanted, diary.power, hours_from(diary.attempts)) < wanted.remaining
   was_listed = before.sticks().any(it => it.need.file.id == id)
   expect plan.sticks().any(it => it.need.file.id == id) == (was_listed or falls_short)
+  expect plan.is_falling_short() == falls_short
 }

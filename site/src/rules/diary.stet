@@ -24,6 +24,12 @@ pub data Timer is Json {
   until: Minute,
   later: List<Span> = [],      // Its file's sittings then, but for one that the held time reaches.
   should_pause: Bool = false,  // Whether this sitting was planned to fetch only a part of the file.
+  is_last_try: Bool = false,   // Whether its file was on the stick list when it was started.
+}
+
+// Whether this minute is in the held time, or in a sitting that's kept.
+pub fn Timer.has(self, minute: Minute) -> Bool {
+  @start <= minute < @until or @later.any(span => span.has(minute))
 }
 
 pub fn Timer.has_time_held(self, now: Minute) -> Bool { max(@start, now) < @until }

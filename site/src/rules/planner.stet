@@ -24,7 +24,11 @@ pub type Plan {
   }
   // A file is called running just when it's the one on the stopwatch.
   claim every item in @advice {
-    (item.verdict is :running) == (@timer?.file_id == item.need.file.id)
+    (item.verdict is :running(_)) == (@timer?.file_id == item.need.file.id)
+  }
+  // A last try stays on the stick list while it's timed.
+  claim every item in @advice {
+    if item.verdict is :running(none) { @timer?.is_last_try == false }
   }
   // A file is only left for later if its lesson is over two weeks off.
   claim every item in @advice {
@@ -232,7 +236,7 @@ fn book_shares(shares: [Share], goal: Goal) -> Plan {
     invariant if advice.all_distinct(it => it.need.file.id) {
       (every item in advice[..done] { item.is_backed_by(timetable) })
         and every item in advice[done..] {
-          item.verdict is :running or timetable.spans_of(item.need.file.id).size == 0
+          item.verdict is :running(_) or timetable.spans_of(item.need.file.id).size == 0
         }
     }
 
@@ -319,8 +323,13 @@ pub fn Plan.pause_at(self) -> Minute? {
   }
 
   timer = try @timer
-  can_resume = @advice.any(it => it.verdict == :running and it.need.file.can_resume)
+  can_resume = @advice.any(it => it.verdict is :running(_) and it.need.file.can_resume)
   if timer.should_pause and timer.start < timer.until and can_resume { timer.until } else { none }
+}
+
+// Whether the running file couldn't finish in the time that it has.
+pub fn Plan.is_falling_short(self) -> Bool {
+  @advice.any(it => it.verdict is :running(some(:falls_short)))
 }
 
 pub fn Plan.sticks(self) -> List<Advice> {

@@ -88,7 +88,7 @@ test "the plan waits for the download that's running" {
   var diary = school(monday(), [need("a", 20, at(2, "09:00")), need("b", 20, at(3, "09:00"))])
   diary.timer = Timer { file_id: "a", start: at(0, "08:00"), until: at(0, "08:31") }
   plan = make_plan(diary, at(0, "08:10"))
-  expect plan.advice[0].verdict == :running
+  expect plan.advice[0].verdict == :running(none)
   expect plan.timetable.bookings.map(it => it.span) == [span(0, "08:35", "08:50")]
 }
 

@@ -52,14 +52,16 @@ pub spec fn are_in_order(spans: [Span]) -> Bool {
 // The verdict is true of the sittings. It's the timetable that checks when they are.
 pub spec fn Share.meets(self, goal: Goal) -> Bool {
   Advice { need, verdict } = @advice
-  (verdict is :running) == (goal.timer?.file_id == need.file.id)
+  (verdict is :running(_)) == (goal.timer?.file_id == need.file.id)
     and @advice.reaches(goal.percent)
     and are_in_order(@sittings)
     and match verdict {
       :download(outlook) | :last_try(_, outlook) => outlook.unbroken_finish is not none
         and outlook.is_true_of(need, @sittings, goal.conditions.forecast)
       :later => @sittings.is_empty() and goal.is_far_off(need)
-      :stick(_) | :running => @sittings.is_empty()
+      :stick(_) => @sittings.is_empty()
+      :running(reason) =>
+        @sittings.is_empty() and (reason is not none or goal.timer?.is_last_try == false)
     }
 }
 
@@ -136,8 +138,8 @@ fn in_order(wanted: [Need], take free: Line, goal: Goal) -> List<Share> {
 fn share_for(need: Need, free: Line, goal: Goal) -> Share {
   claim result.advice.need == need and result.meets(goal)
 
-  verdict: Verdict = if goal.timer?.file_id == need.file.id {
-    :running
+  verdict: Verdict = if goal.timer is some(timer) and timer.file_id == need.file.id {
+    :running(why_flagged(need, timer, goal.conditions))
   } else if download(need, free, goal) is some(share) {
     return share
   } else if goal.is_far_off(need) {
@@ -148,6 +150,27 @@ fn share_for(need: Need, free: Line, goal: Goal) -> Share {
   }
 
   Share { advice: Advice { need, verdict } }
+}
+
+fn why_flagged(need: Need, timer: Timer, conditions: Conditions) -> Reason? {
+  if not could_finish(need, timer, conditions) { return :falls_short }
+  if timer.is_last_try { :being_tried } else { none }
+}
+
+// Past minutes count, since nobody knows yet what they fetched.
+fn could_finish(need: Need, timer: Timer, conditions: Conditions) -> Bool {
+  end = max(timer.until, timer.later.map(span => span.to).max() else 0)
+  var kilobytes = 0
+  for minute in timer.start..min(end, need.due) {
+    if timer.has(minute) and conditions.power.is_on(minute) {
+      kilobytes += conditions.forecast.at(minute).safe_speed()
+      if kilobytes >= need.remaining { return true }
+    } else if not need.file.can_resume {
+      kilobytes = 0
+    }
+  }
+
+  false
 }
 
 // Returns none if no sittings can be found that are enough.
@@ -167,7 +190,7 @@ fn download(need: Need, free: Line, goal: Goal) -> Share? {
 
 // Returns none unless the file is for the stick, has been tried, and could still have even odds.
 fn last_try(advice: Advice, free: Line, goal: Goal) -> Share? {
-  proved require (advice.verdict is :running) == (goal.timer?.file_id == advice.need.file.id)
+  proved require (advice.verdict is :running(_)) == (goal.timer?.file_id == advice.need.file.id)
   claim if result is some(share) { share.advice.need == advice.need and share.meets(goal) }
 
   Advice { need, verdict: :stick(reason) } = advice else return none

@@ -11,10 +11,18 @@ pub type Reason =
   | no_retry  // It would only finish if nothing broke.
   | too_risky(percent: Int)
   | crowded_out  // It would fit if other files didn't need the same hours.
+  | being_tried  // It was on the list when its last try was started.
+  | falls_short  // It's running, and the time that it has couldn't finish it.
 
 // A file is left for `later` if its lesson is beyond the days planned, and it doesn't fit in them
-// but would in a usual fortnight. One that has a `last_try` is for the stick all the same.
-pub type Verdict = download(Outlook) | stick(Reason) | last_try(Reason, Outlook) | later | running
+// but would in a usual fortnight. One that has a `last_try` is for the stick all the same, and
+// so is one that's `running` with a reason.
+pub type Verdict =
+  | download(Outlook)
+  | stick(Reason)
+  | last_try(Reason, Outlook)
+  | later
+  | running(Reason?)
 
 pub data Advice { need: Need, verdict: Verdict }
 
@@ -22,7 +30,8 @@ pub data Advice { need: Need, verdict: Verdict }
 pub fn Advice.stick_reason(self) -> Reason? {
   match @verdict {
     :stick(reason) | :last_try(reason, _) => reason
-    :download(_) | :later | :running => none
+    :running(reason) => reason
+    :download(_) | :later => none
   }
 }
 
@@ -30,12 +39,12 @@ pub fn Advice.stick_reason(self) -> Reason? {
 pub fn Advice.outlook(self) -> Outlook? {
   match @verdict {
     :download(outlook) | :last_try(_, outlook) => outlook
-    :stick(_) | :later | :running => none
+    :stick(_) | :later | :running(_) => none
   }
 }
 
 pub spec fn Advice.is_planned(self) -> Bool {
-  @verdict is :download(_) | :last_try(_, _) | :running
+  @verdict is :download(_) | :last_try(_, _) | :running(_)
 }
 
 // The booking is for this planned file, with its lesson's start as the deadline.

@@ -78,7 +78,10 @@ view Standing(file: LessonFile) {
     match school.plan.advice_for(file.id)?.verdict {
       some(:download(_)) => <span class="badge primary">{first_start(file)}</span>
       some(:stick(_) | :last_try(_, _)) => <span class="badge warning">{say(:bring)}</span>
-      some(:running) => <span class="badge primary">{say(:running)}</span>
+      some(:running(reason)) => {
+        <span class="badge primary">{say(:running)}</span>
+        if reason is not none { <span class="badge warning">{say(:bring)}</span> }
+      }
       some(:later) => <span class="badge">{say(:later)}</span>
       none => <span class="badge">{say(:missed)}</span>
     }

@@ -47,7 +47,7 @@ pub view PlanScreen(on.step: Step) {
 fn summary() -> Text {
   advice = school.plan.advice
   if advice.is_empty() { return say(:nothing_wanted) }
-  downloads = advice.count(it => it.verdict is :download(_) | :running)
+  downloads = advice.count(it => it.verdict is :download(_) | :running(none))
   say(:summary(downloads, school.plan.sticks().size))
 }
 
