@@ -1,4 +1,6 @@
-import test_tabs { css, open_tab }
+import clock { FakeClock }
+import test_tabs { css, open_tab, role }
+import time
 import ./rules/diary { Timer }
 import ./rules/lessons { Lesson }
 import ./rules/power { Power }
@@ -63,4 +65,25 @@ test "on paper, any screen that speaks of today or tomorrow gives today's date" 
   tab.set_printing(true)
   paper = tab.screen()
   expect paper.contains("Mon, Mar 1") or not (paper.contains("Today") or paper.contains("Tomorrow"))
+}
+
+fn set_to(when: Str) -> FakeClock {
+  FakeClock { ms: (time.parse("{when}:00Z") else panic("not a time")).ms() }
+}
+
+test "with the clock at 1970, every screen says to check it, on paper too"
+    with Clock = set_to("1970-01-01T00:00") {
+  tab = open_school([lesson("Film", 120, at(3, "09:00"))])
+  tab.click(each("Plan", "Lessons", "Connection", "Diary", "Power"))
+  if each(false, true) { tab.set_printing(true) }
+  expect tab.has_text(role(:alert), "Check this computer’s clock.")
+  expect tab.has_text(role(:alert), "February 24, 2027")
+}
+
+test "the alert about the clock goes once that's within an hour of the latest attempt"
+    with Clock = set_to("2027-02-24T06:59") {
+  tab = open_school([])
+  expect tab.has_text(role(:alert), "February 24, 2027")
+  wait_minutes(1)
+  expect not tab.has_text(css("main"), "February 24, 2027")
 }
