@@ -1,6 +1,7 @@
 import clock { FakeClock }
 import test_tabs { css, open_tab, role }
 import time
+import ./rules/attempts { Attempt }
 import ./rules/diary { Timer }
 import ./rules/lessons { Lesson }
 import ./rules/power { Power }
@@ -86,4 +87,23 @@ test "the alert about the clock goes once that's within an hour of the latest at
   expect tab.has_text(role(:alert), "February 24, 2027")
   wait_minutes(1)
   expect not tab.has_text(css("main"), "February 24, 2027")
+}
+
+// The clock says 09:00 on Monday, March 1, and the attempts are in no order.
+test "there's an alert just if an attempt starts over an hour from now, and it dates the latest" {
+  (start, date) = each(
+    (at(0, "08:00"), ""),
+    (at(0, "10:00"), ""),
+    (at(0, "10:01"), "March 1, 2027"),
+    (at(366, "08:00"), "March 1, 2028"),
+  )
+
+  var attempts: List<Attempt> = [finished(start - 1440, 30, 90), finished(start - 9000, 30, 90)]
+  attempts.insert(each(0..3), finished(start, 120, 90))
+  alerts = open_with(Diary { attempts }).texts(role(:alert))
+  expect if date.is_empty() {
+    alerts.is_empty()
+  } else {
+    alerts is [alert] and alert.contains(date)
+  }
 }
