@@ -4,12 +4,6 @@ A page for a school whose connection is weak. Teachers log each download, finish
 
 It's written in Stet, whose pages are experimental. It has only been tried in Chromium, and on made-up data.
 
-## Questions for the owner
-
-The spec doesn't settle these, and each can mislead a teacher. They should be answered before a release.
-
-1. **Should the page refuse to plan when the clock is plainly wrong?** A computer that wakes in 1970 is taken to be at Monday, January 3, 2000, and is given that day's sittings as today's. The alternative is an alert whenever the clock is behind the diary's latest attempt.
-
 ## Using it
 
 A first visit shows a made-up school, which is never saved. Press **Start our own diary**, and then:
@@ -69,6 +63,7 @@ A file is *wanted* if its lesson hasn't begun, it isn't on a stick, and no attem
 | Nothing starts on top of a running download | While the stopwatch runs, no sitting starts this minute. With no time held, or none left, none starts within 15 minutes | That the next sitting does start as soon as it may |
 | A running file keeps its later sittings | Until it's deleted or arrives, no other file has a minute of them before the lesson, and what's left of each stays listed if it keeps the rules above. After that, they aren't kept | That other files then take them |
 | A running file is flagged | One that was on the stick list when Time it was pressed stays there | That it's flagged, and the stopwatch warns, just while its time couldn't finish it |
+| A wrong clock is noticed | It's doubted just when it's over an hour before the start of the diary's latest attempt | That every screen, printed too, then has an alert with that attempt's date. Nothing is refused |
 | The diary loses nothing | Saving or deleting an entry touches no other. A copy that opens is the very diary that was saved | That it's still there after a reload, and with two tabs open, though if both correct one entry the later save wins. That an open form keeps what's typed as time passes. That a sound diary opens, from a copy or from storage, and one that repeats an entry or holds the line for over three days doesn't |
 
 ### Where the proofs stop

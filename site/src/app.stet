@@ -1,5 +1,6 @@
 // A diary of a school's downloads, which learns when the connection holds up and plans around it.
 import icons { Icon }
+import locale
 import messages
 import page
 import widgets/tabs
@@ -47,6 +48,11 @@ view Page() {
   <main>
     if school.is_unreadable {
       <p class="alert danger" role="alert">{say(:unreadable)}</p>
+    }
+    if school.current.start_ahead_of(school.now) is some(start) {
+      <p class="alert danger" role="alert">
+        {say(:check_clock(locale.date(date_of(start), :long)))}
+      </p>
     }
     if school.is_example { <ExampleBanner/> }
     if school.current.timer is some(timer) { <RunningDownload timer={timer}/> }
@@ -99,18 +105,19 @@ view ExampleBanner() {
   </div>
 }
 
-table Say     | text: Literal? {
-  title       | `School Download Diary`
-  tagline     | `Learn when the connection holds up, and have the files in time for class.`
-  begin       | `Start our own diary`
-  log_attempt | `Log an attempt`
-  screens     | `Screens`
-  unreadable  | `The diary in this browser couldn’t be read. If you saved a copy, open it at the foot of the page.`
-  plan        | `Plan`
-  lessons     | `Lessons`
-  connection  | `Connection`
-  log         | `Diary`
-  power       | `Power`
+table Say                 | text: Literal? {
+  title                   | `School Download Diary`
+  tagline                 | `Learn when the connection holds up, and have the files in time for class.`
+  begin                   | `Start our own diary`
+  log_attempt             | `Log an attempt`
+  screens                 | `Screens`
+  unreadable              | `The diary in this browser couldn’t be read. If you saved a copy, open it at the foot of the page.`
+  check_clock(date: Text) | `Check this computer’s clock. It’s behind the diary’s latest attempt, on {date}, so the plan may be wrong. If the clock is right, correct that attempt.`
+  plan                    | `Plan`
+  lessons                 | `Lessons`
+  connection              | `Connection`
+  log                     | `Diary`
+  power                   | `Power`
 }
 
 Say is translated

@@ -117,6 +117,17 @@ pub fn Diary.put_from_form(edit self, take lesson: Lesson) {
   @put(:lesson(lesson))
 }
 
+// The start of the latest attempt, if that's so far ahead that either it or the clock must be wrong.
+pub fn Diary.start_ahead_of(self, now: Minute) -> Minute? {
+  claim (result is not none) == any attempt in @attempts { attempt.start > now + 60 }
+  claim if result is some(start) {
+    @attempts.any(it => it.start == start) and @attempts.all(it => it.start <= start)
+  }
+
+  latest = try @attempts.map(attempt => attempt.start).max()
+  if latest - now > 60 { latest } else { none }
+}
+
 pub fn Diary.timed_file(self) -> LessonFile? { @file(try @timer?.file_id) }
 
 pub fn Diary.set_on_stick(edit self, file_id: Str, is_on_stick: Bool) {
