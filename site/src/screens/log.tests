@@ -33,6 +33,22 @@ test "a broken attempt is saved, listed and learned from" {
   expect tab.is_visible("Friday 15:00: 60 MB/h")
 }
 
+test "with the storage full, an attempt isn't said to be in the diary until it is" {
+  tab = fill_in_a_break()
+  tab.set_storage_full(true)
+  tab.click("Save attempt")
+  expect tab.is_visible("Your changes couldn't be saved on this device.")
+  expect not tab.screen().contains("It’s in the diary.")
+
+  tab.set_storage_full(false)
+  tab.click("Correct the attempt of Fri, Feb 26, 14:00")
+  tab.click("Save attempt")
+  expect tab.screen().contains("It’s in the diary.")
+  tab.reload()
+  tab.click("Diary")
+  expect tab.texts(css("tbody td"))[0] == "Atlas"
+}
+
 test "a mistake is explained, and nothing is saved" {
   (field, typed, advice) = each(
     ("Whole size in MB", "0", "Give the file’s size"),
