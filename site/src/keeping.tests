@@ -1,4 +1,4 @@
-import test_tabs { BrowserTab, css }
+import test_tabs { BrowserTab, css, open_tab }
 import ./rules/diary { Timer }
 import ./rules/lessons { Lesson }
 import ./rules/samples { at, made_up_school }
@@ -72,4 +72,41 @@ test "a file that isn't a sound diary changes nothing" {
   texts: List<Text> = ["", `{}`, repeated, negative, same_file, write_backup(Diary { timer })]
   choose(tab, texts[each(0..6)])
   expect tab.has_text(css(".toast"), "Nothing was changed.") and tab.is_visible("until 09:05")
+}
+
+// Each of these changes an entry, and is answered by a toast.
+fn change_an_entry(tab: BrowserTab) {
+  steps: List<List<Text>> = [
+    ["It finished", "Save attempt"],
+    ["It broke", "Save attempt"],
+    ["Diary", "Correct the attempt of Tue, Feb 23, 08:00", "Paused", "Save attempt"],
+    ["Diary", "Delete the attempt of Tue, Feb 23, 08:00"],
+    ["Lessons", "Delete Film class"],
+    ["Power", "Remove 08:00–12:00 · Mon, Tue, Wed, Thu, Fri"],
+  ]
+
+  for button in steps[each(0..steps.size)] { tab.click(button) }
+}
+
+test "whatever changes an entry says that it's done just if that was stored, and else that it wasn't" {
+  tab = open_school([lesson("Film", 120, at(3, "09:00"))])
+  tab.click("Time it: Film")
+  before = tab.stored(:unsent, "diary")
+  tab.set_storage_full(each(false, true))
+  change_an_entry(tab)
+
+  is_stored = tab.stored(:unsent, "diary") != before
+  [toast] = tab.texts(css(".toast")) else panic("there should be one toast")
+  expect ["in the diary", "deleted", "Removed"].any(word => toast.contains(word)) == is_stored
+  expect toast.contains("couldn’t be saved") == not is_stored
+}
+
+test "an attempt that's logged in the example isn't said to be in the diary" {
+  tab = open_tab("/")
+  tab.click("Time a download")
+  tab.click("It finished")
+  tab.type("Whole size in MB", "5")
+  tab.click("Save attempt")
+  expect tab.has_text(css(".toast"), "Nothing you change here is saved.")
+  expect not tab.has_text(css(".toast"), "in the diary")
 }
