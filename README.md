@@ -64,7 +64,7 @@ A file is *wanted* if its lesson hasn't begun, it isn't on a stick, and no attem
 | A running file keeps its later sittings | Until it's deleted or arrives, no other file has a minute of them before the lesson, and what's left of each stays listed if it keeps the rules above. After that, they aren't kept | That other files then take them |
 | A running file is flagged | One that was on the stick list when Time it was pressed stays there | That it's flagged, and the stopwatch warns, just while its time couldn't finish it |
 | A wrong clock is noticed | It's doubted just when it's over an hour before the start of the diary's latest attempt | That every screen, printed too, then has an alert with that attempt's date. Nothing is refused |
-| The diary loses nothing | Saving or deleting an entry touches no other. A copy that opens is the very diary that was saved | That it's still there after a reload, and with two tabs open, though if both correct one entry the later save wins. That an open form keeps what's typed as time passes. That a sound diary opens, from a copy or from storage, and one that repeats an entry or holds the line for over three days doesn't |
+| The diary loses nothing | Saving or deleting an entry touches no other. A copy that opens is the very diary that was saved | That it's still there after a reload, and with two tabs open, though if both correct one entry the later save wins. That with the storage full, the page says that an attempt or a deletion couldn't be saved, and doesn't confirm it. That an open form keeps what's typed as time passes. That a sound diary opens, from a copy or from storage, and one that repeats an entry or holds the line for over three days doesn't |
 
 ### Where the proofs stop
 

@@ -110,3 +110,13 @@ test "an attempt that's logged in the example isn't said to be in the diary" {
   expect tab.has_text(css(".toast"), "Nothing you change here is saved.")
   expect not tab.has_text(css(".toast"), "in the diary")
 }
+
+test "a copy has the attempt that the storage had no room for" {
+  tab = open_school([lesson("Film", 120, at(3, "09:00"))])
+  tab.click("Time it: Film")
+  tab.set_storage_full(true)
+  tab.click("It broke")
+  tab.click("Save attempt")
+  tab.click("Save a copy")
+  expect read_backup(tab.downloads()[0].body.utf8_lossy())?.attempts.size == 21
+}

@@ -28,6 +28,7 @@ var sample = example_diary(wall_clock())
 
 pub live is_example = @saved.found is none
 pub live is_unreadable = @saved.is_unreadable
+pub live has_failed_to_save = @saved.has_failed
 pub live current = if @is_example { @sample } else { @saved.value }
 pub live survey = Survey(@current.attempts, @current.power)
 pub live plan = make_plan(@current, @now)
@@ -55,7 +56,8 @@ pub action remove(entry: Entry, notice: Text) {
   overlap if running
 
   change(diary => diary.remove(entry))
-  if await toasts.show_with_button(notice, words.undo()) { change(diary => diary.put(entry)) }
+  outcome = if @has_failed_to_save { words.not_saved() } else { notice }
+  if await toasts.show_with_button(outcome, words.undo()) { change(diary => diary.put(entry)) }
 }
 
 pub fn replace_diary(next: Diary) {

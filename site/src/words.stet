@@ -63,6 +63,8 @@ pub fn pause_at(minute: Minute) -> Text { say(:pause(clock(minute))) }
 
 pub fn example_warning() -> Text { say(:example) }
 
+pub fn not_saved() -> Text { say(:not_saved) }
+
 pub fn last_try() -> Text { say(:last_try) }
 
 pub fn undo() -> Text { say(:undo) }
@@ -76,6 +78,7 @@ table Say            | text: Literal? {
   last_try           | `Last try`
   undo               | `Undo`
   pause(clock: Text) | `Pause it at {clock}, and resume at its next sitting.`
+  not_saved | `That couldn’t be saved. Save a copy before you close this page.`
   example            | `This is a made-up school to try things on. Nothing you change here is saved.`
 }
 

@@ -19,8 +19,8 @@ pub view AttemptForm(initial: AttemptDraft, on.saved, on.close) {
     }
 
     school.change(diary => diary.put(:attempt(attempt)))
-    toasts.show(say(if attempt.outcome == :broken { :saved_break } else { :saved }), kind: :success)
     on.saved()
+    announce(attempt.outcome)
     on.close()
   }
 
@@ -40,6 +40,16 @@ pub view AttemptForm(initial: AttemptDraft, on.saved, on.close) {
       </footer>
     </form>
   </dialog.AlertDialog>
+}
+
+fn announce(outcome: Outcome) {
+  if school.is_example {
+    toasts.show(words.example_warning())
+  } else if school.has_failed_to_save {
+    toasts.show(words.not_saved(), kind: :error)
+  } else {
+    toasts.show(say(if outcome == :broken { :saved_break } else { :saved }), kind: :success)
+  }
 }
 
 view FileFields(edit draft: AttemptDraft) {
