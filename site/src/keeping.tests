@@ -2,7 +2,7 @@ import test_tabs { BrowserTab, css, open_tab }
 import ./rules/diary { Timer }
 import ./rules/lessons { Lesson }
 import ./rules/samples { at, made_up_school }
-import ./visits { lesson, listed, open_on_tuesday, open_school, open_with }
+import ./visits { lesson, listed, on_stick_list, open_on_tuesday, open_school, open_with }
 
 with test_tabs
 
@@ -27,9 +27,8 @@ test "a saved copy brings back a diary that was erased" {
   expect tab.is_visible("until 09:05")
 }
 
-test "a diary or a copy whose stopwatch has no record of later sittings still opens" {
-  tab = open_on_tuesday([lesson("A", 60, at(1, "11:00")), lesson("B", 60, at(1, "11:30"))])
-  timer = `"timer":{"file_id":"A","start":14285280,"until":14285315}`
+// Opens the tab's diary again with this stopwatch, from a copy or from the storage.
+fn reopen_with(tab: BrowserTab, timer: Str) {
   diary = (tab.stored(:unsent, "diary") else "").replace(`"caution"`, timer + `,"caution"`)
   if each(false, true) {
     choose(tab, `{"school_download_diary":` + diary + "}")
@@ -38,10 +37,23 @@ test "a diary or a copy whose stopwatch has no record of later sittings still op
     tab.store(:unsent, "diary", diary)
     tab.reload()
   }
+}
 
+test "a diary or a copy whose stopwatch has no record of later sittings still opens" {
+  tab = open_on_tuesday([lesson("A", 60, at(1, "11:00")), lesson("B", 60, at(1, "11:30"))])
+  timer = `"timer":{"file_id":"A","start":14285280,"until":14285315}`
+  reopen_with(tab, timer)
   expect tab.is_visible("The plan keeps the line free until 08:35.")
   expect listed(tab) == ["B: Today 08:35 until 09:10"]
   expect tab.attribute(css(".held"), "aria-label") == "A, 08:00–08:35"
+}
+
+test "a diary or a copy whose stopwatch doesn't say if it's a last try still opens, unflagged" {
+  tab = open_on_tuesday([lesson("Course", 600, at(3, "09:00"), can_resume: true)])
+  held = `"timer":{"file_id":"Course","start":14285280,"until":14285400,"should_pause":true,`
+  reopen_with(tab, held + `"later":[{"from":14286720,"to":14286760}]}`)
+  expect tab.is_visible("Pause it at 10:00, and resume at its next sitting.")
+  expect listed(tab) == ["Course: Tomorrow 08:00 until 08:40"] and on_stick_list(tab).is_empty()
 }
 
 test "the browser's storage is refused whenever a copy of it would be" {
