@@ -78,11 +78,15 @@ pub fn share_out(wanted: [Need], goal: Goal) -> List<Share> {
   var free = copy goal.whole_line
   for kept in goal.conditions.kept { free.reserve(kept.span.from, kept.kept_until()) }
   var shares = in_best_order(wanted, free, goal)
+  usual = Line.usual(goal.conditions)
 
   // Whichever order the files chose in, a last try comes after earlier lessons and before later
   // ones.
   for turn in 0..wanted.size {
     invariant are_shares_of(wanted, shares, goal)
+
+    edit advice = shares[turn].advice
+    if advice.verdict == :later { advice.verdict = later_or_stick(advice.need, usual, goal) }
 
     var is_in_the_way = false
     if last_try(shares[turn].advice, free, goal) is some(share) {
@@ -143,13 +147,18 @@ fn share_for(need: Need, free: Line, goal: Goal) -> Share {
   } else if download(need, free, goal) is some(share) {
     return share
   } else if goal.is_far_off(need) {
-    reason = why_not(Need { ..need, due: last_minute }, Line.usual(goal.conditions), goal)
-    if reason == :crowded_out { :later } else { :stick(reason) }
+    :later  // That's settled by `share_out`, which only has to search for it once.
   } else {
     :stick(why_not(need, goal.whole_line, goal))
   }
 
   Share { advice: Advice { need, verdict } }
+}
+
+// A file can only wait if it could be planned with a usual fortnight to itself.
+fn later_or_stick(need: Need, usual: Line, goal: Goal) -> Verdict {
+  reason = why_not(Need { ..need, due: last_minute }, usual, goal)
+  if reason == :crowded_out { :later } else { :stick(reason) }
 }
 
 fn why_flagged(need: Need, timer: Timer, conditions: Conditions) -> Reason? {
