@@ -107,6 +107,19 @@ test "a tried file that later lessons would crowd out keeps its time" {
     is [:download(_), :stick(:crowded_out), :stick(:crowded_out)]
 }
 
+// Untried, the plan gives up the first two files so that the last two fit.
+test "time that a last try wins back from later lessons goes to an earlier lesson first" {
+  wanted = [
+    need("first", 420, at(1, "08:00"), can_resume: true),
+    need("tried", 400, at(1, "09:00")),
+    need("a", 100, at(2, "09:00")),
+    need("b", 100, at(2, "10:00")),
+  ]
+
+  expect verdicts(school(monday(), wanted)) is [:stick(_), :stick(_), :download(_), :download(_)]
+  expect tried_on_monday(monday(), wanted).timetable.bookings.map(it => it.file_id) == ["first"]
+}
+
 test "a file that's left for later has no last try" {
   var diary = school(monday() + [false_start("tried")], [need("tried", 400, at(40, "09:00"))])
   diary.power.cuts.push(span(7, "08:00", "10:00"))
