@@ -120,6 +120,27 @@ test "time that a last try wins back from later lessons goes to an earlier lesso
   expect tried_on_monday(monday(), wanted).timetable.bookings.map(it => it.file_id) == ["first"]
 }
 
+type Small = Int where 0 <= it <= 47
+
+test "no file is on the stick list for want of time that a later lesson's last try has" (
+  sizes: [Small; 4],
+) {
+  wanted = [
+    need("first", 240 + sizes[0] * 4, at(1, "08:00"), can_resume: true),
+    need("tried", 240 + sizes[1] * 5, at(1, "09:00")),
+    need("a", 20 + sizes[2] * 2, at(2, "09:00")),
+    need("b", 20 + sizes[3] * 2, at(2, "10:00")),
+  ]
+
+  plan = tried_on_monday(monday(), wanted)
+  sittings = plan.timetable.sittings_of("tried")
+  if sittings.is_empty() or plan.advice[0].stick_reason() is none { return }
+  others = plan.timetable.bookings.filter(it => it.file_id != "tried").map(it => it.span)
+  var alone = school(monday(), wanted[..1])
+  alone.power.cuts = others
+  expect verdicts(alone) is [:stick(_)]
+}
+
 test "a file that's left for later has no last try" {
   var diary = school(monday() + [false_start("tried")], [need("tried", 400, at(40, "09:00"))])
   diary.power.cuts.push(span(7, "08:00", "10:00"))
