@@ -24,7 +24,7 @@ The page downloads nothing itself. **Save a copy**, at its foot, writes the diar
 
 A file that goes to the stick list, and has a broken or paused attempt, still gets sittings if they give it at least a 50% chance. They're marked as last tries, and keep every rule of a sitting but room for a retry and the chance that was asked for. The file stays on the stick list, and the summary counts it there.
 
-A last try takes the least time found that has the chance that was asked for, or else the likeliest times found. It chooses after the files for earlier lessons, which keep what they had, and before those for later ones, which are planned again if it needs their time. If it does, and the file would fit in full in its turn, it's planned in full and leaves the stick list.
+A last try takes the least time found that has the chance that was asked for, or else the likeliest times found. It chooses after the files for earlier lessons, which keep what they had, and before those for later ones, which are planned again if it needs their time. Any file that those had crowded out, itself or an earlier one, is then planned in full first if it fits.
 
 ## While the stopwatch runs
 

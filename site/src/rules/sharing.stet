@@ -88,24 +88,41 @@ pub fn share_out(wanted: [Need], goal: Goal) -> List<Share> {
     edit advice = shares[turn].advice
     if advice.verdict == :later { advice.verdict = later_or_stick(advice.need, usual, goal) }
 
-    var is_in_the_way = false
     if last_try(shares[turn].advice, free, goal) is some(share) {
-      // If later files have to choose again anyway, it's planned in full where it can be.
-      is_in_the_way = shares[turn + 1..].any(other => other.clashes_with(share))
-      in_full = if is_in_the_way { download(share.advice.need, free, goal) } else { none }
-      shares[turn] = in_full else share
+      if shares[turn + 1..].any(other => other.clashes_with(share)) {
+        shares = win_back_time(shares, turn, edit free, goal)
+      } else {
+        shares[turn] = share
+      }
     }
 
-    prove are_shares_of(wanted, shares, goal)
     shares[turn].reserve_on(edit free)
-    if is_in_the_way {
-      rest = shares[turn + 1..].map(it => it.advice.need)
-      prove shares.map(it => it.advice.need) == shares[..turn + 1].map(it => it.advice.need) + rest
-      shares = shares[..turn + 1] + in_best_order(rest, free, goal)
-    }
   }
 
   shares
+}
+
+// The files after this turn give up their sittings, and choose again last. The files that they
+// crowded out have first call on that time, and then this turn's last try.
+fn win_back_time(shares: [Share], turn: Size, edit free: Line, goal: Goal) -> List<Share> {
+  proved require turn < shares.size, every share in shares { share.meets(goal) }
+  claim are_shares_of(shares.map(it => it.advice.need), result, goal)
+
+  var earlier: List<Share> = shares[..=turn]
+  for edit share in earlier {
+    if share.advice.verdict != :stick(:crowded_out) { continue }
+    share = download(share.advice.need, free, goal) else continue
+    share.reserve_on(edit free)
+  }
+
+  if last_try(earlier[turn].advice, free, goal) is some(share) {
+    share.reserve_on(edit free)
+    earlier[turn] = share
+  }
+
+  rest = shares[turn + 1..].map(it => it.advice.need)
+  prove shares.map(it => it.advice.need) == earlier.map(it => it.advice.need) + rest
+  earlier + in_best_order(rest, free, goal)
 }
 
 fn in_best_order(wanted: [Need], free: Line, goal: Goal) -> List<Share> {

@@ -65,7 +65,7 @@ test "the made-up schools have last tries to check" {
   expect List.filled_by(60, seed => check_last_tries(school_that_tried(seed, [true; 4]))).sum() > 10
 }
 
-test "that a file has been tried changes nothing for earlier lessons" (
+test "that a file has been tried takes nothing from earlier lessons" (
   seed: u32,
   is_tried: [Bool; 4],
 ) {
@@ -74,7 +74,7 @@ test "that a file has been tried changes nothing for earlier lessons" (
   lesson = copy diary.lessons[diary.lessons.size - 1]
   diary.attempts.push(false_start(lesson.files[0].id))
   after = make_plan(diary, at(0, "00:00"))
-  for item in before.advice.filter(it => it.need.due < lesson.start) {
+  for item in before.advice.filter(it => it.need.due < lesson.start and it.outlook() is not none) {
     id = item.need.file.id
     expect after.advice_for(id) == item
     expect after.timetable.sittings_of(id) == before.timetable.sittings_of(id)
@@ -133,12 +133,10 @@ test "no file is on the stick list for want of time that a later lesson's last t
   ]
 
   plan = tried_on_monday(monday(), wanted)
-  sittings = plan.timetable.sittings_of("tried")
-  if sittings.is_empty() or plan.advice[0].stick_reason() is none { return }
-  others = plan.timetable.bookings.filter(it => it.file_id != "tried").map(it => it.span)
+  others = plan.timetable.bookings.filter(it => it.file_id == "a" or it.file_id == "b")
   var alone = school(monday(), wanted[..1])
-  alone.power.cuts = others
-  expect verdicts(alone) is [:stick(_)]
+  alone.power.cuts = others.map(it => it.span)
+  expect (plan.advice[0].verdict is :download(_)) == (verdicts(alone) is [:download(_)])
 }
 
 test "a file that's left for later has no last try" {
