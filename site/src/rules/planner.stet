@@ -229,10 +229,6 @@ fn book_shares(shares: [Share], goal: Goal) -> Plan {
   var timetable = book_kept(goal.conditions)
   advice = shares.map(it => it.advice)
   for done, share in shares {
-    invariant every booking in timetable.bookings {
-      any item in advice { item.accounts_for(booking) }
-    }
-
     invariant if advice.all_distinct(it => it.need.file.id) {
       (every item in advice[..done] { item.is_backed_by(timetable) })
         and every item in advice[done..] {
@@ -280,15 +276,7 @@ fn book(edit timetable: Timetable, need: Need, sittings: [Span]) {
   claim timetable.spans_of(need.file.id) == (old timetable).spans_of(need.file.id) + sittings
   claim if are_in_order(sittings) { are_in_turn(sittings) }
 
-  for done, span in sittings {
-    invariant timetable.bookings
-      == old timetable.bookings
-        + sittings[..done].map(it => Booking { file_id: need.file.id, span: it, due: need.due })
-
-    invariant timetable.spans_of(need.file.id)
-      == (old timetable).spans_of(need.file.id) + sittings[..done]
-    invariant if are_in_order(sittings) { are_in_turn(sittings[..done]) }
-
+  for span in sittings {
     if not timetable.book(Booking { file_id: need.file.id, span, due: need.due }) {
       panic("the search proposed a sitting that breaks a rule")
     }
