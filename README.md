@@ -4,6 +4,10 @@ A page for a school whose connection is weak. Teachers log each download, finish
 
 It's written in Stet, whose pages are experimental. It has only been tried in Chromium, and on made-up data.
 
+## A question for the owner
+
+**Should the chance of a file that resumes be worked out exactly?** It errs on the low side, for a last try as for any sitting, and on a shaky line it can be far too low. In 4,000 made-up schools, 49 such files had no last try though they had even odds or better, and 1,020 files had one. An exact figure would also move other files off the stick list.
+
 ## Using it
 
 A first visit shows a made-up school, which is never saved. Press **Start our own diary**, and then:
@@ -73,8 +77,8 @@ A file is *wanted* if its lesson hasn't begun, it isn't on a stick, and no attem
 - **At the search.** Each sitting that it proposes is checked, on every call, by a proved timetable, and the planner panics if one is refused. The proofs say nothing of a call that panics, and a planner that put every file on a stick would pass them. That it finds sittings when there are some is only tested. It's greedy, so it can flag a file that a perfect planner would fit.
 - **At the chances.** They're tested on generated diaries, against a plain model that plays out every pattern of drops, and shares no code with the planner.
 - **At a running file.** Its sittings are kept whatever its chance and its room for a retry have become.
-- **At the files' ids.** The rules about the list, the one place, the retry and when to pause suppose that no two files share an id. The page gives out random ones, and it's proved that neither a copy nor the browser's storage is read if it has a repeat.
-- **At a stopwatch that was edited by hand.** If its saved sittings overlap, one may not be listed, and if they're off the five-minute marks, one that's too short may not be marked.
+- **At the files' ids.** The rules about the list, the one place, the retry, the flags and when to pause suppose that no two files share an id. The page gives out random ones, and it's proved that neither a copy nor the browser's storage is read if it has a repeat.
+- **At a stopwatch that was edited by hand.** If its saved sittings overlap, one may not be listed, and if they're off the five-minute marks, one that's too short may not be marked. Any that are before its start don't count toward finishing the file.
 
 ## What it assumes
 
