@@ -78,7 +78,7 @@ table Say            | text: Literal? {
   last_try           | `Last try`
   undo               | `Undo`
   pause(clock: Text) | `Pause it at {clock}, and resume at its next sitting.`
-  not_saved | `That couldn’t be saved. Save a copy before you close this page.`
+  not_saved          | `That couldn’t be saved. Save a copy before you close this page.`
   example            | `This is a made-up school to try things on. Nothing you change here is saved.`
 }
 

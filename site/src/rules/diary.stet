@@ -117,7 +117,8 @@ pub fn Diary.put_from_form(edit self, take lesson: Lesson) {
   @put(:lesson(lesson))
 }
 
-// The start of the latest attempt, if that's so far ahead that either it or the clock must be wrong.
+// The start of the latest attempt, if that's so far ahead that either it or the clock must be
+// wrong.
 pub fn Diary.start_ahead_of(self, now: Minute) -> Minute? {
   claim (result is not none) == any attempt in @attempts { attempt.start > now + 60 }
   claim if result is some(start) {
