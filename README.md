@@ -6,13 +6,13 @@ It's written in Stet, whose pages are experimental. It has only been tried in Ch
 
 ## A question for the owner
 
-**Should the chance of a file that resumes be worked out exactly?** It errs on the low side, for a last try as for any sitting, and on a shaky line it can be far too low. In 4,000 made-up schools, 49 such files had no last try though they had even odds or better, and 1,020 files had one. An exact figure would also move other files off the stick list.
+**What if somebody is there for only a part of a sitting's last five minutes?** "Nobody is there for all of" them can be read two ways. The page only says to pause or stop if somebody is there for all five, as for a start. So with hours that end at 09:58, a sitting that ends at 10:00 is left running.
 
 ## Using it
 
 A first visit shows a made-up school, which is never saved. Press **Start our own diary**, and then:
 
-1. Under **Power**, give the hours with electricity, and any cuts that have been announced.
+1. Under **Power**, give the hours with electricity, and any cuts that have been announced. Below them, give the hours when somebody is at the computer, and any absences.
 2. **Log an attempt** after each download, or press **Time a download** as it starts. **Diary** lists the attempts, and **Connection** shows what they've taught.
 3. Under **Lessons**, add each lesson's files, and tick those that can resume.
 4. Follow the **Plan**. It's worked out afresh as time passes, so press **Time it** when you start a file, and nothing else is planned in the time that it holds.
@@ -24,9 +24,24 @@ The page downloads nothing itself. **Save a copy**, at its foot, writes the diar
     stet prove          # proves its claims
     stet release        # writes the site to site/dist
 
+## When somebody is there
+
+Somebody is there in the weekly hours, except during an absence. With no weekly hours, somebody is always there but for absences. The timeline marks the times when nobody is, on paper too.
+
+- **Starting.** A sitting starts only at a five-minute mark with somebody there for all of the next five minutes. It may run on alone, and its row gives the first minute when nobody is there. **Time it** and **Time a download** work at any time.
+- **Drops.** A drop costs ten minutes from the last five-minute mark. The download then stands still until a mark at which a sitting could start, and goes again if its sitting hasn't ended. A file that resumes keeps what it had. Room for a retry, the count of retries and the chance all allow for that wait.
+- **Ending.** Unless somebody is there for all of a sitting's last five minutes, nobody is told to pause or stop it. Its row says to leave it running, and gives the first minute from its end on when somebody is there, with or without power. The stopwatch does the same for the time that it holds, and once that minute has come, says when somebody was due back.
+- **Sticks.** A file that can't be planned with the connection to itself, but could if somebody were always there, has that as its reason. One that couldn't be planned either way gets the reason that it has in the real hours. A far file's fortnight has the weekly hours and no absences.
+
+## An end that nobody saw
+
+Any attempt can be marked as one whose end nobody saw, and the diary shows that, with no speed. It counts for its file as usual. It adds no time or speed to any hour, and if it broke it's a drop in the hour of its last minute.
+
+If the power went while the stopwatch ran, or nobody was there for some minute of it, its form asks whether anybody saw it end, and won't save without an answer. The power *goes* when a minute without it follows one with it, so a download that's timed wholly outside the power hours isn't asked about for that. After no, the attempt is marked, and the length offered ends no later than when the power first went, or than the held time if any was held, though it's at least a minute. An answer doesn't replace a length that was typed.
+
 ## Last tries
 
-A file that goes to the stick list, and has a broken or paused attempt, still gets sittings if they give it at least a 50% chance. They're marked as last tries, and keep every rule of a sitting but room for a retry and the chance that was asked for. The file stays on the stick list, and the summary counts it there.
+A file that goes to the stick list, and has a broken or paused attempt, still gets sittings if they give it at least a 50% chance. They're marked as last tries, and keep every rule of a sitting but room for a retry and the chance that was asked for. The file stays on the stick list, and the summary counts it there. While a last try is listed, the summary never says that there's nothing to download.
 
 A last try takes the least time found that has the chance that was asked for, or else the likeliest times found. It chooses after the files for earlier lessons, which keep what they had, and before those for later ones, which are planned again if it needs their time. Any file that those had crowded out, itself or an earlier one, is then planned in full first if it fits.
 
@@ -34,15 +49,16 @@ A last try takes the least time found that has the chance that was asked for, or
 
 **Time it** holds the line for as long as the sitting was planned to last, or until the power goes. **Time a download** holds no time. While held time remains, the next sitting may start as that ends.
 
-Until it runs out, the held time is drawn in gold on the timeline, wherever it has power. It shows what the line is really doing, so unlike a planned sitting it can be in an untried hour, or run past a lesson that was moved. If the sitting was to end in a pause, the stopwatch says when, and goes on saying so until the attempt is saved or discarded, or the file is no longer wanted or is changed to one that can't resume.
+Until it runs out, the held time is drawn in gold on the timeline, wherever it has power. It shows what the line is really doing, so unlike a planned sitting it can be in an untried hour, or run past a lesson that was moved. If the sitting was to end in a pause, and somebody is there for it, the stopwatch says when, and goes on saying so until the attempt is saved or discarded, or the file is no longer wanted or is changed to one that can't resume.
 
 With no time held, or once it has run out, no sitting starts sooner than 15 minutes from now. That's a margin and not a forecast: the page can't know when the download will end, and it may well take longer. So the sittings keep moving later until the attempt is saved or discarded, and a file whose lesson is close can end up on the stick list.
 
 The file's later sittings, second chances included, stay its own until the attempt is saved or discarded, and then the plan is worked out afresh. They're freed if the file is deleted or arrives. If **Time it** was pressed so early that the held time, even an empty one, ends by the first sitting's planned start, that sitting is kept too, as one of the later ones. Otherwise it's the one that's being timed, and its planned time isn't kept.
 
 - A file that was on the stick list when **Time it** was pressed stays there. Any running file is on it, with a warning on the stopwatch, while its held time and kept sittings couldn't finish it even if nothing broke. They're counted at the speeds that the plan counts on, past minutes included, wherever they have power and come before the lesson, and a file that can't resume needs one unbroken stretch of them. It keeps its sittings either way.
-- A later sitting isn't shown if any of it loses its power or its known speed, or would end after the lesson starts. Whatever part of it comes before the lesson still goes to no other file, since this one is likely to want it back.
-- If the stopwatch runs on toward a later sitting, the 15 minutes apply to that too, and it's shown with a later start and the same end. If that's too short for a file that can't resume, its row says to stop it, and not to pause.
+- A later sitting is shown from its first mark at which a sitting could start, with the same end, or not at all if it has none. Only that part counts toward finishing the file, and all of it still goes to no other file.
+- A later sitting isn't shown if any of that part loses its power or its known speed, or would end after the lesson starts. Whatever part of it comes before the lesson still goes to no other file, since this one is likely to want it back.
+- If the stopwatch runs on toward a later sitting, the 15 minutes apply to that too, and it's shown with a later start and the same end. If that's too short for a file that can't resume, its row says so, and never says to pause.
 
 ## Its rules
 
@@ -86,7 +102,8 @@ A file is *wanted* if its lesson hasn't begun, it isn't on a stick, and no attem
 - An attempt that was resumed from where nobody saw gives no speed either. The form ticks that box if the file can resume and its last attempt left its progress unknown. Typing what was already there unticks it.
 - A file that resumes goes on from where its latest attempt got to, or from where that began if nobody saw. If it reached the whole size without finishing, the file is fetched afresh.
 - A plan counts on four fifths of an hour's average speed, and on less if it has been timed for under 20 minutes. Each hour starts with half a drop in half an hour against it.
-- Drops come independently, and each costs ten minutes from the last five-minute mark, so somebody has to be near enough to restart the download. A long outage isn't allowed for, and the percentages are estimates.
+- Drops come independently, and each costs ten minutes from the last five-minute mark, and then the wait for somebody to restart the download. A long outage isn't allowed for, and the percentages are estimates.
+- The chance of a file that resumes is never too high, but it can be far too low on a shaky line, since every drop is taken to come at a bad moment. So such a file can be on the stick list, or have no last try, though its real chance is good enough. Its count of retries can be low too.
 - A file gets up to five sittings of up to eight hours, in the next 14 days. The plan looks for the least time on the connection, and leans toward fewer sittings and earlier ones. Two sittings of one file are half an hour apart, unless a cut or another file comes between them.
 - Times are those of the computer's wall clock, with no allowance for daylight saving, which Bolivia doesn't have.
 
