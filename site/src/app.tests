@@ -44,6 +44,8 @@ test "no form loses what's been typed as time passes" {
     ("Lessons", "Change Film class", "Lesson", "Rivers"),
     ("Power", "Sat", "On at", "07:00"),
     ("Power", "Sat", "Cut at", "07:00"),
+    ("Power", "There on Sat", "There from", "07:00"),
+    ("Power", "There on Sat", "Away at", "07:00"),
   )
 
   tab = open_with(Diary {

@@ -77,7 +77,7 @@ table Say                               | text: Literal? {
   contents(attempts: Int, lessons: Int) | `The copy has {attempts, plural, one {# attempt} other {# attempts}} and {lessons, plural, one {# lesson} other {# lessons}}.`
   replace                               | `Replace`
   ask_erase                             | `Erase the whole diary?`
-  erase_detail                          | `Every attempt, lesson and power hour will go. This can’t be undone.`
+  erase_detail                          | `Every attempt, lesson and power hour will go, and so will our hours. This can’t be undone.`
   erase_all                             | `Erase it all`
 }
 

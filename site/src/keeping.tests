@@ -58,7 +58,7 @@ test "a diary or a copy whose stopwatch doesn't say if it's a last try still ope
 
 test "the browser's storage is refused whenever a copy of it would be" {
   var diary = made_up_school(1)
-  flaw = each(0..7)
+  flaw = each(0..9)
   match flaw {
     0 => diary.attempts.push(copy diary.attempts[0])
     1 => diary.lessons.push(Lesson { ..diary.lessons[0], files: [] })
@@ -66,10 +66,12 @@ test "the browser's storage is refused whenever a copy of it would be" {
     3 => diary.power.periods.push(copy diary.power.periods[0])
     4 => diary.power.cuts.push(diary.power.cuts[0])
     5 => diary.timer = Timer { file_id: none, start: at(0, "08:00"), until: at(3, "08:01") }
+    6 => diary.presence.periods = List.filled(2, diary.power.periods[0])
+    7 => diary.presence.absences = List.filled(2, diary.power.cuts[0])
     else => {}
   }
 
-  is_sound = flaw == 6
+  is_sound = flaw == 8
   expect (read_backup(write_backup(diary)) is not none) == is_sound
   expect open_with(diary).has_text(css("main"), "couldn’t be read") == not is_sound
 }

@@ -64,3 +64,22 @@ pub fn add_cut(tab: BrowserTab, date: Str, from: Str, to: Str, back_on: Str? = n
   tab.click("Add this cut")
   tab.click("Plan")
 }
+
+// They're from Monday to Friday.
+pub fn add_our_hours(tab: BrowserTab, from: Str, to: Str) {
+  tab.click("Power")
+  tab.type("There from", from)
+  tab.type("There until", to)
+  tab.click("Add our hours")
+  tab.click("Plan")
+}
+
+pub fn add_absence(tab: BrowserTab, date: Str, from: Str, to: Str, back_on: Str? = none) {
+  tab.click("Power")
+  tab.type("Away on", date)
+  tab.type("Away at", from)
+  tab.type("Returning on", back_on else date)
+  tab.type("Returning at", to)
+  tab.click("Add this absence")
+  tab.click("Plan")
+}

@@ -40,6 +40,8 @@ fn has_repeats(diary: Diary) -> Bool {
     diary.lessons.flat_map(lesson => lesson.files).map(file => file.id),
     diary.power.periods.map(period => json.encode(period)),
     diary.power.cuts.map(cut => json.encode(cut)),
+    diary.presence.periods.map(period => json.encode(period)),
+    diary.presence.absences.map(absence => json.encode(absence)),
   ]
 
   lists.any(keys => Set.of(keys).size < keys.size)

@@ -3,6 +3,7 @@ import json { Json }
 import ./attempts { Attempt }
 import ./lessons { Lesson, LessonFile }
 import ./power { Period, Power }
+import ./presence { Presence }
 import ./week { Minute, Span }
 
 // How likely a download has to be to arrive before it's worth planning.
@@ -43,12 +44,19 @@ pub data Diary is Json {
   attempts: List<Attempt> = [],
   lessons: List<Lesson> = [],
   power: Power = Power {},
+  presence: Presence = Presence {},
   caution: Caution = :careful,
   timer: Timer? = none,
 }
 
 // Anything that the diary has a list of.
-pub type Entry = attempt(Attempt) | lesson(Lesson) | period(Period) | cut(Span)
+pub type Entry =
+  | attempt(Attempt)
+  | lesson(Lesson)
+  | period(Period)
+  | cut(Span)
+  | our_hours(Period)
+  | absence(Span)
 
 spec fn Entry.is_version_of(self, entry: Entry) -> Bool {
   match (self, entry) {
@@ -64,6 +72,8 @@ spec fn Diary.has(self, entry: Entry) -> Bool {
     :lesson(lesson) => @lessons.has(lesson)
     :period(period) => @power.periods.has(period)
     :cut(cut) => @power.cuts.has(cut)
+    :our_hours(period) => @presence.periods.has(period)
+    :absence(absence) => @presence.absences.has(absence)
   }
 }
 
@@ -79,6 +89,8 @@ pub fn Diary.remove(edit self, entry: Entry) {
     :lesson(lesson) => @lessons.retain(other => other.id != lesson.id)
     :period(period) => @power.periods.retain(other => other != period)
     :cut(cut) => @power.cuts.retain(other => other != cut)
+    :our_hours(period) => @presence.periods.retain(other => other != period)
+    :absence(absence) => @presence.absences.retain(other => other != absence)
   }
 }
 
@@ -97,6 +109,8 @@ pub fn Diary.put(edit self, entry: Entry) {
     :lesson(lesson) => @lessons.push(lesson)
     :period(period) => @power.periods.push(period)
     :cut(cut) => @power.cuts.push(cut)
+    :our_hours(period) => @presence.periods.push(period)
+    :absence(absence) => @presence.absences.push(absence)
   }
 }
 

@@ -2,15 +2,15 @@
 import json { Json }
 import ./week { Minute, MinuteOfDay, Span, Weekday, minutes_a_day, minutes_a_week, weekday }
 
-// The power comes on at `from` on each of these days. If `to` isn't later than that, it stays on
-// until `to` on the next day.
+// Weekly hours, which begin at `from` on each of these days. If `to` isn't later than that, they
+// last until `to` on the next day.
 pub data Period is Json { days: List<Weekday>, from: MinuteOfDay, to: MinuteOfDay }
 
-// How many minutes the power stays on, from one to a whole day.
+// How many minutes it lasts, from one to a whole day.
 spec fn Period.length(self) -> Int { (@to - @from - 1).floor_mod(minutes_a_day) + 1 }
 
-fn Period.covers(self, minute: Minute) -> Bool {
-  // The power came on, on one of its days, less than its length ago.
+pub fn Period.covers(self, minute: Minute) -> Bool {
+  // It began, on one of its days, less than its length ago.
   claim result == any day in @days {
     (minute - (day * minutes_a_day + @from)).floor_mod(minutes_a_week) < @length()
   }

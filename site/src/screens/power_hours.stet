@@ -1,4 +1,5 @@
-// The school's usual power hours, and the cuts that interrupt them.
+// The school's usual power hours and the cuts that interrupt them, and likewise the hours when
+// somebody is at the computer, and the absences.
 import icons { Icon }
 import messages
 import time { Date, TimeOfDay }
@@ -8,33 +9,73 @@ import ../rules/week { Span, Weekday, minute_of_day, read_minute }
 import ../school
 import ../words
 
+type Subject = power | presence
+
+fn Subject.weekly(self, period: Period) -> Entry {
+  if self == :power { :period(period) } else { :our_hours(period) }
+}
+
+fn Subject.one_off(self, span: Span) -> Entry {
+  if self == :power { :cut(span) } else { :absence(span) }
+}
+
+// Both subjects are on one screen, so each control needs a name of its own.
+table reworded(subject: Subject, wording: Say) -> Say {
+  :presence | :title      => :our_title
+  :presence | :subtitle   => :our_subtitle
+  :presence | :no_periods => :always_there
+  :presence | :on_at      => :there_from
+  :presence | :off_at     => :there_until
+  :presence | :add_period => :add_our_hours
+  :presence | :cuts       => :absences
+  :presence | :no_cuts    => :no_absences
+  :presence | :cut_day    => :away_day
+  :presence | :cut_at     => :away_at
+  :presence | :back_day   => :return_day
+  :presence | :back_at    => :return_at
+  :presence | :add_cut    => :add_absence
+  :presence | :bad_cut    => :bad_absence
+  _         | _           => wording
+}
+
+fn Subject.says(self, wording: Say) -> Text { say(reworded(self, wording)) }
+
 pub view PowerScreen() {
-  live periods = school.current.power.periods.sorted_by(it => (it.days.min() else 0, it.from))
-  live cuts = school.current.power.cuts.filter(it => it.to > school.now).sorted_by(it => it.from)
+  live power = school.current.power
+  live presence = school.current.presence
+
+  <Hours subject={:power} weekly={@power.periods} one_offs={@power.cuts}/>
+  <Hours subject={:presence} weekly={@presence.periods} one_offs={@presence.absences}/>
+}
+
+view Hours(subject: Subject, weekly: [Period], one_offs: [Span]) {
+  live periods = weekly.sorted_by(it => (it.days.min() else 0, it.from))
+  live coming = one_offs.filter(it => it.to > school.now).sorted_by(it => it.from)
 
   <header class="screen-head">
-    <hgroup><h2>{say(:title)}</h2><p>{say(:subtitle)}</p></hgroup>
+    <hgroup><h2>{subject.says(:title)}</h2><p>{subject.says(:subtitle)}</p></hgroup>
   </header>
   <div class="halves">
-    <section class="panel periods">
+    <section class="panel {if subject == :power { "periods" } else { "our-hours" }}">
       <h3>{say(:every_week)}</h3>
-      if @periods.is_empty() { <p>{say(:no_periods)}</p> }
+      if @periods.is_empty() { <p>{subject.says(:no_periods)}</p> }
       <ul class="rows">
         for period in @periods key describe(period) {
-          <Listed entry={:period(period)} label={describe(period)}/>
+          <Listed entry={subject.weekly(period)} label={describe(period)}/>
         }
       </ul>
-      <PeriodForm/>
+      <PeriodForm subject={subject}/>
     </section>
-    <section class="panel cuts">
-      <h3>{say(:cuts)}</h3>
-      if @cuts.is_empty() { <p>{say(:no_cuts)}</p> }
+    <section class="panel {if subject == :power { "cuts" } else { "absences" }}">
+      <h3>{subject.says(:cuts)}</h3>
+      if @coming.is_empty() { <p>{subject.says(:no_cuts)}</p> }
       <ul class="rows">
-        for cut in @cuts key "{cut.from} {cut.to}" {
-          <Listed entry={:cut(cut)} label="{words.moment(cut.from)} – {words.moment(cut.to)}"/>
+        for span in @coming key "{span.from} {span.to}" {
+          label = "{words.moment(span.from)} – {words.moment(span.to)}"
+          <Listed entry={subject.one_off(span)} label={label}/>
         }
       </ul>
-      <CutForm/>
+      <OneOffForm subject={subject}/>
     </section>
   </div>
 }
@@ -46,19 +87,25 @@ fn describe(period: Period) -> Text {
 }
 
 view Listed(entry: Entry, label: Str) {
+  name = match entry {
+    :our_hours(_) => say(:our_hours(label))
+    :absence(_) => say(:absence(label))
+    else => Text(label)
+  }
+
   <li>
     <div>{label}</div>
     <button
       class="ghost icon small"
-      aria-label={say(:remove(label))}
-      on.click={school.remove(entry, say(:removed(label)))}
+      aria-label={say(:remove(name))}
+      on.click={school.remove(entry, say(:removed(name)))}
     >
       <Icon name={icons.trash_2}/>
     </button>
   </li>
 }
 
-view PeriodForm() {
+view PeriodForm(subject: Subject) {
   var days: List<Weekday> = [0, 1, 2, 3, 4]
   var from: TimeOfDay? = none
   var to: TimeOfDay? = none
@@ -71,7 +118,8 @@ view PeriodForm() {
   fn add() {
     if @from is some(first) and @to is some(last) and not @days.is_empty() {
       period = Period { days: @days.sorted(), from: minute_of_day(first), to: minute_of_day(last) }
-      school.change(diary => diary.put(:period(period)))
+      entry = subject.weekly(period)
+      school.change(diary => diary.put(entry))
       (@from, @to, @is_refused) = (none, none, false)
     } else {
       @is_refused = true
@@ -81,24 +129,29 @@ view PeriodForm() {
   <form class="inset" on.submit={add()}>
     <div class="day-choice" role="group" aria-label={say(:days)}>
       for day in 0..7 {
-        <button type="button" aria-pressed={@days.has(Weekday(day))} on.click={toggle(day)}>
+        <button
+          type="button"
+          aria-label={if subject == :presence { say(:there_on(words.weekday(day))) } else { none }}
+          aria-pressed={@days.has(Weekday(day))}
+          on.click={toggle(day)}
+        >
           {words.weekday(day)}
         </button>
       }
     </div>
     <div class="fields">
-      <label>{say(:on_at)}<input type="time" value={edit @from}/></label>
-      <label>{say(:off_at)}<input type="time" value={edit @to}/></label>
+      <label>{subject.says(:on_at)}<input type="time" value={edit @from}/></label>
+      <label>{subject.says(:off_at)}<input type="time" value={edit @to}/></label>
     </div>
     <small class="muted">{say(:all_day)}</small>
     if @is_refused {
       <p class="alert danger" role="alert">{say(:bad_period)}</p>
     }
-    <button class="primary">{say(:add_period)}</button>
+    <button class="primary">{subject.says(:add_period)}</button>
   </form>
 }
 
-view CutForm() {
+view OneOffForm(subject: Subject) {
   var first_day: Date? = none
   var last_day: Date? = none
   var from: TimeOfDay? = none
@@ -109,7 +162,8 @@ view CutForm() {
     if read_minute(@first_day, @from) is some(first)
         and read_minute(@last_day, @to) is some(last)
         and last > max(first, school.now) {
-      school.change(diary => diary.put(:cut(Span { from: first, to: last })))
+      entry = subject.one_off(Span { from: first, to: last })
+      school.change(diary => diary.put(entry))
       (@first_day, @last_day, @from, @to, @is_refused) = (none, none, none, none, false)
     } else {
       @is_refused = true
@@ -118,38 +172,57 @@ view CutForm() {
 
   <form class="inset" on.submit={add()}>
     <div class="fields">
-      <label>{say(:cut_day)}<input type="date" value={edit @first_day}/></label>
-      <label>{say(:cut_at)}<input type="time" value={edit @from}/></label>
-      <label>{say(:back_day)}<input type="date" value={edit @last_day}/></label>
-      <label>{say(:back_at)}<input type="time" value={edit @to}/></label>
+      <label>{subject.says(:cut_day)}<input type="date" value={edit @first_day}/></label>
+      <label>{subject.says(:cut_at)}<input type="time" value={edit @from}/></label>
+      <label>{subject.says(:back_day)}<input type="date" value={edit @last_day}/></label>
+      <label>{subject.says(:back_at)}<input type="time" value={edit @to}/></label>
     </div>
-    if @is_refused { <p class="alert danger" role="alert">{say(:bad_cut)}</p> }
-    <button>{say(:add_cut)}</button>
+    if @is_refused {
+      <p class="alert danger" role="alert">{subject.says(:bad_cut)}</p>
+    }
+    <button>{subject.says(:add_cut)}</button>
   </form>
 }
 
-table Say              | text: Literal? {
-  title                | `When the school has power`
-  subtitle             | `No download is ever planned outside these hours.`
-  every_week           | `Every week`
-  no_periods           | `No hours have been given, so nothing can be planned yet.`
-  overnight            | `into the next day`
-  days                 | `Days`
-  on_at                | `On at`
-  off_at               | `Off at`
-  all_day              | `For the whole day, give 00:00 to 00:00.`
-  add_period           | `Add these hours`
-  bad_period           | `Choose at least one day, and give both times.`
-  cuts                 | `Power cuts and holidays`
-  no_cuts              | `None is expected. Add one when it’s announced, and the plan will move around it.`
-  cut_day              | `Cut on`
-  cut_at               | `Cut at`
-  back_day             | `Back on`
-  back_at              | `Back at`
-  add_cut              | `Add this cut`
-  bad_cut              | `Give both days and times. The cut has to end after it starts, and in the future.`
-  remove(hours: Text)  | `Remove {hours}`
-  removed(hours: Text) | `Removed {hours}`
+table Say                | text: Literal? {
+  title                  | `When the school has power`
+  subtitle               | `No download is ever planned outside these hours.`
+  every_week             | `Every week`
+  no_periods             | `No hours have been given, so nothing can be planned yet.`
+  overnight              | `into the next day`
+  days                   | `Days`
+  on_at                  | `On at`
+  off_at                 | `Off at`
+  all_day                | `For the whole day, give 00:00 to 00:00.`
+  add_period             | `Add these hours`
+  bad_period             | `Choose at least one day, and give both times.`
+  cuts                   | `Power cuts and holidays`
+  no_cuts                | `None is expected. Add one when it’s announced, and the plan will move around it.`
+  cut_day                | `Cut on`
+  cut_at                 | `Cut at`
+  back_day               | `Back on`
+  back_at                | `Back at`
+  add_cut                | `Add this cut`
+  bad_cut                | `Give both days and times. The cut has to end after it starts, and in the future.`
+  our_title              | `When somebody is at the computer`
+  our_subtitle           | `A download is only started or restarted in these hours, but it may run on alone.`
+  always_there           | `No hours have been given, so somebody is taken to be there all the time, but for absences.`
+  there_on(day: Text)    | `There on {day}`
+  there_from             | `There from`
+  there_until            | `There until`
+  add_our_hours          | `Add our hours`
+  absences               | `Absences`
+  no_absences            | `None is expected. Add one for any time when nobody will be there, whatever the weekly hours say.`
+  away_day               | `Away on`
+  away_at                | `Away at`
+  return_day             | `Returning on`
+  return_at              | `Returning at`
+  add_absence            | `Add this absence`
+  bad_absence            | `Give both days and times. The absence has to end after it starts, and in the future.`
+  our_hours(hours: Text) | `our hours {hours}`
+  absence(hours: Text)   | `the absence {hours}`
+  remove(hours: Text)    | `Remove {hours}`
+  removed(hours: Text)   | `Removed {hours}`
 }
 
 Say is translated

@@ -1,7 +1,7 @@
 import test_tabs { BrowserTab, css, role }
 import ../rules/diary { Diary }
 import ../rules/samples { at, span, steady_weeks }
-import ../visits { lesson, open_with }
+import ../visits { add_absence, add_our_hours, lesson, open_with, weekday_mornings }
 
 with test_tabs
 
@@ -52,4 +52,55 @@ test "hours that are half given are refused, and those given twice are listed on
 
   expect tab.texts(css(".periods li"))
     == ["19:00–01:00 · Mon, Tue, Wed, Thu, Fri · into the next day"]
+}
+
+test "our hours are checked, listed once and saved, apart from the power's" {
+  tab = open_with(Diary {})
+  tab.click("Power")
+  tab.click("There on Mon")
+  tab.click("There on Sat")
+  for _ in 0..2 {
+    tab.type("There from", "19:00")
+    tab.click("Add our hours")
+    expect tab.has_text(role(:alert), "give both times")
+    tab.type("There until", "01:00")
+    tab.click("Add our hours")
+  }
+
+  tab.reload()
+  tab.click("Power")
+  expect tab.texts(css(".our-hours li"))
+    == ["19:00–01:00 · Tue, Wed, Thu, Fri, Sat · into the next day"]
+  expect tab.count(css(".periods li")) == 0
+}
+
+test "an absence has to end after it starts, and in the future" {
+  (from, to, is_sound) =
+    each(("10:00", "10:00", false), ("08:00", "09:00", false), ("08:00", "09:01", true))
+  tab = open_with(Diary {})
+  tab.click("Power")
+  tab.type("Away on", "2027-03-01")
+  tab.type("Away at", from)
+  tab.type("Returning on", "2027-03-01")
+  tab.type("Returning at", to)
+  tab.click("Add this absence")
+  expect tab.has_text(css(".absences"), "The absence has to end after") == not is_sound
+  expect tab.count(css(".absences li")) == Int(is_sound) and tab.count(css(".cuts li")) == 0
+}
+
+test "removing our hours or an absence leaves the power's twin of it, and can be undone" {
+  (button, ours, twin) = each(
+    ("Remove our hours 08:00–12:00 · Mon, Tue, Wed, Thu, Fri", ".our-hours li", ".periods li"),
+    ("Remove the absence Tue, Mar 2, 08:00 – Tue, Mar 2, 09:00", ".absences li", ".cuts li"),
+  )
+
+  tab = open_with(Diary { power: weekday_mornings() })
+  visits.add_cut(tab, "2027-03-02", "08:00", "09:00")
+  add_our_hours(tab, "08:00", "12:00")
+  add_absence(tab, "2027-03-02", "08:00", "09:00")
+  tab.click("Power")
+  tab.click(button)
+  expect tab.count(css(ours)) == 0 and tab.count(css(twin)) == 1
+  tab.click("Undo")
+  expect tab.texts(css(ours)) == tab.texts(css(twin))
 }

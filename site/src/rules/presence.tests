@@ -1,0 +1,15 @@
+import ./samples { at, period, span }
+
+test "somebody is there in the weekly hours, which may run past midnight" {
+  presence = Presence { periods: [period([0], "09:00", "10:00"), period([6], "22:00", "02:00")] }
+  expect presence.is_there(each(at(0, "09:00"), at(7, "09:59"), at(6, "22:00"), at(7, "01:59")))
+  expect not presence.is_there(each(at(0, "08:59"), at(0, "10:00"), at(1, "09:00")))
+}
+
+test "an absence overrules the weekly hours, and with none of those is the only time alone" {
+  var presence = Presence { absences: [span(0, "09:00", "10:00")] }
+  if each(false, true) { presence.periods.push(period([0], "08:00", "12:00")) }
+  expect not presence.is_there(each(at(0, "09:00"), at(0, "09:59")))
+  expect presence.is_there(each(at(0, "08:59"), at(0, "10:00"), at(7, "09:30")))
+  expect presence.is_there(at(5, "03:00")) == presence.periods.is_empty()
+}
