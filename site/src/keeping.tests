@@ -2,7 +2,10 @@ import test_tabs { BrowserTab, css, open_tab }
 import ./rules/diary { Timer }
 import ./rules/lessons { Lesson }
 import ./rules/samples { at, made_up_school }
-import ./visits { lesson, listed, on_stick_list, open_on_tuesday, open_school, open_with }
+import ./visits {
+  add_absence, add_our_hours, lesson, listed, on_stick_list, open_on_tuesday, open_school,
+  open_with,
+}
 
 with test_tabs
 
@@ -25,6 +28,29 @@ test "a saved copy brings back a diary that was erased" {
   expect tab.is_visible("The copy has 20 attempts and 1 lesson.")
   tab.click("Replace")
   expect tab.is_visible("until 09:05")
+}
+
+test "the plan keeps to our hours and absences, which outlast a reload and come back with a copy" {
+  tab = open_on_tuesday([lesson("Song", 100, at(3, "09:00"))])
+  expect listed(tab) == ["Song: Today 08:00 until 08:55"]
+  add_our_hours(tab, "09:00", "12:00")
+  expect listed(tab) == ["Song: Today 09:00 until 09:55"]
+  tab.reload()
+  expect listed(tab) == ["Song: Today 09:00 until 09:55"]
+
+  tab.click("Save a copy")
+  tab.click("Erase the diary")
+  tab.click("Erase it all")
+  choose(tab, tab.downloads()[0].body)
+  tab.click("Replace")
+  expect listed(tab) == ["Song: Today 09:00 until 09:55"]
+
+  add_absence(tab, "2027-03-02", "00:00", "00:00", back_on: "2027-03-03")
+  expect listed(tab) == ["Song: Tomorrow 09:00 until 09:55"]
+  tab.click("Power")
+  tab.click("Remove our hours 09:00–12:00 · Mon, Tue, Wed, Thu, Fri")
+  tab.click("Plan")
+  expect listed(tab) == ["Song: Tomorrow 08:00 until 08:55"]
 }
 
 // Opens the tab's diary again with this stopwatch, from a copy or from the storage.

@@ -3,8 +3,8 @@ import ./rules/diary { Diary }
 import ./rules/lessons { Lesson }
 import ./rules/samples { at, finished }
 import ./visits {
-  add_cut, lesson, listed, on_stick_list, open_on_tuesday, open_school, open_with, skip_to,
-  wait_minutes, weekday_mornings,
+  add_absence, add_cut, add_our_hours, lesson, listed, on_stick_list, open_on_tuesday, open_school,
+  open_with, skip_to, wait_minutes, weekday_mornings,
 }
 
 with test_tabs
@@ -227,6 +227,28 @@ test "a kept sitting that a new cut rules out isn't shown, and isn't given away"
   (back_at, flagged) = each(("12:00", "Course Film"), ("08:15", "Course Film"), ("08:10", "Film"))
   add_cut(tab, "2027-03-03", "08:00", back_at)
   expect listed(tab).is_empty() and on_stick_list(tab).join(" ") == flagged
+}
+
+// The first absence leaves Course exactly its 600 MB.
+test "a kept sitting is shown and counted from when somebody can start it, and isn't given away" {
+  (back_at, shown, flagged) = each(
+    ("08:10", "Course: Tomorrow 08:10 until 08:40", "Film"),
+    ("08:11", "Course: Tomorrow 08:15 until 08:40", "Course Film"),
+    ("08:36", "", "Course Film"),
+  )
+
+  tab = time_course()
+  add_absence(tab, "2027-03-03", "08:00", back_at)
+  expect listed(tab).join("") == shown and on_stick_list(tab).join(" ") == flagged
+  expect is_warning(tab) == flagged.contains("Course")
+}
+
+test "a kept sitting doesn't count if somebody is only there while the power is cut" {
+  tab = time_course()
+  add_our_hours(tab, "08:00", "08:10")
+  expect not is_warning(tab)
+  add_cut(tab, "2027-03-03", "08:00", "08:10")
+  expect is_warning(tab)
 }
 
 test "held time isn't drawn over a new cut, or once it has run out" {

@@ -13,11 +13,13 @@ part proofs/odds
 
 pub const slot_minutes = 5
 
-// What a slot should carry if the connection holds, and how many drops to expect in it.
-pub data Slot { kilobytes: Int, drops: F64 }
+// What a slot should carry if the connection holds, and how many drops to expect in it. If it
+// `is_alone`, nobody is there to start a download as it begins.
+pub data Slot { kilobytes: Int, drops: F64, is_alone: Bool = false }
 
-pub fn slot_in(hour: Evidence) -> Slot {
-  Slot { kilobytes: hour.safe_speed() * slot_minutes, drops: hour.expected_drops(slot_minutes) }
+pub fn slot_in(hour: Evidence, is_alone: Bool = false) -> Slot {
+  kilobytes = hour.safe_speed() * slot_minutes
+  Slot { kilobytes, drops: hour.expected_drops(slot_minutes), is_alone }
 }
 
 // A try from the first byte: the chance that it began, and the running totals when it did.

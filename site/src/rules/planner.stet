@@ -49,7 +49,14 @@ pub fn make_plan(diary: Diary, now: Minute) -> Plan {
     }
   }
 
-  // Somebody saw the progress of a download in that hour, too.
+  // Every sitting starts at a five-minute mark, with somebody there for all of the next five.
+  claim every booking in bookings {
+    booking.span.from % 5 == 0 and every minute in booking.span.from..booking.span.from + 5 {
+      diary.presence.is_there(minute)
+    }
+  }
+
+  // Somebody saw the progress of a download in each planned hour.
   claim every booking in bookings {
     every minute in booking.span.from..booking.span.to {
       is_timed(diary.attempts, hour_of_week(minute))
@@ -86,6 +93,7 @@ pub fn make_plan(diary: Diary, now: Minute) -> Plan {
 
   // The plan is made from this diary, and no other.
   claim result.timer == diary.timer and result.timetable.conditions.power == diary.power
+  claim result.timetable.conditions.presence == diary.presence
   claim result.timetable.conditions.forecast == learn(diary.attempts)
 
   // Sittings may start from the first five-minute mark at which the line is free.
@@ -142,7 +150,8 @@ pub fn make_plan(diary: Diary, now: Minute) -> Plan {
   free_from = diary.timer.map(timer => timer.frees_line_at(now)) else now
   opens = min(free_from.ceil_div(slot_minutes) * slot_minutes, last_minute)
   kept = kept_sittings(diary)
-  conditions = Conditions { power: diary.power, forecast: learn(diary.attempts), opens, kept }
+  forecast = learn(diary.attempts)
+  conditions = Conditions { power: diary.power, presence: diary.presence, forecast, opens, kept }
   wanted = needs(diary.lessons, diary.attempts, now)
   goal = Goal(conditions, diary.caution.percent, diary.timer)
   book_shares(share_out(wanted, goal), goal)
@@ -246,7 +255,7 @@ fn book_shares(shares: [Share], goal: Goal) -> Plan {
 fn book_kept(conditions: Conditions) -> Timetable {
   claim identical(result.conditions, conditions)
   claim every booking in result.bookings {
-    any kept in conditions.kept { booking.is_rest_of(kept, conditions.opens) }
+    any kept in conditions.kept { booking.is_rest_of(kept, conditions) }
   }
 
   claim if can_all_be_kept(conditions.kept) {
@@ -255,9 +264,8 @@ fn book_kept(conditions: Conditions) -> Timetable {
 
   var timetable = Timetable(conditions)
   for kept in conditions.kept {
-    from = max(kept.span.from, conditions.opens)
-    if from >= kept.span.to { continue }
-    _ = timetable.book(Booking { ..kept, span: Span { from, to: kept.span.to } })
+    rest = conditions.rest_of(kept.span) else continue
+    _ = timetable.book(Booking { ..kept, span: rest })
   }
 
   timetable

@@ -84,6 +84,12 @@ test "a short cut costs a file only its own minutes" {
     == [span(0, "08:00", "09:00"), span(0, "09:05", "09:55")]
 }
 
+test "a sitting starts as soon as somebody is there for five minutes, on a quarter hour or not" {
+  var diary = school(monday(), [need("a", 20, at(2, "09:00"))])
+  diary.presence.periods.push(period([0], each("08:16", "08:20"), "10:00"))
+  expect make_plan(diary, at(0, "07:00")).timetable.sittings_of("a") == [span(0, "08:20", "08:35")]
+}
+
 test "the plan waits for the download that's running" {
   var diary = school(monday(), [need("a", 20, at(2, "09:00")), need("b", 20, at(3, "09:00"))])
   diary.timer = Timer { file_id: "a", start: at(0, "08:00"), until: at(0, "08:31") }

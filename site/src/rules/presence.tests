@@ -13,3 +13,13 @@ test "an absence overrules the weekly hours, and with none of those is the only 
   expect presence.is_there(each(at(0, "08:59"), at(0, "10:00"), at(7, "09:30")))
   expect presence.is_there(at(5, "03:00")) == presence.periods.is_empty()
 }
+
+test "a download can start only at a five-minute mark, with somebody there for the next five" {
+  presence = Presence {
+    periods: [period([0], "08:01", "08:29")],
+    absences: [span(0, "08:17", "08:18")],
+  }
+
+  minutes = List.filled_by(60, minute => minute)
+  expect minutes.filter(it => presence.can_start_at(at(0, "08:00") + it)) == [5, 10, 20]
+}

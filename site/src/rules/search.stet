@@ -2,6 +2,7 @@
 import ./lessons { Need }
 import ./odds { Odds, Slot, slot_in, slot_minutes }
 import ./power { Power }
+import ./presence { Presence }
 import ./room { is_on_marks }
 import ./timetable { Conditions }
 import ./week { Minute, Span, last_minute, minutes_a_day }
@@ -38,17 +39,19 @@ pub fn Line.new(conditions: Conditions) -> Line {
   Line { opens: conditions.opens, slots }
 }
 
-// Any fortnight with no cuts. It begins in a gap, if there is one, so as to split no free stretch.
+// Any fortnight with no cuts or absences. It begins in a gap, if there is one, so as to split no
+// free stretch.
 pub fn Line.usual(conditions: Conditions) -> Line {
   power = Power { periods: conditions.power.periods }
-  slots = Line(Conditions { power, forecast: conditions.forecast, opens: 0 }).slots
+  presence = Presence { periods: conditions.presence.periods }
+  slots = Line(Conditions { power, presence, forecast: conditions.forecast, opens: 0 }).slots
   gap = slots.find_where(slot => slot is none) else 0
   Line { opens: gap * slot_minutes, slots: slots[gap..] + slots[..gap] }
 }
 
 fn usable_slot(conditions: Conditions, from: Minute) -> Slot? {
   if not conditions.allow(Span { from, to: from + slot_minutes }) { return none }
-  slot_in(conditions.forecast.at(from))
+  slot_in(conditions.forecast.at(from), is_alone: not conditions.presence.can_start_at(from))
 }
 
 pub fn Line.closes(self) -> Minute { @start_of(@slots.size) }
@@ -80,11 +83,15 @@ fn Line.is_free_at(self, minute: Int) -> Bool {
   @opens <= minute < @closes() and @slots[@slots_before(minute)] is not none
 }
 
-// A sitting starts on a quarter of an hour, or as soon as the line comes free.
+// A sitting starts with somebody there: on a quarter of an hour, as soon as it can, or just before
+// they leave.
 fn Line.is_good_start(self, index: Size) -> Bool {
-  @slots[index] is not none
-    and (index == 0 or @slots[index - 1] is none or @start_of(index) % 15 == 0)
+  if not @can_start_in(index) { return false }
+  is_last_chance = index + 1 < @slots.size and @slots[index + 1]?.is_alone == true
+  index == 0 or not @can_start_in(index - 1) or is_last_chance or @start_of(index) % 15 == 0
 }
+
+fn Line.can_start_in(self, index: Size) -> Bool { @slots[index]?.is_alone == false }
 
 pub data Proposal { sittings: List<Span>, odds: Odds }
 

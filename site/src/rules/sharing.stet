@@ -1,6 +1,7 @@
 // Shares the connection among the files of the coming lessons, and says which to bring on a stick.
 import ./diary { Timer }
 import ./lessons { Need }
+import ./odds { slot_minutes }
 import ./outlook { Outlook, percent_of }
 import ./search { Line, Target, days_planned, is_enough }
 import ./timetable { Booking, Conditions }
@@ -185,10 +186,11 @@ fn why_flagged(need: Need, timer: Timer, conditions: Conditions) -> Reason? {
 
 // Past minutes count, since nobody knows yet what they fetched.
 fn could_finish(need: Need, timer: Timer, conditions: Conditions) -> Bool {
+  counted = Timer { ..timer, later: timer.later.filter_map(it => startable_part(it, conditions)) }
   end = max(timer.until, timer.later.map(span => span.to).max() else 0)
   var kilobytes = 0
   for minute in timer.start..min(end, need.due) {
-    if timer.has(minute) and conditions.power.is_on(minute) {
+    if counted.has(minute) and conditions.power.is_on(minute) {
       kilobytes += conditions.forecast.at(minute).safe_speed()
       if kilobytes >= need.remaining { return true }
     } else if not need.file.can_resume {
@@ -197,6 +199,17 @@ fn could_finish(need: Need, timer: Timer, conditions: Conditions) -> Bool {
   }
 
   false
+}
+
+// A kept sitting from its first mark with somebody there, and with some power to start it by.
+fn startable_part(kept: Span, conditions: Conditions) -> Span? {
+  for from in kept.from..kept.to {
+    if not conditions.presence.can_start_at(from) { continue }
+    if conditions.power.stretches_in(from, from + slot_minutes).is_empty() { continue }
+    return Span { from, to: kept.to }
+  }
+
+  none
 }
 
 // Returns none if no sittings can be found that are enough.

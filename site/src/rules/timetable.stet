@@ -2,6 +2,7 @@
 // unless it keeps the school's rules, and the page shows only what's on one.
 import ./forecast { Forecast }
 import ./power { Power }
+import ./presence { Presence }
 import ./week { Minute, Span }
 
 // One sitting of one file's download. `due` is when its lesson starts.
@@ -14,17 +15,30 @@ pub fn Booking.shuts_out(self, other: Booking) -> Bool {
   other.file_id != @file_id and max(@span.from, other.span.from) < min(@kept_until(), other.span.to)
 }
 
-// It's the part of the kept sitting that's left at `opens`.
-pub spec fn Booking.is_rest_of(self, kept: Booking, opens: Int) -> Bool {
-  @file_id == kept.file_id
-    and @due == kept.due
-    and @span.from == max(kept.span.from, opens)
-    and @span.to == kept.span.to
-}
-
 // The facts that a plan has to respect. Nothing may start before `opens`, and the sittings that are
 // `kept` go to no other file, whether or not they can be booked themselves.
-pub data Conditions { power: Power, forecast: Forecast, opens: Minute, kept: List<Booking> = [] }
+pub data Conditions {
+  power: Power,
+  presence: Presence = Presence {},
+  forecast: Forecast,
+  opens: Minute,
+  kept: List<Booking> = [],
+}
+
+// What's left of a kept sitting, from the first mark at which it could still be started.
+pub fn Conditions.rest_of(self, kept: Span) -> Span? {
+  spec earliest = max(kept.from, @opens)
+  claim every minute in earliest..(result?.from else kept.to) { not @presence.can_start_at(minute) }
+  claim if result is some(rest) {
+    earliest <= rest.from and @presence.can_start_at(rest.from) and rest.to == kept.to
+  }
+
+  Span { from: try @presence.first_start(max(kept.from, @opens), kept.to), to: kept.to }
+}
+
+pub spec fn Booking.is_rest_of(self, kept: Booking, conditions: Conditions) -> Bool {
+  @file_id == kept.file_id and @due == kept.due and conditions.rest_of(kept.span) == @span
+}
 
 pub fn Conditions.allow(self, span: Span) -> Bool {
   claim result == (@opens <= span.from and @are_good_through(span))
@@ -50,6 +64,8 @@ pub type Timetable { pub readonly conditions: Conditions, pub readonly bookings:
   }
   // None runs without power, or in an unknown hour.
   claim every booking in @bookings { @conditions.are_good_through(booking.span) }
+  // None starts when nobody is there.
+  claim every booking in @bookings { @conditions.presence.can_start_at(booking.span.from) }
   // None starts in the past, or ends after its lesson has begun.
   claim every booking in @bookings {
     @conditions.opens <= booking.span.from and booking.span.to <= booking.due
@@ -65,11 +81,17 @@ pub fn Timetable.new(conditions: Conditions) -> Timetable { Timetable { conditio
 pub fn Timetable.book(edit self, booking: Booking) -> Bool {
   spec is_free = (every other in old @bookings { not other.span.overlaps(booking.span) })
     and (every kept in (old @conditions).kept { not kept.shuts_out(booking) })
-  claim result == (is_free and booking.span.to <= booking.due and @conditions.allow(booking.span))
+  claim result
+    == (is_free
+      and booking.span.to <= booking.due
+      and @conditions.allow(booking.span)
+      and @conditions.presence.can_start_at(booking.span.from))
+
   claim @bookings == if result { old @bookings + [booking] } else { old @bookings }
   claim identical(@conditions, old @conditions)
 
   if booking.span.to > booking.due or not @conditions.allow(booking.span) { return false }
+  if not @conditions.presence.can_start_at(booking.span.from) { return false }
   if @bookings.any(other => other.span.overlaps(booking.span)) { return false }
   if @conditions.kept.any(kept => kept.shuts_out(booking)) { return false }
   @bookings.push(booking)
@@ -78,10 +100,9 @@ pub fn Timetable.book(edit self, booking: Booking) -> Bool {
 
 // What's left of the kept sitting is booked for its file, unless that would break a rule.
 pub spec fn Timetable.honors(self, kept: Booking) -> Bool {
-  from = max(kept.span.from, @conditions.opens)
-  if from >= kept.span.to or kept.span.to > kept.due { return true }
-  rest = Span { from, to: kept.span.to }
-  not @conditions.are_good_through(rest)
+  rest = @conditions.rest_of(kept.span) else return true
+  kept.span.to > kept.due
+    or not @conditions.are_good_through(rest)
     or any booking in @bookings { booking.file_id == kept.file_id and booking.span == rest }
 }
 
