@@ -213,13 +213,16 @@ fn sittings_for(advice: Advice, plan: Plan) -> List<Sitting> {
 
   claim every sitting in result { sitting.is_measured_by(plan) }
 
-  forecast = plan.timetable.conditions.forecast
+  conditions = plan.timetable.conditions
   spans = plan.timetable.sittings_of(advice.need.file.id)
   (outlook, begun, is_last_try) = match advice.verdict {
     :download(planned) => (planned, 0, false)
     :last_try(_, planned) => (planned, 0, true)
-    :running(_) if not spans.is_empty() =>
-      (Outlook(advice.need, plan.held_time() + spans, forecast), 1, plan.timer?.is_last_try == true)
+    :running(_) if not spans.is_empty() => (
+      Outlook(advice.need, plan.held_time() + spans, conditions),
+      1,
+      plan.timer?.is_last_try == true,
+    )
     else => return []
   }
 
@@ -229,7 +232,7 @@ fn sittings_for(advice: Advice, plan: Plan) -> List<Sitting> {
     outlook,
     number: begun + index + 1,
     count: begun + spans.size,
-    carries_it_all: carries_it_all(advice.need, spans[index], forecast),
+    carries_it_all: carries_it_all(advice.need, spans[index], conditions),
     is_last_try,
   })
 }
@@ -315,7 +318,7 @@ pub proof fn no_risk_goes_unflagged(diary: Diary, now: Minute) {
           and has_room_for_retry(
             sitting.need,
             plan.timetable.spans_of(sitting.need.file.id),
-            plan.timetable.conditions.forecast,
+            plan.timetable.conditions,
           ))
     }
   }

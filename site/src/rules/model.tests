@@ -1,8 +1,9 @@
 // A slow, plain model of a download, written from README.md. It uses none of the forecast, the odds
-// or the power's code, so that a slip there isn't repeated here.
+// or the code of the weekly hours, so that a slip there isn't repeated here.
 import ./attempts { Attempt }
 import ./lessons { Need }
-import ./power { Power }
+import ./power { Period, Power }
+import ./presence { Presence }
 import ./week { Minute, Span }
 
 // `speed` is the kilobytes a minute that a plan may count on, and `drops` is the drops a minute.
@@ -37,13 +38,33 @@ pub fn hours_from(attempts: [Attempt]) -> List<Hour> {
   })
 }
 
-fn has_power(power: Power, minute: Int) -> Bool {
-  if power.cuts.any(cut => cut.from <= minute < cut.to) { return false }
+fn is_in(periods: [Period], minute: Int) -> Bool {
   today = minute / 1440
-  power.periods.any(period => [today - 1, today].any(day => {
+  periods.any(period => [today - 1, today].any(day => {
     off = (if period.to > period.from { day } else { day + 1 }) * 1440 + period.to
     period.days.has(day % 7) and day * 1440 + period.from <= minute < off
   }))
+}
+
+fn has_power(power: Power, minute: Int) -> Bool {
+  is_in(power.periods, minute) and not power.cuts.any(cut => cut.from <= minute < cut.to)
+}
+
+pub fn has_somebody(presence: Presence, minute: Int) -> Bool {
+  if presence.absences.any(absence => absence.from <= minute < absence.to) { return false }
+  presence.periods.is_empty() or is_in(presence.periods, minute)
+}
+
+pub fn can_start(presence: Presence, mark: Int) -> Bool {
+  mark % 5 == 0 and [0, 1, 2, 3, 4].all(offset => has_somebody(presence, mark + offset))
+}
+
+// Each of these times from its first mark at which a sitting could start, if it has one.
+pub fn from_first_starts(times: [Span], presence: Presence) -> List<Span> {
+  times.filter_map(span => {
+    minutes = List.filled_by(span.minutes(), index => span.from + index)
+    Span { from: try minutes.first_where(minute => can_start(presence, minute)), to: span.to }
+  })
 }
 
 // The unbroken runs of whole five minutes that have power and a known speed.
@@ -79,7 +100,8 @@ pub fn most_fetched(times: [Span], need: Need, power: Power, hours: [Hour]) -> I
 pub data Fate { chance: F64, retries: Int, unbroken_finish: Int? }
 
 // Where an unfinished download may stand, and the chance and the fewest drops that lead there.
-data Standing { kilobytes: Int, is_restarting: Bool }
+data Standing { kilobytes: Int, doing: Doing }
+type Doing = running | restarting | waiting
 data Ways { chance: F64, drops: Int }
 
 fn note(edit all: Map<Standing, Ways>, standing: Standing, chance: F64, drops: Int) {
@@ -88,9 +110,15 @@ fn note(edit all: Map<Standing, Ways>, standing: Standing, chance: F64, drops: I
 }
 
 // Follows every way that the download can go, five minutes at a time.
-pub fn play_out(size: Int, can_resume: Bool, sittings: [Span], hours: [Hour]) -> Fate {
+pub fn play_out(
+  size: Int,
+  can_resume: Bool,
+  sittings: [Span],
+  hours: [Hour],
+  presence: Presence,
+) -> Fate {
   var open = Map<Standing, Ways>(), arrived = 0.0, unbroken_finish: Int? = none
-  note(edit open, Standing { kilobytes: 0, is_restarting: false }, 1.0, 0)
+  note(edit open, Standing { kilobytes: 0, doing: :running }, 1.0, 0)
   for sitting in sittings {
     for mark in sitting.from..sitting.to by 5 {
       hour = hours[mark / 60 % 168]
@@ -99,26 +127,17 @@ pub fn play_out(size: Int, can_resume: Bool, sittings: [Span], hours: [Hour]) ->
       var next = Map<Standing, Ways>()
       for standing, ways in open {
         kept = if can_resume { standing.kilobytes } else { 0 }
-        if standing.is_restarting and not is_first {
-          note(
-            edit next,
-            Standing { kilobytes: kept, is_restarting: false },
-            ways.chance,
-            ways.drops,
-          )
+        must_wait = standing.doing == :waiting and not can_start(presence, mark)
+        if (standing.doing == :restarting or must_wait) and not is_first {
+          note(edit next, Standing { kilobytes: kept, doing: :waiting }, ways.chance, ways.drops)
           continue
         }
 
-        dropped = Standing { kilobytes: kept, is_restarting: true }
+        dropped = Standing { kilobytes: kept, doing: :restarting }
         note(edit next, dropped, ways.chance * (1.0 - holds), ways.drops + 1)
         kilobytes = (if is_first { kept } else { standing.kilobytes }) + 5 * (hour.speed else 0)
         if kilobytes < size {
-          note(
-            edit next,
-            Standing { kilobytes, is_restarting: false },
-            ways.chance * holds,
-            ways.drops,
-          )
+          note(edit next, Standing { kilobytes, doing: :running }, ways.chance * holds, ways.drops)
         } else {
           arrived += ways.chance * holds
           if ways.drops == 0 { unbroken_finish = mark + 5 }

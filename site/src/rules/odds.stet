@@ -1,12 +1,13 @@
 // The chance that a file arrives, as its download is given more and more time. Time comes in slots.
 // A drop wastes the slot that it falls in, and the next one goes on noticing and starting again.
+// The download then stands still until a slot in which somebody is there.
 import ./attempts { FileSize }
-import ./forecast { Evidence, Forecast }
 import ./lessons { Need }
 import ./room {
   carried, carried_by_all, fits_once, fits_twice, has_room_for_retry, has_two_runs, is_on_marks,
   is_top_slot, speed_at,
 }
+import ./timetable { Conditions }
 import ./week { Minute, Span }
 
 part proofs/odds
@@ -17,9 +18,13 @@ pub const slot_minutes = 5
 // `is_alone`, nobody is there to start a download as it begins.
 pub data Slot { kilobytes: Int, drops: F64, is_alone: Bool = false }
 
-pub fn slot_in(hour: Evidence, is_alone: Bool = false) -> Slot {
-  kilobytes = hour.safe_speed() * slot_minutes
-  Slot { kilobytes, drops: hour.expected_drops(slot_minutes), is_alone }
+pub fn slot_at(from: Minute, conditions: Conditions) -> Slot {
+  hour = conditions.forecast.at(from)
+  Slot {
+    kilobytes: hour.safe_speed() * slot_minutes,
+    drops: hour.expected_drops(slot_minutes),
+    is_alone: not conditions.presence.can_start_at(from),
+  }
 }
 
 // A try from the first byte: the chance that it began, and the running totals when it did.
@@ -35,10 +40,14 @@ type StartingOver {
   oldest_running: Int = 0,
 }
 
-fn StartingOver.add(edit self, size: FileSize, before: Slot, after: Slot) {
-  @tries.push(Try { chance: @starting, before })
-  @running += @starting
-  @starting = @just_dropped
+fn StartingOver.add(edit self, size: FileSize, before: Slot, after: Slot, is_alone: Bool) {
+  // A sitting's first try needs nobody, since Time it may be pressed at any time.
+  if not is_alone or @tries.is_empty() {
+    @tries.push(Try { chance: @starting, before })
+    @running += replace(edit @starting, 0.0)
+  }
+
+  @starting += @just_dropped
   @just_dropped = @running * (1.0 - (before.drops - after.drops).exp())
   @running -= @just_dropped
 
@@ -52,33 +61,73 @@ fn StartingOver.add(edit self, size: FileSize, before: Slot, after: Slot) {
 }
 
 // How many tries fit end to end, if each one breaks at the last moment.
-type WholeTries { count: Int = 0, kilobytes: Int = 0, is_restarting: Bool = false }
+type WholeTries { count: Int = 0, kilobytes: Int = 0, phase: Phase = :running }
+type Phase = running | just_dropped | waiting
 
 fn WholeTries.add(edit self, size: FileSize, slot: Slot) {
-  if replace(edit @is_restarting, false) { return }
+  if @phase == :just_dropped or (@phase == :waiting and slot.is_alone) {
+    @phase = :waiting
+    return
+  }
+
+  @phase = :running
   @kilobytes += slot.kilobytes
-  if @kilobytes >= size { self = WholeTries { count: @count + 1, is_restarting: true } }
+  if @kilobytes >= size {
+    self = WholeTries { count: @count + 1, phase: :just_dropped }
+  }
+}
+
+// What drops would cost a file that resumes. A drop is `long` if it has to wait for somebody.
+type Stalls {
+  worst: Int = 0,         // The most kilobytes that any one drop costs.
+  all_long: Int = 0,      // The most that long drops can cost together, since each wait comes once.
+  long_drops: F64 = 0.0,  // How many long drops to expect.
+  // The rest are about the sitting so far. `current` is the longest stall that reaches its end.
+  current_kilobytes: Int = 0,
+  current_drops: F64 = 0.0,
+  last: Slot = no_slot,
+  drops_before_last: F64 = 0.0,
+}
+
+const no_slot = Slot { kilobytes: 0, drops: 0.0 }
+
+fn Stalls.add(edit self, slot: Slot) {
+  if slot.is_alone {
+    @all_long += slot.kilobytes + (if @last.is_alone { 0 } else { @current_kilobytes })
+    @long_drops += @drops_before_last
+  } else {
+    (@current_kilobytes, @current_drops) = (@last.kilobytes, @last.drops)
+  }
+
+  @current_kilobytes += slot.kilobytes
+  @current_drops += slot.drops
+  @worst = max(@worst, @current_kilobytes)
+  @drops_before_last = @last.drops
+  @last = slot
 }
 
 pub type Odds {
   size: FileSize,
   can_resume: Bool,
-  total: Slot = Slot { kilobytes: 0, drops: 0.0 },
+  total: Slot = no_slot,
   fastest_slot: Int = 0,
   lost_kilobytes: F64 = 0.0,
   starting_over: StartingOver = StartingOver {},
   whole_tries: WholeTries = WholeTries {},
+  stalls: Stalls = Stalls {},
 }
 
 pub fn Odds.new(size: FileSize, can_resume: Bool) -> Odds { Odds { size, can_resume } }
 
 pub fn Odds.add(edit self, slot: Slot) {
   after = Slot { kilobytes: @total.kilobytes + slot.kilobytes, drops: @total.drops + slot.drops }
-  @starting_over.add(@size, @total, after)
+  @starting_over.add(@size, @total, after, slot.is_alone)
   @whole_tries.add(@size, slot)
+  @stalls.add(slot)
   @total = after
   @fastest_slot = max(@fastest_slot, slot.kilobytes)
-  @lost_kilobytes += F64(slot.kilobytes) * (1.0 - (-2.0 * slot.drops).exp())
+  drops_that_waste_it = if slot.is_alone { @stalls.current_drops } else { 2.0 * slot.drops }
+  @lost_kilobytes += F64(slot.kilobytes) * (1.0 - (-drops_that_waste_it).exp())
 }
 
 // A file that can't resume begins its next sitting from nothing.
@@ -86,10 +135,16 @@ pub fn Odds.end_sitting(edit self) {
   arrived = @starting_over.arrived
   @starting_over = StartingOver { arrived, starting: 1.0 - arrived }
   @whole_tries = WholeTries { count: @whole_tries.count }
+  @stalls = Stalls {
+    worst: @stalls.worst,
+    all_long: @stalls.all_long,
+    long_drops: @stalls.long_drops,
+  }
 }
 
 // Adds all of a sitting. Returns the first time in it by which the file could have come.
-pub fn Odds.add_sitting(edit self, sitting: Span, forecast: Forecast) -> Minute? {
+pub fn Odds.add_sitting(edit self, sitting: Span, conditions: Conditions) -> Minute? {
+  spec forecast = conditions.forecast
   spec is_sound = is_on_marks(sitting) and (old @whole_tries).are_between_sittings()
   spec earlier = (old @whole_tries).count
   claim @size == old @size and @can_resume == old @can_resume and @fastest_slot >= old @fastest_slot
@@ -103,7 +158,7 @@ pub fn Odds.add_sitting(edit self, sitting: Span, forecast: Forecast) -> Minute?
         5 * speed_at(forecast, minute) <= @fastest_slot
       })
       and (@whole_tries.count > earlier) == fits_once(@size, sitting, forecast)
-      and (@whole_tries.count < earlier + 2 or fits_twice(@size, sitting, forecast))
+      and (@whole_tries.count < earlier + 2 or fits_twice(@size, sitting, conditions))
   }
 
   claim if is_on_marks(sitting) and result is some(finish) { sitting.from < finish <= sitting.to }
@@ -122,11 +177,11 @@ pub fn Odds.add_sitting(edit self, sitting: Span, forecast: Forecast) -> Minute?
     }
 
     invariant if is_sound {
-      @whole_tries.have_got_to(minute, earlier, first_end, @size, sitting.from, forecast)
+      @whole_tries.have_got_to(minute, earlier, first_end, @size, sitting.from, conditions)
     }
 
     spec had = @whole_tries.count
-    slot = slot_in(forecast.at(minute))
+    slot = slot_at(minute, conditions)
 
     // The slot carries what its five minutes do.
     prove if is_sound {
@@ -153,18 +208,38 @@ pub fn Odds.add_sitting(edit self, sitting: Span, forecast: Forecast) -> Minute?
   finish
 }
 
-// How many drops a resumed download could bear if they all came at its fastest, or none if it
+// How many drops a resumed download could bear if they all came at the worst moments, or none if it
 // couldn't finish even without any.
 fn Odds.spare_drops(self) -> Int? {
   if @total.kilobytes < @size { return none }
-  (@total.kilobytes - @size) / (2 * @fastest_slot)
+  (spare, short) = (@total.kilobytes - @size, 2 * @fastest_slot)
+  worst = max(short, @stalls.worst)
+  if spare < worst { 0 } else { max(spare / worst, (spare - @stalls.all_long) / short) }
 }
 
 // This is exact for a file that starts over, and errs on the low side for one that resumes.
 pub fn Odds.chance(self) -> F64 {
   if not @can_resume { return @starting_over.arrived }
-  spare = @spare_drops() else return 0.0
-  max(@starting_over.arrived, chance_of_at_most(spare, @total.drops))
+  if @total.kilobytes < @size { return 0.0 }
+  max(@starting_over.arrived, @chance_of_bearing_drops())
+}
+
+// Each long drop is charged the worst stall, until there are no more waits to lose, and each other
+// drop the two fastest slots.
+fn Odds.chance_of_bearing_drops(self) -> F64 {
+  var sum = 0.0, long = 0, exactly = (-@stalls.long_drops).exp(), at_least = 1.0
+  loop {
+    lost = min(long * @stalls.worst, @stalls.all_long)
+    spare = @total.kilobytes - @size - lost
+    if spare < 0 { return sum }
+    bears_rest = chance_of_at_most(spare / (2 * @fastest_slot), @total.drops - @stalls.long_drops)
+    if lost == @stalls.all_long { return sum + at_least * bears_rest }
+
+    sum += exactly * bears_rest
+    at_least -= exactly
+    long += 1
+    exactly *= @stalls.long_drops / F64(long)
+  }
 }
 
 // How many times the download can break, at the worst moments, and still finish. It's none if it

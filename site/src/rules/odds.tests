@@ -31,17 +31,35 @@ test "only a file that resumes can be fetched in pieces" {
   expect odds_after(pieces, 100, false).chance() == 0.0
 }
 
+fn alone(count: Int) -> List<Slot> { steady(count).map(slot => Slot { ..slot, is_alone: true }) }
+
+// A drop in the second slot can't be mended until the ninth.
+test "a retry has to allow for the wait until somebody is back" {
+  (can_resume, needed) = each((true, 4), (false, 5))
+  sitting = steady(3) + alone(5) + steady(needed)
+  expect odds_after([sitting], 50, can_resume).retries() == 1
+  expect odds_after([sitting[..sitting.size - 1]], 50, can_resume).retries() == 0
+}
+
+test "a long run alone costs a file that resumes one wait, and not one for each drop" {
+  watched = odds_after([steady(30)], 100, true)
+  left_running = odds_after([steady(32) + alone(40)], 100, true)
+  expect watched.retries() == 10 and left_running.retries() == 10
+  expect watched.chance() > 0.999 and left_running.chance() > 0.999
+}
+
 // Plays out one download, in which the slots whose bits are set have a drop.
 fn arrives(sittings: [List<Slot>], size: FileSize, can_resume: Bool, drop_bits: Int) -> Bool {
   var have = 0, bits = drop_bits
   for sitting in sittings {
-    var is_restarting = false
+    var has_just_dropped = false, is_running = true
     if not can_resume { have = 0 }
     for slot in sitting {
-      if is_restarting {
-        is_restarting = false
+      if not has_just_dropped and not slot.is_alone { is_running = true }
+      if not is_running {
+        has_just_dropped = false
       } else if bits % 2 == 1 {
-        is_restarting = true
+        (has_just_dropped, is_running) = (true, false)
         if not can_resume { have = 0 }
       } else {
         have += slot.kilobytes
@@ -62,8 +80,14 @@ test "the odds agree with playing out every pattern of drops" (
   split: Few,
   size: Few,
   can_resume: Bool,
+  is_alone: [Bool; 8],
 ) {
-  slots = drawn.map(((speed, risk)) => Slot { kilobytes: speed, drops: F64(risk + 1) / 10.0 })
+  has_hours = each(false, true)
+  slots = List.filled_by(8, index => {
+    (speed, risk) = drawn[index]
+    Slot { kilobytes: speed, drops: F64(risk + 1) / 10.0, is_alone: has_hours and is_alone[index] }
+  })
+
   sittings: List<List<Slot>> = [slots[..split], slots[split..]]
   kilobytes = 1 + size * 2
 

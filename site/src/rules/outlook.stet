@@ -1,9 +1,8 @@
 // What to tell a teacher about the sittings that a file has been given.
-import ./forecast { Forecast }
 import ./lessons { Need }
 import ./odds { Odds, retries_are_room }
 import ./room { fits_once, has_room_for_retry, is_on_marks }
-import ./timetable { are_in_turn }
+import ./timetable { Conditions, are_in_turn }
 import ./week { Minute, Span }
 
 pub data Outlook {
@@ -13,36 +12,39 @@ pub data Outlook {
 }
 
 // The sittings have to be in order.
-pub fn Outlook.new(need: Need, sittings: [Span], forecast: Forecast) -> Outlook {
-  claim if sittings.all(is_on_marks) { result.is_true_of(need, sittings, forecast) }
+pub fn Outlook.new(need: Need, sittings: [Span], conditions: Conditions) -> Outlook {
+  claim if sittings.all(is_on_marks) { result.is_true_of(need, sittings, conditions) }
 
   var odds = Odds(need.remaining, need.file.can_resume), unbroken_finish: Minute? = none
   for done, sitting in sittings {
-    invariant if sittings.all(is_on_marks) { odds.are_of(need, sittings[..done], forecast) }
+    invariant if sittings.all(is_on_marks) { odds.are_of(need, sittings[..done], conditions) }
     invariant unbroken_finish is not none or not odds.can_finish()
     invariant if done == 0 { unbroken_finish is none }
     invariant if done > 0 and sittings.all(is_on_marks) and are_in_turn(sittings) {
-      finishes_in(sittings[0], unbroken_finish) == fits_once(need.remaining, sittings[0], forecast)
+      finishes_in(sittings[0], unbroken_finish)
+        == fits_once(need.remaining, sittings[0], conditions.forecast)
     }
 
-    finish = odds.add_sitting(sitting, forecast)
+    finish = odds.add_sitting(sitting, conditions)
     if unbroken_finish is none { unbroken_finish = finish }
   }
 
   retries = odds.retries() else 0
   prove if sittings.all(is_on_marks) and retries >= 1 {
-    has_room_for_retry(need, sittings, forecast)
+    has_room_for_retry(need, sittings, conditions)
   } by {
-    retries_are_room(odds, need, sittings, forecast)
+    retries_are_room(odds, need, sittings, conditions)
   }
 
   Outlook { percent: percent_of(odds.chance()), retries, unbroken_finish }
 }
 
-pub fn carries_it_all(need: Need, sitting: Span, forecast: Forecast) -> Bool {
-  claim if is_on_marks(sitting) { result == fits_once(need.remaining, sitting, forecast) }
+pub fn carries_it_all(need: Need, sitting: Span, conditions: Conditions) -> Bool {
+  claim if is_on_marks(sitting) {
+    result == fits_once(need.remaining, sitting, conditions.forecast)
+  }
 
-  Outlook(need, [sitting], forecast).unbroken_finish is some(finish) and finish <= sitting.to
+  Outlook(need, [sitting], conditions).unbroken_finish is some(finish) and finish <= sitting.to
 }
 
 pub spec fn finishes_in(sitting: Span, finish: Minute?) -> Bool {
@@ -51,10 +53,11 @@ pub spec fn finishes_in(sitting: Span, finish: Minute?) -> Bool {
 
 // A retry that it counts is really there, and it has the file finish in the first sitting just if
 // that carries enough. It never has the file finish with no sittings.
-pub spec fn Outlook.is_true_of(self, need: Need, sittings: [Span], forecast: Forecast) -> Bool {
-  (@retries < 1 or (@unbroken_finish is not none and has_room_for_retry(need, sittings, forecast)))
+pub spec fn Outlook.is_true_of(self, need: Need, sittings: [Span], conditions: Conditions) -> Bool {
+  (@retries < 1
+      or (@unbroken_finish is not none and has_room_for_retry(need, sittings, conditions)))
     and if sittings.first() is some(first) and are_in_turn(sittings) {
-      finishes_in(first, @unbroken_finish) == fits_once(need.remaining, first, forecast)
+      finishes_in(first, @unbroken_finish) == fits_once(need.remaining, first, conditions.forecast)
     } else {
       sittings.size > 0 or @unbroken_finish is none
     }

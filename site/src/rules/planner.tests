@@ -1,10 +1,12 @@
 import ./attempts { Attempt }
 import ./diary { Caution, Timer }
 import ./lessons { Lesson }
-import ./model { hours_from, play_out, usable_times }
+import ./model { can_start, from_first_starts, hours_from, play_out, usable_times }
 import ./outlook { Outlook }
 import ./power { Period, Power }
-import ./samples { at, broken, finished, made_up_school, need, period, span, steady_weeks }
+import ./samples {
+  at, broken, finished, made_up_school, need, period, span, staffed_school, steady_weeks,
+}
 import ./verdicts { Reason, Verdict }
 import ./week { MinuteOfDay, Span }
 
@@ -209,9 +211,10 @@ fn check_against_model(diary: Diary) -> List<Verdict> {
   for Advice { need: wish, verdict } in plan.advice {
     usable = usable_times(diary.power, hours, now, wish.due)
     sittings = plan.timetable.sittings_of(wish.file.id)
-    fate = play_out(wish.remaining, wish.file.can_resume, sittings, hours)
+    fate = play_out(wish.remaining, wish.file.can_resume, sittings, hours, diary.presence)
     expect (verdict == :stick(:no_hours)) == usable.is_empty()
     expect sittings.all(it => usable.any(run => run.from <= it.from and it.to <= run.to))
+    expect sittings.all(it => can_start(diary.presence, it.from))
     if verdict is :last_try(_, outlook) { check_outlook(outlook, wish, fate) }
     match verdict {
       :download(outlook) => {
@@ -219,14 +222,15 @@ fn check_against_model(diary: Diary) -> List<Verdict> {
         check_outlook(outlook, wish, fate)
       }
       :stick(reason) | :last_try(reason, _) => {
-        for run in usable {
-          check_reason(reason, play_out(wish.remaining, false, [run], hours), asked)
+        runs = from_first_starts(usable, diary.presence)
+        for run in runs {
+          check_reason(reason, play_out(wish.remaining, false, [run], hours, diary.presence), asked)
         }
 
         // With no more stretches than a file may have sittings, it could have had them all.
-        if usable.size <= 5 {
-          check_reason(reason, play_out(wish.remaining, false, usable, hours), asked)
-          best = play_out(wish.remaining, wish.file.can_resume, usable, hours)
+        if runs.size <= 5 {
+          check_reason(reason, play_out(wish.remaining, false, runs, hours, diary.presence), asked)
+          best = play_out(wish.remaining, wish.file.can_resume, runs, hours, diary.presence)
           if best.retries >= 0 { expect reason != :too_big }
         }
       }
@@ -256,6 +260,10 @@ fn check_reason(reason: Reason, alone: model.Fate, asked: F64) {
 
 test "a plan's chances, retries and reasons agree with playing its downloads out" (seed: u32) {
   _ = check_against_model(made_up_school(seed))
+}
+
+test "they still agree when a drop has to wait for somebody" (seed: u32) {
+  _ = check_against_model(staffed_school(seed))
 }
 
 test "however cuts break up a morning, a file's verdict agrees with playing it out" (

@@ -2,6 +2,8 @@
 // none of it uses the planner's odds, which are proved against it.
 import ./forecast { Forecast }
 import ./lessons { Need }
+import ./presence { Presence }
+import ./timetable { Conditions }
 import ./week { Span }
 
 part proofs/room
@@ -26,18 +28,32 @@ pub spec fn carried_by_all(forecast: Forecast, sittings: [Span]) -> Int {
   sittings.sum(it => carried(forecast, it.from, it.to))
 }
 
+// The first five-minute mark from `from` on that has somebody there to restart a download, or
+// `end` if that comes sooner.
+pub spec fn goes_again(presence: Presence, from: Int, end: Int) -> Int {
+  decreases end - from
+  claim min(from, end) <= result <= end
+  claim result == end or presence.can_start_at(result)
+  claim every minute in from..result { not presence.can_start_at(minute) }
+
+  if from >= end { return end }
+  if presence.can_start_at(from) { from } else { goes_again(presence, from + 1, end) }
+}
+
 // The connection drops in this minute of this sitting, which loses ten minutes from the last
-// five-minute mark. A file that can't resume then needs a whole run somewhere else.
+// five-minute mark, and then the wait for somebody. A file that can't resume then needs a whole run
+// somewhere else.
 pub spec fn arrives_despite(
   hit: Int,
   drop: Int,
   need: Need,
   sittings: [Span],
-  forecast: Forecast,
+  conditions: Conditions,
 ) -> Bool {
+  forecast = conditions.forecast
   sitting = sittings.get(hit) else return false
   lost_from = drop - drop % 5
-  lost_to = min(lost_from + 10, sitting.to)
+  lost_to = goes_again(conditions.presence, lost_from + 10, sitting.to)
   if need.file.can_resume {
     return carried_by_all(forecast, sittings) - carried(forecast, lost_from, lost_to)
       >= need.remaining
@@ -51,9 +67,11 @@ pub spec fn arrives_despite(
 }
 
 // The file has a sitting, and it arrives whichever minute the connection drops in.
-pub spec fn has_room_for_retry(need: Need, sittings: [Span], forecast: Forecast) -> Bool {
+pub spec fn has_room_for_retry(need: Need, sittings: [Span], conditions: Conditions) -> Bool {
   sittings.size > 0 and every hit, sitting in sittings {
-    every drop in sitting.from..sitting.to { arrives_despite(hit, drop, need, sittings, forecast) }
+    every drop in sitting.from..sitting.to {
+      arrives_despite(hit, drop, need, sittings, conditions)
+    }
   }
 }
 
@@ -64,18 +82,20 @@ pub spec fn fits_once(size: Int, sitting: Span, forecast: Forecast) -> Bool {
   carried(forecast, sitting.from, sitting.to) >= size
 }
 
-// Two whole runs, with five minutes between them for starting again.
-pub spec fn fits_twice(size: Int, sitting: Span, forecast: Forecast) -> Bool {
+// Two whole runs, with five minutes between them, and then the wait for somebody to start again.
+pub spec fn fits_twice(size: Int, sitting: Span, conditions: Conditions) -> Bool {
   any middle in sitting.from..sitting.to {
+    again = goes_again(conditions.presence, middle + 5, sitting.to)
     middle % 5 == 0
-      and carried(forecast, sitting.from, middle) >= size
-      and carried(forecast, middle + 5, sitting.to) >= size
+      and carried(conditions.forecast, sitting.from, middle) >= size
+      and carried(conditions.forecast, again, sitting.to) >= size
   }
 }
 
-pub spec fn has_two_runs(size: Int, sittings: [Span], forecast: Forecast) -> Bool {
+pub spec fn has_two_runs(size: Int, sittings: [Span], conditions: Conditions) -> Bool {
+  forecast = conditions.forecast
   any later, sitting in sittings {
-    fits_twice(size, sitting, forecast)
+    fits_twice(size, sitting, conditions)
       or (fits_once(size, sitting, forecast)
         and any earlier in 0..later { fits_once(size, sittings[earlier], forecast) })
   }

@@ -86,3 +86,22 @@ pub fn made_up_school(seed: Int) -> Diary {
 
   Diary { attempts, lessons, power, caution: Caution.all[rng.below(3)] }
 }
+
+// Such a school, with somebody there for a few spells of its usable hours, and perhaps an absence.
+pub fn staffed_school(seed: Int) -> Diary {
+  var diary = made_up_school(seed), rng = random.new(seed + 1)
+  on = diary.power.periods[0].from
+  for spell in 0..rng.below(4) {
+    from = on + spell * 60 + rng.between(-20, 30)
+    days: List<Weekday> = if rng.chance(0.7) { [0, 1, 2, 3] } else { [rng.below(3)] }
+    to = from + rng.between(5, 70)
+    diary.presence.periods.push(Period { days, from: from % 1440, to: to % 1440 })
+  }
+
+  if diary.presence.periods.is_empty() or rng.chance(0.3) {
+    from = at(rng.below(3), "00:00") + on + rng.below(120)
+    diary.presence.absences.push(Span { from, to: from + rng.between(1, 120) })
+  }
+
+  diary
+}

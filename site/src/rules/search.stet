@@ -1,6 +1,6 @@
 // Looks for the least time on the connection that gets one file through.
 import ./lessons { Need }
-import ./odds { Odds, Slot, slot_in, slot_minutes }
+import ./odds { Odds, Slot, slot_at, slot_minutes }
 import ./power { Power }
 import ./presence { Presence }
 import ./room { is_on_marks }
@@ -51,7 +51,7 @@ pub fn Line.usual(conditions: Conditions) -> Line {
 
 fn usable_slot(conditions: Conditions, from: Minute) -> Slot? {
   if not conditions.allow(Span { from, to: from + slot_minutes }) { return none }
-  slot_in(conditions.forecast.at(from), is_alone: not conditions.presence.can_start_at(from))
+  slot_at(from, conditions)
 }
 
 pub fn Line.closes(self) -> Minute { @start_of(@slots.size) }

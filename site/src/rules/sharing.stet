@@ -57,8 +57,8 @@ pub spec fn Share.meets(self, goal: Goal) -> Bool {
     and @advice.reaches(goal.percent)
     and are_in_order(@sittings)
     and match verdict {
-      :download(outlook) | :last_try(_, outlook) => outlook.unbroken_finish is not none
-        and outlook.is_true_of(need, @sittings, goal.conditions.forecast)
+      :download(outlook) | :last_try(_, outlook) =>
+        outlook.unbroken_finish is not none and outlook.is_true_of(need, @sittings, goal.conditions)
       :later => @sittings.is_empty() and goal.is_far_off(need)
       :stick(_) => @sittings.is_empty()
       :running(reason) =>
@@ -222,7 +222,7 @@ fn download(need: Need, free: Line, goal: Goal) -> Share? {
 
   // The search found its sittings in another order. It's the figures that are shown that decide.
   sittings = proposal.sittings.sorted_by(span => span.from)
-  outlook = Outlook(need, sittings, goal.conditions.forecast)
+  outlook = Outlook(need, sittings, goal.conditions)
   if outlook.percent < goal.percent or outlook.retries < 1 { return none }
   Share { advice: Advice { need, verdict: :download(outlook) }, sittings }
 }
@@ -239,7 +239,7 @@ fn last_try(advice: Advice, free: Line, goal: Goal) -> Share? {
   for percent in [goal.percent, least_last_try_percent] {
     target = Target { chance: F64(percent) / 100.0, retries: 0 }
     sittings = free.propose(need, target).sittings.sorted_by(span => span.from)
-    outlook = Outlook(need, sittings, goal.conditions.forecast)
+    outlook = Outlook(need, sittings, goal.conditions)
     if outlook.unbroken_finish is none { break }
     if outlook.percent >= least_last_try_percent {
       return Share { advice: Advice { need, verdict: :last_try(reason, outlook) }, sittings }

@@ -1,17 +1,16 @@
 import ./attempts { Attempt }
 import ./diary { Diary }
-import ./model { hours_from, play_out, usable_times }
+import ./model { from_first_starts, hours_from, play_out, usable_times }
 import ./planner { Plan, make_plan, monday, school, verdicts }
 import ./power { Power }
-import ./samples { at, broken, made_up_school, need, span }
+import ./samples { at, broken, made_up_school, need, span, staffed_school }
 
 // A pause on a Sunday, which has no power, so all that it changes is that the file has been tried.
 fn false_start(file_id: Str) -> Attempt {
   Attempt { ..broken(at(-1, "15:00"), 1, 0), id: file_id, file_id, outcome: :stopped }
 }
 
-fn school_that_tried(seed: Int, is_tried: [Bool]) -> Diary {
-  var diary = made_up_school(seed)
+fn school_that_tried(take diary: Diary, is_tried: [Bool]) -> Diary {
   for index, lesson in copy diary.lessons {
     if index > 0 and is_tried[index] { diary.attempts.push(false_start(lesson.files[0].id)) }
   }
@@ -23,7 +22,8 @@ fn school_that_tried(seed: Int, is_tried: [Bool]) -> Diary {
 fn left_for(need: Need, diary: Diary, plan: Plan) -> List<Span> {
   others = plan.timetable.bookings.filter(it => it.due <= need.due and it.file_id != need.file.id)
   power = Power { ..diary.power, cuts: diary.power.cuts + others.map(it => it.span) }
-  usable_times(power, hours_from(diary.attempts), at(0, "00:00"), need.due)
+  usable = usable_times(power, hours_from(diary.attempts), at(0, "00:00"), need.due)
+  from_first_starts(usable, diary.presence)
 }
 
 const rounding = 0.000001
@@ -39,14 +39,15 @@ fn check_last_tries(diary: Diary) -> Int {
     } else if sittings.is_empty() {
       left = left_for(need, diary, plan)
       for run in left {
-        expect play_out(need.remaining, false, [run], hours).chance < 0.5 + rounding
+        expect play_out(need.remaining, false, [run], hours, diary.presence).chance < 0.5 + rounding
       }
 
       if left.size <= 5 {
-        expect play_out(need.remaining, false, left, hours).chance < 0.5 + rounding
+        expect play_out(need.remaining, false, left, hours, diary.presence).chance < 0.5 + rounding
       }
     } else {
-      expect play_out(need.remaining, need.file.can_resume, sittings, hours).chance > 0.5 - rounding
+      expect play_out(need.remaining, need.file.can_resume, sittings, hours, diary.presence).chance
+        > 0.5 - rounding
       count += 1
     }
   }
@@ -58,18 +59,25 @@ test "a file for the stick has sittings if it was tried, and earlier lessons lea
   seed: u32,
   is_tried: [Bool; 4],
 ) {
-  _ = check_last_tries(school_that_tried(seed, is_tried))
+  _ = check_last_tries(school_that_tried(made_up_school(seed), is_tried))
+}
+
+test "so it has when somebody is only there at times" (seed: u32, is_tried: [Bool; 4]) {
+  _ = check_last_tries(school_that_tried(staffed_school(seed), is_tried))
 }
 
 test "the made-up schools have last tries to check" {
-  expect List.filled_by(60, seed => check_last_tries(school_that_tried(seed, [true; 4]))).sum() > 10
+  is_staffed = each(false, true)
+  schools =
+    List.filled_by(60, seed => if is_staffed { staffed_school(seed) } else { made_up_school(seed) })
+  expect schools.sum(diary => check_last_tries(school_that_tried(diary, [true; 4]))) > 10
 }
 
 test "that a file has been tried takes nothing from earlier lessons" (
   seed: u32,
   is_tried: [Bool; 4],
 ) {
-  var diary = school_that_tried(seed, is_tried)
+  var diary = school_that_tried(made_up_school(seed), is_tried)
   before = make_plan(diary, at(0, "00:00"))
   lesson = copy diary.lessons[diary.lessons.size - 1]
   diary.attempts.push(false_start(lesson.files[0].id))

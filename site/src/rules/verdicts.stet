@@ -64,10 +64,10 @@ pub spec fn Advice.reaches(self, percent: Int) -> Bool {
 // try, they leave room for a retry.
 pub spec fn Advice.is_backed_by(self, timetable: Timetable) -> Bool {
   outlook = @outlook() else return true
-  (sittings, forecast) = (timetable.spans_of(@need.file.id), timetable.conditions.forecast)
+  (sittings, conditions) = (timetable.spans_of(@need.file.id), timetable.conditions)
   outlook.unbroken_finish is not none
     and are_in_turn(sittings)
-    and outlook.is_true_of(@need, sittings, forecast)
+    and outlook.is_true_of(@need, sittings, conditions)
     and (@verdict is :last_try(_, _)
-      or (outlook.retries >= 1 and has_room_for_retry(@need, sittings, forecast)))
+      or (outlook.retries >= 1 and has_room_for_retry(@need, sittings, conditions)))
 }

@@ -2,7 +2,8 @@
 part of odds
 
 // The odds' whole numbers are true of this file and these sittings, the last of which has ended.
-pub spec fn Odds.are_of(self, need: Need, sittings: [Span], forecast: Forecast) -> Bool {
+pub spec fn Odds.are_of(self, need: Need, sittings: [Span], conditions: Conditions) -> Bool {
+  forecast = conditions.forecast
   @size == need.remaining
     and @can_resume == need.file.can_resume
     and @total.kilobytes == carried_by_all(forecast, sittings)
@@ -11,11 +12,11 @@ pub spec fn Odds.are_of(self, need: Need, sittings: [Span], forecast: Forecast) 
     and @whole_tries.are_between_sittings()
     and (@whole_tries.count >= 1)
       == (any sitting in sittings { fits_once(@size, sitting, forecast) })
-    and (@whole_tries.count < 2 or has_two_runs(@size, sittings, forecast))
+    and (@whole_tries.count < 2 or has_two_runs(@size, sittings, conditions))
 }
 
 spec fn WholeTries.are_between_sittings(self) -> Bool {
-  @count >= 0 and @kilobytes == 0 and not @is_restarting
+  @count >= 0 and @kilobytes == 0 and @phase == :running
 }
 
 pub spec fn Odds.can_finish(self) -> Bool {
@@ -30,10 +31,11 @@ spec fn WholeTries.have_got_to(
   first_end: Int,
   size: Int,
   from: Int,
-  forecast: Forecast,
+  conditions: Conditions,
 ) -> Bool {
+  forecast = conditions.forecast
   if @count == before {
-    return not @is_restarting
+    return @phase == :running
       and @kilobytes == carried(forecast, from, minute)
       and @kilobytes < size
   }
@@ -43,7 +45,7 @@ spec fn WholeTries.have_got_to(
     and carried(forecast, from, first_end) >= size
     and carried(forecast, from, minute) >= size
     and if @count == before + 1 {
-      @is_restarting == (first_end == minute)
+      (@phase == :just_dropped) == (first_end == minute)
         and @kilobytes == carried(forecast, first_end + 5, minute)
     } else {
       carried(forecast, first_end + 5, minute) >= size
@@ -51,14 +53,14 @@ spec fn WholeTries.have_got_to(
 }
 
 // The retries that the odds count are really there.
-pub proof fn retries_are_room(odds: Odds, need: Need, sittings: [Span], forecast: Forecast) {
-  require odds.are_of(need, sittings, forecast), sittings.all(is_on_marks)
+pub proof fn retries_are_room(odds: Odds, need: Need, sittings: [Span], conditions: Conditions) {
+  require odds.are_of(need, sittings, conditions), sittings.all(is_on_marks)
   claim if odds.retries() returns some(count) {
-    count < 1 or has_room_for_retry(need, sittings, forecast)
+    count < 1 or has_room_for_retry(need, sittings, conditions)
   }
 
-  if odds.whole_tries.count >= 2 { room.two_runs_are_room(need, sittings, forecast) }
+  if odds.whole_tries.count >= 2 { room.two_runs_are_room(need, sittings, conditions) }
   if odds.can_resume and odds.total.kilobytes - 2 * odds.fastest_slot >= odds.size {
-    room.spare_time_is_room(need, sittings, forecast, odds.fastest_slot)
+    room.spare_time_is_room(need, sittings, conditions, odds.fastest_slot)
   }
 }
