@@ -27,6 +27,7 @@ pub fn explain(reason: Reason, item: Advice) -> Text {
       say(:not_enough(asked))
     :too_risky(percent) => say(:too_risky(percent, asked))
     :crowded_out => say(:crowded_out)
+    :nobody_there => say(:nobody_there)
     :being_tried => say(:being_tried)
     :falls_short => say(:falls_short)
   }
@@ -56,6 +57,7 @@ table Say                              | text: Literal? {
   too_risky(percent: Int, wanted: Int) | `The best times found give it a {percent}% chance, and you asked for {wanted}%.`
   not_enough(wanted: Int)              | `No times were found with both room for a retry and the {wanted}% that you asked for.`
   crowded_out                          | `It would fit by itself, but other files need the same hours.`
+  nobody_there                         | `It would fit if somebody were always there to start it and restart it, but not in our hours.`
   being_tried                          | `Its last try is running now, and may not be enough.`
   falls_short                          | `It’s running, but its time couldn’t finish it even if nothing broke.`
 }

@@ -178,7 +178,7 @@ test "a break leaves its file the second chance that was planned, as a last try"
   expect tab.texts(css(".instruction")) == ["Should be here by 09:40 if nothing breaks."]
   expect tab.is_visible("92% in time") and tab.is_visible("Time it: Film")
   expect on_stick_list(tab) == ["Film", "Map"]
-  expect tab.texts(css(".summary")) == ["Nothing to download, and 2 to bring on a memory stick."]
+  expect tab.texts(css(".summary")) == ["1 last try to make, and 2 to bring on a memory stick."]
   expect tab.texts(css(".sitting .badge")) == ["Last try"] and tab.is_visible("no room for a retry")
   expect bars(tab, "Film, 08:00–09:40 · Last try") == 1 and tab.count(css(".bar.last-try")) == 1
   expect tab.texts(css(".try")) == ["It has a last try on Wed, Mar 3, 08:00, with a 92% chance."]

@@ -3,6 +3,7 @@ import json
 import test_tabs { BrowserTab, css, open_blank_tab, open_tab, wait }
 import ./rules/diary { Diary }
 import ./rules/power { Power }
+import ./rules/attempts { Attempt }
 import ./rules/lessons { Lesson }
 import ./rules/samples { at, need, period, span, steady_weeks }
 import ./rules/week { Minute }
@@ -25,10 +26,12 @@ pub fn lesson(name: Str, megabytes: Int, start: Minute, can_resume: Bool = false
 
 // A school that knows only Tuesdays and Wednesdays from 08:00 to 10:00, when a plan can count on
 // 4 MB a minute.
-pub fn open_school(lessons: List<Lesson>) -> BrowserTab {
+pub fn usual_school(lessons: List<Lesson>) -> Diary {
   attempts = [1, 2].flat_map(day => steady_weeks(span(day, "08:00", "10:00"), 5))
-  open_with(Diary { attempts, lessons, power: weekday_mornings() })
+  Diary { attempts, lessons, power: weekday_mornings() }
 }
+
+pub fn open_school(lessons: List<Lesson>) -> BrowserTab { open_with(usual_school(lessons)) }
 
 // Moves the clock on from the start of a test, before the page is opened.
 pub fn skip_to(minute: Minute) {
@@ -42,6 +45,15 @@ pub fn skip_to(minute: Minute) {
 pub fn open_on_tuesday(lessons: List<Lesson>) -> BrowserTab {
   skip_to(at(1, "08:00"))
   open_school(lessons)
+}
+
+// The same again, with somebody there on weekdays at these hours, such as "08:00-08:15".
+pub fn open_staffed(wanted: Lesson, hours: [Str], logged: [Attempt] = []) -> BrowserTab {
+  var diary = usual_school([wanted])
+  diary.attempts.extend(logged)
+  diary.presence.periods = hours.map(it => period([0, 1, 2, 3, 4], it[..5], it[6..]))
+  skip_to(at(1, "08:00"))
+  open_with(diary)
 }
 
 // The page looks at the clock every ten seconds, so this waits a little longer than it's asked to.

@@ -4,6 +4,7 @@ import ./lessons { Lesson }
 import ./model { can_start, from_first_starts, hours_from, play_out, usable_times }
 import ./outlook { Outlook }
 import ./power { Period, Power }
+import ./presence { Presence }
 import ./samples {
   at, broken, finished, made_up_school, need, period, span, staffed_school, steady_weeks,
 }
@@ -187,17 +188,24 @@ test "a far file that isn't planned fares as it would in a fortnight with no cut
   seed: u32,
   now: MinuteOfDay,
   days_cut: Small,
+  days_away: Small,
 ) {
-  var diary = made_up_school(seed)
+  is_staffed = each(false, true)
+  var diary = if is_staffed { staffed_school(seed) } else { made_up_school(seed) }
   monday = at(0, "00:00")
   alone = Diary {
     ..diary,
     lessons: [Lesson { ..diary.lessons[0], start: at(14, "00:00") }],
     power: Power { periods: diary.power.periods },
+    presence: Presence { periods: diary.presence.periods },
   }
 
   diary.lessons[0].start = at(40, "09:00")
   diary.power.cuts.push(Span { from: monday, to: monday + 1 + days_cut * 500 })
+  if is_staffed {
+    diary.presence.absences.push(Span { from: monday, to: monday + 1 + days_away * 500 })
+  }
+
   far = make_plan(diary, monday + now).advice_for("0") else panic("it's wanted")
   expect far.stick_reason() == make_plan(alone, monday).advice[0].stick_reason()
 }
@@ -266,6 +274,20 @@ test "they still agree when a drop has to wait for somebody" (seed: u32) {
   _ = check_against_model(staffed_school(seed))
 }
 
+test "a file is told that nobody's there just if it can't be planned alone, but else could be" (
+  seed: u32,
+) {
+  diary = staffed_school(seed)
+  for item in make_plan(diary, at(0, "07:00")).advice {
+    alone = Diary { ..diary, lessons: diary.lessons.filter(it => it.id == item.need.file.id) }
+    fits = verdicts(alone) is [:download(_)]
+    would_fit = verdicts(Diary { ..alone, presence: Presence {} }) is [:download(_)]
+    if item.stick_reason() is some(reason) {
+      expect (reason == :nobody_there) == (would_fit and not fits)
+    }
+  }
+}
+
 test "however cuts break up a morning, a file's verdict agrees with playing it out" (
   cuts: [(Small, Small); 3],
   size: Small,
@@ -289,6 +311,13 @@ test "the made-up schools that the model checks have every verdict" {
   for reason in [Reason.no_hours, :too_big, :no_retry, :crowded_out] {
     expect seen.has(:stick(reason))
   }
+}
+
+test "the staffed schools that the model checks have files that wait, and files that can't" {
+  schools = List.filled_by(60, seed => staffed_school(seed))
+  seen = schools.flat_map(diary => check_against_model(diary))
+  expect seen.count(it => it is :download(_)) * 4 > seen.size
+  expect seen.count(it => it == :stick(:nobody_there)) > 5 and seen.any(it => it is :last_try(_, _))
 }
 
 // A copy may have been edited by hand, and a computer's clock may be set to anything.

@@ -66,6 +66,15 @@ pub fn Line.has_time_before(self, minute: Minute) -> Bool {
   @slots[..@slots_before(minute)].any(slot => slot is not none)
 }
 
+pub fn Line.has_time_alone_before(self, minute: Minute) -> Bool {
+  @slots[..@slots_before(minute)].any(slot => slot?.is_alone == true)
+}
+
+// The line as it would be if somebody were always there.
+pub fn Line.never_alone(self) -> Line {
+  Line { ..self, slots: @slots.map(slot => slot.map(it => Slot { ..it, is_alone: false })) }
+}
+
 // A slot that's only partly in this time is taken too.
 pub fn Line.reserve(edit self, from: Int, to: Int) {
   for index in @slots_before(from)..@slots_before(to + slot_minutes - 1) { @slots[index] = none }

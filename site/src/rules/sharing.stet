@@ -254,6 +254,11 @@ fn why_not(need: Need, whole_line: Line, goal: Goal) -> Reason {
   if not whole_line.has_time_before(need.due) { return :no_hours }
   odds = whole_line.propose(need, goal.target()).odds
   if is_enough(odds, goal.target()) { return :crowded_out }
+  if whole_line.has_time_alone_before(need.due)
+      and is_enough(whole_line.never_alone().propose(need, goal.target()).odds, goal.target()) {
+    return :nobody_there
+  }
+
   match odds.retries() {
     none => :too_big
     some(0) => :no_retry

@@ -48,7 +48,10 @@ fn summary() -> Text {
   advice = school.plan.advice
   if advice.is_empty() { return say(:nothing_wanted) }
   downloads = advice.count(it => it.verdict is :download(_) | :running(none))
-  say(:summary(downloads, school.plan.sticks().size))
+  sticks = school.plan.sticks().size
+  last_tries = Set.of(school.sittings.filter(it => it.is_last_try).map(it => it.need.file.id)).size
+  if downloads == 0 and last_tries > 0 { return say(:only_last_tries(last_tries, sticks)) }
+  say(:summary(downloads, sticks))
 }
 
 view CautionChoice() {
@@ -94,22 +97,23 @@ view FirstSteps(on.step: Step) {
   </ol>
 }
 
-table Say                              | text: Literal? {
-  title                                | `The plan`
-  summary(downloads: Int, sticks: Int) | `{downloads, plural, =0 {Nothing} one {# file} other {# files}} to download, and {sticks, plural, =0 {nothing} other {#}} to bring on a memory stick.`
-  nothing_wanted                       | `No coming lesson is waiting for a file.`
-  caution                              | `Lowest chance we accept`
-  print                                | `Print`
-  printed(when: Text)                  | `Printed on {when}. “Today” means that day.`
-  starts                               | `When to start`
-  no_starts                            | `There is nothing to start.`
-  later(names: Text)                   | `No room in the next two weeks, but there’s still time after that: {names}.`
-  power_step                           | `Set the power hours`
-  power_why                            | `Downloads are only planned while the school has power.`
-  attempts_step                        | `Log a first attempt`
-  attempts_why                         | `Every download, finished or broken, teaches the diary about its hours.`
-  lessons_step                         | `Add the lessons`
-  lessons_why                          | `Say which files you need and when, and you’ll get the times to start them.`
+table Say                                  | text: Literal? {
+  title                                    | `The plan`
+  summary(downloads: Int, sticks: Int)     | `{downloads, plural, =0 {Nothing} one {# file} other {# files}} to download, and {sticks, plural, =0 {nothing} other {#}} to bring on a memory stick.`
+  only_last_tries(tries: Int, sticks: Int) | `{tries, plural, one {# last try} other {# last tries}} to make, and {sticks, plural, =0 {nothing} other {#}} to bring on a memory stick.`
+  nothing_wanted                           | `No coming lesson is waiting for a file.`
+  caution                                  | `Lowest chance we accept`
+  print                                    | `Print`
+  printed(when: Text)                      | `Printed on {when}. “Today” means that day.`
+  starts                                   | `When to start`
+  no_starts                                | `There is nothing to start.`
+  later(names: Text)                       | `No room in the next two weeks, but there’s still time after that: {names}.`
+  power_step                               | `Set the power hours`
+  power_why                                | `Downloads are only planned while the school has power.`
+  attempts_step                            | `Log a first attempt`
+  attempts_why                             | `Every download, finished or broken, teaches the diary about its hours.`
+  lessons_step                             | `Add the lessons`
+  lessons_why                              | `Say which files you need and when, and you’ll get the times to start them.`
 }
 
 Say is translated

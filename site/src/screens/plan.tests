@@ -1,8 +1,10 @@
-import test_tabs { css }
+import test_tabs { BrowserTab, css }
+import ../rules/attempts { Attempt }
 import ../rules/diary { Diary }
-import ../rules/samples { at }
+import ../rules/samples { at, broken, period }
 import ../visits {
-  add_cut, lesson, listed, on_stick_list, open_on_tuesday, open_school, open_with, skip_to,
+  add_absence, add_cut, lesson, listed, on_stick_list, open_on_tuesday, open_school, open_staffed,
+  open_with, skip_to, usual_school,
 }
 
 with test_tabs
@@ -108,6 +110,82 @@ test "a broken file that resumes has a last try only if the time that's left cou
   tab.click("Save attempt")
   tab.click("Plan")
   expect listed(tab).is_empty() and on_stick_list(tab) == ["Course"]
+}
+
+fn blames_our_hours(tab: BrowserTab) -> Bool {
+  tab.texts(css(".reason")) == [
+    "It would fit if somebody were always there to start it and restart it, but not in our hours.",
+  ]
+}
+
+test "ten minutes a day are enough to start a file, if there's another day for its retry" {
+  tab = open_staffed(lesson("Song", 100, at(3, "09:00")), ["08:20-08:30"])
+  expect listed(tab) == ["Song: Today 08:20 until 08:45", "Song: Tomorrow 08:20 until 08:45"]
+  expect tab.texts(css(".instruction")) == [
+    "Should be here by 08:45 if nothing breaks.",
+    "A second chance, only needed if it hasn’t arrived.",
+  ]
+
+  tab.click("Lessons")
+  tab.click("Change Song class")
+  tab.type("Day", "2027-03-03")
+  tab.type("Starts at", "08:00")
+  tab.click("Save lesson")
+  tab.click("Plan")
+  expect listed(tab).is_empty() and blames_our_hours(tab)
+}
+
+test "hours with no whole five minutes from a mark start nothing" {
+  tab = open_staffed(lesson("Song", 100, at(3, "09:00")), ["08:21-08:29"])
+  expect listed(tab).is_empty() and blames_our_hours(tab)
+}
+
+// The file takes 50 minutes. A drop at 08:10 stands still until 09:00, and one at 08:55 until
+// 09:05.
+test "a sitting lasts long enough for a retry after the wait, or its file is for the stick" {
+  (can_resume, end) = each((true, "09:50"), (false, "09:55"))
+  course = lesson("Course", 200, at(2, "08:00"), can_resume: can_resume)
+  if each(true, false) {
+    tab = open_staffed(course, ["08:00-08:15", "09:00-09:15"])
+    expect listed(tab) == ["Course: Today 08:10 until {end}"]
+  } else {
+    tab = open_staffed(course, ["08:00-08:15", "09:30-09:45"])
+    expect listed(tab).is_empty() and blames_our_hours(tab)
+  }
+}
+
+fn open_after_a_break(hours: Str) -> BrowserTab {
+  yesterday = Attempt { ..broken(at(0, "08:00"), 10, 0), size: 400_000, file_id: "Course" }
+  course = lesson("Course", 400, at(2, "08:00"), can_resume: true)
+  open_staffed(course, [hours], logged: [yesterday])
+}
+
+test "a last try's chance allows for having nobody to restart it, and the summary mentions it" {
+  tab = open_after_a_break("08:00-08:15")
+  expect listed(tab) == ["Course: Today 08:00 until 09:40"] and blames_our_hours(tab)
+  expect tab.texts(css("figcaption > *")) == ["92% in time", "no room for a retry"]
+  expect tab.texts(css(".summary")) == ["1 last try to make, and 1 to bring on a memory stick."]
+}
+
+test "with somebody there throughout, the same file is planned in full" {
+  tab = open_after_a_break("08:00-10:00")
+  expect tab.is_visible("99% in time") and on_stick_list(tab).is_empty()
+}
+
+test "a far file is for the stick if our weekly hours rule it out, but not if an absence does" {
+  is_weekend = each(true, false)
+  var diary = usual_school([lesson("Song", 100, at(30, "09:00"))])
+  diary.presence.periods.push(
+    period(if is_weekend { [5] } else { [0, 1, 2, 3, 4] }, "08:00", "12:00")
+  )
+  skip_to(at(1, "08:00"))
+  tab = open_with(diary)
+  if not is_weekend {
+    add_absence(tab, "2027-03-02", "00:00", "00:00", back_on: "2027-03-17")
+  }
+
+  expect listed(tab).is_empty() and blames_our_hours(tab) == is_weekend
+  expect tab.has_text(css("main"), "there’s still time after that: Song.") == not is_weekend
 }
 
 test "a new diary says where to begin" {
