@@ -139,6 +139,8 @@ button.gold:hover { background: #ffcb66 }
   small { color: var(--muted-foreground) }
 }
 
+@media screen { .printed { display: none } }
+
 @media print {
   body { background: none; print-color-adjust: exact }
   .masthead, [role="tablist"], button:not(.square) { display: none }

@@ -61,6 +61,10 @@ pub view RunningDownload(timer: Timer) {
       <span>{say(:since(words.clock(timer.start), @elapsed))}</span>
       if timer.has_time_held(school.now) { <span>{say(:held(words.clock(timer.until)))}</span> }
       if school.plan.pause_at() is some(minute) { <strong>{words.pause_at(minute)}</strong> }
+      if school.plan.held_ending() is some(:left_running(back)) {
+        <strong>{words.leave_running(back, school.now)}</strong>
+        <span class="printed">{words.printed_on(school.now)}</span>
+      }
       if school.plan.is_falling_short() {
         <strong class="short" role="alert">{say(:falls_short)}</strong>
       }

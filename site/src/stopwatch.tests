@@ -4,7 +4,7 @@ import ./rules/lessons { Lesson }
 import ./rules/samples { at, finished }
 import ./visits {
   add_absence, add_cut, add_our_hours, lesson, listed, on_stick_list, open_on_tuesday, open_school,
-  open_with, skip_to, wait_minutes, weekday_mornings,
+  open_staffed, open_with, skip_to, wait_minutes, weekday_mornings,
 }
 
 with test_tabs
@@ -416,4 +416,64 @@ test "a second chance that's been cut too short isn't offered as one" {
   expect listed(tab) == ["Film: Today 08:15 until 09:40"]
   expect tab.texts(css(".instruction"))
     == ["Stop it at 09:40. The time that it has left may not be enough to finish it."]
+}
+
+const leave_it = "Leave it running. Somebody is next there tomorrow at 08:00."
+
+fn course_with_one_hour() -> BrowserTab {
+  open_staffed(lesson("Course", 600, at(3, "09:00"), can_resume: true), ["08:00-09:00"])
+}
+
+test "a file that's left running keeps as much of its next sitting as somebody can start" {
+  tab = course_with_one_hour()
+  expect listed(tab) == ["Course: Today 08:00 until 10:00", "Course: Tomorrow 08:00 until 09:40"]
+  expect tab.texts(css(".instruction"))[0] == leave_it
+  tab.click("Time it: Course")
+  expect tab.texts(css(".running strong")) == [leave_it]
+  expect tab.is_visible("The plan keeps the line free until 10:00.")
+
+  add_absence(tab, "2027-03-03", "08:00", "08:30")
+  expect listed(tab) == ["Course: Tomorrow 08:30 until 09:40"] and on_stick_list(tab).is_empty()
+  expect tab.texts(css(".running strong")) == [leave_it.replace("08:00", "08:30")]
+  add_absence(tab, "2027-03-03", "08:30", "12:00")
+  expect listed(tab).is_empty() and is_warning(tab) and on_stick_list(tab) == ["Course"]
+}
+
+test "the stopwatch says to pause or to leave it running by the hours as they are now" {
+  tab = course_with_one_hour()
+  tab.click("Time it: Course")
+  add_our_hours(tab, "09:55", "10:00")
+  expect tab.texts(css(".running strong")) == ["Pause it at 10:00, and resume at its next sitting."]
+  add_absence(tab, "2027-03-02", "09:59", "10:00")
+  expect tab.texts(css(".running strong")) == [leave_it]
+}
+
+test "once somebody is due back, the stopwatch says when that was, and dates it on paper" {
+  tuesday = course_with_one_hour()
+  tuesday.click("Time it: Course")
+  tuesday.close()
+  wait(24h)
+  tab = open_tab("/")
+  expect tab.texts(css(".running strong"))
+    == ["It was left running, and somebody was due back today at 08:00."]
+  tab.click("Lessons")
+  tab.set_printing(true)
+  expect tab.is_visible("Printed on Wed, Mar 3, 08:00. “Today” means that day.")
+}
+
+test "a sitting that's been cut too short is left running if nobody is there to stop it" {
+  tab = open_on_tuesday([lesson("Film", 400, at(3, "09:00"))])
+  tab.click("Time it: Film")
+  add_our_hours(tab, "08:15", "09:00")
+  expect listed(tab) == ["Film: Tomorrow 08:15 until 09:40"]
+  expect tab.texts(css(".instruction")) == [
+    "Leave it running. Somebody is next there on Thu, Mar 4 at 08:15. The time that it has left may not be enough to finish it.",
+  ]
+}
+
+test "with nobody due to be there, Time it still works, and holds the sitting's length" {
+  tab = open_staffed(lesson("Song", 100, at(3, "09:00")), ["09:00-12:00"])
+  tab.click("Time it: Song")
+  expect tab.is_visible("The plan keeps the line free until 08:55.")
+  expect listed(tab) == ["Song: Today 09:00 until 09:55"] and not is_warning(tab)
 }

@@ -4,6 +4,7 @@ import ./diary { Diary, Timer }
 import ./forecast { is_timed, learn }
 import ./lessons { Need, have_distinct_files, needs }
 import ./odds { slot_minutes }
+import ./presence { Ending }
 import ./sharing { Goal, Share, are_in_order, share_out }
 import ./timetable { Booking, Conditions, Timetable, are_in_turn }
 import ./verdicts { Advice }
@@ -304,6 +305,13 @@ pub fn Plan.held_time(self) -> List<Span> {
   @timetable.conditions.power.stretches_in(timer.start, timer.until)
 }
 
+// How the running download's held time ends, or none if it holds none or its file isn't wanted.
+pub fn Plan.held_ending(self) -> Ending? {
+  timer = try @timer
+  if timer.until <= timer.start or not @advice.any(it => it.verdict is :running(_)) { return none }
+  @timetable.conditions.presence.ending_of(Span { from: timer.start, to: timer.until })
+}
+
 // When to pause the running download. That outlasts the held time, since one that has overrun still
 // has to be paused.
 pub fn Plan.pause_at(self) -> Minute? {
@@ -318,9 +326,16 @@ pub fn Plan.pause_at(self) -> Minute? {
     }
   }
 
+  // Nor is anybody told to unless somebody is there for the last five minutes of the held time.
+  claim if result is some(end) and @timer is some(running) {
+    every minute in running.start..end {
+      minute < end - 5 or @timetable.conditions.presence.is_there(minute)
+    }
+  }
+
   timer = try @timer
   can_resume = @advice.any(it => it.verdict is :running(_) and it.need.file.can_resume)
-  if timer.should_pause and timer.start < timer.until and can_resume { timer.until } else { none }
+  if timer.should_pause and can_resume and @held_ending() == :attended { timer.until } else { none }
 }
 
 // Whether the running file couldn't finish in the time that it has.

@@ -51,3 +51,39 @@ pub fn Presence.first_start(self, from: Minute, to: Minute) -> Minute? {
 
   none
 }
+
+// The first minute from `from` on when somebody is there, or none if nobody ever will be.
+fn Presence.next_there(self, from: Minute) -> Minute? {
+  claim every minute in from..(result else last_minute) { not @is_there(minute) }
+  claim if result is some(minute) { from <= minute and @is_there(minute) }
+
+  // The form refuses hours with no days, but a copy may have been edited by hand.
+  if not @periods.is_empty() and @periods.all(period => period.days.is_empty()) { return none }
+
+  var minute = from
+  while minute < last_minute {
+    if @is_usually_there(minute) {
+      minute = @absences.first_where(absence => absence.has(minute))?.to else return minute
+    } else {
+      minute += 1
+    }
+  }
+
+  none
+}
+
+// A download whose time ends with nobody to pause it is left running until somebody is `back`.
+pub type Ending = attended | left_running(back: Minute?)
+
+pub fn Presence.ending_of(self, span: Span) -> Ending {
+  claim (result is :attended)
+    == every minute in span.from..span.to { minute < span.to - 5 or @is_there(minute) }
+
+  claim if result is :left_running(back) {
+    (every minute in span.to..(back else last_minute) { not @is_there(minute) })
+      and if back is some(minute) { span.to <= minute and @is_there(minute) }
+  }
+
+  if @first_alone(max(span.from, span.to - 5), span.to) is none { return :attended }
+  :left_running(@next_there(span.to))
+}

@@ -23,3 +23,28 @@ test "a download can start only at a five-minute mark, with somebody there for t
   minutes = List.filled_by(60, minute => minute)
   expect minutes.filter(it => presence.can_start_at(at(0, "08:00") + it)) == [5, 10, 20]
 }
+
+test "a sitting is left running unless somebody is there for all of its last five minutes" {
+  presence = Presence { periods: [period([0, 1], "08:02", "09:59")] }
+  expect presence.ending_of(span(0, "08:00", each("08:10", "09:55"))) == :attended
+  expect presence.ending_of(span(0, "08:00", "10:00")) == :left_running(at(1, "08:02"))
+  expect presence.ending_of(span(1, "07:00", "08:05")) == :left_running(at(1, "08:05"))
+}
+
+test "somebody is next there after every absence, however long, or else never" {
+  var presence = Presence { periods: [period([0], "08:00", "09:00")] }
+  sitting = span(0, "08:00", "10:00")
+  presence.absences = [
+    Span { from: at(14, "08:30"), to: at(70_000, "08:10") },
+    Span { from: at(1, "00:00"), to: at(14, "08:30") },
+  ]
+
+  expect presence.ending_of(sitting) == :left_running(at(70_000, "08:10"))
+  if each(false, true) {
+    presence.absences[0].to = last_minute
+  } else {
+    presence.periods[0].days = []
+  }
+
+  expect presence.ending_of(sitting) == :left_running(none)
+}

@@ -15,4 +15,3 @@
 .done .step-number { color: var(--success); background: var(--success-soft) }
 
 @media print { .controls { display: none } }
-@media screen { .printed { display: none } }

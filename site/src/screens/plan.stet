@@ -18,7 +18,7 @@ pub view PlanScreen(on.step: Step) {
   if not Step.all.all(step => is_done(step)) { <FirstSteps on.step={on.step(value)}/> }
   <header class="screen-head">
     <hgroup><h2>{say(:title)}</h2><p class="summary">{summary()}</p></hgroup>
-    <p class="printed">{say(:printed(words.moment(school.now)))}</p>
+    <p class="printed">{words.printed_on(school.now)}</p>
     <div class="row controls">
       <CautionChoice/>
       <button class="ghost wide-only" on.click={Window.print()}>
@@ -104,7 +104,6 @@ table Say                                  | text: Literal? {
   nothing_wanted                           | `No coming lesson is waiting for a file.`
   caution                                  | `Lowest chance we accept`
   print                                    | `Print`
-  printed(when: Text)                      | `Printed on {when}. “Today” means that day.`
   starts                                   | `When to start`
   no_starts                                | `There is nothing to start.`
   later(names: Text)                       | `No room in the next two weeks, but there’s still time after that: {names}.`

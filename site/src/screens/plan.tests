@@ -122,9 +122,10 @@ test "ten minutes a day are enough to start a file, if there's another day for i
   tab = open_staffed(lesson("Song", 100, at(3, "09:00")), ["08:20-08:30"])
   expect listed(tab) == ["Song: Today 08:20 until 08:45", "Song: Tomorrow 08:20 until 08:45"]
   expect tab.texts(css(".instruction")) == [
-    "Should be here by 08:45 if nothing breaks.",
-    "A second chance, only needed if it hasn’t arrived.",
+    "Should be here by 08:45 if nothing breaks. Leave it running. Somebody is next there tomorrow at 08:20.",
+    "A second chance, only needed if it hasn’t arrived. Leave it running. Somebody is next there on Thu, Mar 4 at 08:20.",
   ]
+  expect tab.texts(css(".alone")) == List.filled(2, "It runs on alone from 08:30.")
 
   tab.click("Lessons")
   tab.click("Change Song class")
@@ -133,6 +134,13 @@ test "ten minutes a day are enough to start a file, if there's another day for i
   tab.click("Save lesson")
   tab.click("Plan")
   expect listed(tab).is_empty() and blames_our_hours(tab)
+}
+
+test "a sitting that's alone for a while is still paused if somebody is back for its end" {
+  course = lesson("Course", 600, at(3, "09:00"), can_resume: true)
+  tab = open_staffed(course, ["08:00-09:32", "09:40-10:00"])
+  expect tab.texts(css(".instruction"))[0] == "Pause it at 10:00, and resume at its next sitting."
+  expect tab.texts(css(".alone")) == ["It runs on alone from 09:32."]
 }
 
 test "hours with no whole five minutes from a mark start nothing" {

@@ -27,6 +27,9 @@ pub view SittingRow(sitting: Sitting) {
       <small>{describe(need.file)}</small>
       <small class="lesson">"{need.lesson} · {words.moment(need.due)}"</small>
       <p class="instruction">{instruction(sitting)}</p>
+      if school.current.presence.first_alone(sitting.span.from, sitting.span.to) is some(minute) {
+        <p class="alone">{say(:alone(words.clock(minute)))}</p>
+      }
     </div>
     if sitting.number == 1 {
       <Chance outlook={sitting.outlook}/>
@@ -36,12 +39,19 @@ pub view SittingRow(sitting: Sitting) {
 }
 
 fn instruction(sitting: Sitting) -> Text {
-  match sitting.purpose() {
-    :short => say(:short(words.clock(sitting.span.to)))
-    :part => words.pause_at(sitting.span.to)
-    :finish(by) => say(:finish(words.clock(by)))
-    :spare => say(:spare)
+  leave = match school.current.presence.ending_of(sitting.span) {
+    :attended => none
+    :left_running(back) => some(words.leave_running(back, school.now))
   }
+
+  sentences: List<Text?> = match sitting.purpose() {
+    :short => [leave else say(:stop(words.clock(sitting.span.to))), say(:short)]
+    :part => [leave else words.pause_at(sitting.span.to)]
+    :finish(by) => [say(:finish(words.clock(by))), leave]
+    :spare => [say(:spare), leave]
+  }
+
+  sentences.filter_map(sentence => sentence).join(" ")
 }
 
 view Chance(outlook: Outlook) {
@@ -67,7 +77,9 @@ view Chance(outlook: Outlook) {
 table Say                       | text: Literal? {
   until(clock: Text)            | `until {clock}`
   part(number: Int, count: Int) | `sitting {number} of {count}`
-  short(clock: Text)            | `Stop it at {clock}. The time that it has left may not be enough to finish it.`
+  alone(clock: Text)            | `It runs on alone from {clock}.`
+  stop(clock: Text)             | `Stop it at {clock}.`
+  short                         | `The time that it has left may not be enough to finish it.`
   finish(clock: Text)           | `Should be here by {clock} if nothing breaks.`
   spare                         | `A second chance, only needed if it hasn’t arrived.`
   chance(percent: Int)          | `{percent}% in time`
