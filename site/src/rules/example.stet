@@ -5,6 +5,7 @@ import ./attempts { Attempt }
 import ./diary { Diary }
 import ./lessons { Lesson, LessonFile }
 import ./power { Period, Power }
+import ./presence { Presence }
 import ./week { Minute, minutes_a_day, start_of_day, weekday }
 
 const days_logged = 84
@@ -20,11 +21,20 @@ pub fn example_diary(now: Minute) -> Diary {
   weekdays = Period { days: [0, 1, 2, 3, 4], from: 7 * 60, to: 12 * 60 + 30 }
   afternoons = Period { ..weekdays, from: 14 * 60, to: 19 * 60 }
   saturday = Period { days: [5], from: 8 * 60, to: 12 * 60 }
+
+  // Somebody is at the computer before class, at the morning break and after lunch.
+  our_hours = [
+    Period { ..weekdays, from: 7 * 60, to: 8 * 60 + 30 },
+    Period { ..weekdays, from: 10 * 60, to: 10 * 60 + 30 },
+    Period { ..weekdays, from: 14 * 60, to: 16 * 60 },
+  ]
+
   today = start_of_day(now)
   Diary {
     attempts: past_attempts(today),
     lessons: coming_lessons(today),
     power: Power { periods: [weekdays, afternoons, saturday] },
+    presence: Presence { periods: our_hours },
   }
 }
 

@@ -30,6 +30,25 @@ pub fn Presence.first_alone(self, from: Minute, to: Minute) -> Minute? {
   none
 }
 
+// The unbroken stretches of this span in which nobody is there.
+pub fn Presence.times_alone(self, whole: Span) -> List<Span> {
+  claim every minute: Minute {
+    (any span in result { span.has(minute) }) == (whole.has(minute) and not @is_there(minute))
+  }
+
+  var times = List<Span>()
+  for minute in whole.from..whole.to {
+    if @is_there(minute) { continue }
+    if times.last()?.to == minute {
+      times[times.size - 1].to += 1
+    } else {
+      times.push(Span { from: minute, to: minute + 1 })
+    }
+  }
+
+  times
+}
+
 // Whether a download could be started, or restarted, in this minute.
 pub fn Presence.can_start_at(self, mark: Int) -> Bool {
   claim result

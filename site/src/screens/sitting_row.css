@@ -17,8 +17,7 @@
 
 .sitting .what { flex-basis: 11rem }
 .what .lesson { color: var(--magenta) }
-.instruction { margin-top: 0.15rem; font-size: 0.92rem }
-.alone { color: var(--muted-foreground); font-size: 0.92rem }
+.alone, .instruction { margin-top: 0.15rem; font-size: 0.92rem }
 
 .chance { display: flex; gap: 0.5rem; align-items: center; min-width: 10.5rem; line-height: 1.25 }
 .chance figcaption { display: grid; margin: 0; color: var(--foreground) }

@@ -26,10 +26,10 @@ pub view SittingRow(sitting: Sitting) {
       </p>
       <small>{describe(need.file)}</small>
       <small class="lesson">"{need.lesson} · {words.moment(need.due)}"</small>
-      <p class="instruction">{instruction(sitting)}</p>
       if school.current.presence.first_alone(sitting.span.from, sitting.span.to) is some(minute) {
         <p class="alone">{say(:alone(words.clock(minute)))}</p>
       }
+      <p class="instruction">{instruction(sitting)}</p>
     </div>
     if sitting.number == 1 {
       <Chance outlook={sitting.outlook}/>

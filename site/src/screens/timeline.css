@@ -10,6 +10,14 @@
 .track > * { position: absolute; top: 0; bottom: 0 }
 .gone { border-right: 2px solid #ee6c2b; background: color-mix(in srgb, var(--card) 70%, transparent) }
 
+/* The ground shows between the dots, and the line along the foot shows under a bar. Both have a rim,
+   so as to stand out on every shade. */
+.nobody {
+  border-bottom: 3px solid var(--muted-foreground);
+  background: radial-gradient(var(--muted-foreground) 0.9px, var(--card) 1.3px 1.6px, transparent 2px) 0 0 / 9px 9px;
+  box-shadow: inset 0 -1px var(--card);
+}
+
 .track > .bar {
   top: 3px;
   bottom: 3px;

@@ -2,6 +2,7 @@
 import icons { Icon }
 import messages
 import ../rules/bands { Band, bands_in }
+import ../rules/presence { Presence }
 import ../rules/search { days_planned }
 import ../rules/week { Minute, Span, minutes_a_day, start_of_day }
 import ../school
@@ -58,6 +59,10 @@ view Day(shown: Span) {
         class.unpowered={band.ground == :unpowered}
         data-shade={shade(band)}
       />
+    }
+    for span in school.current.presence.times_alone(shown) key span.from {
+      label = "{say(:nobody)}, {words.clocks(span)}"
+      <Stretch span={span} within={shown} class="nobody" role="img" aria-label={label}/>
     }
     if shown.from < school.now {
       <Stretch span={Span { from: shown.from, to: school.now }} within={shown} class="gone"/>
@@ -139,6 +144,7 @@ view Legend() {
     </li>
     <li><i class="unknown"></i>{say(:unknown)}</li>
     <li><i class="unpowered"></i>{say(:no_power)}</li>
+    if school.current.presence != (Presence {}) { <li><i class="nobody"></i>{say(:nobody)}</li> }
   </ul>
 }
 
@@ -151,6 +157,7 @@ table Say  | text: Literal? {
   speed    | `Slow to fast`
   unknown  | `Unknown`
   no_power | `No power`
+  nobody   | `Nobody there`
 }
 
 Say is translated

@@ -1,6 +1,6 @@
-import test_tabs { BrowserTab, css }
+import test_tabs { BrowserTab, css, open_tab, role }
 import ../rules/samples { at }
-import ../visits { lesson, open_on_tuesday, open_school }
+import ../visits { add_absence, lesson, open_on_tuesday, open_school, open_staffed }
 
 with test_tabs
 
@@ -33,4 +33,20 @@ test "untried hours are drawn as unknown, and the weekend as without power" {
   expect style_of(tab, css(".track:nth-of-type(3) .unknown")) == "left:50% width:50%"
   expect style_of(tab, css(".track .unpowered")) == "left:0% width:100%"
   expect tab.count(css(".track [data-shade='4']")) == 2
+}
+
+test "the times when nobody is there are drawn over the ground, on paper too" {
+  tab = open_staffed(lesson("Film", 20, at(2, "11:00")), ["08:00-09:03"])
+  add_absence(tab, "2027-03-03", "08:00", "08:30")
+  if each(false, true) { tab.set_printing(true) }
+  expect style_of(tab, css(".track:nth-of-type(2) .nobody")) == "left:26.25% width:73.75%"
+  expect style_of(tab, role(:img, "Nobody there, 08:00–08:30")) == "left:0% width:12.5%"
+  expect tab.count(css(".track .nobody")) == 3 and tab.is_visible("Nobody there")
+  expect tab.count(css(".track .unknown")) == 2 and tab.count(css(".track [data-shade]")) == 2
+}
+
+test "a diary with no hours of ours draws none, and the example has some" {
+  is_example = each(false, true)
+  tab = if is_example { open_tab("/") } else { open_school([lesson("Film", 20, at(2, "11:00"))]) }
+  expect (tab.count(css(".nobody")) > 0) == is_example and tab.count(css(".bar")) > 0
 }
