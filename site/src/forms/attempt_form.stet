@@ -29,6 +29,7 @@ pub view AttemptForm(initial: AttemptDraft, on.saved, on.close) {
       <h2>{say(:title)}</h2>
       <FileFields draft={edit @draft}/>
       <TimeFields draft={edit @draft}/>
+      <label><input type="checkbox" checked={edit @draft.is_end_unseen}/>{say(:end_unseen)}</label>
       <OutcomeFields draft={edit @draft}/>
       if @problem is some(problem) {
         <p class="alert danger" role="alert">{say(explain(problem))}</p>
@@ -156,6 +157,7 @@ table Say          | text: Literal? {
   clock            | `Started at`
   hours            | `Hours it ran`
   minutes          | `and minutes`
+  end_unseen       | `Nobody saw it end, so its length is a guess`
   outcome          | `How it ended`
   reached          | `MB it had reached`
   broken_hint      | `Leave this blank if nobody saw. The drop still counts.`

@@ -21,6 +21,7 @@ pub data AttemptDraft {
   resumed_from: Megabytes? = none,
   is_resumed_unseen: Bool = false,
   reached: Megabytes? = none,
+  is_end_unseen: Bool = false,
 }
 
 pub type Problem = no_size | no_start | bad_length | in_future | bad_resumed_from | bad_reached
@@ -39,6 +40,7 @@ pub fn AttemptDraft.from(attempt: Attempt) -> AttemptDraft {
     resumed_from: in_megabytes(attempt.resumed_from),
     is_resumed_unseen: attempt.is_resumed_unseen,
     reached: attempt.reached.map(in_megabytes),
+    is_end_unseen: attempt.is_end_unseen,
   }
 }
 
@@ -79,5 +81,6 @@ pub fn AttemptDraft.to_attempt(self, now: Minute) -> Attempt {
     resumed_from,
     reached,
     is_resumed_unseen: @is_resumed_unseen,
+    is_end_unseen: @is_end_unseen,
   }
 }

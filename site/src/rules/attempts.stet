@@ -25,27 +25,30 @@ pub data Attempt is Json {
   resumed_from: Kilobytes = 0,
   reached: Kilobytes? = none,       // How far an unfinished one got, if anybody saw.
   is_resumed_unseen: Bool = false,  // If so, `resumed_from` is only the least that was there.
+  is_end_unseen: Bool = false,      // If so, `minutes` is only a guess.
 } where resumed_from < size and resumed_from <= (reached else size) <= size
 
 pub Attempt is fields.Fields
 
 // How much came down the line during this attempt, or none unless somebody saw both its ends.
 pub fn Attempt.received(self) -> Kilobytes? {
-  claim (result is none) == (@is_resumed_unseen or (@outcome != :finished and @reached is none))
+  claim (result is none)
+    == (@is_resumed_unseen or @is_end_unseen or (@outcome != :finished and @reached is none))
   claim if result is some(received) {
     @resumed_from + received == if @outcome == :finished { @size } else { @reached else 0 }
   }
 
-  if @is_resumed_unseen { return none }
+  if @is_resumed_unseen or @is_end_unseen { return none }
   reached = if @outcome == :finished { @size } else { try @reached }
   reached - @resumed_from
 }
 
-// A break whose progress nobody saw may have come long before the end that was logged.
-pub fn Attempt.is_unwatched_break(self) -> Bool {
-  claim result == (@outcome is :broken and @reached is none)
+// Whether it may have ended long before the end that was logged, as may any break whose progress
+// nobody saw.
+pub fn Attempt.is_unwatched(self) -> Bool {
+  claim result == (@is_end_unseen or (@outcome is :broken and @reached is none))
 
-  @outcome == :broken and @reached is none
+  @is_end_unseen or (@outcome == :broken and @reached is none)
 }
 
 // Its average, in kilobytes a minute.

@@ -9,7 +9,7 @@ type Total = Int where it >= 0
 
 pub data Evidence {
   attempts: Total = 0,
-  minutes: Total = 0,  // A break that nobody watched adds none.
+  minutes: Total = 0,  // An attempt whose end nobody watched adds none.
   drops: Total = 0,
   // These two leave out the attempts whose progress nobody saw.
   timed_minutes: Total = 0,
@@ -57,9 +57,10 @@ pub spec fn is_timed(attempts: [Attempt], hour: HourOfWeek) -> Bool {
   any attempt in attempts { attempt.ran_during(hour) and attempt.received() is not none }
 }
 
-// A break that nobody watched says nothing of any hour but its last.
+// An attempt whose end nobody watched says nothing of any hour but the one that it broke in.
 spec fn is_evidence(attempt: Attempt, hour: HourOfWeek) -> Bool {
-  if attempt.is_unwatched_break() { attempt.last_hour() == hour } else { attempt.ran_during(hour) }
+  if not attempt.is_unwatched() { return attempt.ran_during(hour) }
+  attempt.outcome == :broken and attempt.last_hour() == hour
 }
 
 // If it was timed in this hour, it averaged no more than `top` kilobytes a minute.
@@ -70,9 +71,9 @@ spec fn is_no_faster(attempt: Attempt, hour: HourOfWeek, top: Int) -> Bool {
 
 // An attempt's kilobytes are shared among its hours by the time that it spent in each.
 fn evidence_for(attempts: [Attempt], hour: HourOfWeek) -> Evidence {
-  // Every broken attempt counts as a drop, and every attempt's time counts unless it broke unseen.
+  // Every broken attempt counts as a drop, and every attempt's time counts unless it ended unseen.
   claim result.minutes
-    == attempts.sum(it => if it.is_unwatched_break() { 0 } else { it.minutes_in(hour) })
+    == attempts.sum(it => if it.is_unwatched() { 0 } else { it.minutes_in(hour) })
   claim result.kilobytes
     == attempts.sum(it => (it.received() else 0) * it.minutes_in(hour) / it.minutes)
   claim result.timed_minutes
@@ -91,7 +92,7 @@ fn evidence_for(attempts: [Attempt], hour: HourOfWeek) -> Evidence {
 
   var evidence = Evidence {}
   for attempt in attempts {
-    minutes = if attempt.is_unwatched_break() { 0 } else { attempt.minutes_in(hour) }
+    minutes = if attempt.is_unwatched() { 0 } else { attempt.minutes_in(hour) }
     has_dropped = attempt.outcome == :broken and attempt.last_hour() == hour
     evidence.minutes += minutes
     if minutes > 0 or has_dropped { evidence.attempts += 1 }
@@ -140,5 +141,20 @@ pub proof fn unwatched_breaks_never_reassure(
     after.hours[hour].drops >= before.hours[hour].drops
       and after.hours[hour].minutes == before.hours[hour].minutes
       and (after.hours[hour].is_tried() or not before.hours[hour].is_tried())
+  }
+}
+
+// Logging an attempt whose end nobody saw changes no hour but the one that it broke in, if it did,
+// and there it adds only a drop.
+pub proof fn unseen_ends_never_reassure(attempts: [Attempt], logged: Attempt, hour: HourOfWeek) {
+  require logged.is_end_unseen, attempts.size < Size.max_items()
+
+  spec has_dropped = logged.outcome == :broken and logged.last_hour() == hour
+  claim if learn(attempts) returns before and learn(attempts + [logged]) returns after {
+    after.hours[hour].drops == before.hours[hour].drops + Int(has_dropped)
+      and after.hours[hour].minutes == before.hours[hour].minutes
+      and after.hours[hour].speed() == before.hours[hour].speed()
+      and after.hours[hour].safe_speed() == before.hours[hour].safe_speed()
+      and after.hours[hour].is_tried() == (before.hours[hour].is_tried() or has_dropped)
   }
 }

@@ -43,6 +43,7 @@ test "each hour gets the minutes that a count of them gives" (attempt: Attempt) 
   var counted = List.filled(hours_a_week, 0)
   for minute in attempt.start..attempt.start + attempt.minutes { counted[minute / 60 % 168] += 1 }
   if attempt.outcome == :broken and attempt.reached is none { counted.fill(0) }
+  if attempt.is_end_unseen { counted.fill(0) }
   expect learn([attempt]).hours.map(hour => hour.minutes) == counted
 }
 
@@ -57,5 +58,22 @@ test "logging a break that nobody watched never lowers any hour's chance of a dr
   for hour, evidence in before {
     chance = evidence.drop_chance() else continue
     expect after[hour].drop_chance() is some(now) and now >= chance
+  }
+}
+
+test "an attempt whose end nobody saw makes no hour look faster or safer" (
+  seed: u32,
+  attempt: Attempt,
+) {
+  logged = made_up_school(seed).attempts
+  unseen = Attempt { ..attempt, start: logged[0].start, is_end_unseen: true }
+  (before, after) = (learn(logged).hours, learn(logged + [unseen]).hours)
+  for hour, evidence in before {
+    if unseen.outcome == :broken and hour == (unseen.start + unseen.minutes - 1) / 60 % 168 {
+      expect after[hour].speed() == evidence.speed()
+      expect after[hour].drop_chance() is some(now) and now >= (evidence.drop_chance() else 0.9)
+    } else {
+      expect after[hour] == evidence
+    }
   }
 }

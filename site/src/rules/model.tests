@@ -18,6 +18,7 @@ pub fn hours_from(attempts: [Attempt]) -> List<Hour> {
     for minute in attempt.start..end { spent.get_or_insert(minute / 60 % 168, 0) += 1 }
     if attempt.outcome == :broken { drops[(end - 1) / 60 % 168] += 1 }
     if attempt.outcome == :broken and attempt.reached is none { continue }
+    if attempt.is_end_unseen { continue }
     for hour, count in spent {
       minutes[hour] += count
       if attempt.is_resumed_unseen { continue }

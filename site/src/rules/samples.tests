@@ -88,6 +88,7 @@ pub fn made_up_school(seed: Int) -> Diary {
 }
 
 // Such a school, with somebody there for a few spells of its usable hours, and perhaps an absence.
+// Nobody saw some of its attempts end.
 pub fn staffed_school(seed: Int) -> Diary {
   var diary = made_up_school(seed), rng = random.new(seed + 1)
   on = diary.power.periods[0].from
@@ -103,5 +104,6 @@ pub fn staffed_school(seed: Int) -> Diary {
     diary.presence.absences.push(Span { from, to: from + rng.between(1, 120) })
   }
 
+  for edit attempt in diary.attempts { attempt.is_end_unseen = rng.chance(0.1) }
   diary
 }

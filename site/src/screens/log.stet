@@ -52,7 +52,10 @@ view Cell(attempt: Attempt, field: Str, on.edit) {
     "attempt.name" => if attempt.name.is_empty() { {say(:unnamed)} } else { {attempt.name} }
     "attempt.start" => "{words.moment(attempt.start)}"
     "attempt.size" => "{words.size(attempt.size)}"
-    "attempt.minutes" => "{words.length(attempt.minutes)}"
+    "attempt.minutes" => {
+      "{words.length(attempt.minutes)}"
+      if attempt.is_end_unseen { " " <span class="badge">{say(:end_unseen)}</span> }
+    }
     "speed" => if attempt.speed() is some(speed) { {words.speed(speed)} } else { "?" }
     "attempt.outcome" => <OutcomeBadge attempt={attempt}/>
     else => {
@@ -117,6 +120,7 @@ table Say                               | text: Literal? {
   outcome                               | `Outcome`
   actions                               | `Actions`
   unnamed                               | `No name`
+  end_unseen                            | `Nobody saw it end`
   ended_at(outcome: Text, percent: Int) | `{outcome} at {percent}%`
   correct(when: Text)                   | `Correct the attempt of {when}`
   delete(when: Text)                    | `Delete the attempt of {when}`

@@ -33,6 +33,27 @@ test "a broken attempt is saved, listed and learned from" {
   expect tab.is_visible("Friday 15:00: 60 MB/h")
 }
 
+test "an attempt can be marked as one whose end nobody saw, and unmarked again" {
+  mark = "Nobody saw it end, so its length is a guess"
+  tab = fill_in_a_break()
+  tab.click(mark)
+  tab.click("Save attempt")
+  tab.reload()
+  tab.click("Diary")
+  expect tab.texts(css("tbody td"))[3..6] == ["1 h 30 min Nobody saw it end", "?", "Broke at 90%"]
+  tab.click("Connection")
+  expect tab.count(css(".square[data-shade]")) == 0
+  tab.click("Drops")
+  expect tab.count(css(".square[data-shade]")) == 1 and tab.is_visible("Friday 15:00: 95%")
+
+  tab.click("Diary")
+  tab.click("Correct the attempt of Fri, Feb 26, 14:00")
+  expect tab.is_checked(mark)
+  tab.click(mark)
+  tab.click("Save attempt")
+  expect tab.texts(css("tbody td"))[3..5] == ["1 h 30 min", "60 MB/h"]
+}
+
 test "with the storage full, an attempt isn't said to be in the diary until it is" {
   tab = fill_in_a_break()
   tab.set_storage_full(true)
