@@ -6,9 +6,8 @@ import page
 import ./forms/attempt_form { AttemptForm }
 import ./rules/agenda { Sitting }
 import ./rules/attempt_draft { AttemptDraft }
-import ./rules/attempts { Outcome, longest_attempt }
+import ./rules/attempts { Outcome }
 import ./rules/diary { Timer }
-import ./rules/week { clock_of, date_of }
 import ./school
 import ./words
 
@@ -36,18 +35,7 @@ fn start(timer: Timer) { school.change(diary => diary.timer = copy timer) }
 fn clear() { school.change(diary => diary.timer = none) }
 
 fn draft_for(timer: Timer, outcome: Outcome) -> AttemptDraft {
-  minutes = (school.now - timer.start).clamp(1, longest_attempt)
-  var draft = AttemptDraft {
-    id: page.uuid(),
-    date: date_of(timer.start),
-    clock: clock_of(timer.start),
-    hours: u16(minutes / 60),
-    minutes: u16(minutes % 60),
-    outcome,
-  }
-
-  if school.current.timed_file() is some(file) { draft.choose_file(file, school.current.attempts) }
-  draft
+  AttemptDraft { ..AttemptDraft.timed(page.uuid(), timer, school.current, school.now), outcome }
 }
 
 pub view RunningDownload(timer: Timer) {

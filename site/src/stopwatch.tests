@@ -477,3 +477,82 @@ test "with nobody due to be there, Time it still works, and holds the sitting's 
   expect tab.is_visible("The plan keeps the line free until 08:55.")
   expect listed(tab) == ["Song: Today 09:00 until 09:55"] and not is_warning(tab)
 }
+
+// The speed and then the chance of a drop in every square of the week.
+fn squares(tab: BrowserTab) -> List<Text> {
+  tab.click("Connection")
+  speeds = tab.texts(css(".square"))
+  tab.click("Drops")
+  drops = tab.texts(css(".square"))
+  tab.click("Plan")
+  speeds + drops
+}
+
+// Time it holds the line from 08:00 until 08:35.
+fn time_song() -> BrowserTab {
+  tab = open_staffed(lesson("Song", 100, at(3, "09:00")), ["08:00-08:15"])
+  tab.click("Time it: Song")
+  tab
+}
+
+fn come_back_to_song() -> BrowserTab {
+  time_song().close()
+  wait(24h)
+  open_tab("/")
+}
+
+fn length_offered(tab: BrowserTab) -> Text {
+  "{tab.value("Hours it ran")} h {tab.value("and minutes")} min"
+}
+
+test "a download that finished unseen is here, and teaches nothing" {
+  tab = come_back_to_song()
+  before = squares(tab)
+  tab.click("It finished")
+  tab.click("Save attempt")
+  expect tab.is_visible("Say whether anybody saw it end.")
+  tab.click("No, nobody saw")
+  expect not tab.is_visible("Say whether anybody saw it end.")
+  tab.click("Save attempt")
+  expect listed(tab).is_empty() and on_stick_list(tab).is_empty()
+  expect tab.is_visible("No coming lesson is waiting for a file.") and squares(tab) == before
+}
+
+test "a download that broke unseen is a drop at the end of its held time, and nothing more" {
+  tab = come_back_to_song()
+  before = squares(tab)
+  tab.click("It broke")
+  tab.type("MB it had reached", "60")
+  tab.click("No, nobody saw")
+  expect length_offered(tab) == "0 h 35 min"
+  tab.click("Save attempt")
+
+  after = squares(tab)
+  changed = List.filled_by(after.size, i => (before[i], after[i])).filter(it => it.0 != it.1)
+  expect changed is [("5%", "13%")]
+  tab.click("Connection")
+  expect tab.is_visible("Tuesday 08:00: 300 MB/h")
+  tab.click("Drops")
+  expect tab.is_visible("Tuesday 08:00: 13%")
+}
+
+test "if somebody saw it end after all, the attempt has its whole length and a speed" {
+  tab = come_back_to_song()
+  tab.click("It finished")
+  tab.click("No, nobody saw")
+  tab.click("Yes, somebody saw")
+  expect length_offered(tab) == "24 h 0 min" and not tab.is_checked("No, nobody saw")
+  tab.click("Save attempt")
+  tab.click("Diary")
+  expect tab.texts(css("tbody td"))[3..6] == ["24 h", "4.1 MB/h", "Finished"]
+}
+
+test "the form only asks once there's been a minute with nobody there" {
+  minutes = each(10, 15, 16)
+  tab = time_song()
+  wait_minutes(minutes)
+  tab.click("It broke")
+  expect tab.is_visible("Did anybody see it end?") == (minutes > 15)
+  tab.click("Save attempt")
+  expect tab.is_visible("Save attempt") == (minutes > 15)
+}

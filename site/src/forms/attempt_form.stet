@@ -28,8 +28,8 @@ pub view AttemptForm(initial: AttemptDraft, on.saved, on.close) {
     <form on.submit={save()} on.input={@problem = none}>
       <h2>{say(:title)}</h2>
       <FileFields draft={edit @draft}/>
+      <EndFields draft={edit @draft}/>
       <TimeFields draft={edit @draft}/>
-      <label><input type="checkbox" checked={edit @draft.is_end_unseen}/>{say(:end_unseen)}</label>
       <OutcomeFields draft={edit @draft}/>
       if @problem is some(problem) {
         <p class="alert danger" role="alert">{say(explain(problem))}</p>
@@ -92,6 +92,27 @@ view FileFields(edit draft: AttemptDraft) {
   </label>
 }
 
+view EndFields(edit draft: AttemptDraft) {
+  if @draft.question is some(question) {
+    <fieldset>
+      <legend>{say(:was_end_seen)}</legend>
+      for was_seen in [true, false] {
+        <label>
+          <input
+            type="radio"
+            name="was-end-seen"
+            checked={question.is_answered and @draft.is_end_unseen != was_seen}
+            on.change={@draft.answer(was_seen)}
+          />
+          {say(if was_seen { :seen } else { :not_seen })}
+        </label>
+      }
+    </fieldset>
+  } else {
+    <label><input type="checkbox" checked={edit @draft.is_end_unseen}/>{say(:end_unseen)}</label>
+  }
+}
+
 view TimeFields(edit draft: AttemptDraft) {
   <div class="fields">
     <label>{say(:date)}<input type="date" value={edit @draft.date}/></label>
@@ -137,6 +158,7 @@ view MegabytesField(label: Str, hint: Str, edit amount: Megabytes?, ...input) {
 table explain(problem: Problem) -> Say {
   :no_size          => :no_size
   :no_start         => :no_start
+  :no_answer        => :no_answer
   :bad_length       => :bad_length
   :in_future        => :in_future
   :bad_resumed_from => :bad_resumed_from
@@ -158,6 +180,9 @@ table Say          | text: Literal? {
   hours            | `Hours it ran`
   minutes          | `and minutes`
   end_unseen       | `Nobody saw it end, so its length is a guess`
+  was_end_seen     | `Did anybody see it end?`
+  seen             | `Yes, somebody saw`
+  not_seen         | `No, nobody saw`
   outcome          | `How it ended`
   reached          | `MB it had reached`
   broken_hint      | `Leave this blank if nobody saw. The drop still counts.`
@@ -168,6 +193,7 @@ table Say          | text: Literal? {
   saved_break      | `It’s in the diary. A broken attempt is evidence too.`
   no_size          | `Give the file’s size, from 0.01 MB to a million.`
   no_start         | `Give the day and the time when it started.`
+  no_answer        | `Say whether anybody saw it end.`
   bad_length       | `Say how long it ran, from a minute to three days.`
   in_future        | `That would end in the future. Check the start and how long it ran.`
   bad_resumed_from | `What was already there has to be from 0 to less than the whole size.`

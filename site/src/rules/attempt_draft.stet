@@ -1,12 +1,17 @@
 // An attempt as it stands in its form, where anything may still be missing or wrong.
 import time { Date, TimeOfDay }
-import ./attempts { Attempt, FileSize, Kilobytes, Length, Outcome }
+import ./attempts { Attempt, FileSize, Kilobytes, Length, Outcome, longest_attempt }
+import ./diary { Diary, Timer }
 import ./lessons { LessonFile }
 import ./megabytes { Megabytes, in_kilobytes, in_megabytes, read_size }
-import ./week { Minute, clock_of, date_of, last_minute, read_minute }
+import ./week { Minute, Span, clock_of, date_of, last_minute, read_minute }
 
 // The clock on the wall may be a little ahead of the computer's.
 const clock_slack_minutes = 5
+
+// Whether anybody saw a timed download end. The stopwatch `ran` until its button was pressed, but
+// if nobody saw, it's taken to have ended by `latest_end`.
+pub data Question { ran: Span, latest_end: Minute, offered: Length, is_answered: Bool = false }
 
 pub data AttemptDraft {
   id: Text,
@@ -22,9 +27,17 @@ pub data AttemptDraft {
   is_resumed_unseen: Bool = false,
   reached: Megabytes? = none,
   is_end_unseen: Bool = false,
+  question: Question? = none,
 }
 
-pub type Problem = no_size | no_start | bad_length | in_future | bad_resumed_from | bad_reached
+pub type Problem =
+  | no_size
+  | no_start
+  | no_answer
+  | bad_length
+  | in_future
+  | bad_resumed_from
+  | bad_reached
 
 pub fn AttemptDraft.from(attempt: Attempt) -> AttemptDraft {
   AttemptDraft {
@@ -44,6 +57,64 @@ pub fn AttemptDraft.from(attempt: Attempt) -> AttemptDraft {
   }
 }
 
+// The attempt that the stopwatch has timed until now.
+pub fn AttemptDraft.timed(id: Text, timer: Timer, diary: Diary, now: Minute) -> AttemptDraft {
+  ran = Span { from: timer.start, to: max(now, timer.start + 1) }
+  var draft = AttemptDraft {
+    id,
+    date: date_of(timer.start),
+    clock: clock_of(timer.start),
+    question: question_about(ran, timer, diary),
+  }
+
+  draft.set_length(length_of(ran))
+  if diary.timed_file() is some(file) { draft.choose_file(file, diary.attempts) }
+  draft
+}
+
+fn length_of(ran: Span) -> Length { min(ran.minutes(), longest_attempt) }
+
+fn question_about(ran: Span, timer: Timer, diary: Diary) -> Question? {
+  // It's asked just if the power went, or nobody was there for some minute.
+  claim (result is not none) == any minute in ran.from..ran.to {
+    not diary.presence.is_there(minute)
+      or (minute > ran.from and diary.power.is_on(minute - 1) and not diary.power.is_on(minute))
+  }
+
+  // An end that nobody saw is no later than any time that was held, or than when the power went.
+  claim if result is some(question) {
+    (timer.until <= timer.start or question.latest_end <= timer.until)
+      and every minute in ran.from + 1..question.latest_end {
+        diary.power.is_on(minute) or not diary.power.is_on(minute - 1)
+      }
+  }
+
+  power_went = diary.power.goes_in(ran)
+  if power_went is none and diary.presence.first_alone(ran.from, ran.to) is none { return none }
+  held_until = if timer.start < timer.until { timer.until } else { ran.to }
+  Question { ran, latest_end: min(power_went else ran.to, held_until), offered: length_of(ran) }
+}
+
+// The answer brings its own length, unless another has been typed.
+pub fn AttemptDraft.answer(edit self, was_seen: Bool) {
+  var question = @question else return
+  if @length() == question.offered {
+    start = read_minute(@date, @clock) else question.ran.from
+    whole = length_of(question.ran)
+    question.offered = if was_seen { whole } else { (question.latest_end - start).clamp(1, whole) }
+    @set_length(question.offered)
+  }
+
+  question.is_answered = true
+  (@question, @is_end_unseen) = (question, not was_seen)
+}
+
+fn AttemptDraft.length(self) -> Int { Int(@hours else 0) * 60 + (@minutes else 0) }
+
+fn AttemptDraft.set_length(edit self, length: Length) {
+  (@hours, @minutes) = (u16(length / 60), u16(length % 60))
+}
+
 pub fn AttemptDraft.choose_file(edit self, file: LessonFile, attempts: [Attempt]) {
   (@file_id, @name, @size) = (file.id, file.name, in_megabytes(file.size))
 
@@ -55,9 +126,14 @@ pub fn AttemptDraft.choose_file(edit self, file: LessonFile, attempts: [Attempt]
 }
 
 pub fn AttemptDraft.to_attempt(self, now: Minute) -> Attempt {
+  claim if succeeds {
+    @question?.is_answered != false and result.is_end_unseen == @is_end_unseen
+  }
+
   size = read_size(@size) else fail Problem.no_size
   start = read_minute(@date, @clock) else fail Problem.no_start
-  minutes = Length.of(Int(@hours else 0) * 60 + (@minutes else 0)) else fail Problem.bad_length
+  if @question?.is_answered == false { fail Problem.no_answer }
+  minutes = Length.of(@length()) else fail Problem.bad_length
   if start + minutes > now + clock_slack_minutes { fail Problem.in_future }
 
   resumed_from = in_kilobytes(@resumed_from else 0) else fail Problem.bad_resumed_from

@@ -1,5 +1,7 @@
 import ./lessons { LessonFile }
-import ./samples { at, broken }
+import ./power { Power }
+import ./presence { Presence }
+import ./samples { at, broken, period, span }
 
 type Few = Int where 1 <= it <= 30
 
@@ -64,4 +66,51 @@ test "what the form fills in doesn't depend on what happened afterward" (
   then.choose_file(course, attempts.filter(it => it.start < at(day, "08:00")))
   afterward.choose_file(course, attempts)
   expect afterward == then
+}
+
+fn timed_on_monday(start: Str, held_until: Str, now: Minute) -> AttemptDraft {
+  diary = Diary {
+    power: Power { periods: [period([0], "08:00", "12:00")], cuts: [span(0, "11:00", "11:01")] },
+    presence: Presence { periods: [period([0], "07:00", "10:00"), period([0], "10:30", "14:00")] },
+  }
+
+  timer = Timer { file_id: none, start: at(0, start), until: at(0, held_until) }
+  AttemptDraft.timed("timed", timer, diary, now)
+}
+
+test "the form doesn't ask if somebody was there throughout, and the power didn't go" {
+  (start, end) =
+    each(("07:50", "10:00"), ("10:30", "11:00"), ("11:00", "12:00"), ("12:00", "13:00"))
+  expect timed_on_monday(start, start, at(0, end)).question is none
+}
+
+test "yes offers all the time that it ran, and no stops at the held time or when the power went" {
+  (start, held_until, now, if_seen, if_unseen) = each(
+    ("09:00", "09:00", at(0, "10:01"), 61, 61),
+    ("09:00", "09:30", at(0, "10:01"), 61, 30),
+    ("09:00", "10:30", at(0, "10:01"), 61, 61),
+    ("10:30", "10:30", at(0, "11:01"), 31, 30),
+    ("10:30", "11:30", at(0, "13:00"), 150, 30),
+    ("07:50", "07:50", at(9, "08:00"), 3 * 1440, 190),
+    ("10:10", "10:10", at(0, "10:10"), 1, 1),
+  )
+
+  var draft = timed_on_monday(start, held_until, now)
+  draft.size = 5
+  expect draft.to_attempt(now) fails Problem.no_answer
+  for was_seen in [false, true, false] {
+    draft.answer(was_seen)
+    attempt = draft.to_attempt(now)
+    expect attempt.is_end_unseen == not was_seen
+    expect attempt.minutes == if was_seen { if_seen } else { if_unseen }
+  }
+}
+
+test "an answer leaves a length that was typed, and allows for a start that was corrected" {
+  var typed = timed_on_monday("09:00", "09:30", at(0, "10:30")), corrected = copy typed
+  typed.minutes = 5
+  corrected.clock = clock_of(at(0, "09:10"))
+  typed.answer(false)
+  corrected.answer(false)
+  expect (typed.length(), corrected.length()) == (65, 20)
 }

@@ -24,8 +24,8 @@ pub fn example_diary(now: Minute) -> Diary {
 
   // Somebody is at the computer before class, at the morning break and after lunch.
   our_hours = [
-    Period { ..weekdays, from: 7 * 60, to: 8 * 60 + 30 },
-    Period { ..weekdays, from: 10 * 60, to: 10 * 60 + 30 },
+    Period { ..weekdays, from: 7 * 60, to: 8 * 60 },
+    Period { ..weekdays, from: 9 * 60, to: 9 * 60 + 30 },
     Period { ..weekdays, from: 14 * 60, to: 16 * 60 },
   ]
 

@@ -72,6 +72,23 @@ pub fn Power.lasts_until(self, from: Minute, limit: Minute) -> Minute {
   limit
 }
 
+// The first minute of the span that has no power though its previous minute had.
+pub fn Power.goes_in(self, span: Span) -> Minute? {
+  claim every minute in span.from + 1..(result else span.to) {
+    @is_on(minute) or not @is_on(minute - 1)
+  }
+
+  claim if result is some(minute) {
+    span.from < minute < span.to and @is_on(minute - 1) and not @is_on(minute)
+  }
+
+  for minute in span.from + 1..span.to {
+    if @is_on(minute - 1) and not @is_on(minute) { return minute }
+  }
+
+  none
+}
+
 // The unbroken stretches of power between these two times.
 pub fn Power.stretches_in(self, from: Minute, to: Minute) -> List<Span> {
   claim every span in result {
