@@ -1,9 +1,9 @@
 import ./diary { Diary }
 import ./lessons { Lesson }
-import ./model { hours_from, most_fetched }
+import ./model { can_start, hours_from, most_fetched }
 import ./planner { make_plan }
 import ./power { Power }
-import ./samples { at, made_up_school, need, period, span, steady_weeks }
+import ./samples { at, made_up_school, need, period, span, staffed_school, steady_weeks }
 
 type Small = Int where 0 <= it <= 47
 
@@ -28,6 +28,7 @@ test "whichever file is started, and however long it runs, its later sittings st
   choice: Small,
   waited: (Small, Small),
   cut: (Small, Small),
+  absences: [(Small, Small, Small); 3],
 ) {
   var diary = crowded_school(files)
   pressed = at(0, "08:00")
@@ -43,14 +44,20 @@ test "whichever file is started, and however long it runs, its later sittings st
   diary.timer = started.start(before, pressed)
   cut_from = at(cut.0 % 5, "08:00") + cut.1 * 2
   diary.power.cuts.push(Span { from: cut_from, to: cut_from + 3 })
+  for (day, when, length) in absences[..each(0, 3)] {
+    from = at(day % 5, "07:40") + when
+    diary.presence.absences.push(Span { from, to: from + 1 + length })
+  }
+
   now = at(waited.0 % 3, "08:00") + waited.1
   shown = sittings_in(make_plan(diary, now))
 
-  // What's left of each sitting, from the first five-minute mark that's a quarter of an hour off.
+  // What's left of each sitting, from the first five-minute mark that's a quarter of an hour off,
+  // and has somebody there.
   var expected = List<Span>()
   for sitting in later {
     var from = sitting.span.from
-    while from < now + 15 { from += 5 }
+    while from < now + 15 or not can_start(diary.presence, from) { from += 5 }
     if from >= sitting.span.to or from - 3 < cut_from < sitting.span.to { continue }
     expected.push(Span { from, to: sitting.span.to })
   }
@@ -68,8 +75,10 @@ test "a running file is on the stick list just if it was there, or its time coul
   waited: Small,
   cut: (Small, Small),
   brought_forward: Small,
+  absence: (Small, Small),
 ) {
-  var diary = made_up_school(seed)
+  is_staffed = each(false, true)
+  var diary = if is_staffed { staffed_school(seed) } else { made_up_school(seed) }
   before = make_plan(diary, at(0, "00:00"))
   firsts = sittings_in(before).filter(it => it.number == 1)
   if firsts.is_empty() { return }
@@ -83,10 +92,18 @@ test "a running file is on the stick list just if it was there, or its time coul
   cut_from = times[cut.0 % times.size].from + cut.0
   diary.power.cuts.push(Span { from: cut_from, to: cut_from + 1 + cut.1 })
   for edit lesson in diary.lessons { lesson.start -= brought_forward * 7 }
+  if is_staffed {
+    from = times[absence.0 % times.size].from
+    diary.presence.absences.push(Span { from, to: from + 1 + absence.1 * 2 })
+  }
+
+  // The held time counts whoever is there, and a kept sitting once somebody could start it.
+  var counted = timer.later.filter_map(it => model.startable_part(it, diary.power, diary.presence))
+  counted.extend(times[timer.later.size..])
   plan = make_plan(diary, timer.start + waited * 40)
   Advice { need: wanted, .. } = plan.advice_for(id) else return
   falls_short =
-    most_fetched(times, wanted, diary.power, hours_from(diary.attempts)) < wanted.remaining
+    most_fetched(counted, wanted, diary.power, hours_from(diary.attempts)) < wanted.remaining
   was_listed = before.sticks().any(it => it.need.file.id == id)
   expect plan.sticks().any(it => it.need.file.id == id) == (was_listed or falls_short)
   expect plan.is_falling_short() == falls_short

@@ -51,7 +51,7 @@ fn has_power(power: Power, minute: Int) -> Bool {
   is_in(power.periods, minute) and not power.cuts.any(cut => cut.from <= minute < cut.to)
 }
 
-pub fn has_somebody(presence: Presence, minute: Int) -> Bool {
+fn has_somebody(presence: Presence, minute: Int) -> Bool {
   if presence.absences.any(absence => absence.from <= minute < absence.to) { return false }
   presence.periods.is_empty() or is_in(presence.periods, minute)
 }
@@ -66,6 +66,13 @@ pub fn from_first_starts(times: [Span], presence: Presence) -> List<Span> {
     minutes = List.filled_by(span.minutes(), index => span.from + index)
     Span { from: try minutes.first_where(minute => can_start(presence, minute)), to: span.to }
   })
+}
+
+// A kept sitting from the first five minutes that have somebody there throughout, and any power.
+pub fn startable_part(kept: Span, power: Power, presence: Presence) -> Span? {
+  minutes = List.filled_by(kept.minutes(), index => kept.from + index)
+  first = try minutes.first_where(it => has_power(power, it) and can_start(presence, it - it % 5))
+  Span { from: first, to: kept.to }
 }
 
 // The unbroken runs of whole five minutes that have power and a known speed.
