@@ -123,9 +123,11 @@ pub fn Odds.add(edit self, slot: Slot) {
   after = Slot { kilobytes: @total.kilobytes + slot.kilobytes, drops: @total.drops + slot.drops }
   @starting_over.add(@size, @total, after, slot.is_alone)
   @whole_tries.add(@size, slot)
-  @stalls.add(slot)
   @total = after
   @fastest_slot = max(@fastest_slot, slot.kilobytes)
+  if not @can_resume { return }
+
+  @stalls.add(slot)
   drops_that_waste_it = if slot.is_alone { @stalls.current_drops } else { 2.0 * slot.drops }
   @lost_kilobytes += F64(slot.kilobytes) * (1.0 - (-drops_that_waste_it).exp())
 }
