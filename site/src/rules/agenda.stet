@@ -305,6 +305,17 @@ pub proof fn no_false_chances(plan: Plan, sitting: Sitting) {
   }
 }
 
+// No listed sitting starts when nobody is there, whether it's planned, a last try or kept.
+pub proof fn no_sitting_starts_alone(diary: Diary, now: Minute) {
+  require have_distinct_files(diary.lessons)
+
+  claim if make_plan(diary, now) returns plan and sittings_in(plan) returns listed {
+    every sitting in listed {
+      every minute in sitting.span.from..sitting.span.from + 5 { diary.presence.is_there(minute) }
+    }
+  }
+}
+
 // Nobody is offered a sitting that's short of a retry, or of the chance that was asked for, unless
 // its file is running or on the stick list.
 pub proof fn no_risk_goes_unflagged(diary: Diary, now: Minute) {

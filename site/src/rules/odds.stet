@@ -4,8 +4,8 @@
 import ./attempts { FileSize }
 import ./lessons { Need }
 import ./room {
-  carried, carried_by_all, fits_once, fits_twice, has_room_for_retry, has_two_runs, is_on_marks,
-  is_top_slot, speed_at,
+  can_restart, carried, carried_by_all, fits_once, fits_twice, has_room_for_retry, has_two_runs,
+  is_on_marks, goes_again, is_top_loss, speed_at,
 }
 import ./timetable { Conditions }
 import ./week { Minute, Span }
@@ -147,18 +147,22 @@ pub fn Odds.end_sitting(edit self) {
 // Adds all of a sitting. Returns the first time in it by which the file could have come.
 pub fn Odds.add_sitting(edit self, sitting: Span, conditions: Conditions) -> Minute? {
   spec forecast = conditions.forecast
-  spec is_sound = is_on_marks(sitting) and (old @whole_tries).are_between_sittings()
+  spec is_sound = is_on_marks(sitting)
+    and (old @whole_tries).are_between_sittings()
+    and (old @stalls).are_between_sittings()
   spec earlier = (old @whole_tries).count
-  claim @size == old @size and @can_resume == old @can_resume and @fastest_slot >= old @fastest_slot
+  claim @size == old @size
+    and @can_resume == old @can_resume
+    and @stalls.worst >= (old @stalls).worst
   claim @whole_tries.count >= earlier
 
-  // The totals grow by what the sitting carries, and a try is only counted if it fits.
+  // The totals grow by what the sitting carries, no drop loses more than the worst stall, and a try
+  // is only counted if it fits.
   claim if is_sound {
     @whole_tries.are_between_sittings()
       and @total.kilobytes == (old @total).kilobytes + carried(forecast, sitting.from, sitting.to)
-      and (every minute in sitting.from..sitting.to {
-        5 * speed_at(forecast, minute) <= @fastest_slot
-      })
+      and @stalls.are_between_sittings()
+      and (not @can_resume or is_top_loss(@stalls.worst, sitting.from, sitting.to, conditions))
       and (@whole_tries.count > earlier) == fits_once(@size, sitting, forecast)
       and (@whole_tries.count < earlier + 2 or fits_twice(@size, sitting, conditions))
   }
@@ -168,6 +172,7 @@ pub fn Odds.add_sitting(edit self, sitting: Span, conditions: Conditions) -> Min
 
   var finish: Minute? = none, minute: Int = sitting.from
   spec var first_end = sitting.from
+  spec var since = sitting.from
   while minute < sitting.to {
     invariant sitting.from <= minute
       and (minute - sitting.from) % 5 == 0
@@ -175,29 +180,39 @@ pub fn Odds.add_sitting(edit self, sitting: Span, conditions: Conditions) -> Min
     invariant (finish is none) == (minute == sitting.from or not @can_finish())
     invariant if is_sound {
       @total.kilobytes == (old @total).kilobytes + carried(forecast, sitting.from, minute)
-        and (every past in sitting.from..minute { 5 * speed_at(forecast, past) <= @fastest_slot })
     }
 
     invariant if is_sound {
       @whole_tries.have_got_to(minute, earlier, first_end, @size, sitting.from, conditions)
     }
 
+    invariant @stalls.worst >= (old @stalls).worst
+    invariant if is_sound and @can_resume {
+      @stalls.have_got_to(minute, since, sitting.from, conditions)
+    }
+
     spec had = @whole_tries.count
     slot = slot_at(minute, conditions)
 
     // The slot carries what its five minutes do.
-    prove if is_sound {
-      carried(forecast, minute, minute + 5) == slot.kilobytes and every next in minute..minute + 5 {
-        speed_at(forecast, next) == speed_at(forecast, minute)
-      }
-    } by {
+    prove if is_sound { carried(forecast, minute, minute + 5) == slot.kilobytes } by {
       room.slot_is_even(forecast, minute)
     }
 
     proof room.carried_adds_up(forecast, sitting.from, minute, minute + 5)
-    prove if first_end + 5 <= minute {
-      carried(forecast, first_end + 5, minute + 5)
-        == carried(forecast, first_end + 5, minute) + carried(forecast, minute, minute + 5)
+
+    // A second try gains the slot too, unless it's still waiting for somebody.
+    spec again = goes_again(conditions.presence, first_end + 5, minute)
+    proof if is_sound and had > earlier {
+      room.wait_goes_on(conditions.presence, first_end + 5, minute)
+      room.carried_adds_up(forecast, again, minute, minute + 5)
+    }
+
+    // With somebody there, only a drop in this slot or the last is still standing.
+    spec since = if slot.is_alone { since } else { max(sitting.from, minute - 5) }
+    proof if is_sound and @can_resume {
+      room.carried_adds_up(forecast, since, minute, minute + 5)
+      room.top_loss_grows(@stalls.worst, sitting.from, since, minute, conditions)
     }
 
     @add(slot)

@@ -4,7 +4,7 @@ import ./forecast { Forecast }
 import ./lessons { Need }
 import ./presence { Presence }
 import ./timetable { Conditions }
-import ./week { Span }
+import ./week { Span, last_minute }
 
 part proofs/room
 
@@ -28,16 +28,21 @@ pub spec fn carried_by_all(forecast: Forecast, sittings: [Span]) -> Int {
   sittings.sum(it => carried(forecast, it.from, it.to))
 }
 
+// It's a five-minute mark at which a sitting could start.
+pub spec fn can_restart(presence: Presence, minute: Int) -> Bool {
+  0 <= minute <= last_minute and presence.can_start_at(minute)
+}
+
 // The first five-minute mark from `from` on that has somebody there to restart a download, or
 // `end` if that comes sooner.
 pub spec fn goes_again(presence: Presence, from: Int, end: Int) -> Int {
   decreases end - from
   claim min(from, end) <= result <= end
-  claim result == end or presence.can_start_at(result)
-  claim every minute in from..result { not presence.can_start_at(minute) }
+  claim result == end or can_restart(presence, result)
+  claim every minute in from..result { not can_restart(presence, minute) }
 
   if from >= end { return end }
-  if presence.can_start_at(from) { from } else { goes_again(presence, from + 1, end) }
+  if can_restart(presence, from) { from } else { goes_again(presence, from + 1, end) }
 }
 
 // The connection drops in this minute of this sitting, which loses ten minutes from the last
@@ -101,9 +106,11 @@ pub spec fn has_two_runs(size: Int, sittings: [Span], conditions: Conditions) ->
   }
 }
 
-// No five minutes of these sittings carry more than this.
-pub spec fn is_top_slot(kilobytes: Int, sittings: [Span], forecast: Forecast) -> Bool {
-  every sitting in sittings {
-    every minute in sitting.from..sitting.to { 5 * speed_at(forecast, minute) <= kilobytes }
+// No drop in a sitting from `from` until `to` loses more than this, its wait included.
+pub spec fn is_top_loss(kilobytes: Int, from: Int, to: Int, conditions: Conditions) -> Bool {
+  every mark in from..to {
+    mark % 5 != 0
+      or carried(conditions.forecast, mark, goes_again(conditions.presence, mark + 10, to))
+        <= kilobytes
   }
 }

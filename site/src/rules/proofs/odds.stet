@@ -7,8 +7,10 @@ pub spec fn Odds.are_of(self, need: Need, sittings: [Span], conditions: Conditio
   @size == need.remaining
     and @can_resume == need.file.can_resume
     and @total.kilobytes == carried_by_all(forecast, sittings)
-    and @fastest_slot >= 0
-    and is_top_slot(@fastest_slot, sittings, forecast)
+    and @stalls.are_between_sittings()
+    and (not @can_resume or every sitting in sittings {
+      is_top_loss(@stalls.worst, sitting.from, sitting.to, conditions)
+    })
     and @whole_tries.are_between_sittings()
     and (@whole_tries.count >= 1)
       == (any sitting in sittings { fits_once(@size, sitting, forecast) })
@@ -17,6 +19,26 @@ pub spec fn Odds.are_of(self, need: Need, sittings: [Span], conditions: Conditio
 
 spec fn WholeTries.are_between_sittings(self) -> Bool {
   @count >= 0 and @kilobytes == 0 and @phase == :running
+}
+
+spec fn Stalls.are_between_sittings(self) -> Bool {
+  @worst >= 0 and @current_kilobytes == 0 and @last.kilobytes == 0
+}
+
+// The sitting began at `from`, and the earliest drop that could still be standing came at `since`.
+spec fn Stalls.have_got_to(
+  self,
+  minute: Int,
+  since: Int,
+  from: Int,
+  conditions: Conditions,
+) -> Bool {
+  from <= since <= minute
+    and since % 5 == 0
+    and (since == from or (since + 5 < minute and can_restart(conditions.presence, since + 5)))
+    and @current_kilobytes == carried(conditions.forecast, since, minute)
+    and @last.kilobytes == carried(conditions.forecast, max(from, minute - 5), minute)
+    and is_top_loss(@worst, from, minute, conditions)
 }
 
 pub spec fn Odds.can_finish(self) -> Bool {
@@ -40,15 +62,17 @@ spec fn WholeTries.have_got_to(
       and @kilobytes < size
   }
 
+  again = goes_again(conditions.presence, first_end + 5, minute)
   from < first_end <= minute
     and first_end % 5 == 0
     and carried(forecast, from, first_end) >= size
     and carried(forecast, from, minute) >= size
     and if @count == before + 1 {
       (@phase == :just_dropped) == (first_end == minute)
-        and @kilobytes == carried(forecast, first_end + 5, minute)
+        and (@phase == :running) == (again < minute)
+        and @kilobytes == carried(forecast, again, minute)
     } else {
-      carried(forecast, first_end + 5, minute) >= size
+      carried(forecast, again, minute) >= size
     }
 }
 
@@ -60,7 +84,7 @@ pub proof fn retries_are_room(odds: Odds, need: Need, sittings: [Span], conditio
   }
 
   if odds.whole_tries.count >= 2 { room.two_runs_are_room(need, sittings, conditions) }
-  if odds.can_resume and odds.total.kilobytes - 2 * odds.fastest_slot >= odds.size {
-    room.spare_time_is_room(need, sittings, conditions, odds.fastest_slot)
+  if odds.can_resume and odds.total.kilobytes - odds.stalls.worst >= odds.size {
+    room.spare_time_is_room(need, sittings, conditions, odds.stalls.worst)
   }
 }

@@ -14,6 +14,37 @@ pub proof fn slot_is_even(forecast: Forecast, from: Int) {
   claim carried(forecast, from, from + 5) == 5 * speed_at(forecast, from)
 }
 
+// A wait that's over stays so as its sitting gets five minutes longer, and any other grows with it
+// unless somebody is there.
+pub proof fn wait_goes_on(presence: Presence, from: Int, end: Int) {
+  require from % 5 == 0, end % 5 == 0
+
+  spec (before, after) = (goes_again(presence, from, end), goes_again(presence, from, end + 5))
+  claim after
+    == if before < end or (from <= end and can_restart(presence, end)) { before } else { end + 5 }
+}
+
+// The sitting gets five minutes longer, and every drop before the one at `since` has been mended.
+pub proof fn top_loss_grows(top: Int, from: Int, since: Int, end: Int, conditions: Conditions) {
+  require from % 5 == 0, since % 5 == 0, end % 5 == 0, from <= since <= end
+  require since == from or (since + 5 <= end and can_restart(conditions.presence, since + 5))
+  require is_top_loss(top, from, end, conditions)
+
+  spec next_top = max(top, carried(conditions.forecast, since, end + 5))
+  claim is_top_loss(next_top, from, end + 5, conditions)
+
+  prove every mark in from..end + 5 {
+    mark % 5 != 0
+      or carried(conditions.forecast, mark, goes_again(conditions.presence, mark + 10, end + 5))
+        <= next_top
+  } by {
+    if mark % 5 == 0 {
+      wait_goes_on(conditions.presence, mark + 10, end)
+      if since <= mark { carried_adds_up(conditions.forecast, since, mark, end + 5) }
+    }
+  }
+}
+
 // One drop can spoil only one of two whole runs.
 pub proof fn two_runs_are_room(need: Need, sittings: [Span], conditions: Conditions) {
   require sittings.all(is_on_marks), has_two_runs(need.remaining, sittings, conditions)
@@ -41,7 +72,7 @@ proof fn one_run_is_left(
 
   (from, to) = (sittings[hit].from, sittings[hit].to)
   lost_from = drop - drop % 5
-  lost_to = min(lost_from + 10, to)
+  lost_to = goes_again(conditions.presence, lost_from + 10, to)
   carried_adds_up(conditions.forecast, from, lost_from, lost_to)
   carried_adds_up(conditions.forecast, from, lost_to, to)
 
@@ -49,7 +80,8 @@ proof fn one_run_is_left(
   prove every middle in from..to {
     if middle % 5 == 0 {
       carried(conditions.forecast, from, middle) <= carried(conditions.forecast, from, lost_from)
-        or carried(conditions.forecast, middle + 5, to) <= carried(conditions.forecast, lost_to, to)
+        or carried(conditions.forecast, goes_again(conditions.presence, middle + 5, to), to)
+          <= carried(conditions.forecast, lost_to, to)
     }
   }
 
@@ -60,23 +92,10 @@ proof fn one_run_is_left(
   }
 }
 
-// One drop costs a file that resumes no more than its best ten minutes.
+// A file that resumes can spare what the worst drop would lose.
 pub proof fn spare_time_is_room(need: Need, sittings: [Span], conditions: Conditions, top: Int) {
-  require need.file.can_resume,
-    sittings.all(is_on_marks),
-    top >= 0,
-    is_top_slot(top, sittings, conditions.forecast)
-  require carried_by_all(conditions.forecast, sittings) - 2 * top >= need.remaining
+  require need.file.can_resume, sittings.all(is_on_marks), top >= 0
+  require every sitting in sittings { is_top_loss(top, sitting.from, sitting.to, conditions) }
+  require carried_by_all(conditions.forecast, sittings) - top >= need.remaining
   claim has_room_for_retry(need, sittings, conditions)
-
-  prove every sitting in sittings {
-    every drop in sitting.from..sitting.to {
-      carried(conditions.forecast, drop - drop % 5, min(drop - drop % 5 + 10, sitting.to))
-        <= 2 * top
-    }
-  } by {
-    lost_from = drop - drop % 5
-    slot_is_even(conditions.forecast, lost_from)
-    carried_adds_up(conditions.forecast, lost_from, lost_from + 5, lost_from + 10)
-  }
 }
