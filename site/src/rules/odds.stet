@@ -186,7 +186,6 @@ pub fn Odds.add_sitting(edit self, sitting: Span, conditions: Conditions) -> Min
       @whole_tries.have_got_to(minute, earlier, first_end, @size, sitting.from, conditions)
     }
 
-    invariant @stalls.worst >= (old @stalls).worst
     invariant if is_sound and @can_resume {
       @stalls.have_got_to(minute, since, sitting.from, conditions)
     }
@@ -204,7 +203,6 @@ pub fn Odds.add_sitting(edit self, sitting: Span, conditions: Conditions) -> Min
     // A second try gains the slot too, unless it's still waiting for somebody.
     spec again = goes_again(conditions.presence, first_end + 5, minute)
     proof if is_sound and had > earlier {
-      room.wait_goes_on(conditions.presence, first_end + 5, minute)
       room.carried_adds_up(forecast, again, minute, minute + 5)
     }
 

@@ -84,6 +84,8 @@ pub proof fn retries_are_room(odds: Odds, need: Need, sittings: [Span], conditio
   }
 
   if odds.whole_tries.count >= 2 { room.two_runs_are_room(need, sittings, conditions) }
+
+  // Short of two whole runs, only a file that resumes can have a retry, out of its spare time.
   if odds.can_resume and odds.total.kilobytes - odds.stalls.worst >= odds.size {
     room.spare_time_is_room(need, sittings, conditions, odds.stalls.worst)
   }

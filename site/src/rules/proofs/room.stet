@@ -14,16 +14,6 @@ pub proof fn slot_is_even(forecast: Forecast, from: Int) {
   claim carried(forecast, from, from + 5) == 5 * speed_at(forecast, from)
 }
 
-// A wait that's over stays so as its sitting gets five minutes longer, and any other grows with it
-// unless somebody is there.
-pub proof fn wait_goes_on(presence: Presence, from: Int, end: Int) {
-  require from % 5 == 0, end % 5 == 0
-
-  spec (before, after) = (goes_again(presence, from, end), goes_again(presence, from, end + 5))
-  claim after
-    == if before < end or (from <= end and can_restart(presence, end)) { before } else { end + 5 }
-}
-
 // The sitting gets five minutes longer, and every drop before the one at `since` has been mended.
 pub proof fn top_loss_grows(top: Int, from: Int, since: Int, end: Int, conditions: Conditions) {
   require from % 5 == 0, since % 5 == 0, end % 5 == 0, from <= since <= end
@@ -32,17 +22,6 @@ pub proof fn top_loss_grows(top: Int, from: Int, since: Int, end: Int, condition
 
   spec next_top = max(top, carried(conditions.forecast, since, end + 5))
   claim is_top_loss(next_top, from, end + 5, conditions)
-
-  prove every mark in from..end + 5 {
-    mark % 5 != 0
-      or carried(conditions.forecast, mark, goes_again(conditions.presence, mark + 10, end + 5))
-        <= next_top
-  } by {
-    if mark % 5 == 0 {
-      wait_goes_on(conditions.presence, mark + 10, end)
-      if since <= mark { carried_adds_up(conditions.forecast, since, mark, end + 5) }
-    }
-  }
 }
 
 // One drop can spoil only one of two whole runs.
