@@ -54,7 +54,7 @@ view Cell(attempt: Attempt, field: Str, on.edit) {
     "attempt.size" => "{words.size(attempt.size)}"
     "attempt.minutes" => {
       "{words.length(attempt.minutes)}"
-      if attempt.is_end_unseen { " " <span class="badge">{say(:end_unseen)}</span> }
+      if attempt.is_end_unseen { " " <small class="muted">{say(:end_unseen)}</small> }
     }
     "speed" => if attempt.speed() is some(speed) { {words.speed(speed)} } else { "?" }
     "attempt.outcome" => <OutcomeBadge attempt={attempt}/>
@@ -120,7 +120,7 @@ table Say                               | text: Literal? {
   outcome                               | `Outcome`
   actions                               | `Actions`
   unnamed                               | `No name`
-  end_unseen                            | `Nobody saw it end`
+  end_unseen                            | `(nobody saw it end)`
   ended_at(outcome: Text, percent: Int) | `{outcome} at {percent}%`
   correct(when: Text)                   | `Correct the attempt of {when}`
   delete(when: Text)                    | `Delete the attempt of {when}`

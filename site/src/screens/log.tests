@@ -40,7 +40,7 @@ test "an attempt can be marked as one whose end nobody saw, and unmarked again" 
   tab.click("Save attempt")
   tab.reload()
   tab.click("Diary")
-  expect tab.texts(css("tbody td"))[3..6] == ["1 h 30 min Nobody saw it end", "?", "Broke at 90%"]
+  expect tab.texts(css("tbody td"))[3..6] == ["1 h 30 min (nobody saw it end)", "?", "Broke at 90%"]
   tab.click("Connection")
   expect tab.count(css(".square[data-shade]")) == 0
   tab.click("Drops")

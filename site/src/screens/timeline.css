@@ -1,6 +1,6 @@
 .timeline { --spare: light-dark(#766ccf, #3a3478) }
 
-.days { display: grid; grid-template-columns: auto minmax(0, 1fr); gap: 4px 0.7rem; align-items: center }
+.days { display: grid; grid-template-columns: auto minmax(0, 1fr); gap: 6px 0.7rem; align-items: center }
 .day-name { font-size: clamp(0.72rem, 2.6vw, 0.88rem); font-weight: 600; white-space: nowrap }
 
 .axis { display: flex; color: var(--muted-foreground); font-size: clamp(0.6rem, 2vw, 0.78rem) }
@@ -17,6 +17,8 @@
   background: radial-gradient(var(--muted-foreground) 0.9px, var(--card) 1.3px 1.6px, transparent 2px) 0 0 / 9px 9px;
   box-shadow: inset 0 -1px var(--card);
 }
+
+.track > .nobody { bottom: -3px }
 
 .track > .bar {
   top: 3px;
