@@ -84,7 +84,7 @@ type Stalls {
   long_drops: F64 = 0.0,  // How many long drops to expect.
   // The rest are about the sitting so far. `current` is the longest stall that reaches its end.
   current_kilobytes: Int = 0,
-  current_drops: F64 = 0.0,
+  drops_alone: F64 = 0.0,  // How many to expect since somebody was last there.
   last: Slot = no_slot,
   drops_before_last: F64 = 0.0,
 }
@@ -95,12 +95,12 @@ fn Stalls.add(edit self, slot: Slot) {
   if slot.is_alone {
     @all_long += slot.kilobytes + (if @last.is_alone { 0 } else { @current_kilobytes })
     @long_drops += @drops_before_last
+    @drops_alone += slot.drops
   } else {
-    (@current_kilobytes, @current_drops) = (@last.kilobytes, @last.drops)
+    (@current_kilobytes, @drops_alone) = (@last.kilobytes, 0.0)
   }
 
   @current_kilobytes += slot.kilobytes
-  @current_drops += slot.drops
   @worst = max(@worst, @current_kilobytes)
   @drops_before_last = @last.drops
   @last = slot
@@ -128,7 +128,10 @@ pub fn Odds.add(edit self, slot: Slot) {
   if not @can_resume { return }
 
   @stalls.add(slot)
-  drops_that_waste_it = if slot.is_alone { @stalls.current_drops } else { 2.0 * slot.drops }
+
+  // This ignores how the sitting began, or a late start could seem to make more headway than an
+  // early one.
+  drops_that_waste_it = 2.0 * slot.drops + @stalls.drops_alone
   @lost_kilobytes += F64(slot.kilobytes) * (1.0 - (-drops_that_waste_it).exp())
 }
 

@@ -274,6 +274,11 @@ test "they still agree when a drop has to wait for somebody" (seed: u32) {
   _ = check_against_model(staffed_school(seed))
 }
 
+// In each of these, starting just before somebody left once seemed better than starting earlier.
+test "a file that resumes isn't called too big for want of the first minutes of its hours" {
+  _ = check_against_model(staffed_school(each(9349, 15963, 25474)))
+}
+
 test "a file is told that nobody's there just if it can't be planned alone, but else could be" (
   seed: u32,
 ) {
