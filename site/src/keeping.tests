@@ -82,6 +82,29 @@ test "a diary or a copy whose stopwatch doesn't say if it's a last try still ope
   expect listed(tab) == ["Course: Tomorrow 08:00 until 08:40"] and on_stick_list(tab).is_empty()
 }
 
+// The attempt is 600 MB on Tuesday, February 23, from 08:00 until 10:00.
+test "a diary or a copy from before our hours has somebody always there, and every end seen" {
+  attempt = `{"id":"a","name":"","start":14275200,"minutes":120,"size":600000,"outcome":"finished"}`
+  file = `{"id":"Map","name":"Map","size":20000,"can_resume":false}`
+  diary = `{"attempts":[`
+    + attempt
+    + `],"lessons":[{"id":"l","title":"Maps","start":14288220,`
+    + `"files":[`
+    + file
+    + `]}],"power":{"periods":[{"days":[1],"from":480,"to":720}],"cuts":[]}}`
+
+  tab = open_tab("/")
+  if each(false, true) {
+    choose(tab, `{"school_download_diary":` + diary + "}")
+    tab.click("Replace")
+  } else {
+    tab.store(:unsent, "diary", diary)
+  }
+
+  expect listed(tab) == ["Map: Tomorrow 08:00 until 08:15"] and tab.count(css(".nobody")) == 0
+  expect tab.texts(css(".instruction")) == ["Should be here by 08:05 if nothing breaks."]
+}
+
 test "the browser's storage is refused whenever a copy of it would be" {
   var diary = made_up_school(1)
   flaw = each(0..9)
