@@ -30,7 +30,7 @@ Somebody is there in the weekly hours, except during an absence. With no weekly 
 
 - **Starting.** A sitting starts only at a five-minute mark with somebody there for all of the next five minutes. It may run on alone, and its row gives the first minute when nobody is there. **Time it** and **Time a download** work at any time.
 - **Drops.** A drop costs ten minutes from the last five-minute mark. The download then stands still until a mark at which a sitting could start, and goes again if its sitting hasn't ended. A file that resumes keeps what it had. Room for a retry, the count of retries and the chance all allow for that wait.
-- **Ending.** Unless somebody is there for all of a sitting's last five minutes, nobody is told to pause or stop it. Its row says to leave it running, and gives the first minute from its end on when somebody is there, with or without power. The stopwatch does the same for the time that it holds, and once that minute has come, says when somebody was due back.
+- **Ending.** Unless somebody is there for all of a sitting's last five minutes, nobody is told to pause or stop it. Its row says to leave it running, and gives the first minute from its end on when somebody is there, with or without power. The stopwatch does the same for the time that it holds, while its file is wanted, and once that minute has come, says when somebody was due back. The plan counts on nothing that's fetched after a sitting's end, and whoever starts the next sitting has to stop a download that's still going.
 - **Sticks.** A file that can't be planned with the connection to itself, but could if somebody were always there, has that as its reason. One that couldn't be planned either way gets the reason that it has in the real hours. A far file's fortnight has the weekly hours and no absences.
 
 ## An end that nobody saw
@@ -55,8 +55,8 @@ With no time held, or once it has run out, no sitting starts sooner than 15 minu
 
 The file's later sittings, second chances included, stay its own until the attempt is saved or discarded, and then the plan is worked out afresh. They're freed if the file is deleted or arrives. If **Time it** was pressed so early that the held time, even an empty one, ends by the first sitting's planned start, that sitting is kept too, as one of the later ones. Otherwise it's the one that's being timed, and its planned time isn't kept.
 
-- A file that was on the stick list when **Time it** was pressed stays there. Any running file is on it, with a warning on the stopwatch, while its held time and kept sittings couldn't finish it even if nothing broke. They're counted at the speeds that the plan counts on, past minutes included, wherever they have power and come before the lesson, and a file that can't resume needs one unbroken stretch of them. It keeps its sittings either way.
-- A later sitting is shown from its first mark at which a sitting could start, with the same end, or not at all if it has none. Only that part counts toward finishing the file, and all of it still goes to no other file.
+- A file that was on the stick list when **Time it** was pressed stays there. Any running file is on it, with a warning on the stopwatch, while its held time and kept sittings couldn't finish it even if nothing broke. They're counted at the speeds that the plan counts on, past minutes included, wherever they have power and come before the lesson, and a file that can't resume needs one unbroken stretch of them. The minutes after a cut count whether or not anybody is there to restart it. It keeps its sittings either way.
+- A later sitting is shown from its first mark at which a sitting could start, with the same end, or not at all if it has none. Only that part counts toward finishing the file, and all of it still goes to no other file. A mark whose five minutes have no power at all doesn't begin the count.
 - A later sitting isn't shown if any of that part loses its power or its known speed, or would end after the lesson starts. Whatever part of it comes before the lesson still goes to no other file, since this one is likely to want it back.
 - If the stopwatch runs on toward a later sitting, the 15 minutes apply to that too, and it's shown with a later start and the same end. If that's too short for a file that can't resume, its row says so, and never says to pause.
 
@@ -68,23 +68,27 @@ A file is *wanted* if its lesson hasn't begun, it isn't on a stick, and no attem
 |-|-|-|
 | Planned downloads never overlap | No two sittings share a minute, and none is in the time held for a running download | |
 | They never run without power | Every planned minute is in one of the weekly periods, which may cross midnight, and in no cut | |
+| No sitting starts when nobody is there | Every listed sitting, last tries and kept ones too, starts at a five-minute mark, and the next five minutes are in our weekly hours, if there are any, and in no absence | That the search finds the starts that are off the quarter hours. That a row says from when it's alone, and the timeline when nobody is there |
+| Nobody who's away is told to pause | A sitting counts as left running just unless somebody is there for all of its last five minutes, and the time given is the first from its end when somebody is. The stopwatch has no time to pause at unless somebody is there for the last five that it holds | What the rows and the stopwatch then say |
 | They fit between now and the lesson | Every sitting is for a wanted file, doesn't start in the past, and ends by the start of that file's lesson | |
 | The list of starting times is the plan's | It has all of the plan's sittings and no others, each once and in order | |
-| No file is forgotten | Each wanted file is in just one place: running or listed to be started, on the stick list with or without a last try, or left for later. A running file may be on the stick list too. It's only left for later if its lesson is over 14 days off | The reasons given for a stick. That a far lesson takes no time from a nearer one. That its file is only left for later if it could be planned in a fortnight with no cuts and no other files, and otherwise gets that fortnight's reason now |
-| Untried hours are unknown, and never assumed to be fast | An hour has a speed just when somebody saw the progress of an attempt in it, and no other hour is planned, or given a speed on the timeline. That speed is never above its fastest attempt's, and a plan counts on four fifths of it at most. A date and time fall in the calendar's hour of the week | The week's squares |
-| Broken attempts are evidence | An hour's time adds up every attempt but the breaks that nobody watched, and its speed every attempt whose progress is known, however they ended. Each broken one is a drop in the hour of its last minute | Turning drops into a chance |
+| No file is forgotten | Each wanted file is in just one place: running or listed to be started, on the stick list with or without a last try, or left for later. A running file may be on the stick list too. It's only left for later if its lesson is over 14 days off | The reasons given for a stick. That a far lesson takes no time from a nearer one. That its file is only left for later if it could be planned in a fortnight with no cuts, absences or other files, and otherwise gets that fortnight's reason now |
+| Untried hours are unknown, and never assumed to be fast | An hour has a speed just when somebody saw the progress and the end of an attempt that ran in it, and no other hour is planned, or given a speed on the timeline. That speed is never above its fastest attempt's, and a plan counts on four fifths of it at most. A date and time fall in the calendar's hour of the week | The week's squares |
+| Broken attempts are evidence | An hour's time adds up every attempt but the breaks that nobody watched and those whose end nobody saw, and its speed every attempt whose progress and end are known, however they ended. Each broken one is a drop in the hour of its last minute | Turning drops into a chance |
 | A break that nobody watched makes no hour look safer | Logging one adds no time to any hour, and takes no drop away. An hour with no other evidence stays unknown, unless it has that drop | That no hour's percentage falls |
+| An attempt whose end nobody saw makes no hour look faster or safer | Logging one leaves every hour's time and speed as they were. It adds a drop to the hour of its last minute if it broke, and to no other | That no hour's percentage falls, and that the diary shows the mark |
+| The stopwatch asks who saw it end | It has a question just if the power went, or nobody was there for a minute, and no attempt comes of an unanswered one. The latest end that it allows for is no later than when the power went, or than any held time | That each answer offers the right length, and no marks the attempt |
 | Files that resume differ from those that start over | A file that resumes has its size left to fetch, less what its latest attempt reached, or began with if nobody saw. One that can't is planned in full, and nobody is told to pause it. Any sitting of its that's too short for all of it is marked as such | The odds of each kind |
-| A planned file has room for a retry | Whichever minute of its sittings the connection drops in, it still arrives, at the speeds that the plan counts on. The planner counts its retries on every call, and a file that has none gets a last try at most. It's proved, in plain minutes and kilobytes, that the first one counted is really there | That there's room for more than one, where the page says so, and the time by which it should be here |
+| A planned file has room for a retry | Whichever minute of its sittings the connection drops in, it still arrives, though it's only restarted at a mark when somebody is there, at the speeds that the plan counts on. The planner counts its retries on every call, and a file that has none gets a last try at most. It's proved, in plain minutes and kilobytes, that the first one counted is really there | That there's room for more than one, where the page says so, and the time by which it should be here |
 | It has the chance that was asked for | The percentage that's shown is never lower. That's checked on every call, and a file that falls short gets a last try at most | That the percentage is right, or low for a file that resumes |
 | No risk goes unflagged | A file that isn't running, and lacks room for a retry or the chance that was asked for, is never offered a sitting without being on the stick list | |
 | A break doesn't take away the retry | A last try is only for a file that has been tried, and is listed as one. Its percentage is at least 50, which is checked on every call | That a file gets one when it can, and in its turn |
 | Time it holds the right time | It holds the line for the sitting's length or until the power goes, and saves all of the file's other sittings, the first too if the held time ends by its start, and nothing else. It says to pause just when the file resumes and that sitting can't carry it all | That the stopwatch goes on saying so |
 | Nothing starts on top of a running download | While the stopwatch runs, no sitting starts this minute. With no time held, or none left, none starts within 15 minutes | That the next sitting does start as soon as it may |
-| A running file keeps its later sittings | Until it's deleted or arrives, no other file has a minute of them before the lesson, and what's left of each stays listed if it keeps the rules above. After that, they aren't kept | That other files then take them |
-| A running file is flagged | One that was on the stick list when Time it was pressed stays there | That it's flagged, and the stopwatch warns, just while its time couldn't finish it |
+| A running file keeps its later sittings | Until it's deleted or arrives, no other file has a minute of them before the lesson, and what's left of each, from its first mark with somebody there, stays listed if it keeps the rules above. After that, they aren't kept | That other files then take them |
+| A running file is flagged | One that was on the stick list when Time it was pressed stays there | That it's flagged, and the stopwatch warns, just while its time couldn't finish it, counting a kept sitting from when somebody could start it |
 | A wrong clock is noticed | It's doubted just when it's over an hour before the start of the diary's latest attempt | That every screen, printed too, then has an alert with that attempt's date. Nothing is refused |
-| The diary loses nothing | Saving or deleting an entry touches no other. A copy that opens is the very diary that was saved | That it's still there after a reload, and with two tabs open, though if both correct one entry the later save wins. That with the storage full, the page says that an attempt or a deletion couldn't be saved, and doesn't confirm it. That an open form keeps what's typed as time passes. That a sound diary opens, from a copy or from storage, and one that repeats an entry or holds the line for over three days doesn't |
+| The diary loses nothing | Saving or deleting an entry touches no other. A copy that opens is the very diary that was saved | That an old diary opens with somebody always there. That it's still there after a reload, and with two tabs open, though if both correct one entry the later save wins. That with the storage full, the page says that an attempt or a deletion couldn't be saved, and doesn't confirm it. That an open form keeps what's typed as time passes. That a sound diary opens, from a copy or from storage, and one that repeats an entry or holds the line for over three days doesn't |
 
 ### Where the proofs stop
 
@@ -94,7 +98,7 @@ A file is *wanted* if its lesson hasn't begun, it isn't on a stick, and no attem
 - **At the chances.** They're tested on generated diaries, against a plain model that plays out every pattern of drops, and shares no code with the planner.
 - **At a running file.** Its sittings are kept whatever its chance and its room for a retry have become.
 - **At the files' ids.** The rules about the list, the one place, the retry, the flags and when to pause suppose that no two files share an id. The page gives out random ones, and it's proved that neither a copy nor the browser's storage is read if it has a repeat.
-- **At a stopwatch that was edited by hand.** If its saved sittings overlap, one may not be listed, and if they're off the five-minute marks, one that's too short may not be marked. Any that are before its start don't count toward finishing the file.
+- **At a stopwatch that was edited by hand.** If its saved sittings overlap, one may not be listed. One that starts off the five-minute marks is taken from the next, and if it ends off them and is too short, it may not be marked. Any that are before its start don't count toward finishing the file.
 
 ## What it assumes
 
@@ -103,12 +107,12 @@ A file is *wanted* if its lesson hasn't begun, it isn't on a stick, and no attem
 - A file that resumes goes on from where its latest attempt got to, or from where that began if nobody saw. If it reached the whole size without finishing, the file is fetched afresh.
 - A plan counts on four fifths of an hour's average speed, and on less if it has been timed for under 20 minutes. Each hour starts with half a drop in half an hour against it.
 - Drops come independently, and each costs ten minutes from the last five-minute mark, and then the wait for somebody to restart the download. A long outage isn't allowed for, and the percentages are estimates.
-- The chance of a file that resumes is never too high, but it can be far too low on a shaky line, since every drop is taken to come at a bad moment. So such a file can be on the stick list, or have no last try, though its real chance is good enough. Its count of retries can be low too.
+- The chance of a file that resumes is never too high, but it can be far too low on a shaky line, since every drop is taken to come at a bad moment. So such a file can be on the stick list, or have no last try, though its real chance is good enough. Its count of retries can be low too. It's lowest when sittings run alone: in 3,000 made-up schools, about 1 in 10 resuming files that had good enough odds went to the stick list, against 1 in 40 with somebody always there.
 - A file gets up to five sittings of up to eight hours, in the next 14 days. The plan looks for the least time on the connection, and leans toward fewer sittings and earlier ones. Two sittings of one file are half an hour apart, unless a cut or another file comes between them.
 - Times are those of the computer's wall clock, with no allowance for daylight saving, which Bolivia doesn't have.
 
 ## The code
 
-site/src/rules/ has the rules, with no vars or views: start at forecast, odds, search, sharing, timetable and planner. room says what room for a retry means, model.tests has the plain model, and proofs/ has the lemmas. site/src/school.stet has the state, and screens/ and forms/ have most of the views.
+site/src/rules/ has the rules, with no vars or views: start at forecast, odds, search, sharing, timetable and planner. presence has our hours, room says what room for a retry means, model.tests has the plain model, and proofs/ has the lemmas. site/src/school.stet has the state, and screens/ and forms/ have most of the views.
 
 It uses Stet's look, data table, tabs, dialogs, toasts, tooltips, icons and file button. It leaves three parts that might have fitted. The combobox is more than a short list of files needs. The range slider can't give power hours that cross midnight. The data table isn't used for the week's squares, which are a picture with nothing to sort or filter.
