@@ -6,16 +6,16 @@ It's written in Stet, whose pages are experimental. It has only been tried in Ch
 
 ## A question for the owner
 
-**What if somebody is there for only a part of a sitting's last five minutes?** "Nobody is there for all of" them can be read two ways. The page only says to pause or stop if somebody is there for all five, as for a start. So with hours that end at 09:58, a sitting that ends at 10:00 is left running.
+**What should Try it anyway do for a file that wouldn't be here before the power goes?** It may be too big, or the hours ahead may have no known speed. The page holds the line until the power goes, as **Time it** does, gives no time of arrival, and warns. It doesn't count on the next day's power, even for a file that resumes, since somebody would have to start it again. Pressed outside the power hours, it holds no time.
 
 ## Using it
 
 A first visit shows a made-up school, which is never saved. Press **Start our own diary**, and then:
 
-1. Under **Power**, give the hours with electricity, and any cuts that have been announced. Below them, give the hours when somebody is at the computer, and any absences.
+1. Under **Hours**, give the hours with electricity, and any cuts that have been announced. Below them, give the hours when somebody is at the computer, and any absences.
 2. **Log an attempt** after each download, or press **Time a download** as it starts. **Diary** lists the attempts, and **Connection** shows what they've taught.
 3. Under **Lessons**, add each lesson's files, and tick those that can resume.
-4. Follow the **Plan**. It's worked out afresh as time passes, so press **Time it** when you start a file, and nothing else is planned in the time that it holds.
+4. Follow the **Plan**. It's worked out afresh as time passes, so press **Time it** when you start a file, and nothing else is planned in the time that it holds. To have a go at a file on the stick list, press **Try it anyway**.
 
 The page downloads nothing itself. **Save a copy**, at its foot, writes the diary to a file.
 
@@ -28,9 +28,10 @@ The page downloads nothing itself. **Save a copy**, at its foot, writes the diar
 
 Somebody is there in the weekly hours, except during an absence. With no weekly hours, somebody is always there but for absences. The timeline marks the times when nobody is, on paper too.
 
-- **Starting.** A sitting starts only at a five-minute mark with somebody there for all of the next five minutes. It may run on alone, and its row gives the first minute when nobody is there. **Time it** and **Time a download** work at any time.
+- **Starting.** A sitting starts only at a five-minute mark with somebody there for all of the next five minutes. It may run on alone, and its row gives the first minute when nobody is there. **Time it**, **Try it anyway** and **Time a download** work at any time.
 - **Drops.** A drop costs ten minutes from the last five-minute mark. The download then stands still until a mark at which a sitting could start, and goes again if its sitting hasn't ended. A file that resumes keeps what it had. Room for a retry, the count of retries and the chance all allow for that wait.
 - **Ending.** Unless somebody is there for all of a sitting's last five minutes, nobody is told to pause or stop it. Its row says to leave it running, and gives the first minute from its end on when somebody is there, with or without power. The stopwatch does the same for the time that it holds, while its file is wanted, and once that minute has come, says when somebody was due back. The plan counts on nothing that's fetched after a sitting's end, and whoever starts the next sitting has to stop a download that's still going.
+- **Arriving first.** If a file should arrive in a sitting by the first minute when nobody is there, its row gives the arrival first, and says that the rest applies only if it's still going. A second chance's row has no arrival to give, and already says that it may not be needed.
 - **Sticks.** A file that can't be planned with the connection to itself, but could if somebody were always there, has that as its reason. One that couldn't be planned either way gets the reason that it has in the real hours. A far file's fortnight has the weekly hours and no absences.
 
 ## An end that nobody saw
@@ -59,6 +60,15 @@ The file's later sittings, second chances included, stay its own until the attem
 - A later sitting is shown from its first mark at which a sitting could start, with the same end, or not at all if it has none. Only that part counts toward finishing the file, and all of it still goes to no other file. A mark whose five minutes have no power at all doesn't begin the count.
 - A later sitting isn't shown if any of that part loses its power or its known speed, or would end after the lesson starts. Whatever part of it comes before the lesson still goes to no other file, since this one is likely to want it back.
 - If the stopwatch runs on toward a later sitting, the 15 minutes apply to that too, and it's shown with a later start and the same end. If that's too short for a file that can't resume, its row says so, and never says to pause.
+
+## Trying a file anyway
+
+While the stopwatch isn't running, each file on the stick list that has no sitting listed has a **Try it anyway** button, which isn't printed. It starts the stopwatch for that file, and other files are planned around the time that it holds, even if that puts one on the stick list. The form, saving, **Discard** and "leave it running" are as they are after **Time it**. Nobody is told to pause it.
+
+- **The time.** The stopwatch says when the file should be here if nothing breaks, and the line is held until then. That's for what's left to fetch, from the minute of the press, at the speeds that the plan counts on, rounded up to a five-minute mark. An hour with no known speed counts for nothing. A time that isn't today has its date.
+- **No time.** If the power would go first, the line is held until it does, and the stopwatch says that it can't tell when the file will be here. It's the same after three days of unbroken power, since no attempt can be logged as longer.
+- **Later changes.** The held time never moves. The stopwatch takes back its time of arrival for as long as a new cut, slower speeds or a larger size mean that the file wouldn't be here by then.
+- **The stick list.** The file stays on it while it's wanted and the stopwatch runs. While it's wanted, the stopwatch gives its usual warning if it has no time of arrival, or if that time, as rounded, is after the lesson starts.
 
 ## Its rules
 
