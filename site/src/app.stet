@@ -15,7 +15,7 @@ import ./school
 import ./screens/connection { ConnectionScreen }
 import ./screens/lesson_list { LessonsScreen }
 import ./screens/log { LogScreen }
-import ./screens/power_hours { PowerScreen }
+import ./screens/power_hours { HoursScreen }
 import ./screens/plan { PlanScreen, Step }
 import ./stopwatch { RunningDownload, StartButton }
 import ./words
@@ -25,7 +25,7 @@ table Screen | title: Say {
   lessons    | :lessons
   connection | :connection
   log        | :log
-  power      | :power
+  hours      | :hours
 }
 
 var screen = Screen.plan
@@ -37,7 +37,7 @@ fn log_attempt() {
 
 fn take_step(step: Step) {
   match step {
-    :power => @screen = :power
+    :power => @screen = :hours
     :attempts => log_attempt()
     :lessons => @screen = :lessons
   }
@@ -71,7 +71,7 @@ view Page() {
         :connection => <ConnectionScreen/>
         :lessons => <LessonsScreen/>
         :log => <LogScreen/>
-        :power => <PowerScreen/>
+        :hours => <HoursScreen/>
       }
     </tabs.Panel>
     <Keeping/>
@@ -117,7 +117,7 @@ table Say                 | text: Literal? {
   lessons                 | `Lessons`
   connection              | `Connection`
   log                     | `Diary`
-  power                   | `Power`
+  hours                   | `Hours`
 }
 
 Say is translated

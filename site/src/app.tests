@@ -42,10 +42,10 @@ test "no form loses what's been typed as time passes" {
     ("Diary", "Correct the attempt of Mon, Feb 22, 08:00", "Name (optional)", "Atlas"),
     ("Lessons", "Add a lesson", "Lesson", "Rivers"),
     ("Lessons", "Change Film class", "Lesson", "Rivers"),
-    ("Power", "Sat", "On at", "07:00"),
-    ("Power", "Sat", "Cut at", "07:00"),
-    ("Power", "There on Sat", "There from", "07:00"),
-    ("Power", "There on Sat", "Away at", "07:00"),
+    ("Hours", "Sat", "On at", "07:00"),
+    ("Hours", "Sat", "Cut at", "07:00"),
+    ("Hours", "There on Sat", "There from", "07:00"),
+    ("Hours", "There on Sat", "Away at", "07:00"),
   )
 
   tab = open_with(Diary {
@@ -64,7 +64,7 @@ test "no form loses what's been typed as time passes" {
 
 test "on paper, any screen that speaks of today or tomorrow gives today's date" {
   tab = open_school([lesson("Film", 120, at(3, "09:00"))])
-  tab.click(each("Plan", "Lessons", "Connection", "Diary", "Power"))
+  tab.click(each("Plan", "Lessons", "Connection", "Diary", "Hours"))
   tab.set_printing(true)
   paper = tab.screen()
   expect paper.contains("Mon, Mar 1") or not (paper.contains("Today") or paper.contains("Tomorrow"))
@@ -77,7 +77,7 @@ fn set_to(when: Str) -> FakeClock {
 test "with the clock at 1970, every screen says to check it, on paper too"
     with Clock = set_to("1970-01-01T00:00") {
   tab = open_school([lesson("Film", 120, at(3, "09:00"))])
-  tab.click(each("Plan", "Lessons", "Connection", "Diary", "Power"))
+  tab.click(each("Plan", "Lessons", "Connection", "Diary", "Hours"))
   if each(false, true) { tab.set_printing(true) }
   expect tab.has_text(role(:alert), "Check this computer’s clock.")
   expect tab.has_text(role(:alert), "February 24, 2027")

@@ -47,7 +47,7 @@ test "the plan keeps to our hours and absences, which outlast a reload and come 
 
   add_absence(tab, "2027-03-02", "00:00", "00:00", back_on: "2027-03-03")
   expect listed(tab) == ["Song: Tomorrow 09:00 until 09:55"]
-  tab.click("Power")
+  tab.click("Hours")
   tab.click("Remove our hours 09:00–12:00 · Mon, Tue, Wed, Thu, Fri")
   tab.click("Plan")
   expect listed(tab) == ["Song: Tomorrow 08:00 until 08:55"]
@@ -145,7 +145,7 @@ fn change_an_entry(tab: BrowserTab) {
     ["Diary", "Correct the attempt of Tue, Feb 23, 08:00", "Paused", "Save attempt"],
     ["Diary", "Delete the attempt of Tue, Feb 23, 08:00"],
     ["Lessons", "Delete Film class"],
-    ["Power", "Remove 08:00–12:00 · Mon, Tue, Wed, Thu, Fri"],
+    ["Hours", "Remove 08:00–12:00 · Mon, Tue, Wed, Thu, Fri"],
   ]
 
   for button in steps[each(0..steps.size)] { tab.click(button) }

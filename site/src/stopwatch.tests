@@ -213,7 +213,7 @@ test "a running file is flagged for as long as the time that it has couldn't fin
 
   tab.click("Lessons")
   expect tab.texts(css(".badge")) == ["Downloading now", "Bring on a stick", "Bring on a stick"]
-  tab.click("Power")
+  tab.click("Hours")
   tab.click("Remove Wed, Mar 3, 08:00 – Wed, Mar 3, 12:00")
   tab.click("Plan")
   expect on_stick_list(tab) == ["Film"] and not is_warning(tab)

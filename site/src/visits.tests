@@ -68,7 +68,7 @@ pub fn listed(tab: BrowserTab) -> List<Text> {
 pub fn on_stick_list(tab: BrowserTab) -> List<Text> { tab.texts(css(".sticks li b")) }
 
 pub fn add_cut(tab: BrowserTab, date: Str, from: Str, to: Str, back_on: Str? = none) {
-  tab.click("Power")
+  tab.click("Hours")
   tab.type("Cut on", date)
   tab.type("Cut at", from)
   tab.type("Back on", back_on else date)
@@ -79,7 +79,7 @@ pub fn add_cut(tab: BrowserTab, date: Str, from: Str, to: Str, back_on: Str? = n
 
 // They're from Monday to Friday.
 pub fn add_our_hours(tab: BrowserTab, from: Str, to: Str) {
-  tab.click("Power")
+  tab.click("Hours")
   tab.type("There from", from)
   tab.type("There until", to)
   tab.click("Add our hours")
@@ -87,7 +87,7 @@ pub fn add_our_hours(tab: BrowserTab, from: Str, to: Str) {
 }
 
 pub fn add_absence(tab: BrowserTab, date: Str, from: Str, to: Str, back_on: Str? = none) {
-  tab.click("Power")
+  tab.click("Hours")
   tab.type("Away on", date)
   tab.type("Away at", from)
   tab.type("Returning on", back_on else date)

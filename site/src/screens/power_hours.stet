@@ -40,7 +40,7 @@ table reworded(subject: Subject, wording: Say) -> Say {
 
 fn Subject.says(self, wording: Say) -> Text { say(reworded(self, wording)) }
 
-pub view PowerScreen() {
+pub view HoursScreen() {
   live power = school.current.power
   live presence = school.current.presence
 

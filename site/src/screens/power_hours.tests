@@ -8,7 +8,7 @@ with test_tabs
 fn standing(tab: BrowserTab) -> Text {
   tab.click("Lessons")
   badges = tab.texts(css(".badge"))
-  tab.click("Power")
+  tab.click("Hours")
   badges[0]
 }
 
@@ -41,7 +41,7 @@ test "the plan follows the power hours and the cuts" {
 
 test "hours that are half given are refused, and those given twice are listed once" {
   tab = open_with(Diary {})
-  tab.click("Power")
+  tab.click("Hours")
   for _ in 0..2 {
     tab.type("On at", "19:00")
     tab.click("Add these hours")
@@ -56,7 +56,7 @@ test "hours that are half given are refused, and those given twice are listed on
 
 test "our hours are checked, listed once and saved, apart from the power's" {
   tab = open_with(Diary {})
-  tab.click("Power")
+  tab.click("Hours")
   tab.click("There on Mon")
   tab.click("There on Sat")
   for _ in 0..2 {
@@ -68,7 +68,7 @@ test "our hours are checked, listed once and saved, apart from the power's" {
   }
 
   tab.reload()
-  tab.click("Power")
+  tab.click("Hours")
   expect tab.texts(css(".our-hours li"))
     == ["19:00–01:00 · Tue, Wed, Thu, Fri, Sat · into the next day"]
   expect tab.count(css(".periods li")) == 0
@@ -78,7 +78,7 @@ test "an absence has to end after it starts, and in the future" {
   (from, to, is_sound) =
     each(("10:00", "10:00", false), ("08:00", "09:00", false), ("08:00", "09:01", true))
   tab = open_with(Diary {})
-  tab.click("Power")
+  tab.click("Hours")
   tab.type("Away on", "2027-03-01")
   tab.type("Away at", from)
   tab.type("Returning on", "2027-03-01")
@@ -98,7 +98,7 @@ test "removing our hours or an absence leaves the power's twin of it, and can be
   visits.add_cut(tab, "2027-03-02", "08:00", "09:00")
   add_our_hours(tab, "08:00", "12:00")
   add_absence(tab, "2027-03-02", "08:00", "09:00")
-  tab.click("Power")
+  tab.click("Hours")
   tab.click(button)
   expect tab.count(css(ours)) == 0 and tab.count(css(twin)) == 1
   tab.click("Undo")
