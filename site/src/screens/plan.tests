@@ -143,6 +143,30 @@ test "a sitting that's alone for a while is still paused if somebody is back for
   expect tab.texts(css(".alone")) == ["It runs on alone from 09:32."]
 }
 
+// What the one row of a song that should be here by 08:25 says, below its lesson.
+fn song_row(hours: [Str]) -> List<Text> {
+  tab = open_staffed(lesson("Song", 100, at(1, "11:30")), hours)
+  expect listed(tab) == ["Song: Today 08:00 until 08:55"]
+  tab.texts(css(".what > *"))[3..]
+}
+
+test "a file that should arrive before it's left alone has its arrival first" {
+  expect song_row(["08:00-08:45"]) == [
+    "Should be here by 08:25 if nothing breaks.",
+    "Only if it’s still going: It runs on alone from 08:45. Leave it running. Somebody is next there tomorrow at 08:00.",
+  ]
+}
+
+test "the arrival comes first if it's no later than the first minute alone" {
+  (here, leaving) = ("Should be here by 08:25 if nothing breaks.", each("08:24", "08:25"))
+  expect song_row(["08:00-{leaving}", "08:30-09:00"])
+    == if leaving == "08:25" {
+      [here, "Only if it’s still going: It runs on alone from 08:25."]
+    } else {
+      ["It runs on alone from 08:24.", here]
+    }
+}
+
 test "hours with no whole five minutes from a mark start nothing" {
   tab = open_staffed(lesson("Song", 100, at(3, "09:00")), ["08:21-08:29"])
   expect listed(tab).is_empty() and blames_our_hours(tab)

@@ -26,10 +26,7 @@ pub view SittingRow(sitting: Sitting) {
       </p>
       <small>{describe(need.file)}</small>
       <small class="lesson">"{need.lesson} · {words.moment(need.due)}"</small>
-      if school.current.presence.first_alone(sitting.span.from, sitting.span.to) is some(minute) {
-        <p class="alone">{say(:alone(words.clock(minute)))}</p>
-      }
-      <p class="instruction">{instruction(sitting)}</p>
+      <Instructions sitting={sitting}/>
     </div>
     if sitting.number == 1 {
       <Chance outlook={sitting.outlook}/>
@@ -38,21 +35,32 @@ pub view SittingRow(sitting: Sitting) {
   </li>
 }
 
-fn instruction(sitting: Sitting) -> Text {
+view Instructions(sitting: Sitting) {
+  alone_from = school.current.presence.first_alone(sitting.span.from, sitting.span.to)
   leave = match school.current.presence.ending_of(sitting.span) {
     :attended => none
     :left_running(back) => some(words.leave_running(back, school.now))
   }
 
-  sentences: List<Text?> = match sitting.purpose() {
+  if alone_from is some(minute) and sitting.purpose() is :finish(by) and by <= minute {
+    <p class="instruction">{say(:finish(words.clock(by)))}</p>
+    <p class="alone">{joined([say(:if_going), say(:alone(words.clock(minute))), leave])}</p>
+  } else {
+    if alone_from is some(minute) { <p class="alone">{say(:alone(words.clock(minute)))}</p> }
+    <p class="instruction">{instruction(sitting, leave)}</p>
+  }
+}
+
+fn instruction(sitting: Sitting, leave: Text?) -> Text {
+  joined(match sitting.purpose() {
     :short => [leave else say(:stop(words.clock(sitting.span.to))), say(:short)]
     :part => [leave else words.pause_at(sitting.span.to)]
     :finish(by) => [say(:finish(words.clock(by))), leave]
     :spare => [say(:spare), leave]
-  }
-
-  sentences.filter_map(sentence => sentence).join(" ")
+  })
 }
+
+fn joined(sentences: [Text?]) -> Text { sentences.filter_map(sentence => sentence).join(" ") }
 
 view Chance(outlook: Outlook) {
   <figure class="chance">
@@ -78,6 +86,7 @@ table Say                       | text: Literal? {
   until(clock: Text)            | `until {clock}`
   part(number: Int, count: Int) | `sitting {number} of {count}`
   alone(clock: Text)            | `It runs on alone from {clock}.`
+  if_going                      | `Only if it’s still going:`
   stop(clock: Text)             | `Stop it at {clock}.`
   short                         | `The time that it has left may not be enough to finish it.`
   finish(clock: Text)           | `Should be here by {clock} if nothing breaks.`
