@@ -29,6 +29,7 @@ pub fn explain(reason: Reason, item: Advice) -> Text {
     :crowded_out => say(:crowded_out)
     :nobody_there => say(:nobody_there)
     :being_tried => say(:being_tried)
+    :tried_anyway => say(:tried_anyway)
     :falls_short => say(:falls_short)
   }
 }
@@ -59,6 +60,7 @@ table Say                              | text: Literal? {
   crowded_out                          | `It would fit by itself, but other files need the same hours.`
   nobody_there                         | `It would fit if somebody were always there to start it and restart it, but not in our hours.`
   being_tried                          | `Its last try is running now, and may not be enough.`
+  tried_anyway                         | `It’s being tried anyway, and may not arrive in time.`
   falls_short                          | `It’s running, but its time couldn’t finish it even if nothing broke.`
 }
 

@@ -23,10 +23,13 @@ pub data Timer is Json {
   file_id: Text?,
   start: Minute,
   until: Minute,
-  later: List<Span> = [],      // Its file's sittings then, but for one that the held time reaches.
+  later: List<Span> = [],  // Its file's sittings then, but for one that the held time reaches.
   should_pause: Bool = false,  // Whether this sitting was planned to fetch only a part of the file.
-  is_last_try: Bool = false,   // Whether its file was on the stick list when it was started.
+  is_last_try: Bool = false,  // Whether this sitting's file was on the stick list at its start.
+  is_tried_anyway: Bool = false,  // Whether it was started from the stick list, with no sitting.
 }
+
+pub spec fn Timer.was_on_stick_list(self) -> Bool { @is_last_try or @is_tried_anyway }
 
 // Whether this minute is in the held time, or in a sitting that's kept.
 pub fn Timer.has(self, minute: Minute) -> Bool {

@@ -104,6 +104,20 @@ pub fn most_fetched(times: [Span], need: Need, power: Power, hours: [Hour]) -> I
   if need.file.can_resume { runs.sum() } else { runs.max() else 0 }
 }
 
+// When a file that's tried anyway gives up the line, and when it should be here. The power has to
+// go within three days.
+pub fn run_anyway(size: Int, pressed: Minute, power: Power, hours: [Hour]) -> (Minute, Minute?) {
+  var minute = pressed, left = size
+  while left > 0 {
+    if not has_power(power, minute) { return (minute, none) }
+    left -= hours[minute / 60 % 168].speed else 0
+    minute += 1
+  }
+
+  while minute % 5 != 0 { minute += 1 }
+  (minute, minute)
+}
+
 // What becomes of a download. `retries` is -1 if it fails even when nothing breaks.
 pub data Fate { chance: F64, retries: Int, unbroken_finish: Int? }
 

@@ -27,9 +27,9 @@ pub type Plan {
   claim every item in @advice {
     (item.verdict is :running(_)) == (@timer?.file_id == item.need.file.id)
   }
-  // A last try stays on the stick list while it's timed.
+  // A last try, or a file that's tried anyway, stays on the stick list while it's timed.
   claim every item in @advice {
-    if item.verdict is :running(none) { @timer?.is_last_try == false }
+    if item.verdict is :running(none) { @timer is some(timer) and not timer.was_on_stick_list() }
   }
   // A file is only left for later if its lesson is over two weeks off.
   claim every item in @advice {

@@ -1,4 +1,5 @@
 // Shares the connection among the files of the coming lessons, and says which to bring on a stick.
+import ./anyway { arrival_of }
 import ./diary { Timer }
 import ./lessons { Need }
 import ./odds { slot_minutes }
@@ -61,8 +62,8 @@ pub spec fn Share.meets(self, goal: Goal) -> Bool {
         outlook.unbroken_finish is not none and outlook.is_true_of(need, @sittings, goal.conditions)
       :later => @sittings.is_empty() and goal.is_far_off(need)
       :stick(_) => @sittings.is_empty()
-      :running(reason) =>
-        @sittings.is_empty() and (reason is not none or goal.timer?.is_last_try == false)
+      :running(reason) => @sittings.is_empty()
+        and (reason is not none or (goal.timer is some(timer) and not timer.was_on_stick_list()))
     }
 }
 
@@ -180,6 +181,11 @@ fn later_or_stick(need: Need, usual: Line, goal: Goal) -> Verdict {
 }
 
 fn why_flagged(need: Need, timer: Timer, conditions: Conditions) -> Reason? {
+  if timer.is_tried_anyway {
+    arrival = arrival_of(need.remaining, timer, conditions) else return :falls_short
+    return if arrival > need.due { :falls_short } else { :tried_anyway }
+  }
+
   if not could_finish(need, timer, conditions) { return :falls_short }
   if timer.is_last_try { :being_tried } else { none }
 }

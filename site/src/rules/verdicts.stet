@@ -13,6 +13,7 @@ pub type Reason =
   | crowded_out   // It would fit if other files didn't need the same hours.
   | nobody_there  // It would fit by itself if somebody were always there.
   | being_tried   // It was on the list when its last try was started.
+  | tried_anyway  // It was on the list with no sitting, and was started all the same.
   | falls_short   // It's running, and the time that it has couldn't finish it.
 
 // A file is left for `later` if its lesson is beyond the days planned, and it doesn't fit in them

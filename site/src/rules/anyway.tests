@@ -1,0 +1,96 @@
+import ./backup { read_backup, write_backup }
+import ./model { hours_from }
+import ./planner { make_plan, monday, school }
+import ./power { Power }
+import ./samples { at, need, period, span, staffed_school }
+import ./week { Span }
+
+// Returns the diary once its first file has been tried anyway.
+fn tried(diary: Diary, now: Minute) -> Diary {
+  plan = make_plan(diary, now)
+  Diary { ..diary, timer: try_anyway(plan.advice[0].need, plan.timetable.conditions, now) }
+}
+
+// When the line is held until, when the file should be here, and whether the stopwatch warns.
+fn stopwatch(diary: Diary, now: Minute) -> (Minute?, Minute?, Bool) {
+  plan = make_plan(diary, now)
+  (diary.timer?.until, timed_arrival(diary, plan.timetable.conditions), plan.is_falling_short())
+}
+
+// The 300 MB take 75 minutes, and so are here at 09:17.
+test "it's the rounded time that's compared with the lesson's start" {
+  (lesson, is_late) = each(("09:16", true), ("09:19", true), ("09:20", false))
+  now = at(0, "08:02")
+  diary = tried(school(monday(), [need("a", 300, at(0, lesson))]), now)
+  expect stopwatch(diary, now) == (at(0, "09:20"), at(0, "09:20"), is_late)
+}
+
+test "a file that's here just before the power goes still has its time rounded up" {
+  now = at(0, "08:02")
+  var diary = school(monday(), [need("a", 300, at(0, "11:00"))])
+  is_in_time = each(true, false)
+  diary.power.cuts.push(span(0, if is_in_time { "09:17" } else { "09:16" }, "09:18"))
+  expect stopwatch(tried(diary, now), now)
+    == if is_in_time {
+      (at(0, "09:20"), at(0, "09:20"), false)
+    } else {
+      (at(0, "09:16"), none, true)
+    }
+}
+
+test "a file that the known hours can't finish holds the line until the power goes" {
+  (pressed, until) = each(("08:50", "16:00"), ("10:00", "16:00"), ("07:50", "07:50"))
+  now = at(0, pressed)
+  wanted = need("a", 300, at(9, "09:00"), can_resume: each(false, true))
+  expect stopwatch(tried(school(monday(), [wanted]), now), now) == (at(0, until), none, true)
+}
+
+test "with power that never goes, the line is held for three days at most, and the diary opens" {
+  now = at(0, each("08:00", "08:04"))
+  var diary = school(monday(), [need("a", 1_000_000, at(9, "09:00"))])
+  diary.power = Power { periods: [period([0, 1, 2, 3, 4, 5, 6], "00:00", "00:00")] }
+  running = tried(diary, now)
+  expect stopwatch(running, now) == (at(3, "08:00"), none, true)
+  expect read_backup(write_backup(running)) == running
+}
+
+test "the held time stops where the calendar does" {
+  var diary = school(monday(), [need("a", 20, last_minute)])
+  diary.power = Power { periods: [period([0, 1, 2, 3, 4, 5, 6], "00:00", "00:00")] }
+  expect stopwatch(tried(diary, last_minute - 3), last_minute - 1) == (last_minute, none, true)
+}
+
+type Small = Int where 0 <= it <= 47
+
+test "the held time, the arrival and the warning agree with the model, and the file stays flagged" (
+  seed: u32,
+  choice: Small,
+  day: Small,
+  delay: Small,
+  waited: Small,
+  cut: Small,
+) {
+  var diary = staffed_school(seed)
+  pressed = at(day % 3, "00:00") + diary.power.periods[0].from - 5 + delay * 3
+  before = make_plan(diary, pressed)
+  sticks = before.advice.filter(it => it.verdict is :stick(_))
+  if sticks.is_empty() { return }
+  wanted = sticks[choice % sticks.size].need
+  hours = hours_from(diary.attempts)
+  (until, arrival) = model.run_anyway(wanted.remaining, pressed, diary.power, hours)
+
+  diary.timer = try_anyway(wanted, before.timetable.conditions, pressed)
+  expect stopwatch(diary, pressed) == (until, arrival, arrival is none or until > wanted.due)
+
+  // A cut that's announced afterward can take the arrival back, but moves nothing.
+  diary.power.cuts.push(Span { from: pressed + cut * 2, to: pressed + cut * 2 + 1 })
+  still = model.run_anyway(wanted.remaining, pressed, diary.power, hours).1
+  now = pressed + waited * 5
+  is_wanted = now < wanted.due
+  expect stopwatch(diary, now)
+    == (until, still, is_wanted and (still is none or until > wanted.due))
+
+  plan = make_plan(diary, now)
+  expect plan.sticks().any(it => it.need == wanted) == is_wanted
+  expect plan.timetable.bookings.all(it => it.file_id != wanted.file.id and until <= it.span.from)
+}
