@@ -5,9 +5,12 @@ import messages
 import page
 import ./forms/attempt_form { AttemptForm }
 import ./rules/agenda { Sitting }
+import ./rules/anyway { timed_arrival, try_anyway }
 import ./rules/attempt_draft { AttemptDraft }
 import ./rules/attempts { Outcome }
 import ./rules/diary { Timer }
+import ./rules/lessons { Need }
+import ./rules/week { start_of_day }
 import ./school
 import ./words
 
@@ -30,12 +33,37 @@ pub view StartButton(sitting: read Sitting? = none) {
   }
 }
 
+pub view TryAnywayButton(need: Need) {
+  if school.current.timer is not none { return }
+  <button
+    class="small"
+    aria-label="{say(:try_anyway)}: {need.file.name}"
+    on.click={start(try_anyway(need, school.plan.timetable.conditions, school.now))}
+  >
+    <Icon name={icons.timer}/>{say(:try_anyway)}
+  </button>
+}
+
 fn start(timer: Timer) { school.change(diary => diary.timer = copy timer) }
 
 fn clear() { school.change(diary => diary.timer = none) }
 
 fn draft_for(timer: Timer, outcome: Outcome) -> AttemptDraft {
   AttemptDraft { ..AttemptDraft.timed(page.uuid(), timer, school.current, school.now), outcome }
+}
+
+// A file that's tried anyway can hold the line for days, and then the clock alone would mislead.
+fn end_of_hold(timer: Timer) -> Text {
+  needs_date = timer.is_tried_anyway and start_of_day(timer.until) != start_of_day(school.now)
+  if needs_date { words.moment(timer.until) } else { words.clock(timer.until) }
+}
+
+fn arrival(timer: Timer) -> Text {
+  if timed_arrival(school.current, school.plan.timetable.conditions) is none {
+    return say(:no_arrival)
+  }
+
+  words.here_by(end_of_hold(timer))
 }
 
 pub view RunningDownload(timer: Timer) {
@@ -47,7 +75,8 @@ pub view RunningDownload(timer: Timer) {
     <p>
       <b>{school.current.timed_file()?.name else say(:unnamed)}</b>
       <span>{say(:since(words.clock(timer.start), @elapsed))}</span>
-      if timer.has_time_held(school.now) { <span>{say(:held(words.clock(timer.until)))}</span> }
+      if timer.is_tried_anyway { <span>{arrival(timer)}</span> }
+      if timer.has_time_held(school.now) { <span>{say(:held(end_of_hold(timer)))}</span> }
       if school.plan.pause_at() is some(minute) { <strong>{words.pause_at(minute)}</strong> }
       if school.plan.held_ending() is some(:left_running(back)) {
         <strong>{words.leave_running(back, school.now)}</strong>
@@ -72,9 +101,11 @@ pub view RunningDownload(timer: Timer) {
 table Say                          | text: Literal? {
   start                            | `Time it`
   start_other                      | `Time a download`
+  try_anyway                       | `Try it anyway`
   unnamed                          | `A download is running`
   since(clock: Text, length: Text) | `Started at {clock}, {length} ago.`
-  held(clock: Text)                | `The plan keeps the line free until {clock}.`
+  no_arrival                       | `There’s no telling when it will be here.`
+  held(when: Text)                 | `The plan keeps the line free until {when}.`
   falls_short                      | `Its time can’t finish it, even if nothing breaks. Bring it on a memory stick.`
   finished                         | `It finished`
   broke                            | `It broke`

@@ -3,8 +3,9 @@ import ./rules/diary { Diary }
 import ./rules/lessons { Lesson }
 import ./rules/samples { at, finished }
 import ./visits {
-  add_absence, add_cut, add_our_hours, lesson, listed, on_stick_list, open_on_tuesday, open_school,
-  open_staffed, open_with, skip_to, wait_minutes, weekday_mornings,
+  add_absence, add_cut, add_our_hours, bars, is_warning, length_offered, lesson, listed,
+  on_stick_list, open_on_tuesday, open_school, open_staffed, open_with, skip_to, wait_minutes,
+  weekday_mornings,
 }
 
 with test_tabs
@@ -136,8 +137,6 @@ test "pressing Time it before the power comes on keeps what's left of the first 
   expect on_stick_list(tab) == ["Film"]
 }
 
-fn bars(tab: BrowserTab, label: Str) -> Int { tab.count(css(".bar[aria-label='{label}']")) }
-
 test "the running sitting stays on the timeline, and the page says when to pause it" {
   tab = time_course()
   if each(false, true) { tab.reload() }
@@ -201,8 +200,6 @@ test "a last try stays on the stick list while it's timed, and leaves it by arri
   tab.click("Save attempt")
   expect listed(tab).is_empty() and on_stick_list(tab) == ["Map"]
 }
-
-fn is_warning(tab: BrowserTab) -> Bool { tab.has_text(css(".running"), "memory stick") }
 
 test "a running file is flagged for as long as the time that it has couldn't finish it" {
   tab = time_course()
@@ -499,10 +496,6 @@ fn come_back_to_song() -> BrowserTab {
   time_song().close()
   wait(24h)
   open_tab("/")
-}
-
-fn length_offered(tab: BrowserTab) -> Text {
-  "{tab.value("Hours it ran")} h {tab.value("and minutes")} min"
 }
 
 test "a download that finished unseen is here, and teaches nothing" {

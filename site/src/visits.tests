@@ -67,6 +67,14 @@ pub fn listed(tab: BrowserTab) -> List<Text> {
 
 pub fn on_stick_list(tab: BrowserTab) -> List<Text> { tab.texts(css(".sticks li b")) }
 
+pub fn bars(tab: BrowserTab, label: Str) -> Int { tab.count(css(".bar[aria-label='{label}']")) }
+
+pub fn is_warning(tab: BrowserTab) -> Bool { tab.has_text(css(".running"), "memory stick") }
+
+pub fn length_offered(tab: BrowserTab) -> Text {
+  "{tab.value("Hours it ran")} h {tab.value("and minutes")} min"
+}
+
 pub fn add_cut(tab: BrowserTab, date: Str, from: Str, to: Str, back_on: Str? = none) {
   tab.click("Hours")
   tab.type("Cut on", date)

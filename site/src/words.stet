@@ -59,6 +59,8 @@ pub fn outcome(ending: Outcome) -> Text {
   }
 }
 
+pub fn here_by(when: Text) -> Text { say(:here_by(when)) }
+
 pub fn pause_at(minute: Minute) -> Text { say(:pause(clock(minute))) }
 
 // `back` is when somebody is next there, if anybody ever is.
@@ -91,6 +93,7 @@ table Say                            | text: Literal? {
   stopped                            | `Paused`
   last_try                           | `Last try`
   undo                               | `Undo`
+  here_by(when: Text)                | `Should be here by {when} if nothing breaks.`
   pause(clock: Text)                 | `Pause it at {clock}, and resume at its next sitting.`
   today_at(clock: Text)              | `today at {clock}`
   tomorrow_at(clock: Text)           | `tomorrow at {clock}`

@@ -43,7 +43,7 @@ view Instructions(sitting: Sitting) {
   }
 
   if alone_from is some(minute) and sitting.purpose() is :finish(by) and by <= minute {
-    <p class="instruction">{say(:finish(words.clock(by)))}</p>
+    <p class="instruction">{words.here_by(words.clock(by))}</p>
     <p class="alone">{joined([say(:if_going), say(:alone(words.clock(minute))), leave])}</p>
   } else {
     if alone_from is some(minute) { <p class="alone">{say(:alone(words.clock(minute)))}</p> }
@@ -55,7 +55,7 @@ fn instruction(sitting: Sitting, leave: Text?) -> Text {
   joined(match sitting.purpose() {
     :short => [leave else say(:stop(words.clock(sitting.span.to))), say(:short)]
     :part => [leave else words.pause_at(sitting.span.to)]
-    :finish(by) => [say(:finish(words.clock(by))), leave]
+    :finish(by) => [words.here_by(words.clock(by)), leave]
     :spare => [say(:spare), leave]
   })
 }
@@ -89,7 +89,6 @@ table Say                       | text: Literal? {
   if_going                      | `Only if it’s still going:`
   stop(clock: Text)             | `Stop it at {clock}.`
   short                         | `The time that it has left may not be enough to finish it.`
-  finish(clock: Text)           | `Should be here by {clock} if nothing breaks.`
   spare                         | `A second chance, only needed if it hasn’t arrived.`
   chance(percent: Int)          | `{percent}% in time`
   retries(count: Int)           | `{count, plural, =0 {no room for a retry} one {room for # retry} other {room for # retries}}`

@@ -5,6 +5,7 @@ import widgets/toasts
 import ../advice { StickButton, describe, explain }
 import ../rules/lessons { Need }
 import ../school
+import ../stopwatch { TryAnywayButton }
 import ../words
 
 pub view StickList() {
@@ -30,6 +31,7 @@ pub view StickList() {
               }
             </div>
             <StickButton file={item.need.file}/>
+            if item.verdict is :stick(_) { <TryAnywayButton need={item.need}/> }
           </li>
         }
       </ul>
