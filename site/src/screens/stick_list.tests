@@ -148,6 +148,7 @@ test "a time on another day has its date" {
   tab = open_with(diary)
   tab.click("Try it anyway: Film")
   expect times(tab) == held_until_here("Wed, Mar 3, 08:30") and not is_warning(tab)
+  expect bars(tab, "Film, Tue, Mar 2, 08:00 – Wed, Mar 3, 08:30") == 2
 }
 
 test "it isn't offered while any download is timed, in any tab, or on paper" {

@@ -105,7 +105,12 @@ view Bar(
   is_last_try: Bool = false,
 ) {
   part = Span { from: max(span.from, shown.from), to: min(span.to, shown.to) }
-  times = "{name}, {words.clocks(span)}"
+  times = if span.minutes() < minutes_a_day {
+    "{name}, {words.clocks(span)}"
+  } else {
+    "{name}, {words.moment(span.from)} – {words.moment(span.to)}"
+  }
+
   label = if is_last_try { "{times} · {words.last_try()}" } else { times }
 
   <Stretch
