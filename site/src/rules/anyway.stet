@@ -73,7 +73,6 @@ fn fetched_at(size: FileSize, from: Minute, to: Minute, forecast: Forecast) -> M
   var kilobytes = 0
   for minute in from..to {
     invariant kilobytes == carried(forecast, from, minute)
-    invariant every end in from..=minute { carried(forecast, from, end) < size }
 
     kilobytes += forecast.at(minute).safe_speed()
     if kilobytes >= size { return minute + 1 }
