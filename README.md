@@ -48,7 +48,7 @@ A last try takes the least time found that has the chance that was asked for, or
 
 ## While the stopwatch runs
 
-**Time it** holds the line for as long as the sitting was planned to last, or until the power goes. **Time a download** holds no time. While held time remains, the next sitting may start as that ends.
+**Time it** holds the line for as long as the sitting was planned to last, or until the power goes. **Time a download** holds no time, and **Try it anyway** has its own section below. While held time remains, the next sitting may start as that ends.
 
 Until it runs out, the held time is drawn in gold on the timeline, wherever it has power. It shows what the line is really doing, so unlike a planned sitting it can be in an untried hour, or run past a lesson that was moved. If the sitting was to end in a pause, and somebody is there for it, the stopwatch says when, and goes on saying so until the attempt is saved or discarded, or the file is no longer wanted or is changed to one that can't resume.
 
@@ -67,7 +67,7 @@ While the stopwatch isn't running, each file on the stick list that has no sitti
 
 - **The time.** The stopwatch says when the file should be here if nothing breaks, and the line is held until then. That's for what's left to fetch, from the minute of the press, at the speeds that the plan counts on, rounded up to a five-minute mark. An hour with no known speed counts for nothing. A time that isn't today has its date.
 - **No time.** If the power would go first, the line is held until it does, and the stopwatch says that it can't tell when the file will be here. It's the same after three days of unbroken power, since no attempt can be logged as longer.
-- **Later changes.** The held time never moves. The stopwatch takes back its time of arrival for as long as a new cut, slower speeds or a larger size mean that the file wouldn't be here by then.
+- **Later changes.** The held time never moves. The stopwatch takes back its time of arrival for as long as a new cut, slower speeds or a larger size mean that the file wouldn't be here by then, and gives none for a file that was deleted.
 - **The stick list.** The file stays on it while it's wanted and the stopwatch runs. While it's wanted, the stopwatch gives its usual warning if it has no time of arrival, or if that time, as rounded, is after the lesson starts.
 
 ## Its rules
@@ -78,7 +78,7 @@ A file is *wanted* if its lesson hasn't begun, it isn't on a stick, and no attem
 |-|-|-|
 | Planned downloads never overlap | No two sittings share a minute, and none is in the time held for a running download | |
 | They never run without power | Every planned minute is in one of the weekly periods, which may cross midnight, and in no cut | |
-| No sitting starts when nobody is there | Every listed sitting, last tries and kept ones too, starts at a five-minute mark, and the next five minutes are in our weekly hours, if there are any, and in no absence | That the search finds the starts that are off the quarter hours. That a row says from when it's alone, and the timeline when nobody is there |
+| No sitting starts when nobody is there | Every listed sitting, last tries and kept ones too, starts at a five-minute mark, and the next five minutes are in our weekly hours, if there are any, and in no absence | That the search finds the starts that are off the quarter hours. That a row says from when it's alone, after its arrival if that comes first, and the timeline when nobody is there |
 | Nobody who's away is told to pause | A sitting counts as left running just unless somebody is there for all of its last five minutes, and the time given is the first from its end when somebody is. The stopwatch has no time to pause at unless somebody is there for the last five that it holds | What the rows and the stopwatch then say |
 | They fit between now and the lesson | Every sitting is for a wanted file, doesn't start in the past, and ends by the start of that file's lesson | |
 | The list of starting times is the plan's | It has all of the plan's sittings and no others, each once and in order | |
@@ -94,9 +94,10 @@ A file is *wanted* if its lesson hasn't begun, it isn't on a stick, and no attem
 | No risk goes unflagged | A file that isn't running, and lacks room for a retry or the chance that was asked for, is never offered a sitting without being on the stick list | |
 | A break doesn't take away the retry | A last try is only for a file that has been tried, and is listed as one. Its percentage is at least 50, which is checked on every call | That a file gets one when it can, and in its turn |
 | Time it holds the right time | It holds the line for the sitting's length or until the power goes, and saves all of the file's other sittings, the first too if the held time ends by its start, and nothing else. It says to pause just when the file resumes and that sitting can't carry it all | That the stopwatch goes on saying so |
+| Try it anyway holds the right time | It holds the line until the first five-minute mark by which what's left would be here, at the speeds that the plan counts on and with no loss of power. Failing that, it holds it until the power goes, and never for over three days. It keeps no sitting, and asks for no pause. The held time's end counts as a time of arrival just if that much would be here by then | Which files have the button, and what the stopwatch says. That it warns just if there's no time of arrival, or that's after the lesson starts |
 | Nothing starts on top of a running download | While the stopwatch runs, no sitting starts this minute. With no time held, or none left, none starts within 15 minutes | That the next sitting does start as soon as it may |
 | A running file keeps its later sittings | Until it's deleted or arrives, no other file has a minute of them before the lesson, and what's left of each, from its first mark with somebody there, stays listed if it keeps the rules above. After that, they aren't kept | That other files then take them |
-| A running file is flagged | One that was on the stick list when Time it was pressed stays there | That it's flagged, and the stopwatch warns, just while its time couldn't finish it, counting a kept sitting from when somebody could start it |
+| A running file is flagged | One that was on the stick list when Time it was pressed stays there, and so does one that's being tried anyway, for as long as it's wanted | That after Time it, a file is otherwise flagged, and the stopwatch warns, just while its time couldn't finish it, counting a kept sitting from when somebody could start it |
 | A wrong clock is noticed | It's doubted just when it's over an hour before the start of the diary's latest attempt | That every screen, printed too, then has an alert with that attempt's date. Nothing is refused |
 | The diary loses nothing | Saving or deleting an entry touches no other. A copy that opens is the very diary that was saved | That an old diary opens with somebody always there. That it's still there after a reload, and with two tabs open, though if both correct one entry the later save wins. That with the storage full, the page says that an attempt or a deletion couldn't be saved, and doesn't confirm it. That an open form keeps what's typed as time passes. That a sound diary opens, from a copy or from storage, and one that repeats an entry or holds the line for over three days doesn't |
 
@@ -123,6 +124,6 @@ A file is *wanted* if its lesson hasn't begun, it isn't on a stick, and no attem
 
 ## The code
 
-site/src/rules/ has the rules, with no vars or views: start at forecast, odds, search, sharing, timetable and planner. presence has our hours, room says what room for a retry means, model.tests has the plain model, and proofs/ has the lemmas. site/src/school.stet has the state, and screens/ and forms/ have most of the views.
+site/src/rules/ has the rules, with no vars or views: start at forecast, odds, search, sharing, timetable and planner. presence has our hours, anyway has the time for a file that's tried anyway, room says what room for a retry means, model.tests has the plain model, and proofs/ has the lemmas. site/src/school.stet has the state, and screens/ and forms/ have most of the views.
 
 It uses Stet's look, data table, tabs, dialogs, toasts, tooltips, icons and file button. It leaves three parts that might have fitted. The combobox is more than a short list of files needs. The range slider can't give power hours that cross midnight. The data table isn't used for the week's squares, which are a picture with nothing to sort or filter.
