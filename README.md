@@ -72,42 +72,42 @@ While the stopwatch isn't running, each file on the stick list that has no sitti
 
 ## Its rules
 
-A file is *wanted* if its lesson hasn't begun, it isn't on a stick, and no attempt at it has finished.
+A file is *wanted* if its lesson hasn't begun, it isn't on a stick, and no attempt at it has finished. It keeps its attempts even if its name or size is changed. A *sitting* is one planned stretch of a file's download.
 
 | Rule | Proved | Only tested |
 |-|-|-|
 | Planned downloads never overlap | No two sittings share a minute, and none is in the time held for a running download | |
 | They never run without power | Every planned minute is in one of the weekly periods, which may cross midnight, and in no cut | |
 | No sitting starts when nobody is there | Every listed sitting, last tries and kept ones too, starts at a five-minute mark, and the next five minutes are in our weekly hours, if there are any, and in no absence | That the search finds the starts that are off the quarter hours. That a row says from when it's alone, after its arrival if that comes first, and the timeline when nobody is there |
-| Nobody who's away is told to pause | A sitting counts as left running just unless somebody is there for all of its last five minutes, and the time given is the first from its end when somebody is. The stopwatch has no time to pause at unless somebody is there for the last five that it holds | What the rows and the stopwatch then say |
+| Nobody who's away is told to pause | A sitting is to be left running if nobody is there for some of its last five minutes, and only then. The time given for coming back is the first, from its end on, when somebody is there. The stopwatch only has a time to pause if somebody is there for the last five minutes that it holds | What the rows and the stopwatch then say |
 | They fit between now and the lesson | Every sitting is for a wanted file, doesn't start in the past, and ends by the start of that file's lesson | |
 | The list of starting times is the plan's | It has all of the plan's sittings and no others, each once and in order | |
-| No file is forgotten | Each wanted file is in just one place: running or listed to be started, on the stick list with or without a last try, or left for later. A running file may be on the stick list too. It's only left for later if its lesson is over 14 days off | The reasons given for a stick. That a far lesson takes no time from a nearer one. That its file is only left for later if it could be planned in a fortnight with no cuts, absences or other files, and otherwise gets that fortnight's reason now |
-| Untried hours are unknown, and never assumed to be fast | An hour has a speed just when somebody saw the progress and the end of an attempt that ran in it, and no other hour is planned, or given a speed on the timeline. That speed is never above its fastest attempt's, and a plan counts on four fifths of it at most. A date and time fall in the calendar's hour of the week | The week's squares |
-| Broken attempts are evidence | An hour's time adds up every attempt but the breaks that nobody watched and those whose end nobody saw, and its speed every attempt whose progress and end are known, however they ended. Each broken one is a drop in the hour of its last minute | Turning drops into a chance |
+| No file is forgotten | Each wanted file is in just one place: running or listed to be started, on the stick list with or without a last try, or left for later. A running file may be on the stick list too. It's only left for later if its lesson is over 14 days off | The reasons given for a stick. That a far lesson takes no time from a nearer one. That its file is only left for later if it could be planned in a fortnight with no cuts, absences or other files, and otherwise goes on the stick list now. Nothing checks that there's really time left before that lesson |
+| Untried hours are unknown, and never assumed to be fast | An hour has a speed only if an attempt is logged as running in it, with its progress and its end seen, and every such hour has one. No other hour is planned, or given a speed on the timeline. That speed is never above its fastest attempt's, and a plan counts on four fifths of it at most. A date and time fall in the calendar's hour of the week | The week's squares |
+| Broken attempts are evidence | Each broken attempt is a drop in the hour of its last minute. If its progress and its end were seen, it counts toward its hours' time and speed just as a finished one does | How an attempt's minutes are shared among its hours. Turning drops into a chance |
 | A break that nobody watched makes no hour look safer | Logging one adds no time to any hour, and takes no drop away. An hour with no other evidence stays unknown, unless it has that drop | That no hour's percentage falls |
 | An attempt whose end nobody saw makes no hour look faster or safer | Logging one leaves every hour's time and speed as they were. It adds a drop to the hour of its last minute if it broke, and to no other | That no hour's percentage falls, and that the diary shows the mark |
-| The stopwatch asks who saw it end | It has a question just if the power went, or nobody was there for a minute, and no attempt comes of an unanswered one. The latest end that it allows for is no later than when the power went, or than any held time | That each answer offers the right length, and no marks the attempt |
-| Files that resume differ from those that start over | A file that resumes has its size left to fetch, less what its latest attempt reached, or began with if nobody saw. One that can't is planned in full, and nobody is told to pause it. Any sitting of its that's too short for all of it is marked as such | The odds of each kind |
-| A planned file has room for a retry | Whichever minute of its sittings the connection drops in, it still arrives, though it's only restarted at a mark when somebody is there, at the speeds that the plan counts on. The planner counts its retries on every call, and a file that has none gets a last try at most. It's proved, in plain minutes and kilobytes, that the first one counted is really there | That there's room for more than one, where the page says so, and the time by which it should be here |
-| It has the chance that was asked for | The percentage that's shown is never lower. That's checked on every call, and a file that falls short gets a last try at most | That the percentage is right, or low for a file that resumes |
+| The stopwatch asks who saw it end | There's a question if the power went, or nobody was there for a minute, and only then. A form with an unanswered question can't be saved. The latest end that the question allows for is no later than when the power went, or than the end of any held time | That the form is given the question, that each answer offers the right length, and that answering no marks the attempt |
+| Files that resume differ from those that start over | A file that resumes goes on from where its latest attempt got to, or from where that began if nobody saw. One that can't resume is planned in full, and nobody is told to pause it. If a sitting is too short for all of it, that's marked | The odds of each kind |
+| A planned file has room for a retry | At the speeds that the plan counts on, it still arrives after one drop, in whichever minute of its sittings, and the wait for somebody to restart it. The planner checks for that room on every call, and the check is proved never to pass a file without it. A file that fails gets a last try at most | That there's room for more than one, where the page says so, and the time by which it should be here |
+| It has the chance that was asked for | Except for a last try, the percentage is never lower than was asked for. That's checked on every call, and a file that falls short gets a last try at most | That the percentage is right, or low for a file that resumes |
 | No risk goes unflagged | A file that isn't running, and lacks room for a retry or the chance that was asked for, is never offered a sitting without being on the stick list | |
 | A break doesn't take away the retry | A last try is only for a file that has been tried, and is listed as one. Its percentage is at least 50, which is checked on every call | That a file gets one when it can, and in its turn |
-| Time it holds the right time | It holds the line for the sitting's length or until the power goes, and saves all of the file's other sittings, the first too if the held time ends by its start, and nothing else. It says to pause just when the file resumes and that sitting can't carry it all | That the stopwatch goes on saying so |
-| Try it anyway holds the right time | It holds the line until the first five-minute mark by which what's left would be here, at the speeds that the plan counts on and with no loss of power. Failing that, it holds it until the power goes, and never for over three days. It keeps no sitting, and asks for no pause. The held time's end counts as a time of arrival just if that much would be here by then | Which files have the button, and what the stopwatch says. That it warns just if there's no time of arrival, or that's after the lesson starts |
-| Nothing starts on top of a running download | While the stopwatch runs, no sitting starts this minute. With no time held, or none left, none starts within 15 minutes | That the next sitting does start as soon as it may |
+| Time it holds the right time | It holds the line for the sitting's length, or until the power goes. It keeps all of the file's other sittings, and the first too if the held time ends by its start, and nothing else. It never says to pause unless the file resumes, and the sitting as planned couldn't carry it all | That the stopwatch does say to pause then, if somebody is there, and goes on saying so |
+| Try it anyway holds the right time | It holds the line until the first five-minute mark by which what's left would be here, at the speeds that the plan counts on and with no loss of power. Failing that, it holds it until the power goes, and never for over three days. It keeps no sitting, and asks for no pause. The held time's end counts as a time of arrival if that much would be here by then, and only then | Which files have the button, and what the stopwatch says. That it warns when there's no time of arrival, or that's after the lesson starts, and not otherwise |
+| Nothing is to be started now on top of a running download | While the stopwatch runs, no sitting starts this minute. With no time held, or none left, none starts within 15 minutes, though the download may well last longer | That the next sitting does start as soon as it may |
 | A running file keeps its later sittings | Until it's deleted or arrives, no other file has a minute of them before the lesson, and what's left of each, from its first mark with somebody there, stays listed if it keeps the rules above. After that, they aren't kept | That other files then take them |
-| A running file is flagged | One that was on the stick list when Time it was pressed stays there, and so does one that's being tried anyway, for as long as it's wanted | That after Time it, a file is otherwise flagged, and the stopwatch warns, just while its time couldn't finish it, counting a kept sitting from when somebody could start it |
-| A wrong clock is noticed | It's doubted just when it's over an hour before the start of the diary's latest attempt | That every screen, printed too, then has an alert with that attempt's date. Nothing is refused |
-| The diary loses nothing | Saving or deleting an entry touches no other. A copy that opens is the very diary that was saved | That an old diary opens with somebody always there. That it's still there after a reload, and with two tabs open, though if both correct one entry the later save wins. That with the storage full, the page says that an attempt or a deletion couldn't be saved, and doesn't confirm it. That an open form keeps what's typed as time passes. That a sound diary opens, from a copy or from storage, and one that repeats an entry or holds the line for over three days doesn't |
+| A running file is flagged | One that was on the stick list when Time it was pressed stays there, and so does one that's being tried anyway, for as long as it's wanted | That any other running file is flagged, with a warning, for as long as its time couldn't finish it |
+| A clock that's behind the diary is noticed | It's doubted when it's over an hour before the start of the diary's latest attempt. No other wrong clock is, such as one that's ahead | That every screen, printed too, then has an alert with that attempt's date. Nothing is refused |
+| The diary loses nothing | Putting an entry in the diary, or deleting one, touches no other. A copy that opens is the very diary that was saved | Saving a lesson's form, and ticking off a stick. That an old diary opens with somebody always there. That it's still there after a reload, and with two tabs open, though if both correct one entry the later save wins. That with the storage full, the page says that an attempt or a deletion couldn't be saved, and doesn't confirm it. That an open form keeps what's typed as time passes. That a sound diary opens, from a copy or from storage, and one that repeats an entry or holds the line for over three days doesn't |
 
 ### Where the proofs stop
 
-- **At the page.** They cover site/src/rules/. That the forms and buttons pass it the right things, the saving, the computer's clock and all that's drawn are only tested.
-- **At an attempt's figures.** The speeds are proved from what's logged. What the form fills in for a resumed file is only tested, against a line whose speed is known.
+- **At the page.** They're about the rules in site/src/rules/. Reading what's typed in a form, what the buttons pass to the rules, the saving, the computer's clock, and all that the page says and draws are only tested.
+- **At an attempt's figures.** The speeds are proved from what's logged. A length that's too long gives a speed to every hour that it covers, even one with no power. What the form fills in for a resumed file is only tested, against a line whose speed is known.
 - **At the search.** Each sitting that it proposes is checked, on every call, by a proved timetable, and the planner panics if one is refused. The proofs say nothing of a call that panics, and a planner that put every file on a stick would pass them. That it finds sittings when there are some is only tested. It's greedy, so it can flag a file that a perfect planner would fit.
 - **At the chances.** They're tested on generated diaries, against a plain model that plays out every pattern of drops, and shares no code with the planner.
-- **At a running file.** Its sittings are kept whatever its chance and its room for a retry have become.
+- **At a running file.** Its sittings are kept whatever its chance and its room for a retry have become. After **Time it**, the warning and the times of arrival in its rows are only tested, and REVIEWS.md has a case where each is wrong.
 - **At the files' ids.** The rules about the list, the one place, the retry, the flags and when to pause suppose that no two files share an id. The page gives out random ones, and it's proved that neither a copy nor the browser's storage is read if it has a repeat.
 - **At a stopwatch that was edited by hand.** If its saved sittings overlap, one may not be listed. One that starts off the five-minute marks is taken from the next, and if it ends off them and is too short, it may not be marked. Any that are before its start don't count toward finishing the file.
 
