@@ -24,6 +24,11 @@ The page downloads nothing itself. **Save a copy**, at its foot, writes the diar
     stet prove          # proves its claims
     stet release        # writes the site to site/dist
 
+## The forms
+
+- **What's typed stays,** readable or not, when a button that isn't meant to change it is pressed. Choosing a file is meant to fill in its size and what was already there. The forms under **Hours** keep their entries through a look at another screen, all but a date or a time that's half typed.
+- **A form saves what it shows, or refuses.** It isn't saved while a field that it shows can't be read. "MB it had reached" is hidden while the outcome is Finished, and then keeps its text but doesn't count.
+
 ## When somebody is there
 
 Somebody is there in the weekly hours, except during an absence. With no weekly hours, somebody is always there but for absences. The timeline marks the times when nobody is, on paper too.

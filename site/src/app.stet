@@ -1,4 +1,5 @@
 // A diary of a school's downloads, which learns when the connection holds up and plans around it.
+import editing { Draft }
 import icons { Icon }
 import locale
 import messages
@@ -32,7 +33,7 @@ var screen = Screen.plan
 var draft: AttemptDraft? = none
 
 fn log_attempt() {
-  @draft = AttemptDraft { id: page.uuid(), date: date_of(school.now) }
+  @draft = AttemptDraft { id: page.uuid(), date: Draft.of(date_of(school.now)) }
 }
 
 fn take_step(step: Step) {

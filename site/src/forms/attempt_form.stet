@@ -1,4 +1,5 @@
 // The form for logging an attempt, or correcting one.
+import editing { Draft }
 import messages
 import widgets/dialog
 import widgets/toasts
@@ -147,7 +148,7 @@ view OutcomeFields(edit draft: AttemptDraft) {
   }
 }
 
-view MegabytesField(label: Str, hint: Str, edit amount: Megabytes?, ...input) {
+view MegabytesField(label: Str, hint: Str, edit amount: Draft<Megabytes>, ...input) {
   <label>
     {label}
     <input inputmode="decimal" aria-label={label} aria-description={hint} value={edit @amount} .../>
@@ -156,48 +157,52 @@ view MegabytesField(label: Str, hint: Str, edit amount: Megabytes?, ...input) {
 }
 
 table explain(problem: Problem) -> Say {
-  :no_size          => :no_size
-  :no_start         => :no_start
-  :no_answer        => :no_answer
-  :bad_length       => :bad_length
-  :in_future        => :in_future
-  :bad_resumed_from => :bad_resumed_from
-  :bad_reached      => :bad_reached
+  :unreadable_size(typed)   => :unreadable_size(typed)
+  :unreadable_length(typed) => :unreadable_length(typed)
+  :no_size                  => :no_size
+  :no_start                 => :no_start
+  :no_answer                => :no_answer
+  :bad_length               => :bad_length
+  :in_future                => :in_future
+  :bad_resumed_from         => :bad_resumed_from
+  :bad_reached              => :bad_reached
 }
 
-table Say          | text: Literal? {
-  title            | `How did the download go?`
-  lesson_file      | `Which file?`
-  other_file       | `One that isn’t in a lesson`
-  name             | `Name (optional)`
-  size             | `Whole size in MB`
-  size_hint        | `1 GB is 1000 MB.`
-  resumed_from     | `MB already there`
-  resumed_hint     | `Only if it was resumed.`
-  resumed_unseen   | `It was resumed, and nobody saw from where`
-  date             | `Day`
-  clock            | `Started at`
-  hours            | `Hours it ran`
-  minutes          | `and minutes`
-  end_unseen       | `Nobody saw it end, so its length is a guess`
-  was_end_seen     | `Did anybody see it end?`
-  seen             | `Yes, somebody saw`
-  not_seen         | `No, nobody saw`
-  outcome          | `How it ended`
-  reached          | `MB it had reached`
-  broken_hint      | `Leave this blank if nobody saw. The drop still counts.`
-  stopped_hint     | `A pause or a power cut isn’t counted as a drop.`
-  cancel           | `Cancel`
-  save             | `Save attempt`
-  saved            | `It’s in the diary.`
-  saved_break      | `It’s in the diary. A broken attempt is evidence too.`
-  no_size          | `Give the file’s size, from 0.01 MB to a million.`
-  no_start         | `Give the day and the time when it started.`
-  no_answer        | `Say whether anybody saw it end.`
-  bad_length       | `Say how long it ran, from a minute to three days.`
-  in_future        | `That would end in the future. Check the start and how long it ran.`
-  bad_resumed_from | `What was already there has to be from 0 to less than the whole size.`
-  bad_reached      | `What it reached has to be between what was already there and the whole size.`
+table Say                        | text: Literal? {
+  title                          | `How did the download go?`
+  lesson_file                    | `Which file?`
+  other_file                     | `One that isn’t in a lesson`
+  name                           | `Name (optional)`
+  size                           | `Whole size in MB`
+  size_hint                      | `1 GB is 1000 MB.`
+  resumed_from                   | `MB already there`
+  resumed_hint                   | `Only if it was resumed.`
+  resumed_unseen                 | `It was resumed, and nobody saw from where`
+  date                           | `Day`
+  clock                          | `Started at`
+  hours                          | `Hours it ran`
+  minutes                        | `and minutes`
+  end_unseen                     | `Nobody saw it end, so its length is a guess`
+  was_end_seen                   | `Did anybody see it end?`
+  seen                           | `Yes, somebody saw`
+  not_seen                       | `No, nobody saw`
+  outcome                        | `How it ended`
+  reached                        | `MB it had reached`
+  broken_hint                    | `Leave this blank if nobody saw. The drop still counts.`
+  stopped_hint                   | `A pause or a power cut isn’t counted as a drop.`
+  cancel                         | `Cancel`
+  save                           | `Save attempt`
+  saved                          | `It’s in the diary.`
+  saved_break                    | `It’s in the diary. A broken attempt is evidence too.`
+  unreadable_size(typed: Text)   | `“{typed}” can’t be read. Give just the number of MB, such as 1400 or 2.5.`
+  unreadable_length(typed: Text) | `“{typed}” can’t be read. Give the hours and the minutes as whole numbers.`
+  no_size                        | `Give the file’s size, from 0.01 MB to a million.`
+  no_start                       | `Give the day and the time when it started.`
+  no_answer                      | `Say whether anybody saw it end.`
+  bad_length                     | `Say how long it ran, from a minute to three days.`
+  in_future                      | `That would end in the future. Check the start and how long it ran.`
+  bad_resumed_from               | `What was already there has to be from 0 to less than the whole size.`
+  bad_reached                    | `What it reached has to be between what was already there and the whole size.`
 }
 
 Say is translated

@@ -1,4 +1,5 @@
 // An attempt as it stands in its form, where anything may still be missing or wrong.
+import editing { Draft }
 import time { Date, TimeOfDay }
 import ./attempts { Attempt, FileSize, Kilobytes, Length, Outcome, longest_attempt }
 import ./diary { Diary, Timer }
@@ -13,24 +14,28 @@ const clock_slack_minutes = 5
 // if nobody saw, it's taken to have ended by `latest_end`.
 pub data Question { ran: Span, latest_end: Minute, offered: Length, is_answered: Bool = false }
 
+// A field that's tied to a plain number or date loses any text that doesn't read as one, as soon as
+// a button changes the page. A Draft keeps it.
 pub data AttemptDraft {
   id: Text,
   name: Text = "",
   file_id: Text? = none,
-  date: Date? = none,
-  clock: TimeOfDay? = none,
-  hours: u16? = none,
-  minutes: u16? = none,
-  size: Megabytes? = none,
+  date: Draft<Date> = Draft<Date>.blank(),
+  clock: Draft<TimeOfDay> = Draft<TimeOfDay>.blank(),
+  hours: Draft<u16> = Draft<u16>.blank(),
+  minutes: Draft<u16> = Draft<u16>.blank(),
+  size: Draft<Megabytes> = Draft<Megabytes>.blank(),
   outcome: Outcome = :finished,
-  resumed_from: Megabytes? = none,
+  resumed_from: Draft<Megabytes> = Draft<Megabytes>.blank(),
   is_resumed_unseen: Bool = false,
-  reached: Megabytes? = none,
+  reached: Draft<Megabytes> = Draft<Megabytes>.blank(),
   is_end_unseen: Bool = false,
   question: Question? = none,
 }
 
 pub type Problem =
+  | unreadable_size(typed: Text)
+  | unreadable_length(typed: Text)
   | no_size
   | no_start
   | no_answer
@@ -44,15 +49,15 @@ pub fn AttemptDraft.from(attempt: Attempt) -> AttemptDraft {
     id: attempt.id,
     name: attempt.name,
     file_id: attempt.file_id,
-    date: date_of(attempt.start),
-    clock: clock_of(attempt.start),
-    hours: u16(attempt.minutes / 60),
-    minutes: u16(attempt.minutes % 60),
-    size: in_megabytes(attempt.size),
+    date: Draft.of(date_of(attempt.start)),
+    clock: Draft.of(clock_of(attempt.start)),
+    hours: Draft.of(u16(attempt.minutes / 60)),
+    minutes: Draft.of(u16(attempt.minutes % 60)),
+    size: Draft.of(in_megabytes(attempt.size)),
     outcome: attempt.outcome,
-    resumed_from: in_megabytes(attempt.resumed_from),
+    resumed_from: Draft.of(in_megabytes(attempt.resumed_from)),
     is_resumed_unseen: attempt.is_resumed_unseen,
-    reached: attempt.reached.map(in_megabytes),
+    reached: attempt.reached.map(it => Draft.of(in_megabytes(it))) else Draft<Megabytes>.blank(),
     is_end_unseen: attempt.is_end_unseen,
   }
 }
@@ -62,8 +67,8 @@ pub fn AttemptDraft.timed(id: Text, timer: Timer, diary: Diary, now: Minute) -> 
   ran = Span { from: timer.start, to: max(now, timer.start + 1) }
   var draft = AttemptDraft {
     id,
-    date: date_of(timer.start),
-    clock: clock_of(timer.start),
+    date: Draft.of(date_of(timer.start)),
+    clock: Draft.of(clock_of(timer.start)),
     question: question_about(ran, timer, diary),
   }
 
@@ -98,8 +103,8 @@ fn question_about(ran: Span, timer: Timer, diary: Diary) -> Question? {
 // The answer brings its own length, unless another has been typed.
 pub fn AttemptDraft.answer(edit self, was_seen: Bool) {
   var question = @question else return
-  if @length() == question.offered {
-    start = read_minute(@date, @clock) else question.ran.from
+  if (@length() catch _ { 0 }) == question.offered {
+    start = @start() else question.ran.from
     whole = length_of(question.ran)
     question.offered = if was_seen { whole } else { (question.latest_end - start).clamp(1, whole) }
     @set_length(question.offered)
@@ -109,19 +114,34 @@ pub fn AttemptDraft.answer(edit self, was_seen: Bool) {
   (@question, @is_end_unseen) = (question, not was_seen)
 }
 
-fn AttemptDraft.length(self) -> Int { Int(@hours else 0) * 60 + (@minutes else 0) }
+fn AttemptDraft.start(self) -> Minute? { read_minute(@date.value(), @clock.value()) }
+
+fn AttemptDraft.length(self) -> Int { read_count(@hours) * 60 + read_count(@minutes) }
+
+fn read_count(field: Draft<u16>) -> Int {
+  if field.text().is_blank() { return 0 }
+  field.value() else fail Problem.unreadable_length(field.text())
+}
+
+// Returns none if the field is blank.
+fn read_amount(field: Draft<Megabytes>) -> Megabytes? {
+  if field.text().is_blank() { return none }
+  some(field.value() else fail Problem.unreadable_size(field.text()))
+}
 
 fn AttemptDraft.set_length(edit self, length: Length) {
-  (@hours, @minutes) = (u16(length / 60), u16(length % 60))
+  @hours.set(u16(length / 60))
+  @minutes.set(u16(length % 60))
 }
 
 pub fn AttemptDraft.choose_file(edit self, file: LessonFile, attempts: [Attempt]) {
-  (@file_id, @name, @size) = (file.id, file.name, in_megabytes(file.size))
+  (@file_id, @name) = (file.id, file.name)
+  @size.set(in_megabytes(file.size))
 
   // Until it's given a start, an attempt is taken to be the latest.
-  start = read_minute(@date, @clock) else last_minute
+  start = @start() else last_minute
   earlier = attempts.filter(other => other.id != @id and other.start <= start)
-  @resumed_from = in_megabytes(file.kept(earlier))
+  @resumed_from.set(in_megabytes(file.kept(earlier)))
   @is_resumed_unseen = file.may_have_kept_more(earlier)
 }
 
@@ -130,17 +150,17 @@ pub fn AttemptDraft.to_attempt(self, now: Minute) -> Attempt {
     @question?.is_answered != false and result.is_end_unseen == @is_end_unseen
   }
 
-  size = read_size(@size) else fail Problem.no_size
-  start = read_minute(@date, @clock) else fail Problem.no_start
+  size = read_size(read_amount(@size)) else fail Problem.no_size
+  start = @start() else fail Problem.no_start
   if @question?.is_answered == false { fail Problem.no_answer }
   minutes = Length.of(@length()) else fail Problem.bad_length
   if start + minutes > now + clock_slack_minutes { fail Problem.in_future }
 
-  resumed_from = in_kilobytes(@resumed_from else 0) else fail Problem.bad_resumed_from
+  resumed_from = in_kilobytes(read_amount(@resumed_from) else 0) else fail Problem.bad_resumed_from
   if resumed_from >= size { fail Problem.bad_resumed_from }
 
   var reached: Kilobytes? = none
-  if @outcome != :finished and @reached is some(typed) {
+  if @outcome != :finished and read_amount(@reached) is some(typed) {
     kilobytes = in_kilobytes(typed) else fail Problem.bad_reached
     if kilobytes < resumed_from or kilobytes > size { fail Problem.bad_reached }
     reached = kilobytes

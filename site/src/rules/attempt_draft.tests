@@ -13,7 +13,12 @@ const true_speed = 5000
 
 fn draft_on(day: Int, minutes: Int) -> AttemptDraft {
   start = at(day, "08:00")
-  AttemptDraft { id: "{day}", date: date_of(start), clock: clock_of(start), minutes: u16(minutes) }
+  AttemptDraft {
+    id: "{day}",
+    date: Draft.of(date_of(start)),
+    clock: Draft.of(clock_of(start)),
+    minutes: Draft.of(u16(minutes)),
+  }
 }
 
 // The teacher leaves whatever the form filled in, and types only what she saw.
@@ -30,7 +35,7 @@ test "however a file is fetched in pieces, each gives the line's true speed or n
     draft.choose_file(course, attempts)
     if not is_finished {
       draft.outcome = if go.is_paused { :stopped } else { :broken }
-      if go.is_watched { draft.reached = in_megabytes(fetched) }
+      if go.is_watched { draft.reached.set(in_megabytes(fetched)) }
     }
 
     attempt = draft.to_attempt(at(9, "08:00"))
@@ -96,7 +101,7 @@ test "yes offers all the time that it ran, and no stops at the held time or when
   )
 
   var draft = timed_on_monday(start, held_until, now)
-  draft.size = 5
+  draft.size.set(5)
   expect draft.to_attempt(now) fails Problem.no_answer
   for was_seen in [false, true, false] {
     draft.answer(was_seen)
@@ -108,8 +113,8 @@ test "yes offers all the time that it ran, and no stops at the held time or when
 
 test "an answer leaves a length that was typed, and allows for a start that was corrected" {
   var typed = timed_on_monday("09:00", "09:30", at(0, "10:30")), corrected = copy typed
-  typed.minutes = 5
-  corrected.clock = clock_of(at(0, "09:10"))
+  typed.minutes.set(5)
+  corrected.clock.set(clock_of(at(0, "09:10")))
   typed.answer(false)
   corrected.answer(false)
   expect (typed.length(), corrected.length()) == (65, 20)

@@ -1,4 +1,5 @@
 // A lesson as it stands in its form, where anything may still be missing or wrong.
+import editing { Draft }
 import time { Date, TimeOfDay }
 import ./lessons { Lesson, LessonFile }
 import ./megabytes { Megabytes, in_megabytes, read_size }
@@ -8,7 +9,7 @@ import ./week { Minute, clock_of, date_of, read_minute }
 pub data FileDraft {
   key id: Text,
   name: Text = "",
-  size: Megabytes? = none,
+  size: Draft<Megabytes> = Draft<Megabytes>.blank(),
   can_resume: Bool = false,
   is_on_stick: Bool = false,
 }
@@ -16,8 +17,8 @@ pub data FileDraft {
 pub data LessonDraft {
   id: Text,
   title: Text = "",
-  date: Date? = none,
-  clock: TimeOfDay? = none,
+  date: Draft<Date> = Draft<Date>.blank(),
+  clock: Draft<TimeOfDay> = Draft<TimeOfDay>.blank(),
   files: List<FileDraft>,
 }
 
@@ -27,22 +28,22 @@ pub type Problem = no_title | no_start | in_past | no_files | incomplete_file(nu
 pub fn LessonDraft.from(lesson: Lesson) -> LessonDraft {
   files = lesson.files.map(file => {
     LessonFile { id, name, size, can_resume, is_on_stick } = file
-    FileDraft { id, name, size: in_megabytes(size), can_resume, is_on_stick }
+    FileDraft { id, name, size: Draft.of(in_megabytes(size)), can_resume, is_on_stick }
   })
 
-  (date, clock) = (date_of(lesson.start), clock_of(lesson.start))
+  (date, clock) = (Draft.of(date_of(lesson.start)), Draft.of(clock_of(lesson.start)))
   LessonDraft { id: lesson.id, title: lesson.title, date, clock, files }
 }
 
 // A row that's been left wholly blank is skipped.
 pub fn LessonDraft.to_lesson(self, now: Minute) -> Lesson {
   if @title.is_blank() { fail Problem.no_title }
-  start = read_minute(@date, @clock) else fail Problem.no_start
+  start = read_minute(@date.value(), @clock.value()) else fail Problem.no_start
   if start <= now { fail Problem.in_past }
 
   var files = List<LessonFile>()
   for index, row in @files {
-    if row.name.is_blank() and row.size is none { continue }
+    if row.name.is_blank() and row.size.text().is_blank() { continue }
     files.push(row.to_file() else fail Problem.incomplete_file(index + 1))
   }
 
@@ -53,5 +54,5 @@ pub fn LessonDraft.to_lesson(self, now: Minute) -> Lesson {
 fn FileDraft.to_file(self) -> LessonFile? {
   if @name.is_blank() { return none }
   FileDraft { id, name, size, can_resume, is_on_stick } = self
-  LessonFile { id, name: name.trim(), size: try read_size(size), can_resume, is_on_stick }
+  LessonFile { id, name: name.trim(), size: try read_size(size.value()), can_resume, is_on_stick }
 }

@@ -1,5 +1,6 @@
 // The school's usual power hours and the cuts that interrupt them, and likewise the hours when
 // somebody is at the computer, and the absences.
+import editing { Draft }
 import icons { Icon }
 import messages
 import time { Date, TimeOfDay }
@@ -40,15 +41,44 @@ table reworded(subject: Subject, wording: Say) -> Say {
 
 fn Subject.says(self, wording: Say) -> Text { say(reworded(self, wording)) }
 
+data PeriodDraft {
+  days: List<Weekday> = [0, 1, 2, 3, 4],
+  from: Draft<TimeOfDay> = Draft<TimeOfDay>.blank(),
+  to: Draft<TimeOfDay> = Draft<TimeOfDay>.blank(),
+}
+
+data OneOffDraft {
+  first_day: Draft<Date> = Draft<Date>.blank(),
+  last_day: Draft<Date> = Draft<Date>.blank(),
+  from: Draft<TimeOfDay> = Draft<TimeOfDay>.blank(),
+  to: Draft<TimeOfDay> = Draft<TimeOfDay>.blank(),
+}
+
+data Drafts { period: PeriodDraft = PeriodDraft {}, one_off: OneOffDraft = OneOffDraft {} }
+
+// They're kept here so that what's typed outlasts a look at another screen.
+var power_drafts = Drafts {}
+var presence_drafts = Drafts {}
+
 pub view HoursScreen() {
   live power = school.current.power
   live presence = school.current.presence
 
-  <Hours subject={:power} weekly={@power.periods} one_offs={@power.cuts}/>
-  <Hours subject={:presence} weekly={@presence.periods} one_offs={@presence.absences}/>
+  <Hours
+    subject={:power}
+    weekly={@power.periods}
+    one_offs={@power.cuts}
+    drafts={edit @power_drafts}
+  />
+  <Hours
+    subject={:presence}
+    weekly={@presence.periods}
+    one_offs={@presence.absences}
+    drafts={edit @presence_drafts}
+  />
 }
 
-view Hours(subject: Subject, weekly: [Period], one_offs: [Span]) {
+view Hours(subject: Subject, weekly: [Period], one_offs: [Span], edit drafts: Drafts) {
   live periods = weekly.sorted_by(it => (it.days.min() else 0, it.from))
   live coming = one_offs.filter(it => it.to > school.now).sorted_by(it => it.from)
 
@@ -64,7 +94,7 @@ view Hours(subject: Subject, weekly: [Period], one_offs: [Span]) {
           <Listed entry={subject.weekly(period)} label={describe(period)}/>
         }
       </ul>
-      <PeriodForm subject={subject}/>
+      <PeriodForm subject={subject} draft={edit @drafts.period}/>
     </section>
     <section class="panel {if subject == :power { "cuts" } else { "absences" }}">
       <h3>{subject.says(:cuts)}</h3>
@@ -75,7 +105,7 @@ view Hours(subject: Subject, weekly: [Period], one_offs: [Span]) {
           <Listed entry={subject.one_off(span)} label={label}/>
         }
       </ul>
-      <OneOffForm subject={subject}/>
+      <OneOffForm subject={subject} draft={edit @drafts.one_off}/>
     </section>
   </div>
 }
@@ -105,22 +135,30 @@ view Listed(entry: Entry, label: Str) {
   </li>
 }
 
-view PeriodForm(subject: Subject) {
-  var days: List<Weekday> = [0, 1, 2, 3, 4]
-  var from: TimeOfDay? = none
-  var to: TimeOfDay? = none
+view PeriodForm(subject: Subject, edit draft: PeriodDraft) {
   var is_refused = false
 
   fn toggle(day: Weekday) {
-    if @days.has(day) { @days.retain(other => other != day) } else { @days.push(day) }
+    if @draft.days.has(day) {
+      @draft.days.retain(other => other != day)
+    } else {
+      @draft.days.push(day)
+    }
   }
 
   fn add() {
-    if @from is some(first) and @to is some(last) and not @days.is_empty() {
-      period = Period { days: @days.sorted(), from: minute_of_day(first), to: minute_of_day(last) }
+    if @draft.from.value() is some(first)
+        and @draft.to.value() is some(last)
+        and not @draft.days.is_empty() {
+      period = Period {
+        days: @draft.days.sorted(),
+        from: minute_of_day(first),
+        to: minute_of_day(last),
+      }
+
       entry = subject.weekly(period)
       school.change(diary => diary.put(entry))
-      (@from, @to, @is_refused) = (none, none, false)
+      (@draft, @is_refused) = (PeriodDraft { days: @draft.days }, false)
     } else {
       @is_refused = true
     }
@@ -132,7 +170,7 @@ view PeriodForm(subject: Subject) {
         <button
           type="button"
           aria-label={if subject == :presence { say(:there_on(words.weekday(day))) } else { none }}
-          aria-pressed={@days.has(Weekday(day))}
+          aria-pressed={@draft.days.has(Weekday(day))}
           on.click={toggle(day)}
         >
           {words.weekday(day)}
@@ -140,8 +178,8 @@ view PeriodForm(subject: Subject) {
       }
     </div>
     <div class="fields">
-      <label>{subject.says(:on_at)}<input type="time" value={edit @from}/></label>
-      <label>{subject.says(:off_at)}<input type="time" value={edit @to}/></label>
+      <label>{subject.says(:on_at)}<input type="time" value={edit @draft.from}/></label>
+      <label>{subject.says(:off_at)}<input type="time" value={edit @draft.to}/></label>
     </div>
     <small class="muted">{say(:all_day)}</small>
     if @is_refused {
@@ -151,20 +189,16 @@ view PeriodForm(subject: Subject) {
   </form>
 }
 
-view OneOffForm(subject: Subject) {
-  var first_day: Date? = none
-  var last_day: Date? = none
-  var from: TimeOfDay? = none
-  var to: TimeOfDay? = none
+view OneOffForm(subject: Subject, edit draft: OneOffDraft) {
   var is_refused = false
 
   fn add() {
-    if read_minute(@first_day, @from) is some(first)
-        and read_minute(@last_day, @to) is some(last)
+    if read_minute(@draft.first_day.value(), @draft.from.value()) is some(first)
+        and read_minute(@draft.last_day.value(), @draft.to.value()) is some(last)
         and last > max(first, school.now) {
       entry = subject.one_off(Span { from: first, to: last })
       school.change(diary => diary.put(entry))
-      (@first_day, @last_day, @from, @to, @is_refused) = (none, none, none, none, false)
+      (@draft, @is_refused) = (OneOffDraft {}, false)
     } else {
       @is_refused = true
     }
@@ -172,10 +206,10 @@ view OneOffForm(subject: Subject) {
 
   <form class="inset" on.submit={add()}>
     <div class="fields">
-      <label>{subject.says(:cut_day)}<input type="date" value={edit @first_day}/></label>
-      <label>{subject.says(:cut_at)}<input type="time" value={edit @from}/></label>
-      <label>{subject.says(:back_day)}<input type="date" value={edit @last_day}/></label>
-      <label>{subject.says(:back_at)}<input type="time" value={edit @to}/></label>
+      <label>{subject.says(:cut_day)}<input type="date" value={edit @draft.first_day}/></label>
+      <label>{subject.says(:cut_at)}<input type="time" value={edit @draft.from}/></label>
+      <label>{subject.says(:back_day)}<input type="date" value={edit @draft.last_day}/></label>
+      <label>{subject.says(:back_at)}<input type="time" value={edit @draft.to}/></label>
     </div>
     if @is_refused {
       <p class="alert danger" role="alert">{subject.says(:bad_cut)}</p>
