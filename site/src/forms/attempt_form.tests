@@ -1,6 +1,8 @@
 import test_tabs { BrowserTab, css, role }
 import ../rules/samples { at }
-import ../visits { open_school, skip_to }
+import ../visits {
+  lesson, listed, on_stick_list, open_on_tuesday, open_school, skip_to, wait_minutes,
+}
 
 with test_tabs
 
@@ -31,4 +33,47 @@ test "what can't be read outlasts a choice of outcome, and stops the save until 
   tab.click("Save attempt")
   speed = if outcome == "Finished" { 400 } else { 300 }
   expect squares_show(tab, ["Thursday 08:00: {speed} MB/h", "Thursday 09:00: {speed} MB/h"])
+}
+
+fn break_course_at_900() -> BrowserTab {
+  tab = open_on_tuesday([lesson("Course", 300, at(2, "08:00"), can_resume: true)])
+  tab.click("Time it: Course")
+  wait_minutes(50)
+  tab.click("It broke")
+  tab.type("Whole size in MB", "900")
+  tab.type("MB it had reached", "250")
+  tab
+}
+
+test "a size that's corrected in the stopwatch's form reaches the plan" {
+  tab = break_course_at_900()
+  said = tab.texts(css("dialog [role=status]"))
+  tab.click("Save attempt")
+  expect on_stick_list(tab) == ["Course"] and listed(tab).is_empty()
+  expect tab.is_visible("900 MB · can resume · 250 MB already here")
+  expect tab.has_text(css(".reason"), "too big")
+  expect said == ["Saving will change the size of Course in its lesson, from 300 MB to 900 MB."]
+}
+
+test "a corrected size changes nothing if the form is canceled" {
+  tab = break_course_at_900()
+  tab.click("Cancel")
+  tab.click("Lessons")
+  expect tab.texts(css("article small")) == ["300 MB · can resume"]
+}
+
+test "correcting only an attempt's length leaves a size that its file has been given since" {
+  tab = break_course_at_900()
+  tab.click("Save attempt")
+  tab.click("Lessons")
+  tab.click("Change Course class")
+  tab.type("Size in MB of file 1", "1000")
+  tab.click("Save lesson")
+  tab.click("Diary")
+  tab.click("Correct the attempt of Tue, Mar 2, 08:00")
+  tab.type("and minutes", "45")
+  tab.click("Save attempt")
+  expect tab.texts(css("tbody td"))[2..4] == ["900 MB", "45 min"]
+  tab.click("Lessons")
+  expect tab.texts(css("article small")) == ["1 GB · can resume · 250 MB already here"]
 }
