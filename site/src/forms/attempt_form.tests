@@ -1,7 +1,11 @@
+import json
 import test_tabs { BrowserTab, css, role }
-import ../rules/samples { at }
+import ../rules/attempts { Attempt }
+import ../rules/diary { Diary, Timer }
+import ../rules/samples { at, broken }
 import ../visits {
-  lesson, listed, on_stick_list, open_on_tuesday, open_school, skip_to, wait_minutes,
+  lesson, listed, on_stick_list, open_on_tuesday, open_school, open_with, skip_to, usual_school,
+  wait_minutes,
 }
 
 with test_tabs
@@ -76,4 +80,68 @@ test "correcting only an attempt's length leaves a size that its file has been g
   expect tab.texts(css("tbody td"))[2..4] == ["900 MB", "45 min"]
   tab.click("Lessons")
   expect tab.texts(css("article small")) == ["1 GB · can resume · 250 MB already here"]
+}
+
+type Way = timed | logged | corrected
+type Choice = course | map | no_file
+type Hundreds = Int where 1 <= it <= 4
+type Entry = choose(Choice) | type_size(Hundreds)
+
+// Course is 300 MB, though its attempt has 200, and Map is 100 MB.
+fn open_form_for_course(way: Way) -> BrowserTab {
+  var diary =
+    usual_school([lesson("Course", 300, at(3, "09:00")), lesson("Map", 100, at(3, "10:00"))])
+  diary.attempts.push(Attempt {
+    ..broken(at(-1, "08:00"), 5, none),
+    size: 200_000,
+    file_id: "Course",
+  })
+
+  diary.timer = Timer { file_id: "Course", start: at(0, "08:50"), until: at(0, "09:30") }
+  tab = open_with(diary)
+  match way {
+    :timed => tab.click("It broke")
+    :logged => {
+      tab.click("Log an attempt")
+      tab.type("Which file?", "Course (Course class)")
+      tab.type("Started at", "08:00")
+      tab.type("and minutes", "5")
+    }
+    :corrected => {
+      tab.click("Diary")
+      tab.click("Correct the attempt of Sun, Feb 28, 08:00")
+    }
+  }
+
+  tab
+}
+
+test "whatever is entered, a file takes just a size that was typed for it, and the form says so first" (
+  way: Way,
+  entries: [Entry; 3],
+) {
+  tab = open_form_for_course(way)
+  var chosen = Choice.course, came = tab.value("Whole size in MB").to_float()
+  for entry in entries {
+    match entry {
+      :type_size(hundreds) => tab.type("Whole size in MB", "{hundreds * 100}")
+      :choose(choice) if choice != chosen => {
+        options = ["Course (Course class)", "Map (Map class)", "One that isn’t in a lesson"]
+        tab.type("Which file?", options[Int(choice)])
+        (chosen, came) = (choice, tab.value("Whole size in MB").to_float())
+      }
+      :choose(_) => {}
+    }
+  }
+
+  before: List<F64?> = [300.0, 100.0]
+  var expected = copy before
+  shown = tab.value("Whole size in MB").to_float()
+  if chosen != :no_file and shown != came { expected[Int(chosen)] = shown }
+  was_said = tab.has_text(css("dialog"), "Saving will change")
+
+  tab.click("Save attempt")
+  saved = json.decode<Diary>(tab.stored(:unsent, "diary") else "")
+  expect saved.lessons.map(it => some(F64(it.files[0].size / 1000))) == expected
+  expect was_said == (expected != before) and not tab.is_visible("Save attempt")
 }
