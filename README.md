@@ -28,6 +28,7 @@ The page downloads nothing itself. **Save a copy**, at its foot, writes the diar
 
 - **What's typed stays,** readable or not, when a button that isn't meant to change it is pressed. Choosing a file is meant to fill in its size and what was already there. The forms under **Hours** keep their entries through a look at another screen, all but a date or a time that's half typed.
 - **A form saves what it shows, or refuses.** It isn't saved while a field that it shows can't be read. "MB it had reached" is hidden while the outcome is Finished, and then keeps its text but doesn't count.
+- **A corrected size.** If the whole size is changed in the form of an attempt at a lesson's file, new or corrected, saving gives the file that size too, and the form says so beforehand. A save that leaves that field as it came changes no file. Deleting the attempt doesn't bring the old size back.
 
 ## When somebody is there
 

@@ -19,7 +19,12 @@ pub view AttemptForm(initial: AttemptDraft, on.saved, on.close) {
       return
     }
 
-    school.change(diary => diary.put(:attempt(attempt)))
+    corrected = @draft.corrected_size()
+    school.change(diary => {
+      diary.put(:attempt(attempt))
+      if attempt.file_id is some(id) and corrected is some(size) { diary.set_size(id, size) }
+    })
+
     on.saved()
     announce(attempt.outcome)
     on.close()
@@ -56,10 +61,10 @@ fn announce(outcome: Outcome) {
 
 view FileFields(edit draft: AttemptDraft) {
   live wanted = school.plan.advice.map(advice => advice.need)
+  live file = school.current.file(@draft.file_id else "")
 
   fn fill_in_file() {
-    file = school.current.file(@draft.file_id else "") else return
-    @draft.choose_file(file, school.current.attempts)
+    if @file is some(file) { @draft.choose_file(file, school.current.attempts) }
   }
 
   if not @wanted.is_empty() or @draft.file_id is not none {
@@ -88,6 +93,11 @@ view FileFields(edit draft: AttemptDraft) {
       on.input={@draft.is_resumed_unseen = false}
     />
   </div>
+  if @file is some(file) and @draft.corrected_size() is some(size) and size != file.size {
+    <p class="alert" role="status">
+      {say(:resizes(file.name, words.size(file.size), words.size(size)))}
+    </p>
+  }
   <label>
     <input type="checkbox" checked={edit @draft.is_resumed_unseen}/>{say(:resumed_unseen)}
   </label>
@@ -168,41 +178,42 @@ table explain(problem: Problem) -> Say {
   :bad_reached              => :bad_reached
 }
 
-table Say                        | text: Literal? {
-  title                          | `How did the download go?`
-  lesson_file                    | `Which file?`
-  other_file                     | `One that isn’t in a lesson`
-  name                           | `Name (optional)`
-  size                           | `Whole size in MB`
-  size_hint                      | `1 GB is 1000 MB.`
-  resumed_from                   | `MB already there`
-  resumed_hint                   | `Only if it was resumed.`
-  resumed_unseen                 | `It was resumed, and nobody saw from where`
-  date                           | `Day`
-  clock                          | `Started at`
-  hours                          | `Hours it ran`
-  minutes                        | `and minutes`
-  end_unseen                     | `Nobody saw it end, so its length is a guess`
-  was_end_seen                   | `Did anybody see it end?`
-  seen                           | `Yes, somebody saw`
-  not_seen                       | `No, nobody saw`
-  outcome                        | `How it ended`
-  reached                        | `MB it had reached`
-  broken_hint                    | `Leave this blank if nobody saw. The drop still counts.`
-  stopped_hint                   | `A pause or a power cut isn’t counted as a drop.`
-  cancel                         | `Cancel`
-  save                           | `Save attempt`
-  saved                          | `It’s in the diary.`
-  saved_break                    | `It’s in the diary. A broken attempt is evidence too.`
-  unreadable_size(typed: Text)   | `“{typed}” can’t be read. Give just the number of MB, such as 1400 or 2.5.`
-  unreadable_length(typed: Text) | `“{typed}” can’t be read. Give the hours and the minutes as whole numbers.`
-  no_size                        | `Give the file’s size, from 0.01 MB to a million.`
-  no_start                       | `Give the day and the time when it started.`
-  no_answer                      | `Say whether anybody saw it end.`
-  bad_length                     | `Say how long it ran, from a minute to three days.`
-  in_future                      | `That would end in the future. Check the start and how long it ran.`
-  bad_resumed_from               | `What was already there has to be from 0 to less than the whole size.`
-  bad_reached                    | `What it reached has to be between what was already there and the whole size.`
+table Say                                   | text: Literal? {
+  title                                     | `How did the download go?`
+  lesson_file                               | `Which file?`
+  other_file                                | `One that isn’t in a lesson`
+  name                                      | `Name (optional)`
+  size                                      | `Whole size in MB`
+  size_hint                                 | `1 GB is 1000 MB.`
+  resizes(name: Text, from: Text, to: Text) | `Saving will change the size of {name} in its lesson, from {from} to {to}.`
+  resumed_from                              | `MB already there`
+  resumed_hint                              | `Only if it was resumed.`
+  resumed_unseen                            | `It was resumed, and nobody saw from where`
+  date                                      | `Day`
+  clock                                     | `Started at`
+  hours                                     | `Hours it ran`
+  minutes                                   | `and minutes`
+  end_unseen                                | `Nobody saw it end, so its length is a guess`
+  was_end_seen                              | `Did anybody see it end?`
+  seen                                      | `Yes, somebody saw`
+  not_seen                                  | `No, nobody saw`
+  outcome                                   | `How it ended`
+  reached                                   | `MB it had reached`
+  broken_hint                               | `Leave this blank if nobody saw. The drop still counts.`
+  stopped_hint                              | `A pause or a power cut isn’t counted as a drop.`
+  cancel                                    | `Cancel`
+  save                                      | `Save attempt`
+  saved                                     | `It’s in the diary.`
+  saved_break                               | `It’s in the diary. A broken attempt is evidence too.`
+  unreadable_size(typed: Text)              | `“{typed}” can’t be read. Give just the number of MB, such as 1400 or 2.5.`
+  unreadable_length(typed: Text)            | `“{typed}” can’t be read. Give the hours and the minutes as whole numbers.`
+  no_size                                   | `Give the file’s size, from 0.01 MB to a million.`
+  no_start                                  | `Give the day and the time when it started.`
+  no_answer                                 | `Say whether anybody saw it end.`
+  bad_length                                | `Say how long it ran, from a minute to three days.`
+  in_future                                 | `That would end in the future. Check the start and how long it ran.`
+  bad_resumed_from                          | `What was already there has to be from 0 to less than the whole size.`
+  bad_reached                               | `What it reached has to be between what was already there and the whole size.`
 }
 
 Say is translated

@@ -25,6 +25,7 @@ pub data AttemptDraft {
   hours: Draft<u16> = Draft<u16>.blank(),
   minutes: Draft<u16> = Draft<u16>.blank(),
   size: Draft<Megabytes> = Draft<Megabytes>.blank(),
+  size_filled_in: Megabytes? = none,  // What that field came with.
   outcome: Outcome = :finished,
   resumed_from: Draft<Megabytes> = Draft<Megabytes>.blank(),
   is_resumed_unseen: Bool = false,
@@ -54,6 +55,7 @@ pub fn AttemptDraft.from(attempt: Attempt) -> AttemptDraft {
     hours: Draft.of(u16(attempt.minutes / 60)),
     minutes: Draft.of(u16(attempt.minutes % 60)),
     size: Draft.of(in_megabytes(attempt.size)),
+    size_filled_in: in_megabytes(attempt.size),
     outcome: attempt.outcome,
     resumed_from: Draft.of(in_megabytes(attempt.resumed_from)),
     is_resumed_unseen: attempt.is_resumed_unseen,
@@ -135,7 +137,7 @@ fn AttemptDraft.set_length(edit self, length: Length) {
 }
 
 pub fn AttemptDraft.choose_file(edit self, file: LessonFile, attempts: [Attempt]) {
-  (@file_id, @name) = (file.id, file.name)
+  (@file_id, @name, @size_filled_in) = (file.id, file.name, in_megabytes(file.size))
   @size.set(in_megabytes(file.size))
 
   // Until it's given a start, an attempt is taken to be the latest.
@@ -143,6 +145,11 @@ pub fn AttemptDraft.choose_file(edit self, file: LessonFile, attempts: [Attempt]
   earlier = attempts.filter(other => other.id != @id and other.start <= start)
   @resumed_from.set(in_megabytes(file.kept(earlier)))
   @is_resumed_unseen = file.may_have_kept_more(earlier)
+}
+
+// The size that saving gives the attempt's file, or none if that field is as it came.
+pub fn AttemptDraft.corrected_size(self) -> FileSize? {
+  if @size.value() == @size_filled_in { none } else { read_size(@size.value()) }
 }
 
 pub fn AttemptDraft.to_attempt(self, now: Minute) -> Attempt {

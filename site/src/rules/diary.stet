@@ -1,6 +1,6 @@
 // All that a school writes down. Everything else on the page is worked out from this.
 import json { Json }
-import ./attempts { Attempt }
+import ./attempts { Attempt, FileSize }
 import ./lessons { Lesson, LessonFile }
 import ./power { Period, Power }
 import ./presence { Presence }
@@ -147,6 +147,14 @@ pub fn Diary.start_ahead_of(self, now: Minute) -> Minute? {
 }
 
 pub fn Diary.timed_file(self) -> LessonFile? { @file(try @timer?.file_id) }
+
+pub fn Diary.set_size(edit self, file_id: Str, size: FileSize) {
+  for edit lesson in @lessons {
+    for edit file in lesson.files {
+      if file.id == file_id { file.size = size }
+    }
+  }
+}
 
 pub fn Diary.set_on_stick(edit self, file_id: Str, is_on_stick: Bool) {
   for edit lesson in @lessons {
