@@ -1,6 +1,10 @@
-import test_tabs { BrowserTab, css }
-import ../rules/samples { at }
-import ../visits { lesson, listed, on_stick_list, open_on_tuesday, wait_minutes }
+import test_tabs { BrowserTab, css, open_tab }
+import ../rules/attempts { Attempt }
+import ../rules/diary { Timer }
+import ../rules/samples { at, broken, finished, span }
+import ../visits {
+  lesson, listed, on_stick_list, open_on_tuesday, open_with, usual_school, wait_minutes,
+}
 
 with test_tabs
 
@@ -44,4 +48,57 @@ test "a file that replaces one on a stick is planned" {
   tab.click("Save lesson")
   tab.click("Plan")
   expect listed(tab) == ["Map: Today 08:00 until 08:55"]
+}
+
+type Past = untouched | downloaded | on_a_stick | partly_here | running | dropped_in_another_tab
+
+// Returns what the lessons and the plan show once Song's row has been typed over, or else removed
+// and added again.
+fn after_changing_song(past: Past, name: Str, megabytes: Str, is_removed: Bool) -> List<Text> {
+  var diary = usual_school([lesson("Song", 600, at(3, "09:00"), can_resume: true)])
+  start = at(-6, "08:00")
+  match past {
+    :untouched => {}
+    :downloaded | :dropped_in_another_tab =>
+      diary.attempts.push(Attempt { ..finished(start + 1, 120, 600), file_id: "Song" })
+    :on_a_stick => diary.lessons[0].files[0].is_on_stick = true
+    :partly_here => diary.attempts.push(Attempt { ..broken(start + 1, 8, 40), file_id: "Song" })
+    :running => {
+      (from, later) = (at(0, "08:50"), span(1, "08:00", "10:00"))
+      diary.timer = Timer { file_id: "Song", start: from, until: from + 90, later: [later] }
+    }
+  }
+
+  tab = open_with(diary)
+  type_over_song(tab, name, megabytes)
+  if past == :dropped_in_another_tab {
+    other = open_tab("/")
+    other.click("Lessons")
+    other.click("Delete Song class")
+    other.close()
+  }
+
+  if is_removed {
+    tab.click("Remove file 1")
+    tab.click("Add another file")
+    tab.type("File 1", name)
+    tab.type("Size in MB of file 1", megabytes)
+    tab.click("File 1 can resume after a drop")
+  }
+
+  tab.click("Save lesson")
+  lessons = tab.texts(css("article li"))
+  tab.click("Plan")
+  plan = tab.texts(css(".running, .sitting, .sticks"))
+  tab.close()
+  lessons + plan
+}
+
+test "whatever a file has been through, just a new name and size together start it afresh" {
+  past = Past.all[each(0..Past.all.size)]
+  (name, is_new_name) = each(("Film", true), (" Song ", false))
+  (megabytes, is_new_size) = each(("100", true), ("600.0", false))
+  is_like_a_new_file = after_changing_song(past, name, megabytes, false)
+    == after_changing_song(past, name, megabytes, true)
+  expect is_like_a_new_file == (past == :untouched or (is_new_name and is_new_size))
 }
