@@ -29,6 +29,7 @@ The page downloads nothing itself. **Save a copy**, at its foot, writes the diar
 - **What's typed stays,** readable or not, when a button that isn't meant to change it is pressed. Choosing a file is meant to fill in its size and what was already there. The forms under **Hours** keep their entries through a look at another screen, all but a date or a time that's half typed.
 - **A form saves what it shows, or refuses.** It isn't saved while a field that it shows can't be read. "MB it had reached" is hidden while the outcome is Finished, and then keeps its text but doesn't count.
 - **A corrected size.** If the whole size is changed in the form of an attempt at a lesson's file, new or corrected, saving gives the file that size too, and the form says so beforehand. A save that leaves that field as it came changes no file. Deleting the attempt doesn't bring the old size back.
+- **A replaced file.** If one save of a lesson changes both a file's name and its size, from what its form came with, that's as if the file had been removed and another added. The old one's attempts stay in the diary as evidence. If only one changes, it's the same file. The page can't know what was meant, so the rule has a limit each way. Another file that has the same name or the same size, or that's typed in over two saves, takes on the old one's "Downloaded", stick and progress: remove the row and add one instead. And a file whose name and size are both corrected at once loses those: correct them in two saves.
 
 ## When somebody is there
 
@@ -78,7 +79,7 @@ While the stopwatch isn't running, each file on the stick list that has no sitti
 
 ## Its rules
 
-A file is *wanted* if its lesson hasn't begun, it isn't on a stick, and no attempt at it has finished. It keeps its attempts even if its name or size is changed. A *sitting* is one planned stretch of a file's download.
+A file is *wanted* if its lesson hasn't begun, it isn't on a stick, and no attempt at it has finished. It keeps its attempts unless one save changes both its name and its size. A *sitting* is one planned stretch of a file's download.
 
 | Rule | Proved | Only tested |
 |-|-|-|

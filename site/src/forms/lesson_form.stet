@@ -13,7 +13,12 @@ fn blank_draft() -> LessonDraft {
 }
 
 pub view LessonForm(editing: read Lesson? = none, on.close) {
-  var draft = if editing is some(lesson) { LessonDraft.from(lesson) } else { blank_draft() }
+  var draft = if editing is some(lesson) {
+    LessonDraft.from(lesson, () => page.uuid())
+  } else {
+    blank_draft()
+  }
+
   var problem: Problem? = none
 
   fn save() {

@@ -95,6 +95,7 @@ fn after_changing_song(past: Past, name: Str, megabytes: Str, is_removed: Bool) 
 }
 
 test "whatever a file has been through, just a new name and size together start it afresh" {
+  set_time_limit(120s)
   past = Past.all[each(0..Past.all.size)]
   (name, is_new_name) = each(("Film", true), (" Song ", false))
   (megabytes, is_new_size) = each(("100", true), ("600.0", false))

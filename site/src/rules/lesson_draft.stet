@@ -7,11 +7,11 @@ import ./week { Minute, clock_of, date_of, read_minute }
 
 // Unless someone says otherwise, a file is taken to be the harder kind.
 pub data FileDraft {
-  key id: Text,
+  key id: Text,  // No file has it yet. It goes to this row's, if that turns out to be a new one.
+  original: LessonFile? = none,  // The file that the row came with.
   name: Text = "",
   size: Draft<Megabytes> = Draft<Megabytes>.blank(),
   can_resume: Bool = false,
-  is_on_stick: Bool = false,
 }
 
 pub data LessonDraft {
@@ -25,10 +25,13 @@ pub data LessonDraft {
 // Files are numbered from 1, as the form shows them.
 pub type Problem = no_title | no_start | in_past | no_files | incomplete_file(number: Int)
 
-pub fn LessonDraft.from(lesson: Lesson) -> LessonDraft {
-  files = lesson.files.map(file => {
-    LessonFile { id, name, size, can_resume, is_on_stick } = file
-    FileDraft { id, name, size: Draft.of(in_megabytes(size)), can_resume, is_on_stick }
+pub fn LessonDraft.from(lesson: Lesson, new_id: fn() -> Text) -> LessonDraft {
+  files = lesson.files.map(file => FileDraft {
+    id: new_id(),
+    original: file,
+    name: file.name,
+    size: Draft.of(in_megabytes(file.size)),
+    can_resume: file.can_resume,
   })
 
   (date, clock) = (Draft.of(date_of(lesson.start)), Draft.of(clock_of(lesson.start)))
@@ -53,6 +56,11 @@ pub fn LessonDraft.to_lesson(self, now: Minute) -> Lesson {
 
 fn FileDraft.to_file(self) -> LessonFile? {
   if @name.is_blank() { return none }
-  FileDraft { id, name, size, can_resume, is_on_stick } = self
-  LessonFile { id, name: name.trim(), size: try read_size(size.value()), can_resume, is_on_stick }
+  size = try read_size(@size.value())
+  file = LessonFile { id: @id, name: @name.trim(), size, can_resume: @can_resume }
+
+  // With a new name and a new size it's another file, which has none of the old one's attempts.
+  original = @original else return file
+  if file.name != original.name.trim() and @size.value() != in_megabytes(original.size) { return file }
+  LessonFile { ..file, id: original.id, is_on_stick: original.is_on_stick }
 }
