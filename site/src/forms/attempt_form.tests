@@ -1,11 +1,11 @@
 import json
-import test_tabs { BrowserTab, css, role }
+import test_tabs { BrowserTab, css, open_tab, role, wait }
 import ../rules/attempts { Attempt }
 import ../rules/diary { Diary, Timer }
 import ../rules/samples { at, broken }
 import ../visits {
-  lesson, listed, on_stick_list, open_on_tuesday, open_school, open_with, skip_to, usual_school,
-  wait_minutes,
+  length_offered, lesson, listed, open_staffed, on_stick_list, open_on_tuesday, open_school,
+  open_with, skip_to, usual_school, wait_minutes,
 }
 
 with test_tabs
@@ -144,4 +144,58 @@ test "whatever is entered, a file takes just a size that was typed for it, and t
   saved = json.decode<Diary>(tab.stored(:unsent, "diary") else "")
   expect saved.lessons.map(it => some(F64(it.files[0].size / 1000))) == expected
   expect was_said == (expected != before) and not tab.is_visible("Save attempt")
+}
+
+// The power went at noon, and it's the next morning.
+fn pause_film_a_day_late() -> BrowserTab {
+  tuesday = open_on_tuesday([lesson("Film", 1500, at(3, "09:00"), can_resume: true)])
+  tuesday.click("Try it anyway: Film")
+  tuesday.close()
+  wait(24h)
+  tab = open_tab("/")
+  tab.click("We paused it")
+  tab.type("MB it had reached", "800")
+  tab
+}
+
+test "if the power went, yes asks for the length, so that the night gets no speed" {
+  tab = pause_film_a_day_late()
+  tab.click("No, nobody saw")
+  expect length_offered(tab) == "4 h 0 min"
+  tab.click("Yes, somebody saw")
+  expect tab.value("Hours it ran") == "" and tab.value("and minutes") == ""
+  expect tab.has_text(css("dialog"), "The power first went off on Tue, Mar 2 at 12:00.")
+  tab.click("Save attempt")
+  expect tab.has_text(css("dialog [role=alert]"), "Say how long it ran")
+
+  tab.type("Hours it ran", "4")
+  tab.click("Save attempt")
+  expect squares_show(tab, ["Tuesday 10:00: 200 MB/h", "Tuesday 11:00: 200 MB/h"])
+  expect tab.count(css(".square[data-shade]")) == 6
+}
+
+test "a typed length is taken after either answer, even the one that was on offer" {
+  (first, hours, then) = each(
+    ("", "24", "Yes, somebody saw"),
+    ("", "24", "No, nobody saw"),
+    ("No, nobody saw", "4", "Yes, somebody saw"),
+    ("Yes, somebody saw", "9", "No, nobody saw"),
+  )
+
+  tab = pause_film_a_day_late()
+  if not first.is_empty() { tab.click(first) }
+  tab.type("Hours it ran", hours)
+  tab.click(then)
+  tab.click("Save attempt")
+  tab.click("Diary")
+  expect tab.texts(css("tbody td"))[3].replace(" (nobody saw it end)", "") == "{hours} h"
+}
+
+test "if the power didn't go, yes offers all the time that it ran" {
+  tab = open_staffed(lesson("Film", 300, at(1, "11:00")), ["08:00-08:15"])
+  tab.click("Try it anyway: Film")
+  wait_minutes(60)
+  tab.click("It finished")
+  tab.click("Yes, somebody saw")
+  expect length_offered(tab) == "1 h 0 min" and not tab.has_text(css("dialog"), "The power first")
 }
