@@ -1,7 +1,7 @@
 import ./lessons { LessonFile }
 import ./power { Power }
 import ./presence { Presence }
-import ./samples { at, broken, period, span }
+import ./samples { at, broken, period, span, staffed_school }
 
 type Few = Int where 1 <= it <= 30
 
@@ -118,4 +118,33 @@ test "an answer leaves a length that was typed, and allows for a start that was 
   typed.answer(false)
   corrected.answer(false)
   expect (typed.length(), corrected.length()) == (65, 20)
+}
+
+test "in any school, no run of answers offers a length in which the power goes" (
+  seed: u32,
+  delay: u8,
+  held: u8,
+  ran: (Few, u8),
+  answers: [Bool; 3],
+) {
+  diary = staffed_school(seed)
+  start = at(0, "00:00") + diary.power.periods[0].from - 20 + delay
+  now = start + if ran.0 > 15 { (ran.0 - 15) * ran.1 } else { ran.0 * 4 }
+  timer = Timer { file_id: none, start, until: start + held }
+  var draft = AttemptDraft.timed("timed", timer, diary, now)
+  draft.size.set(5)
+  for was_seen in answers {
+    draft.answer(was_seen)
+    for minute in start + 1..start + draft.length() {
+      expect diary.power.is_on(minute) or not diary.power.is_on(minute - 1)
+    }
+
+    // With nothing on offer it can't be saved, and only a yes leaves it so.
+    if draft.length() == 0 {
+      expect was_seen and diary.power.goes_in(Span { from: start, to: now }) is not none
+      expect draft.to_attempt(now) fails Problem.bad_length
+    } else {
+      expect draft.to_attempt(now).minutes == draft.length()
+    }
+  }
 }
