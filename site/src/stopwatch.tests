@@ -529,12 +529,13 @@ test "a download that broke unseen is a drop at the end of its held time, and no
   expect tab.is_visible("Tuesday 08:00: 13%")
 }
 
-test "if somebody saw it end after all, the attempt has its whole length and a speed" {
+test "if somebody saw it end after all, the attempt has the length that they give, and a speed" {
   tab = come_back_to_song()
   tab.click("It finished")
   tab.click("No, nobody saw")
   tab.click("Yes, somebody saw")
-  expect length_offered(tab) == "24 h 0 min" and not tab.is_checked("No, nobody saw")
+  expect length_offered(tab) == " h  min" and not tab.is_checked("No, nobody saw")
+  tab.type("Hours it ran", "24")
   tab.click("Save attempt")
   tab.click("Diary")
   expect tab.texts(css("tbody td"))[3..6] == ["24 h", "4.1 MB/h", "Finished"]

@@ -119,6 +119,9 @@ view EndFields(edit draft: AttemptDraft) {
         </label>
       }
     </fieldset>
+    if question.is_answered and not @draft.is_end_unseen and question.power_went is some(minute) {
+      <p class="alert" role="status">{say(:power_went(words.date(minute), words.clock(minute)))}</p>
+    }
   } else {
     <label><input type="checkbox" checked={edit @draft.is_end_unseen}/>{say(:end_unseen)}</label>
   }
@@ -129,10 +132,22 @@ view TimeFields(edit draft: AttemptDraft) {
     <label>{say(:date)}<input type="date" value={edit @draft.date}/></label>
     <label>{say(:clock)}<input type="time" value={edit @draft.clock}/></label>
     <label>
-      {say(:hours)}<input inputmode="numeric" placeholder="0" value={edit @draft.hours}/>
+      {say(:hours)}
+      <input
+        inputmode="numeric"
+        placeholder="0"
+        value={edit @draft.hours}
+        on.input={@draft.is_length_typed = true}
+      />
     </label>
     <label>
-      {say(:minutes)}<input inputmode="numeric" placeholder="0" value={edit @draft.minutes}/>
+      {say(:minutes)}
+      <input
+        inputmode="numeric"
+        placeholder="0"
+        value={edit @draft.minutes}
+        on.input={@draft.is_length_typed = true}
+      />
     </label>
   </div>
 }
@@ -197,6 +212,7 @@ table Say                                   | text: Literal? {
   was_end_seen                              | `Did anybody see it end?`
   seen                                      | `Yes, somebody saw`
   not_seen                                  | `No, nobody saw`
+  power_went(date: Text, clock: Text)       | `The power first went off on {date} at {clock}. Say how long the download really ran.`
   outcome                                   | `How it ended`
   reached                                   | `MB it had reached`
   broken_hint                               | `Leave this blank if nobody saw. The drop still counts.`

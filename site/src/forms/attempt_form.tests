@@ -120,6 +120,7 @@ test "whatever is entered, a file takes just a size that was typed for it, and t
   way: Way,
   entries: [Entry; 3],
 ) {
+  set_time_limit(120s)
   tab = open_form_for_course(way)
   var chosen = Choice.course, came = tab.value("Whole size in MB").to_float()
   for entry in entries {

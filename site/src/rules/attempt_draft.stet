@@ -12,7 +12,7 @@ const clock_slack_minutes = 5
 
 // Whether anybody saw a timed download end. The stopwatch `ran` until its button was pressed, but
 // if nobody saw, it's taken to have ended by `latest_end`.
-pub data Question { ran: Span, latest_end: Minute, offered: Length, is_answered: Bool = false }
+pub data Question { ran: Span, power_went: Minute?, latest_end: Minute, is_answered: Bool = false }
 
 // A field that's tied to a plain number or date loses any text that doesn't read as one, as soon as
 // a button changes the page. A Draft keeps it.
@@ -24,6 +24,7 @@ pub data AttemptDraft {
   clock: Draft<TimeOfDay> = Draft<TimeOfDay>.blank(),
   hours: Draft<u16> = Draft<u16>.blank(),
   minutes: Draft<u16> = Draft<u16>.blank(),
+  is_length_typed: Bool = false,
   size: Draft<Megabytes> = Draft<Megabytes>.blank(),
   size_filled_in: Megabytes? = none,  // What that field came with.
   outcome: Outcome = :finished,
@@ -96,20 +97,35 @@ fn question_about(ran: Span, timer: Timer, diary: Diary) -> Question? {
       }
   }
 
+  // It has the first time that the power went, if it did.
+  claim if result is some(question) {
+    question.ran == ran and question.power_went == diary.power.goes_in(ran)
+  }
+
   power_went = diary.power.goes_in(ran)
   if power_went is none and diary.presence.first_alone(ran.from, ran.to) is none { return none }
   held_until = if timer.start < timer.until { timer.until } else { ran.to }
-  Question { ran, latest_end: min(power_went else ran.to, held_until), offered: length_of(ran) }
+  Question { ran, power_went, latest_end: min(power_went else ran.to, held_until) }
 }
 
-// The answer brings its own length, unless another has been typed.
+// Somebody who saw it end may have seen the power go, or stay on, so then there's nothing to offer.
+fn Question.offer(self, was_seen: Bool, start: Minute) -> Length? {
+  claim (result is none) == (was_seen and @power_went is not none)
+  claim if not was_seen and result is some(length) { length == 1 or start + length <= @latest_end }
+
+  whole = length_of(@ran)
+  if not was_seen { return (@latest_end - start).clamp(1, whole) }
+  if @power_went is none { whole } else { none }
+}
+
+// The answer brings its own length, unless one has been typed.
 pub fn AttemptDraft.answer(edit self, was_seen: Bool) {
   var question = @question else return
-  if (@length() catch _ { 0 }) == question.offered {
-    start = @start() else question.ran.from
-    whole = length_of(question.ran)
-    question.offered = if was_seen { whole } else { (question.latest_end - start).clamp(1, whole) }
-    @set_length(question.offered)
+  if not @is_length_typed {
+    match question.offer(was_seen, @start() else question.ran.from) {
+      some(length) => @set_length(length)
+      none => (@hours, @minutes) = (Draft<u16>.blank(), Draft<u16>.blank())
+    }
   }
 
   question.is_answered = true

@@ -89,14 +89,15 @@ test "the form doesn't ask if somebody was there throughout, and the power didn'
   expect timed_on_monday(start, start, at(0, end)).question is none
 }
 
-test "yes offers all the time that it ran, and no stops at the held time or when the power went" {
-  (start, held_until, now, if_seen, if_unseen) = each(
+test "yes offers all that it ran unless the power went, and no stops there or at the held time" {
+  (start, held_until, now, if_seen, if_unseen) = each<(Str, Str, Minute, Int?, Int)>(
     ("09:00", "09:00", at(0, "10:01"), 61, 61),
     ("09:00", "09:30", at(0, "10:01"), 61, 30),
     ("09:00", "10:30", at(0, "10:01"), 61, 61),
-    ("10:30", "10:30", at(0, "11:01"), 31, 30),
-    ("10:30", "11:30", at(0, "13:00"), 150, 30),
-    ("07:50", "07:50", at(9, "08:00"), 3 * 1440, 190),
+    ("10:30", "10:30", at(0, "11:01"), none, 30),
+    ("10:30", "11:30", at(0, "13:00"), none, 30),
+    ("07:50", "07:50", at(9, "08:00"), none, 190),
+    ("12:00", "12:00", at(4, "08:00"), 3 * 1440, 3 * 1440),
     ("10:10", "10:10", at(0, "10:10"), 1, 1),
   )
 
@@ -105,15 +106,21 @@ test "yes offers all the time that it ran, and no stops at the held time or when
   expect draft.to_attempt(now) fails Problem.no_answer
   for was_seen in [false, true, false] {
     draft.answer(was_seen)
+    if was_seen and if_seen is none {
+      expect draft.to_attempt(now) fails Problem.bad_length
+      continue
+    }
+
     attempt = draft.to_attempt(now)
     expect attempt.is_end_unseen == not was_seen
-    expect attempt.minutes == if was_seen { if_seen } else { if_unseen }
+    expect attempt.minutes == if was_seen { if_seen } else { some(if_unseen) }
   }
 }
 
 test "an answer leaves a length that was typed, and allows for a start that was corrected" {
   var typed = timed_on_monday("09:00", "09:30", at(0, "10:30")), corrected = copy typed
   typed.minutes.set(5)
+  typed.is_length_typed = true
   corrected.clock.set(clock_of(at(0, "09:10")))
   typed.answer(false)
   corrected.answer(false)

@@ -61,6 +61,9 @@ fn FileDraft.to_file(self) -> LessonFile? {
 
   // With a new name and a new size it's another file, which has none of the old one's attempts.
   original = @original else return file
-  if file.name != original.name.trim() and @size.value() != in_megabytes(original.size) { return file }
+  if file.name != original.name.trim() and @size.value() != in_megabytes(original.size) {
+    return file
+  }
+
   LessonFile { ..file, id: original.id, is_on_stick: original.is_on_stick }
 }
