@@ -4,8 +4,8 @@ import ./rules/lessons { Lesson }
 import ./rules/samples { at, finished }
 import ./visits {
   add_absence, add_cut, add_our_hours, bars, is_warning, length_offered, lesson, listed,
-  on_stick_list, open_on_tuesday, open_school, open_staffed, open_with, skip_to, wait_minutes,
-  weekday_mornings,
+  log_break_of_course, on_stick_list, open_on_tuesday, open_school, open_staffed, open_with,
+  skip_to, wait_minutes, weekday_mornings,
 }
 
 with test_tabs
@@ -215,6 +215,34 @@ test "a running file is flagged for as long as the time that it has couldn't fin
   tab.click("Plan")
   expect on_stick_list(tab) == ["Film"] and not is_warning(tab)
   expect listed(tab) == ["Course: Tomorrow 08:00 until 08:40"]
+}
+
+fn time_course_alone() -> BrowserTab {
+  tab = open_on_tuesday([lesson("Course", 600, at(3, "09:00"), can_resume: true)])
+  tab.click("Time it: Course")
+  tab
+}
+
+test "a break that's logged while the stopwatch runs doesn't hide that the file can't finish" {
+  tab = time_course_alone()
+  add_cut(tab, "2027-03-03", "08:00", "12:00")
+  wait_minutes(60)
+  log_break_of_course(tab, 60, 240)
+  expect is_warning(tab) and on_stick_list(tab) == ["Course"]
+  wait_minutes(55)
+  tab.reload()
+  expect is_warning(tab) and on_stick_list(tab) == ["Course"]
+  expect tab.is_visible("The plan keeps the line free until 10:00.")
+}
+
+// After the second, today's last 57 minutes carry 228 MB, which leaves 124 for tomorrow.
+test "nor does it make a sitting that's needed look like a second chance" {
+  (minutes, megabytes, by) = each((60, 240, "08:30"), (63, 248, "08:35"))
+  tab = time_course_alone()
+  wait_minutes(minutes)
+  log_break_of_course(tab, minutes, megabytes)
+  expect tab.texts(css(".instruction")) == ["Should be here by {by} if nothing breaks."]
+  expect not is_warning(tab) and on_stick_list(tab).is_empty()
 }
 
 // After the shortest cut Film would fit, but only until Course's attempt was saved. That cut leaves

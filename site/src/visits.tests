@@ -103,3 +103,14 @@ pub fn add_absence(tab: BrowserTab, date: Str, from: Str, to: Str, back_on: Str?
   tab.click("Add this absence")
   tab.click("Plan")
 }
+
+// With the stopwatch left running.
+pub fn log_break_of_course(tab: BrowserTab, minutes: Int, megabytes: Int) {
+  tab.click("Log an attempt")
+  tab.type("Which file?", "Course (Course class)")
+  tab.type("Started at", "08:00")
+  tab.type("and minutes", "{minutes}")
+  tab.click("Broke")
+  tab.type("MB it had reached", "{megabytes}")
+  tab.click("Save attempt")
+}

@@ -4,8 +4,8 @@ import ../rules/diary { Diary }
 import ../rules/lessons { Lesson }
 import ../rules/samples { at, broken, period, span, steady_weeks }
 import ../visits {
-  add_cut, add_our_hours, bars, is_warning, length_offered, lesson, listed, on_stick_list,
-  open_on_tuesday, open_staffed, open_with, skip_to, usual_school, wait_minutes,
+  add_cut, add_our_hours, bars, is_warning, length_offered, lesson, listed, log_break_of_course,
+  on_stick_list, open_on_tuesday, open_staffed, open_with, skip_to, usual_school, wait_minutes,
 }
 
 with test_tabs
@@ -138,6 +138,18 @@ test "a new cut takes back the time of arrival, and leaves the held time" {
   add_cut(tab, "2027-03-02", "09:00", "09:05")
   expect times(tab) == [no_telling, "The plan keeps the line free until 09:15."] and is_warning(tab)
   expect on_stick_list(tab) == ["Film"]
+}
+
+test "a break that's logged takes back the time of arrival, unless the rest still fits" {
+  (megabytes, is_late) = each((100, true), (240, false))
+  tab = open_on_tuesday([lesson("Course", 400, at(1, "09:45"), can_resume: true)])
+  tab.click("Try it anyway: Course")
+  expect times(tab) == held_until_here("09:40")
+  wait_minutes(60)
+  log_break_of_course(tab, 60, megabytes)
+  expect is_warning(tab) == is_late and on_stick_list(tab) == ["Course"]
+  expect times(tab)
+    == [if is_late { no_telling } else { held_until_here("09:40")[0] }, held_until_here("09:40")[1]]
 }
 
 // Today's known hours carry 480 MB, and tomorrow's first half hour the rest.
