@@ -3,7 +3,7 @@ import ./lessons { Lesson }
 import ./model { can_start, hours_from, most_fetched }
 import ./planner { make_plan }
 import ./power { Power }
-import ./samples { at, made_up_school, need, period, span, staffed_school, steady_weeks }
+import ./samples { at, break_of, made_up_school, need, period, span, staffed_school, steady_weeks }
 
 type Small = Int where 0 <= it <= 47
 
@@ -76,6 +76,7 @@ test "a running file is on the stick list just if it was there, or its time coul
   cut: (Small, Small),
   brought_forward: Small,
   absence: (Small, Small),
+  logged: [(Small, Small, Small?); 2],
 ) {
   is_staffed = each(false, true)
   var diary = if is_staffed { staffed_school(seed) } else { made_up_school(seed) }
@@ -97,14 +98,28 @@ test "a running file is on the stick list just if it was there, or its time coul
     diary.presence.absences.push(Span { from, to: from + 1 + absence.1 * 2 })
   }
 
+  // Each break is of this file or of any, and may end before its times, in them or after them.
+  for (when, length, progress) in logged[..each(0..3)] {
+    file = if length % 4 == 0 { diary.lessons[0].files[0] } else { started.need.file }
+    from = times[when % times.size].from - 40 + when
+    diary.attempts.push(break_of(file, from, 1 + length * 2, progress.map(it => it * 2)))
+  }
+
   // The held time counts whoever is there, and a kept sitting once somebody could start it.
   var counted = timer.later.filter_map(it => model.startable_part(it, diary.power, diary.presence))
-  counted.extend(times[timer.later.size..])
+  counted = model.still_counted(counted + times[timer.later.size..], id, diary.attempts)
+  hours = hours_from(diary.attempts)
   plan = make_plan(diary, timer.start + waited * 40)
   Advice { need: wanted, .. } = plan.advice_for(id) else return
-  falls_short =
-    most_fetched(counted, wanted, diary.power, hours_from(diary.attempts)) < wanted.remaining
+  falls_short = most_fetched(counted, wanted, diary.power, hours) < wanted.remaining
   was_listed = before.sticks().any(it => it.need.file.id == id)
   expect plan.sticks().any(it => it.need.file.id == id) == (was_listed or falls_short)
   expect plan.is_falling_short() == falls_short
+
+  // Its rows count on the held time that has power, and then on themselves.
+  rows = sittings_in(plan).filter(it => it.need.file.id == id)
+  ahead = model.still_counted(plan.held_time() + rows.map(it => it.span), id, diary.attempts)
+  for row in rows {
+    expect row.outlook.unbroken_finish == model.fetched_by(ahead, wanted, hours)
+  }
 }

@@ -2,7 +2,8 @@ import ./backup { read_backup, write_backup }
 import ./model { hours_from }
 import ./planner { make_plan, monday, school }
 import ./power { Power }
-import ./samples { at, need, period, span, staffed_school }
+import ./samples { at, break_of, need, period, span, staffed_school }
+import ./verdicts { Advice }
 import ./week { Span }
 
 // Returns the diary once its first file has been tried anyway.
@@ -93,4 +94,36 @@ test "the held time, the arrival and the warning agree with the model, and the f
   plan = make_plan(diary, now)
   expect plan.sticks().any(it => it.need == wanted) == is_wanted
   expect plan.timetable.bookings.all(it => it.file_id != wanted.file.id and until <= it.span.from)
+}
+
+test "once a break is logged, the arrival and the warning count only on the held time after it" (
+  seed: u32,
+  choice: Small,
+  delay: Small,
+  logged: (Small, Small, Small?),
+) {
+  var diary = staffed_school(seed)
+  pressed = at(0, "00:00") + diary.power.periods[0].from + delay * 2
+  before = make_plan(diary, pressed)
+  sticks = before.advice.filter(it => it.verdict is :stick(_))
+  if sticks.is_empty() { return }
+  tried_file = sticks[choice % sticks.size].need
+  timer = try_anyway(tried_file, before.timetable.conditions, pressed)
+  if timer.until == pressed { return }
+
+  (when, length, progress) = logged
+  diary.timer = copy timer
+  diary.attempts.push(
+    break_of(tried_file.file, pressed - 30 + when, 1 + length, progress.map(it => 50 + it))
+  )
+  now = pressed + length
+  Advice { need: wanted, .. } = make_plan(diary, now).advice_for(tried_file.file.id) else return
+  held = Span { from: pressed, to: timer.until }
+  is_here = model.still_counted([held], wanted.file.id, diary.attempts).any(rest => {
+    run = model.run_anyway(wanted.remaining, rest.from, diary.power, hours_from(diary.attempts))
+    run.1 is some(by) and by <= rest.to
+  })
+
+  expect stopwatch(diary, now)
+    == (held.to, if is_here { some(held.to) } else { none }, not is_here or held.to > wanted.due)
 }

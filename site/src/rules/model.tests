@@ -104,6 +104,29 @@ pub fn most_fetched(times: [Span], need: Need, power: Power, hours: [Hour]) -> I
   if need.file.can_resume { runs.sum() } else { runs.max() else 0 }
 }
 
+// What's left of these times once the minutes up to the end of each attempt at the file are gone.
+pub fn still_counted(times: [Span], file_id: Str, attempts: [Attempt]) -> List<Span> {
+  times.filter_map(span => {
+    minutes = List.filled_by(span.minutes(), index => span.from + index)
+    ends = attempts.filter(it => it.file_id == file_id).map(it => it.start + it.minutes)
+    Span { from: try minutes.first_where(minute => ends.all(end => end <= minute)), to: span.to }
+  })
+}
+
+// The first five-minute mark by which these times, taken in turn, would have fetched the file.
+pub fn fetched_by(times: [Span], need: Need, hours: [Hour]) -> Int? {
+  var fetched = 0
+  for span in times {
+    if not need.file.can_resume { fetched = 0 }
+    for minute in span.from..span.to {
+      fetched += hours[minute / 60 % 168].speed else 0
+      if fetched >= need.remaining { return minute - minute % 5 + 5 }
+    }
+  }
+
+  none
+}
+
 // When a file that's tried anyway gives up the line, and when it should be here. The power has to
 // go within three days.
 pub fn run_anyway(size: Int, pressed: Minute, power: Power, hours: [Hour]) -> (Minute, Minute?) {

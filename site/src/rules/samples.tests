@@ -31,6 +31,13 @@ pub fn broken(start: Minute, minutes: Int, megabytes: Int?) -> Attempt {
   attempt
 }
 
+// A break of this file, which had reached this percentage of it, or else wasn't watched.
+pub fn break_of(file: LessonFile, start: Minute, minutes: Int, percent: Int?) -> Attempt {
+  var attempt = Attempt { ..broken(start, minutes, none), file_id: file.id, size: file.size }
+  if percent is some(share) { attempt.reached = file.size * share / 100 }
+  attempt
+}
+
 pub fn span(day: Int, from: Str, to: Str) -> Span { Span { from: at(day, from), to: at(day, to) } }
 
 pub fn period(days: List<Weekday>, from: Str, to: Str) -> Period {
