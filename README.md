@@ -63,7 +63,8 @@ With no time held, or once it has run out, no sitting starts sooner than 15 minu
 
 The file's later sittings, second chances included, stay its own until the attempt is saved or discarded, and then the plan is worked out afresh. They're freed if the file is deleted or arrives. If **Time it** was pressed so early that the held time, even an empty one, ends by the first sitting's planned start, that sitting is kept too, as one of the later ones. Otherwise it's the one that's being timed, and its planned time isn't kept.
 
-- A file that was on the stick list when **Time it** was pressed stays there. Any running file is on it, with a warning on the stopwatch, while its held time and kept sittings couldn't finish it even if nothing broke. They're counted at the speeds that the plan counts on, past minutes included, wherever they have power and come before the lesson, and a file that can't resume needs one unbroken stretch of them. The minutes after a cut count whether or not anybody is there to restart it. It keeps its sittings either way.
+- A file that was on the stick list when **Time it** was pressed stays there. Any running file is on it, with a warning on the stopwatch, while its held time and kept sittings couldn't finish it even if nothing broke. They're counted at the speeds that the plan counts on, past minutes included until they're logged, wherever they have power and come before the lesson, and a file that can't resume needs one unbroken stretch of them. The minutes after a cut count whether or not anybody is there to restart it. It keeps its sittings either way.
+- Once a broken or paused attempt at the running file is logged, its held and kept minutes up to that attempt's end no longer count toward what's left. That goes for the warning, the stick list and every time of arrival, after **Time it** or **Try it anyway**. The held time doesn't move.
 - A later sitting is shown from its first mark at which a sitting could start, with the same end, or not at all if it has none. Only that part counts toward finishing the file, and all of it still goes to no other file. A mark whose five minutes have no power at all doesn't begin the count.
 - A later sitting isn't shown if any of that part loses its power or its known speed, or would end after the lesson starts. Whatever part of it comes before the lesson still goes to no other file, since this one is likely to want it back.
 - If the stopwatch runs on toward a later sitting, the 15 minutes apply to that too, and it's shown with a later start and the same end. If that's too short for a file that can't resume, its row says so, and never says to pause.
@@ -74,7 +75,7 @@ While the stopwatch isn't running, each file on the stick list that has no sitti
 
 - **The time.** The stopwatch says when the file should be here if nothing breaks, and the line is held until then. That's for what's left to fetch, from the minute of the press, at the speeds that the plan counts on, rounded up to a five-minute mark. An hour with no known speed counts for nothing. A time that isn't today has its date.
 - **No time.** If the power would go first, the line is held until it does, and the stopwatch says that it can't tell when the file will be here. It's the same after three days of unbroken power, since no attempt can be logged as longer.
-- **Later changes.** The held time never moves. The stopwatch takes back its time of arrival for as long as a new cut, slower speeds or a larger size mean that the file wouldn't be here by then, and gives none for a file that was deleted.
+- **Later changes.** The held time never moves. The stopwatch takes back its time of arrival for as long as a new cut, slower speeds, a larger size or a logged attempt mean that the file wouldn't be here by then, and gives none for a file that was deleted.
 - **The stick list.** The file stays on it while it's wanted and the stopwatch runs. While it's wanted, the stopwatch gives its usual warning if it has no time of arrival, or if that time, as rounded, is after the lesson starts.
 
 ## Its rules

@@ -219,7 +219,7 @@ fn sittings_for(advice: Advice, plan: Plan) -> List<Sitting> {
     :download(planned) => (planned, 0, false)
     :last_try(_, planned) => (planned, 0, true)
     :running(_) if not spans.is_empty() => (
-      Outlook(advice.need, plan.held_time() + spans, conditions),
+      Outlook.running(advice.need, plan.held_time() + spans, conditions),
       1,
       plan.timer?.is_last_try == true,
     )

@@ -44,23 +44,33 @@ pub fn try_anyway(need: Need, conditions: Conditions, now: Minute) -> Timer {
   Timer { file_id: need.file.id, start: now, until, is_tried_anyway: true }
 }
 
-// The end of the held time, if this much would be here by then with no break and no loss of power.
-pub fn arrival_of(remaining: FileSize, timer: Timer, conditions: Conditions) -> Minute? {
+// The end of the held time, if this much would be here by then with no break and no loss of power,
+// in the part of it that hasn't been logged.
+pub fn arrival_of(
+  remaining: FileSize,
+  logged_until: Int,
+  timer: Timer,
+  conditions: Conditions,
+) -> Minute? {
   claim result
-    == if is_here_by(remaining, timer.start, timer.until, conditions) {
-      some(timer.until)
-    } else {
-      none
-    }
+    == if logged_until < timer.until
+        and is_here_by(remaining, max(timer.start, logged_until), timer.until, conditions) {
+          some(timer.until)
+        } else {
+          none
+        }
 
-  power_goes = conditions.power.lasts_until(timer.start, timer.until)
-  fetched_at(remaining, timer.start, power_goes, conditions.forecast).map(_ => timer.until)
+  if logged_until >= timer.until { return none }
+  from = max(timer.start, logged_until)
+  power_goes = conditions.power.lasts_until(from, timer.until)
+  fetched_at(remaining, from, power_goes, conditions.forecast).map(_ => timer.until)
 }
 
 // The same for the file on the stopwatch, which may still be coming after its lesson has begun.
 pub fn timed_arrival(diary: Diary, conditions: Conditions) -> Minute? {
   file = try diary.timed_file()
-  arrival_of(file.size - file.kept(diary.attempts), try diary.timer, conditions)
+  remaining = file.size - file.kept(diary.attempts)
+  arrival_of(remaining, file.logged_until(diary.attempts), try diary.timer, conditions)
 }
 
 // When a download that runs from `from` has all of `size`, or none if that's after `to`.

@@ -73,6 +73,23 @@ pub fn LessonFile.may_have_kept_more(self, attempts: [Attempt]) -> Bool {
   @can_resume and latest.reached != @kept(attempts)
 }
 
+// When the last of its unfinished attempts ended. What came before then is in `kept`, or is lost,
+// so a running download can't count on that time again.
+pub fn LessonFile.logged_until(self, attempts: [Attempt]) -> Int {
+  claim every attempt in attempts {
+    if attempt.file_id == @id and attempt.outcome != :finished {
+      attempt.start + attempt.minutes <= result
+    }
+  }
+
+  claim result == 0 or any attempt in attempts {
+    attempt.file_id == @id and attempt.start + attempt.minutes == result
+  }
+
+  unfinished = attempts.filter(it => it.file_id == @id and it.outcome != :finished)
+  unfinished.map(it => it.start + it.minutes).max() else 0
+}
+
 // A file that's wanted for a lesson, and isn't here yet. If it was tried, that didn't finish.
 pub data Need {
   file: LessonFile,
@@ -80,6 +97,7 @@ pub data Need {
   due: Minute,
   remaining: FileSize,
   was_tried: Bool = false,
+  logged_until: Int = 0,  // No minute before this can fetch any of what remains.
 }
 
 pub spec fn Lesson.wants(self, file: LessonFile, attempts: [Attempt], now: Minute) -> Bool {
@@ -92,6 +110,7 @@ pub spec fn Need.is_for(self, lesson: Lesson, file: LessonFile, attempts: [Attem
     and @lesson == lesson.title
     and @due == lesson.start
     and @remaining + file.kept(attempts) == file.size
+    and @logged_until == file.logged_until(attempts)
     and @was_tried == any attempt in attempts { attempt.file_id == file.id }
 }
 
@@ -139,7 +158,15 @@ pub fn needs(lessons: [Lesson], attempts: [Attempt], now: Minute) -> List<Need> 
       if file.is_here(attempts) { continue }
       remaining = file.size - file.kept(attempts)
       was_tried = attempts.any(it => it.file_id == file.id)
-      found.push(Need { file, lesson: lesson.title, due: lesson.start, remaining, was_tried })
+      logged_until = file.logged_until(attempts)
+      found.push(Need {
+        file,
+        lesson: lesson.title,
+        due: lesson.start,
+        remaining,
+        was_tried,
+        logged_until,
+      })
     }
   }
 

@@ -182,7 +182,8 @@ fn later_or_stick(need: Need, usual: Line, goal: Goal) -> Verdict {
 
 fn why_flagged(need: Need, timer: Timer, conditions: Conditions) -> Reason? {
   if timer.is_tried_anyway {
-    arrival = arrival_of(need.remaining, timer, conditions) else return :falls_short
+    arrival =
+      arrival_of(need.remaining, need.logged_until, timer, conditions) else return :falls_short
     return if arrival > need.due { :falls_short } else { :tried_anyway }
   }
 
@@ -190,12 +191,12 @@ fn why_flagged(need: Need, timer: Timer, conditions: Conditions) -> Reason? {
   if timer.is_last_try { :being_tried } else { none }
 }
 
-// Past minutes count, since nobody knows yet what they fetched.
+// Past minutes count until they're logged, since nobody knows yet what they fetched.
 fn could_finish(need: Need, timer: Timer, conditions: Conditions) -> Bool {
   counted = Timer { ..timer, later: timer.later.filter_map(it => startable_part(it, conditions)) }
   end = max(timer.until, timer.later.map(span => span.to).max() else 0)
   var kilobytes = 0
-  for minute in timer.start..min(end, need.due) {
+  for minute in max(timer.start, need.logged_until)..min(end, need.due) {
     if counted.has(minute) and conditions.power.is_on(minute) {
       kilobytes += conditions.forecast.at(minute).safe_speed()
       if kilobytes >= need.remaining { return true }
