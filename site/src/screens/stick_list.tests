@@ -133,6 +133,34 @@ test "a file that the known hours can't finish has no time, and holds the line w
   expect listed(tab) == ["Song: Tomorrow 08:00 until 08:35"] and on_stick_list(tab) == ["Film"]
 }
 
+// The stopwatch's warning, and then the stick list's reason.
+fn warnings(tab: BrowserTab) -> List<Text> { tab.texts(css(".running [role=alert], .reason")) }
+
+const unknown_speed: List<Text> = [
+  "The speed is unknown for some of its time, so it can’t be counted on. Bring it on a memory stick.",
+  "It’s running, but the speed is unknown for some of its time, so it can’t be counted on.",
+]
+
+const too_slow: List<Text> = [
+  "Its time can’t finish it, even if nothing breaks. Bring it on a memory stick.",
+  "It’s running, but its time couldn’t finish it even if nothing broke.",
+]
+
+test "with an empty diary, a file that's tried anyway isn't said to be too slow" {
+  skip_to(at(1, "08:00"))
+  tab = open_with(Diary { ..usual_school([lesson("Song", 5, at(4, "09:00"))]), attempts: [] })
+  tab.click("Try it anyway: Song")
+  expect times(tab) == [no_telling, "The plan keeps the line free until 12:00."]
+  expect warnings(tab) == unknown_speed and on_stick_list(tab) == ["Song"]
+}
+
+test "it's only said that a file can't finish if its held time before the lesson is all known" {
+  (starts, is_known) = each(("11:00", false), ("10:01", false), ("10:00", true), ("09:00", true))
+  tab = open_on_tuesday([lesson("Film", 500, at(1, starts))])
+  tab.click("Try it anyway: Film")
+  expect warnings(tab) == if is_known { too_slow } else { unknown_speed }
+}
+
 test "a new cut takes back the time of arrival, and leaves the held time" {
   tab = try_film()
   add_cut(tab, "2027-03-02", "09:00", "09:05")
