@@ -98,6 +98,9 @@ test "a running file is on the stick list just if it was there, or its time coul
     diary.presence.absences.push(Span { from, to: from + 1 + absence.1 * 2 })
   }
 
+  // Deleted attempts can leave a kept sitting in an unknown hour.
+  if brought_forward % 4 == 1 { diary.attempts.remove_range(0, diary.attempts.size / 2) }
+
   // Each break is of this file or of any, and may end before its times, in them or after them.
   for (when, length, progress) in logged[..each(0..3)] {
     file = if length % 4 == 0 { diary.lessons[0].files[0] } else { started.need.file }
@@ -110,11 +113,13 @@ test "a running file is on the stick list just if it was there, or its time coul
   counted = model.still_counted(counted + times[timer.later.size..], id, diary.attempts)
   hours = hours_from(diary.attempts)
   plan = make_plan(diary, timer.start + waited * 40)
-  Advice { need: wanted, .. } = plan.advice_for(id) else return
+  Advice { need: wanted, verdict } = plan.advice_for(id) else return
   falls_short = most_fetched(counted, wanted, diary.power, hours) < wanted.remaining
   was_listed = before.sticks().any(it => it.need.file.id == id)
   expect plan.sticks().any(it => it.need.file.id == id) == (was_listed or falls_short)
   expect plan.is_falling_short() == falls_short
+  expect (verdict == :running(:falls_short))
+    == (falls_short and model.is_all_known(counted, wanted, diary.power, hours))
 
   // Its rows count on the held time that has power, and then on themselves.
   rows = sittings_in(plan).filter(it => it.need.file.id == id)

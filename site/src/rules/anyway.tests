@@ -117,13 +117,18 @@ test "once a break is logged, the arrival and the warning count only on the held
     break_of(tried_file.file, pressed - 30 + when, 1 + length, progress.map(it => 50 + it))
   )
   now = pressed + length
-  Advice { need: wanted, .. } = make_plan(diary, now).advice_for(tried_file.file.id) else return
+  Advice { need: wanted, verdict } =
+    make_plan(diary, now).advice_for(tried_file.file.id) else return
   held = Span { from: pressed, to: timer.until }
-  is_here = model.still_counted([held], wanted.file.id, diary.attempts).any(rest => {
-    run = model.run_anyway(wanted.remaining, rest.from, diary.power, hours_from(diary.attempts))
+  (counted, hours) =
+    (model.still_counted([held], wanted.file.id, diary.attempts), hours_from(diary.attempts))
+  is_here = counted.any(rest => {
+    run = model.run_anyway(wanted.remaining, rest.from, diary.power, hours)
     run.1 is some(by) and by <= rest.to
   })
 
-  expect stopwatch(diary, now)
-    == (held.to, if is_here { some(held.to) } else { none }, not is_here or held.to > wanted.due)
+  is_late = not is_here or held.to > wanted.due
+  expect stopwatch(diary, now) == (held.to, if is_here { some(held.to) } else { none }, is_late)
+  expect (verdict == :running(:falls_short))
+    == (is_late and model.is_all_known(counted, wanted, diary.power, hours))
 }

@@ -91,10 +91,19 @@ pub fn usable_times(power: Power, hours: [Hour], from: Minute, to: Minute) -> Li
   runs
 }
 
+fn usable_minutes(times: [Span], need: Need, power: Power) -> List<Int> {
+  minutes = times.flat_map(span => List.filled_by(span.minutes(), index => span.from + index))
+  minutes.filter(minute => minute < need.due and has_power(power, minute)).sorted()
+}
+
+// Whether the speed is known for all of these times that have power and come before the lesson.
+pub fn is_all_known(times: [Span], need: Need, power: Power, hours: [Hour]) -> Bool {
+  usable_minutes(times, need, power).all(minute => hours[minute / 60 % 168].speed is not none)
+}
+
 // The most of a file that these times could fetch before its lesson, if nothing broke.
 pub fn most_fetched(times: [Span], need: Need, power: Power, hours: [Hour]) -> Int {
-  minutes = times.flat_map(span => List.filled_by(span.minutes(), index => span.from + index))
-  usable = minutes.filter(minute => minute < need.due and has_power(power, minute)).sorted()
+  usable = usable_minutes(times, need, power)
   var runs = List<Int>()
   for index, minute in usable {
     if index == 0 or usable[index - 1] + 1 < minute { runs.push(0) }

@@ -181,6 +181,15 @@ fn later_or_stick(need: Need, usual: Line, goal: Goal) -> Verdict {
 }
 
 fn why_flagged(need: Need, timer: Timer, conditions: Conditions) -> Reason? {
+  // It's only said that it can't finish if the speed is known for all the held time that counts.
+  claim if result is some(:falls_short) {
+    every minute in timer.start..timer.until {
+      if need.logged_until <= minute < need.due and conditions.power.is_on(minute) {
+        conditions.forecast.at(minute).speed() is not none
+      }
+    }
+  }
+
   if timer.is_tried_anyway {
     arrival =
       arrival_of(need.remaining, need.logged_until, timer, conditions) else return :falls_short
