@@ -4,10 +4,6 @@ A page for a school whose connection is weak. Teachers log each download, finish
 
 It's written in Stet, whose pages are experimental. It has only been tried in Chromium, and on made-up data.
 
-## A question for the owner
-
-**What should Try it anyway do for a file that wouldn't be here before the power goes?** It may be too big, or the hours ahead may have no known speed. The page holds the line until the power goes, as **Time it** does, gives no time of arrival, and warns. It doesn't count on the next day's power, even for a file that resumes, since somebody would have to start it again. Pressed outside the power hours, it holds no time.
-
 ## Using it
 
 A first visit shows a made-up school, which is never saved. Press **Start our own diary**, and then:
@@ -64,6 +60,7 @@ With no time held, or once it has run out, no sitting starts sooner than 15 minu
 The file's later sittings, second chances included, stay its own until the attempt is saved or discarded, and then the plan is worked out afresh. They're freed if the file is deleted or arrives. If **Time it** was pressed so early that the held time, even an empty one, ends by the first sitting's planned start, that sitting is kept too, as one of the later ones. Otherwise it's the one that's being timed, and its planned time isn't kept.
 
 - A file that was on the stick list when **Time it** was pressed stays there. Any running file is on it, with a warning on the stopwatch, while its held time and kept sittings couldn't finish it even if nothing broke. They're counted at the speeds that the plan counts on, past minutes included until they're logged, wherever they have power and come before the lesson, and a file that can't resume needs one unbroken stretch of them. The minutes after a cut count whether or not anybody is there to restart it. It keeps its sittings either way.
+- If some of a flagged file's held or kept minutes that count have power and no known speed before the lesson, the stopwatch and the stick list say that the speed is unknown, so it can't be counted on. They still advise a stick, and don't say that it can't finish.
 - Once a broken or paused attempt at the running file is logged, its held and kept minutes up to that attempt's end no longer count toward what's left. That goes for the warning, the stick list and every time of arrival, after **Time it** or **Try it anyway**. The held time doesn't move.
 - A later sitting is shown from its first mark at which a sitting could start, with the same end, or not at all if it has none. Only that part counts toward finishing the file, and all of it still goes to no other file. A mark whose five minutes have no power at all doesn't begin the count.
 - A later sitting isn't shown if any of that part loses its power or its known speed, or would end after the lesson starts. Whatever part of it comes before the lesson still goes to no other file, since this one is likely to want it back.
@@ -74,7 +71,7 @@ The file's later sittings, second chances included, stay its own until the attem
 While the stopwatch isn't running, each file on the stick list that has no sitting listed has a **Try it anyway** button, which isn't printed. It starts the stopwatch for that file, and other files are planned around the time that it holds, even if that puts one on the stick list. The form, saving, **Discard** and "leave it running" are as they are after **Time it**. Nobody is told to pause it.
 
 - **The time.** The stopwatch says when the file should be here if nothing breaks, and the line is held until then. That's for what's left to fetch, from the minute of the press, at the speeds that the plan counts on, rounded up to a five-minute mark. An hour with no known speed counts for nothing. A time that isn't today has its date.
-- **No time.** If the power would go first, the line is held until it does, and the stopwatch says that it can't tell when the file will be here. It's the same after three days of unbroken power, since no attempt can be logged as longer.
+- **No time.** If the power would go first, the line is held until it does, and the stopwatch says that it can't tell when the file will be here. It's the same after three days of unbroken power, since no attempt can be logged as longer. It doesn't count on the next day's power, even for a file that resumes, since somebody would have to start it again. Pressed outside the power hours, it holds no time.
 - **Later changes.** The held time never moves. The stopwatch takes back its time of arrival for as long as a new cut, slower speeds, a larger size or a logged attempt mean that the file wouldn't be here by then, and gives none for a file that was deleted.
 - **The stick list.** The file stays on it while it's wanted and the stopwatch runs. While it's wanted, the stopwatch gives its usual warning if it has no time of arrival, or if that time, as rounded, is after the lesson starts.
 

@@ -31,6 +31,7 @@ pub fn explain(reason: Reason, item: Advice) -> Text {
     :being_tried => say(:being_tried)
     :tried_anyway => say(:tried_anyway)
     :falls_short => say(:falls_short)
+    :speed_unknown => say(:speed_unknown)
   }
 }
 
@@ -62,6 +63,7 @@ table Say                              | text: Literal? {
   being_tried                          | `Its last try is running now, and may not be enough.`
   tried_anyway                         | `It’s being tried anyway, and may not arrive in time.`
   falls_short                          | `It’s running, but its time couldn’t finish it even if nothing broke.`
+  speed_unknown                        | `It’s running, but the speed is unknown for some of its time, so it can’t be counted on.`
 }
 
 Say is translated

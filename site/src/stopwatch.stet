@@ -82,8 +82,10 @@ pub view RunningDownload(timer: Timer) {
         <strong>{words.leave_running(back, school.now)}</strong>
         <span class="printed">{words.printed_on(school.now)}</span>
       }
-      if school.plan.is_falling_short() {
-        <strong class="short" role="alert">{say(:falls_short)}</strong>
+      if school.plan.warning() is some(reason) {
+        <strong class="short" role="alert">
+          {say(if reason == :falls_short { :falls_short } else { :speed_unknown })}
+        </strong>
       }
     </p>
     <div class="row">
@@ -107,6 +109,7 @@ table Say                          | text: Literal? {
   no_arrival                       | `There’s no telling when it will be here.`
   held(when: Text)                 | `The plan keeps the line free until {when}.`
   falls_short                      | `Its time can’t finish it, even if nothing breaks. Bring it on a memory stick.`
+  speed_unknown                    | `The speed is unknown for some of its time, so it can’t be counted on. Bring it on a memory stick.`
   finished                         | `It finished`
   broke                            | `It broke`
   paused                           | `We paused it`

@@ -117,7 +117,7 @@ test "a running file is on the stick list just if it was there, or its time coul
   falls_short = most_fetched(counted, wanted, diary.power, hours) < wanted.remaining
   was_listed = before.sticks().any(it => it.need.file.id == id)
   expect plan.sticks().any(it => it.need.file.id == id) == (was_listed or falls_short)
-  expect plan.is_falling_short() == falls_short
+  expect (plan.warning() is not none) == falls_short
   expect (verdict == :running(:falls_short))
     == (falls_short and model.is_all_known(counted, wanted, diary.power, hours))
 

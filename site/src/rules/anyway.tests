@@ -15,7 +15,7 @@ fn tried(diary: Diary, now: Minute) -> Diary {
 // When the line is held until, when the file should be here, and whether the stopwatch warns.
 fn stopwatch(diary: Diary, now: Minute) -> (Minute?, Minute?, Bool) {
   plan = make_plan(diary, now)
-  (diary.timer?.until, timed_arrival(diary, plan.timetable.conditions), plan.is_falling_short())
+  (diary.timer?.until, timed_arrival(diary, plan.timetable.conditions), plan.warning() is not none)
 }
 
 // The 300 MB take 75 minutes, and so are here at 09:17.

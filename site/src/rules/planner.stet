@@ -7,7 +7,7 @@ import ./odds { slot_minutes }
 import ./presence { Ending }
 import ./sharing { Goal, Share, are_in_order, share_out }
 import ./timetable { Booking, Conditions, Timetable, are_in_turn }
-import ./verdicts { Advice }
+import ./verdicts { Advice, Reason }
 import ./week { Minute, Span, hour_of_week, last_minute }
 
 pub type Plan {
@@ -338,9 +338,11 @@ pub fn Plan.pause_at(self) -> Minute? {
   if timer.should_pause and can_resume and @held_ending() == :attended { timer.until } else { none }
 }
 
-// Whether the running file couldn't finish in the time that it has.
-pub fn Plan.is_falling_short(self) -> Bool {
-  @advice.any(it => it.verdict is :running(some(:falls_short)))
+// Why the running file can't be counted on to finish in the time that it has, or none if it can.
+pub fn Plan.warning(self) -> Reason? {
+  @advice
+    .first_where(it => it.verdict is :running(some(:falls_short | :speed_unknown)))
+    ?.stick_reason()
 }
 
 pub fn Plan.sticks(self) -> List<Advice> {

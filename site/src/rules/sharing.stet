@@ -7,7 +7,7 @@ import ./outlook { Outlook, percent_of }
 import ./search { Line, Target, days_planned, is_enough }
 import ./timetable { Booking, Conditions }
 import ./verdicts { Advice, Reason, Verdict }
-import ./week { Span, last_minute, minutes_a_day }
+import ./week { Minute, Span, last_minute, minutes_a_day }
 
 const least_last_try_percent = 50
 
@@ -190,28 +190,51 @@ fn why_flagged(need: Need, timer: Timer, conditions: Conditions) -> Reason? {
     }
   }
 
-  if timer.is_tried_anyway {
-    arrival =
-      arrival_of(need.remaining, need.logged_until, timer, conditions) else return :falls_short
-    return if arrival > need.due { :falls_short } else { :tried_anyway }
+  counted = minutes_counted(need, timer, conditions)
+  is_in_time = if timer.is_tried_anyway {
+    arrival_of(need.remaining, need.logged_until, timer, conditions) is some(by) and by <= need.due
+  } else {
+    could_finish(need, counted, conditions)
   }
 
-  if not could_finish(need, timer, conditions) { return :falls_short }
+  if not is_in_time {
+    is_known = counted.all(minute => conditions.forecast.at(minute).speed() is not none)
+    return if is_known { :falls_short } else { :speed_unknown }
+  }
+
+  if timer.is_tried_anyway { return :tried_anyway }
   if timer.is_last_try { :being_tried } else { none }
 }
 
-// Past minutes count until they're logged, since nobody knows yet what they fetched.
-fn could_finish(need: Need, timer: Timer, conditions: Conditions) -> Bool {
-  counted = Timer { ..timer, later: timer.later.filter_map(it => startable_part(it, conditions)) }
-  end = max(timer.until, timer.later.map(span => span.to).max() else 0)
-  var kilobytes = 0
-  for minute in max(timer.start, need.logged_until)..min(end, need.due) {
-    if counted.has(minute) and conditions.power.is_on(minute) {
-      kilobytes += conditions.forecast.at(minute).safe_speed()
-      if kilobytes >= need.remaining { return true }
-    } else if not need.file.can_resume {
-      kilobytes = 0
+// The running file's held and kept minutes that have power and come before its lesson. Past ones
+// count until they're logged, since nobody knows yet what they fetched.
+fn minutes_counted(need: Need, timer: Timer, conditions: Conditions) -> List<Minute> {
+  claim every minute in result {
+    need.logged_until <= minute < need.due and conditions.power.is_on(minute)
+  }
+
+  claim every minute in timer.start..timer.until {
+    if need.logged_until <= minute < need.due and conditions.power.is_on(minute) {
+      result.has(minute)
     }
+  }
+
+  usable = Timer { ..timer, later: timer.later.filter_map(it => startable_part(it, conditions)) }
+  end = max(timer.until, timer.later.map(span => span.to).max() else 0)
+  var minutes = List<Minute>()
+  for minute in max(timer.start, need.logged_until)..min(end, need.due) {
+    if usable.has(minute) and conditions.power.is_on(minute) { minutes.push(minute) }
+  }
+
+  minutes
+}
+
+fn could_finish(need: Need, minutes: [Minute], conditions: Conditions) -> Bool {
+  var kilobytes = 0
+  for index, minute in minutes {
+    if not need.file.can_resume and index > 0 and minutes[index - 1] + 1 < minute { kilobytes = 0 }
+    kilobytes += conditions.forecast.at(minute).safe_speed()
+    if kilobytes >= need.remaining { return true }
   }
 
   false
