@@ -83,7 +83,9 @@ pub fn LessonFile.logged_until(self, attempts: [Attempt]) -> Int {
   }
 
   claim result == 0 or any attempt in attempts {
-    attempt.file_id == @id and attempt.start + attempt.minutes == result
+    attempt.file_id == @id
+      and attempt.outcome != :finished
+      and attempt.start + attempt.minutes == result
   }
 
   unfinished = attempts.filter(it => it.file_id == @id and it.outcome != :finished)
