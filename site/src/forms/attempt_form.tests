@@ -175,6 +175,15 @@ test "if the power went, yes asks for the length, so that the night gets no spee
   expect tab.count(css(".square[data-shade]")) == 6
 }
 
+test "what no offers still ends when the power went if the start is corrected afterward" {
+  tab = pause_film_a_day_late()
+  tab.click("No, nobody saw")
+  tab.type("Started at", "08:30")
+  expect length_offered(tab) == "3 h 30 min"
+  tab.type("Day", "2027-03-03")
+  expect length_offered(tab) == "0 h 1 min"
+}
+
 test "a typed length is taken after either answer, even the one that was on offer" {
   (first, hours, then) = each(
     ("", "24", "Yes, somebody saw"),
