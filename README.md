@@ -41,7 +41,7 @@ Somebody is there in the weekly hours, except during an absence. With no weekly 
 
 Any attempt can be marked as one whose end nobody saw, and the diary shows that, with no speed. It counts for its file as usual. It adds no time or speed to any hour, and if it broke it's a drop in the hour of its last minute.
 
-If the power went while the stopwatch ran, or nobody was there for some minute of it, its form asks whether anybody saw it end, and won't save without an answer. The power *goes* when a minute without it follows one with it, so a download that's timed wholly outside the power hours isn't asked about for that. After no, the attempt is marked, and the length offered ends no later than when the power first went, or than the held time if any was held, though it's at least a minute. After yes, it's all the time that the stopwatch ran, unless the power went. Then the length is emptied, and the form says when the power first went, and won't save without one. Whatever is typed is taken, since the power may have stayed on, and no answer replaces it.
+If the power went while the stopwatch ran, or nobody was there for some minute of it, its form asks whether anybody saw it end, and won't save without an answer. The power *goes* when a minute without it follows one with it, so a download that's timed wholly outside the power hours isn't asked about for that. After no, the attempt is marked, and the length offered ends no later than when the power first went, or than the held time if any was held, though it's at least a minute, and it follows a start that's corrected. After yes, it's all the time that the stopwatch ran, unless the power went. Then the length is emptied, and the form says when the power first went, and won't save without one. Whatever is typed is taken, since the power may have stayed on, and no answer replaces it.
 
 ## Last tries
 

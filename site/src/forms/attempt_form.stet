@@ -129,8 +129,12 @@ view EndFields(edit draft: AttemptDraft) {
 
 view TimeFields(edit draft: AttemptDraft) {
   <div class="fields">
-    <label>{say(:date)}<input type="date" value={edit @draft.date}/></label>
-    <label>{say(:clock)}<input type="time" value={edit @draft.clock}/></label>
+    <label>
+      {say(:date)}<input type="date" value={edit @draft.date} on.input={@draft.offer_again()}/>
+    </label>
+    <label>
+      {say(:clock)}<input type="time" value={edit @draft.clock} on.input={@draft.offer_again()}/>
+    </label>
     <label>
       {say(:hours)}
       <input

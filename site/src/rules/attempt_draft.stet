@@ -132,6 +132,11 @@ pub fn AttemptDraft.answer(edit self, was_seen: Bool) {
   (@question, @is_end_unseen) = (question, not was_seen)
 }
 
+// If the start moves, the length that was offered could run past the power's going.
+pub fn AttemptDraft.offer_again(edit self) {
+  if @question?.is_answered == true { @answer(not @is_end_unseen) }
+}
+
 fn AttemptDraft.start(self) -> Minute? { read_minute(@date.value(), @clock.value()) }
 
 fn AttemptDraft.length(self) -> Int { read_count(@hours) * 60 + read_count(@minutes) }
