@@ -9,13 +9,17 @@ pub fn size(kilobytes: Int) -> Text {
     return "{locale.number(F64(kilobytes) / 1_000_000.0, max_decimals: 2)} GB"
   }
 
+  megabytes(kilobytes)
+}
+
+pub fn megabytes(kilobytes: Int) -> Text {
   "{locale.number(F64(kilobytes) / 1000.0, max_decimals: 2)} MB"
 }
 
 // Speeds are in megabytes an hour, which can be compared with a file's size at a glance.
 pub fn megabytes_an_hour(kilobytes_a_minute: Int) -> Text {
-  megabytes = F64(kilobytes_a_minute * 60) / 1000.0
-  locale.number(megabytes, max_decimals: if megabytes < 10.0 { 1 } else { 0 })
+  rate = F64(kilobytes_a_minute * 60) / 1000.0
+  locale.number(rate, max_decimals: if rate < 10.0 { 1 } else { 0 })
 }
 
 pub fn speed(kilobytes_a_minute: Int) -> Text { "{megabytes_an_hour(kilobytes_a_minute)} MB/h" }

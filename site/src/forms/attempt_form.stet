@@ -95,7 +95,7 @@ view FileFields(edit draft: AttemptDraft) {
   </div>
   if @file is some(file) and @draft.corrected_size() is some(size) and size != file.size {
     <p class="alert" role="status">
-      {say(:resizes(file.name, words.size(file.size), words.size(size)))}
+      {say(:resizes(file.name, words.megabytes(file.size), words.megabytes(size)))}
     </p>
   }
   <label>

@@ -59,8 +59,10 @@ test "a size that's corrected in the stopwatch's form reaches the plan" {
   expect said == ["Saving will change the size of Course in its lesson, from 300 MB to 900 MB."]
 }
 
-test "a corrected size changes nothing if the form is canceled" {
+test "a corrected size is given in full, and changes nothing if the form is canceled" {
   tab = break_course_at_900()
+  tab.type("Whole size in MB", "1001")
+  expect tab.has_text(css("dialog [role=status]"), "from 300 MB to 1,001 MB")
   tab.click("Cancel")
   tab.click("Lessons")
   expect tab.texts(css("article small")) == ["300 MB · can resume"]
