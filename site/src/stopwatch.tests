@@ -245,6 +245,16 @@ test "nor does it make a sitting that's needed look like a second chance" {
   expect not is_warning(tab) and on_stick_list(tab).is_empty()
 }
 
+// Only one of the held minutes has a known speed.
+test "after a press between the marks, a later row counts only on the minutes that were held" {
+  skip_to(at(1, "09:59"))
+  tab = open_school([lesson("Course", 400, at(3, "09:00"), can_resume: true)])
+  tab.click("Time it: Course")
+  expect tab.texts(css(".instruction")) == ["Should be here by 09:40 if nothing breaks."]
+  add_absence(tab, "2027-03-03", "08:00", "08:15")
+  expect is_warning(tab) and tab.has_text(css(".instruction"), "may not be enough to finish it")
+}
+
 // After the shortest cut Film would fit, but only until Course's attempt was saved. That cut leaves
 // Course exactly its 600 MB.
 test "a kept sitting that a new cut rules out isn't shown, and isn't given away" {
