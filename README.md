@@ -92,17 +92,22 @@ A file is *wanted* if its lesson hasn't begun, it isn't on a stick, and no attem
 | Broken attempts are evidence | Each broken attempt is a drop in the hour of its last minute. If its progress and its end were seen, it counts toward its hours' time and speed just as a finished one does | How an attempt's minutes are shared among its hours. Turning drops into a chance |
 | A break that nobody watched makes no hour look safer | Logging one adds no time to any hour, and takes no drop away. An hour with no other evidence stays unknown, unless it has that drop | That no hour's percentage falls |
 | An attempt whose end nobody saw makes no hour look faster or safer | Logging one leaves every hour's time and speed as they were. It adds a drop to the hour of its last minute if it broke, and to no other | That no hour's percentage falls, and that the diary shows the mark |
-| The stopwatch asks who saw it end | There's a question if the power went, or nobody was there for a minute, and only then. A form with an unanswered question can't be saved. The latest end that the question allows for is no later than when the power went, or than the end of any held time | That the form is given the question, that each answer offers the right length, and that answering no marks the attempt |
+| The stopwatch asks who saw it end | There's a question if the power went, or nobody was there for a minute, and only then. A form with an unanswered question can't be saved. The latest end that the question allows for is no later than when the power went, or than the end of any held time. No offers a length that stops by then, or else one minute, and yes offers none just if the power went | That the form is given the question, shows what's offered, keeps a typed length, and says when the power went. That answering no marks the attempt |
+| A form saves what it shows, or refuses | | That in every form each number, date and time outlasts the buttons, and stops the save while it can't be read |
+| A corrected size reaches the plan | | That a file takes a size that was typed in its attempt's form, and no other, and that the form says so first |
+| A replaced file starts afresh | | That a new name and size together are just like removing the file and adding another, and that either alone isn't |
 | Files that resume differ from those that start over | A file that resumes goes on from where its latest attempt got to, or from where that began if nobody saw. One that can't resume is planned in full, and nobody is told to pause it. If a sitting is too short for all of it, that's marked | The odds of each kind |
 | A planned file has room for a retry | At the speeds that the plan counts on, it still arrives after one drop, in whichever minute of its sittings, and the wait for somebody to restart it. The planner checks for that room on every call, and the check is proved never to pass a file without it. A file that fails gets a last try at most | That there's room for more than one, where the page says so, and the time by which it should be here |
 | It has the chance that was asked for | Except for a last try, the percentage is never lower than was asked for. That's checked on every call, and a file that falls short gets a last try at most | That the percentage is right, or low for a file that resumes |
 | No risk goes unflagged | A file that isn't running, and lacks room for a retry or the chance that was asked for, is never offered a sitting without being on the stick list | |
 | A break doesn't take away the retry | A last try is only for a file that has been tried, and is listed as one. Its percentage is at least 50, which is checked on every call | That a file gets one when it can, and in its turn |
 | Time it holds the right time | It holds the line for the sitting's length, or until the power goes. It keeps all of the file's other sittings, and the first too if the held time ends by its start, and nothing else. It never says to pause unless the file resumes, and the sitting as planned couldn't carry it all | That the stopwatch does say to pause then, if somebody is there, and goes on saying so |
-| Try it anyway holds the right time | It holds the line until the first five-minute mark by which what's left would be here, at the speeds that the plan counts on and with no loss of power. Failing that, it holds it until the power goes, and never for over three days. It keeps no sitting, and asks for no pause. The held time's end counts as a time of arrival if that much would be here by then, and only then | Which files have the button, and what the stopwatch says. That it warns when there's no time of arrival, or that's after the lesson starts, and not otherwise |
+| Try it anyway holds the right time | It holds the line until the first five-minute mark by which what's left would be here, at the speeds that the plan counts on and with no loss of power. Failing that, it holds it until the power goes, and never for over three days. It keeps no sitting, and asks for no pause. The held time's end counts as a time of arrival if what's left would be here by then, in the held time that hasn't been logged, and only then | Which files have the button, and what the stopwatch says. That it warns when there's no time of arrival, or that's after the lesson starts, and not otherwise |
 | Nothing is to be started now on top of a running download | While the stopwatch runs, no sitting starts this minute. With no time held, or none left, none starts within 15 minutes, though the download may well last longer | That the next sitting does start as soon as it may |
 | A running file keeps its later sittings | Until it's deleted or arrives, no other file has a minute of them before the lesson, and what's left of each, from its first mark with somebody there, stays listed if it keeps the rules above. After that, they aren't kept | That other files then take them |
 | A running file is flagged | One that was on the stick list when Time it was pressed stays there, and so does one that's being tried anyway, for as long as it's wanted | That any other running file is flagged, with a warning, for as long as its time couldn't finish it |
+| No megabyte counts twice | If a file that's tried anyway has a time of arrival, all that's left of it would come after the end of its last break or pause. After Time it, the minutes that are counted for the warning include none from before that end | Adding those minutes up, and the times of arrival in a running file's rows, both against the model |
+| An unknown hour isn't called too slow | A running file only gets the reason that it can't finish if the speed is known for each held minute that counts, has power and comes before the lesson | The same for its kept sittings. That it does get that reason otherwise, and what the stopwatch and the stick list say |
 | A clock that's behind the diary is noticed | It's doubted when it's over an hour before the start of the diary's latest attempt. No other wrong clock is, such as one that's ahead | That every screen, printed too, then has an alert with that attempt's date. Nothing is refused |
 | The diary loses nothing | Putting an entry in the diary, or deleting one, touches no other. A copy that opens is the very diary that was saved | Saving a lesson's form, and ticking off a stick. That an old diary opens with somebody always there. That it's still there after a reload, and with two tabs open, though if both correct one entry the later save wins. That with the storage full, the page says that an attempt or a deletion couldn't be saved, and doesn't confirm it. That an open form keeps what's typed as time passes. That a sound diary opens, from a copy or from storage, and one that repeats an entry or holds the line for over three days doesn't |
 
@@ -112,9 +117,38 @@ A file is *wanted* if its lesson hasn't begun, it isn't on a stick, and no attem
 - **At an attempt's figures.** The speeds are proved from what's logged. A length that's too long gives a speed to every hour that it covers, even one with no power. What the form fills in for a resumed file is only tested, against a line whose speed is known.
 - **At the search.** Each sitting that it proposes is checked, on every call, by a proved timetable, and the planner panics if one is refused. The proofs say nothing of a call that panics, and a planner that put every file on a stick would pass them. That it finds sittings when there are some is only tested. It's greedy, so it can flag a file that a perfect planner would fit.
 - **At the chances.** They're tested on generated diaries, against a plain model that plays out every pattern of drops, and shares no code with the planner.
-- **At a running file.** Its sittings are kept whatever its chance and its room for a retry have become. After **Time it**, the warning and the times of arrival in its rows are only tested, and REVIEWS.md has a case where each is wrong.
+- **At a running file.** Its sittings are kept whatever its chance and its room for a retry have become. After **Time it**, the warning and the times of arrival in its rows are only tested.
 - **At the files' ids.** The rules about the list, the one place, the retry, the flags and when to pause suppose that no two files share an id. The page gives out random ones, and it's proved that neither a copy nor the browser's storage is read if it has a repeat.
 - **At a stopwatch that was edited by hand.** If its saved sittings overlap, one may not be listed. One that starts off the five-minute marks is taken from the next, and if it ends off them and is too short, it may not be marked. Any that are before its start don't count toward finishing the file.
+
+## Known wrong answers
+
+Files and lessons:
+
+- **A replaced file** can still count as downloaded, or a corrected one lose its progress, within the limit that's given under The forms.
+- **A lesson's form that's open in another tab** shows and saves the size that it came with, which undoes one that was corrected meanwhile in an attempt's form.
+- **One file for two lessons** is fetched twice, and finishing one leaves the other planned.
+- **"Never arrived"** stays on a file whose attempt is only logged after its lesson has begun, since the form no longer lists that file.
+
+The plan:
+
+- **"There's still time"** can be false for a lesson that's over 14 days off, since cuts aren't looked at. Before a long holiday, its file is only flagged once the school is shut.
+- **The stick list can swap a file** after a download succeeds, or rarely just as **Time it** is pressed, and the page doesn't say so. Whoever has left for town may bring the wrong one.
+- **"Too big" or "no sitting long enough"** goes by five sittings of eight hours, in hours of known speed. It can be said of a file that a longer run or an untried hour would fetch.
+- **A last try** can push a safe file of the same lesson onto the stick list.
+- **No row says to stop a download that was left running** before the next is started, so somebody may run both.
+- **A wrong clock** gives a wrong plan with no alert, unless it's over an hour behind the latest attempt.
+
+The stopwatch:
+
+- **Try it anyway, pressed outside the power hours,** even by a minute, holds no time. It says that its time can't finish the file, and another may be planned on top of it 15 minutes later.
+- **A size that's corrected downward** after **Try it anyway** doesn't bring the time of arrival forward, so the warning can stay on a file that would be in time.
+- **An attempt that's logged as ending a few minutes from now** takes those minutes from a stopwatch that's started at once, which may then warn needlessly.
+- **"Pause it, and resume at its next sitting"** is still said after a cut or a moved lesson has taken that sitting away.
+- **After a break is logged with the stopwatch running,** its form still offers all the time since the press. Unless the start and the length are corrected, those hours look slower than they were.
+- **A stopwatch that's started with no power,** and stopped before the power next goes, offers all of its time, unless nobody saw it end. That gives those hours a speed.
+
+The printed diary has no column headings. And the page doesn't open offline or from a file, so it needs a server at the school.
 
 ## What it assumes
 
