@@ -122,11 +122,16 @@ test "once a break is logged, the arrival and the warning count only on the held
   held = Span { from: pressed, to: timer.until }
   (counted, hours) =
     (model.still_counted([held], wanted.file.id, diary.attempts), hours_from(diary.attempts))
-  is_here = counted.any(rest => {
-    run = model.run_anyway(wanted.remaining, rest.from, diary.power, hours)
-    run.1 is some(by) and by <= rest.to
-  })
 
+  // The held time may end between the marks, so the model's run is stopped there, and not rounded.
+  until_end = Power {
+    ..diary.power,
+    cuts: diary.power.cuts + [Span { from: held.to, to: held.to + 1 }],
+  }
+
+  is_here = counted.any(
+    rest => model.run_anyway(wanted.remaining, rest.from, until_end, hours).1 is not none
+  )
   is_late = not is_here or held.to > wanted.due
   expect stopwatch(diary, now) == (held.to, if is_here { some(held.to) } else { none }, is_late)
   expect (verdict == :running(:falls_short))
