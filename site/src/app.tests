@@ -5,8 +5,8 @@ import ./rules/attempts { Attempt }
 import ./rules/diary { Timer }
 import ./rules/lessons { Lesson }
 import ./rules/power { Power }
-import ./rules/samples { at, finished, span }
-import ./visits { lesson, listed, open_school, open_with, wait_minutes, weekday_mornings }
+import ./rules/samples { at, finished, lesson, span }
+import ./visits { listed, open_school, open_with, wait_minutes, weekday_mornings }
 
 with test_tabs
 

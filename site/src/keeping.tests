@@ -1,10 +1,9 @@
 import test_tabs { BrowserTab, css, open_tab }
 import ./rules/diary { Timer }
 import ./rules/lessons { Lesson }
-import ./rules/samples { at, made_up_school }
+import ./rules/samples { at, lesson, made_up_school }
 import ./visits {
-  add_absence, add_our_hours, lesson, listed, on_stick_list, open_on_tuesday, open_school,
-  open_with,
+  add_absence, add_our_hours, listed, on_stick_list, open_on_tuesday, open_school, open_with,
 }
 
 with test_tabs

@@ -1,9 +1,9 @@
 import test_tabs { BrowserTab, css, open_tab, wait }
 import ./rules/diary { Diary }
 import ./rules/lessons { Lesson }
-import ./rules/samples { at, finished }
+import ./rules/samples { at, finished, lesson }
 import ./visits {
-  add_absence, add_cut, add_our_hours, bars, is_warning, length_offered, lesson, listed,
+  add_absence, add_cut, add_our_hours, bars, is_warning, length_offered, listed,
   log_break_of_course, on_stick_list, open_on_tuesday, open_school, open_staffed, open_with,
   skip_to, wait_minutes, weekday_mornings,
 }

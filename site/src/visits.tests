@@ -5,7 +5,7 @@ import ./rules/diary { Diary }
 import ./rules/power { Power }
 import ./rules/attempts { Attempt }
 import ./rules/lessons { Lesson }
-import ./rules/samples { at, need, period, span, steady_weeks }
+import ./rules/samples { at, period, span, steady_weeks }
 import ./rules/week { Minute }
 
 pub fn open_with(diary: Diary) -> BrowserTab {
@@ -16,12 +16,6 @@ pub fn open_with(diary: Diary) -> BrowserTab {
 
 pub fn weekday_mornings() -> Power {
   Power { periods: [period([0, 1, 2, 3, 4], "08:00", "12:00")] }
-}
-
-// A lesson with one file, whose name is also its id.
-pub fn lesson(name: Str, megabytes: Int, start: Minute, can_resume: Bool = false) -> Lesson {
-  file = need(name, megabytes, start, can_resume: can_resume).file
-  Lesson { id: name, title: "{name} class", start, files: [file] }
 }
 
 // A school that knows only Tuesdays and Wednesdays from 08:00 to 10:00, when a plan can count on

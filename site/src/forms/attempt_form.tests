@@ -2,10 +2,10 @@ import json
 import test_tabs { BrowserTab, css, open_tab, role, wait }
 import ../rules/attempts { Attempt }
 import ../rules/diary { Diary, Timer }
-import ../rules/samples { at, broken }
+import ../rules/samples { at, broken, lesson }
 import ../visits {
-  length_offered, lesson, listed, open_staffed, on_stick_list, open_on_tuesday, open_school,
-  open_with, skip_to, usual_school, wait_minutes,
+  length_offered, listed, open_staffed, on_stick_list, open_on_tuesday, open_school, open_with,
+  skip_to, usual_school, wait_minutes,
 }
 
 with test_tabs

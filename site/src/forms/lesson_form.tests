@@ -1,10 +1,8 @@
 import test_tabs { BrowserTab, css, open_tab }
 import ../rules/attempts { Attempt }
 import ../rules/diary { Timer }
-import ../rules/samples { at, broken, finished, span }
-import ../visits {
-  lesson, listed, on_stick_list, open_on_tuesday, open_with, usual_school, wait_minutes,
-}
+import ../rules/samples { at, broken, finished, lesson, span }
+import ../visits { listed, on_stick_list, open_on_tuesday, open_with, usual_school, wait_minutes }
 
 with test_tabs
 

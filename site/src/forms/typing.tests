@@ -2,8 +2,8 @@
 import test_tabs { BrowserTab, css }
 import ../rules/diary { Timer }
 import ../rules/lessons { LessonFile }
-import ../rules/samples { at }
-import ../visits { lesson, open_with, usual_school }
+import ../rules/samples { at, lesson }
+import ../visits { open_with, usual_school }
 
 with test_tabs
 

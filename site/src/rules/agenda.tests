@@ -1,19 +1,17 @@
 import ./diary { Diary }
-import ./lessons { Lesson }
 import ./model { can_start, hours_from, most_fetched }
 import ./planner { make_plan }
 import ./power { Power }
-import ./samples { at, break_of, made_up_school, need, period, span, staffed_school, steady_weeks }
-
-type Small = Int where 0 <= it <= 47
+import ./samples {
+  Small, at, break_of, lesson, made_up_school, period, span, staffed_school, steady_weeks,
+}
 
 // Each weekday has one known hour, which carries 240 MB, so most files need several sittings.
 fn crowded_school(files: [(Small, Bool)]) -> Diary {
   lessons = List.filled_by(files.size, i => {
     (size, can_resume) = files[i]
     megabytes = if can_resume { 250 + size * 9 } else { 50 + size * 4 }
-    wanted = need("{i}", megabytes, at(4, "09:00") + i * 60, can_resume: can_resume)
-    Lesson { id: "{i}", title: "Test", start: wanted.due, files: [wanted.file] }
+    lesson("{i}", megabytes, at(4, "09:00") + i * 60, can_resume: can_resume)
   })
 
   Diary {

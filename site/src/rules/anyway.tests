@@ -1,8 +1,10 @@
 import ./backup { read_backup, write_backup }
 import ./model { hours_from }
-import ./planner { make_plan, monday, school }
+import ./planner { make_plan }
 import ./power { Power }
-import ./samples { at, break_of, need, period, span, staffed_school }
+import ./samples {
+  Small, at, break_of, lesson, period, school, span, staffed_school, steady_mondays,
+}
 import ./verdicts { Advice }
 import ./week { Span }
 
@@ -20,15 +22,15 @@ fn stopwatch(diary: Diary, now: Minute) -> (Minute?, Minute?, Bool) {
 
 // The 300 MB take 75 minutes, and so are here at 09:17.
 test "it's the rounded time that's compared with the lesson's start" {
-  (lesson, is_late) = each(("09:16", true), ("09:19", true), ("09:20", false))
+  (starts, is_late) = each(("09:16", true), ("09:19", true), ("09:20", false))
   now = at(0, "08:02")
-  diary = tried(school(monday(), [need("a", 300, at(0, lesson))]), now)
+  diary = tried(school(steady_mondays(), [lesson("a", 300, at(0, starts))]), now)
   expect stopwatch(diary, now) == (at(0, "09:20"), at(0, "09:20"), is_late)
 }
 
 test "a file that's here just before the power goes still has its time rounded up" {
   now = at(0, "08:02")
-  var diary = school(monday(), [need("a", 300, at(0, "11:00"))])
+  var diary = school(steady_mondays(), [lesson("a", 300, at(0, "11:00"))])
   is_in_time = each(true, false)
   diary.power.cuts.push(span(0, if is_in_time { "09:17" } else { "09:16" }, "09:18"))
   expect stopwatch(tried(diary, now), now)
@@ -42,13 +44,14 @@ test "a file that's here just before the power goes still has its time rounded u
 test "a file that the known hours can't finish holds the line until the power goes" {
   (pressed, until) = each(("08:50", "16:00"), ("10:00", "16:00"), ("07:50", "07:50"))
   now = at(0, pressed)
-  wanted = need("a", 300, at(9, "09:00"), can_resume: each(false, true))
-  expect stopwatch(tried(school(monday(), [wanted]), now), now) == (at(0, until), none, true)
+  wanted = lesson("a", 300, at(9, "09:00"), can_resume: each(false, true))
+  expect stopwatch(tried(school(steady_mondays(), [wanted]), now), now)
+    == (at(0, until), none, true)
 }
 
 test "with power that never goes, the line is held for three days at most, and the diary opens" {
   now = at(0, each("08:00", "08:04"))
-  var diary = school(monday(), [need("a", 1_000_000, at(9, "09:00"))])
+  var diary = school(steady_mondays(), [lesson("a", 1_000_000, at(9, "09:00"))])
   diary.power = Power { periods: [period([0, 1, 2, 3, 4, 5, 6], "00:00", "00:00")] }
   running = tried(diary, now)
   expect stopwatch(running, now) == (at(3, "08:00"), none, true)
@@ -56,12 +59,10 @@ test "with power that never goes, the line is held for three days at most, and t
 }
 
 test "the held time stops where the calendar does" {
-  var diary = school(monday(), [need("a", 20, last_minute)])
+  var diary = school(steady_mondays(), [lesson("a", 20, last_minute)])
   diary.power = Power { periods: [period([0, 1, 2, 3, 4, 5, 6], "00:00", "00:00")] }
   expect stopwatch(tried(diary, last_minute - 3), last_minute - 1) == (last_minute, none, true)
 }
-
-type Small = Int where 0 <= it <= 47
 
 test "the held time, the arrival and the warning agree with the model, and the file stays flagged" (
   seed: u32,

@@ -1,10 +1,9 @@
-import ./samples { at, broken, finished }
+import ./samples { at, broken, finished, lesson }
 
 fn remaining(attempts: [Attempt], can_resume: Bool, now: Minute = at(0, "09:00")) -> List<Int> {
-  file = LessonFile { id: "film", name: "Film", size: 1_000_000, can_resume }
-  lesson = Lesson { id: "a", title: "History", start: at(2, "10:00"), files: [file] }
+  film = lesson("film", 1000, at(2, "10:00"), can_resume: can_resume)
   linked = attempts.map(attempt => Attempt { ..attempt, file_id: "film" })
-  needs([lesson], linked + [finished(at(-1, "08:00"), 9, 9)], now).map(need => Int(need.remaining))
+  needs([film], linked + [finished(at(-1, "08:00"), 9, 9)], now).map(need => Int(need.remaining))
 }
 
 test "a file that resumes keeps what it had when its latest attempt began, if that broke unseen" {

@@ -6,95 +6,80 @@ import ./outlook { Outlook }
 import ./power { Period, Power }
 import ./presence { Presence }
 import ./samples {
-  at, broken, finished, made_up_school, need, period, span, staffed_school, steady_weeks,
+  Small, at, broken, finished, lesson, made_up_school, period, school, span, staffed_school,
+  steady_mondays, steady_weeks, verdicts_in,
 }
 import ./verdicts { Reason, Verdict }
 import ./week { MinuteOfDay, Span }
 
-pub fn school(attempts: [Attempt], wanted: [Need]) -> Diary {
-  Diary {
-    attempts,
-    lessons: wanted.map(it => Lesson {
-      id: it.file.id,
-      title: "Test",
-      start: it.due,
-      files: [it.file],
-    }),
-    power: Power { periods: [period([0, 1, 2, 3, 4], "08:00", "16:00")] },
-  }
-}
-
-pub fn verdicts(diary: Diary) -> List<Verdict> {
-  make_plan(diary, at(0, "07:00")).advice.map(it => it.verdict)
-}
-
-// Two hours, in which a plan can count on 480 MB.
-pub fn monday() -> List<Attempt> { steady_weeks(span(0, "08:00", "10:00"), 5) }
-
 test "each kind of file that can't be planned gets its own reason" {
   due = at(2, "09:00")
-  expect verdicts(school([], [need("a", 1, due)])) == [:stick(:no_hours)]
-  expect verdicts(school(monday(), [need("a", 481, due)])) == [:stick(:too_big)]
-  expect verdicts(school(monday(), [need("a", 480, due)])) == [:stick(:no_retry)]
-  expect verdicts(school(monday(), [need("a", 481, at(20, "09:00"))])) == [:stick(:too_big)]
-  expect verdicts(school(monday(), [need("a", 200, due), need("b", 200, due)]))
+  expect verdicts_in(school([], [lesson("a", 1, due)])) == [:stick(:no_hours)]
+  expect verdicts_in(school(steady_mondays(), [lesson("a", 481, due)])) == [:stick(:too_big)]
+  expect verdicts_in(school(steady_mondays(), [lesson("a", 480, due)])) == [:stick(:no_retry)]
+  expect verdicts_in(school(steady_mondays(), [lesson("a", 481, at(20, "09:00"))]))
+    == [:stick(:too_big)]
+  expect verdicts_in(school(steady_mondays(), [lesson("a", 200, due), lesson("b", 200, due)]))
     is [:download(_), :stick(:crowded_out)]
 }
 
 // It needs two whole mornings, and the fortnight that starts at 09:00 has only one.
 test "a far file isn't given up on because the days planned start in the middle of its hours" {
-  diary = school(monday(), [need("a", 400, at(40, "09:00"))])
+  diary = school(steady_mondays(), [lesson("a", 400, at(40, "09:00"))])
   expect make_plan(diary, at(0, "09:00")).advice[0].verdict == :later
 }
 
 test "known hours are no use without power" {
   evening = steady_weeks(span(0, "16:00", "20:00"), 5)
-  expect verdicts(school(evening, [need("a", 1, at(2, "09:00"))])) == [:stick(:no_hours)]
+  expect verdicts_in(school(evening, [lesson("a", 1, at(2, "09:00"))])) == [:stick(:no_hours)]
 }
 
 test "on a line that keeps dropping, only the file that resumes is worth trying" {
   attempts = List.filled_by(16, i => broken(at(-7, "08:00") + i * 15, 15, 75))
   due = at(2, "09:00")
-  expect verdicts(school(attempts, [need("a", 240, due)])) is [:stick(:too_risky(_))]
-  expect verdicts(school(attempts, [need("a", 240, due, can_resume: true)])) is [:download(_)]
+  expect verdicts_in(school(attempts, [lesson("a", 240, due)])) is [:stick(:too_risky(_))]
+  expect verdicts_in(school(attempts, [lesson("a", 240, due, can_resume: true)])) is [:download(_)]
 }
 
-fn long_and_short() -> List<Attempt> { monday() + steady_weeks(span(0, "14:00", "15:00"), 4) }
+fn long_and_short() -> List<Attempt> {
+  steady_mondays() + steady_weeks(span(0, "14:00", "15:00"), 4)
+}
 
 test "an urgent file gives up the one long stretch if it can manage without it" {
   wanted = [
-    need("urgent", 100, at(1, "09:00"), can_resume: true),
-    need("whole", 200, at(2, "09:00")),
+    lesson("urgent", 100, at(1, "09:00"), can_resume: true),
+    lesson("whole", 200, at(2, "09:00")),
   ]
-  expect verdicts(school(long_and_short(), wanted)) is [:download(_), :download(_)]
+  expect verdicts_in(school(long_and_short(), wanted)) is [:download(_), :download(_)]
 }
 
 test "a lesson that's months away doesn't send this week's file to the stick" {
   wanted = [
-    need("urgent", 100, at(1, "09:00"), can_resume: true),
-    need("whole", 200, at(2, "09:00")),
-    need("far", 220, at(60, "09:00")),
+    lesson("urgent", 100, at(1, "09:00"), can_resume: true),
+    lesson("whole", 200, at(2, "09:00")),
+    lesson("far", 220, at(60, "09:00")),
   ]
 
-  expect verdicts(school(long_and_short(), wanted))[..2] is [:download(_), :download(_)]
+  expect verdicts_in(school(long_and_short(), wanted))[..2] is [:download(_), :download(_)]
 }
 
 // The two hours still carry 460 MB.
 test "a short cut costs a file only its own minutes" {
-  var diary = school(monday(), [need("a", 400, at(2, "09:00"), can_resume: true)])
+  var diary = school(steady_mondays(), [lesson("a", 400, at(2, "09:00"), can_resume: true)])
   diary.power.cuts.push(span(0, "09:00", "09:05"))
   expect make_plan(diary, at(0, "07:00")).timetable.sittings_of("a")
     == [span(0, "08:00", "09:00"), span(0, "09:05", "09:55")]
 }
 
 test "a sitting starts as soon as somebody is there for five minutes, on a quarter hour or not" {
-  var diary = school(monday(), [need("a", 20, at(2, "09:00"))])
+  var diary = school(steady_mondays(), [lesson("a", 20, at(2, "09:00"))])
   diary.presence.periods.push(period([0], each("08:16", "08:20"), "10:00"))
   expect make_plan(diary, at(0, "07:00")).timetable.sittings_of("a") == [span(0, "08:20", "08:35")]
 }
 
 test "the plan waits for the download that's running" {
-  var diary = school(monday(), [need("a", 20, at(2, "09:00")), need("b", 20, at(3, "09:00"))])
+  var diary =
+    school(steady_mondays(), [lesson("a", 20, at(2, "09:00")), lesson("b", 20, at(3, "09:00"))])
   diary.timer = Timer { file_id: "a", start: at(0, "08:00"), until: at(0, "08:31") }
   plan = make_plan(diary, at(0, "08:10"))
   expect plan.advice[0].verdict == :running(none)
@@ -102,21 +87,20 @@ test "the plan waits for the download that's running" {
 }
 
 test "the quarter of an hour is never rounded down, even if the clock has been put back" {
-  var diary = school(monday(), [need("a", 20, at(2, "09:00"))])
+  var diary = school(steady_mondays(), [lesson("a", 20, at(2, "09:00"))])
   start = at(0, each("08:00", "08:05"))
   diary.timer = Timer { file_id: none, start, until: start }
   expect make_plan(diary, at(0, "08:01")).timetable.sittings_of("a") == [span(0, "08:20", "08:35")]
 }
 
 test "kept sittings that were edited by hand to overlap, and to end mid-slot, break no rule" {
-  var diary = school(monday(), [need("a", 20, at(2, "09:00")), need("b", 20, at(3, "09:00"))])
+  var diary =
+    school(steady_mondays(), [lesson("a", 20, at(2, "09:00")), lesson("b", 20, at(3, "09:00"))])
   later = [span(0, "08:00", "08:31"), span(0, "08:20", "08:42")]
   diary.timer = Timer { file_id: "a", start: at(0, "07:00"), until: at(0, "07:30"), later }
   expect make_plan(diary, at(0, "07:10")).timetable.bookings.map(it => it.span)
     == [span(0, "08:00", "08:31"), span(0, "08:45", "09:00")]
 }
-
-type Small = Int where 0 <= it <= 47
 
 test "every file gets advice, and a planned one has the time and the odds that were asked for" (
   tried: [(Small, Small, Bool); 6],
@@ -134,7 +118,7 @@ test "every file gets advice, and a planned one has the time and the odds that w
 
   wanted = List.filled_by(files.size, i => {
     (size, hour, can_resume) = files[i]
-    need("{i}", 1 + size * 4, midnight + 600 + hour * 61, can_resume: can_resume)
+    lesson("{i}", 1 + size * 4, midnight + 600 + hour * 61, can_resume: can_resume)
   })
 
   power = Power {
@@ -145,13 +129,14 @@ test "every file gets advice, and a planned one has the time and the odds that w
   plan = make_plan(Diary { ..school(attempts, wanted), power, caution }, midnight + now * 7)
   expect plan.advice.size == files.size
   for wish in wanted {
-    sittings = plan.timetable.sittings_of(wish.file.id)
-    if plan.advice_for(wish.file.id)?.verdict is some(:download(outlook)) {
+    file = wish.files[0]
+    sittings = plan.timetable.sittings_of(file.id)
+    if plan.advice_for(file.id)?.verdict is some(:download(outlook)) {
       expect outlook.percent >= caution.percent and outlook.retries >= 1
-      expect sittings.all(it => it.to <= wish.due) and sittings.size <= 5
+      expect sittings.all(it => it.to <= wish.start) and sittings.size <= 5
       carried = sittings.map(it => kilobytes_in(it, plan))
-      usable = if wish.file.can_resume { carried.sum() } else { carried.min() else 0 }
-      expect usable >= wish.remaining
+      usable = if file.can_resume { carried.sum() } else { carried.min() else 0 }
+      expect usable >= file.size
     } else {
       expect sittings.is_empty()
     }
@@ -173,7 +158,7 @@ test "a lesson beyond the days planned changes nothing for those within them" (
   wanted = List.filled_by(files.size, i => {
     (size, wait, can_resume) = files[i]
     day = if i == 0 { 15 + wait } else { 1 + wait % 3 }
-    need("{i}", 20 + size * 5, at(day, "09:00"), can_resume: can_resume)
+    lesson("{i}", 20 + size * 5, at(day, "09:00"), can_resume: can_resume)
   })
 
   with_it = make_plan(school(long_and_short(), wanted), at(0, "07:00"))
@@ -285,8 +270,8 @@ test "a file is told that nobody's there just if it can't be planned alone, but 
   diary = staffed_school(seed)
   for item in make_plan(diary, at(0, "07:00")).advice {
     alone = Diary { ..diary, lessons: diary.lessons.filter(it => it.id == item.need.file.id) }
-    fits = verdicts(alone) is [:download(_)]
-    would_fit = verdicts(Diary { ..alone, presence: Presence {} }) is [:download(_)]
+    fits = verdicts_in(alone) is [:download(_)]
+    would_fit = verdicts_in(Diary { ..alone, presence: Presence {} }) is [:download(_)]
     if item.stick_reason() is some(reason) {
       expect (reason == :nobody_there) == (would_fit and not fits)
     }
@@ -299,7 +284,8 @@ test "however cuts break up a morning, a file's verdict agrees with playing it o
   can_resume: Bool,
 ) {
   megabytes = if can_resume { 240 + size * 5 } else { 20 + size * 4 }
-  var diary = school(monday(), [need("a", megabytes, at(2, "09:00"), can_resume: can_resume)])
+  var diary =
+    school(steady_mondays(), [lesson("a", megabytes, at(2, "09:00"), can_resume: can_resume)])
   for (when, length) in cuts {
     from = at(0, "08:00") + when * 5 / 2
     diary.power.cuts.push(Span { from, to: from + 1 + length / 4 })
@@ -327,7 +313,7 @@ test "the staffed schools that the model checks have files that wait, and files 
 
 // A copy may have been edited by hand, and a computer's clock may be set to anything.
 test "the plan stops where the calendar does" {
-  var diary = school(monday(), [need("a", 20, week.last_minute)])
+  var diary = school(steady_mondays(), [lesson("a", 20, week.last_minute)])
   edge = week.last_minute - each(1, 3, 20)
   diary.timer = Timer { file_id: none, start: edge, until: edge }
   plan = make_plan(diary, each(at(0, "07:00"), edge))

@@ -4,8 +4,13 @@ import time { Date, TimeOfDay }
 import ./attempts { Attempt }
 import ./diary { Caution, Diary }
 import ./lessons { Lesson, LessonFile, Need }
+import ./planner { make_plan }
 import ./power { Period, Power }
+import ./verdicts { Verdict }
 import ./week { Minute, Span, Weekday, minutes_a_day }
+
+// A generated number that's small enough to use as a size, an hour or an offset.
+pub type Small = Int where 0 <= it <= 47
 
 // Day 0 is Monday, March 1, 2027. A page test's clock starts at 09:00 on that day.
 pub fn at(day: Int, clock: Str) -> Minute {
@@ -52,9 +57,30 @@ pub fn steady_weeks(hours: Span, megabytes_a_minute: Int) -> List<Attempt> {
   })
 }
 
-pub fn need(name: Str, megabytes: Int, due: Minute, can_resume: Bool = false) -> Need {
+// Two hours, in which a plan can count on 480 MB.
+pub fn steady_mondays() -> List<Attempt> { steady_weeks(span(0, "08:00", "10:00"), 5) }
+
+// A lesson with one file, whose name is also its id.
+pub fn lesson(name: Str, megabytes: Int, start: Minute, can_resume: Bool = false) -> Lesson {
   file = LessonFile { id: name, name, size: megabytes * 1000, can_resume }
-  Need { file, lesson: "Test", due, remaining: file.size }
+  Lesson { id: name, title: "{name} class", start, files: [file] }
+}
+
+// What such a lesson needs, if its file has never been tried.
+pub fn need(name: Str, megabytes: Int, due: Minute, can_resume: Bool = false) -> Need {
+  wanting = lesson(name, megabytes, due, can_resume: can_resume)
+  Need { file: wanting.files[0], lesson: wanting.title, due, remaining: wanting.files[0].size }
+}
+
+// A school that has power on weekdays from 08:00 to 16:00.
+pub fn school(attempts: [Attempt], lessons: [Lesson]) -> Diary {
+  power = Power { periods: [period([0, 1, 2, 3, 4], "08:00", "16:00")] }
+  Diary { attempts, lessons, power }
+}
+
+// As they are at 07:00 on Monday, in the order of their lessons.
+pub fn verdicts_in(diary: Diary) -> List<Verdict> {
+  make_plan(diary, at(0, "07:00")).advice.map(it => it.verdict)
 }
 
 // A school that has tried a few hours on three days, with every kind of attempt. Its power may run
@@ -80,8 +106,7 @@ pub fn made_up_school(seed: Int) -> Diary {
     can_resume = rng.chance(0.5)
     megabytes = rng.between(5, if can_resume { 600 } else { 250 })
     start = usual + [0, 1, 2, 2, 3, 3][rng.below(6)] * 1440 + rng.between(-60, 240)
-    file = need("{index}", megabytes, start, can_resume: can_resume).file
-    lessons.push(Lesson { id: file.id, title: "Test", start, files: [file] })
+    lessons.push(lesson("{index}", megabytes, start, can_resume: can_resume))
   }
 
   attempts.push(Attempt { ..broken(usual - 7 * 1440, 20, rng.below(80)), file_id: "0" })

@@ -1,9 +1,13 @@
 import ./attempts { Attempt }
 import ./diary { Diary }
+import ./lessons { Lesson }
 import ./model { from_first_starts, hours_from, play_out, usable_times }
-import ./planner { Plan, make_plan, monday, school, verdicts }
+import ./planner { Plan, make_plan }
 import ./power { Power }
-import ./samples { at, broken, made_up_school, need, span, staffed_school }
+import ./samples {
+  Small, at, broken, lesson, made_up_school, school, span, staffed_school, steady_mondays,
+  verdicts_in,
+}
 
 // A pause on a Sunday, which has no power, so all that it changes is that the file has been tried.
 fn false_start(file_id: Str) -> Attempt {
@@ -79,17 +83,17 @@ test "that a file has been tried takes nothing from earlier lessons" (
 ) {
   var diary = school_that_tried(made_up_school(seed), is_tried)
   before = make_plan(diary, at(0, "00:00"))
-  lesson = copy diary.lessons[diary.lessons.size - 1]
-  diary.attempts.push(false_start(lesson.files[0].id))
+  last = copy diary.lessons[diary.lessons.size - 1]
+  diary.attempts.push(false_start(last.files[0].id))
   after = make_plan(diary, at(0, "00:00"))
-  for item in before.advice.filter(it => it.need.due < lesson.start and it.outlook() is not none) {
+  for item in before.advice.filter(it => it.need.due < last.start and it.outlook() is not none) {
     id = item.need.file.id
     expect after.advice_for(id) == item
     expect after.timetable.sittings_of(id) == before.timetable.sittings_of(id)
   }
 }
 
-fn tried_on_monday(attempts: [Attempt], wanted: [Need]) -> Plan {
+fn tried_on_monday(attempts: [Attempt], wanted: [Lesson]) -> Plan {
   diary = school(attempts + [false_start("tried")], wanted)
   make_plan(diary, at(0, "07:00"))
 }
@@ -98,57 +102,59 @@ fn tried_on_monday(attempts: [Attempt], wanted: [Need]) -> Plan {
 test "a last try needs a chance of 50%" {
   attempts = [broken(at(-7, "08:00"), 15, 75), broken(at(-7, "08:15"), 15, 75)]
   due = at(0, "08:20")
-  expect tried_on_monday(attempts, [need("tried", 60, due)]).advice[0].outlook()?.percent == 53
-  expect tried_on_monday(attempts, [need("tried", 61, due)]).advice[0].verdict is :stick(_)
+  expect tried_on_monday(attempts, [lesson("tried", 60, due)]).advice[0].outlook()?.percent == 53
+  expect tried_on_monday(attempts, [lesson("tried", 61, due)]).advice[0].verdict is :stick(_)
 }
 
 // Both later files would fit if they chose first, and one file on the stick would beat two.
 test "a tried file that later lessons would crowd out keeps its time" {
   wanted = [
-    need("tried", 420, at(1, "09:00"), can_resume: true),
-    need("a", 100, at(2, "09:00")),
-    need("b", 100, at(2, "10:00")),
+    lesson("tried", 420, at(1, "09:00"), can_resume: true),
+    lesson("a", 100, at(2, "09:00")),
+    lesson("b", 100, at(2, "10:00")),
   ]
 
-  expect verdicts(school(monday(), wanted)) is [:stick(:crowded_out), :download(_), :download(_)]
-  expect tried_on_monday(monday(), wanted).advice.map(it => it.verdict)
+  expect verdicts_in(school(steady_mondays(), wanted))
+    is [:stick(:crowded_out), :download(_), :download(_)]
+  expect tried_on_monday(steady_mondays(), wanted).advice.map(it => it.verdict)
     is [:download(_), :stick(:crowded_out), :stick(:crowded_out)]
 }
 
 // Untried, the plan gives up the first two files so that the last two fit.
 test "time that a last try wins back from later lessons goes to an earlier lesson first" {
   wanted = [
-    need("first", 420, at(1, "08:00"), can_resume: true),
-    need("tried", 400, at(1, "09:00")),
-    need("a", 100, at(2, "09:00")),
-    need("b", 100, at(2, "10:00")),
+    lesson("first", 420, at(1, "08:00"), can_resume: true),
+    lesson("tried", 400, at(1, "09:00")),
+    lesson("a", 100, at(2, "09:00")),
+    lesson("b", 100, at(2, "10:00")),
   ]
 
-  expect verdicts(school(monday(), wanted)) is [:stick(_), :stick(_), :download(_), :download(_)]
-  expect tried_on_monday(monday(), wanted).timetable.bookings.map(it => it.file_id) == ["first"]
+  expect verdicts_in(school(steady_mondays(), wanted))
+    is [:stick(_), :stick(_), :download(_), :download(_)]
+  expect tried_on_monday(steady_mondays(), wanted).timetable.bookings.map(it => it.file_id)
+    == ["first"]
 }
-
-type Small = Int where 0 <= it <= 47
 
 test "no file is on the stick list for want of time that a later lesson's last try has" (
   sizes: [Small; 4],
 ) {
   wanted = [
-    need("first", 240 + sizes[0] * 4, at(1, "08:00"), can_resume: true),
-    need("tried", 240 + sizes[1] * 5, at(1, "09:00")),
-    need("a", 20 + sizes[2] * 2, at(2, "09:00")),
-    need("b", 20 + sizes[3] * 2, at(2, "10:00")),
+    lesson("first", 240 + sizes[0] * 4, at(1, "08:00"), can_resume: true),
+    lesson("tried", 240 + sizes[1] * 5, at(1, "09:00")),
+    lesson("a", 20 + sizes[2] * 2, at(2, "09:00")),
+    lesson("b", 20 + sizes[3] * 2, at(2, "10:00")),
   ]
 
-  plan = tried_on_monday(monday(), wanted)
+  plan = tried_on_monday(steady_mondays(), wanted)
   others = plan.timetable.bookings.filter(it => it.file_id == "a" or it.file_id == "b")
-  var alone = school(monday(), wanted[..1])
+  var alone = school(steady_mondays(), wanted[..1])
   alone.power.cuts = others.map(it => it.span)
-  expect (plan.advice[0].verdict is :download(_)) == (verdicts(alone) is [:download(_)])
+  expect (plan.advice[0].verdict is :download(_)) == (verdicts_in(alone) is [:download(_)])
 }
 
 test "a file that's left for later has no last try" {
-  var diary = school(monday() + [false_start("tried")], [need("tried", 400, at(40, "09:00"))])
+  var diary =
+    school(steady_mondays() + [false_start("tried")], [lesson("tried", 400, at(40, "09:00"))])
   diary.power.cuts.push(span(7, "08:00", "10:00"))
-  expect verdicts(diary) == [:later]
+  expect verdicts_in(diary) == [:later]
 }

@@ -1,8 +1,8 @@
 import json
 import test_tabs { BrowserTab, css, open_tab, role, wait }
 import ../rules/diary { Diary }
-import ../rules/samples { at, span, steady_weeks }
-import ../visits { lesson, open_school, open_with, wait_minutes, weekday_mornings }
+import ../rules/samples { at, lesson, span, steady_weeks }
+import ../visits { open_school, open_with, wait_minutes, weekday_mornings }
 
 with test_tabs
 

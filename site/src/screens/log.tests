@@ -1,8 +1,8 @@
 import test_tabs { BrowserTab, css, open_tab, role }
 import ../rules/attempts { Attempt }
 import ../rules/diary { Diary }
-import ../rules/samples { at, broken, finished }
-import ../visits { lesson, open_with }
+import ../rules/samples { at, broken, finished, lesson }
+import ../visits { open_with }
 
 with test_tabs
 

@@ -1,9 +1,9 @@
 import test_tabs { BrowserTab, css }
 import ../rules/attempts { Attempt }
 import ../rules/diary { Diary }
-import ../rules/samples { at, broken, period }
+import ../rules/samples { at, broken, lesson, period }
 import ../visits {
-  add_absence, add_cut, lesson, listed, on_stick_list, open_on_tuesday, open_school, open_staffed,
+  add_absence, add_cut, listed, on_stick_list, open_on_tuesday, open_school, open_staffed,
   open_with, skip_to, usual_school,
 }
 

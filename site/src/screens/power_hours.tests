@@ -1,7 +1,7 @@
 import test_tabs { BrowserTab, css, role }
 import ../rules/diary { Diary }
-import ../rules/samples { at, span, steady_weeks }
-import ../visits { add_absence, add_our_hours, lesson, open_with, weekday_mornings }
+import ../rules/samples { at, lesson, span, steady_weeks }
+import ../visits { add_absence, add_our_hours, open_with, weekday_mornings }
 
 with test_tabs
 

@@ -2,9 +2,9 @@ import test_tabs { BrowserTab, css, open_tab }
 import ../rules/attempts { Attempt }
 import ../rules/diary { Diary }
 import ../rules/lessons { Lesson }
-import ../rules/samples { at, broken, period, span, steady_weeks }
+import ../rules/samples { at, broken, lesson, period, span, steady_weeks }
 import ../visits {
-  add_cut, add_our_hours, bars, is_warning, length_offered, lesson, listed, log_break_of_course,
+  add_cut, add_our_hours, bars, is_warning, length_offered, listed, log_break_of_course,
   on_stick_list, open_on_tuesday, open_staffed, open_with, skip_to, usual_school, wait_minutes,
 }
 

@@ -1,6 +1,6 @@
 import test_tabs { BrowserTab, css, open_tab, role }
-import ../rules/samples { at }
-import ../visits { add_absence, lesson, open_on_tuesday, open_school, open_staffed }
+import ../rules/samples { at, lesson }
+import ../visits { add_absence, open_on_tuesday, open_school, open_staffed }
 
 with test_tabs
 
