@@ -3,7 +3,7 @@ import ./rules/diary { Timer }
 import ./rules/lessons { Lesson }
 import ./rules/samples { at, lesson, made_up_school }
 import ./visits {
-  add_absence, add_our_hours, listed, on_stick_list, open_on_tuesday, open_school, open_with,
+  add_one_off, add_our_hours, listed, on_stick_list, open_on_tuesday, open_school, open_with,
 }
 
 with test_tabs
@@ -44,7 +44,7 @@ test "the plan keeps to our hours and absences, which outlast a reload and come 
   tab.click("Replace")
   expect listed(tab) == ["Song: Today 09:00 until 09:55"]
 
-  add_absence(tab, "2027-03-02", "00:00", "00:00", back_on: "2027-03-03")
+  add_one_off(tab, :absence, "2027-03-02", "00:00", "00:00", back_on: "2027-03-03")
   expect listed(tab) == ["Song: Tomorrow 09:00 until 09:55"]
   tab.click("Hours")
   tab.click("Remove our hours 09:00–12:00 · Mon, Tue, Wed, Thu, Fri")

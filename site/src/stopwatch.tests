@@ -3,9 +3,8 @@ import ./rules/diary { Diary }
 import ./rules/lessons { Lesson }
 import ./rules/samples { at, finished, lesson }
 import ./visits {
-  add_absence, add_cut, add_our_hours, bars, is_warning, length_offered, listed,
-  log_break_of_course, on_stick_list, open_on_tuesday, open_school, open_staffed, open_with,
-  skip_to, wait_minutes, weekday_mornings,
+  add_one_off, add_our_hours, bars, is_warning, length_offered, listed, log_break, on_stick_list,
+  open_on_tuesday, open_school, open_with, reopen_after, skip_to, wait_minutes, weekday_mornings,
 }
 
 with test_tabs
@@ -186,9 +185,7 @@ test "a break leaves its file the second chance that was planned, as a last try"
 }
 
 test "a last try stays on the stick list while it's timed, and leaves it by arriving" {
-  break_film().close()
-  wait(22h + 25m - 10s)
-  tab = open_tab("/")
+  tab = reopen_after(break_film(), 22h + 25m - 10s)
   tab.click("Time it: Film")
   if each(false, true) { tab.reload() }
   expect tab.is_visible("Started at 08:00, 0 min ago.") and on_stick_list(tab) == ["Film", "Map"]
@@ -204,7 +201,7 @@ test "a last try stays on the stick list while it's timed, and leaves it by arri
 test "a running file is flagged for as long as the time that it has couldn't finish it" {
   tab = time_course()
   expect on_stick_list(tab) == ["Film"] and not is_warning(tab)
-  add_cut(tab, "2027-03-03", "08:00", "12:00")
+  add_one_off(tab, :cut, "2027-03-03", "08:00", "12:00")
   expect on_stick_list(tab) == ["Course", "Film"] and is_warning(tab)
   expect tab.texts(css(".summary")) == ["Nothing to download, and 2 to bring on a memory stick."]
 
@@ -225,9 +222,9 @@ fn time_course_alone() -> BrowserTab {
 
 test "a break that's logged while the stopwatch runs doesn't hide that the file can't finish" {
   tab = time_course_alone()
-  add_cut(tab, "2027-03-03", "08:00", "12:00")
+  add_one_off(tab, :cut, "2027-03-03", "08:00", "12:00")
   wait_minutes(60)
-  log_break_of_course(tab, 60, 240)
+  log_break(tab, "Course", 60, 240)
   expect is_warning(tab) and on_stick_list(tab) == ["Course"]
   wait_minutes(55)
   tab.reload()
@@ -240,7 +237,7 @@ test "nor does it make a sitting that's needed look like a second chance" {
   (minutes, megabytes, by) = each((60, 240, "08:30"), (63, 248, "08:35"))
   tab = time_course_alone()
   wait_minutes(minutes)
-  log_break_of_course(tab, minutes, megabytes)
+  log_break(tab, "Course", minutes, megabytes)
   expect tab.texts(css(".instruction")) == ["Should be here by {by} if nothing breaks."]
   expect not is_warning(tab) and on_stick_list(tab).is_empty()
 }
@@ -251,7 +248,7 @@ test "after a press between the marks, a later row counts only on the minutes th
   tab = open_school([lesson("Course", 400, at(3, "09:00"), can_resume: true)])
   tab.click("Time it: Course")
   expect tab.texts(css(".instruction")) == ["Should be here by 09:40 if nothing breaks."]
-  add_absence(tab, "2027-03-03", "08:00", "08:15")
+  add_one_off(tab, :absence, "2027-03-03", "08:00", "08:15")
   expect is_warning(tab) and tab.has_text(css(".instruction"), "may not be enough to finish it")
 }
 
@@ -260,7 +257,7 @@ test "after a press between the marks, a later row counts only on the minutes th
 test "a kept sitting that a new cut rules out isn't shown, and isn't given away" {
   tab = time_course()
   (back_at, flagged) = each(("12:00", "Course Film"), ("08:15", "Course Film"), ("08:10", "Film"))
-  add_cut(tab, "2027-03-03", "08:00", back_at)
+  add_one_off(tab, :cut, "2027-03-03", "08:00", back_at)
   expect listed(tab).is_empty() and on_stick_list(tab).join(" ") == flagged
 }
 
@@ -273,7 +270,7 @@ test "a kept sitting is shown and counted from when somebody can start it, and i
   )
 
   tab = time_course()
-  add_absence(tab, "2027-03-03", "08:00", back_at)
+  add_one_off(tab, :absence, "2027-03-03", "08:00", back_at)
   expect listed(tab).join("") == shown and on_stick_list(tab).join(" ") == flagged
   expect is_warning(tab) == flagged.contains("Course")
 }
@@ -282,13 +279,13 @@ test "a kept sitting doesn't count if somebody is only there while the power is 
   tab = time_course()
   add_our_hours(tab, "08:00", "08:10")
   expect not is_warning(tab)
-  add_cut(tab, "2027-03-03", "08:00", "08:10")
+  add_one_off(tab, :cut, "2027-03-03", "08:00", "08:10")
   expect is_warning(tab)
 }
 
 test "held time isn't drawn over a new cut, or once it has run out" {
   tab = time_course()
-  add_cut(tab, "2027-03-02", "09:00", "09:10")
+  add_one_off(tab, :cut, "2027-03-02", "09:00", "09:10")
   expect tab.count(css(".held")) == 2
   expect bars(tab, "Course, 08:00–09:00") == 1 and bars(tab, "Course, 09:10–10:00") == 1
   wait_minutes(120)
@@ -336,9 +333,7 @@ test "kept sittings are freed if the file is deleted or arrives on a stick" {
 }
 
 test "a kept sitting gives way to the quarter of an hour if the stopwatch runs on into it" {
-  time_course().close()
-  wait(24h)
-  tab = open_tab("/")
+  tab = reopen_after(time_course(), 24h)
   expect listed(tab) == ["Course: Today 08:15 until 08:40"]
   expect tab.is_visible(
     "Stop it at 08:40. The time that it has left may not be enough to finish it."
@@ -397,9 +392,7 @@ test "a file that starts over isn't told to pause in a sitting that's been cut s
   lessons = [lesson("Film", 240, at(4, "09:00"))]
   monday = open_with(Diary { attempts, lessons, power: weekday_mornings(), caution: :strict })
   monday.click("Time it: Film")
-  monday.close()
-  wait(47h)
-  tab = open_tab("/")
+  tab = reopen_after(monday, 47h)
   expect listed(tab) == ["Film: Today 08:15 until 09:00", "Film: Tomorrow 08:00 until 09:00"]
   expect tab.texts(css(".instruction")) == [
     "Stop it at 09:00. The time that it has left may not be enough to finish it.",
@@ -445,9 +438,7 @@ test "resuming from where nobody saw teaches no speed, until someone says where 
 test "a second chance that's been cut too short isn't offered as one" {
   tuesday = open_on_tuesday([lesson("Film", 400, at(3, "09:00"))])
   tuesday.click("Time it: Film")
-  tuesday.close()
-  wait(24h)
-  tab = open_tab("/")
+  tab = reopen_after(tuesday, 24h)
   expect listed(tab) == ["Film: Today 08:15 until 09:40"]
   expect tab.texts(css(".instruction"))
     == ["Stop it at 09:40. The time that it has left may not be enough to finish it."]
@@ -456,7 +447,9 @@ test "a second chance that's been cut too short isn't offered as one" {
 const leave_it = "Leave it running. Somebody is next there tomorrow at 08:00."
 
 fn course_with_one_hour() -> BrowserTab {
-  open_staffed(lesson("Course", 600, at(3, "09:00"), can_resume: true), ["08:00-09:00"])
+  open_on_tuesday([lesson("Course", 600, at(3, "09:00"), can_resume: true)], our_hours: [
+    "08:00-09:00",
+  ])
 }
 
 test "a file that's left running keeps as much of its next sitting as somebody can start" {
@@ -467,10 +460,10 @@ test "a file that's left running keeps as much of its next sitting as somebody c
   expect tab.texts(css(".running strong")) == [leave_it]
   expect tab.is_visible("The plan keeps the line free until 10:00.")
 
-  add_absence(tab, "2027-03-03", "08:00", "08:30")
+  add_one_off(tab, :absence, "2027-03-03", "08:00", "08:30")
   expect listed(tab) == ["Course: Tomorrow 08:30 until 09:40"] and on_stick_list(tab).is_empty()
   expect tab.texts(css(".running strong")) == [leave_it.replace("08:00", "08:30")]
-  add_absence(tab, "2027-03-03", "08:30", "12:00")
+  add_one_off(tab, :absence, "2027-03-03", "08:30", "12:00")
   expect listed(tab).is_empty() and is_warning(tab) and on_stick_list(tab) == ["Course"]
 }
 
@@ -479,16 +472,14 @@ test "the stopwatch says to pause or to leave it running by the hours as they ar
   tab.click("Time it: Course")
   add_our_hours(tab, "09:55", "10:00")
   expect tab.texts(css(".running strong")) == ["Pause it at 10:00, and resume at its next sitting."]
-  add_absence(tab, "2027-03-02", "09:59", "10:00")
+  add_one_off(tab, :absence, "2027-03-02", "09:59", "10:00")
   expect tab.texts(css(".running strong")) == [leave_it]
 }
 
 test "once somebody is due back, the stopwatch says when that was, and dates it on paper" {
   tuesday = course_with_one_hour()
   tuesday.click("Time it: Course")
-  tuesday.close()
-  wait(24h)
-  tab = open_tab("/")
+  tab = reopen_after(tuesday, 24h)
   expect tab.texts(css(".running strong"))
     == ["It was left running, and somebody was due back today at 08:00."]
   tab.click("Lessons")
@@ -507,7 +498,7 @@ test "a sitting that's been cut too short is left running if nobody is there to 
 }
 
 test "with nobody due to be there, Time it still works, and holds the sitting's length" {
-  tab = open_staffed(lesson("Song", 100, at(3, "09:00")), ["09:00-12:00"])
+  tab = open_on_tuesday([lesson("Song", 100, at(3, "09:00"))], our_hours: ["09:00-12:00"])
   tab.click("Time it: Song")
   expect tab.is_visible("The plan keeps the line free until 08:55.")
   expect listed(tab) == ["Song: Today 09:00 until 09:55"] and not is_warning(tab)
@@ -525,16 +516,12 @@ fn squares(tab: BrowserTab) -> List<Text> {
 
 // Time it holds the line from 08:00 until 08:35.
 fn time_song() -> BrowserTab {
-  tab = open_staffed(lesson("Song", 100, at(3, "09:00")), ["08:00-08:15"])
+  tab = open_on_tuesday([lesson("Song", 100, at(3, "09:00"))], our_hours: ["08:00-08:15"])
   tab.click("Time it: Song")
   tab
 }
 
-fn come_back_to_song() -> BrowserTab {
-  time_song().close()
-  wait(24h)
-  open_tab("/")
-}
+fn come_back_to_song() -> BrowserTab { reopen_after(time_song(), 24h) }
 
 test "a download that finished unseen is here, and teaches nothing" {
   tab = come_back_to_song()

@@ -1,10 +1,10 @@
 // Helpers for the page tests.
 import json
 import test_tabs { BrowserTab, css, open_blank_tab, open_tab, wait }
-import ./rules/diary { Diary }
-import ./rules/power { Power }
 import ./rules/attempts { Attempt }
+import ./rules/diary { Diary }
 import ./rules/lessons { Lesson }
+import ./rules/power { Power }
 import ./rules/samples { at, period, span, steady_weeks }
 import ./rules/week { Minute }
 
@@ -35,19 +35,25 @@ pub fn skip_to(minute: Minute) {
   blank.close()
 }
 
-// The same school at 08:00 on Tuesday, March 2, which is the first hour that it can plan.
-pub fn open_on_tuesday(lessons: List<Lesson>) -> BrowserTab {
-  skip_to(at(1, "08:00"))
-  open_school(lessons)
-}
-
-// The same again, with somebody there on weekdays at these hours, such as "08:00-08:15".
-pub fn open_staffed(wanted: Lesson, hours: [Str], logged: [Attempt] = []) -> BrowserTab {
-  var diary = usual_school([wanted])
+// The same school at 08:00 on Tuesday, March 2, which is the first hour that it can plan. It may
+// have our hours on weekdays, such as "08:00-08:15", and more attempts logged.
+pub fn open_on_tuesday(
+  lessons: List<Lesson>,
+  our_hours: [Str] = [],
+  logged: [Attempt] = [],
+) -> BrowserTab {
+  var diary = usual_school(lessons)
   diary.attempts.extend(logged)
-  diary.presence.periods = hours.map(it => period([0, 1, 2, 3, 4], it[..5], it[6..]))
+  diary.presence.periods = our_hours.map(it => period([0, 1, 2, 3, 4], it[..5], it[6..]))
   skip_to(at(1, "08:00"))
   open_with(diary)
+}
+
+// Closes the tab, and opens the page in a new one once this time has passed.
+pub fn reopen_after(tab: BrowserTab, time: Duration) -> BrowserTab {
+  tab.close()
+  wait(time)
+  open_tab("/")
 }
 
 // The page looks at the clock every ten seconds, so this waits a little longer than it's asked to.
@@ -69,13 +75,38 @@ pub fn length_offered(tab: BrowserTab) -> Text {
   "{tab.value("Hours it ran")} h {tab.value("and minutes")} min"
 }
 
-pub fn add_cut(tab: BrowserTab, date: Str, from: Str, to: Str, back_on: Str? = none) {
+// The two forms for an exception to the weekly hours, and the labels of their controls.
+pub table OneOff | first_day: Str | from: Str | last_day: Str  | to: Str        | button: Str {
+  cut            | "Cut on"       | "Cut at"  | "Back on"      | "Back at"      | "Add this cut"
+  absence        | "Away on"      | "Away at" | "Returning on" | "Returning at" | "Add this absence"
+}
+
+// Fills in the form, which has to be on the screen.
+pub fn type_one_off(
+  tab: BrowserTab,
+  form: OneOff,
+  date: Str,
+  from: Str,
+  to: Str,
+  back_on: Str? = none,
+) {
+  tab.type(form.first_day, date)
+  tab.type(form.from, from)
+  tab.type(form.last_day, back_on else date)
+  tab.type(form.to, to)
+}
+
+pub fn add_one_off(
+  tab: BrowserTab,
+  form: OneOff,
+  date: Str,
+  from: Str,
+  to: Str,
+  back_on: Str? = none,
+) {
   tab.click("Hours")
-  tab.type("Cut on", date)
-  tab.type("Cut at", from)
-  tab.type("Back on", back_on else date)
-  tab.type("Back at", to)
-  tab.click("Add this cut")
+  type_one_off(tab, form, date, from, to, back_on: back_on)
+  tab.click(form.button)
   tab.click("Plan")
 }
 
@@ -88,20 +119,10 @@ pub fn add_our_hours(tab: BrowserTab, from: Str, to: Str) {
   tab.click("Plan")
 }
 
-pub fn add_absence(tab: BrowserTab, date: Str, from: Str, to: Str, back_on: Str? = none) {
-  tab.click("Hours")
-  tab.type("Away on", date)
-  tab.type("Away at", from)
-  tab.type("Returning on", back_on else date)
-  tab.type("Returning at", to)
-  tab.click("Add this absence")
-  tab.click("Plan")
-}
-
-// With the stopwatch left running.
-pub fn log_break_of_course(tab: BrowserTab, minutes: Int, megabytes: Int) {
+// Logs that the file broke, having run from 08:00 today. Any stopwatch is left running.
+pub fn log_break(tab: BrowserTab, name: Str, minutes: Int, megabytes: Int) {
   tab.click("Log an attempt")
-  tab.type("Which file?", "Course (Course class)")
+  tab.type("Which file?", "{name} ({name} class)")
   tab.type("Started at", "08:00")
   tab.type("and minutes", "{minutes}")
   tab.click("Broke")

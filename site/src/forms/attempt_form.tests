@@ -1,10 +1,10 @@
 import json
-import test_tabs { BrowserTab, css, open_tab, role, wait }
+import test_tabs { BrowserTab, css, role }
 import ../rules/attempts { Attempt }
 import ../rules/diary { Diary, Timer }
 import ../rules/samples { at, broken, lesson }
 import ../visits {
-  length_offered, listed, open_staffed, on_stick_list, open_on_tuesday, open_school, open_with,
+  length_offered, listed, on_stick_list, open_on_tuesday, open_school, open_with, reopen_after,
   skip_to, usual_school, wait_minutes,
 }
 
@@ -153,9 +153,7 @@ test "whatever is entered, a file takes just a size that was typed for it, and t
 fn pause_film_a_day_late() -> BrowserTab {
   tuesday = open_on_tuesday([lesson("Film", 1500, at(3, "09:00"), can_resume: true)])
   tuesday.click("Try it anyway: Film")
-  tuesday.close()
-  wait(24h)
-  tab = open_tab("/")
+  tab = reopen_after(tuesday, 24h)
   tab.click("We paused it")
   tab.type("MB it had reached", "800")
   tab
@@ -204,7 +202,7 @@ test "a typed length is taken after either answer, even the one that was on offe
 }
 
 test "if the power didn't go, yes offers all the time that it ran" {
-  tab = open_staffed(lesson("Film", 300, at(1, "11:00")), ["08:00-08:15"])
+  tab = open_on_tuesday([lesson("Film", 300, at(1, "11:00"))], our_hours: ["08:00-08:15"])
   tab.click("Try it anyway: Film")
   wait_minutes(60)
   tab.click("It finished")

@@ -1,7 +1,6 @@
 // What every form owes to whoever is typing in it.
 import test_tabs { BrowserTab, css }
 import ../rules/diary { Timer }
-import ../rules/lessons { LessonFile }
 import ../rules/samples { at, lesson }
 import ../visits { open_with, usual_school }
 

@@ -1,5 +1,4 @@
 import test_tabs { BrowserTab, css, open_tab, role }
-import ../rules/attempts { Attempt }
 import ../rules/diary { Diary }
 import ../rules/samples { at, broken, finished, lesson }
 import ../visits { open_with }

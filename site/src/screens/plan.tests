@@ -1,10 +1,10 @@
 import test_tabs { BrowserTab, css }
 import ../rules/attempts { Attempt }
 import ../rules/diary { Diary }
-import ../rules/samples { at, broken, lesson, period }
+import ../rules/samples { at, broken, finished, lesson, period }
 import ../visits {
-  add_absence, add_cut, listed, on_stick_list, open_on_tuesday, open_school, open_staffed,
-  open_with, skip_to, usual_school,
+  add_one_off, listed, on_stick_list, open_on_tuesday, open_school, open_with, skip_to,
+  usual_school, weekday_mornings,
 }
 
 with test_tabs
@@ -59,11 +59,11 @@ test "the stick's list has reasons and a total, and can be copied and ticked off
 // the two does 91.96% of the time.
 test "asking for a higher chance sends a borderline file to the stick" {
   attempts = [
-    samples.finished(at(-6, "08:00"), 60, 300),
-    samples.finished(at(-5, "08:00"), 60, 300),
+    finished(at(-6, "08:00"), 60, 300),
+    finished(at(-5, "08:00"), 60, 300),
   ]
   lessons = [lesson("Film", 240, at(3, "09:00"))]
-  tab = open_with(Diary { attempts, lessons, power: visits.weekday_mornings() })
+  tab = open_with(Diary { attempts, lessons, power: weekday_mornings() })
   expect tab.is_visible("91% in time")
   expect tab.attribute(css(".arc"), "stroke-dasharray") == "91 100"
   tab.click("95%")
@@ -81,7 +81,7 @@ test "a far lesson's file is only told that there's still time if a fortnight co
 
   expect listed(tab) == ["Song: Today 08:00 until 08:55"]
   expect on_stick_list(tab) == ["Film", "Archive"]
-  add_cut(tab, "2027-03-02", "00:00", "00:00", back_on: "2027-03-17")
+  add_one_off(tab, :cut, "2027-03-02", "00:00", "00:00", back_on: "2027-03-17")
   expect tab.is_visible("No room in the next two weeks, but there’s still time after that: Song.")
   expect listed(tab).is_empty() and on_stick_list(tab) == ["Film", "Archive"]
   expect tab.texts(css(".reason")) == [
@@ -119,7 +119,7 @@ fn blames_our_hours(tab: BrowserTab) -> Bool {
 }
 
 test "ten minutes a day are enough to start a file, if there's another day for its retry" {
-  tab = open_staffed(lesson("Song", 100, at(3, "09:00")), ["08:20-08:30"])
+  tab = open_on_tuesday([lesson("Song", 100, at(3, "09:00"))], our_hours: ["08:20-08:30"])
   expect listed(tab) == ["Song: Today 08:20 until 08:45", "Song: Tomorrow 08:20 until 08:45"]
   expect tab.texts(css(".instruction")) == [
     "Should be here by 08:45 if nothing breaks. Leave it running. Somebody is next there tomorrow at 08:20.",
@@ -138,14 +138,14 @@ test "ten minutes a day are enough to start a file, if there's another day for i
 
 test "a sitting that's alone for a while is still paused if somebody is back for its end" {
   course = lesson("Course", 600, at(3, "09:00"), can_resume: true)
-  tab = open_staffed(course, ["08:00-09:32", "09:40-10:00"])
+  tab = open_on_tuesday([course], our_hours: ["08:00-09:32", "09:40-10:00"])
   expect tab.texts(css(".instruction"))[0] == "Pause it at 10:00, and resume at its next sitting."
   expect tab.texts(css(".alone")) == ["It runs on alone from 09:32."]
 }
 
 // What the one row of a song that should be here by 08:25 says, below its lesson.
 fn song_row(hours: [Str]) -> List<Text> {
-  tab = open_staffed(lesson("Song", 100, at(1, "11:30")), hours)
+  tab = open_on_tuesday([lesson("Song", 100, at(1, "11:30"))], our_hours: hours)
   expect listed(tab) == ["Song: Today 08:00 until 08:55"]
   tab.texts(css(".what > *"))[3..]
 }
@@ -168,7 +168,7 @@ test "the arrival comes first if it's no later than the first minute alone" {
 }
 
 test "hours with no whole five minutes from a mark start nothing" {
-  tab = open_staffed(lesson("Song", 100, at(3, "09:00")), ["08:21-08:29"])
+  tab = open_on_tuesday([lesson("Song", 100, at(3, "09:00"))], our_hours: ["08:21-08:29"])
   expect listed(tab).is_empty() and blames_our_hours(tab)
 }
 
@@ -178,10 +178,10 @@ test "a sitting lasts long enough for a retry after the wait, or its file is for
   (can_resume, end) = each((true, "09:50"), (false, "09:55"))
   course = lesson("Course", 200, at(2, "08:00"), can_resume: can_resume)
   if each(true, false) {
-    tab = open_staffed(course, ["08:00-08:15", "09:00-09:15"])
+    tab = open_on_tuesday([course], our_hours: ["08:00-08:15", "09:00-09:15"])
     expect listed(tab) == ["Course: Today 08:10 until {end}"]
   } else {
-    tab = open_staffed(course, ["08:00-08:15", "09:30-09:45"])
+    tab = open_on_tuesday([course], our_hours: ["08:00-08:15", "09:30-09:45"])
     expect listed(tab).is_empty() and blames_our_hours(tab)
   }
 }
@@ -189,7 +189,7 @@ test "a sitting lasts long enough for a retry after the wait, or its file is for
 fn open_after_a_break(hours: Str) -> BrowserTab {
   yesterday = Attempt { ..broken(at(0, "08:00"), 10, 0), size: 400_000, file_id: "Course" }
   course = lesson("Course", 400, at(2, "08:00"), can_resume: true)
-  open_staffed(course, [hours], logged: [yesterday])
+  open_on_tuesday([course], our_hours: [hours], logged: [yesterday])
 }
 
 test "a last try's chance allows for having nobody to restart it, and the summary mentions it" {
@@ -213,7 +213,7 @@ test "a far file is for the stick if our weekly hours rule it out, but not if an
   skip_to(at(1, "08:00"))
   tab = open_with(diary)
   if not is_weekend {
-    add_absence(tab, "2027-03-02", "00:00", "00:00", back_on: "2027-03-17")
+    add_one_off(tab, :absence, "2027-03-02", "00:00", "00:00", back_on: "2027-03-17")
   }
 
   expect listed(tab).is_empty() and blames_our_hours(tab) == is_weekend

@@ -1,7 +1,7 @@
 import test_tabs { BrowserTab, css, role }
 import ../rules/diary { Diary }
 import ../rules/samples { at, lesson, span, steady_weeks }
-import ../visits { add_absence, add_our_hours, open_with, weekday_mornings }
+import ../visits { add_one_off, add_our_hours, open_with, type_one_off, weekday_mornings }
 
 with test_tabs
 
@@ -25,10 +25,7 @@ test "the plan follows the power hours and the cuts" {
   expect tab.texts(css(".periods li")) == ["08:27–12:00 · Tue, Wed, Thu, Fri, Sun"]
   expect standing(tab) == "Start Tue, Mar 2, 08:30"
 
-  tab.type("Cut on", "2027-03-02")
-  tab.type("Cut at", "08:44")
-  tab.type("Back on", "2027-03-01")
-  tab.type("Back at", "10:10")
+  type_one_off(tab, :cut, "2027-03-02", "08:44", "10:10", back_on: "2027-03-01")
   tab.click("Add this cut")
   expect tab.has_text(role(:alert), "has to end after it starts")
   tab.type("Back on", "2027-03-02")
@@ -79,10 +76,7 @@ test "an absence has to end after it starts, and in the future" {
     each(("10:00", "10:00", false), ("08:00", "09:00", false), ("08:00", "09:01", true))
   tab = open_with(Diary {})
   tab.click("Hours")
-  tab.type("Away on", "2027-03-01")
-  tab.type("Away at", from)
-  tab.type("Returning on", "2027-03-01")
-  tab.type("Returning at", to)
+  type_one_off(tab, :absence, "2027-03-01", from, to)
   tab.click("Add this absence")
   expect tab.has_text(css(".absences"), "The absence has to end after") == not is_sound
   expect tab.count(css(".absences li")) == Int(is_sound) and tab.count(css(".cuts li")) == 0
@@ -95,9 +89,9 @@ test "removing our hours or an absence leaves the power's twin of it, and can be
   )
 
   tab = open_with(Diary { power: weekday_mornings() })
-  visits.add_cut(tab, "2027-03-02", "08:00", "09:00")
+  add_one_off(tab, :cut, "2027-03-02", "08:00", "09:00")
   add_our_hours(tab, "08:00", "12:00")
-  add_absence(tab, "2027-03-02", "08:00", "09:00")
+  add_one_off(tab, :absence, "2027-03-02", "08:00", "09:00")
   tab.click("Hours")
   tab.click(button)
   expect tab.count(css(ours)) == 0 and tab.count(css(twin)) == 1

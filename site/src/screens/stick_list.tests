@@ -4,8 +4,8 @@ import ../rules/diary { Diary }
 import ../rules/lessons { Lesson }
 import ../rules/samples { at, broken, lesson, period, span, steady_weeks }
 import ../visits {
-  add_cut, add_our_hours, bars, is_warning, length_offered, listed, log_break_of_course,
-  on_stick_list, open_on_tuesday, open_staffed, open_with, skip_to, usual_school, wait_minutes,
+  add_one_off, add_our_hours, bars, is_warning, length_offered, listed, log_break, on_stick_list,
+  open_on_tuesday, open_with, skip_to, usual_school, wait_minutes,
 }
 
 with test_tabs
@@ -90,7 +90,7 @@ test "only what's left is counted, and the stopwatch warns if that's here after 
     outcome: :stopped,
   }
 
-  tab = open_staffed(lesson("Course", 500, at(1, "09:00"), can_resume: true), [], logged: [paused])
+  tab = open_on_tuesday([lesson("Course", 500, at(1, "09:00"), can_resume: true)], logged: [paused])
   tab.click("Try it anyway: Course")
   expect times(tab) == held_until_here("09:15") and is_warning(tab)
   expect on_stick_list(tab) == ["Course"] and not tab.has_text(css(".running"), "Pause it")
@@ -163,7 +163,7 @@ test "it's only said that a file can't finish if its held time before the lesson
 
 test "a new cut takes back the time of arrival, and leaves the held time" {
   tab = try_film()
-  add_cut(tab, "2027-03-02", "09:00", "09:05")
+  add_one_off(tab, :cut, "2027-03-02", "09:00", "09:05")
   expect times(tab) == [no_telling, "The plan keeps the line free until 09:15."] and is_warning(tab)
   expect on_stick_list(tab) == ["Film"]
 }
@@ -174,7 +174,7 @@ test "a break that's logged takes back the time of arrival, unless the rest stil
   tab.click("Try it anyway: Course")
   expect times(tab) == held_until_here("09:40")
   wait_minutes(60)
-  log_break_of_course(tab, 60, megabytes)
+  log_break(tab, "Course", 60, megabytes)
   expect is_warning(tab) == is_late and on_stick_list(tab) == ["Course"]
   expect times(tab)
     == [if is_late { no_telling } else { held_until_here("09:40")[0] }, held_until_here("09:40")[1]]

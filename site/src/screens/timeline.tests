@@ -1,6 +1,6 @@
 import test_tabs { BrowserTab, css, open_tab, role }
 import ../rules/samples { at, lesson }
-import ../visits { add_absence, open_on_tuesday, open_school, open_staffed }
+import ../visits { add_one_off, open_on_tuesday, open_school }
 
 with test_tabs
 
@@ -36,8 +36,8 @@ test "untried hours are drawn as unknown, and the weekend as without power" {
 }
 
 test "the times when nobody is there are drawn over the ground, on paper too" {
-  tab = open_staffed(lesson("Film", 20, at(2, "11:00")), ["08:00-09:03"])
-  add_absence(tab, "2027-03-03", "08:00", "08:30")
+  tab = open_on_tuesday([lesson("Film", 20, at(2, "11:00"))], our_hours: ["08:00-09:03"])
+  add_one_off(tab, :absence, "2027-03-03", "08:00", "08:30")
   if each(false, true) { tab.set_printing(true) }
   expect style_of(tab, css(".track:nth-of-type(2) .nobody")) == "left:26.25% width:73.75%"
   expect style_of(tab, role(:img, "Nobody there, 08:00–08:30")) == "left:0% width:12.5%"
