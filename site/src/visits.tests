@@ -5,7 +5,7 @@ import ./rules/attempts { Attempt }
 import ./rules/diary { Diary }
 import ./rules/lessons { Lesson }
 import ./rules/power { Power }
-import ./rules/samples { at, period, span, steady_weeks }
+import ./rules/samples { at, lesson, period, span, steady_weeks }
 import ./rules/week { Minute }
 
 pub fn open_with(diary: Diary) -> BrowserTab {
@@ -47,6 +47,20 @@ pub fn open_on_tuesday(
   diary.presence.periods = our_hours.map(it => period([0, 1, 2, 3, 4], it[..5], it[6..]))
   skip_to(at(1, "08:00"))
   open_with(diary)
+}
+
+// Film would fit in Wednesday's two hours, if Course didn't need forty minutes of them.
+pub fn course_and_film() -> List<Lesson> {
+  [lesson("Course", 600, at(3, "09:00"), can_resume: true), lesson("Film", 200, at(3, "10:00"))]
+}
+
+// The line is then held until 10:00, and tomorrow's 08:00 to 08:40 is kept.
+pub fn time_course() -> BrowserTab {
+  tab = open_on_tuesday(course_and_film())
+  expect listed(tab) == ["Course: Today 08:00 until 10:00", "Course: Tomorrow 08:00 until 08:40"]
+  expect on_stick_list(tab) == ["Film"]
+  tab.click("Time it: Course")
+  tab
 }
 
 // Closes the tab, and opens the page in a new one once this time has passed.
@@ -128,4 +142,10 @@ pub fn log_break(tab: BrowserTab, name: Str, minutes: Int, megabytes: Int) {
   tab.click("Broke")
   tab.type("MB it had reached", "{megabytes}")
   tab.click("Save attempt")
+}
+
+// Goes to Connection, and looks for a square with each of these labels.
+pub fn squares_show(tab: BrowserTab, labels: [Str]) -> Bool {
+  tab.click("Connection")
+  labels.all(label => tab.is_visible(label))
 }

@@ -4,16 +4,11 @@ import ../rules/attempts { Attempt }
 import ../rules/diary { Diary, Timer }
 import ../rules/samples { at, broken, lesson }
 import ../visits {
-  length_offered, listed, on_stick_list, open_on_tuesday, open_school, open_with, reopen_after,
-  skip_to, usual_school, wait_minutes,
+  listed, on_stick_list, open_on_tuesday, open_school, open_with, skip_to, squares_show,
+  time_course, usual_school, wait_minutes,
 }
 
 with test_tabs
-
-fn squares_show(tab: BrowserTab, labels: [Str]) -> Bool {
-  tab.click("Connection")
-  labels.all(label => tab.is_visible(label))
-}
 
 test "what can't be read outlasts a choice of outcome, and stops the save until it's corrected" {
   (field, typed, corrected) = each(("Hours it ran", "1h", "1"), ("MB already there", "1 GB", "0"))
@@ -149,63 +144,37 @@ test "whatever is entered, a file takes just a size that was typed for it, and t
   expect was_said == (expected != before) and not tab.is_visible("Save attempt")
 }
 
-// The power went at noon, and it's the next morning.
-fn pause_film_a_day_late() -> BrowserTab {
-  tuesday = open_on_tuesday([lesson("Film", 1500, at(3, "09:00"), can_resume: true)])
-  tuesday.click("Try it anyway: Film")
-  tab = reopen_after(tuesday, 24h)
-  tab.click("We paused it")
-  tab.type("MB it had reached", "800")
-  tab
-}
-
-test "if the power went, yes asks for the length, so that the night gets no speed" {
-  tab = pause_film_a_day_late()
-  tab.click("No, nobody saw")
-  expect length_offered(tab) == "4 h 0 min"
-  tab.click("Yes, somebody saw")
-  expect tab.value("Hours it ran") == "" and tab.value("and minutes") == ""
-  expect tab.has_text(css("dialog"), "The power first went off on Tue, Mar 2 at 12:00.")
-  tab.click("Save attempt")
-  expect tab.has_text(css("dialog [role=alert]"), "Say how long it ran")
-
-  tab.type("Hours it ran", "4")
-  tab.click("Save attempt")
-  expect squares_show(tab, ["Tuesday 10:00: 200 MB/h", "Tuesday 11:00: 200 MB/h"])
-  expect tab.count(css(".square[data-shade]")) == 6
-}
-
-test "what no offers still ends when the power went if the start is corrected afterward" {
-  tab = pause_film_a_day_late()
-  tab.click("No, nobody saw")
-  tab.type("Started at", "08:30")
-  expect length_offered(tab) == "3 h 30 min"
-  tab.type("Day", "2027-03-03")
-  expect length_offered(tab) == "0 h 1 min"
-}
-
-test "a typed length is taken after either answer, even the one that was on offer" {
-  (first, hours, then) = each(
-    ("", "24", "Yes, somebody saw"),
-    ("", "24", "No, nobody saw"),
-    ("No, nobody saw", "4", "Yes, somebody saw"),
-    ("Yes, somebody saw", "9", "No, nobody saw"),
-  )
-
-  tab = pause_film_a_day_late()
-  if not first.is_empty() { tab.click(first) }
-  tab.type("Hours it ran", hours)
-  tab.click(then)
-  tab.click("Save attempt")
-  tab.click("Diary")
-  expect tab.texts(css("tbody td"))[3].replace(" (nobody saw it end)", "") == "{hours} h"
-}
-
-test "if the power didn't go, yes offers all the time that it ran" {
-  tab = open_on_tuesday([lesson("Film", 300, at(1, "11:00"))], our_hours: ["08:00-08:15"])
-  tab.click("Try it anyway: Film")
-  wait_minutes(60)
+test "a download can be matched with its lesson's file afterward" {
+  tab = open_school([lesson("Map", 12, at(3, "09:00"))])
+  tab.click("Time a download")
   tab.click("It finished")
-  tab.click("Yes, somebody saw")
-  expect length_offered(tab) == "1 h 0 min" and not tab.has_text(css("dialog"), "The power first")
+  tab.type("Which file?", "Map (Map class)")
+  expect tab.value("Whole size in MB").to_float() == 12.0
+  tab.click("Save attempt")
+  tab.click("Lessons")
+  expect tab.texts(css(".badge")) == ["Downloaded"]
+}
+
+// The pause left 480 MB that nobody wrote down, so the last 25 minutes didn't carry all 600.
+test "resuming from where nobody saw teaches no speed, until someone says where that was" {
+  tab = time_course()
+  wait_minutes(120)
+  tab.click("We paused it")
+  tab.click("Save attempt")
+  tab.click("Time a download")
+  wait_minutes(25)
+  tab.click("It finished")
+  tab.type("Which file?", "Course (Course class)")
+  tab.click("Save attempt")
+  tab.click("Connection")
+  expect tab.is_visible("Tuesday 10:00: Unknown")
+
+  tab.reload()
+  tab.click("Diary")
+  tab.click("Correct the attempt of Tue, Mar 2, 10:00")
+  expect tab.is_checked("It was resumed, and nobody saw from where")
+  tab.type("MB already there", "475")
+  tab.click("Save attempt")
+  tab.click("Connection")
+  expect tab.is_visible("Tuesday 10:00: 300 MB/h")
 }
