@@ -149,3 +149,21 @@ pub fn squares_show(tab: BrowserTab, labels: [Str]) -> Bool {
   tab.click("Connection")
   labels.all(label => tab.is_visible(label))
 }
+
+// Leaves the form open, with a blank second row. Tuesday's two hours are the only ones known.
+pub fn fill_in_a_lesson() -> BrowserTab {
+  tab = open_with(Diary {
+    attempts: steady_weeks(span(1, "08:00", "10:00"), 5),
+    power: weekday_mornings(),
+  })
+
+  tab.click("Lessons")
+  tab.click("Add a lesson")
+  tab.type("Lesson", "Rivers")
+  tab.type("Day", "2027-03-04")
+  tab.type("Starts at", "10:00")
+  tab.type("File 1", "Map")
+  tab.type("Size in MB of file 1", "300")
+  tab.click("Add another file")
+  tab
+}
