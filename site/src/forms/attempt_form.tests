@@ -74,7 +74,7 @@ test "with the storage full, an attempt isn't said to be in the diary until it i
   expect tab.texts(css("tbody td"))[0] == "Atlas"
 }
 
-test "a mistake is explained, and nothing is saved" {
+test "a mistake in an attempt's form is explained, and nothing is saved" {
   (field, typed, advice) = each(
     ("Whole size in MB", "0", "Give the file’s size"),
     ("Day", "1927-02-26", "Give the day"),

@@ -21,7 +21,7 @@ fn stopwatch(diary: Diary, now: Minute) -> (Minute?, Minute?, Bool) {
 }
 
 // The 300 MB take 75 minutes, and so are here at 09:17.
-test "it's the rounded time that's compared with the lesson's start" {
+test "a file that's tried anyway is late if its rounded arrival is after the lesson's start" {
   (starts, is_late) = each(("09:16", true), ("09:19", true), ("09:20", false))
   now = at(0, "08:02")
   diary = tried(school(steady_mondays(), [lesson("a", 300, at(0, starts))]), now)

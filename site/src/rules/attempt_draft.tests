@@ -89,7 +89,7 @@ test "the form doesn't ask if somebody was there throughout, and the power didn'
   expect timed_on_monday(start, start, at(0, end)).question is none
 }
 
-test "yes offers all that it ran unless the power went, and no stops there or at the held time" {
+test "a seen end offers the whole run or none, and an unseen one stops with the power or the hold" {
   (start, held_until, now, if_seen, if_unseen) = each<(Str, Str, Minute, Int?, Int)>(
     ("09:00", "09:00", at(0, "10:01"), 61, 61),
     ("09:00", "09:30", at(0, "10:01"), 61, 30),

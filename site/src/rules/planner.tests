@@ -255,7 +255,9 @@ test "a plan's chances, retries and reasons agree with playing its downloads out
   _ = check_against_model(made_up_school(seed))
 }
 
-test "they still agree when a drop has to wait for somebody" (seed: u32) {
+test "a plan agrees with playing its downloads out when a drop has to wait for somebody" (
+  seed: u32,
+) {
   _ = check_against_model(staffed_school(seed))
 }
 

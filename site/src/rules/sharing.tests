@@ -66,7 +66,10 @@ test "a file for the stick has sittings if it was tried, and earlier lessons lea
   _ = check_last_tries(school_that_tried(made_up_school(seed), is_tried))
 }
 
-test "so it has when somebody is only there at times" (seed: u32, is_tried: [Bool; 4]) {
+test "with somebody there only at times, a tried file has sittings if it's left even odds" (
+  seed: u32,
+  is_tried: [Bool; 4],
+) {
   _ = check_last_tries(school_that_tried(staffed_school(seed), is_tried))
 }
 

@@ -54,7 +54,7 @@ test "a file that should arrive before it's left alone has its arrival first" {
   ]
 }
 
-test "the arrival comes first if it's no later than the first minute alone" {
+test "a row's arrival comes first if it's no later than the first minute alone" {
   (here, leaving) = ("Should be here by 08:25 if nothing breaks.", each("08:24", "08:25"))
   expect song_row(["08:00-{leaving}", "08:30-09:00"])
     == if leaving == "08:25" {
@@ -96,7 +96,7 @@ test "a last try's chance allows for having nobody to restart it, and the summar
   expect tab.texts(css(".summary")) == ["1 last try to make, and 1 to bring on a memory stick."]
 }
 
-test "with somebody there throughout, the same file is planned in full" {
+test "with somebody there throughout, a file that broke is planned in full, not as a last try" {
   tab = open_after_a_break("08:00-10:00")
   expect tab.is_visible("99% in time") and on_stick_list(tab).is_empty()
 }

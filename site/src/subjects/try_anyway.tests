@@ -48,7 +48,7 @@ test "a file that's tried anyway holds the line until it should be here, and sta
   expect tab.screen() == before
 }
 
-test "other files are planned around it, even if that puts one on the stick list" {
+test "others are planned around a file that's tried anyway, even if that puts one on a stick" {
   (song, before, during, sticks) = each(
     (lesson("Song", 60, at(3, "09:00")), "08:35", "Song: Today 09:15 until 09:50", "Film"),
     (lesson("Song", 100, at(1, "11:30")), "08:55", "", "Film Song"),
@@ -62,7 +62,7 @@ test "other files are planned around it, even if that puts one on the stick list
   expect listed(tab) == ["Song: Today 08:00 until {before}"] and on_stick_list(tab) == ["Film"]
 }
 
-test "one that finishes is on neither list" {
+test "a file that's tried anyway and finishes is on neither list" {
   tab = try_film()
   wait_minutes(60)
   tab.click("It finished")
@@ -72,7 +72,7 @@ test "one that finishes is on neither list" {
   expect listed(tab).is_empty() and on_stick_list(tab).is_empty()
 }
 
-test "one that breaks can get a last try, and then has Time it instead" {
+test "a file that's tried anyway and breaks can get a last try, and then has Time it instead" {
   tab = try_film()
   wait_minutes(10)
   tab.click("It broke")
@@ -83,7 +83,7 @@ test "one that breaks can get a last try, and then has Time it instead" {
   expect tab.is_visible("Time it: Film") and offers(tab) == 0
 }
 
-test "only what's left is counted, and the stopwatch warns if that's here after the lesson starts" {
+test "Try it anyway counts only what's left, and warns if that's here after the lesson starts" {
   paused = Attempt {
     ..broken(at(0, "08:00"), 40, 200),
     size: 500_000,
@@ -103,7 +103,7 @@ test "only what's left is counted, and the stopwatch warns if that's here after 
   expect tab.value("MB already there").to_float() == 200.0
 }
 
-test "each hour is counted at its own speed" {
+test "Try it anyway counts each hour at its own speed" {
   fast = steady_weeks(span(1, "08:00", "09:00"), 5)
   slow = steady_weeks(span(1, "09:00", "10:00"), 1).map(it => Attempt { ..it, size: 150_000 })
   skip_to(at(1, "08:00"))
@@ -112,7 +112,7 @@ test "each hour is counted at its own speed" {
   expect times(tab) == held_until_here("09:30")
 }
 
-test "it can be tried with nobody due to be there, and is then left running" {
+test "a file can be tried anyway with nobody due to be there, and is then left running" {
   tab = open_on_tuesday([film()])
   add_our_hours(tab, "08:00", "08:15")
   wait_minutes(30)
@@ -127,7 +127,7 @@ test "it can be tried with nobody due to be there, and is then left running" {
   expect length_offered(tab) == "1 h 15 min"
 }
 
-test "a file that the known hours can't finish has no time, and holds the line while there's power" {
+test "if the known hours can't finish a file, Try it anyway holds the line while there's power" {
   tab = open_on_tuesday([lesson("Film", 600, at(3, "09:00")), lesson("Song", 60, at(3, "09:00"))])
   tab.click("Try it anyway: Film")
   expect times(tab) == [no_telling, "The plan keeps the line free until 12:00."] and is_warning(tab)
@@ -162,14 +162,14 @@ test "it's only said that a file can't finish if its held time before the lesson
   expect warnings(tab) == if is_known { too_slow } else { unknown_speed }
 }
 
-test "a new cut takes back the time of arrival, and leaves the held time" {
+test "after Try it anyway, a new cut takes back the time of arrival, and leaves the held time" {
   tab = try_film()
   add_one_off(tab, :cut, "2027-03-02", "09:00", "09:05")
   expect times(tab) == [no_telling, "The plan keeps the line free until 09:15."] and is_warning(tab)
   expect on_stick_list(tab) == ["Film"]
 }
 
-test "a break that's logged takes back the time of arrival, unless the rest still fits" {
+test "after Try it anyway, a logged break takes back the arrival, unless the rest still fits" {
   (megabytes, is_late) = each((100, true), (240, false))
   tab = open_on_tuesday([lesson("Course", 400, at(1, "09:45"), can_resume: true)])
   tab.click("Try it anyway: Course")
@@ -182,7 +182,7 @@ test "a break that's logged takes back the time of arrival, unless the rest stil
 }
 
 // Today's known hours carry 480 MB, and tomorrow's first half hour the rest.
-test "a time on another day has its date" {
+test "Try it anyway gives a time on another day with its date" {
   var diary = usual_school([lesson("Film", 600, at(2, "09:00"))])
   diary.power.periods = [period([1, 2], "00:00", "00:00")]
   skip_to(at(1, "08:00"))
@@ -192,7 +192,7 @@ test "a time on another day has its date" {
   expect bars(tab, "Film, Tue, Mar 2, 08:00 – Wed, Mar 3, 08:30") == 2
 }
 
-test "it isn't offered while any download is timed, in any tab, or on paper" {
+test "Try it anyway isn't offered while any download is timed, in any tab, or on paper" {
   first = open_on_tuesday([film()])
   second = open_tab("/")
   first.click(each("Time a download", "Try it anyway: Film"))

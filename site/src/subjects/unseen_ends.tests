@@ -69,7 +69,7 @@ test "if somebody saw it end after all, the attempt has the length that they giv
   expect tab.texts(css("tbody td"))[3..6] == ["24 h", "4.1 MB/h", "Finished"]
 }
 
-test "the form only asks once there's been a minute with nobody there" {
+test "the form only asks who saw the end once there's been a minute with nobody there" {
   minutes = each(10, 15, 16)
   tab = time_song()
   wait_minutes(minutes)
@@ -89,7 +89,7 @@ fn pause_film_a_day_late() -> BrowserTab {
   tab
 }
 
-test "if the power went, yes asks for the length, so that the night gets no speed" {
+test "if the power went, a seen end needs its length typed, so that the night gets no speed" {
   tab = pause_film_a_day_late()
   tab.click("No, nobody saw")
   expect length_offered(tab) == "4 h 0 min"
@@ -105,7 +105,7 @@ test "if the power went, yes asks for the length, so that the night gets no spee
   expect tab.count(css(".square[data-shade]")) == 6
 }
 
-test "what no offers still ends when the power went if the start is corrected afterward" {
+test "the length offered for an unseen end still stops with the power if the start is corrected" {
   tab = pause_film_a_day_late()
   tab.click("No, nobody saw")
   tab.type("Started at", "08:30")
@@ -114,7 +114,7 @@ test "what no offers still ends when the power went if the start is corrected af
   expect length_offered(tab) == "0 h 1 min"
 }
 
-test "a typed length is taken after either answer, even the one that was on offer" {
+test "a typed length is taken whether or not the end was seen, even the one that was on offer" {
   (first, hours, then) = each(
     ("", "24", "Yes, somebody saw"),
     ("", "24", "No, nobody saw"),
@@ -131,7 +131,7 @@ test "a typed length is taken after either answer, even the one that was on offe
   expect tab.texts(css("tbody td"))[3].replace(" (nobody saw it end)", "") == "{hours} h"
 }
 
-test "if the power didn't go, yes offers all the time that it ran" {
+test "if the power didn't go, a seen end is offered all the time that the stopwatch ran" {
   tab = open_on_tuesday([lesson("Film", 300, at(1, "11:00"))], our_hours: ["08:00-08:15"])
   tab.click("Try it anyway: Film")
   wait_minutes(60)

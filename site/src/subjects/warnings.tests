@@ -42,8 +42,8 @@ test "a break that's logged while the stopwatch runs doesn't hide that the file 
   expect tab.is_visible("The plan keeps the line free until 10:00.")
 }
 
-// After the second, today's last 57 minutes carry 228 MB, which leaves 124 for tomorrow.
-test "nor does it make a sitting that's needed look like a second chance" {
+// After the break at 09:03, today's last 57 minutes carry 228 MB, which leaves 124 for tomorrow.
+test "a break that's logged while the stopwatch runs doesn't make a needed sitting look spare" {
   (minutes, megabytes, by) = each((60, 240, "08:30"), (63, 248, "08:35"))
   tab = time_course_alone()
   wait_minutes(minutes)
@@ -53,7 +53,7 @@ test "nor does it make a sitting that's needed look like a second chance" {
 }
 
 // Only one of the held minutes has a known speed.
-test "after a press between the marks, a later row counts only on the minutes that were held" {
+test "after Time it between the marks, a later row counts only on the minutes that were held" {
   skip_to(at(1, "09:59"))
   tab = open_school([lesson("Course", 400, at(3, "09:00"), can_resume: true)])
   tab.click("Time it: Course")
