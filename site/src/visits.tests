@@ -133,12 +133,17 @@ pub fn add_our_hours(tab: BrowserTab, from: Str, to: Str) {
   tab.click("Plan")
 }
 
-// Logs that the file broke, having run from 08:00 today. Any stopwatch is left running.
-pub fn log_break(tab: BrowserTab, name: Str, minutes: Int, megabytes: Int) {
+// Leaves the form open, on an attempt at the file that ran from 08:00 today.
+pub fn fill_in_attempt_at(tab: BrowserTab, name: Str, minutes: Int) {
   tab.click("Log an attempt")
   tab.type("Which file?", "{name} ({name} class)")
   tab.type("Started at", "08:00")
   tab.type("and minutes", "{minutes}")
+}
+
+// Any stopwatch is left running.
+pub fn log_break(tab: BrowserTab, name: Str, minutes: Int, megabytes: Int) {
+  fill_in_attempt_at(tab, name, minutes)
   tab.click("Broke")
   tab.type("MB it had reached", "{megabytes}")
   tab.click("Save attempt")

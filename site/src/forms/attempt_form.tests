@@ -4,8 +4,8 @@ import ../rules/attempts { Attempt }
 import ../rules/diary { Diary, Timer }
 import ../rules/samples { at, broken, lesson }
 import ../visits {
-  listed, on_stick_list, open_on_tuesday, open_school, open_with, skip_to, squares_show,
-  time_course, usual_school, wait_minutes,
+  fill_in_attempt_at, listed, on_stick_list, open_on_tuesday, open_school, open_with, skip_to,
+  squares_show, time_course, usual_school, wait_minutes,
 }
 
 with test_tabs
@@ -124,6 +124,28 @@ test "what can't be read outlasts a choice of outcome, and stops the save until 
   expect squares_show(tab, ["Thursday 08:00: {speed} MB/h", "Thursday 09:00: {speed} MB/h"])
 }
 
+test "an attempt may end five minutes from now, and what it had reached only counts while it shows" {
+  tab = open_on_tuesday([])
+  tab.click("Log an attempt")
+  tab.type("Whole size in MB", "10")
+  tab.type("Started at", "07:55")
+  tab.type("and minutes", "11")
+  tab.click("Save attempt")
+  expect tab.has_text(role(:alert), "That would end in the future.")
+
+  tab.type("and minutes", "10")
+  tab.click("Broke")
+  tab.type("MB it had reached", "lots")
+  tab.click("Save attempt")
+  expect tab.has_text(role(:alert), "“lots” can’t be read")
+
+  tab.click("Finished")
+  tab.click("Save attempt")
+  tab.click("Diary")
+  expect tab.texts(css("tbody td"))[1..6]
+    == ["Tue, Mar 2, 07:55", "10 MB", "10 min", "60 MB/h", "Finished"]
+}
+
 fn break_course_at_900() -> BrowserTab {
   tab = open_on_tuesday([lesson("Course", 300, at(2, "08:00"), can_resume: true)])
   tab.click("Time it: Course")
@@ -169,6 +191,22 @@ test "correcting only an attempt's length leaves a size that its file has been g
   expect tab.texts(css("article small")) == ["1 GB · can resume · 250 MB already here"]
 }
 
+test "deleting an attempt takes away its progress, and leaves the size that it corrected" {
+  tab = open_on_tuesday([lesson("Course", 300, at(3, "09:00"), can_resume: true)])
+  fill_in_attempt_at(tab, "Course", 10)
+  tab.type("Day", "2027-03-01")
+  tab.type("Whole size in MB", "900")
+  tab.click("Broke")
+  tab.type("MB it had reached", "40")
+  tab.click("Save attempt")
+  tab.click("Diary")
+  tab.click("Delete the attempt of Mon, Mar 1, 08:00")
+  tab.click("Lessons")
+  expect tab.texts(css("article small")) == ["900 MB · can resume"]
+  tab.click("Undo")
+  expect tab.texts(css("article small")) == ["900 MB · can resume · 40 MB already here"]
+}
+
 type Way = timed | logged | corrected
 type Choice = course | map | no_file
 type Hundreds = Int where 1 <= it <= 4
@@ -188,12 +226,7 @@ fn open_form_for_course(way: Way) -> BrowserTab {
   tab = open_with(diary)
   match way {
     :timed => tab.click("It broke")
-    :logged => {
-      tab.click("Log an attempt")
-      tab.type("Which file?", "Course (Course class)")
-      tab.type("Started at", "08:00")
-      tab.type("and minutes", "5")
-    }
+    :logged => fill_in_attempt_at(tab, "Course", 5)
     :corrected => {
       tab.click("Diary")
       tab.click("Correct the attempt of Sun, Feb 28, 08:00")

@@ -129,6 +129,25 @@ test "a file that replaces one on a stick is planned" {
   expect listed(tab) == ["Map: Today 08:00 until 08:55"]
 }
 
+test "a file stays on its stick through a new name and then a new size, and a save that's refused" {
+  tab = open_song()
+  tab.click("Lessons")
+  tab.click("Got it on a stick: Song")
+  for megabytes in ["60", "65"] {
+    type_over_song(tab, "Song 1", megabytes)
+    tab.click("Save lesson")
+  }
+
+  card: List<Text> = ["Song 1", "65 MB · starts over after a drop", "Here on a stick"]
+  expect tab.texts(css("article :is(b, small, .badge)")) == card
+  tab.click("Change Song class")
+  tab.click("Remove file 1")
+  tab.click("Save lesson")
+  expect tab.texts(role(:alert)) == ["Add at least one file."]
+  tab.click("Cancel")
+  expect tab.texts(css("article :is(b, small, .badge)")) == card
+}
+
 type Past = untouched | downloaded | on_a_stick | partly_here | running | dropped_in_another_tab
 
 // Returns what the lessons and the plan show once Song's row has been typed over, or else removed

@@ -1,7 +1,9 @@
 import test_tabs { BrowserTab, css, role }
 import ../rules/diary { Diary }
 import ../rules/samples { at, lesson, span, steady_weeks }
-import ../visits { add_one_off, add_our_hours, open_with, type_one_off, weekday_mornings }
+import ../visits {
+  OneOff, add_one_off, add_our_hours, open_on_tuesday, open_with, type_one_off, weekday_mornings,
+}
 
 with test_tabs
 
@@ -97,4 +99,37 @@ test "removing our hours or an absence leaves the power's twin of it, and can be
   expect tab.count(css(ours)) == 0 and tab.count(css(twin)) == 1
   tab.click("Undo")
   expect tab.texts(css(ours)) == tab.texts(css(twin))
+}
+
+fn values(tab: BrowserTab, labels: [Str]) -> List<Text> { labels.map(label => tab.value(label)) }
+
+fn typed_in(tab: BrowserTab, form: OneOff) -> List<Text> {
+  values(tab, [form.first_day, form.from, form.last_day, form.to])
+}
+
+fn days_chosen(tab: BrowserTab, panel: Str) -> Text {
+  tab.texts(css("{panel} [aria-pressed=true]")).join(" ")
+}
+
+test "adding from one form under Hours empties just that one, and leaves its days chosen" {
+  tab = open_on_tuesday([])
+  tab.click("Hours")
+  tab.click("There on Sat")
+  tab.type("There from", "08:00")
+  tab.type("There until", "09:00")
+  type_one_off(tab, :cut, "2027-03-04", "08:00", "09:00")
+  type_one_off(tab, :absence, "2027-03-05", "10:00", "11:00")
+  absence: List<Text> = ["2027-03-05", "10:00", "2027-03-05", "11:00"]
+
+  tab.click("Add this cut")
+  expect typed_in(tab, :cut) == ["", "", "", ""] and tab.count(css(".cuts li")) == 1
+  expect values(tab, ["There from", "There until"]) == ["08:00", "09:00"]
+  expect typed_in(tab, :absence) == absence
+
+  tab.click("Add our hours")
+  expect values(tab, ["There from", "There until"]) == ["", ""]
+  expect tab.texts(css(".our-hours li")) == ["08:00–09:00 · Mon, Tue, Wed, Thu, Fri, Sat"]
+  expect days_chosen(tab, ".our-hours") == "Mon Tue Wed Thu Fri Sat"
+  expect days_chosen(tab, ".periods") == "Mon Tue Wed Thu Fri"
+  expect typed_in(tab, :absence) == absence and tab.count(css(".absences li")) == 0
 }

@@ -3,8 +3,8 @@ import test_tabs { css }
 import ../rules/diary { Diary }
 import ../rules/samples { at, finished, lesson }
 import ../visits {
-  add_one_off, bars, course_and_film, listed, on_stick_list, open_on_tuesday, open_school,
-  open_with, reopen_after, skip_to, time_course, wait_minutes, weekday_mornings,
+  add_one_off, bars, course_and_film, fill_in_attempt_at, listed, on_stick_list, open_on_tuesday,
+  open_school, open_with, reopen_after, skip_to, time_course, wait_minutes, weekday_mornings,
 }
 
 with test_tabs
@@ -99,6 +99,18 @@ test "kept sittings are freed if the file is deleted or arrives on a stick" {
   tab.click(take_back)
   tab.click("Plan")
   expect listed(tab) == ["Course: Tomorrow 08:00 until 08:40"]
+}
+
+test "a file that's logged as finished while it's timed frees its kept sitting, not its held time" {
+  tab = time_course()
+  wait_minutes(60)
+  fill_in_attempt_at(tab, "Course", 60)
+  tab.click("Save attempt")
+  expect tab.is_visible("The plan keeps the line free until 10:00.")
+  expect not tab.has_text(css("main"), "Pause it")
+  expect listed(tab) == ["Film: Tomorrow 08:00 until 09:45"] and on_stick_list(tab).is_empty()
+  tab.click("Lessons")
+  expect tab.texts(css(".badge")) == ["Downloaded", "Start Wed, Mar 3, 08:00"]
 }
 
 test "a kept sitting gives way to the quarter of an hour if the stopwatch runs on into it" {

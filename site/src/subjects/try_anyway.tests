@@ -181,6 +181,25 @@ test "after Try it anyway, a logged break takes back the arrival, unless the res
     == [if is_late { no_telling } else { held_until_here("09:40")[0] }, held_until_here("09:40")[1]]
 }
 
+fn resize_film(tab: BrowserTab, megabytes: Str) {
+  tab.click("Change Film class")
+  tab.type("Size in MB of file 1", megabytes)
+  tab.click("Save lesson")
+}
+
+test "after Try it anyway, the arrival follows the file's size and lesson, and the held time stays" {
+  no_arrival: List<Text> = [no_telling, "The plan keeps the line free until 09:15."]
+  tab = try_film()
+  tab.click("Lessons")
+  resize_film(tab, "301")
+  expect times(tab) == no_arrival and warnings(tab) == too_slow[..1]
+  resize_film(tab, "300")
+  expect times(tab) == held_until_here("09:15") and not is_warning(tab)
+  tab.click("Delete Film class")
+  expect tab.texts(css(".running b")) == ["A download is running"]
+  expect times(tab) == no_arrival and not is_warning(tab)
+}
+
 // Today's known hours carry 480 MB, and tomorrow's first half hour the rest.
 test "Try it anyway gives a time on another day with its date" {
   var diary = usual_school([lesson("Film", 600, at(2, "09:00"))])

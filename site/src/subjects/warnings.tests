@@ -52,6 +52,30 @@ test "a break that's logged while the stopwatch runs doesn't make a needed sitti
   expect not is_warning(tab) and on_stick_list(tab).is_empty()
 }
 
+// The last 100 held minutes carry just the film's 400 MB.
+test "the warning follows a break that's logged, corrected and deleted while the stopwatch runs" {
+  tab = open_on_tuesday([lesson("Film", 400, at(3, "09:00"))])
+  tab.click("Time it: Film")
+  add_one_off(tab, :cut, "2027-03-03", "08:00", "12:00")
+  wait_minutes(30)
+  log_break(tab, "Film", 20, 100)
+  expect not is_warning(tab) and on_stick_list(tab).is_empty()
+
+  tab.click("Diary")
+  tab.click("Correct the attempt of Tue, Mar 2, 08:00")
+  tab.type("and minutes", "21")
+  tab.type("MB it had reached", "105")
+  tab.click("Save attempt")
+  tab.click("Plan")
+  expect tab.has_text(css(".running"), "Its time can’t finish it")
+    and on_stick_list(tab) == ["Film"]
+
+  tab.click("Diary")
+  tab.click("Delete the attempt of Tue, Mar 2, 08:00")
+  tab.click("Plan")
+  expect not is_warning(tab) and on_stick_list(tab).is_empty()
+}
+
 // Only one of the held minutes has a known speed.
 test "after Time it between the marks, a later row counts only on the minutes that were held" {
   skip_to(at(1, "09:59"))
