@@ -30,8 +30,8 @@ pub fn explain(reason: Reason, item: Advice) -> Text {
     :nobody_there => say(:nobody_there)
     :being_tried => say(:being_tried)
     :tried_anyway => say(:tried_anyway)
-    :falls_short => say(:falls_short)
-    :speed_unknown => say(:speed_unknown)
+    :warned(:falls_short) => say(:falls_short)
+    :warned(:speed_unknown) => say(:speed_unknown)
   }
 }
 

@@ -5,11 +5,13 @@ import messages
 import page
 import ./forms/attempt_form { AttemptForm }
 import ./rules/agenda { Sitting }
-import ./rules/anyway { timed_arrival, try_anyway }
+import ./rules/anyway { try_anyway }
 import ./rules/attempt_draft { AttemptDraft }
 import ./rules/attempts { Outcome }
 import ./rules/diary { Timer }
 import ./rules/lessons { Need }
+import ./rules/readout
+import ./rules/verdicts { Warning }
 import ./rules/week { start_of_day }
 import ./school
 import ./words
@@ -59,11 +61,16 @@ fn end_of_hold(timer: Timer) -> Text {
 }
 
 fn arrival(timer: Timer) -> Text {
-  if timed_arrival(school.current, school.plan.timetable.conditions) is none {
+  if readout.timed_arrival(school.current, school.plan.timetable.conditions) is none {
     return say(:no_arrival)
   }
 
   words.here_by(end_of_hold(timer))
+}
+
+table explain(warning: Warning) -> Say {
+  :falls_short   => :falls_short
+  :speed_unknown => :speed_unknown
 }
 
 pub view RunningDownload(timer: Timer) {
@@ -77,15 +84,13 @@ pub view RunningDownload(timer: Timer) {
       <span>{say(:since(words.clock(timer.start), @elapsed))}</span>
       if timer.is_tried_anyway { <span>{arrival(timer)}</span> }
       if timer.has_time_held(school.now) { <span>{say(:held(end_of_hold(timer)))}</span> }
-      if school.plan.pause_at() is some(minute) { <strong>{words.pause_at(minute)}</strong> }
-      if school.plan.held_ending() is some(:left_running(back)) {
+      if readout.pause_at(school.plan) is some(minute) { <strong>{words.pause_at(minute)}</strong> }
+      if readout.held_ending(school.plan) is some(:left_running(back)) {
         <strong>{words.leave_running(back, school.now)}</strong>
         <span class="printed">{words.printed_on(school.now)}</span>
       }
-      if school.plan.warning() is some(reason) {
-        <strong class="short" role="alert">
-          {say(if reason == :falls_short { :falls_short } else { :speed_unknown })}
-        </strong>
+      if readout.warning(school.plan) is some(warning) {
+        <strong class="short" role="alert">{say(explain(warning))}</strong>
       }
     </p>
     <div class="row">

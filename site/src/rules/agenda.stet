@@ -3,6 +3,7 @@ import ./diary { Diary, Timer }
 import ./lessons { LessonFile, Need, have_distinct_files }
 import ./outlook { Outlook, carries_it_all }
 import ./planner { Plan, is_left_to, make_plan }
+import ./readout { held_time }
 import ./room { fits_once, has_room_for_retry, is_on_marks }
 import ./timetable { Booking, are_in_turn }
 import ./verdicts { Advice }
@@ -219,7 +220,7 @@ fn sittings_for(advice: Advice, plan: Plan) -> List<Sitting> {
     :download(planned) => (planned, 0, false)
     :last_try(_, planned) => (planned, 0, true)
     :running(_) if not spans.is_empty() => (
-      Outlook.running(advice.need, plan.held_time() + spans, conditions),
+      Outlook.running(advice.need, held_time(plan) + spans, conditions),
       1,
       plan.timer?.is_last_try == true,
     )

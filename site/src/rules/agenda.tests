@@ -2,6 +2,7 @@ import ./diary { Diary }
 import ./model { can_start, hours_from, most_fetched }
 import ./planner { make_plan }
 import ./power { Power }
+import ./readout { warning }
 import ./samples {
   Small, at, break_of, lesson, made_up_school, period, span, staffed_school, steady_weeks,
 }
@@ -115,13 +116,13 @@ test "a running file is on the stick list just if it was there, or its time coul
   falls_short = most_fetched(counted, wanted, diary.power, hours) < wanted.remaining
   was_listed = before.sticks().any(it => it.need.file.id == id)
   expect plan.sticks().any(it => it.need.file.id == id) == (was_listed or falls_short)
-  expect (plan.warning() is not none) == falls_short
-  expect (verdict == :running(:falls_short))
+  expect (warning(plan) is not none) == falls_short
+  expect (verdict == :running(:warned(:falls_short)))
     == (falls_short and model.is_all_known(counted, wanted, diary.power, hours))
 
   // Its rows count on the held time that has power, and then on themselves.
   rows = sittings_in(plan).filter(it => it.need.file.id == id)
-  ahead = model.still_counted(plan.held_time() + rows.map(it => it.span), id, diary.attempts)
+  ahead = model.still_counted(held_time(plan) + rows.map(it => it.span), id, diary.attempts)
   for row in rows {
     expect row.outlook.unbroken_finish == model.fetched_by(ahead, wanted, hours)
   }

@@ -66,25 +66,6 @@ pub fn arrival_of(
   fetched_at(remaining, from, power_goes, conditions.forecast).map(_ => timer.until)
 }
 
-// The same for the file on the stopwatch, which may still be coming after its lesson has begun.
-pub fn timed_arrival(diary: Diary, conditions: Conditions) -> Minute? {
-  // Nothing counts twice: what isn't here yet is all fetched after every break and pause of it.
-  claim if result is some(by) and diary.timed_file() is some(timed) {
-    any from in 0..by {
-      timed.kept(diary.attempts) + carried(conditions.forecast, from, by) >= timed.size
-        and every attempt in diary.attempts {
-          attempt.file_id != timed.id
-            or attempt.outcome == :finished
-            or attempt.start + attempt.minutes <= from
-        }
-    }
-  }
-
-  file = try diary.timed_file()
-  remaining = file.size - file.kept(diary.attempts)
-  arrival_of(remaining, file.logged_until(diary.attempts), try diary.timer, conditions)
-}
-
 // When a download that runs from `from` has all of `size`, or none if that's after `to`.
 fn fetched_at(size: FileSize, from: Minute, to: Minute, forecast: Forecast) -> Minute? {
   claim if result is some(end) { from < end <= to and carried(forecast, from, end) >= size }

@@ -2,6 +2,7 @@ import ./backup { read_backup, write_backup }
 import ./model { hours_from }
 import ./planner { make_plan }
 import ./power { Power }
+import ./readout { timed_arrival, warning }
 import ./samples {
   Small, at, break_of, lesson, period, school, span, staffed_school, steady_mondays,
 }
@@ -17,7 +18,7 @@ fn tried(diary: Diary, now: Minute) -> Diary {
 // When the line is held until, when the file should be here, and whether the stopwatch warns.
 fn stopwatch(diary: Diary, now: Minute) -> (Minute?, Minute?, Bool) {
   plan = make_plan(diary, now)
-  (diary.timer?.until, timed_arrival(diary, plan.timetable.conditions), plan.warning() is not none)
+  (diary.timer?.until, timed_arrival(diary, plan.timetable.conditions), warning(plan) is not none)
 }
 
 // The 300 MB take 75 minutes, and so are here at 09:17.
@@ -135,6 +136,6 @@ test "once a break is logged, the arrival and the warning count only on the held
   )
   is_late = not is_here or held.to > wanted.due
   expect stopwatch(diary, now) == (held.to, if is_here { some(held.to) } else { none }, is_late)
-  expect (verdict == :running(:falls_short))
+  expect (verdict == :running(:warned(:falls_short)))
     == (is_late and model.is_all_known(counted, wanted, diary.power, hours))
 }

@@ -4,10 +4,9 @@ import ./diary { Diary, Timer }
 import ./forecast { is_timed, learn }
 import ./lessons { Need, have_distinct_files, needs }
 import ./odds { slot_minutes }
-import ./presence { Ending }
 import ./sharing { Goal, Share, are_in_order, share_out }
 import ./timetable { Booking, Conditions, Timetable, are_in_turn }
-import ./verdicts { Advice, Reason }
+import ./verdicts { Advice }
 import ./week { Minute, Span, hour_of_week, last_minute }
 
 pub type Plan {
@@ -290,59 +289,6 @@ fn book(edit timetable: Timetable, need: Need, sittings: [Span]) {
       panic("the search proposed a sitting that breaks a rule")
     }
   }
-}
-
-// The time that the running download was given, less any that has since lost its power.
-pub fn Plan.held_time(self) -> List<Span> {
-  claim every minute: Minute {
-    (any span in result { span.has(minute) })
-      == (@timer is some(running)
-        and running.start <= minute < running.until
-        and @timetable.conditions.power.is_on(minute))
-  }
-
-  timer = @timer else return []
-  @timetable.conditions.power.stretches_in(timer.start, timer.until)
-}
-
-// How the running download's held time ends, or none if it holds none or its file isn't wanted.
-pub fn Plan.held_ending(self) -> Ending? {
-  timer = try @timer
-  if timer.until <= timer.start or not @advice.any(it => it.verdict is :running(_)) { return none }
-  @timetable.conditions.presence.ending_of(Span { from: timer.start, to: timer.until })
-}
-
-// When to pause the running download. That outlasts the held time, since one that has overrun still
-// has to be paused.
-pub fn Plan.pause_at(self) -> Minute? {
-  claim if result is some(minute) {
-    @timer is some(running) and running.should_pause and running.until == minute
-  }
-
-  // Nobody is told to pause a file that would then have to start over.
-  claim if result is not none {
-    any item in @advice {
-      @timer?.file_id == item.need.file.id and item.need.file.can_resume
-    }
-  }
-
-  // Nor is anybody told to unless somebody is there for the last five minutes of the held time.
-  claim if result is some(end) and @timer is some(running) {
-    every minute in running.start..end {
-      minute < end - 5 or @timetable.conditions.presence.is_there(minute)
-    }
-  }
-
-  timer = try @timer
-  can_resume = @advice.any(it => it.verdict is :running(_) and it.need.file.can_resume)
-  if timer.should_pause and can_resume and @held_ending() == :attended { timer.until } else { none }
-}
-
-// Why the running file can't be counted on to finish in the time that it has, or none if it can.
-pub fn Plan.warning(self) -> Reason? {
-  @advice
-    .first_where(it => it.verdict is :running(some(:falls_short | :speed_unknown)))
-    ?.stick_reason()
 }
 
 pub fn Plan.sticks(self) -> List<Advice> {

@@ -182,7 +182,7 @@ fn later_or_stick(need: Need, usual: Line, goal: Goal) -> Verdict {
 
 fn why_flagged(need: Need, timer: Timer, conditions: Conditions) -> Reason? {
   // It's only said that it can't finish if the speed is known for all the held time that counts.
-  claim if result is some(:falls_short) {
+  claim if result is some(:warned(:falls_short)) {
     every minute in timer.start..timer.until {
       if need.logged_until <= minute < need.due and conditions.power.is_on(minute) {
         conditions.forecast.at(minute).speed() is not none
@@ -199,7 +199,7 @@ fn why_flagged(need: Need, timer: Timer, conditions: Conditions) -> Reason? {
 
   if not is_in_time {
     is_known = counted.all(minute => conditions.forecast.at(minute).speed() is not none)
-    return if is_known { :falls_short } else { :speed_unknown }
+    return :warned(if is_known { :falls_short } else { :speed_unknown })
   }
 
   if timer.is_tried_anyway { return :tried_anyway }

@@ -10,11 +10,15 @@ pub type Reason =
   | too_big   // It wouldn't finish even if nothing broke.
   | no_retry  // It would only finish if nothing broke.
   | too_risky(percent: Int)
-  | crowded_out    // It would fit if other files didn't need the same hours.
-  | nobody_there   // It would fit by itself if somebody were always there.
-  | being_tried    // It was on the list when its last try was started.
-  | tried_anyway   // It was on the list with no sitting, and was started all the same.
-  | falls_short    // It's running, and the time that it has couldn't finish it.
+  | crowded_out   // It would fit if other files didn't need the same hours.
+  | nobody_there  // It would fit by itself if somebody were always there.
+  | being_tried   // It was on the list when its last try was started.
+  | tried_anyway  // It was on the list with no sitting, and was started all the same.
+  | warned(Warning)
+
+// Why a running file can't be counted on to arrive before its lesson.
+pub type Warning =
+  | falls_short    // The time that it has couldn't finish it.
   | speed_unknown  // It would fall short, but some of that time has no known speed.
 
 // A file is left for `later` if its lesson is beyond the days planned, and it doesn't fit in them

@@ -3,13 +3,14 @@ import icons { Icon }
 import messages
 import ../rules/bands { Band, bands_in }
 import ../rules/presence { Presence }
+import ../rules/readout { held_time }
 import ../rules/search { days_planned }
 import ../rules/week { Minute, Span, minutes_a_day, start_of_day }
 import ../school
 import ../words
 
 live held = if school.current.timer?.has_time_held(school.now) == true {
-  school.plan.held_time()
+  held_time(school.plan)
 } else {
   []
 }
