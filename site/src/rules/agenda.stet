@@ -5,21 +5,33 @@ import ./outlook { Outlook, carries_it_all }
 import ./planner { Plan, is_left_to, make_plan }
 import ./readout { held_time }
 import ./room { fits_once, has_room_for_retry, is_on_marks }
+import ./running { arrival_in }
 import ./timetable { Booking, are_in_turn }
 import ./verdicts { Advice }
 import ./week { Minute, Span }
 
 part proofs/agenda
 
+// A running file's sittings are kept whatever its odds have become, so those aren't worked out.
+pub type Prospect = planned(Outlook) | kept(unbroken_finish: Minute?)
+
 // `number` counts from 1, among the file's `count` sittings, which include one that's running.
 pub data Sitting {
   span: Span,
   need: Need,
-  outlook: Outlook,
+  prospect: Prospect,
   number: Int,
   count: Int,
   carries_it_all: Bool,  // Whether the file would finish in this sitting alone.
   is_last_try: Bool,
+}
+
+// When its file arrives if nothing breaks, in this sitting or another.
+fn Sitting.unbroken_finish(self) -> Minute? {
+  match @prospect {
+    :planned(outlook) => outlook.unbroken_finish
+    :kept(finish) => finish
+  }
 }
 
 spec fn Sitting.is_measured_by(self, plan: Plan) -> Bool {
@@ -36,7 +48,7 @@ pub fn Sitting.purpose(self) -> Purpose {
   claim if result is :part { @need.file.can_resume }
 
   if not (@need.file.can_resume or @carries_it_all) { return :short }
-  finish = @outlook.unbroken_finish else return :short
+  finish = @unbroken_finish() else return :short
   if finish <= @span.from { return :spare }
   if finish <= @span.to { return :finish(finish) }
   if @need.file.can_resume { :part } else { :short }
@@ -44,7 +56,7 @@ pub fn Sitting.purpose(self) -> Purpose {
 
 // From this minute on, the sitting is room for retries.
 pub fn Sitting.spare_from(self) -> Minute {
-  (@outlook.unbroken_finish else @span.to).clamp(@span.from, @span.to)
+  (@unbroken_finish() else @span.to).clamp(@span.from, @span.to)
 }
 
 // Its file has no other sitting until this one is over.
@@ -107,7 +119,8 @@ pub spec fn Sitting.shows(self, booking: Booking) -> Bool {
 
 pub spec fn Sitting.is_offer_of(self, advice: Advice) -> Bool {
   @need == advice.need
-    and advice.outlook() == @outlook
+    and @prospect is :planned(outlook)
+    and advice.outlook() == outlook
     and @is_last_try == (advice.verdict is :last_try(_, _))
 }
 
@@ -216,11 +229,11 @@ fn sittings_for(advice: Advice, plan: Plan) -> List<Sitting> {
 
   conditions = plan.timetable.conditions
   spans = plan.timetable.sittings_of(advice.need.file.id)
-  (outlook, begun, is_last_try) = match advice.verdict {
-    :download(planned) => (planned, 0, false)
-    :last_try(_, planned) => (planned, 0, true)
+  (prospect, begun, is_last_try) = match advice.verdict {
+    :download(outlook) => (Prospect.planned(outlook), 0, false)
+    :last_try(_, outlook) => (Prospect.planned(outlook), 0, true)
     :running(_) if not spans.is_empty() => (
-      Outlook.running(advice.need, held_time(plan) + spans, conditions),
+      Prospect.kept(arrival_in(held_time(plan) + spans, advice.need, conditions.forecast)),
       1,
       plan.timer?.is_last_try == true,
     )
@@ -230,7 +243,7 @@ fn sittings_for(advice: Advice, plan: Plan) -> List<Sitting> {
   List.filled_by(spans.size, index => Sitting {
     span: spans[index],
     need: advice.need,
-    outlook,
+    prospect,
     number: begun + index + 1,
     count: begun + spans.size,
     carries_it_all: carries_it_all(advice.need, spans[index], conditions),
@@ -326,7 +339,8 @@ pub proof fn no_risk_goes_unflagged(diary: Diary, now: Minute) {
     every sitting in listed {
       plan.timer?.file_id == sitting.need.file.id
         or (any item in plan.sticks() { item.need == sitting.need })
-        or (sitting.outlook.percent >= diary.caution.percent
+        or (sitting.prospect is :planned(outlook)
+          and outlook.percent >= diary.caution.percent
           and has_room_for_retry(
             sitting.need,
             plan.timetable.spans_of(sitting.need.file.id),

@@ -124,6 +124,6 @@ test "a running file is on the stick list just if it was there, or its time coul
   rows = sittings_in(plan).filter(it => it.need.file.id == id)
   ahead = model.still_counted(held_time(plan) + rows.map(it => it.span), id, diary.attempts)
   for row in rows {
-    expect row.outlook.unbroken_finish == model.fetched_by(ahead, wanted, hours)
+    expect row.unbroken_finish() == model.fetched_by(ahead, wanted, hours)
   }
 }

@@ -1,6 +1,6 @@
 // What the diary has shown about each hour of the week.
 import ./attempts { Attempt }
-import ./week { HourOfWeek, Minute, hour_of_week, hours_a_week }
+import ./week { HourOfWeek, Minute, Span, hour_of_week, hours_a_week }
 
 // An hour that's been timed for less than this may just have been lucky.
 pub const trusted_minutes = 20
@@ -127,6 +127,16 @@ pub fn learn(attempts: [Attempt]) -> Forecast {
 }
 
 pub fn Forecast.at(self, minute: Minute) -> Evidence { @hours[hour_of_week(minute)] }
+
+pub fn Forecast.has_speeds_through(self, span: Span) -> Bool {
+  claim result == every minute in span.from..span.to { @at(minute).speed() is not none }
+
+  for minute in span.from..span.to {
+    if @at(minute).speed() is none { return false }
+  }
+
+  true
+}
 
 // Logging a break that nobody watched never lowers an hour's chance of a drop, which rises with its
 // drops and falls with its minutes.

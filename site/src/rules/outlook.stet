@@ -1,6 +1,6 @@
 // What to tell a teacher about the sittings that a file has been given.
 import ./lessons { Need }
-import ./odds { Odds, retries_are_room, slot_minutes }
+import ./odds { Odds, retries_are_room }
 import ./room { fits_once, has_room_for_retry, is_on_marks }
 import ./timetable { Conditions, are_in_turn }
 import ./week { Minute, Span }
@@ -37,31 +37,6 @@ pub fn Outlook.new(need: Need, sittings: [Span], conditions: Conditions) -> Outl
   }
 
   Outlook { percent: percent_of(odds.chance()), retries, unbroken_finish }
-}
-
-// The same for a running file's times, less the minutes that have been logged.
-pub fn Outlook.running(need: Need, times: [Span], conditions: Conditions) -> Outlook {
-  counted = times
-    .filter(span => span.to > need.logged_until)
-    .map(span => Span { from: max(span.from, need.logged_until), to: span.to })
-
-  // These can start and end between the marks, where the odds would count a whole slot.
-  unbroken_finish = finish_by_the_minute(need, counted, conditions)
-  Outlook { ..Outlook(need, counted, conditions), unbroken_finish }
-}
-
-// The first five-minute mark by which the file is here, if nothing breaks.
-fn finish_by_the_minute(need: Need, times: [Span], conditions: Conditions) -> Minute? {
-  var kilobytes = 0
-  for span in times {
-    if not need.file.can_resume { kilobytes = 0 }
-    for minute in span.from..span.to {
-      kilobytes += conditions.forecast.at(minute).safe_speed()
-      if kilobytes >= need.remaining { return (minute + 1).ceil_div(slot_minutes) * slot_minutes }
-    }
-  }
-
-  none
 }
 
 pub fn carries_it_all(need: Need, sitting: Span, conditions: Conditions) -> Bool {

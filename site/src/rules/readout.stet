@@ -1,9 +1,9 @@
 // What the stopwatch says of the download that's running.
-import ./anyway { arrival_of }
 import ./diary { Diary }
 import ./planner { Plan }
 import ./presence { Ending }
 import ./room { carried }
+import ./running { arrival_anyway }
 import ./timetable { Conditions }
 import ./verdicts { Warning }
 import ./week { Minute, Span }
@@ -87,5 +87,5 @@ pub fn timed_arrival(diary: Diary, conditions: Conditions) -> Minute? {
 
   file = try diary.timed_file()
   remaining = file.size - file.kept(diary.attempts)
-  arrival_of(remaining, file.logged_until(diary.attempts), try diary.timer, conditions)
+  arrival_anyway(remaining, file.logged_until(diary.attempts), try diary.timer, conditions)
 }

@@ -1,13 +1,12 @@
 // Shares the connection among the files of the coming lessons, and says which to bring on a stick.
-import ./anyway { arrival_of }
 import ./diary { Timer }
 import ./lessons { Need }
-import ./odds { slot_minutes }
 import ./outlook { Outlook, percent_of }
+import ./running { why_flagged }
 import ./search { Line, Target, days_planned, is_enough }
 import ./timetable { Booking, Conditions }
 import ./verdicts { Advice, Reason, Verdict }
-import ./week { Minute, Span, last_minute, minutes_a_day }
+import ./week { Span, last_minute, minutes_a_day }
 
 const least_last_try_percent = 50
 
@@ -178,77 +177,6 @@ fn share_for(need: Need, free: Line, goal: Goal) -> Share {
 fn later_or_stick(need: Need, usual: Line, goal: Goal) -> Verdict {
   reason = why_not(Need { ..need, due: last_minute }, usual, goal)
   if reason == :crowded_out { :later } else { :stick(reason) }
-}
-
-fn why_flagged(need: Need, timer: Timer, conditions: Conditions) -> Reason? {
-  // It's only said that it can't finish if the speed is known for all the held time that counts.
-  claim if result is some(:warned(:falls_short)) {
-    every minute in timer.start..timer.until {
-      if need.logged_until <= minute < need.due and conditions.power.is_on(minute) {
-        conditions.forecast.at(minute).speed() is not none
-      }
-    }
-  }
-
-  counted = minutes_counted(need, timer, conditions)
-  is_in_time = if timer.is_tried_anyway {
-    arrival_of(need.remaining, need.logged_until, timer, conditions) is some(by) and by <= need.due
-  } else {
-    could_finish(need, counted, conditions)
-  }
-
-  if not is_in_time {
-    is_known = counted.all(minute => conditions.forecast.at(minute).speed() is not none)
-    return :warned(if is_known { :falls_short } else { :speed_unknown })
-  }
-
-  if timer.is_tried_anyway { return :tried_anyway }
-  if timer.is_last_try { :being_tried } else { none }
-}
-
-// The running file's held and kept minutes that have power and come before its lesson. Past ones
-// count until they're logged, since nobody knows yet what they fetched.
-fn minutes_counted(need: Need, timer: Timer, conditions: Conditions) -> List<Minute> {
-  claim every minute in result {
-    need.logged_until <= minute < need.due and conditions.power.is_on(minute)
-  }
-
-  claim every minute in timer.start..timer.until {
-    if need.logged_until <= minute < need.due and conditions.power.is_on(minute) {
-      result.has(minute)
-    }
-  }
-
-  usable = Timer { ..timer, later: timer.later.filter_map(it => startable_part(it, conditions)) }
-  end = max(timer.until, timer.later.map(span => span.to).max() else 0)
-  var minutes = List<Minute>()
-  for minute in max(timer.start, need.logged_until)..min(end, need.due) {
-    if usable.has(minute) and conditions.power.is_on(minute) { minutes.push(minute) }
-  }
-
-  minutes
-}
-
-fn could_finish(need: Need, minutes: [Minute], conditions: Conditions) -> Bool {
-  var kilobytes = 0
-  for index, minute in minutes {
-    if not need.file.can_resume and index > 0 and minutes[index - 1] + 1 < minute { kilobytes = 0 }
-    kilobytes += conditions.forecast.at(minute).safe_speed()
-    if kilobytes >= need.remaining { return true }
-  }
-
-  false
-}
-
-// A kept sitting from its first mark with somebody there, and with some power to start it by.
-fn startable_part(kept: Span, conditions: Conditions) -> Span? {
-  for from in kept.from..kept.to {
-    if not conditions.presence.can_start_at(from) { continue }
-    if conditions.power.stretches_in(from, from + slot_minutes).is_empty() { continue }
-    return Span { from, to: kept.to }
-  }
-
-  none
 }
 
 // Returns none if no sittings can be found that are enough.

@@ -43,11 +43,7 @@ pub spec fn Booking.is_rest_of(self, kept: Booking, conditions: Conditions) -> B
 pub fn Conditions.allow(self, span: Span) -> Bool {
   claim result == (@opens <= span.from and @are_good_through(span))
 
-  for minute in span.from..span.to {
-    if @forecast.at(minute).speed() is none { return false }
-  }
-
-  @opens <= span.from and @power.lasts_through(span)
+  @forecast.has_speeds_through(span) and @opens <= span.from and @power.lasts_through(span)
 }
 
 // Every minute has power, and falls in an hour whose speed is known.

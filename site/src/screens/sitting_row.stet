@@ -28,8 +28,8 @@ pub view SittingRow(sitting: Sitting) {
       <small class="lesson">"{need.lesson} · {words.moment(need.due)}"</small>
       <Instructions sitting={sitting}/>
     </div>
-    if sitting.number == 1 {
-      <Chance outlook={sitting.outlook}/>
+    if sitting.number == 1 and sitting.prospect is :planned(outlook) {
+      <Chance outlook={outlook}/>
       <StartButton sitting={sitting}/>
     }
   </li>
