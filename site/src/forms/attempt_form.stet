@@ -104,7 +104,7 @@ view FileFields(edit draft: AttemptDraft) {
 }
 
 view EndFields(edit draft: AttemptDraft) {
-  if @draft.question is some(question) {
+  if @draft.question is not none {
     <fieldset>
       <legend>{say(:was_end_seen)}</legend>
       for was_seen in [true, false] {
@@ -112,36 +112,43 @@ view EndFields(edit draft: AttemptDraft) {
           <input
             type="radio"
             name="was-end-seen"
-            checked={question.is_answered and @draft.is_end_unseen != was_seen}
+            checked={@draft.was_end_seen == was_seen}
             on.change={@draft.answer(was_seen)}
           />
           {say(if was_seen { :seen } else { :not_seen })}
         </label>
       }
     </fieldset>
-    if question.is_answered and not @draft.is_end_unseen and question.power_went is some(minute) {
+    if @draft.power_went() is some(minute) {
       <p class="alert" role="status">{say(:power_went(words.date(minute), words.clock(minute)))}</p>
     }
   } else {
-    <label><input type="checkbox" checked={edit @draft.is_end_unseen}/>{say(:end_unseen)}</label>
+    <label>
+      <input
+        type="checkbox"
+        checked={@draft.was_end_seen == false}
+        on.change={@draft.answer(not checked)}
+      />
+      {say(:end_unseen)}
+    </label>
   }
 }
 
 view TimeFields(edit draft: AttemptDraft) {
   <div class="fields">
     <label>
-      {say(:date)}<input type="date" value={edit @draft.date} on.input={@draft.offer_again()}/>
+      {say(:date)}<input type="date" value={edit @draft.date} on.input={@draft.offer_length()}/>
     </label>
     <label>
-      {say(:clock)}<input type="time" value={edit @draft.clock} on.input={@draft.offer_again()}/>
+      {say(:clock)}<input type="time" value={edit @draft.clock} on.input={@draft.offer_length()}/>
     </label>
     <label>
       {say(:hours)}
       <input
         inputmode="numeric"
         placeholder="0"
-        value={edit @draft.hours}
-        on.input={@draft.is_length_typed = true}
+        value={edit @draft.length.hours}
+        on.input={@draft.length.note_typing()}
       />
     </label>
     <label>
@@ -149,8 +156,8 @@ view TimeFields(edit draft: AttemptDraft) {
       <input
         inputmode="numeric"
         placeholder="0"
-        value={edit @draft.minutes}
-        on.input={@draft.is_length_typed = true}
+        value={edit @draft.length.minutes}
+        on.input={@draft.length.note_typing()}
       />
     </label>
   </div>

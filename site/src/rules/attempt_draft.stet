@@ -12,7 +12,7 @@ const clock_slack_minutes = 5
 
 // Whether anybody saw a timed download end. The stopwatch `ran` until its button was pressed, but
 // if nobody saw, it's taken to have ended by `latest_end`.
-pub data Question { ran: Span, power_went: Minute?, latest_end: Minute, is_answered: Bool = false }
+pub data Question { ran: Span, power_went: Minute?, latest_end: Minute }
 
 // A field that's tied to a plain number or date loses any text that doesn't read as one, as soon as
 // a button changes the page. A Draft keeps it.
@@ -22,17 +22,15 @@ pub data AttemptDraft {
   file_id: Text? = none,
   date: Draft<Date> = Draft<Date>.blank(),
   clock: Draft<TimeOfDay> = Draft<TimeOfDay>.blank(),
-  hours: Draft<u16> = Draft<u16>.blank(),
-  minutes: Draft<u16> = Draft<u16>.blank(),
-  is_length_typed: Bool = false,
+  length: LengthDraft = LengthDraft(),
   size: Draft<Megabytes> = Draft<Megabytes>.blank(),
   size_filled_in: Megabytes? = none,  // What that field came with.
   outcome: Outcome = :finished,
   resumed_from: Draft<Megabytes> = Draft<Megabytes>.blank(),
   is_resumed_unseen: Bool = false,
   reached: Draft<Megabytes> = Draft<Megabytes>.blank(),
-  is_end_unseen: Bool = false,
   question: Question? = none,
+  was_end_seen: Bool? = true,  // It's none while the question is unanswered.
 }
 
 pub type Problem =
@@ -46,6 +44,36 @@ pub type Problem =
   | bad_resumed_from
   | bad_reached
 
+// The two fields for how long it ran.
+pub type LengthDraft {
+  pub hours: Draft<u16> = Draft<u16>.blank(),
+  pub minutes: Draft<u16> = Draft<u16>.blank(),
+  is_typed: Bool = false,
+}
+
+pub fn LengthDraft.new() -> LengthDraft { LengthDraft {} }
+
+fn LengthDraft.of(length: Length) -> LengthDraft {
+  LengthDraft { hours: Draft.of(u16(length / 60)), minutes: Draft.of(u16(length % 60)) }
+}
+
+// Somebody has typed in one of the fields. That can't be told from their text, which may be just
+// what was offered.
+pub fn LengthDraft.note_typing(edit self) { @is_typed = true }
+
+// No offer replaces a length that was typed. An offer of none empties the fields.
+fn LengthDraft.offer(edit self, offered: Length?) {
+  if @is_typed { return }
+  self = offered.map(length => LengthDraft.of(length)) else LengthDraft()
+}
+
+fn LengthDraft.read(self) -> Int { read_count(@hours) * 60 + read_count(@minutes) }
+
+fn read_count(field: Draft<u16>) -> Int {
+  if field.text().is_blank() { return 0 }
+  field.value() else fail Problem.unreadable_length(field.text())
+}
+
 pub fn AttemptDraft.from(attempt: Attempt) -> AttemptDraft {
   AttemptDraft {
     id: attempt.id,
@@ -53,29 +81,33 @@ pub fn AttemptDraft.from(attempt: Attempt) -> AttemptDraft {
     file_id: attempt.file_id,
     date: Draft.of(date_of(attempt.start)),
     clock: Draft.of(clock_of(attempt.start)),
-    hours: Draft.of(u16(attempt.minutes / 60)),
-    minutes: Draft.of(u16(attempt.minutes % 60)),
+    length: LengthDraft.of(attempt.minutes),
     size: Draft.of(in_megabytes(attempt.size)),
     size_filled_in: in_megabytes(attempt.size),
     outcome: attempt.outcome,
     resumed_from: Draft.of(in_megabytes(attempt.resumed_from)),
     is_resumed_unseen: attempt.is_resumed_unseen,
     reached: attempt.reached.map(it => Draft.of(in_megabytes(it))) else Draft<Megabytes>.blank(),
-    is_end_unseen: attempt.is_end_unseen,
+    was_end_seen: not attempt.is_end_unseen,
   }
 }
 
 // The attempt that the stopwatch has timed until now.
 pub fn AttemptDraft.timed(id: Text, timer: Timer, diary: Diary, now: Minute) -> AttemptDraft {
+  // A question starts out unanswered.
+  claim (result.was_end_seen is none) == (result.question is not none)
+
   ran = Span { from: timer.start, to: max(now, timer.start + 1) }
+  question = question_about(ran, timer, diary)
   var draft = AttemptDraft {
     id,
     date: Draft.of(date_of(timer.start)),
     clock: Draft.of(clock_of(timer.start)),
-    question: question_about(ran, timer, diary),
+    length: LengthDraft.of(length_of(ran)),
+    was_end_seen: if question is none { true } else { none },
+    question,
   }
 
-  draft.set_length(length_of(ran))
   if diary.timed_file() is some(file) { draft.choose_file(file, diary.attempts) }
   draft
 }
@@ -118,43 +150,30 @@ fn Question.offer(self, was_seen: Bool, start: Minute) -> Length? {
   if @power_went is none { whole } else { none }
 }
 
-// The answer brings its own length, unless one has been typed.
 pub fn AttemptDraft.answer(edit self, was_seen: Bool) {
-  var question = @question else return
-  if not @is_length_typed {
-    match question.offer(was_seen, @start() else question.ran.from) {
-      some(length) => @set_length(length)
-      none => (@hours, @minutes) = (Draft<u16>.blank(), Draft<u16>.blank())
-    }
-  }
-
-  question.is_answered = true
-  (@question, @is_end_unseen) = (question, not was_seen)
+  @was_end_seen = was_seen
+  @offer_length()
 }
 
-// If the start moves, the length that was offered could run past the power's going.
-pub fn AttemptDraft.offer_again(edit self) {
-  if @question?.is_answered == true { @answer(not @is_end_unseen) }
+// An answer to the question brings its own length. That has to follow the start too, or it could
+// run past the power's going.
+pub fn AttemptDraft.offer_length(edit self) {
+  if @question is some(question) and @was_end_seen is some(was_seen) {
+    @length.offer(question.offer(was_seen, @start() else question.ran.from))
+  }
+}
+
+// When the power went, if somebody who saw the end has to give the length because of that.
+pub fn AttemptDraft.power_went(self) -> Minute? {
+  if @was_end_seen == true { @question?.power_went } else { none }
 }
 
 fn AttemptDraft.start(self) -> Minute? { read_minute(@date.value(), @clock.value()) }
-
-fn AttemptDraft.length(self) -> Int { read_count(@hours) * 60 + read_count(@minutes) }
-
-fn read_count(field: Draft<u16>) -> Int {
-  if field.text().is_blank() { return 0 }
-  field.value() else fail Problem.unreadable_length(field.text())
-}
 
 // Returns none if the field is blank.
 fn read_amount(field: Draft<Megabytes>) -> Megabytes? {
   if field.text().is_blank() { return none }
   some(field.value() else fail Problem.unreadable_size(field.text()))
-}
-
-fn AttemptDraft.set_length(edit self, length: Length) {
-  @hours.set(u16(length / 60))
-  @minutes.set(u16(length % 60))
 }
 
 pub fn AttemptDraft.choose_file(edit self, file: LessonFile, attempts: [Attempt]) {
@@ -175,13 +194,13 @@ pub fn AttemptDraft.corrected_size(self) -> FileSize? {
 
 pub fn AttemptDraft.to_attempt(self, now: Minute) -> Attempt {
   claim if succeeds {
-    @question?.is_answered != false and result.is_end_unseen == @is_end_unseen
+    @was_end_seen is some(was_seen) and result.is_end_unseen != was_seen
   }
 
   size = read_size(read_amount(@size)) else fail Problem.no_size
   start = @start() else fail Problem.no_start
-  if @question?.is_answered == false { fail Problem.no_answer }
-  minutes = Length.of(@length()) else fail Problem.bad_length
+  was_end_seen = @was_end_seen else fail Problem.no_answer
+  minutes = Length.of(@length.read()) else fail Problem.bad_length
   if start + minutes > now + clock_slack_minutes { fail Problem.in_future }
 
   resumed_from = in_kilobytes(read_amount(@resumed_from) else 0) else fail Problem.bad_resumed_from
@@ -205,6 +224,6 @@ pub fn AttemptDraft.to_attempt(self, now: Minute) -> Attempt {
     resumed_from,
     reached,
     is_resumed_unseen: @is_resumed_unseen,
-    is_end_unseen: @is_end_unseen,
+    is_end_unseen: not was_end_seen,
   }
 }

@@ -17,7 +17,7 @@ fn draft_on(day: Int, minutes: Int) -> AttemptDraft {
     id: "{day}",
     date: Draft.of(date_of(start)),
     clock: Draft.of(clock_of(start)),
-    minutes: Draft.of(u16(minutes)),
+    length: LengthDraft.of(minutes),
   }
 }
 
@@ -119,12 +119,12 @@ test "a seen end offers the whole run or none, and an unseen one stops with the 
 
 test "an answer leaves a length that was typed, and allows for a start that was corrected" {
   var typed = timed_on_monday("09:00", "09:30", at(0, "10:30")), corrected = copy typed
-  typed.minutes.set(5)
-  typed.is_length_typed = true
+  typed.length.minutes.set(5)
+  typed.length.note_typing()
   corrected.clock.set(clock_of(at(0, "09:10")))
   typed.answer(false)
   corrected.answer(false)
-  expect (typed.length(), corrected.length()) == (65, 20)
+  expect (typed.length.read(), corrected.length.read()) == (65, 20)
 }
 
 test "in any school, no run of answers offers a length in which the power goes" (
@@ -142,16 +142,16 @@ test "in any school, no run of answers offers a length in which the power goes" 
   draft.size.set(5)
   for was_seen in answers {
     draft.answer(was_seen)
-    for minute in start + 1..start + draft.length() {
+    for minute in start + 1..start + draft.length.read() {
       expect diary.power.is_on(minute) or not diary.power.is_on(minute - 1)
     }
 
     // With nothing on offer it can't be saved, and only a yes leaves it so.
-    if draft.length() == 0 {
+    if draft.length.read() == 0 {
       expect was_seen and diary.power.goes_in(Span { from: start, to: now }) is not none
       expect draft.to_attempt(now) fails Problem.bad_length
     } else {
-      expect draft.to_attempt(now).minutes == draft.length()
+      expect draft.to_attempt(now).minutes == draft.length.read()
     }
   }
 }
