@@ -3,7 +3,7 @@ import editing { Draft }
 import messages
 import widgets/dialog
 import widgets/toasts
-import ../rules/attempt_draft { AttemptDraft, Problem }
+import ../rules/attempt_draft { AttemptDraft, Problem, Resize }
 import ../rules/attempts { Outcome }
 import ../rules/megabytes { Megabytes }
 import ../school
@@ -19,12 +19,8 @@ pub view AttemptForm(initial: AttemptDraft, on.saved, on.close) {
       return
     }
 
-    corrected = @draft.corrected_size()
-    school.change(diary => {
-      diary.put(:attempt(attempt))
-      if attempt.file_id is some(id) and corrected is some(size) { diary.set_size(id, size) }
-    })
-
+    entered = copy @draft
+    school.change(diary => entered.save_as(attempt, edit diary))
     on.saved()
     announce(attempt.outcome)
     on.close()
@@ -61,10 +57,10 @@ fn announce(outcome: Outcome) {
 
 view FileFields(edit draft: AttemptDraft) {
   live wanted = school.plan.advice.map(advice => advice.need)
-  live file = school.current.file(@draft.file_id else "")
 
   fn fill_in_file() {
-    if @file is some(file) { @draft.choose_file(file, school.current.attempts) }
+    id = @draft.file_id else return
+    if school.current.file(id) is some(file) { @draft.choose_file(file, school.current.attempts) }
   }
 
   if not @wanted.is_empty() or @draft.file_id is not none {
@@ -93,7 +89,7 @@ view FileFields(edit draft: AttemptDraft) {
       on.input={@draft.is_resumed_unseen = false}
     />
   </div>
-  if @file is some(file) and @draft.corrected_size() is some(size) and size != file.size {
+  if @draft.resize_in(school.current) is some(Resize { file, size }) {
     <p class="alert" role="status">
       {say(:resizes(file.name, words.megabytes(file.size), words.megabytes(size)))}
     </p>

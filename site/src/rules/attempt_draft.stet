@@ -187,11 +187,6 @@ pub fn AttemptDraft.choose_file(edit self, file: LessonFile, attempts: [Attempt]
   @is_resumed_unseen = file.may_have_kept_more(earlier)
 }
 
-// The size that saving gives the attempt's file, or none if that field is as it came.
-pub fn AttemptDraft.corrected_size(self) -> FileSize? {
-  if @size.value() == @size_filled_in { none } else { read_size(@size.value()) }
-}
-
 pub fn AttemptDraft.to_attempt(self, now: Minute) -> Attempt {
   claim if succeeds {
     @was_end_seen is some(was_seen) and result.is_end_unseen != was_seen
@@ -226,4 +221,20 @@ pub fn AttemptDraft.to_attempt(self, now: Minute) -> Attempt {
     is_resumed_unseen: @is_resumed_unseen,
     is_end_unseen: not was_end_seen,
   }
+}
+
+pub data Resize { file: LessonFile, size: FileSize }
+
+// A size that's corrected in the form goes to the attempt's file too. One that's left as it came
+// doesn't, since the file may have been given a better one since the attempt was logged.
+pub fn AttemptDraft.resize_in(self, diary: Diary) -> Resize? {
+  if @size.value() == @size_filled_in { return none }
+  (file, size) = (try diary.file(try @file_id), try read_size(@size.value()))
+  if size == file.size { none } else { Resize { file, size } }
+}
+
+// Saves the attempt that `to_attempt` gave, and any size that was corrected with it.
+pub fn AttemptDraft.save_as(self, attempt: Attempt, edit diary: Diary) {
+  diary.put(:attempt(attempt))
+  if @resize_in(diary) is some(resize) { diary.set_size(resize.file.id, resize.size) }
 }
