@@ -3,31 +3,27 @@ import icons { Icon }
 import messages
 import page
 import widgets/dialog
-import ../rules/lesson_draft { FileDraft, LessonDraft, Problem }
+import ../rules/lesson_draft { FileDraft, LessonDraft, Problem, save_lesson }
 import ../rules/lessons { Lesson }
 import ../school
 import ../words
 
-fn blank_draft() -> LessonDraft {
-  LessonDraft { id: page.uuid(), files: [FileDraft { id: page.uuid() }] }
-}
-
 pub view LessonForm(editing: read Lesson? = none, on.close) {
   var draft = if editing is some(lesson) {
-    LessonDraft.from(lesson, () => page.uuid())
+    LessonDraft.from(lesson)
   } else {
-    blank_draft()
+    LessonDraft.blank(page.uuid())
   }
 
   var problem: Problem? = none
 
   fn save() {
-    lesson = @draft.to_lesson(school.now) catch found {
+    lesson = @draft.to_lesson(school.now, () => page.uuid()) catch found {
       @problem = found
       return
     }
 
-    school.change(diary => diary.put_from_form(copy lesson))
+    school.change(diary => save_lesson(copy lesson, edit diary))
     on.close()
   }
 
@@ -43,10 +39,10 @@ pub view LessonForm(editing: read Lesson? = none, on.close) {
         <FileFields
           number={index + 1}
           file={edit @draft.files[index]}
-          on.remove={@draft.files.retain(other => other.id != file.id)}
+          on.remove={@draft.remove_row(file.row)}
         />
       }
-      <button type="button" on.click={@draft.files.push(FileDraft { id: page.uuid() })}>
+      <button type="button" on.click={@draft.add_row()}>
         <Icon name={icons.plus}/>{say(:add_file)}
       </button>
       <small class="muted">{say(:resume_hint)}</small>

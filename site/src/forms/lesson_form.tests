@@ -55,6 +55,18 @@ test "saving a lesson doesn't forget a stick that another tab has ticked off" {
   expect tab.texts(css(".badge")) == ["Here on a stick"]
 }
 
+test "saving a lesson that another tab has deleted brings its file back on its stick" {
+  tab = open_school([lesson("Film", 120, at(3, "09:00"))])
+  tab.click("Lessons")
+  tab.click("Got it on a stick: Film")
+  tab.click("Change Film class")
+  other = open_tab("/")
+  other.click("Lessons")
+  other.click("Delete Film class")
+  tab.click("Save lesson")
+  expect tab.texts(css(".badge")) == ["Here on a stick"]
+}
+
 // Returns the saved diary, after one tab has renamed the lesson and another has pressed `button`.
 fn rename_around(title: Str, button: Str, is_form_open: Bool) -> Diary? {
   var film = lesson("Film", 120, at(3, "09:00"))

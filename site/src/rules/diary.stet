@@ -125,15 +125,6 @@ pub fn Diary.file(self, id: Str) -> LessonFile? {
   none
 }
 
-// A lesson's form doesn't show which files are on a stick, so it has no say in that.
-pub fn Diary.put_from_form(edit self, take lesson: Lesson) {
-  for edit file in lesson.files {
-    if @file(file.id) is some(saved) { file.is_on_stick = saved.is_on_stick }
-  }
-
-  @put(:lesson(lesson))
-}
-
 // The start of the latest attempt, if that's so far ahead that either it or the clock must be
 // wrong.
 pub fn Diary.start_ahead_of(self, now: Minute) -> Minute? {
