@@ -2,9 +2,9 @@
 import json { Json }
 import ./attempts { Attempt, FileSize }
 import ./lessons { Lesson, LessonFile }
-import ./power { Period, Power }
+import ./power { Power }
 import ./presence { Presence }
-import ./week { Minute, Span }
+import ./week { Minute, Period, Span }
 
 // How likely a download has to be to arrive before it's worth planning.
 pub table Caution | percent: Int {
@@ -56,7 +56,7 @@ pub data Diary is Json {
 pub type Entry =
   | attempt(Attempt)
   | lesson(Lesson)
-  | period(Period)
+  | power_hours(Period)
   | cut(Span)
   | our_hours(Period)
   | absence(Span)
@@ -73,7 +73,7 @@ spec fn Diary.has(self, entry: Entry) -> Bool {
   match entry {
     :attempt(attempt) => @attempts.has(attempt)
     :lesson(lesson) => @lessons.has(lesson)
-    :period(period) => @power.periods.has(period)
+    :power_hours(period) => @power.periods.has(period)
     :cut(cut) => @power.cuts.has(cut)
     :our_hours(period) => @presence.periods.has(period)
     :absence(absence) => @presence.absences.has(absence)
@@ -90,7 +90,7 @@ pub fn Diary.remove(edit self, entry: Entry) {
   match entry {
     :attempt(attempt) => @attempts.retain(other => other.id != attempt.id)
     :lesson(lesson) => @lessons.retain(other => other.id != lesson.id)
-    :period(period) => @power.periods.retain(other => other != period)
+    :power_hours(period) => @power.periods.retain(other => other != period)
     :cut(cut) => @power.cuts.retain(other => other != cut)
     :our_hours(period) => @presence.periods.retain(other => other != period)
     :absence(absence) => @presence.absences.retain(other => other != absence)
@@ -110,7 +110,7 @@ pub fn Diary.put(edit self, entry: Entry) {
   match entry {
     :attempt(attempt) => @attempts.push(attempt)
     :lesson(lesson) => @lessons.push(lesson)
-    :period(period) => @power.periods.push(period)
+    :power_hours(period) => @power.periods.push(period)
     :cut(cut) => @power.cuts.push(cut)
     :our_hours(period) => @presence.periods.push(period)
     :absence(absence) => @presence.absences.push(absence)

@@ -4,9 +4,9 @@ import random
 import ./attempts { Attempt }
 import ./diary { Diary }
 import ./lessons { Lesson, LessonFile }
-import ./power { Period, Power }
+import ./power { Power }
 import ./presence { Presence }
-import ./week { Minute, minutes_a_day, start_of_day, weekday }
+import ./week { Minute, Period, minutes_a_day, start_of_day, weekday }
 
 const days_logged = 84
 const usual_hours = [7, 7, 8, 9, 10, 11, 14, 15]

@@ -8,7 +8,7 @@ import ./week { Minute, clock_of, date_of, read_minute }
 
 // Unless someone says otherwise, a file is taken to be the harder kind.
 pub data FileDraft {
-  key row: Int,  // It tells the form's rows apart, and is never saved.
+  key row: Int,                  // It tells the form's rows apart, and is never saved.
   original: LessonFile? = none,  // The file that the row came with.
   name: Text = "",
   size: Draft<Megabytes> = Draft<Megabytes>.blank(),

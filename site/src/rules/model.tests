@@ -2,9 +2,9 @@
 // or the code of the weekly hours, so that a slip there isn't repeated here.
 import ./attempts { Attempt }
 import ./lessons { Need }
-import ./power { Period, Power }
+import ./power { Power }
 import ./presence { Presence }
-import ./week { Minute, Span }
+import ./week { Minute, Period, Span }
 
 // `speed` is the kilobytes a minute that a plan may count on, and `drops` is the drops a minute.
 pub data Hour { speed: Int?, drops: F64 }

@@ -3,14 +3,14 @@ import ./diary { Caution, Timer }
 import ./lessons { Lesson }
 import ./model { can_start, from_first_starts, hours_from, play_out, usable_times }
 import ./outlook { Outlook }
-import ./power { Period, Power }
+import ./power { Power }
 import ./presence { Presence }
 import ./samples {
   Small, at, broken, finished, lesson, made_up_school, period, school, span, staffed_school,
   steady_mondays, steady_weeks, verdicts_in,
 }
 import ./verdicts { Reason, Verdict }
-import ./week { MinuteOfDay, Span }
+import ./week { MinuteOfDay, Period, Span }
 
 test "each kind of file that can't be planned gets its own reason" {
   due = at(2, "09:00")

@@ -1,26 +1,6 @@
 // When the school has electricity.
 import json { Json }
-import ./week { Minute, MinuteOfDay, Span, Weekday, minutes_a_day, minutes_a_week, weekday }
-
-// Weekly hours, which begin at `from` on each of these days. If `to` isn't later than that, they
-// last until `to` on the next day.
-pub data Period is Json { days: List<Weekday>, from: MinuteOfDay, to: MinuteOfDay }
-
-// How many minutes it lasts, from one to a whole day.
-spec fn Period.length(self) -> Int { (@to - @from - 1).floor_mod(minutes_a_day) + 1 }
-
-pub fn Period.covers(self, minute: Minute) -> Bool {
-  // It began, on one of its days, less than its length ago.
-  claim result == any day in @days {
-    (minute - (day * minutes_a_day + @from)).floor_mod(minutes_a_week) < @length()
-  }
-
-  (today, clock) = (weekday(minute), minute % minutes_a_day)
-  if @from < @to { return @days.has(today) and @from <= clock < @to }
-
-  yesterday = (today + 6) % 7
-  (@days.has(today) and clock >= @from) or (@days.has(yesterday) and clock < @to)
-}
+import ./week { HourOfWeek, Minute, Period, Span }
 
 // `cuts` are the one-off exceptions, such as announced repairs or a holiday.
 pub data Power is Json { periods: List<Period> = [], cuts: List<Span> = [] }
@@ -51,7 +31,7 @@ pub fn Power.lasts_through(self, span: Span) -> Bool {
 }
 
 // Whether any part of this hour has power in an ordinary week.
-pub fn Power.is_usually_on_in(self, hour: week.HourOfWeek) -> Bool {
+pub fn Power.is_usually_on_in(self, hour: HourOfWeek) -> Bool {
   for minute in hour * 60..hour * 60 + 60 {
     if @is_usually_on(minute) { return true }
   }

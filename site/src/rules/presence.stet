@@ -1,7 +1,6 @@
 // When somebody is at the computer, to start a download or to restart one.
 import json { Json }
-import ./power { Period }
-import ./week { Minute, Span, last_minute }
+import ./week { Minute, Period, Span, last_minute }
 
 // `absences` are the one-off exceptions, which overrule the weekly hours.
 pub data Presence is Json { periods: List<Period> = [], absences: List<Span> = [] }

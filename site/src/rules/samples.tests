@@ -5,9 +5,9 @@ import ./attempts { Attempt }
 import ./diary { Caution, Diary }
 import ./lessons { Lesson, LessonFile, Need }
 import ./planner { make_plan }
-import ./power { Period, Power }
+import ./power { Power }
 import ./verdicts { Verdict }
-import ./week { Minute, Span, Weekday, minutes_a_day }
+import ./week { Minute, Period, Span, Weekday, minutes_a_day }
 
 // A generated number that's small enough to use as a size, an hour or an offset.
 pub type Small = Int where 0 <= it <= 47

@@ -32,6 +32,26 @@ pub fn Span.overlaps(self, other: Span) -> Bool {
   @from < other.to and other.from < @to
 }
 
+// Weekly hours, which begin at `from` on each of these days. If `to` isn't later than that, they
+// last until `to` on the next day.
+pub data Period is Json { days: List<Weekday>, from: MinuteOfDay, to: MinuteOfDay }
+
+// How many minutes it lasts, from one to a whole day.
+spec fn Period.length(self) -> Int { (@to - @from - 1).floor_mod(minutes_a_day) + 1 }
+
+pub fn Period.covers(self, minute: Minute) -> Bool {
+  // It began, on one of its days, less than its length ago.
+  claim result == any day in @days {
+    (minute - (day * minutes_a_day + @from)).floor_mod(minutes_a_week) < @length()
+  }
+
+  (today, clock) = (weekday(minute), minute % minutes_a_day)
+  if @from < @to { return @days.has(today) and @from <= clock < @to }
+
+  yesterday = (today + 6) % 7
+  (@days.has(today) and clock >= @from) or (@days.has(yesterday) and clock < @to)
+}
+
 pub fn weekday(minute: Minute) -> Weekday { minute / minutes_a_day % 7 }
 
 pub fn hour_of_week(minute: Int) -> HourOfWeek {

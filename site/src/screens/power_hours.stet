@@ -5,15 +5,14 @@ import icons { Icon }
 import messages
 import time { Date, TimeOfDay }
 import ../rules/diary { Entry }
-import ../rules/power { Period }
-import ../rules/week { Span, Weekday, minute_of_day, read_minute }
+import ../rules/week { Period, Span, Weekday, minute_of_day, read_minute }
 import ../school
 import ../words
 
 type Subject = power | presence
 
 fn Subject.weekly(self, period: Period) -> Entry {
-  if self == :power { :period(period) } else { :our_hours(period) }
+  if self == :power { :power_hours(period) } else { :our_hours(period) }
 }
 
 fn Subject.one_off(self, span: Span) -> Entry {
