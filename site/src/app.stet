@@ -16,7 +16,7 @@ import ./school
 import ./screens/connection { ConnectionScreen }
 import ./screens/lesson_list { LessonsScreen }
 import ./screens/log { LogScreen }
-import ./screens/power_hours { HoursScreen }
+import ./screens/hours { HoursScreen }
 import ./screens/plan { PlanScreen, Step }
 import ./stopwatch { RunningDownload, StartButton }
 import ./words
