@@ -138,26 +138,16 @@ pub fn Forecast.has_speeds_through(self, span: Span) -> Bool {
   true
 }
 
-// Logging a break that nobody watched never lowers an hour's chance of a drop, which rises with its
-// drops and falls with its minutes.
-pub proof fn unwatched_breaks_never_reassure(
+// Logging an attempt whose end nobody saw, or a break whose progress nobody saw, changes no hour
+// but the one that it broke in, if it did. There it adds only a drop, which can't make it look
+// safer.
+pub proof fn doubtful_lengths_never_reassure(
   attempts: [Attempt],
   logged: Attempt,
   hour: HourOfWeek,
 ) {
-  require logged.outcome == :broken, logged.reached is none, attempts.size < Size.max_items()
-
-  claim if learn(attempts) returns before and learn(attempts + [logged]) returns after {
-    after.hours[hour].drops >= before.hours[hour].drops
-      and after.hours[hour].minutes == before.hours[hour].minutes
-      and (after.hours[hour].is_tried() or not before.hours[hour].is_tried())
-  }
-}
-
-// Logging an attempt whose end nobody saw changes no hour but the one that it broke in, if it did,
-// and there it adds only a drop.
-pub proof fn unseen_ends_never_reassure(attempts: [Attempt], logged: Attempt, hour: HourOfWeek) {
-  require logged.is_end_unseen, attempts.size < Size.max_items()
+  require logged.is_end_unseen or (logged.outcome == :broken and logged.reached is none)
+  require attempts.size < Size.max_items()
 
   spec has_dropped = logged.outcome == :broken and logged.last_hour() == hour
   claim if learn(attempts) returns before and learn(attempts + [logged]) returns after {

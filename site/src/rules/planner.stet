@@ -19,7 +19,7 @@ pub type Plan {
     any item in @advice { item.accounts_for(booking) }
   }
   // Each file that's to be started has sittings, with room for a retry unless they're a last try.
-  claim if @advice.all_distinct(it => it.need.file.id) {
+  claim if @has_distinct_files() {
     every item in @advice { item.is_backed_by(@timetable) }
   }
   // A file is called running just when it's the one on the stopwatch.
@@ -40,12 +40,11 @@ pub spec fn Plan.has_distinct_files(self) -> Bool { @advice.all_distinct(it => i
 pub fn make_plan(diary: Diary, now: Minute) -> Plan {
   spec bookings = result.timetable.bookings
 
-  // Every planned minute is still to come, has power, and is in an hour that someone has tried.
+  // Every planned minute is still to come, has power, and is in an hour in which somebody saw the
+  // progress of a download.
   claim every booking in bookings {
     every minute in booking.span.from..booking.span.to {
-      now <= minute
-        and diary.power.is_on(minute)
-        and any attempt in diary.attempts { attempt.ran_during(hour_of_week(minute)) }
+      now <= minute and diary.power.is_on(minute) and is_timed(diary.attempts, hour_of_week(minute))
     }
   }
 
@@ -53,13 +52,6 @@ pub fn make_plan(diary: Diary, now: Minute) -> Plan {
   claim every booking in bookings {
     booking.span.from % 5 == 0 and every minute in booking.span.from..booking.span.from + 5 {
       diary.presence.is_there(minute)
-    }
-  }
-
-  // Somebody saw the progress of a download in each planned hour.
-  claim every booking in bookings {
-    every minute in booking.span.from..booking.span.to {
-      is_timed(diary.attempts, hour_of_week(minute))
     }
   }
 

@@ -12,10 +12,6 @@ pub fn Power.is_usually_on(self, minute: Minute) -> Bool {
 pub fn Power.is_on(self, minute: Minute) -> Bool {
   spec is_cut = any cut in @cuts { cut.from <= minute < cut.to }
   claim result == (not is_cut and any period in @periods { period.covers(minute) })
-  claim if @periods.is_empty() { not result }
-  claim every cut in @cuts {
-    if cut.from <= minute < cut.to { not result }
-  }
 
   @is_usually_on(minute) and not @cuts.any(cut => cut.has(minute))
 }
