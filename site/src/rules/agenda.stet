@@ -6,9 +6,9 @@ import ./planner { Plan, is_left_to, make_plan }
 import ./readout { held_time }
 import ./room { fits_once, has_room_for_retry, is_on_marks }
 import ./running { arrival_in }
-import ./timetable { Booking, are_in_turn }
+import ./timetable { Booking }
 import ./verdicts { Advice }
-import ./week { Minute, Span }
+import ./week { Minute, Span, are_one_after_another }
 
 part proofs/agenda
 
@@ -94,7 +94,7 @@ pub fn Sitting.start(self, plan: Plan, now: Minute) -> Timer {
     }
   }
 
-  claim are_in_turn(result.later)
+  claim are_one_after_another(result.later)
 
   // The held time can't run into them, however early it's started.
   claim if now <= @span.from {

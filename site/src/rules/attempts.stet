@@ -43,9 +43,10 @@ pub fn Attempt.received(self) -> Kilobytes? {
   reached - @resumed_from
 }
 
-// Whether it may have ended long before the end that was logged, as may any break whose progress
-// nobody saw.
-pub fn Attempt.is_unwatched(self) -> Bool {
+// Whether it may have ended long before the end that was logged. That's so if it's marked as one
+// whose end nobody saw, and also of a break whose progress nobody saw, which may only have been
+// found then.
+pub fn Attempt.is_length_doubtful(self) -> Bool {
   claim result == (@is_end_unseen or (@outcome is :broken and @reached is none))
 
   @is_end_unseen or (@outcome == :broken and @reached is none)

@@ -25,7 +25,8 @@ fn if_sound(take diary: Diary) -> Diary? {
   if has_repeats(diary) or holds_too_long(diary) { none } else { diary }
 }
 
-// Time it holds the line for one sitting. Drawing centuries of held time would hang the page.
+// The page holds the line for three days at most, after Try it anyway. A diary that was edited by
+// hand could hold it for centuries, and drawing those would hang the page.
 fn holds_too_long(diary: Diary) -> Bool {
   diary.timer is some(timer) and timer.until - timer.start > longest_attempt
 }

@@ -18,12 +18,16 @@ pub Caution is Json
 // Nobody knows when a download with no time held will end, so the plan keeps this far ahead of it.
 const clear_minutes = 15
 
-// A download that's running now. It has the connection to itself at least `until` then.
+// The stopwatch, for a download that's running now. From `start` to `until` is its held time, in
+// which nothing else is planned. If the two are equal, it holds none.
 pub data Timer is Json {
   file_id: Text?,
   start: Minute,
   until: Minute,
-  later: List<Span> = [],  // Its file's sittings then, but for one that the held time reaches.
+  // The sittings that the plan had given its file when Time it was pressed, which no other file may
+  // take while it runs. The first is left out, since it's the one being timed, unless the press
+  // came so early that the held time is over by that sitting's start.
+  later: List<Span> = [],
   should_pause: Bool = false,  // Whether this sitting was planned to fetch only a part of the file.
   is_last_try: Bool = false,  // Whether this sitting's file was on the stick list at its start.
   is_tried_anyway: Bool = false,  // Whether it was started from the stick list, with no sitting.

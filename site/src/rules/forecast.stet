@@ -9,7 +9,7 @@ type Total = Int where it >= 0
 
 pub data Evidence {
   attempts: Total = 0,
-  minutes: Total = 0,  // An attempt whose end nobody watched adds none.
+  minutes: Total = 0,  // An attempt whose length is doubtful adds none.
   drops: Total = 0,
   // These two leave out the attempts whose progress nobody saw.
   timed_minutes: Total = 0,
@@ -57,9 +57,9 @@ pub spec fn is_timed(attempts: [Attempt], hour: HourOfWeek) -> Bool {
   any attempt in attempts { attempt.ran_during(hour) and attempt.received() is not none }
 }
 
-// An attempt whose end nobody watched says nothing of any hour but the one that it broke in.
+// An attempt whose length is doubtful says nothing of any hour but the one that it broke in.
 spec fn is_evidence(attempt: Attempt, hour: HourOfWeek) -> Bool {
-  if not attempt.is_unwatched() { return attempt.ran_during(hour) }
+  if not attempt.is_length_doubtful() { return attempt.ran_during(hour) }
   attempt.outcome == :broken and attempt.last_hour() == hour
 }
 
@@ -71,9 +71,9 @@ spec fn is_no_faster(attempt: Attempt, hour: HourOfWeek, top: Int) -> Bool {
 
 // An attempt's kilobytes are shared among its hours by the time that it spent in each.
 fn evidence_for(attempts: [Attempt], hour: HourOfWeek) -> Evidence {
-  // Every broken attempt counts as a drop, and every attempt's time counts unless it ended unseen.
+  // Every broken attempt counts as a drop, and an attempt's time counts unless that's doubtful.
   claim result.minutes
-    == attempts.sum(it => if it.is_unwatched() { 0 } else { it.minutes_in(hour) })
+    == attempts.sum(it => if it.is_length_doubtful() { 0 } else { it.minutes_in(hour) })
   claim result.kilobytes
     == attempts.sum(it => (it.received() else 0) * it.minutes_in(hour) / it.minutes)
   claim result.timed_minutes
@@ -92,7 +92,7 @@ fn evidence_for(attempts: [Attempt], hour: HourOfWeek) -> Evidence {
 
   var evidence = Evidence {}
   for attempt in attempts {
-    minutes = if attempt.is_unwatched() { 0 } else { attempt.minutes_in(hour) }
+    minutes = if attempt.is_length_doubtful() { 0 } else { attempt.minutes_in(hour) }
     has_dropped = attempt.outcome == :broken and attempt.last_hour() == hour
     evidence.minutes += minutes
     if minutes > 0 or has_dropped { evidence.attempts += 1 }

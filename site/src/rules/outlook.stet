@@ -2,8 +2,8 @@
 import ./lessons { Need }
 import ./odds { Odds, retries_are_room }
 import ./room { fits_once, has_room_for_retry, is_on_marks }
-import ./timetable { Conditions, are_in_turn }
-import ./week { Minute, Span }
+import ./timetable { Conditions }
+import ./week { Minute, Span, are_one_after_another }
 
 pub data Outlook {
   percent: Int,  // The chance that it arrives in time.
@@ -20,7 +20,7 @@ pub fn Outlook.new(need: Need, sittings: [Span], conditions: Conditions) -> Outl
     invariant if sittings.all(is_on_marks) { odds.are_of(need, sittings[..done], conditions) }
     invariant unbroken_finish is not none or not odds.can_finish()
     invariant if done == 0 { unbroken_finish is none }
-    invariant if done > 0 and sittings.all(is_on_marks) and are_in_turn(sittings) {
+    invariant if done > 0 and sittings.all(is_on_marks) and are_one_after_another(sittings) {
       finishes_in(sittings[0], unbroken_finish)
         == fits_once(need.remaining, sittings[0], conditions.forecast)
     }
@@ -56,7 +56,7 @@ pub spec fn finishes_in(sitting: Span, finish: Minute?) -> Bool {
 pub spec fn Outlook.is_true_of(self, need: Need, sittings: [Span], conditions: Conditions) -> Bool {
   (@retries < 1
       or (@unbroken_finish is not none and has_room_for_retry(need, sittings, conditions)))
-    and if sittings.first() is some(first) and are_in_turn(sittings) {
+    and if sittings.first() is some(first) and are_one_after_another(sittings) {
       finishes_in(first, @unbroken_finish) == fits_once(need.remaining, first, conditions.forecast)
     } else {
       sittings.size > 0 or @unbroken_finish is none

@@ -4,10 +4,12 @@ import ./diary { Diary, Timer }
 import ./forecast { is_timed, learn }
 import ./lessons { Need, have_distinct_files, needs }
 import ./odds { slot_minutes }
-import ./sharing { Goal, Share, are_in_order, share_out }
-import ./timetable { Booking, Conditions, Timetable, are_in_turn }
+import ./sharing { Goal, Share, share_out }
+import ./timetable { Booking, Conditions, Timetable }
 import ./verdicts { Advice }
-import ./week { Minute, Span, hour_of_week, last_minute }
+import ./week {
+  Minute, Span, are_one_after_another, are_sorted_by_start, hour_of_week, last_minute,
+}
 
 pub type Plan {
   pub readonly timetable: Timetable,
@@ -114,7 +116,7 @@ pub fn make_plan(diary: Diary, now: Minute) -> Plan {
   }
 
   // What's left of each is still booked, if it keeps the rules and the saved ones don't overlap.
-  claim if diary.timer is some(timer) and are_in_turn(timer.later) {
+  claim if diary.timer is some(timer) and are_one_after_another(timer.later) {
     every lesson in diary.lessons {
       every file in lesson.files {
         if timer.file_id == file.id and not file.is_here(diary.attempts) {
@@ -274,7 +276,7 @@ fn book(edit timetable: Timetable, need: Need, sittings: [Span]) {
   }
 
   claim timetable.spans_of(need.file.id) == (old timetable).spans_of(need.file.id) + sittings
-  claim if are_in_order(sittings) { are_in_turn(sittings) }
+  claim if are_sorted_by_start(sittings) { are_one_after_another(sittings) }
 
   for span in sittings {
     if not timetable.book(Booking { file_id: need.file.id, span, due: need.due }) {

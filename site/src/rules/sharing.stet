@@ -6,7 +6,7 @@ import ./running { why_flagged }
 import ./search { Line, Target, days_planned, is_enough }
 import ./timetable { Booking, Conditions }
 import ./verdicts { Advice, Reason, Verdict }
-import ./week { Span, last_minute, minutes_a_day }
+import ./week { Span, are_sorted_by_start, last_minute, minutes_a_day }
 
 const least_last_try_percent = 50
 
@@ -44,18 +44,12 @@ pub spec fn Share.is_for(self, booking: Booking) -> Bool {
   @advice.need.file.id == booking.file_id and @advice.need.due == booking.due
 }
 
-pub spec fn are_in_order(spans: [Span]) -> Bool {
-  every later in 0..spans.size {
-    every earlier in 0..later { spans[earlier].from <= spans[later].from }
-  }
-}
-
 // The verdict is true of the sittings. It's the timetable that checks when they are.
 pub spec fn Share.meets(self, goal: Goal) -> Bool {
   Advice { need, verdict } = @advice
   (verdict is :running(_)) == (goal.timer?.file_id == need.file.id)
     and @advice.reaches(goal.percent)
-    and are_in_order(@sittings)
+    and are_sorted_by_start(@sittings)
     and match verdict {
       :download(outlook) | :last_try(_, outlook) =>
         outlook.unbroken_finish is not none and outlook.is_true_of(need, @sittings, goal.conditions)

@@ -3,7 +3,7 @@
 import ./forecast { Forecast }
 import ./power { Power }
 import ./presence { Presence }
-import ./week { Minute, Span }
+import ./week { Minute, Span, are_one_after_another }
 
 // One sitting of one file's download. `due` is when its lesson starts.
 pub data Booking { file_id: Text, span: Span, due: Minute }
@@ -102,13 +102,6 @@ pub spec fn Timetable.honors(self, kept: Booking) -> Bool {
     or any booking in @bookings { booking.file_id == kept.file_id and booking.span == rest }
 }
 
-// Each is over before the next begins.
-pub spec fn are_in_turn(spans: [Span]) -> Bool {
-  every later in 0..spans.size {
-    every earlier in 0..later { spans[earlier].to <= spans[later].from }
-  }
-}
-
 // A file's sittings, in the order that they were booked.
 pub spec fn Timetable.spans_of(self, file_id: Str) -> [Span] {
   @bookings.filter(it => it.file_id == file_id).map(it => it.span)
@@ -124,8 +117,8 @@ pub fn Timetable.sittings_of(self, file_id: Str) -> List<Span> {
     if booking.file_id == file_id { result.has(booking.span) }
   }
 
-  claim are_in_turn(result)
-  claim if are_in_turn(@spans_of(file_id)) { result == @spans_of(file_id) }
+  claim are_one_after_another(result)
+  claim if are_one_after_another(@spans_of(file_id)) { result == @spans_of(file_id) }
 
   @bookings.filter(it => it.file_id == file_id).map(it => it.span).sorted_by(span => span.from)
 }

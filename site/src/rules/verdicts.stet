@@ -2,7 +2,8 @@
 import ./lessons { Need }
 import ./outlook { Outlook }
 import ./room { has_room_for_retry }
-import ./timetable { Booking, Timetable, are_in_turn }
+import ./timetable { Booking, Timetable }
+import ./week { are_one_after_another }
 
 // Why a file is better brought on a memory stick.
 pub type Reason =
@@ -21,14 +22,17 @@ pub type Warning =
   | falls_short    // The time that it has couldn't finish it.
   | speed_unknown  // It would fall short, but some of that time has no known speed.
 
-// A file is left for `later` if its lesson is beyond the days planned, and it doesn't fit in them
-// but would in a usual fortnight. One that has a `last_try` is for the stick all the same, and
-// so is one that's `running` with a reason.
+// What's to be done about a file that a coming lesson is waiting for.
 pub type Verdict =
+  // It has sittings, with room for a retry and the chance that was asked for.
   | download(Outlook)
+  // It has no sittings, and is on the stick list.
   | stick(Reason)
+  // It's on the stick list too. But it has been tried before, so it gets sittings with even odds.
   | last_try(Reason, Outlook)
+  // Its lesson is over two weeks off. It doesn't fit in these two weeks, but would in usual ones.
   | later
+  // It's on the stopwatch. If there's a reason, it's on the stick list as well.
   | running(Reason?)
 
 pub data Advice { need: Need, verdict: Verdict }
@@ -73,7 +77,7 @@ pub spec fn Advice.is_backed_by(self, timetable: Timetable) -> Bool {
   outlook = @outlook() else return true
   (sittings, conditions) = (timetable.spans_of(@need.file.id), timetable.conditions)
   outlook.unbroken_finish is not none
-    and are_in_turn(sittings)
+    and are_one_after_another(sittings)
     and outlook.is_true_of(@need, sittings, conditions)
     and (@verdict is :last_try(_, _)
       or (outlook.retries >= 1 and has_room_for_retry(@need, sittings, conditions)))

@@ -32,6 +32,20 @@ pub fn Span.overlaps(self, other: Span) -> Bool {
   @from < other.to and other.from < @to
 }
 
+// They may still overlap.
+pub spec fn are_sorted_by_start(spans: [Span]) -> Bool {
+  every later in 0..spans.size {
+    every earlier in 0..later { spans[earlier].from <= spans[later].from }
+  }
+}
+
+// Each is over before the next begins.
+pub spec fn are_one_after_another(spans: [Span]) -> Bool {
+  every later in 0..spans.size {
+    every earlier in 0..later { spans[earlier].to <= spans[later].from }
+  }
+}
+
 // Weekly hours, which begin at `from` on each of these days. If `to` isn't later than that, they
 // last until `to` on the next day.
 pub data Period is Json { days: List<Weekday>, from: MinuteOfDay, to: MinuteOfDay }

@@ -117,7 +117,7 @@ view HourDetail(hour: HourOfWeek) {
       </dl>
       <p>{describe(@evidence)}</p>
       if @evidence.speed() is none {
-        <p>{say(:unwatched_note)}</p>
+        <p>{say(:no_speed_note)}</p>
       } else if @evidence.is_thin() {
         <p>{say(:thin_note)}</p>
       }
@@ -167,7 +167,7 @@ table Say                        | text: Literal? {
   counted_on                     | `Plans count on`
   evidence(attempts: Int, length: Text, drops: Int) | `{attempts, plural, one {# attempt} other {# attempts}} spent {length} in this hour, with {drops, plural, =0 {no drops} one {# drop} other {# drops}}.`
   found_broken(count: Int)       | `{count, plural, one {# attempt was} other {# attempts were}} found broken in this hour.`
-  unwatched_note                 | `Nobody saw how much they fetched, so the speed is unknown and nothing is planned here.`
+  no_speed_note                  | `Nobody saw how much they fetched, so the speed is unknown and nothing is planned here.`
   thin_note                      | `That is little to go on, so plans are extra wary of this hour.`
   untried_note                   | `Nobody has tried this hour. It could be fast or hopeless, so nothing is planned in it.`
   no_power_note                  | `The school has no power at this hour.`
