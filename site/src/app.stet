@@ -9,6 +9,7 @@ import widgets/toasts
 import widgets/tooltips
 import ./forms/attempt_form { AttemptForm }
 import ./keeping { Keeping }
+import ./phrases
 import ./rules/attempt_draft { AttemptDraft }
 import ./rules/diary { Diary }
 import ./rules/week { date_of }
@@ -19,7 +20,6 @@ import ./screens/log { LogScreen }
 import ./screens/hours { HoursScreen }
 import ./screens/plan { PlanScreen, Step }
 import ./stopwatch { RunningDownload, StartButton }
-import ./words
 
 table Screen | title: Say {
   plan       | :plan
@@ -101,7 +101,7 @@ view Masthead() {
 
 view ExampleBanner() {
   <div class="banner">
-    <p>{words.example_warning()}</p>
+    <p>{phrases.example_warning()}</p>
     <button on.click={school.replace_diary(Diary {})}>{say(:begin)}</button>
   </div>
 }

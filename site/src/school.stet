@@ -3,10 +3,10 @@ import locale
 import storage
 import time
 import widgets/toasts
+import ./phrases
 import ./rules/agenda { sittings_in }
 import ./rules/backup { read_stored }
 import ./rules/diary { Diary, Entry }
-import ./words
 import ./rules/example { example_diary }
 import ./rules/survey { Survey }
 import ./rules/planner { make_plan }
@@ -56,8 +56,8 @@ pub action remove(entry: Entry, notice: Text) {
   overlap if running
 
   change(diary => diary.remove(entry))
-  outcome = if @has_failed_to_save { words.not_saved() } else { notice }
-  if await toasts.show_with_button(outcome, words.undo()) { change(diary => diary.put(entry)) }
+  outcome = if @has_failed_to_save { phrases.not_saved() } else { notice }
+  if await toasts.show_with_button(outcome, phrases.undo()) { change(diary => diary.put(entry)) }
 }
 
 pub fn replace_diary(next: Diary) {

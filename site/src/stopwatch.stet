@@ -4,6 +4,7 @@ import icons { Icon }
 import messages
 import page
 import ./forms/attempt_form { AttemptForm }
+import ./phrases
 import ./rules/agenda { Sitting }
 import ./rules/anyway { try_anyway }
 import ./rules/attempt_draft { AttemptDraft }
@@ -65,7 +66,7 @@ fn arrival(timer: Timer) -> Text {
     return say(:no_arrival)
   }
 
-  words.here_by(end_of_hold(timer))
+  phrases.here_by(end_of_hold(timer))
 }
 
 table explain(warning: Warning) -> Say {
@@ -84,10 +85,12 @@ pub view RunningDownload(timer: Timer) {
       <span>{say(:since(words.clock(timer.start), @elapsed))}</span>
       if timer.is_tried_anyway { <span>{arrival(timer)}</span> }
       if timer.has_time_held(school.now) { <span>{say(:held(end_of_hold(timer)))}</span> }
-      if readout.pause_at(school.plan) is some(minute) { <strong>{words.pause_at(minute)}</strong> }
+      if readout.pause_at(school.plan) is some(minute) {
+        <strong>{phrases.pause_at(minute)}</strong>
+      }
       if readout.held_ending(school.plan) is some(:left_running(back)) {
-        <strong>{words.leave_running(back, school.now)}</strong>
-        <span class="printed">{words.printed_on(school.now)}</span>
+        <strong>{phrases.leave_running(back, school.now)}</strong>
+        <span class="printed">{phrases.printed_on(school.now)}</span>
       }
       if readout.warning(school.plan) is some(warning) {
         <strong class="short" role="alert">{say(explain(warning))}</strong>

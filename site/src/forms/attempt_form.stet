@@ -3,6 +3,7 @@ import editing { Draft }
 import messages
 import widgets/dialog
 import widgets/toasts
+import ../phrases
 import ../rules/attempt_draft { AttemptDraft, Problem, Resize }
 import ../rules/attempts { Outcome }
 import ../rules/megabytes { Megabytes }
@@ -36,7 +37,7 @@ pub view AttemptForm(initial: AttemptDraft, on.saved, on.close) {
       if @problem is some(problem) {
         <p class="alert danger" role="alert">{say(explain(problem))}</p>
       }
-      if school.is_example { <p class="muted">{words.example_warning()}</p> }
+      if school.is_example { <p class="muted">{phrases.example_warning()}</p> }
       <footer>
         <button type="button" on.click={on.close()}>{say(:cancel)}</button>
         <button class="primary">{say(:save)}</button>
@@ -47,9 +48,9 @@ pub view AttemptForm(initial: AttemptDraft, on.saved, on.close) {
 
 fn announce(outcome: Outcome) {
   if school.is_example {
-    toasts.show(words.example_warning())
+    toasts.show(phrases.example_warning())
   } else if school.has_failed_to_save {
-    toasts.show(words.not_saved(), kind: :error)
+    toasts.show(phrases.not_saved(), kind: :error)
   } else {
     toasts.show(say(if outcome == :broken { :saved_break } else { :saved }), kind: :success)
   }
@@ -167,7 +168,7 @@ view OutcomeFields(edit draft: AttemptDraft) {
         aria-pressed={@draft.outcome == outcome}
         on.click={@draft.outcome = outcome}
       >
-        {words.outcome(outcome)}
+        {phrases.outcome(outcome)}
       </button>
     }
   </div>

@@ -3,10 +3,10 @@ import icons { Icon }
 import messages
 import page
 import widgets/dialog
+import ../phrases
 import ../rules/lesson_draft { FileDraft, LessonDraft, Problem, save_lesson }
 import ../rules/lessons { Lesson }
 import ../school
-import ../words
 
 pub view LessonForm(editing: read Lesson? = none, on.close) {
   var draft = if editing is some(lesson) {
@@ -49,7 +49,7 @@ pub view LessonForm(editing: read Lesson? = none, on.close) {
       if @problem is some(problem) {
         <p class="alert danger" role="alert">{say(explain(problem))}</p>
       }
-      if school.is_example { <p class="muted">{words.example_warning()}</p> }
+      if school.is_example { <p class="muted">{phrases.example_warning()}</p> }
       <footer>
         <button type="button" on.click={on.close()}>{say(:cancel)}</button>
         <button class="primary">{say(:save)}</button>

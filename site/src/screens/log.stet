@@ -4,6 +4,7 @@ import icons { Icon }
 import messages
 import extra/data_table { DataTable, FilterOption, column }
 import ../forms/attempt_form { AttemptForm }
+import ../phrases
 import ../rules/attempt_draft { AttemptDraft }
 import ../rules/attempts { Attempt, Outcome }
 import ../school
@@ -35,7 +36,7 @@ pub view LogScreen() {
 }
 
 fn columns() -> List<data_table.Column> {
-  outcomes = Outcome.all.map(it => FilterOption { value: it.name, label: words.outcome(it) })
+  outcomes = Outcome.all.map(it => FilterOption { value: it.name, label: phrases.outcome(it) })
   [
     column("attempt.name", say(:file), cell_class: "wrap"),
     column("attempt.start", say(:started), searchable: false),
@@ -75,7 +76,7 @@ view Cell(attempt: Attempt, field: Str, on.edit) {
 }
 
 view OutcomeBadge(attempt: Attempt) {
-  outcome = words.outcome(attempt.outcome)
+  outcome = phrases.outcome(attempt.outcome)
 
   <span
     class="badge"

@@ -2,9 +2,9 @@
 import icons { Icon }
 import locale
 import messages
+import ../phrases
 import ../rules/diary { Caution }
 import ../school
-import ../words
 import ./sitting_row { SittingRow }
 import ./stick_list { StickList }
 import ./timeline { Timeline }
@@ -18,7 +18,7 @@ pub view PlanScreen(on.step: Step) {
   if not Step.all.all(step => is_done(step)) { <FirstSteps on.step={on.step(value)}/> }
   <header class="screen-head">
     <hgroup><h2>{say(:title)}</h2><p class="summary">{summary()}</p></hgroup>
-    <p class="printed">{words.printed_on(school.now)}</p>
+    <p class="printed">{phrases.printed_on(school.now)}</p>
     <div class="row controls">
       <CautionChoice/>
       <button class="ghost wide-only" on.click={Window.print()}>

@@ -1,6 +1,7 @@
 // One sitting in the plan's list of starting times.
 import messages
 import ../advice { describe }
+import ../phrases
 import ../rules/agenda { Sitting }
 import ../rules/outlook { Outlook }
 import ../school
@@ -19,7 +20,9 @@ pub view SittingRow(sitting: Sitting) {
     <div class="what">
       <p>
         <b>{need.file.name}</b>
-        if sitting.is_last_try { " " <span class="badge warning">{words.last_try()}</span> }
+        if sitting.is_last_try {
+          " " <span class="badge warning">{phrases.last_try()}</span>
+        }
         if sitting.count > 1 {
           " " <span class="badge">{say(:part(sitting.number, sitting.count))}</span>
         }
@@ -39,11 +42,11 @@ view Instructions(sitting: Sitting) {
   alone_from = school.current.presence.first_alone(sitting.span.from, sitting.span.to)
   leave = match school.current.presence.ending_of(sitting.span) {
     :attended => none
-    :left_running(back) => some(words.leave_running(back, school.now))
+    :left_running(back) => some(phrases.leave_running(back, school.now))
   }
 
   if alone_from is some(minute) and sitting.purpose() is :finish(by) and by <= minute {
-    <p class="instruction">{words.here_by(words.clock(by))}</p>
+    <p class="instruction">{phrases.here_by(words.clock(by))}</p>
     <p class="alone">{joined([say(:if_going), say(:alone(words.clock(minute))), leave])}</p>
   } else {
     if alone_from is some(minute) { <p class="alone">{say(:alone(words.clock(minute)))}</p> }
@@ -54,8 +57,8 @@ view Instructions(sitting: Sitting) {
 fn instruction(sitting: Sitting, leave: Text?) -> Text {
   joined(match sitting.purpose() {
     :short => [leave else say(:stop(words.clock(sitting.span.to))), say(:short)]
-    :part => [leave else words.pause_at(sitting.span.to)]
-    :finish(by) => [words.here_by(words.clock(by)), leave]
+    :part => [leave else phrases.pause_at(sitting.span.to)]
+    :finish(by) => [phrases.here_by(words.clock(by)), leave]
     :spare => [say(:spare), leave]
   })
 }

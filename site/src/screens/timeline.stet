@@ -1,6 +1,7 @@
 // The coming days, with each download drawn over the connection that it can expect.
 import icons { Icon }
 import messages
+import ../phrases
 import ../rules/bands { Band, bands_in }
 import ../rules/presence { Presence }
 import ../rules/readout { held_time }
@@ -112,7 +113,7 @@ view Bar(
     "{name}, {words.moment(span.from)} – {words.moment(span.to)}"
   }
 
-  label = if is_last_try { "{times} · {words.last_try()}" } else { times }
+  label = if is_last_try { "{times} · {phrases.last_try()}" } else { times }
 
   <Stretch
     span={part}
@@ -138,7 +139,7 @@ view Legend() {
     if not @held.is_empty() { <li><i class="key-held"></i>{say(:running)}</li> }
     <li><i class="key-download"></i>{say(:download)}</li>
     if school.sittings.any(it => it.is_last_try) {
-      <li><i class="key-last-try"></i>{words.last_try()}</li>
+      <li><i class="key-last-try"></i>{phrases.last_try()}</li>
     }
     <li><i class="key-retries"></i>{say(:retries)}</li>
     <li><i class="key-lesson"></i>{say(:lesson)}</li>
