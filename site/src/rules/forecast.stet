@@ -3,7 +3,7 @@ import ./attempts { Attempt }
 import ./week { HourOfWeek, Minute, Span, hour_of_week, hours_a_week }
 
 // An hour that's been timed for less than this may just have been lucky.
-pub const trusted_minutes = 20
+const trusted_minutes = 20
 
 type Total = Int where it >= 0
 

@@ -116,7 +116,7 @@ pub spec fn Need.is_for(self, lesson: Lesson, file: LessonFile, attempts: [Attem
     and @was_tried == any attempt in attempts { attempt.file_id == file.id }
 }
 
-pub spec fn files_of(lessons: [Lesson]) -> [LessonFile] { lessons.flat_map(lesson => lesson.files) }
+spec fn files_of(lessons: [Lesson]) -> [LessonFile] { lessons.flat_map(lesson => lesson.files) }
 
 spec fn are_among(found: [Need], files: [LessonFile]) -> Bool {
   every need in found { files.has(need.file) }

@@ -5,7 +5,7 @@ import ./attempts { FileSize }
 import ./lessons { Need }
 import ./room {
   can_restart, carried, carried_by_all, fits_once, fits_twice, has_room_for_retry, has_two_runs,
-  is_on_marks, goes_again, is_top_loss, speed_at,
+  is_on_marks, goes_again, is_top_loss,
 }
 import ./timetable { Conditions }
 import ./week { Minute, Span }

@@ -47,7 +47,7 @@ pub fn carries_it_all(need: Need, sitting: Span, conditions: Conditions) -> Bool
   Outlook(need, [sitting], conditions).unbroken_finish is some(finish) and finish <= sitting.to
 }
 
-pub spec fn finishes_in(sitting: Span, finish: Minute?) -> Bool {
+spec fn finishes_in(sitting: Span, finish: Minute?) -> Bool {
   finish is some(time) and time <= sitting.to
 }
 

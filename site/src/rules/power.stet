@@ -5,7 +5,7 @@ import ./week { HourOfWeek, Minute, Period, Span }
 // `cuts` are the one-off exceptions, such as announced repairs or a holiday.
 pub data Power is Json { periods: List<Period> = [], cuts: List<Span> = [] }
 
-pub fn Power.is_usually_on(self, minute: Minute) -> Bool {
+fn Power.is_usually_on(self, minute: Minute) -> Bool {
   @periods.any(period => period.covers(minute))
 }
 

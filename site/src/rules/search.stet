@@ -54,7 +54,7 @@ fn usable_slot(conditions: Conditions, from: Minute) -> Slot? {
   slot_at(from, conditions)
 }
 
-pub fn Line.closes(self) -> Minute { @start_of(@slots.size) }
+fn Line.closes(self) -> Minute { @start_of(@slots.size) }
 
 fn Line.start_of(self, index: Int) -> Minute { @opens + index * slot_minutes }
 
