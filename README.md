@@ -1,123 +1,208 @@
 # School Download Diary
 
-A page for a school whose connection is weak. Teachers log each download, finished or broken. The page learns the speed and the chance of a drop for every hour of the week, says when to start each lesson's files, and flags those that are better brought on a memory stick. It has no server, and the diary stays in the browser.
+This is a page for a school whose connection is weak. Teachers log each download, finished or broken. The page learns the speed and the chance of a drop for every hour of the week, says when to start each lesson's files, and flags those that are better brought on a memory stick. It downloads nothing itself. It has no server, and the diary stays in the browser.
 
 It's written in Stet, whose pages are experimental. It has only been tried in Chromium, and on made-up data.
 
-## Using it
-
-A first visit shows a made-up school, which is never saved. Press **Start our own diary**, and then:
-
-1. Under **Hours**, give the hours with electricity, and any cuts that have been announced. Below them, give the hours when somebody is at the computer, and any absences.
-2. **Log an attempt** after each download, or press **Time a download** as it starts. **Diary** lists the attempts, and **Connection** shows what they've taught.
-3. Under **Lessons**, add each lesson's files, and tick those that can resume.
-4. Follow the **Plan**. It's worked out afresh as time passes, so press **Time it** when you start a file, and nothing else is planned in the time that it holds. To have a go at a file on the stick list, press **Try it anyway**.
-
-The page downloads nothing itself. **Save a copy**, at its foot, writes the diary to a file.
+## Running it
 
     stet run --watch    # serves it at http://127.0.0.1:8080
     stet test           # checks the code and runs its tests
     stet prove          # proves its claims
     stet release        # writes the site to site/dist
 
-## The forms
+## A worked example
 
-- **What's typed stays,** readable or not, when a button that isn't meant to change it is pressed. Choosing a file is meant to fill in its size and what was already there. The forms under **Hours** keep their entries through a look at another screen, all but a date or a time that's half typed.
-- **A form saves what it shows, or refuses.** It isn't saved while a field that it shows can't be read. "MB it had reached" is hidden while the outcome is Finished, and then keeps its text but doesn't count.
-- **A corrected size.** If the whole size is changed in the form of an attempt at a lesson's file, new or corrected, saving gives the file that size too, and the form says so beforehand. A save that leaves that field as it came changes no file. Deleting the attempt doesn't bring the old size back.
-- **A replaced file.** If one save of a lesson changes both a file's name and its size, from what its form came with, that's as if the file had been removed and another added. The old one's attempts stay in the diary as evidence. If only one changes, it's the same file. The page can't know what was meant, so the rule has a limit each way. Another file that has the same name or the same size, or that's typed in over two saves, takes on the old one's "Downloaded", stick and progress: remove the row and add one instead. And a file whose name and size are both corrected at once loses those: correct them in two saves.
+A first visit shows a made-up school, which is never saved. These steps replace it with a small diary, and a test follows them on every day of the week.
 
-## When somebody is there
+1. Press **Start our own diary**.
+2. Go to **Hours**. Under "When the school has power", press **Sat** and **Sun**, so that all seven days are chosen. Give 08:00 for **On at** and 12:00 for **Off at**, and press **Add these hours**.
+3. Press **Log an attempt**. Give 600 for **Whole size in MB**, yesterday for **Day**, 08:00 for **Started at** and 2 for **Hours it ran**. Press **Save attempt**. **Connection** now shows 300 MB/h for those two hours of the week, and no speed for any other.
+4. Go to **Lessons**, and press **Add a lesson**. Call it Rivers, and have it start a week from today at 09:00. Make its first file Map, of 60 MB. Press **Add another file**, and make that one Film, of 900 MB. Press **Save lesson**.
+5. Go to **Plan**. It says "1 file to download, and 1 to bring on a memory stick."
 
-Somebody is there in the weekly hours, except during an absence. With no weekly hours, somebody is always there but for absences. The timeline marks the times when nobody is, on paper too.
+Map is to start six days from today at 08:00, when the known hours come round again, and has the connection until 08:35. Its row says "Should be here by 08:15 if nothing breaks", "99% in time" and "room for 1 retry". Film is for the stick, since it has to come in one go and those two hours are too short.
 
-- **Starting.** A sitting starts only at a five-minute mark with somebody there for all of the next five minutes. It may run on alone, and its row gives the first minute when nobody is there. **Time it**, **Try it anyway** and **Time a download** work at any time.
-- **Drops.** A drop costs ten minutes from the last five-minute mark. The download then stands still until a mark at which a sitting could start, and goes again if its sitting hasn't ended. A file that resumes keeps what it had. Room for a retry, the count of retries and the chance all allow for that wait.
-- **Ending.** Unless somebody is there for all of a sitting's last five minutes, nobody is told to pause or stop it. Its row says to leave it running, and gives the first minute from its end on when somebody is there, with or without power. The stopwatch does the same for the time that it holds, while its file is wanted, and once that minute has come, says when somebody was due back. The plan counts on nothing that's fetched after a sitting's end, and whoever starts the next sitting has to stop a download that's still going.
-- **Arriving first.** If a file should arrive in a sitting by the first minute when nobody is there, its row gives the arrival first, and says that the rest applies only if it's still going. A second chance's row has no arrival to give, and already says that it may not be needed.
-- **Sticks.** A file that can't be planned with the connection to itself, but could if somebody were always there, has that as its reason. One that couldn't be planned either way gets the reason that it has in the real hours. A far file's fortnight has the weekly hours and no absences.
+The plan is worked out afresh as time passes. So press **Time it** when you start a file, and say how it ended afterward. **Diary** lists the attempts, and **Save a copy**, at the foot of the page, writes the whole diary to a file.
 
-## An end that nobody saw
+## The words used here
 
-Any attempt can be marked as one whose end nobody saw, and the diary shows that, with no speed. It counts for its file as usual. It adds no time or speed to any hour, and if it broke it's a drop in the hour of its last minute.
+- An **attempt** is one logged download, which finished, broke or was paused. A file either **resumes** after a drop or starts over.
+- A file is **wanted** if its lesson hasn't begun, it isn't on a stick, and no attempt at it has finished.
+- A **sitting** is one planned stretch of a file's download, and has a row in the plan. A file may have several, to fetch it in parts or to give it a second chance.
+- The **stick list** has the files that are better brought on a memory stick.
+- A **last try** is the sittings that a file on the stick list still gets once it has been tried.
+- The **stopwatch** times the download that's running. Its **held time** is the stretch from its start in which nothing else is planned, and its **kept sittings** are the running file's later ones.
+- **Our hours** are the times when somebody is at the computer.
+- A **mark** is a time on a multiple of five minutes, such as 08:35.
 
-If the power went while the stopwatch ran, or nobody was there for some minute of it, its form asks whether anybody saw it end, and won't save without an answer. The power *goes* when a minute without it follows one with it, so a download that's timed wholly outside the power hours isn't asked about for that. After no, the attempt is marked, and the length offered ends no later than when the power first went, or than the held time if any was held, though it's at least a minute, and it follows a start that's corrected. After yes, it's all the time that the stopwatch ran, unless the power went. Then the length is emptied, and the form says when the power first went, and won't save without one. Whatever is typed is taken, since the power may have stayed on, and no answer replaces it.
+## The rules
 
-## Last tries
+Each subject first gives the rules that are proved for every diary, and then those that are only tested. In short, it's proved that sittings never overlap, never run without power, and never use an hour that nobody has timed. It's only tested that the planner finds good sittings, that its percentages are right, and that the page shows what the rules work out. "Where the proofs stop", below, has the limits.
 
-A file that goes to the stick list, and has a broken or paused attempt, still gets sittings if they give it at least a 50% chance. They're marked as last tries, and keep every rule of a sitting but room for a retry and the chance that was asked for. The file stays on the stick list, and the summary counts it there. While a last try is listed, the summary never says that there's nothing to download.
+### Learning from attempts
 
-A last try takes the least time found that has the chance that was asked for, or else the likeliest times found. It chooses after the files for earlier lessons, which keep what they had, and before those for later ones, which are planned again if it needs their time. Any file that those had crowded out, itself or an earlier one, is then planned in full first if it fits.
+These are proved:
 
-## While the stopwatch runs
+- An hour of the week has a speed just if an attempt ran in it whose progress and end were seen. A broken attempt counts toward that just as a finished one does. No other hour is planned, or given a speed on the timeline.
+- An hour's speed is never above its fastest attempt's. A plan counts on four fifths of its average, and on less if it has been timed for under 20 minutes. Dates and times fall in the calendar's hour of the week.
+- Each broken attempt is a drop in the hour of its last minute. A pause or a power cut isn't a drop.
+- An attempt whose end nobody saw, or a break with no "MB it had reached", adds no time or speed to any hour, since its logged end may only be when it was found. It adds just its drop, if it broke. An attempt that was resumed from where nobody saw gives no speed either.
 
-**Time it** holds the line for as long as the sitting was planned to last, or until the power goes. **Time a download** holds no time, and **Try it anyway** has its own section below. While held time remains, the next sitting may start as that ends.
+These are only tested:
 
-Until it runs out, the held time is drawn in gold on the timeline, wherever it has power. It shows what the line is really doing, so unlike a planned sitting it can be in an untried hour, or run past a lesson that was moved. If the sitting was to end in a pause, and somebody is there for it, the stopwatch says when, and goes on saying so until the attempt is saved or discarded, or the file is no longer wanted or is changed to one that can't resume.
+- An attempt's megabytes are spread evenly over its minutes, and old attempts count as much as new ones.
+- Each hour starts with half a drop in half an hour against it. Logging an unseen end or such a break never lowers an hour's chance of a drop.
+- The week's squares show these figures, and show an untried hour as unknown.
 
-With no time held, or once it has run out, no sitting starts sooner than 15 minutes from now. That's a margin and not a forecast: the page can't know when the download will end, and it may well take longer. So the sittings keep moving later until the attempt is saved or discarded, and a file whose lesson is close can end up on the stick list.
+### Files
 
-The file's later sittings, second chances included, stay its own until the attempt is saved or discarded, and then the plan is worked out afresh. They're freed if the file is deleted or arrives. If **Time it** was pressed so early that the held time, even an empty one, ends by the first sitting's planned start, that sitting is kept too, as one of the later ones. Otherwise it's the one that's being timed, and its planned time isn't kept.
+These are proved:
 
-- A file that was on the stick list when **Time it** was pressed stays there. Any running file is on it, with a warning on the stopwatch, while its held time and kept sittings couldn't finish it even if nothing broke. They're counted at the speeds that the plan counts on, past minutes included until they're logged, wherever they have power and come before the lesson, and a file that can't resume needs one unbroken stretch of them. The minutes after a cut count whether or not anybody is there to restart it. It keeps its sittings either way.
-- If some of a flagged file's held or kept minutes that count have power and no known speed before the lesson, the stopwatch and the stick list say that the speed is unknown, so it can't be counted on. They still advise a stick, and don't say that it can't finish.
-- Once a broken or paused attempt at the running file is logged, its held and kept minutes up to that attempt's end no longer count toward what's left. That goes for the warning, the stick list and every time of arrival, after **Time it** or **Try it anyway**. The held time doesn't move.
-- A later sitting is shown from its first mark at which a sitting could start, with the same end, or not at all if it has none. Only that part counts toward finishing the file, and all of it still goes to no other file. A mark whose five minutes have no power at all doesn't begin the count.
-- A later sitting isn't shown if any of that part loses its power or its known speed, or would end after the lesson starts. Whatever part of it comes before the lesson still goes to no other file, since this one is likely to want it back.
-- If the stopwatch runs on toward a later sitting, the 15 minutes apply to that too, and it's shown with a later start and the same end. If that's too short for a file that can't resume, its row says so, and never says to pause.
+- A file that resumes goes on from where its latest attempt got to, or from where that began if nobody saw. If it reached the whole size without finishing, it's fetched afresh. A file that can't resume is always planned in full.
+- Each wanted file is in just one place. It's running or listed to be started, or it's on the stick list, or it's left for later. A running file may be on the stick list too. A file is only left for later if its lesson is over 14 days off.
 
-## Trying a file anyway
+These are only tested:
 
-While the stopwatch isn't running, each file on the stick list that has no sitting listed has a **Try it anyway** button, which isn't printed. It starts the stopwatch for that file, and other files are planned around the time that it holds, even if that puts one on the stick list. The form, saving, **Discard** and "leave it running" are as they are after **Time it**. Nobody is told to pause it.
+- A far lesson takes no time from a nearer one. Its file is left for later if it doesn't fit in the next 14 days, but could be planned in a fortnight with no cuts, absences or other files. If it couldn't, it goes on the stick list now. Nothing checks that there's really time left before that lesson.
+- If the whole size is changed in the form of an attempt, new or corrected, saving gives its file that size too, and the form says so first. A save that leaves the field as it came changes no file. Deleting the attempt doesn't bring the old size back.
+- If one save of a lesson changes both a file's name and its size, from what the form came with, that's just like removing the file and adding another. The old one's attempts stay as evidence. If only one changes, it's the same file.
 
-- **The time.** The stopwatch says when the file should be here if nothing breaks, and the line is held until then. That's for what's left to fetch, from the minute of the press, at the speeds that the plan counts on, rounded up to a five-minute mark. An hour with no known speed counts for nothing. A time that isn't today has its date.
-- **No time.** If the power would go first, the line is held until it does, and the stopwatch says that it can't tell when the file will be here. It's the same after three days of unbroken power, since no attempt can be logged as longer. It doesn't count on the next day's power, even for a file that resumes, since somebody would have to start it again. Pressed outside the power hours, it holds no time.
-- **Later changes.** The held time never moves. The stopwatch takes back its time of arrival for as long as a new cut, slower speeds, a larger size or a logged attempt mean that the file wouldn't be here by then, and gives none for a file that was deleted.
-- **The stick list.** The file stays on it while it's wanted and the stopwatch runs. While it's wanted, the stopwatch gives its usual warning if it has no time of arrival, or if that time, as rounded, is after the lesson starts.
+### Sittings
 
-## Its rules
+These are proved:
 
-A file is *wanted* if its lesson hasn't begun, it isn't on a stick, and no attempt at it has finished. It keeps its attempts unless one save changes both its name and its size. A *sitting* is one planned stretch of a file's download.
+- No two sittings share a minute. Every planned minute is in the weekly power hours, which may cross midnight, and in no cut.
+- Every sitting is for a wanted file, doesn't start in the past, and ends by the start of that file's lesson. The list of starting times has all of them and no others, each once and in order.
+- A planned file has room for a retry, so it still arrives after one drop in any minute of its sittings. A drop costs ten minutes from the last mark, and then the wait for a mark at which a sitting could start. The planner checks for that room on every call, and the check is proved never to pass a file without it.
+- A planned file's percentage is never lower than the chance that was asked for, which is also checked on every call. A file that lacks that chance or that room is never offered a sitting unless it's running or on the stick list.
+- Nobody is told to pause a file that can't resume. If a sitting is too short for all of such a file, it's marked as that.
 
-| Rule | Proved | Only tested |
-|-|-|-|
-| Planned downloads never overlap | No two sittings share a minute, and none is in the time held for a running download | |
-| They never run without power | Every planned minute is in one of the weekly periods, which may cross midnight, and in no cut | |
-| No sitting starts when nobody is there | Every listed sitting, last tries and kept ones too, starts at a five-minute mark, and the next five minutes are in our weekly hours, if there are any, and in no absence | That the search finds the starts that are off the quarter hours. That a row says from when it's alone, after its arrival if that comes first, and the timeline when nobody is there |
-| Nobody who's away is told to pause | A sitting is to be left running if nobody is there for some of its last five minutes, and only then. The time given for coming back is the first, from its end on, when somebody is there. The stopwatch only has a time to pause if somebody is there for the last five minutes that it holds | What the rows and the stopwatch then say |
-| They fit between now and the lesson | Every sitting is for a wanted file, doesn't start in the past, and ends by the start of that file's lesson | |
-| The list of starting times is the plan's | It has all of the plan's sittings and no others, each once and in order | |
-| No file is forgotten | Each wanted file is in just one place: running or listed to be started, on the stick list with or without a last try, or left for later. A running file may be on the stick list too. It's only left for later if its lesson is over 14 days off | The reasons given for a stick. That a far lesson takes no time from a nearer one. That its file is only left for later if it could be planned in a fortnight with no cuts, absences or other files, and otherwise goes on the stick list now. Nothing checks that there's really time left before that lesson |
-| Untried hours are unknown, and never assumed to be fast | An hour has a speed only if an attempt is logged as running in it, with its progress and its end seen, and every such hour has one. No other hour is planned, or given a speed on the timeline. That speed is never above its fastest attempt's, and a plan counts on four fifths of it at most. A date and time fall in the calendar's hour of the week | The week's squares |
-| Broken attempts are evidence | Each broken attempt is a drop in the hour of its last minute. If its progress and its end were seen, it counts toward its hours' time and speed just as a finished one does | How an attempt's minutes are shared among its hours. Turning drops into a chance |
-| A break that nobody watched makes no hour look safer | Logging one adds no time to any hour, and takes no drop away. An hour with no other evidence stays unknown, unless it has that drop | That no hour's percentage falls |
-| An attempt whose end nobody saw makes no hour look faster or safer | Logging one leaves every hour's time and speed as they were. It adds a drop to the hour of its last minute if it broke, and to no other | That no hour's percentage falls, and that the diary shows the mark |
-| The stopwatch asks who saw it end | There's a question if the power went, or nobody was there for a minute, and only then. A form with an unanswered question can't be saved. The latest end that the question allows for is no later than when the power went, or than the end of any held time. No offers a length that stops by then, or else one minute, and yes offers none just if the power went | That the form is given the question, shows what's offered, keeps a typed length, and says when the power went. That answering no marks the attempt |
-| A form saves what it shows, or refuses | | That in every form each number, date and time outlasts the buttons, and stops the save while it can't be read |
-| A corrected size reaches the plan | | That a file takes a size that was typed in its attempt's form, and no other, and that the form says so first |
-| A replaced file starts afresh | | That a new name and size together are just like removing the file and adding another, and that either alone isn't |
-| Files that resume differ from those that start over | A file that resumes goes on from where its latest attempt got to, or from where that began if nobody saw. One that can't resume is planned in full, and nobody is told to pause it. If a sitting is too short for all of it, that's marked | The odds of each kind |
-| A planned file has room for a retry | At the speeds that the plan counts on, it still arrives after one drop, in whichever minute of its sittings, and the wait for somebody to restart it. The planner checks for that room on every call, and the check is proved never to pass a file without it. A file that fails gets a last try at most | That there's room for more than one, where the page says so, and the time by which it should be here |
-| It has the chance that was asked for | Except for a last try, the percentage is never lower than was asked for. That's checked on every call, and a file that falls short gets a last try at most | That the percentage is right, or low for a file that resumes |
-| No risk goes unflagged | A file that isn't running, and lacks room for a retry or the chance that was asked for, is never offered a sitting without being on the stick list | |
-| A break doesn't take away the retry | A last try is only for a file that has been tried, and is listed as one. Its percentage is at least 50, which is checked on every call | That a file gets one when it can, and in its turn |
-| Time it holds the right time | It holds the line for the sitting's length, or until the power goes. It keeps all of the file's other sittings, and the first too if the held time ends by its start, and nothing else. It never says to pause unless the file resumes, and the sitting as planned couldn't carry it all | That the stopwatch does say to pause then, if somebody is there, and goes on saying so |
-| Try it anyway holds the right time | It holds the line until the first five-minute mark by which what's left would be here, at the speeds that the plan counts on and with no loss of power. Failing that, it holds it until the power goes, and never for over three days. It keeps no sitting, and asks for no pause. The held time's end counts as a time of arrival if what's left would be here by then, in the held time that hasn't been logged, and only then | Which files have the button, and what the stopwatch says. That it warns when there's no time of arrival, or that's after the lesson starts, and not otherwise |
-| Nothing is to be started now on top of a running download | While the stopwatch runs, no sitting starts this minute. With no time held, or none left, none starts within 15 minutes, though the download may well last longer | That the next sitting does start as soon as it may |
-| A running file keeps its later sittings | Until it's deleted or arrives, no other file has a minute of them before the lesson, and what's left of each, from its first mark with somebody there, stays listed if it keeps the rules above. After that, they aren't kept | That other files then take them |
-| A running file is flagged | One that was on the stick list when Time it was pressed stays there, and so does one that's being tried anyway, for as long as it's wanted | That any other running file is flagged, with a warning, for as long as its time couldn't finish it |
-| No megabyte counts twice | If a file that's tried anyway has a time of arrival, all that's left of it would come after the end of its last break or pause. After Time it, the minutes that are counted for the warning include none from before that end | Adding those minutes up, and the times of arrival in a running file's rows, both against the model |
-| An unknown hour isn't called too slow | A running file only gets the reason that it can't finish if the speed is known for each held minute that counts, has power and comes before the lesson | The same for its kept sittings. That it does get that reason otherwise, and what the stopwatch and the stick list say |
-| A clock that's behind the diary is noticed | It's doubted when it's over an hour before the start of the diary's latest attempt. No other wrong clock is, such as one that's ahead | That every screen, printed too, then has an alert with that attempt's date. Nothing is refused |
-| The diary loses nothing | Putting an entry in the diary, or deleting one, touches no other. A copy that opens is the very diary that was saved | Saving a lesson's form, and ticking off a stick. That an old diary opens with somebody always there. That it's still there after a reload, and with two tabs open, though if both correct one entry the later save wins. That with the storage full, the page says that an attempt or a deletion couldn't be saved, and doesn't confirm it. That an open form keeps what's typed as time passes. That a sound diary opens, from a copy or from storage, and one that repeats an entry or holds the line for over three days doesn't |
+These are only tested:
 
-### Where the proofs stop
+- A file gets up to five sittings of up to eight hours, in the next 14 days. The plan looks for the least time on the connection, and leans toward fewer sittings and earlier ones. Two sittings of one file are half an hour apart, unless a cut or another file comes between them.
+- A row's time of arrival is right, and any further retries that it counts are there. The percentage is right for a file that starts over, and never too high for one that resumes.
 
-- **At the page.** They're about the rules in site/src/rules/. Reading what's typed in a form, what the buttons pass to the rules, the saving, the computer's clock, and all that the page says and draws are only tested.
+### The stick list and last tries
+
+It's proved that a last try is only for a file that has a broken or paused attempt, and is listed as one. It keeps every rule of a sitting but the room for a retry and the chance that was asked for. Its percentage is at least 50, which is checked on every call.
+
+These are only tested:
+
+- Each file on the stick list has the right reason. Our hours are blamed if it can't be planned with the connection to itself, but could if somebody were always there. If it couldn't either way, it gets the reason that it has in the real hours.
+- A file gets a last try when it can. That takes the least time found that has the chance that was asked for, or else the likeliest times found.
+- A last try chooses after the files for earlier lessons, which keep what they had. Files for later lessons are planned again if it needs their time. Any file that those had crowded out, itself or an earlier one, is then planned in full first if it fits.
+- The summary counts such a file on the stick list, and never says that there's nothing to download while a last try is listed.
+
+### Our hours
+
+These are proved:
+
+- Somebody is there in our weekly hours, or always if none are given, except during an absence.
+- Every sitting starts at a mark with somebody there for all of the next five minutes. It may run on alone.
+- A sitting is to be left running, and not paused or stopped, just if nobody is there for some of its last five minutes. The time given for coming back is the first, from its end on, when somebody is there, with or without power. The stopwatch only has a time to pause if somebody is there for the last five minutes that it holds.
+
+These are only tested:
+
+- A sitting starts as soon as somebody is there, on a quarter hour or not. The stopwatch can be started whoever is there.
+- The timeline shows when nobody is there, on paper too, and a row gives its first minute alone. If the file should arrive in that sitting by then, the row gives the arrival first, and says that the rest only applies if it's still going.
+- A row says when to leave a download running, and the stopwatch does the same for its held time while its file is wanted. Once somebody is due back, the stopwatch says when that was. The plan counts on nothing that's fetched after a sitting's end.
+
+### The held time
+
+Three buttons start the stopwatch. The held time never moves afterward. Once the stopwatch's attempt is saved or discarded, nothing is held or kept, and the plan is worked out afresh.
+
+These are proved:
+
+- **Time it** holds the line for as long as the sitting was planned to last, or until the power goes. It only asks for a pause if the file resumes, and the sitting as planned couldn't carry it all.
+- **Try it anyway** holds the line until the first mark by which what's left would be here, at the speeds that the plan counts on. An hour with no known speed counts for nothing. If the power would go first, it holds the line until then, and so holds none outside the power hours. It never holds it for over three days, which is the longest attempt. It keeps no sitting, and asks for no pause.
+- While the stopwatch runs, no sitting is in the held time, or starts this minute. With no time held, or none left, none starts within 15 minutes. That's a margin and not a forecast, so the sittings keep moving later, and a file whose lesson is close can end up on the stick list.
+
+These are only tested:
+
+- **Time a download** holds no time. **Try it anyway** is offered for each file on the stick list that has no sitting, though not on paper or while the stopwatch runs.
+- Other files are planned around the held time, even if that puts one on the stick list, and the next sitting starts as soon as it may.
+- Until it runs out, the held time is drawn in gold wherever it has power. Unlike a sitting, it can be in an untried hour, or run past a lesson that was moved.
+- The stopwatch says when to pause, and goes on saying so until it stops, or the file is no longer wanted or no longer resumes.
+
+### Kept sittings
+
+These are proved:
+
+- **Time it** keeps all of the file's other sittings, and nothing else. It keeps the first too if the held time, even an empty one, ends by that sitting's start.
+- No other file has a minute of them before the lesson, until the file is deleted or arrives. That's so even if the file is on the stick list, or they aren't listed, since it's likely to want them back.
+- Each is listed from its first mark at which a sitting could still start, which allows for our hours and the 15 minutes, and it keeps its end. It isn't listed if that part has lost its power or its known speed, or would end after the lesson starts.
+
+It's only tested that other files take them once they're freed, and that a row says when it has become too short.
+
+### Whether a running file will arrive
+
+A running file counts on its held time and kept sittings, wherever they have power and come before the lesson, at the speeds that the plan counts on. Past minutes count too, until a break or a pause of that file is logged. After that, no minute before that attempt's end counts.
+
+These are proved:
+
+- A running file that was on the stick list when it was started stays there while it's wanted.
+- After **Try it anyway**, the held time's end is the time of arrival just if what's left would be here by then, in unlogged minutes and with no loss of power. So a cut, slower speeds, a larger size or a logged attempt can take it back.
+- After **Time it**, the minutes that are counted for the warning include no logged one.
+- A running file is only said to be unable to finish if the speed is known for each held minute that counts.
+
+These are only tested:
+
+- After **Time it**, the stopwatch warns, and the file is on the stick list, for as long as its time couldn't finish it even if nothing broke. A file that can't resume needs one unbroken stretch. A kept sitting counts from its first mark with somebody there and some power, and the minutes after a cut count whoever is there. The file's rows give their times of arrival from the held time and from themselves.
+- After **Try it anyway**, the stopwatch gives the time of arrival, with its date if that isn't today, or says that there's no telling. It gives none for a deleted file. While the file is wanted, it warns just if there's no such time, or that's after the lesson starts.
+- If some of a flagged file's minutes that count have no known speed, the stopwatch and the stick list say so, and still advise a stick. Otherwise they say that its time can't finish it.
+
+### Who saw it end
+
+The power *goes* when a minute without it follows one with it, so it doesn't go for a download that's timed wholly outside the power hours.
+
+These are proved:
+
+- The stopwatch's form asks whether anybody saw the end just if the power went, or nobody was there for some minute. It can't be saved without an answer.
+- After no, the length on offer ends by when the power first went, and by the end of any held time, though it's at least a minute. After yes, no length is offered just if the power went.
+
+These are only tested:
+
+- After yes, the length is all the time that the stopwatch ran. If the power went, the form says when instead, and needs a length to be typed.
+- An offered length follows a start that's corrected. A typed length is always taken, since the power may have stayed on, and no answer replaces it.
+- Answering no marks the attempt as one whose end nobody saw, and any other attempt can be marked by hand. It counts for its file as usual, and the diary shows the mark and no speed.
+
+### The forms
+
+These are only tested:
+
+- What's typed stays, readable or not, as time passes and when a button that isn't meant to change it is pressed. The forms under **Hours** also keep their entries through a look at another screen, all but a half-typed date or time.
+- A form saves what it shows, and refuses while a field that it shows can't be read. "MB it had reached" is hidden while the outcome is Finished, and then keeps its text but doesn't count.
+- An attempt may end up to five minutes from now, and no later.
+- Choosing a file fills in its size and what was already there. If it resumes and its last attempt left its progress unknown, the form ticks "It was resumed, and nobody saw from where". Typing what was already there unticks that.
+
+### Keeping the diary
+
+These are proved:
+
+- Putting an entry in the diary, or deleting one, touches no other. A copy that opens is the very diary that was saved.
+- The computer's clock is doubted just when it's over an hour before the start of the latest attempt.
+
+These are only tested:
+
+- A doubted clock gets an alert with that attempt's date on every screen, printed too. Nothing is refused.
+- The diary outlasts a reload, and two tabs share it, though if both correct one entry the later save wins. Saving a lesson's form and ticking off a stick lose nothing else.
+- With the storage full, the page says that an attempt or a deletion couldn't be saved, and doesn't confirm it.
+- A sound diary opens, from a copy or from storage, and one from before our hours has somebody always there. One that repeats an entry, or holds the line for over three days, doesn't open.
+
+## What it assumes
+
+- Drops are taken to come independently. A long outage isn't allowed for, and the percentages are estimates.
+- For a file that resumes, every drop is taken to come at a bad moment, so its chance and its count of retries can be far too low on a shaky line. It can then be on the stick list, or have no last try, though its real chance is good enough. In 3,000 made-up schools with sittings that ran alone, that sent about 1 in 10 such files to the stick list, against 1 in 40 with somebody always there.
+- Times are those of the computer's wall clock, with no allowance for daylight saving, which Bolivia doesn't have.
+
+## Where the proofs stop
+
+- **At the page.** The proofs are about the rules in site/src/rules/. Reading what's typed in a form, what the buttons pass to the rules, the saving, the computer's clock, and all that the page says and draws are only tested.
 - **At an attempt's figures.** The speeds are proved from what's logged. A length that's too long gives a speed to every hour that it covers, even one with no power. What the form fills in for a resumed file is only tested, against a line whose speed is known.
-- **At the search.** Each sitting that it proposes is checked, on every call, by a proved timetable, and the planner panics if one is refused. The proofs say nothing of a call that panics, and a planner that put every file on a stick would pass them. That it finds sittings when there are some is only tested. It's greedy, so it can flag a file that a perfect planner would fit.
+- **At the search.** Each sitting that the search proposes is checked, on every call, by a proved timetable, and the planner panics if one is refused. The proofs say nothing of a call that panics, and a planner that put every file on a stick would pass them. That it finds sittings when there are some is only tested. It's greedy, so it can flag a file that a perfect planner would fit.
 - **At the chances.** They're tested on generated diaries, against a plain model that plays out every pattern of drops, and shares no code with the planner.
-- **At a running file.** Its sittings are kept whatever its chance and its room for a retry have become. After **Time it**, the warning and the times of arrival in its rows are only tested.
+- **At a running file.** Its sittings are kept whatever its chance and its room for a retry have become.
 - **At the files' ids.** The rules about the list, the one place, the retry, the flags and when to pause suppose that no two files share an id. The page gives out random ones, and it's proved that neither a copy nor the browser's storage is read if it has a repeat.
 - **At a stopwatch that was edited by hand.** If its saved sittings overlap, one may not be listed. One that starts off the five-minute marks is taken from the next, and if it ends off them and is too short, it may not be marked. Any that are before its start don't count toward finishing the file.
 
@@ -125,7 +210,8 @@ A file is *wanted* if its lesson hasn't begun, it isn't on a stick, and no attem
 
 Files and lessons:
 
-- **A replaced file** can still count as downloaded, or a corrected one lose its progress, within the limit that's given under The forms.
+- **A replaced file** keeps the old one's "Downloaded", stick and progress if it has the same name or size, or is typed in over two saves. Remove the row and add one instead.
+- **A file whose name and size are both corrected at once** loses those. Correct them in two saves.
 - **A lesson's form that's open in another tab** shows and saves the size that it came with, which undoes one that was corrected meanwhile in an attempt's form.
 - **One file for two lessons** is fetched twice, and finishing one leaves the other planned.
 - **"Never arrived"** stays on a file whose attempt is only logged after its lesson has begun, since the form no longer lists that file.
@@ -150,19 +236,14 @@ The stopwatch:
 
 The printed diary has no column headings. And the page doesn't open offline or from a file, so it needs a server at the school.
 
-## What it assumes
-
-- An attempt's megabytes are spread evenly over its minutes. A break with no "MB it had reached" is a drop in the hour of its last minute, and gives no speed and no time, since its logged end may only be when it was found. A pause or a power cut isn't a drop. Old attempts count as much as new ones.
-- An attempt that was resumed from where nobody saw gives no speed either. The form ticks that box if the file can resume and its last attempt left its progress unknown. Typing what was already there unticks it.
-- A file that resumes goes on from where its latest attempt got to, or from where that began if nobody saw. If it reached the whole size without finishing, the file is fetched afresh.
-- A plan counts on four fifths of an hour's average speed, and on less if it has been timed for under 20 minutes. Each hour starts with half a drop in half an hour against it.
-- Drops come independently, and each costs ten minutes from the last five-minute mark, and then the wait for somebody to restart the download. A long outage isn't allowed for, and the percentages are estimates.
-- The chance of a file that resumes is never too high, but it can be far too low on a shaky line, since every drop is taken to come at a bad moment. So such a file can be on the stick list, or have no last try, though its real chance is good enough. Its count of retries can be low too. It's lowest when sittings run alone: in 3,000 made-up schools, about 1 in 10 resuming files that had good enough odds went to the stick list, against 1 in 40 with somebody always there.
-- A file gets up to five sittings of up to eight hours, in the next 14 days. The plan looks for the least time on the connection, and leans toward fewer sittings and earlier ones. Two sittings of one file are half an hour apart, unless a cut or another file comes between them.
-- Times are those of the computer's wall clock, with no allowance for daylight saving, which Bolivia doesn't have.
-
 ## The code
 
-site/src/rules/ has the rules, with no vars or views: start at forecast, odds, search, sharing, timetable and planner. presence has our hours, anyway has the time for a file that's tried anyway, room says what room for a retry means, model.tests has the plain model, and proofs/ has the lemmas. site/src/school.stet has the state, and screens/ and forms/ have most of the views.
+site/src/rules/ has the rules, with no vars or views.
+
+- A plan is made by forecast, odds, search, sharing, timetable and planner, in that order, and agenda turns it into rows.
+- running has which of a running download's minutes count, readout has what the stopwatch says, and anyway has the time that Try it anyway holds.
+- room says what room for a retry means, and proofs/ has the lemmas. model.tests has the plain model. Neither room nor the model may be merged with the code that it checks.
+
+site/src/school.stet has the state, and screens/ and forms/ have most of the views. Tests lie beside what they test, except that subjects/ has the page tests that cross several screens. Their shared helpers are in rules/samples.tests and visits.tests.
 
 It uses Stet's look, data table, tabs, dialogs, toasts, tooltips, icons and file button. It leaves three parts that might have fitted. The combobox is more than a short list of files needs. The range slider can't give power hours that cross midnight. The data table isn't used for the week's squares, which are a picture with nothing to sort or filter.

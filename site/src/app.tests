@@ -6,7 +6,9 @@ import ./rules/diary { Timer }
 import ./rules/lessons { Lesson }
 import ./rules/power { Power }
 import ./rules/samples { at, finished, lesson, span }
-import ./visits { listed, open_school, open_with, wait_minutes, weekday_mornings }
+import ./visits {
+  listed, on_stick_list, open_school, open_with, skip_to, wait_minutes, weekday_mornings,
+}
 
 with test_tabs
 
@@ -19,6 +21,49 @@ test "a school's own diary has none of the example's evidence" {
   tab.click("Connection")
   expect not tab.is_visible("Start our own diary")
   expect tab.is_visible("Learned from 0 attempts, finished or not.")
+}
+
+test "the worked example in README.md runs as shown, on any day of the week" {
+  today = each(0..7)
+  skip_to(at(today, each("09:00", "23:50")))
+  tab = open_tab("/")
+  tab.click("Start our own diary")
+
+  for button in ["Hours", "Sat", "Sun"] { tab.click(button) }
+  tab.type("On at", "08:00")
+  tab.type("Off at", "12:00")
+  tab.click("Add these hours")
+
+  tab.click("Log an attempt")
+  tab.type("Whole size in MB", "600")
+  tab.type("Day", "{date_of(at(today - 1, "00:00"))}")
+  tab.type("Started at", "08:00")
+  tab.type("Hours it ran", "2")
+  tab.click("Save attempt")
+  tab.click("Connection")
+  expect tab.texts(css(".square[data-shade]")) == ["300", "300"]
+
+  tab.click("Lessons")
+  tab.click("Add a lesson")
+  tab.type("Lesson", "Rivers")
+  tab.type("Day", "{date_of(at(today + 7, "00:00"))}")
+  tab.type("Starts at", "09:00")
+  tab.type("File 1", "Map")
+  tab.type("Size in MB of file 1", "60")
+  tab.click("Add another file")
+  tab.type("File 2", "Film")
+  tab.type("Size in MB of file 2", "900")
+  tab.click("Save lesson")
+
+  tab.click("Plan")
+  expect tab.texts(css(".summary")) == ["1 file to download, and 1 to bring on a memory stick."]
+  days = ["Sun", "Mon", "Tue", "Wed", "Thu", "Fri", "Sat"]
+  expect listed(tab) == ["Map: {days[today]}, Mar {7 + today} 08:00 until 08:35"]
+  expect tab.texts(css(".instruction")) == ["Should be here by 08:15 if nothing breaks."]
+  expect tab.texts(css("figcaption > *")) == ["99% in time", "room for 1 retry"]
+  expect on_stick_list(tab) == ["Film"]
+  expect tab.texts(css(".reason"))
+    == ["It has to come in one go, and no sitting before the lesson is long enough."]
 }
 
 test "a saved diary that can't be read is owned up to" {
